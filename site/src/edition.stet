@@ -1,0 +1,128 @@
+// One edition of a series, with its episodes laid end to end.
+//
+// Shots are numbered from 0 across the whole edition. A *time* is in milliseconds from the start of
+// the first episode, and a Stamp is the same moment as a viewer would give it.
+import ./clock
+
+pub type Length = Int where 1 <= it <= 24 * clock.hour
+
+// The shots from `from` up to, but not including, `to`.
+pub data Span { from: Int, to: Int }
+
+pub fn Span.single(shot: Int) -> Span { Span { from: shot, to: shot + 1 } }
+
+pub fn Span.size(self) -> Int { @to - @from }
+
+pub fn Span.has(self, shot: Int) -> Bool { @from <= shot < @to }
+
+pub data Stamp { episode: Int, offset: Int }
+
+pub fn Stamp.text(self) -> Text { "Ep {@episode} · {clock.text(@offset)}" }
+
+pub data Scene { name: Text, shots: Span }
+
+// An episode as it's listed. Its scenes count their shots from its own start.
+pub data Reel { number: Int, lengths: List<Length>, scenes: List<Scene> = [] }
+  where not lengths.is_empty()
+
+pub data Episode { key number: Int, start: Int, end: Int }
+
+pub type Edition {
+  // When each shot starts, and then when the last one ends.
+  pub readonly cuts: List<Int>,
+  pub readonly episodes: List<Episode>,
+  scenes: List<Scene>,
+}
+  claim @cuts.size >= 2 and @cuts[0] == 0
+  claim every later in 0..@cuts.size {
+    every earlier in 0..later { @cuts[earlier] < @cuts[later] }
+  }
+  // The episodes cover the edition, one after another, and their numbers rise.
+  claim @episodes.size >= 1 and @episodes[0].start == 0
+  claim @episodes[@episodes.size - 1].end == @cuts[@cuts.size - 1]
+  claim every i in 1..@episodes.size { @episodes[i - 1].end == @episodes[i].start }
+  claim every episode in @episodes { 0 <= episode.start < episode.end <= @cuts[@cuts.size - 1] }
+  claim every later in 0..@episodes.size {
+    every earlier in 0..later {
+      @episodes[earlier].number < @episodes[later].number
+        and @episodes[earlier].end <= @episodes[later].start
+    }
+  }
+
+pub fn Edition.new(first: Reel) -> Edition {
+  var cuts: List<Int> = [0]
+  add_cuts(edit cuts, first.lengths)
+  episode = Episode { number: first.number, start: 0, end: cuts[cuts.size - 1] }
+  Edition { cuts, episodes: [episode], scenes: first.scenes }
+}
+
+pub fn Edition.add(edit self, reel: Reel) {
+  require reel.number > @episodes[@episodes.size - 1].number
+
+  (first_shot, start) = (@shot_count(), @length())
+  for scene in reel.scenes {
+    shots = Span { from: first_shot + scene.shots.from, to: first_shot + scene.shots.to }
+    @scenes.push(Scene { name: scene.name, shots })
+  }
+
+  add_cuts(edit @cuts, reel.lengths)
+  @episodes.push(Episode { number: reel.number, start, end: @cuts[@cuts.size - 1] })
+}
+
+fn add_cuts(edit cuts: List<Int>, lengths: [Length]) {
+  for length in lengths { cuts.push(cuts[cuts.size - 1] + length) }
+}
+
+pub fn Edition.shot_count(self) -> Int { @cuts.size - 1 }
+
+pub fn Edition.length(self) -> Int { @cuts[@cuts.size - 1] }
+
+pub fn Edition.shot_length(self, shot: Int) -> Int { @cuts[shot + 1] - @cuts[shot] }
+
+pub fn Edition.length_of(self, shots: Span) -> Int { @cuts[shots.to] - @cuts[shots.from] }
+
+pub fn Edition.shot_at(self, time: Int) -> Int {
+  require 0 <= time < @length()
+  claim 0 <= result < @shot_count() and @cuts[result] <= time < @cuts[result + 1]
+
+  @cuts.partition_point(cut => cut <= time) - 1
+}
+
+pub fn Edition.episode_at(self, time: Int) -> Episode {
+  require 0 <= time < @length()
+  claim @episodes.has(result) and result.start <= time < result.end
+
+  @episodes[@episodes.partition_point(episode => episode.end <= time)]
+}
+
+pub fn Edition.episode_of(self, shot: Int) -> Episode { @episode_at(@cuts[shot]) }
+
+pub fn Edition.stamp_at(self, time: Int) -> Stamp {
+  require 0 <= time < @length()
+
+  episode = @episode_at(time)
+  Stamp { episode: episode.number, offset: time - episode.start }
+}
+
+pub type StampError = no_such_episode | past_the_end(length: Int)
+
+pub fn Edition.time_of(self, stamp: Stamp) -> Int {
+  require stamp.offset >= 0
+  claim succeeds == any episode in @episodes {
+    episode.number == stamp.episode and stamp.offset < episode.end - episode.start
+  }
+
+  claim if succeeds { 0 <= result < @length() and @stamp_at(result) == stamp }
+
+  episode =
+    @episodes.first_where(it => it.number == stamp.episode) else fail StampError.no_such_episode
+  length = episode.end - episode.start
+  if stamp.offset >= length { fail StampError.past_the_end(length) }
+  episode.start + stamp.offset
+}
+
+// The name that the list gave to the scene that has this shot, if it gave one.
+pub fn Edition.scene_name(self, shot: Int) -> Text? {
+  scene = try @scenes.get(@scenes.partition_point(it => it.shots.to <= shot))
+  if scene.shots.has(shot) { scene.name } else { none }
+}
