@@ -1,0 +1,147 @@
+// The class of every shot in both editions. The matcher only proposes classes. They're recorded
+// here, where anything that would break a rule is refused.
+import ./edition { Edition, Span }
+
+// Two lists can disagree about one shot by a few frames, since each rounds its cuts.
+pub const slack = 120
+
+// The most that one edition may be sped up, in percent. Film on European television runs 4% fast.
+pub const most_speedup = 12
+
+pub table Side | title: Str {
+  theirs       | "Your friends' edition"
+  mine         | "Your edition"
+}
+
+pub fn Side.other(self) -> Side {
+  if self == :theirs { :mine } else { :theirs }
+}
+
+// The same footage in both editions. It's one shot in each, unless a list missed or added a cut.
+pub data Twin { here: Span, there: Span }
+
+pub fn Twin.flipped(self) -> Twin { Twin { here: @there, there: @here } }
+
+pub type Class =
+  | matched(Twin)
+  | repeated(source: Int)  // It shows another shot of its own edition again.
+  | unmatched
+
+pub type Cut {
+  pub readonly edition: Edition,
+  pub readonly classes: List<Class>,
+  is_source: List<Bool>,  // Whether a repeat has ever pointed to each shot.
+}
+  // Every shot has exactly one class.
+  claim @classes.size == @edition.shot_count() and @is_source.size == @classes.size
+  // A repeat points to a shot of the same length that isn't itself a repeat.
+  claim every shot, class in @classes {
+    if class is :repeated(source) {
+      0 <= source < @classes.size
+        and @is_source[source]
+        and @classes[source] is not :repeated(_)
+        and (@edition.shot_length(shot) - @edition.shot_length(source)).abs() <= slack
+    }
+  }
+
+pub type Comparison { pub readonly theirs: Cut, pub readonly mine: Cut }
+  claim matches_are_mutual(@theirs, @mine) and matches_are_mutual(@mine, @theirs)
+
+// A shot's counterparts are matched back to it and to nothing else, and they last as long, give or
+// take a slight change of speed.
+pub spec fn matches_are_mutual(near: Cut, far: Cut) -> Bool {
+  every shot, class in near.classes {
+    if class is :matched(twin) {
+      twin.here.has(shot)
+        and is_inside(twin.here, near.classes.size)
+        and is_inside(twin.there, far.classes.size)
+        and could_be_same(near.edition.length_of(twin.here), far.edition.length_of(twin.there))
+        and every other in twin.there.from..twin.there.to {
+          far.classes[other] == :matched(twin.flipped())
+        }
+    }
+  }
+}
+
+fn is_inside(span: Span, count: Int) -> Bool { 0 <= span.from < span.to <= count }
+
+pub fn could_be_same(a: Int, b: Int) -> Bool {
+  claim result == (100 * (max(a, b) - slack) <= (100 + most_speedup) * min(a, b))
+
+  100 * ((a - b).abs() - slack) <= most_speedup * min(a, b)
+}
+
+// Starts with every shot unmatched.
+pub fn Comparison.new(take theirs: Edition, take mine: Edition) -> Comparison {
+  Comparison { theirs: Cut(theirs), mine: Cut(mine) }
+}
+
+fn Cut.new(take edition: Edition) -> Cut {
+  count = edition.shot_count()
+  Cut {
+    edition,
+    classes: List.filled(count, Class.unmatched),
+    is_source: List.filled(count, false),
+  }
+}
+
+pub fn Comparison.cut(self, side: Side) -> read Cut {
+  if side == :theirs { @theirs } else { @mine }
+}
+
+// Records that these shots are the same footage. Returns false if they can't be.
+pub fn Comparison.pair(edit self, theirs: Span, mine: Span) -> ignorable Bool {
+  claim result
+    == (is_open(old @theirs, theirs)
+      and is_open(old @mine, mine)
+      and could_be_same(@theirs.edition.length_of(theirs), @mine.edition.length_of(mine)))
+  claim if result {
+    @theirs.classes[theirs.from] == :matched(Twin { here: theirs, there: mine })
+  }
+
+  claim if not result { identical(self, old self) }
+
+  if not is_open(@theirs, theirs) or not is_open(@mine, mine) { return false }
+  if not could_be_same(@theirs.edition.length_of(theirs), @mine.edition.length_of(mine)) {
+    return false
+  }
+
+  twin = Twin { here: theirs, there: mine }
+  @theirs.classes[theirs.from..theirs.to].fill(:matched(twin))
+  @mine.classes[mine.from..mine.to].fill(:matched(twin.flipped()))
+  true
+}
+
+fn is_open(cut: Cut, shots: Span) -> Bool {
+  is_inside(shots, cut.classes.size)
+    and cut.classes[shots.from..shots.to].all(class => class is not :matched(_))
+}
+
+// Records that an unmatched shot shows `source` again. Returns false if it can't.
+pub fn Comparison.repeat(edit self, side: Side, shot: Int, source: Int) -> ignorable Bool {
+  claim if result {
+    @cut(side).classes[shot] == :repeated(source)
+  } else {
+    identical(self, old self)
+  }
+
+  if side == :theirs { @theirs.repeat(shot, source) } else { @mine.repeat(shot, source) }
+}
+
+fn Cut.repeat(edit self, shot: Int, source: Int) -> Bool {
+  is_sound = shot != source
+    and @classes[shot] == :unmatched
+    and not @is_source[shot]
+    and @classes[source] is not :repeated(_)
+    and (@edition.shot_length(shot) - @edition.shot_length(source)).abs() <= slack
+  if not is_sound { return false }
+
+  @classes[shot] = :repeated(source)
+  @is_source[source] = true
+  true
+}
+
+// The shot itself, or the one that it repeats.
+pub fn Cut.original_of(self, shot: Int) -> Int {
+  if @classes[shot] is :repeated(source) { source } else { shot }
+}
