@@ -1,0 +1,53 @@
+import ../lists { list_of, scene }
+import ../shot_list
+
+fn marked(episodes: [List<Int>]) -> Comparison {
+  var comparison = Comparison(shot_list.read("1"), shot_list.read(list_of(episodes)))
+  mark_long(edit comparison, :mine)
+  mark_short(edit comparison, :mine)
+  comparison
+}
+
+// Each repeated shot, with its source.
+fn repeats_in(episodes: [List<Int>]) -> List<(Int, Int)> {
+  var found = List<(Int, Int)>()
+  for shot, class in marked(episodes).mine.classes {
+    if class is :repeated(source) { found.push((shot, source)) }
+  }
+
+  found
+}
+
+fn clip(at: Int, source: Int, count: Int) -> List<(Int, Int)> {
+  List.filled_by(count, step => (at + step, source + step))
+}
+
+test "a recap of a recap points to the original scene" {
+  (first, second) = (scene(1, 100), scene(2, 100))
+  again = first[20..28] + second[0..8]
+  expect repeats_in([first, first[20..28] + second, again + scene(3, 50)])
+    == clip(100, 20, 8) + clip(208, 20, 8) + clip(216, 108, 8)
+}
+
+test "a recap that's too short to find anywhere is found in an episode's opening" {
+  (first, second) = (scene(1, 3000), scene(2, 300))
+  episodes = [first[..2900].list(), first[2900..].list(), first[2920..2924] + second]
+  expect repeats_in(episodes) == clip(3000, 2920, 4)
+}
+
+test "a preview points forward, so that the scene itself is the original" {
+  second = scene(2, 200)
+  expect repeats_in([scene(1, 100) + second[60..68] + second[120..128], second])
+    == clip(100, 176, 8) + clip(108, 236, 8)
+}
+
+test "a flashback to the end of the last episode isn't taken for a preview" {
+  first = scene(1, 100)
+  expect repeats_in([first, scene(2, 80) + first[92..] + scene(3, 80)]) == clip(180, 92, 8)
+}
+
+test "nor is a cliffhanger that's followed by the credits" {
+  (first, credits) = (scene(1, 100), scene(8, 8))
+  expect repeats_in([first + credits, first[92..] + scene(2, 100) + credits])
+    == clip(108, 92, 8) + clip(216, 100, 8)
+}

@@ -1,0 +1,118 @@
+// Compares runs of shots by their lengths, and weighs how unlikely each likeness is to be chance.
+//
+// Evidence is counted in bits: n bits means that chance would do as well once in 2^n tries. So a
+// run has to have more bits the more places were searched for it.
+import ../comparison { Class, Cut, slack }
+import ../edition { Span }
+
+// Most true matches agree to about a frame, in milliseconds, and the others to within the slack.
+const frame = 45
+const loose_fit_penalty = 2.7
+
+// No single length counts for more than this, however rare it is.
+const most_bits = 9.0
+
+pub type Rhythm {
+  // A shot that's left out of the search has a length of 0, which fits nothing.
+  pub readonly lengths: List<F64>,
+
+  // What a close fit to each shot is worth. A common length is worth little.
+  bits: List<F64>,
+}
+
+pub fn Rhythm.new(cut: Cut, includes: fn(Class) -> Bool) -> Rhythm {
+  lengths = List.filled_by(cut.classes.size, shot => cut.edition.shot_length(shot))
+  sorted = lengths.sorted()
+  Rhythm {
+    lengths: List.filled_by(lengths.size, i => if includes(cut.classes[i]) {
+      F64(lengths[i])
+    } else {
+      0.0
+    }),
+    bits: lengths.map(length => rarity(length, sorted)),
+  }
+}
+
+// A short list says little about which lengths are common, so it's padded with imaginary shots.
+fn rarity(length: Int, sorted: [Int]) -> F64 {
+  alike = sorted.partition_point(it => it <= length + frame)
+    - sorted.partition_point(it => it < length - frame)
+  min(most_bits, (0.8 * F64(sorted.size + 60) / F64(alike)).log2())
+}
+
+pub fn Rhythm.all(self) -> Span { Span { from: 0, to: @lengths.size } }
+
+pub fn Rhythm.total(self, shots: Span) -> F64 { @lengths[shots.from..shots.to].sum() }
+
+// `count` shots that have the same rhythm, starting at `here` in one list and `there` in another.
+// Each lasts `stretch` times as long there.
+pub data Run { here: Int, there: Int, count: Int, stretch: F64, evidence: F64 }
+
+pub fn Run.here_shots(self) -> Span { Span { from: @here, to: @here + @count } }
+
+pub fn Run.there_shots(self) -> Span { Span { from: @there, to: @there + @count } }
+
+// The part of each list to look in.
+pub data Area { here: Span, there: Span }
+
+pub fn Area.before(self, run: Run) -> Area {
+  Area { here: Span { ..@here, to: run.here }, there: Span { ..@there, to: run.there } }
+}
+
+pub fn Area.after(self, run: Run) -> Area {
+  Area {
+    here: Span { ..@here, from: run.here + run.count },
+    there: Span { ..@there, from: run.there + run.count },
+  }
+}
+
+pub fn fits(here: F64, there: F64, stretch: F64) -> Bool {
+  here > 0.0 and there > 0.0 and (there - here * stretch).abs() <= F64(slack)
+}
+
+// The evidence that a run needs if it was the best of this many tries. Each bit of the margin
+// halves the chance of a false match.
+pub fn evidence_needed(tries: Int, margin: F64 = 5.0) -> F64 { F64(max(tries, 1)).log2() + margin }
+
+// The longest run in the area that pairs these two shots. It's empty if they don't fit.
+pub fn follow(here: Rhythm, there: Rhythm, area: Area, shots: (Int, Int), stretch: F64) -> Run {
+  (i, j) = shots
+  var count = 0, back = 0
+  while i + count < area.here.to and j + count < area.there.to {
+    if not fits(here.lengths[i + count], there.lengths[j + count], stretch) { break }
+    count += 1
+  }
+
+  while count > 0 and i - back > area.here.from and j - back > area.there.from {
+    if not fits(here.lengths[i - back - 1], there.lengths[j - back - 1], stretch) { break }
+    back += 1
+  }
+
+  var evidence = 0.0
+  for step in -back..count {
+    is_close = (there.lengths[j + step] - here.lengths[i + step] * stretch).abs() <= F64(frame)
+    evidence += there.bits[j + step] - (if is_close { 0.0 } else { loose_fit_penalty })
+  }
+
+  Run { here: i - back, there: j - back, count: back + count, stretch, evidence }
+}
+
+// Tries every pair of shots in a small area, and returns the best run if it's convincing.
+pub fn best_run(here: Rhythm, there: Rhythm, area: Area, stretch: F64, margin: F64) -> Run? {
+  var best: Run? = none, tries = 0
+  for i in area.here.from..area.here.to {
+    if here.lengths[i] == 0.0 { continue }
+    for j in area.there.from..area.there.to {
+      if there.lengths[j] > 0.0 { tries += 1 }
+      if not fits(here.lengths[i], there.lengths[j], stretch) { continue }
+
+      // A run is followed only from its first shots, so that each is followed once.
+      is_inside = i > area.here.from and j > area.there.from
+      if is_inside and fits(here.lengths[i - 1], there.lengths[j - 1], stretch) { continue }
+      run = follow(here, there, area, (i, j), stretch)
+      if run.evidence > (best?.evidence else 0.0) { best = run }
+    }
+  }
+
+  if (best?.evidence else 0.0) >= evidence_needed(tries, margin: margin) { best } else { none }
+}

@@ -1,0 +1,39 @@
+import ../comparison { Comparison }
+import ../lists { list_of, scene, stretched }
+import ../shot_list
+
+fn rhythm_of(lengths: List<Int>) -> Rhythm {
+  edition = shot_list.read(list_of([lengths]))
+  Rhythm(Comparison(edition, edition).mine, _ => true)
+}
+
+fn places(runs: [Run]) -> List<(Int, Int, Int)> {
+  runs.map(run => (run.here, run.there, run.count))
+}
+
+test "shared runs are found at any slight change of speed" {
+  thousandths = each(900, 959, 1000, 1110)
+  there = rhythm_of(scene(1, 30) + scene(2, 20) + scene(3, 12))
+  here = rhythm_of(stretched(scene(3, 12) + scene(1, 30), thousandths))
+  expect places(shared_runs(here, there)) == [(0, 50, 12), (12, 0, 30)]
+}
+
+test "a much faster run isn't the same footage" {
+  expect shared_runs(rhythm_of(stretched(scene(1, 40), 800)), rhythm_of(scene(1, 40))).is_empty()
+}
+
+test "unrelated lists share nothing, however long they are" {
+  expect shared_runs(rhythm_of(scene(1, 5000)), rhythm_of(scene(2, 5000))).is_empty()
+  expect repeated_runs(rhythm_of(scene(3, 5000))).is_empty()
+}
+
+test "an even rhythm is no evidence" {
+  metronome = rhythm_of(List.filled(2000, 4000))
+  expect shared_runs(metronome, metronome).is_empty()
+  expect repeated_runs(metronome).is_empty()
+}
+
+test "a repeated run points back" {
+  shots = rhythm_of(scene(1, 30) + scene(2, 20) + scene(1, 30)[10..18] + scene(3, 10))
+  expect places(repeated_runs(shots)) == [(50, 10, 8)]
+}
