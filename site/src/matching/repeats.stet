@@ -1,81 +1,59 @@
 // Finds the shots that an edition shows more than once: recaps, previews, titles and credits.
 import ../clock
-import ../comparison { Comparison, Side }
+import ../comparison { Comparison, Cut, Side }
 import ../edition { Edition, Episode, Span }
 import ./rhythm { Area, Rhythm, Run }
 import ./scan
 
 // Recaps are in an episode's opening minutes, and previews in its closing ones.
-const edge = 3 * clock.minute
+const edge = 4 * clock.minute
 
 // A short recap is looked for in every episode, so each search has to be well clear of chance.
 const short_recap_margin = 7.0
 
-// Marks the repeats that are long enough to be recognized anywhere.
+// Marks the repeats that are long enough to be recognized anywhere. The original is the earliest
+// showing, unless that's a preview. So previews are set aside before the rest are looked for.
 pub fn mark_long(edit comparison: Comparison, side: Side) {
-  cut = comparison.cut(side)
-  for shot, source in sources_of(cut.edition, scan.repeated_runs(Rhythm(cut, _ => true))) {
-    if source is some(original) { comparison.repeat(side, shot, original) }
+  for run in previews_among(comparison.cut(side).edition, repeated_runs(comparison.cut(side))) {
+    mark(edit comparison, side, Run { ..run, here: run.there, there: run.here })
   }
+
+  for run in repeated_runs(comparison.cut(side)) { mark(edit comparison, side, run) }
 }
 
-// For each shot, the original that it repeats. That's the earliest showing, unless that's a
-// preview.
-fn sources_of(edition: Edition, runs: [Run]) -> List<Int?> {
-  var sources = List<Int?>.filled(edition.shot_count(), none)
-  previews = previews_among(edition, runs)
-  for run in runs {
-    (copy_at, original_at) = if previews.has(run.here) {
-      (run.there, run.here)
-    } else {
-      (run.here, run.there)
-    }
+fn repeated_runs(cut: Cut) -> List<Run> {
+  scan.repeated_runs(Rhythm(cut, class => class == :unmatched))
+}
 
-    for step in 0..run.count { sources[copy_at + step] = original_at + step }
-  }
-
-  // A recap may have been matched to another recap. This can't go round in a circle, because the
-  // only pointers that lead forward lead to shots that don't point back.
-  for shot in 0..sources.size {
-    while sources[shot] is some(source) and sources[source] is some(further) {
-      sources[shot] = further
-    }
-  }
-
-  sources
+fn mark(edit comparison: Comparison, side: Side, run: Run) {
+  for step in 0..run.count { comparison.repeat(side, run.here + step, run.there + step) }
 }
 
 // Tells a preview from a scene that's recalled later. A preview strings together clips from the
-// body of the next episode, so it shows as runs whose first showings touch. Returns each one's
-// `here`.
-fn previews_among(edition: Edition, runs: [Run]) -> Set<Int> {
-  clips = runs.filter(run => could_be_preview(edition, run)).sorted_by(run => run.there)
-  var previews = Set<Int>()
-  for i in 1..clips.size {
-    (first, second) = (clips[i - 1], clips[i])
-    are_touching = (second.there - first.there_shots().to).abs() <= 1
-    is_one_recap = is_in_opening(edition, first.here) and is_in_opening(edition, second.here)
-    if are_touching and not is_one_recap {
-      previews.add(first.here)
-      previews.add(second.here)
-    }
-  }
-
-  previews
+// body of the next episode, so it shows as runs whose first showings touch.
+fn previews_among(edition: Edition, runs: [Run]) -> List<Run> {
+  clips = runs.filter(run => could_be_preview(edition, run))
+  clips.filter(clip => clips.any(other => are_strung_together(edition, clip, other)))
 }
 
+// Credits also come back in the next episode, but at its very end.
 fn could_be_preview(edition: Edition, run: Run) -> Bool {
-  edition.episode_of(run.there).end == edition.episode_of(run.here).start
-    and is_in_closing(edition, run.there)
-    and not is_in_closing(edition, run.here)
+  (first, next) = (edition.episode_of(run.there), edition.episode_of(run.here))
+  first.end == next.start
+    and edition.cuts[run.there] >= first.end - edge
+    and edition.cuts[run.here_shots().to] < next.end - clock.minute / 2
+}
+
+// A run may take in one shot too many by chance, so the two needn't touch exactly.
+fn are_strung_together(edition: Edition, a: Run, b: Run) -> Bool {
+  gap = max(a.there, b.there) - min(a.there_shots().to, b.there_shots().to)
+  a != b
+    and -2 <= gap <= 1
+    and not (is_in_opening(edition, a.here) and is_in_opening(edition, b.here))
 }
 
 fn is_in_opening(edition: Edition, shot: Int) -> Bool {
   edition.cuts[shot] < edition.episode_of(shot).start + edge
-}
-
-fn is_in_closing(edition: Edition, shot: Int) -> Bool {
-  edition.cuts[shot] >= edition.episode_of(shot).end - edge
 }
 
 // Marks recaps of only a few shots. It tries just the unmatched shots in each episode's opening,
@@ -92,9 +70,7 @@ pub fn mark_short(edit comparison: Comparison, side: Side) {
     find_clips(leftovers, originals, area, edit clips)
   }
 
-  for clip in clips {
-    for step in 0..clip.count { comparison.repeat(side, clip.here + step, clip.there + step) }
-  }
+  for clip in clips { mark(edit comparison, side, clip) }
 }
 
 fn find_clips(leftovers: Rhythm, originals: Rhythm, area: Area, edit clips: List<Run>) {

@@ -42,6 +42,8 @@ fn rarity(length: Int, sorted: [Int]) -> F64 {
 
 pub fn Rhythm.all(self) -> Span { Span { from: 0, to: @lengths.size } }
 
+pub fn Rhythm.leave_out(edit self, shots: Span) { @lengths[shots.from..shots.to].fill(0.0) }
+
 pub fn Rhythm.total(self, shots: Span) -> F64 { @lengths[shots.from..shots.to].sum() }
 
 // `count` shots that have the same rhythm, starting at `here` in one list and `there` in another.
@@ -51,6 +53,11 @@ pub data Run { here: Int, there: Int, count: Int, stretch: F64, evidence: F64 }
 pub fn Run.here_shots(self) -> Span { Span { from: @here, to: @here + @count } }
 
 pub fn Run.there_shots(self) -> Span { Span { from: @there, to: @there + @count } }
+
+// The shots between two steps from the run's start, which may reach beyond its ends.
+pub fn Run.part(self, from: Int, to: Int) -> Run {
+  Run { ..self, here: @here + from, there: @there + from, count: to - from }
+}
 
 // The part of each list to look in.
 pub data Area { here: Span, there: Span }
@@ -68,6 +75,10 @@ pub fn Area.after(self, run: Run) -> Area {
 
 pub fn fits(here: F64, there: F64, stretch: F64) -> Bool {
   here > 0.0 and there > 0.0 and (there - here * stretch).abs() <= F64(slack)
+}
+
+pub fn is_close(here: F64, there: F64, stretch: F64) -> Bool {
+  (there - here * stretch).abs() <= F64(frame)
 }
 
 // The evidence that a run needs if it was the best of this many tries. Each bit of the margin
@@ -90,8 +101,10 @@ pub fn follow(here: Rhythm, there: Rhythm, area: Area, shots: (Int, Int), stretc
 
   var evidence = 0.0
   for step in -back..count {
-    is_close = (there.lengths[j + step] - here.lengths[i + step] * stretch).abs() <= F64(frame)
-    evidence += there.bits[j + step] - (if is_close { 0.0 } else { loose_fit_penalty })
+    evidence += there.bits[j + step]
+    if not is_close(here.lengths[i + step], there.lengths[j + step], stretch) {
+      evidence -= loose_fit_penalty
+    }
   }
 
   Run { here: i - back, there: j - back, count: back + count, stretch, evidence }

@@ -21,43 +21,46 @@ const cost_of_any_speed = 5.0
 // Returns runs in the order of `here`, at any slight change of speed.
 pub fn shared_runs(here: Rhythm, there: Rhythm) -> List<Run> {
   needed = rhythm.evidence_needed(here.lengths.size * there.lengths.size) + cost_of_any_speed
-  scan(here, there, needed, (i, j, _) => at_any_speed(here, there, i, j))
-}
-
-// Returns the runs that show earlier shots again, in order. No shot is `here` in two of them.
-pub fn repeated_runs(shots: Rhythm) -> List<Run> {
-  needed = rhythm.evidence_needed(shots.lengths.size * shots.lengths.size / 2)
-  scan(shots, shots, needed, (i, j, covered) => {
-    if j + seed_size > i { return none }
-    area = Area { here: Span { ..shots.all(), from: covered }, there: Span { from: 0, to: i } }
-    rhythm.follow(shots, shots, area, (i, j), 1.0)
-  })
-}
-
-// `grow` is given a seed's place in each list, and where the last run that was kept ends.
-fn scan(here: Rhythm, there: Rhythm, needed: F64, grow: fn(Int, Int, Int) -> Run?) -> List<Run> {
   index = Index(there)
-  var runs = List<Run>(), i = 0, covered = 0
+  var runs = List<Run>(), i = 0
   while i + seed_size <= here.lengths.size {
-    var best: Run? = none
-    for j in index.places_like(here, i) {
-      run = grow(i, j, covered) else continue
-      if run.evidence > (best?.evidence else 0.0) { best = run }
-    }
-
-    i += 1
-    run = best else continue
-    if run.evidence >= needed {
-      runs.push(run)
-      covered = run.here + run.count
-    }
-
-    // Even an unconvincing run is stepped over, or an even rhythm would be followed from every
-    // shot.
-    i = max(max(i, covered), run.here + run.count - seed_size)
+    best = index.best_run(here, i, j => at_any_speed(here, there, i, j))
+    if best is some(run) and run.evidence >= needed { runs.push(run) }
+    i = next_seed(i, best)
   }
 
   runs
+}
+
+// Returns the runs that show earlier shots again, in order. Each points to a first showing.
+pub fn repeated_runs(take shots: Rhythm) -> List<Run> {
+  needed = rhythm.evidence_needed(shots.lengths.size * shots.lengths.size / 2)
+  index = Index(shots)
+  var runs = List<Run>(), i = 0
+  while i + seed_size <= shots.lengths.size {
+    best = index.best_run(shots, i, j => repeat_of(shots, i, j))
+    if best is some(run) and run.evidence >= needed {
+      runs.push(run)
+      shots.leave_out(run.here_shots())
+    }
+
+    i = next_seed(i, best)
+  }
+
+  runs
+}
+
+// Even an unconvincing run is stepped over, or an even rhythm would be followed from every shot.
+fn next_seed(i: Int, best: Run?) -> Int {
+  if best is some(run) { max(i, run.here_shots().to - seed_size) + 1 } else { i + 1 }
+}
+
+// The two showings can't overlap, so the first has to end before the second begins.
+fn repeat_of(shots: Rhythm, i: Int, j: Int) -> Run? {
+  if j + seed_size > i { return none }
+  area = Area { here: shots.all(), there: Span { from: 0, to: i } }
+  run = rhythm.follow(shots, shots, area, (i, j), 1.0)
+  Run { ..run, count: min(run.count, i - j) }
 }
 
 // Guesses the speed from the seed, and then measures it again over the whole run.
@@ -76,30 +79,37 @@ fn stretch_of(here: Rhythm, there: Rhythm, run: Run) -> F64? {
 }
 
 // For each pair of bins, where the seeds with those ratios start.
-type Index { places: List<List<Int>> }
+type Index { places: Map<Int, List<Int>> }
 
 fn Index.new(shots: Rhythm) -> Index {
-  var places = List.filled(bins * bins, List<Int>())
+  var places = Map<Int, List<Int>>()
   for i in 0..=shots.lengths.size - seed_size {
     (first, second) = ratios(shots, i) else continue
-    edit copies = places[bin_of(first) * bins + bin_of(second)]
+    edit copies = places.get_or_insert(bin_of(first) * bins + bin_of(second), [])
     if copies.size < most_copies { copies.push(i) }
   }
 
   Index { places }
 }
 
-// Rounding can push a ratio over the edge of its bin, so this looks in the two nearest.
-fn Index.places_like(self, shots: Rhythm, i: Int) -> List<Int> {
-  (first, second) = ratios(shots, i) else return []
-  var found = List<Int>()
+// Calls `grow` with each place that has a seed like the one at `i`, and returns the best run.
+fn Index.best_run(self, shots: Rhythm, i: Int, grow: fn(Int) -> Run?) -> Run? {
+  (first, second) = try ratios(shots, i)
+  var best: Run? = none
+
+  // Rounding can push a ratio over the edge of its bin, so this looks in the two nearest.
   for row in bin_of(first - 0.5)..=bin_of(first + 0.5) {
     for column in bin_of(second - 0.5)..=bin_of(second + 0.5) {
-      found.extend(@places[row * bins + column])
+      places = @places.get(row * bins + column) else continue
+      for j in places {
+        run = grow(j) else continue
+        if best is some(leader) and leader.evidence >= run.evidence { continue }
+        best = run
+      }
     }
   }
 
-  found
+  best
 }
 
 // A seed's two ratios, measured in bins. This is none if one of its shots is left out.

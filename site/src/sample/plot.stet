@@ -2,6 +2,9 @@
 
 pub const title = "The Salt Letters"
 
+// The series is made from random numbers. With this seed, no two shots are confused by chance.
+pub const seed = 59
+
 pub type Fate =
   | kept
   | cut

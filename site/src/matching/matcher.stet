@@ -1,0 +1,14 @@
+// Compares two editions by the rhythm of their shots.
+import ../comparison { Comparison, Side }
+import ../edition { Edition }
+import ./pairs
+import ./repeats
+
+// Repeats are set aside first, so that a scene is paired with the scene and not with a recap of it.
+pub fn compare(take theirs: Edition, take mine: Edition) -> Comparison {
+  var comparison = Comparison(theirs, mine)
+  for side in Side.all { repeats.mark_long(edit comparison, side) }
+  pairs.mark(edit comparison)
+  for side in Side.all { repeats.mark_short(edit comparison, side) }
+  comparison
+}

@@ -1,0 +1,116 @@
+import ../comparison { Cut }
+import ../lists { list_of, scene, stretched }
+import ../sample/plot
+import ../sample/studio { Series, Shot }
+import ../shot_list
+
+fn compared(theirs: [List<Int>], mine: [List<Int>]) -> Comparison {
+  sped_up = mine.map(lengths => stretched(lengths, 959))
+  compare(shot_list.read(list_of(theirs)), shot_list.read(list_of(sped_up)))
+}
+
+// Counts the shots in each stretch of one class, as in "20m 5u 3r".
+fn outline(cut: Cut) -> Text {
+  letters = cut.classes.map(class => match class {
+    :matched(_) => "m"
+    :repeated(_) => "r"
+    :unmatched => "u"
+  })
+
+  letters.chunks_by(letter => letter).map(same => "{same.size}{same[0]}").join(" ")
+}
+
+test "a cut scene and an added one are left unmatched" {
+  comparison = compared(
+    [scene(1, 20) + scene(2, 15) + scene(3, 20)],
+    [scene(1, 20), scene(3, 20) + scene(4, 10)],
+  )
+  expect outline(comparison.theirs) == "20m 15u 20m"
+  expect outline(comparison.mine) == "40m 10u"
+}
+
+test "two shots that survive a heavy trim are found" {
+  story = scene(1, 300)
+  comparison = compared([story], [story[..100] + story[110..112] + story[120..]])
+  expect outline(comparison.theirs) == "100m 10u 2m 8u 180m"
+}
+
+test "a cut that only one list noticed loses nothing" {
+  (before, after) = (scene(1, 20), scene(2, 20))
+  comparison = compared([before + [7000] + after], [before + [2500, 4500] + after])
+  expect outline(comparison.theirs) == "41m" and outline(comparison.mine) == "42m"
+}
+
+test "each episode may have its own speed" {
+  (first, second) = (scene(1, 40), scene(2, 40))
+  comparison = compared([first + second], [first, stretched(second, 1090)])
+  expect outline(comparison.theirs) == "80m"
+}
+
+test "a recap of three shots isn't new material" {
+  (first, second) = (scene(1, 300), scene(3, 300))
+  comparison = compared([first + second], [first, first[297..] + second])
+  expect outline(comparison.mine) == "300m 3r 300m"
+}
+
+test "a short recap is the later showing, even if it leads into a longer run" {
+  (first, second) = (scene(1, 100), scene(3, 500))
+  cliffhanger = [first, first[97..] + second]
+  expect outline(compared([first + second], cliffhanger).mine) == "100m 3r 500m"
+  expect outline(compared(cliffhanger, [first + second]).theirs) == "100m 3r 500m"
+}
+
+test "a recap that both editions have is a repeat in both" {
+  episodes = [scene(1, 50), scene(1, 50)[10..20] + scene(2, 50)]
+  comparison = compared(episodes, episodes)
+  expect outline(comparison.theirs) == "50m 10r 50m" and outline(comparison.mine) == "50m 10r 50m"
+}
+
+test "a shot that fits the end of a recap by chance is still matched" {
+  first = scene(1, 50)
+  second = [first[20]] + scene(2, 50)
+  comparison = compared([first + second], [first, first[10..20] + second])
+  expect outline(comparison.theirs) == "101m" and outline(comparison.mine) == "50m 10r 51m"
+}
+
+test "any two lists can be compared" (theirs: List<u8>, mine: List<u8>) {
+  comparison = compared(short_episodes(theirs), short_episodes(mine))
+  expect comparison.theirs.classes.size == theirs.size + 1
+}
+
+fn short_episodes(numbers: [u8]) -> List<List<Int>> {
+  lengths: List<Int> = [4000] + numbers.map(number => Int(number) * 50 + 2)
+  lengths.chunks(9).list().map(episode => episode.list())
+}
+
+// Counts the shots whose class isn't what the studio knows it to be.
+fn mistakes(cut: Cut, shots: [Shot], other_shots: [Shot]) -> Int {
+  other_footage = Set.of(other_shots.map(shot => shot.footage))
+  List
+    .filled_by(shots.size, i => match cut.classes[i] {
+      :matched(twin) =>
+        not shots[i].is_repeat and other_shots[twin.there.from].footage == shots[i].footage
+      :repeated(source) => shots[i].is_repeat and shots[source].footage == shots[i].footage
+      :unmatched => not shots[i].is_repeat and not other_footage.has(shots[i].footage)
+    })
+    .count(is_right => not is_right)
+}
+
+fn mistakes_in(series: Series) -> (Int, Int) {
+  comparison = compare(shot_list.read(series.original_list()), shot_list.read(series.recut_list()))
+  (original, recut) = (series.original.flatten(), series.recut.flatten())
+  (mistakes(comparison.theirs, original, recut), mistakes(comparison.mine, recut, original))
+}
+
+test "every shot of the supplied series is classed rightly" {
+  expect mistakes_in(studio.produce(plot.seed)) == (0, 0)
+}
+
+// A shot at the very edge of a run can fit the wrong partner by chance, and lengths alone can't
+// tell.
+test "in other series, fewer than one shot in a thousand is classed wrongly" {
+  set_time_limit(120s)
+  series = studio.produce(each(1..=4))
+  (theirs, mine) = mistakes_in(series)
+  expect (theirs + mine) * 1000 < series.original.flatten().size + series.recut.flatten().size
+}

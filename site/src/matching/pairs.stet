@@ -1,0 +1,139 @@
+// Pairs the shots that both editions have. In every Run and Area in this file, `here` is in your
+// edition and `there` is in your friends'.
+import ../comparison { Class, Comparison, Cut }
+import ../edition { Span }
+import ./rhythm { Area, Rhythm, Run }
+import ./scan
+
+// Any recap that's longer than this has already been set aside.
+const head_size = 8
+
+// How many shots beside a run to search for the fragments that a heavy trim leaves.
+const gap_reach = 120
+const gap_margin = 4.0
+
+// The most shots that one list may have where the other has fewer, because it missed some cuts.
+const most_pieces = 3
+
+pub fn mark(edit comparison: Comparison) {
+  (here, there) = (unmatched(comparison.mine), unmatched(comparison.theirs))
+  var runs = scan.shared_runs(here, there).map(run => core_of(here, there, run))
+
+  // Where two runs want the same shot, the more convincing one gets it.
+  for run in runs.sorted_by(run => -run.evidence) { pair_run(edit comparison, run) }
+  runs = runs.filter_map(run => paired_part(comparison, run))
+  extend_all(edit comparison, edit runs, takes_repeats: false)
+
+  (my_rest, their_rest) = (unmatched(comparison.mine), unmatched(comparison.theirs))
+  for run in runs {
+    fill(edit comparison, my_rest, their_rest, gap_before(comparison, run), run.stretch)
+    fill(edit comparison, my_rest, their_rest, gap_after(comparison, run), run.stretch)
+  }
+
+  // Now and then the shot beside a recap fits it by chance, and is taken for part of it.
+  extend_all(edit comparison, edit runs, takes_repeats: true)
+}
+
+fn unmatched(cut: Cut) -> Rhythm { Rhythm(cut, class => class == :unmatched) }
+
+// Leaves out the ends that another run may have a better right to. The first few shots may be a
+// short recap of how another run ends, and a last shot that fits only loosely is often chance.
+fn core_of(here: Rhythm, there: Rhythm, run: Run) -> Run {
+  head = min(head_size, run.count / 2)
+  last = run.count - 1
+  is_sure =
+    rhythm.is_close(here.lengths[run.here + last], there.lengths[run.there + last], run.stretch)
+  run.part(head, if is_sure { run.count } else { last })
+}
+
+fn pair_run(edit comparison: Comparison, run: Run) {
+  for step in 0..run.count {
+    comparison.pair(Span.single(run.there + step), Span.single(run.here + step))
+  }
+}
+
+// What's left of a run around its middle, once others have taken their shots.
+fn paired_part(comparison: Comparison, run: Run) -> Run? {
+  var from = run.count / 2, to = from
+  while is_paired(comparison, run, to) { to += 1 }
+  if to == from { return none }
+  while is_paired(comparison, run, from - 1) { from -= 1 }
+  run.part(from, to)
+}
+
+fn is_paired(comparison: Comparison, run: Run, step: Int) -> Bool {
+  comparison.mine.classes.get(run.here + step) is some(:matched(twin))
+    and twin.there.has(run.there + step)
+}
+
+// Grows the runs for as long as their shots fit, first backward and then forward.
+fn extend_all(edit comparison: Comparison, edit runs: [Run], takes_repeats: Bool) {
+  for edit run in runs {
+    while pair_step(edit comparison, run, -1, takes_repeats) { run = run.part(-1, run.count) }
+  }
+
+  for edit run in runs {
+    while pair_step(edit comparison, run, run.count, takes_repeats) { run.count += 1 }
+  }
+}
+
+// Pairs the shots that are `step` from a run's start, if they're free and they fit.
+fn pair_step(edit comparison: Comparison, run: Run, step: Int, takes_repeats: Bool) -> Bool {
+  (here, there) = (run.here + step, run.there + step)
+  is_free = match (comparison.mine.classes.get(here), comparison.theirs.classes.get(there)) {
+    (some(:unmatched), some(:unmatched)) => true
+    (some(:unmatched), some(:repeated(_))) | (some(:repeated(_)), some(:unmatched)) => takes_repeats
+    else => false
+  }
+
+  if not is_free { return false }
+  my_length = F64(comparison.mine.edition.shot_length(here))
+  their_length = F64(comparison.theirs.edition.shot_length(there))
+  rhythm.fits(my_length, their_length, run.stretch)
+    and comparison.pair(Span.single(there), Span.single(here))
+}
+
+fn gap_before(comparison: Comparison, run: Run) -> Area {
+  Area {
+    here: open_before(comparison.mine.classes, run.here),
+    there: open_before(comparison.theirs.classes, run.there),
+  }
+}
+
+fn gap_after(comparison: Comparison, run: Run) -> Area {
+  Area {
+    here: open_from(comparison.mine.classes, run.here + run.count),
+    there: open_from(comparison.theirs.classes, run.there + run.count),
+  }
+}
+
+// The shots before `to`, back as far as a matched one.
+fn open_before(classes: [Class], to: Int) -> Span {
+  var from = to
+  while from > max(0, to - gap_reach) and classes[from - 1] is not :matched(_) { from -= 1 }
+  Span { from, to }
+}
+
+// The shots from `from`, up as far as a matched one.
+fn open_from(classes: [Class], from: Int) -> Span {
+  var to = from
+  while to < min(classes.size, from + gap_reach) and classes[to] is not :matched(_) { to += 1 }
+  Span { from, to }
+}
+
+// A gap beside a known run is a small place to search, so a shot or two can be evidence enough.
+fn fill(edit comparison: Comparison, here: Rhythm, there: Rhythm, gap: Area, stretch: F64) {
+  is_same_footage = is_few(here, gap.here)
+    and is_few(there, gap.there)
+    and rhythm.fits(here.total(gap.here), there.total(gap.there), stretch)
+  if is_same_footage and comparison.pair(gap.there, gap.here) { return }
+
+  run = rhythm.best_run(here, there, gap, stretch, gap_margin) else return
+  pair_run(edit comparison, run)
+  fill(edit comparison, here, there, gap.before(run), stretch)
+  fill(edit comparison, here, there, gap.after(run), stretch)
+}
+
+fn is_few(shots: Rhythm, span: Span) -> Bool {
+  span.size() <= most_pieces and not shots.lengths[span.from..span.to].has(0.0)
+}
