@@ -1,0 +1,134 @@
+// Translates a moment in one edition to the other.
+import ./comparison { Comparison, Cut, Side, matches_are_mutual }
+import ./edition { Edition, Span }
+
+// One moment's time in the edition that was asked about, and in the other.
+pub data Link { here: Int, there: Int }
+
+// The last moment before a gap that both editions have, and the first one after it.
+pub data Neighbors { before: Link?, after: Link? }
+
+pub type Outcome = found(there: Int) | missing(Neighbors)
+
+// A moment in a repeat is looked up by its original, whose time is `repeat_of`.
+pub data Answer { repeat_of: Int?, outcome: Outcome }
+
+pub fn translate(comparison: Comparison, side: Side, time: Int) -> Answer {
+  spec near = comparison.cut(side)
+  spec far = comparison.cut(side.other())
+  require 0 <= time < comparison.cut(side).edition.length()
+
+  // A repeat, and nothing else, points to a moment in its original shot.
+  claim match near.classes[near.edition.shot_at(time)] {
+    :repeated(source) =>
+      result.repeat_of is some(original) and is_in(near, Span.single(source), original)
+    else => result.repeat_of is none
+  }
+
+  // A matched moment is just as far through its counterpart.
+  claim if near.classes[near.edition.shot_at(time)] is :matched(twin) {
+    elapsed = time - near.edition.cuts[twin.here.from]
+    scaled = elapsed * far.edition.length_of(twin.there) / near.edition.length_of(twin.here)
+    result.outcome == :found(far.edition.cuts[twin.there.from] + scaled)
+  }
+
+  claim is_true_of(near, far, near.original_of(near.edition.shot_at(time)), result.outcome)
+
+  (cut, other) = (comparison.cut(side), comparison.cut(side.other()))
+  shot = cut.edition.shot_at(time)
+  original = cut.original_of(shot)
+  original_time = carry(time, cut.edition, Span.single(shot), cut.edition, Span.single(original))
+  outcome = match cut.classes[original] {
+    :matched(twin) =>
+      Outcome.found(carry(original_time, cut.edition, twin.here, other.edition, twin.there))
+    else => Outcome.missing(Neighbors {
+      before: survivor_before(cut, other, original),
+      after: survivor_after(cut, other, original),
+    })
+  }
+
+  Answer { repeat_of: if original != shot { original_time } else { none }, outcome }
+}
+
+// A matched shot is found in its counterpart. Any other is missing, and its neighbors are the edges
+// of the nearest matched shots. A neighbor is left out only if there's no matched shot on that
+// side.
+spec fn is_true_of(near: Cut, far: Cut, shot: Int, outcome: Outcome) -> Bool {
+  match outcome {
+    :found(time) => near.classes[shot] is :matched(twin) and is_in(far, twin.there, time)
+    :missing(around) => near.classes[shot] == :unmatched
+      and is_nearest_before(near, far, shot, around.before)
+      and is_nearest_after(near, far, shot, around.after)
+  }
+}
+
+spec fn is_nearest_before(near: Cut, far: Cut, shot: Int, neighbor: Link?) -> Bool {
+  link = neighbor else return none_match(near, 0, shot)
+  any survivor in 0..shot {
+    near.classes[survivor] is :matched(twin)
+      and link.here == near.edition.cuts[survivor + 1] - 1
+      and link.there == far.edition.cuts[twin.there.to] - 1
+      and none_match(near, survivor + 1, shot)
+  }
+}
+
+spec fn is_nearest_after(near: Cut, far: Cut, shot: Int, neighbor: Link?) -> Bool {
+  link = neighbor else return none_match(near, shot, near.classes.size)
+  any survivor in shot..near.classes.size {
+    near.classes[survivor] is :matched(twin)
+      and link.here == near.edition.cuts[survivor]
+      and link.there == far.edition.cuts[twin.there.from]
+      and none_match(near, shot, survivor)
+  }
+}
+
+spec fn none_match(cut: Cut, from: Int, to: Int) -> Bool {
+  every shot in from..to { cut.classes[shot] is not :matched(_) }
+}
+
+spec fn is_in(cut: Cut, shots: Span, time: Int) -> Bool {
+  cut.edition.cuts[shots.from] <= time < cut.edition.cuts[shots.to]
+}
+
+// Finds the moment that's as far through `to` as `time` is through `from`.
+fn carry(time: Int, source: Edition, from: Span, target: Edition, to: Span) -> Int {
+  target.cuts[to.from]
+    + share(time - source.cuts[from.from], source.length_of(from), target.length_of(to))
+}
+
+fn share(part: Int, whole: Int, new_whole: Int) -> Int {
+  require 0 <= part < whole and new_whole > 0
+  claim 0 <= result < new_whole
+  claim result * whole <= part * new_whole < (result + 1) * whole
+
+  part * new_whole / whole
+}
+
+fn survivor_before(near: Cut, far: Cut, shot: Int) -> Link? {
+  proved require 0 <= shot < near.classes.size and matches_are_mutual(near, far)
+  claim is_nearest_before(near, far, shot, result)
+
+  for survivor in reverse 0..shot {
+    if near.classes[survivor] is :matched(twin) {
+      return Link {
+        here: near.edition.cuts[survivor + 1] - 1,
+        there: far.edition.cuts[twin.there.to] - 1,
+      }
+    }
+  }
+
+  none
+}
+
+fn survivor_after(near: Cut, far: Cut, shot: Int) -> Link? {
+  proved require 0 <= shot < near.classes.size and matches_are_mutual(near, far)
+  claim is_nearest_after(near, far, shot, result)
+
+  for survivor in shot..near.classes.size {
+    if near.classes[survivor] is :matched(twin) {
+      return Link { here: near.edition.cuts[survivor], there: far.edition.cuts[twin.there.from] }
+    }
+  }
+
+  none
+}
