@@ -13,6 +13,8 @@ pub fn Span.single(shot: Int) -> Span { Span { from: shot, to: shot + 1 } }
 
 pub fn Span.size(self) -> Int { @to - @from }
 
+pub fn Span.middle(self) -> Int { (@from + @to) / 2 }
+
 pub fn Span.has(self, shot: Int) -> Bool { @from <= shot < @to }
 
 pub data Stamp { episode: Int, offset: Int }
@@ -96,6 +98,8 @@ pub fn Edition.episode_at(self, time: Int) -> Episode {
 }
 
 pub fn Edition.episode_of(self, shot: Int) -> Episode { @episode_at(@cuts[shot]) }
+
+pub fn Edition.starts_episode(self, shot: Int) -> Bool { @episode_of(shot).start == @cuts[shot] }
 
 pub fn Edition.stamp_at(self, time: Int) -> Stamp {
   require 0 <= time < @length()

@@ -1,0 +1,29 @@
+import ./lists { list_of, scene }
+import ./matching/matcher
+import ./shot_list
+
+fn outline(theirs: [List<Int>], mine: [List<Int>], side: Side) -> Text {
+  comparison = matcher.compare(shot_list.read(list_of(theirs)), shot_list.read(list_of(mine)))
+  of(comparison, side).map(passage => "{passage.shots.size()} {passage.kind.name}").join(", ")
+}
+
+test "of two scenes that swap places, the shorter is the one that moved" {
+  (short, long) = (scene(1, 12), scene(2, 30))
+  expect outline([short + long], [long + short], :theirs) == "12 moved, 30 shared"
+  expect outline([short + long], [long + short], :mine) == "30 shared, 12 moved"
+}
+
+test "a passage ends where an episode of either edition does" {
+  story = scene(1, 60)
+  (theirs, mine) =
+    ([story[..20].list(), story[20..].list()], [story[..45].list(), story[45..].list()])
+  expect outline(theirs, mine, :theirs) == "20 shared, 25 shared, 15 shared"
+  expect outline(theirs, mine, :mine) == "20 shared, 25 shared, 15 shared"
+}
+
+test "titles are told from a recap by how often they come round" {
+  (titles, first) = (scene(8, 8), scene(1, 30))
+  mine = [titles + first, titles + first[10..18], titles + scene(2, 9), titles + scene(4, 9)]
+  expect outline([first], mine, :mine)
+    == "8 unique, 30 shared, 8 titles, 8 recap, 8 titles, 9 unique, 8 titles, 9 unique"
+}

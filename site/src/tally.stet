@@ -1,0 +1,44 @@
+// Adds up an edition's shots by their class.
+import ./comparison { Cut }
+
+pub data Amount { shots: Int = 0, time: Int = 0 }
+
+pub data Tally { matched: Amount, repeated: Amount, unmatched: Amount }
+
+pub fn of(cut: Cut) -> Tally {
+  // Every shot, and every millisecond, is counted exactly once.
+  claim result.matched.shots + result.repeated.shots + result.unmatched.shots
+    == cut.edition.shot_count()
+  claim result.matched.time + result.repeated.time + result.unmatched.time == cut.edition.length()
+  claim result.matched.time == range_list(0, cut.classes.size).sum(shot => matched_time(cut, shot))
+
+  // Only unmatched shots are material that the other edition lacks, so a recap never is.
+  claim result.unmatched.shots == cut.classes.count(class => class == :unmatched)
+  claim result.unmatched.time
+    == range_list(0, cut.classes.size).sum(shot => unmatched_time(cut, shot))
+
+  var matched = Amount {}, repeated = Amount {}, unmatched = Amount {}
+  for shot, class in cut.classes {
+    length = cut.edition.shot_length(shot)
+    match class {
+      :matched(_) => matched.add(length)
+      :repeated(_) => repeated.add(length)
+      :unmatched => unmatched.add(length)
+    }
+  }
+
+  Tally { matched, repeated, unmatched }
+}
+
+fn Amount.add(edit self, length: Int) {
+  @shots += 1
+  @time += length
+}
+
+spec fn matched_time(cut: Cut, shot: Int) -> Int {
+  if cut.classes.get(shot) is some(:matched(_)) { cut.edition.shot_length(shot) } else { 0 }
+}
+
+spec fn unmatched_time(cut: Cut, shot: Int) -> Int {
+  if cut.classes.get(shot) is some(:unmatched) { cut.edition.shot_length(shot) } else { 0 }
+}
