@@ -1,0 +1,78 @@
+// Two editions after matching, with the questions that the page asks of them.
+import ./clock
+import ./comparison { Comparison, Cut, Side }
+import ./edition { Edition, Span, Stamp }
+import ./lookup { Answer }
+import ./matching/matcher
+import ./passages { Passage }
+
+// A time in one of the two editions.
+pub data Spot { side: Side, time: Int }
+
+pub type Analysis {
+  pub readonly comparison: Comparison,
+  their_passages: List<Passage>,
+  my_passages: List<Passage>,
+}
+
+pub fn Analysis.new(take theirs: Edition, take mine: Edition) -> Analysis {
+  comparison = matcher.compare(theirs, mine)
+  Analysis {
+    their_passages: passages.of(comparison, :theirs),
+    my_passages: passages.of(comparison, :mine),
+    comparison,
+  }
+}
+
+pub fn Analysis.cut(self, side: Side) -> read Cut { @comparison.cut(side) }
+
+pub fn Analysis.edition(self, side: Side) -> read Edition { @comparison.cut(side).edition }
+
+pub fn Analysis.passages(self, side: Side) -> [Passage] {
+  if side == :theirs { @their_passages } else { @my_passages }
+}
+
+pub fn Analysis.translate(self, spot: Spot) -> Answer {
+  lookup.translate(@comparison, spot.side, spot.time)
+}
+
+pub fn Analysis.stamp(self, spot: Spot) -> Stamp { @edition(spot.side).stamp_at(spot.time) }
+
+pub fn Analysis.passage_at(self, spot: Spot) -> Passage {
+  passages.containing(@passages(spot.side), @edition(spot.side).shot_at(spot.time))
+}
+
+pub fn Analysis.middle_of(self, side: Side, shots: Span) -> Spot {
+  edition = @edition(side)
+  Spot { side, time: (edition.cuts[shots.from] + edition.cuts[shots.to]) / 2 }
+}
+
+// Writes when some shots play, such as "Ep 7 · 21:03–23:40".
+pub fn Analysis.when(self, side: Side, shots: Span) -> Text {
+  edition = @edition(side)
+  (start, last) =
+    (edition.stamp_at(edition.cuts[shots.from]), edition.stamp_at(edition.cuts[shots.to] - 1))
+  end = Stamp { ..last, offset: last.offset + 1 }
+  "{start.text()}–{if end.episode == start.episode { clock.text(end.offset) } else { end.text() }}"
+}
+
+// A scene takes its name from either list, and a repeat takes its original's.
+pub fn Analysis.scene_name(self, side: Side, shot: Int) -> Text? {
+  cut = @cut(side)
+  original = cut.original_of(shot)
+  if cut.edition.scene_name(original) is some(name) { return name }
+  :matched(twin) = cut.classes[original] else return none
+  @edition(side.other()).scene_name(twin.there.from)
+}
+
+// Whether a moved passage comes later in the other edition's story than in this one's.
+pub fn Analysis.is_delayed(self, side: Side, moved: Passage) -> Bool {
+  before = @passages(side).last_where(it => it.kind == :shared and it.shots.to <= moved.shots.from)
+  anchor = before?.counterpart(@cut(side)) else return true
+  moved.counterpart(@cut(side)) is some(there) and there.from >= anchor.to
+}
+
+// The longest passage of a kind, which makes a good example of it.
+pub fn Analysis.example(self, side: Side, kind: passages.Kind) -> Passage? {
+  @passages(side).filter(it => it.kind == kind).max_by(it => @edition(side).length_of(it.shots))
+}

@@ -1,0 +1,28 @@
+// Reads the episode and time that someone has typed.
+import ./clock
+import ./edition { Edition, Stamp }
+
+pub data Problem { message: Text }
+
+pub fn time_in(edition: Edition, episode: Int, typed: Str) -> Int {
+  offset = read_offset(typed.trim())
+    else fail Problem { message: "Type a time such as 23:14 or 1:02:30, or just the minute." }
+  edition.time_of(Stamp { episode, offset }) catch e {
+    message = match e {
+      :no_such_episode => "This edition has no episode {episode}."
+      :past_the_end(length) => "Episode {episode} ends at {clock.text(length)}."
+    }
+
+    fail Problem { message }
+  }
+}
+
+// People say "minute 23", so a bare number is in minutes. "23.14" could mean two things, and is
+// refused.
+fn read_offset(typed: Str) -> Int? {
+  clock.read(if typed.has(':') { typed } else { "{typed}:00" })
+}
+
+expect read_offset("23") == 1_380_000
+expect read_offset("23:14") == 1_394_000
+expect read_offset("23.14") is none and read_offset("") is none

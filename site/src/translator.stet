@@ -1,0 +1,164 @@
+// The form that takes an episode and a time, and its answer.
+import icons { Icon }
+
+import ./analysis { Spot }
+import ./clock
+import ./comparison { Side }
+import ./library
+import ./lookup { Link, Neighbors }
+import ./marker
+import ./passages { Kind }
+import ./wording
+
+pub view Translator() {
+  <section class="translator" aria-label="Translate a time">
+    <Question/>
+    <button
+      class="icon swap"
+      aria-label="Swap the editions"
+      data-tip="Ask from the other edition"
+      on.click={marker.swap_sides()}
+    >
+      <Icon name={icons.arrow_right_left}/>
+    </button>
+    <div class="answer" role="status">
+      if marker.problem is some(problem) {
+        <p class="eyebrow">"In {wording.name(marker.spot.side.other())}"</p>
+        <p class="problem">{problem}</p>
+      } else {
+        <Answer/>
+      }
+    </div>
+  </section>
+}
+
+view Question() {
+  live side = marker.spot.side
+
+  <form class="question" on.submit={marker.enter(marker.episode, marker.typed_time)}>
+    <p class="eyebrow">"In {wording.name(@side)}"</p>
+    <div class="fields">
+      <label>
+        "Episode"
+        <select value={marker.episode} on.change={marker.enter(value, marker.typed_time)}>
+          for episode in library.analysis.edition(@side).episodes {
+            <option value="{episode.number}">"{episode.number}"</option>
+          }
+        </select>
+      </label>
+      <label>
+        "Time"
+        <input
+          autocomplete="off"
+          placeholder="23:14"
+          aria-invalid={marker.problem is not none}
+          value={marker.typed_time}
+          on.input={marker.enter(marker.episode, value)}
+        />
+      </label>
+    </div>
+    <div class="examples">
+      "Try"
+      <Example label="a shared scene" side={:theirs} kind={:shared}/>
+      <Example label="a cut one" side={:theirs} kind={:unique}/>
+      <Example label="a moved one" side={:theirs} kind={:moved}/>
+      <Example label="a recap" side={:mine} kind={:recap}/>
+    </div>
+  </form>
+}
+
+view Example(label: Str, side: Side, kind: Kind) {
+  if library.analysis.example(side, kind) is some(passage) {
+    <button
+      type="button"
+      class="small example tone-{wording.tone(side, kind).name}"
+      on.click={marker.place(marker.whole_second(library.analysis.middle_of(side, passage.shots)))}
+    >
+      {label}
+    </button>
+  }
+}
+
+view Answer() {
+  live side = marker.spot.side
+
+  // A repeat is answered by its original.
+  live original = Spot { side: @side, time: marker.answer.repeat_of else marker.spot.time }
+  live passage = library.analysis.passage_at(@original)
+  live scene =
+    library.analysis.scene_name(@side, library.analysis.edition(@side).shot_at(@original.time))
+
+  <div class="verdict tone-{wording.tone(@side, @passage.kind).name}">
+    <p class="eyebrow">"In {wording.name(@side.other())}"</p>
+    match marker.answer.outcome {
+      :found(time) => {
+        stamp = library.analysis.stamp(Spot { side: @side.other(), time })
+        <p class="headline">"Episode {stamp.episode} at {clock.text(stamp.offset)}"</p>
+      }
+      :missing(_) => <p class="headline">"This moment is missing"</p>
+    }
+    if @scene is some(name) { <p class="scene">{name}</p> }
+    if marker.answer.repeat_of is not none { <RepeatNote original={@original}/> }
+    match @passage.kind {
+      :moved => {
+        direction = if library.analysis.is_delayed(@side, @passage) { "later" } else { "earlier" }
+        <p class="note">
+          "This scene was moved. It comes {direction} in {wording.name(@side.other())}."
+        </p>
+      }
+      :unique => {
+        length = library.analysis.edition(@side).length_of(@passage.shots)
+        <p class="note">
+          "Only {wording.name(@side)} has {library.analysis.when(@side, @passage.shots)} ({clock.duration(length)})."
+        </p>
+      }
+      else => {}
+    }
+  </div>
+  if marker.answer.outcome is :missing(around) { <Survivors around={around}/> }
+}
+
+view RepeatNote(original: Spot) {
+  live opening = match library.analysis.passage_at(marker.spot).kind {
+    :preview => "You asked about a preview of "
+    :titles => "You asked about titles or credits, first shown at "
+    else => "You asked about a recap of "
+  }
+
+  <p class="note repeat">
+    {@opening}
+    <button class="link" on.click={marker.place(original)}>
+      {library.analysis.stamp(original).text()}
+    </button>
+    "."
+  </p>
+}
+
+view Survivors(around: Neighbors) {
+  <div class="survivors">
+    <Survivor
+      title="Just before the gap"
+      link={around.before}
+      otherwise="Nothing earlier is shared"
+    />
+    <Survivor title="Just after the gap" link={around.after} otherwise="Nothing later is shared"/>
+  </div>
+}
+
+view Survivor(title: Str, link: Link?, otherwise: Str) {
+  live side = marker.spot.side
+
+  if link is some(moment) {
+    here = Spot { side: @side, time: moment.here }
+    there = Spot { side: @side.other(), time: moment.there }
+    <button class="plain survivor" on.click={marker.place(here)}>
+      <small>{title}</small>
+      <strong>{library.analysis.stamp(there).text()}</strong>
+      <small>
+        "{library.analysis.stamp(here).text()} in {if @side == :theirs { "theirs" } else { "yours" }}"
+      </small>
+    </button>
+  } else {
+    <p class="survivor"><small>{otherwise}</small></p>
+  }
+}
