@@ -10,7 +10,8 @@
   --line: #2a3242;
 }
 
-body { background: #0e121a }
+:root, body { background: #0e121a }
+p { margin: 0 }
 
 main {
   display: grid;

@@ -1,5 +1,6 @@
 import widgets/tooltips
 
+import ./editor
 import ./library
 import ./translator { Translator }
 
@@ -10,6 +11,7 @@ view Page() {
         <h1>"Two Cuts of One Drama"</h1>
         <p><cite>{library.title}</cite> ", matched by the rhythm of its shots"</p>
       </hgroup>
+      <editor.SeriesButtons/>
     </header>
     <Translator/>
     <tooltips.Tooltips/>

@@ -41,7 +41,7 @@ test "a friend's time in the invented series leads to the same frame of the recu
     asked = their_start.ceil() + 1.0
     tab.type("Episode", "{their_episode}")
     tab.type("Time", clock_text(asked))
-    expected = my_start + (asked - their_start) * 23.976 / 25.0
+    expected = my_start + (asked + 0.5 - their_start) * 23.976 / 25.0
     expect tab.texts(css(".headline")) == ["Episode {my_episode} at {clock_text(expected)}"]
     expect tab.texts(css(".verdict .scene")) == [name]
   }

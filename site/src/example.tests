@@ -3,6 +3,8 @@
 //
 //     theirs  Ep 1: Ferry, Pier, Market, Storm     Ep 2: a recap of Pier, Letter, Wedding, Goat
 //     mine    Ep 1: Ferry, Market     Ep 2: a recap of Market, Letter, Wedding     Ep 3: Goat, Storm, Dream
+import test_tabs { BrowserTab, open_tab }
+
 import ./analysis { Analysis }
 import ./lists { scene, stretched }
 import ./shot_list
@@ -37,6 +39,22 @@ pub fn my_list() -> Text {
 
 pub fn analyzed() -> Analysis {
   Analysis(shot_list.read(their_list()), shot_list.read(my_list()))
+}
+
+pub fn open_with(theirs: Str, mine: Str) -> BrowserTab {
+  tab = open_tab("/")
+  tab.click("Use your own lists")
+  tab.type("Your friends' edition", theirs)
+  tab.type("Your edition", mine)
+  tab.click("Match them")
+  tab
+}
+
+pub fn open_example() -> BrowserTab { open_with(their_list(), my_list()) }
+
+pub fn ask(tab: BrowserTab, episode: Int, time: Str) {
+  tab.type("Episode", "{episode}")
+  tab.type("Time", time)
 }
 
 test "the example is matched as its plan says" {

@@ -1,15 +1,60 @@
-// The series that's open.
+// The series that's open, which is the invented one or someone's own.
+import json { Json }
+import storage
+
 import ./analysis { Analysis }
 import ./sample/plot
 import ./sample/studio
 import ./shot_list
 
-pub var title: Text = plot.title
-pub var analysis = sample()
+pub data Lists is Json { title: Text = "", theirs: Text = "", mine: Text = "" }
 
-fn sample() -> Analysis {
+// Someone's own lists are kept even while they look at the invented series.
+data Saved is Json { lists: Lists = Lists {}, is_open: Bool = false }
+
+data Opened { title: Text, analysis: Analysis, is_invented: Bool }
+
+live saved = storage.slot("lists", Saved {})
+
+// This doesn't follow `saved`, so that another tab can't swap the series under someone's eyes.
+var opened = first_opened()
+
+pub live title = @opened.title
+pub live analysis = @opened.analysis
+pub live is_invented = @opened.is_invented
+pub live own_lists = @saved.value.lists
+
+fn first_opened() -> Opened {
+  if not @saved.value.is_open { return invented() }
+  own(@saved.value.lists) catch _ { invented() }
+}
+
+fn own(lists: Lists) -> Opened {
+  name = if lists.title.is_blank() { "Your series" } else { lists.title.trim() }
+  Opened { title: name, analysis: analyze(lists), is_invented: false }
+}
+
+fn invented() -> Opened {
+  analyzed = analyze(invented_lists()) catch e { panic("the supplied lists can be read") }
+  Opened { title: plot.title, analysis: analyzed, is_invented: true }
+}
+
+fn analyze(lists: Lists) -> Analysis {
+  Analysis(shot_list.read(lists.theirs), shot_list.read(lists.mine))
+}
+
+pub fn invented_lists() -> Lists {
   series = studio.produce(plot.seed)
-  Analysis(shot_list.read(series.original_list()), shot_list.read(series.recut_list())) catch e {
-    panic("the supplied lists can be read")
-  }
+  Lists { title: plot.title, theirs: series.original_list(), mine: series.recut_list() }
+}
+
+// Fails, and changes nothing, if either list can't be read.
+pub fn open_own(lists: Lists) {
+  @opened = own(lists)
+  @saved.set(Saved { lists, is_open: true })
+}
+
+pub fn open_invented() {
+  @opened = invented()
+  @saved.change(it => it.is_open = false)
 }

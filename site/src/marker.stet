@@ -20,15 +20,22 @@ fn opening_spot() -> Spot {
   passages = analysis.passages(:theirs)
   cuts = passages.filter(passage => passage.kind == :unique)
   passage = cuts.get(cuts.size * 2 / 5) else passages[0]
-  whole_second(analysis.middle_of(:theirs, passage.shots))
+  as_typed(analysis.middle_of(:theirs, passage.shots))
 }
 
-// Rounds down to the time that the field will show, unless that's in another passage.
-pub fn whole_second(exact: Spot) -> Spot {
+// Rounds to the moment that the fields will name, unless that's in another passage.
+pub fn as_typed(exact: Spot) -> Spot {
   analysis = library.analysis
-  rounded = Spot { ..exact, time: exact.time - analysis.stamp(exact).offset % clock.second }
+  rounded = Spot {
+    ..exact,
+    time: question.middle_of_second(analysis.edition(exact.side), exact.time),
+  }
+
   if analysis.passage_at(rounded) == analysis.passage_at(exact) { rounded } else { exact }
 }
+
+// Call this whenever another series is opened.
+pub fn start_over() { place(opening_spot()) }
 
 pub fn place(new_spot: Spot) {
   stamp = library.analysis.stamp(new_spot)

@@ -7,7 +7,7 @@ pub data Problem { message: Text }
 pub fn time_in(edition: Edition, episode: Int, typed: Str) -> Int {
   offset = read_offset(typed.trim())
     else fail Problem { message: "Type a time such as 23:14 or 1:02:30, or just the minute." }
-  edition.time_of(Stamp { episode, offset }) catch e {
+  time = edition.time_of(Stamp { episode, offset }) catch e {
     message = match e {
       :no_such_episode => "This edition has no episode {episode}."
       :past_the_end(length) => "Episode {episode} ends at {clock.text(length)}."
@@ -15,6 +15,16 @@ pub fn time_in(edition: Edition, episode: Int, typed: Str) -> Int {
 
     fail Problem { message }
   }
+
+  if typed.has('.') { time } else { middle_of_second(edition, time) }
+}
+
+// A player shows 23:14 for a whole second. Taking the middle of it keeps the answer from being
+// early, and from slipping to 23:13 when it's translated back.
+pub fn middle_of_second(edition: Edition, time: Int) -> Int {
+  episode = edition.episode_at(time)
+  start = time - (time - episode.start) % clock.second
+  (start + min(start + clock.second, episode.end)) / 2
 }
 
 // People say "minute 23", so a bare number is in minutes. "23.14" could mean two things, and is

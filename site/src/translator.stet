@@ -72,7 +72,7 @@ view Example(label: Str, side: Side, kind: Kind) {
     <button
       type="button"
       class="small example tone-{wording.tone(side, kind).name}"
-      on.click={marker.place(marker.whole_second(library.analysis.middle_of(side, passage.shots)))}
+      on.click={marker.place(marker.as_typed(library.analysis.middle_of(side, passage.shots)))}
     >
       {label}
     </button>

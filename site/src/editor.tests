@@ -1,0 +1,83 @@
+import test_tabs { css, open_tab, role }
+
+import ./example { my_list, open_example, their_list }
+
+with test_tabs
+
+test "each list is summed up as it's typed" {
+  tab = open_tab("/")
+  tab.click("Use your own lists")
+  tab.type("Your friends' edition", their_list())
+  tab.type("Your edition", "4.5")
+  expect tab.texts(css(".under p")) == ["2 episodes, 96 shots, 8 min", "1 episode, 1 shot, 5 s"]
+}
+
+test "a list with a mistake is refused, and the open series stays" {
+  tab = open_tab("/")
+  tab.click("Use your own lists")
+  tab.type("Your friends' edition", "4.5\n3 oops")
+  tab.click("Match them")
+  expect tab.texts(css(".under .danger")) == [
+    "Line 2: “oops” isn't a shot length in seconds, such as 4.2.",
+    "There are no shot lengths here yet.",
+  ]
+  tab.click("Close")
+  expect tab.texts(css("cite")) == ["The Salt Letters"]
+}
+
+test "closing the dialog keeps what was typed" {
+  tab = open_tab("/")
+  tab.click("Use your own lists")
+  tab.type("Your edition", "4.5 3")
+  tab.press("escape")
+  expect tab.count(role(:dialog)) == 0
+  tab.click("Use your own lists")
+  expect tab.value("Your edition") == "4.5 3"
+}
+
+test "a file fills the list that it's dropped on, unless it isn't text" {
+  tab = open_tab("/")
+  tab.click("Use your own lists")
+  tab.add_file("recut.txt", "text/plain", my_list().bytes)
+  tab.add_file("film.mp4", "video/mp4", [0xff, 0xfe, 0x80])
+  tab.drop_files("Your edition", ["recut.txt"])
+  expect tab.value("Your edition") == my_list() and tab.value("Your friends' edition") == ""
+  tab.drop_files("Your edition", ["film.mp4"])
+  expect tab.texts(css(".under .danger")) == ["film.mp4 isn't a text file."]
+  expect tab.value("Your edition") == my_list()
+}
+
+test "your lists outlast a reload, and a look at the invented series" {
+  tab = open_example()
+  tab.reload()
+  expect tab.texts(css("cite")) == ["Your series"] and tab.count(css("form option")) == 2
+  tab.click("Show the invented series")
+  tab.reload()
+  expect tab.texts(css("cite")) == ["The Salt Letters"] and tab.count(css("form option")) == 16
+  tab.click("Use your own lists")
+  expect tab.value("Your edition") == my_list()
+}
+
+test "lists that can't be saved are matched anyway" {
+  tab = open_tab("/")
+  tab.set_storage_full(true)
+  tab.click("Use your own lists")
+  tab.click("Fill in the invented series")
+  tab.type("Title", "Cartas de sal")
+  tab.click("Match them")
+  expect tab.texts(css("cite")) == ["Cartas de sal"] and tab.count(role(:alert)) > 0
+}
+
+test "saved lists that can't be read give way to the invented series" {
+  tab = open_tab("/")
+  tab.store(:local, "lists", `{"lists":{"theirs":"oops","mine":"4"},"is_open":true}`)
+  tab.reload()
+  expect tab.texts(css("cite")) == ["The Salt Letters"]
+}
+
+test "lists that are saved in another tab don't disturb this one" {
+  first = open_tab("/")
+  before = first.texts(css(".answer"))
+  _ = open_example()
+  expect first.texts(css(".answer")) == before
+}
