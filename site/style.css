@@ -21,6 +21,12 @@ main {
   margin-inline: auto;
   padding: 1rem clamp(0.75rem, 2.5vw, 2rem) 4rem;
   background: none;
+
+  /* The look's controls take the panels' blue-gray. */
+  --secondary: #232b3a;
+  --muted: #1c2330;
+  --accent: #2c3648;
+  --border: var(--line);
 }
 
 /* Each kind of passage has one color, wherever it appears. */

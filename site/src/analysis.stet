@@ -76,3 +76,10 @@ pub fn Analysis.is_delayed(self, side: Side, moved: Passage) -> Bool {
 pub fn Analysis.example(self, side: Side, kind: passages.Kind) -> Passage? {
   @passages(side).filter(it => it.kind == kind).max_by(it => @edition(side).length_of(it.shots))
 }
+
+// The page opens on a cut from the middle of the series, where there's something to see.
+pub fn Analysis.opening_spot(self) -> Spot {
+  cuts = @their_passages.filter(passage => passage.kind == :unique)
+  passage = cuts.get(cuts.size / 2) else @their_passages[0]
+  @middle_of(:theirs, passage.shots)
+}

@@ -2,6 +2,7 @@ import widgets/tooltips
 
 import ./editor
 import ./library
+import ./stage/stage { Stage }
 import ./translator { Translator }
 
 view Page() {
@@ -14,6 +15,7 @@ view Page() {
       <editor.SeriesButtons/>
     </header>
     <Translator/>
+    <Stage/>
     <tooltips.Tooltips/>
   </main>
 }

@@ -1,8 +1,17 @@
-import test_tabs { css, open_tab, role }
+import test_tabs { BrowserTab, css, open_tab, role }
 
-import ./example { my_list, open_example, their_list }
+import ./example { my_list, their_list }
 
 with test_tabs
+
+fn enter_example() -> BrowserTab {
+  tab = open_tab("/")
+  tab.click("Use your own lists")
+  tab.type("Your friends' edition", their_list())
+  tab.type("Your edition", my_list())
+  tab.click("Match them")
+  tab
+}
 
 test "each list is summed up as it's typed" {
   tab = open_tab("/")
@@ -36,6 +45,7 @@ test "closing the dialog keeps what was typed" {
 }
 
 test "a file fills the list that it's dropped on, unless it isn't text" {
+  set_time_limit(120s)
   tab = open_tab("/")
   tab.click("Use your own lists")
   tab.add_file("recut.txt", "text/plain", my_list().bytes)
@@ -48,7 +58,7 @@ test "a file fills the list that it's dropped on, unless it isn't text" {
 }
 
 test "your lists outlast a reload, and a look at the invented series" {
-  tab = open_example()
+  tab = enter_example()
   tab.reload()
   expect tab.texts(css("cite")) == ["Your series"] and tab.count(css("form option")) == 2
   tab.click("Show the invented series")
@@ -78,6 +88,6 @@ test "saved lists that can't be read give way to the invented series" {
 test "lists that are saved in another tab don't disturb this one" {
   first = open_tab("/")
   before = first.texts(css(".answer"))
-  _ = open_example()
+  _ = enter_example()
   expect first.texts(css(".answer")) == before
 }

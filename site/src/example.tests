@@ -3,7 +3,8 @@
 //
 //     theirs  Ep 1: Ferry, Pier, Market, Storm     Ep 2: a recap of Pier, Letter, Wedding, Goat
 //     mine    Ep 1: Ferry, Market     Ep 2: a recap of Market, Letter, Wedding     Ep 3: Goat, Storm, Dream
-import test_tabs { BrowserTab, open_tab }
+import json
+import test_tabs { BrowserTab, open_blank_tab }
 
 import ./analysis { Analysis }
 import ./lists { scene, stretched }
@@ -41,12 +42,16 @@ pub fn analyzed() -> Analysis {
   Analysis(shot_list.read(their_list()), shot_list.read(my_list()))
 }
 
+// Opens the page with these lists already saved. Few frames a second keep the tests quick.
 pub fn open_with(theirs: Str, mine: Str) -> BrowserTab {
-  tab = open_tab("/")
-  tab.click("Use your own lists")
-  tab.type("Your friends' edition", theirs)
-  tab.type("Your edition", mine)
-  tab.click("Match them")
+  tab = open_blank_tab()
+  tab.set_frame_rate(5)
+  tab.store(
+    :local,
+    "lists",
+    json.fill(`{"lists": {"theirs": ?, "mine": ?}, "is_open": true}`, theirs, mine),
+  )
+  tab.visit("/")
   tab
 }
 

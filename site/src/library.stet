@@ -35,7 +35,7 @@ fn own(lists: Lists) -> Opened {
 }
 
 fn invented() -> Opened {
-  analyzed = analyze(invented_lists()) catch e { panic("the supplied lists can be read") }
+  analyzed = analyze(invented_lists()) catch e { panic("{e.message()}") }
   Opened { title: plot.title, analysis: analyzed, is_invented: true }
 }
 

@@ -3,8 +3,9 @@ import ./analysis { Spot }
 import ./clock
 import ./library
 import ./question
+import ./stage/viewport
 
-pub var spot = opening_spot()
+pub var spot = as_typed(library.analysis.opening_spot())
 pub var episode = library.analysis.stamp(@spot).episode
 pub var typed_time = clock.text(library.analysis.stamp(@spot).offset)
 
@@ -13,15 +14,6 @@ pub var typed_time = clock.text(library.analysis.stamp(@spot).offset)
 pub var problem: Text? = none
 
 pub live answer = library.analysis.translate(@spot)
-
-// The page opens beside a cut from the middle of the series, where there's something to see.
-fn opening_spot() -> Spot {
-  analysis = library.analysis
-  passages = analysis.passages(:theirs)
-  cuts = passages.filter(passage => passage.kind == :unique)
-  passage = cuts.get(cuts.size * 2 / 5) else passages[0]
-  as_typed(analysis.middle_of(:theirs, passage.shots))
-}
 
 // Rounds to the moment that the fields will name, unless that's in another passage.
 pub fn as_typed(exact: Spot) -> Spot {
@@ -35,8 +27,17 @@ pub fn as_typed(exact: Spot) -> Spot {
 }
 
 // Call this whenever another series is opened.
-pub fn start_over() { place(opening_spot()) }
+pub fn start_over() {
+  place(as_typed(library.analysis.opening_spot()))
+  viewport.start_over()
+}
 
+pub fn go_to(new_spot: Spot) {
+  place(new_spot)
+  viewport.show(new_spot)
+}
+
+// Moves the marker, and leaves the stage where it is.
 pub fn place(new_spot: Spot) {
   stamp = library.analysis.stamp(new_spot)
   (@spot, @episode, @typed_time, @problem) =
@@ -55,6 +56,7 @@ pub fn enter(new_episode: Int, new_time: Str) {
   }
 
   @problem = none
+  viewport.show(@spot)
 }
 
 // Asks from the other edition, at the same moment or as near to it as that edition gets.
@@ -64,5 +66,5 @@ pub fn swap_sides() {
     :missing(around) => around.after?.there else around.before?.there else 0
   }
 
-  place(Spot { side: @spot.side.other(), time })
+  go_to(Spot { side: @spot.side.other(), time })
 }

@@ -56,6 +56,7 @@
 .survivor {
   display: grid;
   align-content: center;
+  justify-content: start;
   gap: 0;
   padding: 0.35rem 0.75rem;
   border: 1px solid var(--line);

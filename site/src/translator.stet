@@ -72,7 +72,7 @@ view Example(label: Str, side: Side, kind: Kind) {
     <button
       type="button"
       class="small example tone-{wording.tone(side, kind).name}"
-      on.click={marker.place(marker.as_typed(library.analysis.middle_of(side, passage.shots)))}
+      on.click={marker.go_to(marker.as_typed(library.analysis.middle_of(side, passage.shots)))}
     >
       {label}
     </button>
@@ -127,7 +127,7 @@ view RepeatNote(original: Spot) {
 
   <p class="note repeat">
     {@opening}
-    <button class="link" on.click={marker.place(original)}>
+    <button class="link" on.click={marker.go_to(original)}>
       {library.analysis.stamp(original).text()}
     </button>
     "."
@@ -151,7 +151,7 @@ view Survivor(title: Str, link: Link?, otherwise: Str) {
   if link is some(moment) {
     here = Spot { side: @side, time: moment.here }
     there = Spot { side: @side.other(), time: moment.there }
-    <button class="plain survivor" on.click={marker.place(here)}>
+    <button class="plain survivor" on.click={marker.go_to(here)}>
       <small>{title}</small>
       <strong>{library.analysis.stamp(there).text()}</strong>
       <small>

@@ -2,14 +2,14 @@
 import ./comparison { Side }
 import ./passages { Kind }
 
-// Each has a class in style.css, such as "tone-lacking".
-pub table Tone | label: Str {
-  shared       | "In both"
-  lacking      | "Missing from yours"
-  moved        | "Moved"
-  recap        | "Recap or preview"
-  titles       | "Titles and credits"
-  extra        | "Only in yours"
+// Each has a class in style.css, such as "tone-lacking". Later ones are drawn over earlier ones.
+pub table Tone | label: Str           | verb: Str {
+  shared       | "In both"            | "shared"
+  titles       | "Titles and credits" | "repeated"
+  recap        | "Recap or preview"   | "repeated"
+  moved        | "Moved"              | "moved"
+  extra        | "Only in yours"      | "added"
+  lacking      | "Missing from yours" | "cut"
 }
 
 pub table tone(side: Side, kind: Kind) -> Tone {

@@ -144,3 +144,9 @@ fn Lane.toward(self, target: Lane, fraction: F64) -> Lane {
     span: @span + (target.span - @span) * fraction,
   }
 }
+
+// Puts the leading edition at `lane`, and moves the other by as much.
+pub fn Frame.carried_by(self, lead: Side, lane: Lane) -> Frame {
+  center = @lane(lead.other()).center + lane.center - @lane(lead).center
+  frame_of(lead, lane, Lane { center, span: lane.span })
+}

@@ -1,0 +1,169 @@
+import test_tabs { BrowserTab, css, open_tab, wait }
+
+import ../example { ask, open_example }
+
+with test_tabs
+
+// The example opens fully zoomed out, with 500 seconds across 1000 units. So second t is drawn at
+// 2t + 20 on the top strip, whose inner edge is at 96, and at 2t + 39.2 on the bottom one, at 244.
+
+fn path(tab: BrowserTab, selector: Str) -> Text { tab.attribute(css(selector), "d") else "" }
+
+// Where a side's pins are, in percent of the stage's width.
+fn pins(tab: BrowserTab, side: Str) -> List<Text> {
+  if tab.count(css(".pin.{side}")) == 0 { return [] }
+  stage = tab.bounding_box("Ribbons")
+  boxes = tab.bounding_boxes(css(".pin.{side}"))
+  boxes.map(pin => ((pin.x + 1.0 - stage.x) / stage.width * 100.0).to_fixed(0))
+}
+
+fn point(tab: BrowserTab, percent: F64, y: F64) {
+  tab.point_at("Ribbons", tab.bounding_box("Ribbons").width * percent / 100.0, y)
+}
+
+fn click_at(tab: BrowserTab, percent: F64, y: F64) {
+  point(tab, percent, y)
+  tab.pointer_down()
+  tab.pointer_up()
+}
+
+// Shows two minutes of the example, centered on the marker in Market.
+fn zoomed_in() -> BrowserTab {
+  tab = open_example()
+  ask(tab, 1, "2:30")
+  tab.click("Shots")
+  tab.click("Zoom in")
+  wait(2s)
+  tab
+}
+
+test "a cut, a move and a recap are drawn where they are" {
+  tab = open_example()
+  expect path(tab, ".theirs .blocks .tone-lacking") == "M140.00 96.0V56.0H260.00V96.0Z"
+  expect path(tab, ".mine .blocks .tone-extra") == "M845.60 244.0V284.0H960.80V244.0Z"
+  expect path(tab, ".ribbons .tone-moved")
+    == "M380.00 96.0C380.00 170.0 730.40 170.0 730.40 244.0L845.60 244.0C845.60 170.0 500.00 170.0 500.00 96.0Z"
+  expect path(tab, ".wedges .tone-lacking")
+    == "M140.00 96.0C140.00 170.0 154.40 170.0 154.40 244.0L154.40 244.0C154.40 170.0 260.00 170.0 260.00 96.0Z"
+  expect path(tab, ".theirs .arcs") == "M560.00 56.0C560.00 25.0 200.00 25.0 200.00 56.0"
+  expect tab.texts(css(".callout > *")) == ["Pier", "cut · 1 min", "Storm", "moved · 58 s"]
+  expect tab.texts(css(".mine .episode")) == ["Episode 1", "Episode 2", "Episode 3"]
+  expect tab.texts(css(".theirs .tick")) == ["1:00", "2:00", "3:00", "1:00", "2:00", "3:00"]
+}
+
+test "each shot has a bar, and each matched one a thread" {
+  tab = open_example()
+  expect path(tab, ".theirs .bars .tone-shared").bytes.count(byte => byte == 'M') == 60
+  expect path(tab, ".mine .bars .tone-recap").bytes.count(byte => byte == 'M') == 12
+  expect path(tab, ".threads").bytes.count(byte => byte == 'M') == 72
+  expect path(tab, ".threads").starts_with("M20.00 96.0C20.00 170.0 39.20 170.0 39.20 244.0")
+}
+
+test "the marker is traced to its answer, or to its neighbors, or not at all" {
+  set_time_limit(120s)
+  tab = open_example()
+  ask(tab, 1, "2:30.0")
+  expect path(tab, ".trace") == "M320.00 96.0C320.00 170.0 212.00 170.0 212.00 244.0"
+  expect (pins(tab, "theirs"), pins(tab, "mine")) == (["32"], ["21"])
+  ask(tab, 1, "1:30")
+  expect tab.count(css(".trace.neighbor")) == 2 and pins(tab, "mine").is_empty()
+  ask(tab, 1, "what")
+  expect tab.count(css(".trace")) == 0 and tab.count(css(".pin")) == 0
+}
+
+test "a click on either strip asks from that edition" {
+  set_time_limit(120s)
+  tab = open_example()
+  click_at(tab, 32.1, 80.0)
+  expect tab.value("Time") == "2:30" and tab.texts(css(".headline")) == ["Episode 1 at 1:26"]
+  click_at(tab, 90.0, 260.0)
+  expect tab.value("Episode") == "3" and tab.texts(css(".verdict .scene")) == ["Dream"]
+  point(tab, 20.1, 80.0)
+  expect tab.texts(css(".readout")) == ["Ep 1 · 1:30 Pier"]
+}
+
+test "dragging one edition scrolls both, and doesn't change the question" {
+  set_time_limit(120s)
+  tab = zoomed_in()
+  expect (pins(tab, "theirs"), pins(tab, "mine")) == (["50"], ["50"])
+  point(tab, 50.0, 80.0)
+  tab.pointer_down()
+  point(tab, 40.0, 80.0)
+  point(tab, 30.0, 80.0)
+  tab.pointer_up()
+  wait(2s)
+
+  // Mine runs 4% fast, so it scrolls 4% less.
+  expect (pins(tab, "theirs"), pins(tab, "mine")) == (["30"], ["31"])
+  expect tab.value("Time") == "2:30"
+}
+
+test "a drag that the browser interrupts is let go" {
+  set_time_limit(120s)
+  tab = zoomed_in()
+  tab.finger_down("Ribbons", 300.0, 80.0)
+  tab.cancel_touch()
+  point(tab, 90.0, 80.0)
+  wait(1s)
+  expect pins(tab, "theirs") == ["50"] and tab.value("Time") == "2:30"
+}
+
+test "a pinch zooms" {
+  set_time_limit(120s)
+  tab = open_example()
+  expect tab.is_disabled("Zoom out")
+  tab.finger_down("Ribbons", 300.0, 80.0)
+  tab.finger_down("Ribbons", 400.0, 80.0, finger: 2)
+  tab.finger_move("Ribbons", 600.0, 80.0, finger: 2)
+  tab.finger_up(finger: 2)
+  tab.finger_up()
+  expect tab.is_enabled("Zoom out") and tab.value("Time") == "1:30"
+}
+
+test "the wheel scrolls the ribbons only when it's turned sideways" {
+  set_time_limit(120s)
+  tab = zoomed_in()
+  tab.scroll_by("Ribbons", 0.0, 100.0)
+  wait(1s)
+  expect pins(tab, "theirs") == ["50"]
+  tab.scroll_by("Ribbons", tab.bounding_box("Ribbons").width / 10.0, 0.0)
+  wait(1s)
+  expect pins(tab, "theirs") == ["40"]
+}
+
+test "the keys scroll, zoom and ask" {
+  set_time_limit(120s)
+  tab = zoomed_in()
+  tab.press_in("Ribbons", "right")
+  wait(2s)
+  tab.press("enter")
+  expect tab.value("Time") == "2:42"
+  tab.press("0")
+  expect tab.is_disabled("Zoom out")
+}
+
+test "a typed time brings its answer on screen, and the zoom comes back afterward" {
+  set_time_limit(120s)
+  tab = zoomed_in()
+  ask(tab, 2, "0:30")
+  wait(2s)
+  expect pins(tab, "theirs").size == 2
+  ask(tab, 2, "2:00.0")
+  wait(2s)
+  expect tab.texts(css(".theirs .tick")).size > 4 and pins(tab, "mine") == ["50"]
+}
+
+test "opening a shorter series in the middle of a glide starts over" {
+  set_time_limit(120s)
+  tab = open_tab("/")
+  tab.set_frame_rate(5)
+  tab.click("a moved one")
+  tab.click("Use your own lists")
+  tab.type("Your friends' edition", "4 2")
+  tab.type("Your edition", "3")
+  tab.click("Match them")
+  wait(1s)
+  expect tab.texts(css(".bar h2"))
+    == ["Your friends' edition 1 episode, 6 s", "Your edition 1 episode, 3 s"]
+  expect pins(tab, "theirs").size == 1
+}
