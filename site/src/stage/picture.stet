@@ -29,7 +29,7 @@ pub view Picture(frame: Frame, pixels: F64) {
   </div>
 }
 
-view Layers(layers: List<Layer>) {
+pub view Layers(layers: List<Layer>) {
   for layer in layers { <path class="tone-{layer.tone.name}" d={layer.path}/> }
 }
 

@@ -180,3 +180,14 @@ pub fn recap_arcs(analysis: Analysis, side: Side, lane: Lane, layout: Layout) ->
 
   path
 }
+
+// Outlines the part of a picture of `whole` that `part` shows.
+pub fn window(whole: Frame, part: Frame, layout: Layout) -> Text {
+  (top, bottom) = (extent_within(whole.theirs, part.theirs), extent_within(whole.mine, part.mine))
+  ribbon(top, 0.0, bottom, layout.height)
+}
+
+fn extent_within(whole: Lane, part: Lane) -> Extent {
+  left = ((part.time_at(0.0) - whole.time_at(0.0)) / whole.span) * width
+  Extent { left: max(left, 0.0), right: min(left + part.span / whole.span * width, width) }
+}

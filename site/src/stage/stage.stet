@@ -9,6 +9,7 @@ import ../library
 import ../marker
 import ../wording { Tone }
 import ./camera
+import ./overview { Overview }
 import ./picture { Picture }
 import ./viewport
 
@@ -118,6 +119,7 @@ pub view Stage() {
       <Heading side={:mine}/>
       <Readout/>
     </div>
+    <Overview/>
     <ul class="legend">
       for tone in Tone.all { <li class="tone-{tone.name}">{tone.label}</li> }
     </ul>
