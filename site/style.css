@@ -23,6 +23,7 @@ main {
   background: none;
 
   /* The look's controls take the panels' blue-gray. */
+  --background: #0e121a;
   --secondary: #232b3a;
   --muted: #1c2330;
   --accent: #2c3648;

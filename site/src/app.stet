@@ -2,6 +2,7 @@ import widgets/tooltips
 
 import ./editor
 import ./library
+import ./report/report { Report }
 import ./stage/stage { Stage }
 import ./translator { Translator }
 
@@ -16,6 +17,7 @@ view Page() {
     </header>
     <Translator/>
     <Stage/>
+    <Report/>
     <tooltips.Tooltips/>
   </main>
 }

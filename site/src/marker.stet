@@ -37,6 +37,12 @@ pub fn go_to(new_spot: Spot) {
   viewport.show(new_spot)
 }
 
+// Goes to a moment that was chosen from further down the page.
+pub fn visit(new_spot: Spot) {
+  go_to(as_typed(new_spot))
+  Window.scroll_to("translator")
+}
+
 // Moves the marker, and leaves the stage where it is.
 pub fn place(new_spot: Spot) {
   stamp = library.analysis.stamp(new_spot)

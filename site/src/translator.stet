@@ -11,7 +11,7 @@ import ./passages { Kind }
 import ./wording
 
 pub view Translator() {
-  <section class="translator" aria-label="Translate a time">
+  <section id="translator" class="translator" aria-label="Translate a time">
     <Question/>
     <button
       class="icon swap"

@@ -1,0 +1,70 @@
+import test_tabs { BrowserTab, css, open_tab }
+
+import ../example { open_example, open_with, their_list }
+import ../sample/plot
+
+with test_tabs
+
+fn cells(tab: BrowserTab) -> List<Text> { tab.texts(css("tbody td")) }
+
+test "the totals count each shot once, and the recap of a cut scene isn't counted as missing" {
+  tab = open_example()
+  expect tab.texts(css(".ledger h2")) == ["Your edition lacks 1 min, in 1 place."]
+  expect tab.texts(css(".ledger hgroup p"))[0].starts_with("It plays 4.2% faster")
+  expect tab.texts(css(".classes.theirs dd")) == ["72", "6 min", "12", "1 min", "12", "1 min"]
+  expect tab.texts(css(".classes.mine dd")) == ["72", "5 min 46 s", "12", "58 s", "12", "58 s"]
+}
+
+test "each list says what changed, and where" {
+  tab = open_example()
+  expect cells(tab) == ["Pier", "Ep 1 · 1:00–2:00", "1 min", "After Ep 1 · 0:57"]
+  tab.click("Moved")
+  expect cells(tab) == ["Storm", "Ep 1 · 3:00–4:00", "1 min", "Later, at Ep 3 · 0:57–1:55"]
+  tab.click("Only in yours")
+  expect cells(tab) == ["Dream", "Ep 3 · 1:55–2:52", "58 s", "After Ep 1 · 3:59"]
+  tab.click("Your recaps")
+  expect cells(tab) == ["Market", "Ep 2 · 0:00–0:57", "58 s", "Recap of Ep 1 · 0:57–1:55"]
+  tab.click("Their recaps")
+  expect cells(tab) == ["Pier", "Ep 2 · 0:00–1:00", "1 min", "Recap of Ep 1 · 1:00–2:00"]
+}
+
+test "choosing a row asks about it" {
+  tab = open_example()
+  tab.click("Only in yours")
+  tab.click("Dream")
+  expect tab.texts(css(".question .eyebrow")) == ["In your edition"]
+  expect tab.value("Episode") == "3" and tab.value("Time") == "2:24"
+}
+
+test "a list can be downloaded" {
+  tab = open_example()
+  tab.click("Download this list")
+  file = tab.downloads()[0]
+  expect file.name == "Missing from yours.csv"
+  expect file.text().ends_with(
+    "Scene,In theirs,Seconds,The gap in yours\r\nPier,Ep 1 · 1:00–2:00,60.0,After Ep 1 · 0:57\r\n"
+  )
+}
+
+test "the invented series lacks just the scenes that its plot cuts, and its credits" {
+  tab = open_tab("/")
+  listed = tab.texts(css("tbody .row-link"))
+  planned = plot.beats.filter(beat => beat.fate is :cut | :trimmed).map(beat => beat.name)
+  expect listed.sorted() == (planned + ["Closing credits"]).sorted()
+  tab.click("Moved")
+  expect tab.texts(css("tbody .row-link"))
+    == plot.beats.filter(beat => beat.fate is :delayed(_)).map(beat => beat.name)
+}
+
+test "an edition lacks nothing of itself" {
+  tab = open_with(their_list(), their_list())
+  expect tab.texts(css(".ledger h2")) == ["Your edition lacks nothing."]
+  expect tab.texts(css(".ledger hgroup p"))[0].starts_with("The two play at the same speed.")
+  expect tab.is_visible("Your edition has everything that theirs has.")
+}
+
+test "lists with nothing in common say so" {
+  tab = open_with("4 9 2", "7.5 1")
+  expect tab.texts(css(".ledger h2")) == ["These lists have no rhythm in common."]
+  expect cells(tab) == ["3 shots", "Ep 1 · 0:00–0:15", "15 s", "Nothing is shared"]
+}

@@ -1,0 +1,106 @@
+// The rows of the lists of what changed.
+import csv
+import fields
+
+import ../analysis { Analysis, Spot }
+import ../clock
+import ../comparison { Side }
+import ../passages { Kind, Passage }
+
+// A table sorts by `order` and `length`, and shows `when` and a duration in their place.
+pub data Change {
+  side: Side,
+  order: Text,
+  middle: Int,
+  scene: Text,
+  when: Text,
+  length: Int,
+  elsewhere: Text,
+}
+
+pub Change is fields.Fields
+
+pub fn Change.spot(self) -> Spot { Spot { side: @side, time: @middle } }
+
+// What one edition has and the other lacks, and where the other skips it.
+pub fn only_in(analysis: Analysis, side: Side) -> List<Change> {
+  changes(analysis, side, kind => kind == :unique, passage => gap_in_other(analysis, side, passage))
+}
+
+fn gap_in_other(analysis: Analysis, side: Side, passage: Passage) -> Text {
+  :missing(around) = analysis.translate(analysis.middle_of(side, passage.shots)).outcome
+    else panic("an unmatched shot is missing")
+  if around.before is some(link) {
+    return "After {analysis.stamp(Spot { side: side.other(), time: link.there }).text()}"
+  }
+
+  if around.after is some(link) {
+    return "Before {analysis.stamp(Spot { side: side.other(), time: link.there }).text()}"
+  }
+
+  "Nothing is shared"
+}
+
+pub fn moved(analysis: Analysis) -> List<Change> {
+  changes(
+    analysis,
+    :theirs,
+    kind => kind == :moved,
+    passage => {
+      direction = if analysis.is_delayed(:theirs, passage) { "Later" } else { "Earlier" }
+      "{direction}, at {when_shown_elsewhere(analysis, :theirs, :mine, passage)}"
+    },
+  )
+}
+
+pub fn recaps(analysis: Analysis, side: Side) -> List<Change> {
+  changes(
+    analysis,
+    side,
+    kind => kind is :recap | :preview,
+    passage => {
+      "{if passage.kind == :recap { "Recap" } else { "Preview" }} of {when_shown_elsewhere(analysis, side, side, passage)}"
+    },
+  )
+}
+
+fn when_shown_elsewhere(
+  analysis: Analysis,
+  side: Side,
+  other_side: Side,
+  passage: Passage,
+) -> Text {
+  analysis.when(
+    other_side,
+    passage.counterpart(analysis.cut(side)) else panic("it isn't unmatched"),
+  )
+}
+
+fn changes(
+  analysis: Analysis,
+  side: Side,
+  includes: fn(Kind) -> Bool,
+  elsewhere: fn(Passage) -> Text,
+) -> List<Change> {
+  analysis.passages(side).filter(passage => includes(passage.kind)).map(passage => Change {
+    side,
+    order: passage.shots.from.zero_pad(6),
+    middle: analysis.middle_of(side, passage.shots).time,
+    scene: analysis.scene_name(side, passage.shots.middle())
+      else passage.shots.size().with_noun("shot", "shots"),
+    when: analysis.when(side, passage.shots),
+    length: analysis.edition(side).length_of(passage.shots),
+    elsewhere: elsewhere(passage),
+  })
+}
+
+pub fn as_csv(list: [Change], when_title: Str, elsewhere_title: Str) -> Text {
+  var writer = csv.Writer.for_people(',')
+  writer.write_row(["Scene", when_title, "Seconds", elsewhere_title])
+  for change in list {
+    seconds = (F64(change.length) / F64(clock.second)).to_fixed(1)
+    writer.write_row([change.scene, change.when, seconds, change.elsewhere])
+  }
+
+  writer.take_text()
+}
