@@ -53,7 +53,8 @@ pub fn Analysis.when(self, side: Side, shots: Span) -> Text {
   (start, last) =
     (edition.stamp_at(edition.cuts[shots.from]), edition.stamp_at(edition.cuts[shots.to] - 1))
   end = Stamp { ..last, offset: last.offset + 1 }
-  "{start.text()}–{if end.episode == start.episode { clock.text(end.offset) } else { end.text() }}"
+  if end.episode != start.episode { return "{start.text()} to {end.text()}" }
+  "{start.text()}–{clock.text(end.offset)}"
 }
 
 // A scene takes its name from either list, and a repeat takes its original's.

@@ -3,9 +3,10 @@ import widgets/tabs
 
 import ../comparison { Side }
 import ../library
-import ./changes { Changes }
+import ./guide
 import ./ledger { Ledger }
 import ./rows
+import ./tables { Changes, Guide }
 
 table Topic    | label: Str {
   lacking      | "Missing from yours"
@@ -13,6 +14,7 @@ table Topic    | label: Str {
   extra        | "Only in yours"
   my_recaps    | "Your recaps"
   their_recaps | "Their recaps"
+  guide        | "Episode guide"
 }
 
 pub view Report() {
@@ -56,6 +58,7 @@ view TopicTable(topic: Topic) {
       elsewhere="The gap in theirs"
       empty="Their edition has everything that yours has."
     />
+    :guide => <Guide entries={guide.entries(library.analysis)}/>
     :my_recaps | :their_recaps => {
       side = if topic == :my_recaps { Side.mine } else { Side.theirs }
       <Changes

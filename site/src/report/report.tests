@@ -28,6 +28,17 @@ test "each list says what changed, and where" {
   expect cells(tab) == ["Pier", "Ep 2 · 0:00–1:00", "1 min", "Recap of Ep 1 · 1:00–2:00"]
 }
 
+test "the guide has you watch as far as a moved scene, before you join the talk about its episode" {
+  tab = open_example()
+  tab.click("Episode guide")
+  expect cells(tab) == [
+    "Episode 1", "Ep 1 · 0:00–1:55", "Episode 3", "1 min",
+    "Episode 2", "Ep 2 · 0:57 to Ep 3 · 0:57", "Episode 3", "Nothing",
+  ]
+  tab.click("Episode 2")
+  expect tab.value("Episode") == "2" and tab.value("Time") == "2:00"
+}
+
 test "choosing a row asks about it" {
   tab = open_example()
   tab.click("Only in yours")

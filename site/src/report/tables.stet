@@ -1,11 +1,13 @@
-// A table of changes, each of which can be shown on the stage.
+// The report's tables. Choosing a row shows it on the stage.
 import browser
 import icons { Icon }
 import extra/data_table
 
+import ../analysis { Spot }
 import ../clock
 import ../comparison { Side }
 import ../marker
+import ./guide { Entry }
 import ./rows { Change }
 
 pub view Changes(label: Str, list: List<Change>, side: Side, elsewhere: Str, empty: Str) {
@@ -42,4 +44,26 @@ pub view Changes(label: Str, list: List<Change>, side: Side, elsewhere: Str, emp
       <data_table.Footer table={@table}/>
     </div>
   }
+}
+
+pub view Guide(entries: List<Entry>) {
+  live columns = [
+    data_table.column("episode", "Their episode", sortable: false, has_data: false),
+    data_table.column("span", "In yours", sortable: false),
+    data_table.column("caught_up", "To catch up, finish your", sortable: false),
+    data_table.column("lacking", "You miss"),
+  ]
+  live table = data_table.table(entries, entry => "{entry.number}", @columns)
+
+  <data_table.Table table={@table} label="Episode guide">
+    view cell(entry, field) {
+      match field {
+        "episode" => <button class="link row-link" on.click={marker.visit(Spot { side: :theirs, time: entry.middle })}>"Episode {entry.number}"</button>
+        "span" => "{entry.span}"
+        "caught_up" => if entry.caught_up is some(number) { "Episode {number}" } else { "—" }
+        else => if entry.lacking > 0 { "{clock.duration(entry.lacking)}" } else { "Nothing" }
+      }
+    }
+  </data_table.Table>
+  <div class="below"><data_table.Footer table={@table}/></div>
 }
