@@ -57,3 +57,5 @@ main {
 .masthead hgroup { display: flex; flex-wrap: wrap; align-items: baseline; gap: 0 1rem }
 .masthead h1 { font-size: 1.75rem; font-weight: 500 }
 .masthead cite { color: var(--foreground) }
+
+.colophon { max-width: 46rem; margin-top: 1.5rem; color: var(--muted-foreground); font-size: 0.875rem }

@@ -1,3 +1,4 @@
+import widgets/toasts
 import widgets/tooltips
 
 import ./editor
@@ -18,6 +19,10 @@ view Page() {
     <Translator/>
     <Stage/>
     <Report/>
+    <footer class="colophon">
+      "An editor's cuts are like a fingerprint. A handful of shot lengths in a row is enough to find a scene among thousands, even when it's played a little faster. Lengths are all that this page sees, so it can miss a recap made of very short clips, and the edge of a gap can be off by a shot."
+    </footer>
+    <toasts.ToastList/>
     <tooltips.Tooltips/>
   </main>
 }

@@ -39,7 +39,8 @@
   padding-inline-start: 2rem;
 }
 
-.verdict { display: grid; flex: 1 1 20rem; align-content: start; gap: 0.15rem }
+.verdict { position: relative; display: grid; flex: 1 1 20rem; align-content: start; gap: 0.15rem }
+.share { position: absolute; inset: -0.35rem -0.5rem auto auto }
 
 .headline {
   color: var(--tone);

@@ -2,6 +2,7 @@
 import icons { Icon }
 
 import ./analysis { Spot }
+import ./chat
 import ./clock
 import ./comparison { Side }
 import ./library
@@ -114,6 +115,7 @@ view Answer() {
       }
       else => {}
     }
+    <div class="share"><chat.CopyButton/></div>
   </div>
   if marker.answer.outcome is :missing(around) { <Survivors around={around}/> }
 }
