@@ -10,7 +10,19 @@
   --line: #2a3242;
 }
 
-:root, body { background: #0e121a }
+/* The page is always dark, like a cinema, and the look's controls take the panels' blue-gray. */
+@media screen {
+  :root, .dark {
+    --background: #0e121a;
+    --card: var(--panel);
+    --popover: #1c2330;
+    --muted: #1c2330;
+    --secondary: #232b3a;
+    --accent: #2c3648;
+    --border: var(--line);
+  }
+}
+
 p { margin: 0 }
 
 main {
@@ -21,13 +33,6 @@ main {
   margin-inline: auto;
   padding: 1rem clamp(0.75rem, 2.5vw, 2rem) 4rem;
   background: none;
-
-  /* The look's controls take the panels' blue-gray. */
-  --background: #0e121a;
-  --secondary: #232b3a;
-  --muted: #1c2330;
-  --accent: #2c3648;
-  --border: var(--line);
 }
 
 /* Each kind of passage has one color, wherever it appears. */

@@ -1,5 +1,6 @@
-import test_tabs { css, open_tab }
+import test_tabs { css, open_blank_tab, open_tab }
 
+import ./example { open_example, open_with }
 import ./sample/plot
 import ./sample/studio { Shot }
 
@@ -45,4 +46,20 @@ test "a friend's time in the invented series leads to the same frame of the recu
     expect tab.texts(css(".headline")) == ["Episode {my_episode} at {clock_text(expected)}"]
     expect tab.texts(css(".verdict .scene")) == [name]
   }
+}
+
+test "the page fits a phone, with every zoom control in reach" {
+  set_time_limit(120s)
+  tab = open_blank_tab()
+  tab.resize(360, 740)
+  tab.visit("/")
+  expect not tab.overflows_horizontally(css("html"))
+  expect not tab.overflows_horizontally(css(".stage .bar:first-child"))
+  expect tab.bounding_box("Zoom out").x < 320.0
+}
+
+test "nothing that's clicked or typed at random breaks the page" {
+  set_time_limit(120s)
+  tab = if each(true, false) { open_example() } else { open_with("0.001", "24:00:00 0.001") }
+  tab.run_random_steps(60)
 }

@@ -73,5 +73,6 @@ button.survivor:hover { border-color: #58bccb }
   .translator { grid-template-columns: minmax(0, 1fr) }
   .swap { justify-self: center; margin: -0.8rem 0; rotate: 90deg }
   .question, .answer { padding: 1rem }
+  .share { position: static; margin-inline-start: -0.6rem }
   .survivors { flex-basis: 100%; grid-template-columns: 1fr 1fr }
 }

@@ -19,7 +19,8 @@ pub Entry is fields.Fields
 pub fn entries(analysis: Analysis) -> List<Entry> {
   var list = List<Entry>(), caught_up: Int? = none
   (theirs, mine) = (analysis.cut(:theirs), analysis.edition(:mine))
-  for passages in analysis.passages(:theirs).chunks_by(it => theirs.edition.episode_of(it.shots.from)) {
+  for passages in analysis.passages(:theirs)
+      .chunks_by(it => theirs.edition.episode_of(it.shots.from)) {
     for passage in passages.filter(it => it.kind.is_matched()) {
       there = passage.counterpart(theirs) else continue
       caught_up = max(caught_up else 0, mine.episode_of(there.from).number)
@@ -34,8 +35,15 @@ pub fn entries(analysis: Analysis) -> List<Entry> {
     }
 
     episode = theirs.edition.episode_of(passages[0].shots.from)
-    lacking = passages.filter(it => it.kind == :unique).sum(it => theirs.edition.length_of(it.shots))
-    list.push(Entry { number: episode.number, middle: (episode.start + episode.end) / 2, span, caught_up, lacking })
+    lacking =
+      passages.filter(it => it.kind == :unique).sum(it => theirs.edition.length_of(it.shots))
+    list.push(Entry {
+      number: episode.number,
+      middle: (episode.start + episode.end) / 2,
+      span,
+      caught_up,
+      lacking,
+    })
   }
 
   list

@@ -58,7 +58,12 @@ pub view Guide(entries: List<Entry>) {
   <data_table.Table table={@table} label="Episode guide">
     view cell(entry, field) {
       match field {
-        "episode" => <button class="link row-link" on.click={marker.visit(Spot { side: :theirs, time: entry.middle })}>"Episode {entry.number}"</button>
+        "episode" => <button
+          class="link row-link"
+          on.click={marker.visit(Spot { side: :theirs, time: entry.middle })}
+        >
+          "Episode {entry.number}"
+        </button>
         "span" => "{entry.span}"
         "caught_up" => if entry.caught_up is some(number) { "Episode {number}" } else { "—" }
         else => if entry.lacking > 0 { "{clock.duration(entry.lacking)}" } else { "Nothing" }

@@ -43,7 +43,7 @@ const tick_seconds = [5, 10, 30, 60, 120, 300, 600, 1200, 1800]
 // Round times, which start again with each episode as they do in a player.
 pub fn ticks(analysis: Analysis, side: Side, lane: Lane, pixels: F64) -> List<Label> {
   per_second = F64(clock.second) / lane.span * pixels
-  seconds = tick_seconds.first_where(it => F64(it) * per_second >= 84.0) else return []
+  seconds = tick_seconds.first_where(it => F64(it) * per_second >= 64.0) else return []
   step = seconds * clock.second
   first = camera.spot_near(analysis, side, lane.time_at(0.0)).time
   last = camera.spot_near(analysis, side, lane.time_at(1.0)).time

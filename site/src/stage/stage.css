@@ -40,6 +40,10 @@ h2 small { margin-inline-start: 0.35rem; color: var(--muted-foreground); font: 0
 
 @media (max-width: 52rem) {
   .bar { padding-inline: 0.75rem }
-  .zoom { order: -1; flex-basis: 100%; justify-content: space-between }
+  .zoom { order: -1; flex: 1 0 100%; flex-wrap: wrap; justify-content: space-between }
   .readout { text-align: start; white-space: normal }
+  h2 { white-space: normal }
+
+  /* There's no room for the button that shows everything, and Series does the same. */
+  .zoom > :global(:last-child) > :global(:last-child) { display: none }
 }

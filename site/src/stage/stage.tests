@@ -48,7 +48,8 @@ test "a cut, a move and a recap are drawn where they are" {
   expect path(tab, ".theirs .arcs") == "M560.00 56.0C560.00 25.0 200.00 25.0 200.00 56.0"
   expect tab.texts(css(".callout > *")) == ["Pier", "cut · 1 min", "Storm", "moved · 58 s"]
   expect tab.texts(css(".mine .episode")) == ["Episode 1", "Episode 2", "Episode 3"]
-  expect tab.texts(css(".theirs .tick")) == ["1:00", "2:00", "3:00", "1:00", "2:00", "3:00"]
+  expect tab.texts(css(".theirs .tick"))
+    == ["0:30", "1:00", "1:30", "2:00", "2:30", "3:00", "3:30"].map(time => "{time}").repeat(2)
 }
 
 test "each shot has a bar, and each matched one a thread" {
