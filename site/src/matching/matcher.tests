@@ -114,3 +114,17 @@ test "in other series, fewer than one shot in a thousand is classed wrongly" {
   (theirs, mine) = mistakes_in(series)
   expect (theirs + mine) * 1000 < series.original.flatten().size + series.recut.flatten().size
 }
+
+test "lengths that are rounded to a tenth of a second are enough" {
+  story = stretched(scene(1, 400), 1013)
+  theirs = story.map(length => (length + 50) / 100 * 100)
+  mine = stretched(story[..150] + story[200..], 959).map(length => (length + 50) / 100 * 100)
+  comparison = compare(shot_list.read(list_of([theirs])), shot_list.read(list_of([mine])))
+  expect outline(comparison.theirs) == "150m 50u 200m"
+}
+
+// Every one of these shots fits every other, which once kept the search busy for minutes.
+test "thousands of shots that are all a few milliseconds long don't take long" {
+  episodes = List.filled(2, List.filled_by(10_000, i => 2 + i * i % 7))
+  expect outline(compared(episodes, episodes).mine) == "20000u"
+}

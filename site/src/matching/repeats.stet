@@ -8,6 +8,9 @@ import ./scan
 // Recaps are in an episode's opening minutes, and previews in its closing ones.
 const edge = 4 * clock.minute
 
+// Each of an opening's shots is tried against a whole episode, so their number has to be limited.
+const most_opening_shots = 150
+
 // A short recap is looked for in every episode, so each search has to be well clear of chance.
 const short_recap_margin = 7.0
 
@@ -65,8 +68,7 @@ pub fn mark_short(edit comparison: Comparison, side: Side) {
   var clips = List<Run>()
   for i in 1..cut.edition.episodes.size {
     (previous, episode) = (cut.edition.episodes[i - 1], cut.edition.episodes[i])
-    opening = Episode { ..episode, end: min(episode.end, episode.start + edge) }
-    area = Area { here: shots_in(cut.edition, opening), there: shots_in(cut.edition, previous) }
+    area = Area { here: opening_of(cut.edition, episode), there: shots_in(cut.edition, previous) }
     find_clips(leftovers, originals, area, edit clips)
   }
 
@@ -78,6 +80,11 @@ fn find_clips(leftovers: Rhythm, originals: Rhythm, area: Area, edit clips: List
   clips.push(clip)
   find_clips(leftovers, originals, Area { ..area, here: area.before(clip).here }, edit clips)
   find_clips(leftovers, originals, Area { ..area, here: area.after(clip).here }, edit clips)
+}
+
+fn opening_of(edition: Edition, episode: Episode) -> Span {
+  shots = shots_in(edition, Episode { ..episode, end: min(episode.end, episode.start + edge) })
+  Span { ..shots, to: min(shots.to, shots.from + most_opening_shots) }
 }
 
 fn shots_in(edition: Edition, episode: Episode) -> Span {

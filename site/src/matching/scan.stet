@@ -24,7 +24,7 @@ pub fn shared_runs(here: Rhythm, there: Rhythm) -> List<Run> {
   index = Index(there)
   var runs = List<Run>(), i = 0
   while i + seed_size <= here.lengths.size {
-    best = index.best_run(here, i, j => at_any_speed(here, there, i, j))
+    best = index.longest_run(here, i, j => at_any_speed(here, there, i, j))
     if best is some(run) and run.evidence >= needed { runs.push(run) }
     i = next_seed(i, best)
   }
@@ -38,7 +38,7 @@ pub fn repeated_runs(take shots: Rhythm) -> List<Run> {
   index = Index(shots)
   var runs = List<Run>(), i = 0
   while i + seed_size <= shots.lengths.size {
-    best = index.best_run(shots, i, j => repeat_of(shots, i, j))
+    best = index.longest_run(shots, i, j => repeat_of(shots, i, j))
     if best is some(run) and run.evidence >= needed {
       runs.push(run)
       shots.leave_out(run.here_shots())
@@ -92,8 +92,8 @@ fn Index.new(shots: Rhythm) -> Index {
   Index { places }
 }
 
-// Calls `grow` with each place that has a seed like the one at `i`, and returns the best run.
-fn Index.best_run(self, shots: Rhythm, i: Int, grow: fn(Int) -> Run?) -> Run? {
+// Calls `grow` with each place that has a seed like the one at `i`, and returns the longest run.
+fn Index.longest_run(self, shots: Rhythm, i: Int, grow: fn(Int) -> Run?) -> Run? {
   (first, second) = try ratios(shots, i)
   var best: Run? = none
 
@@ -103,7 +103,10 @@ fn Index.best_run(self, shots: Rhythm, i: Int, grow: fn(Int) -> Run?) -> Run? {
       places = @places.get(row * bins + column) else continue
       for j in places {
         run = grow(j) else continue
-        if best is some(leader) and leader.evidence >= run.evidence { continue }
+        if best is some(leader) and (leader.count, leader.evidence) >= (run.count, run.evidence) {
+          continue
+        }
+
         best = run
       }
     }
