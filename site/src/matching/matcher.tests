@@ -128,3 +128,10 @@ test "thousands of shots that are all a few milliseconds long don't take long" {
   episodes = List.filled(2, List.filled_by(10_000, i => 2 + i * i % 7))
   expect outline(compared(episodes, episodes).mine) == "20000u"
 }
+
+test "lists that are short enough to type by hand are matched" {
+  theirs: List<List<Int>> = [[4000, 2000, 7000, 3000, 9000, 5000, 6000, 2500, 8000]]
+  mine: List<List<Int>> = [[4000, 2000, 7000], [4000, 2000, 7000, 6000, 2500, 8000]]
+  comparison = compared(theirs, mine)
+  expect outline(comparison.theirs) == "3m 3u 3m" and outline(comparison.mine) == "3m 3r 3m"
+}

@@ -68,7 +68,7 @@ fn at_any_speed(here: Rhythm, there: Rhythm, i: Int, j: Int) -> Run? {
   area = Area { here: here.all(), there: there.all() }
   seed = Run { here: i, there: j, count: seed_size, stretch: 1.0, evidence: 0.0 }
   rough = rhythm.follow(here, there, area, (i, j), try stretch_of(here, there, seed))
-  if rough.count <= seed_size { return none }
+  if rough.count < seed_size { return none }
   rhythm.follow(here, there, area, (i, j), try stretch_of(here, there, rough))
 }
 

@@ -26,7 +26,7 @@ pub view Ledger() {
       </h2>
       <p class="muted">
         if @theirs.matched.shots == 0 {
-          "A match needs about six shots in a row, of varied lengths, timed to a tenth of a second."
+          "A match needs several shots in a row, of varied lengths, timed to a tenth of a second."
         } else {
           "{speed(@theirs.matched.time, @mine.matched.time)} Recaps aren't counted as missing, or as new."
         }
