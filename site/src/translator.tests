@@ -1,6 +1,7 @@
 import test_tabs { BrowserTab, css }
 
 import ./example { ask, open_example, open_with }
+import ./lists { list_of, scene }
 
 with test_tabs
 
@@ -98,4 +99,24 @@ test "editions with nothing in common have no neighbors" {
   expect survivors(tab) == ["Nothing earlier is shared", "Nothing later is shared"]
   tab.click("Swap the editions")
   expect question(tab) == "In your edition: 1, 0:00"
+}
+
+test "swapping from a missing moment goes to where the other edition resumes" {
+  tab = open_example()
+  ask(tab, 1, "1:30")
+  tab.click("Swap the editions")
+  expect question(tab) == "In your edition: 1, 0:57"
+  expect verdict(tab)[1..] == ["Episode 1 at 2:00", "Market"]
+}
+
+test "a preview and the titles each say what they are" {
+  (titles, second) = (scene(8, 8), scene(2, 200))
+  preview = second[60..68] + second[120..128]
+  theirs = [preview, titles + second, titles + scene(4, 9), titles + scene(5, 9), titles]
+  tab = open_with(list_of(theirs), list_of([second]))
+  ask(tab, 1, "0:00")
+  expect tab.texts(css(".repeat"))[0].starts_with("You asked about a preview of Ep 2")
+  ask(tab, 3, "0:05")
+  expect tab.texts(css(".repeat"))
+    == ["You asked about titles or credits, first shown at Ep 2 · 0:05."]
 }

@@ -1,6 +1,7 @@
 import test_tabs { BrowserTab, css, open_tab }
 
 import ../example { open_example, open_with, their_list }
+import ../lists { list_of, scene }
 import ../sample/plot
 
 with test_tabs
@@ -78,4 +79,17 @@ test "lists with nothing in common say so" {
   tab = open_with("4 9 2", "7.5 1")
   expect tab.texts(css(".ledger h2")) == ["These lists have no rhythm in common."]
   expect cells(tab) == ["3 shots", "Ep 1 · 0:00–0:15", "15 s", "Nothing is shared"]
+}
+
+test "each class fills its share of the meter" {
+  set_time_limit(120s)
+  tab = open_example()
+  whole = tab.bounding_box(css(".mine .meter")).width
+  shares = tab.bounding_boxes(css(".mine .meter span")).map(box => (box.width / whole).to_fixed(3))
+  expect shares == ["0.750", "0.125", "0.125"]
+}
+
+test "a gap at the very start is placed by what follows it" {
+  tab = open_with(list_of([[5000] + scene(1, 20)]), list_of([scene(1, 20)]))
+  expect cells(tab) == ["1 shot", "Ep 1 · 0:00–0:05", "5 s", "Before Ep 1 · 0:00"]
 }

@@ -9,13 +9,15 @@ with test_tabs
 
 fn path(tab: BrowserTab, selector: Str) -> Text { tab.attribute(css(selector), "d") else "" }
 
-// Where a side's pins are, in percent of the stage's width.
-fn pins(tab: BrowserTab, side: Str) -> List<Text> {
-  if tab.count(css(".pin.{side}")) == 0 { return [] }
+// Where some elements start, in percent of the stage's width.
+fn lefts(tab: BrowserTab, selector: Str) -> List<Text> {
+  if tab.count(css(selector)) == 0 { return [] }
   stage = tab.bounding_box("Ribbons")
-  boxes = tab.bounding_boxes(css(".pin.{side}"))
-  boxes.map(pin => ((pin.x + 1.0 - stage.x) / stage.width * 100.0).to_fixed(0))
+  boxes = tab.bounding_boxes(css(selector))
+  boxes.map(box => ((box.x - stage.x) / stage.width * 100.0).to_fixed(0))
 }
+
+fn pins(tab: BrowserTab, side: Str) -> List<Text> { lefts(tab, ".pin.{side}") }
 
 fn point(tab: BrowserTab, percent: F64, y: F64) {
   tab.point_at("Ribbons", tab.bounding_box("Ribbons").width * percent / 100.0, y)
@@ -167,4 +169,24 @@ test "opening a shorter series in the middle of a glide starts over" {
   expect tab.texts(css(".bar h2"))
     == ["Your friends' edition 1 episode, 6 s", "Your edition 1 episode, 3 s"]
   expect pins(tab, "theirs").size == 1
+}
+
+test "a recap is traced by way of its original, and a gap by its two neighbors" {
+  tab = open_example()
+  ask(tab, 1, "1:30")
+  expect path(tab, ".neighbor:not(:last-child)").starts_with("M140.00 96.0")
+  expect path(tab, ".neighbor:last-child") == "M260.00 96.0C260.00 170.0 154.40 170.0 154.40 244.0"
+
+  // My recap at 2:19.2 shows 1:21.6 again, which is their 2:25.
+  tab.click("Swap the editions")
+  ask(tab, 2, "0:24.0")
+  expect path(tab, ".trace:not(:last-child)").starts_with("M317.60 284.0")
+  expect path(tab, ".trace:last-child") == "M202.40 244.0C202.40 170.0 310.00 170.0 310.00 96.0"
+}
+
+test "labels stand at the times that they name" {
+  set_time_limit(120s)
+  tab = open_example()
+  expect lefts(tab, ".mine .episode") == ["4", "27", "62"]
+  expect lefts(tab, ".theirs .tick")[6..9] == ["44", "56", "62"]
 }
