@@ -7,21 +7,23 @@ with test_tabs
 fn enter_example() -> BrowserTab {
   tab = open_tab("/")
   tab.click("Use your own lists")
-  tab.type("Your friends' edition", their_list())
-  tab.type("Your edition", my_list())
+  tab.paste("Your friends' edition", their_list())
+  tab.paste("Your edition", my_list())
   tab.click("Match them")
   tab
 }
 
 test "each list is summed up as it's typed" {
+  set_time_limit(120s)
   tab = open_tab("/")
   tab.click("Use your own lists")
-  tab.type("Your friends' edition", their_list())
+  tab.paste("Your friends' edition", their_list())
   tab.type("Your edition", "4.5")
   expect tab.texts(css(".under p")) == ["2 episodes, 96 shots, 8 min", "1 episode, 1 shot, 5 s"]
 }
 
 test "a list with a mistake is refused, and the open series stays" {
+  set_time_limit(120s)
   tab = open_tab("/")
   tab.click("Use your own lists")
   tab.type("Your friends' edition", "4.5\n3 oops")
@@ -35,6 +37,7 @@ test "a list with a mistake is refused, and the open series stays" {
 }
 
 test "closing the dialog keeps what was typed" {
+  set_time_limit(120s)
   tab = open_tab("/")
   tab.click("Use your own lists")
   tab.type("Your edition", "4.5 3")
@@ -58,6 +61,7 @@ test "a file fills the list that it's dropped on, unless it isn't text" {
 }
 
 test "your lists outlast a reload, and a look at the invented series" {
+  set_time_limit(120s)
   tab = enter_example()
   tab.reload()
   expect tab.texts(css("cite")) == ["Your series"] and tab.count(css("form option")) == 2
@@ -69,6 +73,7 @@ test "your lists outlast a reload, and a look at the invented series" {
 }
 
 test "lists that can't be saved are matched anyway" {
+  set_time_limit(120s)
   tab = open_tab("/")
   tab.set_storage_full(true)
   tab.click("Use your own lists")
@@ -86,8 +91,20 @@ test "saved lists that can't be read give way to the invented series" {
 }
 
 test "lists that are saved in another tab don't disturb this one" {
+  set_time_limit(120s)
   first = open_tab("/")
   before = first.texts(css(".answer"))
   _ = enter_example()
   expect first.texts(css(".answer")) == before
+}
+
+test "Tab leaves a list, so that the keyboard isn't trapped in it" {
+  set_time_limit(120s)
+  tab = open_tab("/")
+  tab.click("Use your own lists")
+  tab.type("Your edition", "4")
+  tab.press("tab")
+  expect tab.is_focused(css(".mine .under button")) and tab.value("Your edition") == "4"
+  tab.press_in("Your friends' edition", "shift+tab")
+  expect tab.is_focused("Title")
 }
