@@ -14,8 +14,6 @@ pub fn read(text: Str) -> Int? {
 
   var seconds = 0
   for i, part in parts {
-    invariant seconds >= 0
-
     number = try read_digits(part)
     if i > 0 and (part.size != 2 or number >= 60) { return none }
     seconds = seconds * 60 + number

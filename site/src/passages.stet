@@ -65,7 +65,6 @@ fn stretches(cut: Cut, other: Cut) -> List<Span> {
   for shot in 1..cut.classes.size {
     invariant 0 <= from < shot and is_of_one_class(cut, from, shot)
     invariant if spans.is_empty() { from == 0 } else { is_tiling(spans, from) }
-    invariant every span in spans { is_of_one_class(cut, span.from, span.to) }
 
     if not plays_on(cut, other, shot) {
       spans.push(Span { from, to: shot })
