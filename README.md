@@ -27,14 +27,14 @@ A list gives each shot's length in seconds, to a tenth or finer, and may have up
 The matcher only proposes. A small type, `Comparison`, records its proposals and refuses any that would break a rule. These are **proved** for any two editions:
 
 - **Every shot is classed exactly once,** as matched, repeated or unmatched. The three totals add up to the edition's shots, and to its running time. Each shot is in exactly one of the passages that the page draws and lists, and that passage agrees with its class.
-- **A match is mutual.** The two sides point to each other and to nothing else, and their lengths agree to within 12% and 0.12 s. A matched moment is translated to the point that's just as far through its counterpart.
-- **A missing moment is reported as missing,** and is never given a time. Its neighbors are the nearest matched moments before and after it, and one is left out only if nothing on that side is matched.
+- **A match is mutual.** The two sides point to each other and to nothing else, and their lengths agree to within 12% plus 0.12 s. A matched moment is translated to the point that's just as far through its counterpart.
+- **A moment in an unmatched shot is reported as missing,** and is never given a time. Its neighbors are the nearest matched moments before and after it, and one is left out only if nothing on that side is matched.
 - **A shot that's classed as a repeat points to an original,** which is as long to within 0.12 s and isn't itself a repeat. It's translated by way of that original, and is never part of the time that's counted as missing or new.
 - **An episode and a time are accepted exactly when the edition has them,** and they name the moment that reads back as the same episode and time.
 
 These are **only tested**:
 
-- **Finding the matches and the recaps.** The tests mark the matcher against invented series whose true edits are known. It gets every shot of the supplied series right, but that one was picked for it. In one trial of 200 others, it typically got 8 of about 25,000 shots wrong, and at worst 24. It hasn't been tried on a real series.
+- **Finding the matches and the recaps.** The tests mark the matcher against invented series whose true edits are known. It gets every shot of the supplied series right, but that one was picked for it. In one trial of 200 such series, it typically got 8 of about 25,000 shots wrong, and at worst 24. It hasn't been tried on a real series.
 - That a recap's original is its earlier showing, and a preview's its later one.
 - Which scenes are said to have moved.
 - Reading the lists and the typed time, and all that the page shows: its words, tables, ribbons and gestures.

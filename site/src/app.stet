@@ -12,7 +12,11 @@ view Page() {
     <header class="masthead">
       <hgroup>
         <h1>"Two Cuts of One Drama"</h1>
-        <p><cite>{library.title}</cite> ", matched by the rhythm of its shots"</p>
+        <p>
+          <cite>{library.title}</cite>
+          if library.is_invented { ", an invented series" }
+          ", matched by the rhythm of its shots"
+        </p>
       </hgroup>
       <editor.SeriesButtons/>
     </header>

@@ -75,9 +75,12 @@ pub fn callouts(analysis: Analysis, side: Side, lane: Lane, pixels: F64) -> List
   var placed = List<Callout>()
   for passage in changes {
     length = edition.length_of(passage.shots)
-    if F64(length) / lane.span * pixels < 7.0 { break }
-    left = percent(lane, analysis.middle_of(side, passage.shots).time)
-      .clamp(room / 2.0, 100.0 - room / 2.0)
+    (from, to) = (edition.cuts[passage.shots.from], edition.cuts[passage.shots.to])
+    (start, end) = (max(percent(lane, from), 0.0), min(percent(lane, to), 100.0))
+
+    // A name over a mere sliver would seem to belong to the scene beside it.
+    if (end - start) / 100.0 * pixels < 7.0 { continue }
+    left = ((start + end) / 2.0).clamp(room / 2.0, 100.0 - room / 2.0)
     if placed.any(other => (other.left - left).abs() < room) { continue }
     tone = wording.tone(side, passage.kind)
     title = analysis.scene_name(side, passage.shots.middle()) else ""

@@ -42,7 +42,8 @@ h2 small { margin-inline-start: 0.35rem; color: var(--muted-foreground); font: 0
   .bar { padding-inline: 0.75rem }
   .zoom { order: -1; flex: 1 0 100%; flex-wrap: wrap; justify-content: space-between }
   .readout { text-align: start; white-space: normal }
-  h2 { white-space: normal }
+  h2 { font-size: 1rem; white-space: normal }
+  h2 small { font-size: 0.75rem }
 
   /* There's no room for the button that shows everything, and Series does the same. */
   .zoom > :global(:last-child) > :global(:last-child) { display: none }
