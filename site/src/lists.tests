@@ -21,3 +21,17 @@ pub fn list_of(episodes: [List<Int>]) -> Text {
 
   text
 }
+
+// What someone rounded when they timed a list: each length, or the time of each cut.
+pub type Rounded = lengths | cuts
+
+pub fn to_tenths(lengths: [Int], rounded: Rounded) -> List<Int> {
+  if rounded == :lengths { return lengths.map(nearest_tenth) }
+  var time = 0
+  lengths.map(length => {
+    time += length
+    nearest_tenth(time) - nearest_tenth(time - length)
+  })
+}
+
+fn nearest_tenth(time: Int) -> Int { (time + 50) / 100 * 100 }

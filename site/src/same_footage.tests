@@ -1,0 +1,62 @@
+// What the page says when two lists describe the same footage differently, and when they only
+// seem to.
+import test_tabs { BrowserTab, css }
+
+import ./example { ask, open_with }
+import ./lists { list_of, to_tenths }
+
+with test_tabs
+
+const a = "6.0 6.9 7.4 8.5 3.9 8.4 1.2 4.7 2.5 6.2"
+const b = "8.2 1.9 4.8 3.0 5.4 5.6 1.1 2.7 3.2 8.3"
+
+const lacks_nothing = "Your edition lacks nothing."
+
+fn lack(tab: BrowserTab) -> Text { tab.texts(css(".ledger h2"))[0] }
+
+// How many shots are matched, repeated and unmatched, in theirs and then in mine.
+fn counts(tab: BrowserTab) -> Text { tab.texts(css(".classes .count")).join(" ") }
+
+fn cells(tab: BrowserTab) -> List<Text> { tab.texts(css("tbody td")) }
+
+fn answer(tab: BrowserTab, episode: Int, time: Str) -> List<Text> {
+  ask(tab, episode, time)
+  tab.texts(css(".verdict p"))[1..].list()
+}
+
+test "twenty shots whose cuts were timed to a tenth are all matched" {
+  tab = open_with(
+    "6.6 6.7 5.2 6.3 7.6 8.6 1.4 4.5 7.6 8.3 8.0 4.1 6.2 1.7 5.9 8.0 3.6 6.6 1.1 2.6",
+    "6.4 6.4 5.0 6.0 7.3 8.2 1.4 4.3 7.4 7.8 7.7 4.0 5.9 1.6 5.7 7.7 3.5 6.3 1.0 2.6",
+  )
+  expect answer(tab, 1, "0:58") == ["Episode 1 at 0:56"]
+  expect counts(tab) == "20 0 0 20 0 0" and lack(tab) == lacks_nothing
+}
+
+fn long_series(frame_rate: Int) -> List<Int> {
+  var x = 1, frames = 0
+  lengths = List.filled_by(13_000, _ => {
+    x = x * 48_271 % 2_147_483_647
+    start = frames * 1000 / frame_rate
+    frames += 12 + x % 200
+    frames * 1000 / frame_rate - start
+  })
+
+  to_tenths(lengths, :cuts)
+}
+
+test "so are 13,000" {
+  (theirs, mine) = (long_series(24), long_series(25))
+  expect theirs[..4] == [3500, 8500, 4100, 2100] and mine[..4] == [3300, 8300, 3900, 1900]
+  tab = open_with(list_of([theirs]), list_of([mine]))
+  expect counts(tab) == "13,000 0 0 13,000 0 0" and lack(tab) == lacks_nothing
+  tab.click("Moved")
+  expect tab.is_visible("No scene was moved.")
+}
+
+test "a shot that was cut is missing, however short it is" {
+  (length, end) = each(("0.5", "0:56"), ("0.2", "0:55"), ("0.04", "0:55"))
+  tab = open_with("{a} {length} {b}", "{a} {b}")
+  expect counts(tab) == "20 0 1 20 0 0"
+  expect cells(tab)[..2] == ["1 shot", "Ep 1 · 0:55–{end}"]
+}
