@@ -1,0 +1,87 @@
+// Draws editions whose footage is known, lists them as people would, and marks the answers.
+import random { Rng }
+
+import ../comparison { Side }
+import ../lists { Rounded, list_of, to_tenths }
+import ../lookup
+import ../sample/studio { Shot }
+import ../shot_list
+import ./matcher
+
+// An edition, and how it was timed. One that isn't rounded is timed to the millisecond.
+data Listing { episodes: List<List<Shot>>, frame_rate: F64 = 24.0, rounded: Rounded? = none }
+
+fn Listing.text(self) -> Text {
+  list_of(@episodes.map(shots => {
+    lengths = shots.map(it => (F64(it.frames) * 1000.0 / @frame_rate).to_int() else panic("finite"))
+    if @rounded is some(rounded) { to_tenths(lengths, rounded) } else { lengths }
+  }))
+}
+
+// Asks about the middle of every shot, and names those whose answer isn't the truth.
+fn wrong_answers(theirs: Listing, mine: Listing) -> List<Text> {
+  comparison = matcher.compare(shot_list.read(theirs.text()), shot_list.read(mine.text()))
+  var wrong = List<Text>()
+  for side in Side.all {
+    (near, far) = if side == :theirs { (theirs, mine) } else { (mine, theirs) }
+    (here, there) = (near.episodes.flatten(), far.episodes.flatten())
+    (edition, other) = (comparison.cut(side).edition, comparison.cut(side.other()).edition)
+    shared = Set.of(there.map(shot => shot.footage))
+    for i, shot in here {
+      answer = lookup.translate(comparison, side, (edition.cuts[i] + edition.cuts[i + 1]) / 2)
+      is_original_right = match answer.repeat_of {
+        some(time) => shot.is_repeat and is_scene_of(here[edition.shot_at(time)], shot)
+        none => not shot.is_repeat
+      }
+
+      is_outcome_right = match answer.outcome {
+        :found(time) => is_scene_of(there[other.shot_at(time)], shot)
+        :missing(_) => not shared.has(shot.footage)
+      }
+
+      if is_original_right and is_outcome_right { continue }
+      wrong.push("{side.name} {i} is {comparison.cut(side).classes[i]}")
+    }
+  }
+
+  wrong
+}
+
+fn is_scene_of(found: Shot, asked: Shot) -> Bool {
+  found.footage == asked.footage and not found.is_repeat
+}
+
+// Scenes of twelve shots. Lengths can't place an edge between two shots that are alike, so no two
+// scenes begin alike, and no two end alike.
+fn shoot(edit rng: Rng, count: Int) -> List<List<Shot>> {
+  edges = List.filled_by(count, i => 12 + 16 * i)
+  (firsts, lasts) = (rng.sample(edges, count), rng.sample(edges, count))
+  List.filled_by(count, i => {
+    frames = [firsts[i]] + List.filled_by(10, _ => rng.between(12, 212)) + [lasts[i]]
+    List.filled_by(frames.size, place => Shot { footage: 12 * i + place, frames: frames[place] })
+  })
+}
+
+fn play(scenes: [List<Shot>], numbers: [Int]) -> List<Shot> { numbers.flat_map(it => scenes[it]) }
+
+fn again(shots: [Shot]) -> List<Shot> { shots.map(shot => Shot { ..shot, is_repeat: true }) }
+
+test "lists that are timed to a tenth lack only what was cut, at any speed" (
+  seed: u32,
+  their_rounding: Rounded?,
+  my_rounding: Rounded,
+  is_trimmed: Bool,
+) {
+  var rng = random.new(seed)
+  scenes = shoot(edit rng, 12)
+  theirs = [play(scenes, [0, 1, 2, 3, 4, 5]), again(scenes[3]) + play(scenes, [6, 7, 8, 9, 10, 11])]
+  mine = [
+    play(scenes, [0, 2, 3]),
+    again(scenes[3]) + play(scenes, [4, 5, 6, 7, 1]),
+    again(scenes[5]) + play(scenes, if is_trimmed { [8, 10] } else { [8, 9, 10, 11] }),
+  ]
+  expect wrong_answers(
+    Listing { episodes: theirs, rounded: their_rounding },
+    Listing { episodes: mine, frame_rate: 21.6 + 5.0 * rng.float(), rounded: my_rounding },
+  ) == []
+}
