@@ -16,7 +16,7 @@ It's written in Stet, whose pages are experimental. It has been tried only in Ch
 - **See what you lack.** The lists under the ribbons give each missing stretch to the second, and the episode guide says how far to watch to catch up.
 - **Use your own lists.** Paste them, or open text files. They're kept in your browser.
 
-A list gives each shot's length in seconds, to a tenth or finer, and may have up to 100,000 shots. Spaces, lines, commas or semicolons separate them. `4,2` is refused, since it could be one length or two. Naming scenes is optional.
+A list gives each shot's length in seconds, to a tenth or finer, and may have up to 100,000 shots. You may round the lengths, or round the times of the cuts and subtract. Spaces, lines, commas or semicolons separate them. `4,2` is refused, since it could be one length or two. Naming scenes is optional.
 
     Episode 1
     # The ferry
@@ -27,9 +27,9 @@ A list gives each shot's length in seconds, to a tenth or finer, and may have up
 The matcher only proposes. A small type, `Comparison`, records its proposals and refuses any that would break a rule. These are **proved** for any two editions:
 
 - **Every shot is classed exactly once,** as matched, repeated or unmatched. The three totals add up to the edition's shots, and to its running time. Each shot is in exactly one of the passages that the page draws and lists, and that passage agrees with its class.
-- **A match is mutual.** The two sides point to each other and to nothing else, and their lengths agree to within 12% plus 0.12 s. A matched moment is translated to the point that's just as far through its counterpart.
+- **A match is mutual.** The two sides point to each other and to nothing else, and their lengths agree to within 12% plus 0.25 s. A matched moment is translated to the point that's just as far through its counterpart.
 - **A moment in an unmatched shot is reported as missing,** and is never given a time. Its neighbors are the nearest matched moments before and after it, and one is left out only if nothing on that side is matched.
-- **A shot that's classed as a repeat points to an original,** which is as long to within 0.12 s and isn't itself a repeat. It's translated by way of that original, and is never part of the time that's counted as missing or new.
+- **A shot that's classed as a repeat points to an original,** which is as long to within 0.25 s and isn't itself a repeat. It's translated by way of that original, and is never part of the time that's counted as missing or new.
 - **An episode and a time are accepted exactly when the edition has them,** and they name the moment that reads back as the same episode and time.
 
 These are **only tested**:
@@ -42,7 +42,7 @@ These are **only tested**:
 ## What lengths can't tell
 
 - A shot at the edge of a cut or a recap can fit the wrong partner by chance, so an edge may be off by a shot or two.
-- A recap's clip needs about three shots in a row if it opens an episode and recalls the one before, and about six otherwise. A shorter clip stays unmatched, and so counts as new.
+- A recap's clip needs about three shots in a row if it opens an episode and recalls the one before, and about six otherwise. If the cuts are timed to a tenth, it may need one or two more. A shorter clip stays unmatched, and so counts as new.
 - A shot that was shortened, or split between two episodes, is unmatched in both editions. One that a list merely divides in two or three is matched.
 - Shots that are all the same length match nothing.
 

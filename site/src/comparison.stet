@@ -2,8 +2,9 @@
 // here, where anything that would break a rule is refused.
 import ./edition { Edition, Span }
 
-// Two lists can disagree about one shot by a few frames, since each rounds its cuts.
-pub const slack = 120
+// How far two lists can disagree about the same footage. Each may have rounded both of its ends to
+// a tenth of a second, which comes to over 0.2 s when one edition is sped up.
+pub const slack = 250
 
 // The most that one edition may be sped up, in percent. Film on European television runs 4% fast.
 pub const most_speedup = 12

@@ -29,4 +29,4 @@ test "a shot can be paired with its two halves" {
   expect comparison.mine.classes[2] == :matched(Twin { here: halves, there: Span.single(1) })
 }
 
-expect could_be_same(10_000, 11_320) and not could_be_same(11_321, 10_000)
+expect could_be_same(10_000, 11_450) and not could_be_same(11_451, 10_000)

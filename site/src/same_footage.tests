@@ -60,3 +60,8 @@ test "a shot that was cut is missing, however short it is" {
   expect counts(tab) == "20 0 1 20 0 0"
   expect cells(tab)[..2] == ["1 shot", "Ep 1 · 0:55–{end}"]
 }
+
+test "a shot that was shortened by more than a quarter of a second is unmatched" {
+  (whole, shortened) = each(("9.0", "8.74"), ("60.0", "59.7"))
+  expect counts(open_with("{a} {whole} {b}", "{a} {shortened} {b}")) == "20 0 1 20 0 1"
+}

@@ -51,15 +51,33 @@ fn is_scene_of(found: Shot, asked: Shot) -> Bool {
   found.footage == asked.footage and not found.is_repeat
 }
 
-// Scenes of twelve shots. Lengths can't place an edge between two shots that are alike, so no two
-// scenes begin alike, and no two end alike.
+// Scenes of twelve shots. Lengths can't tell a look-alike from the footage itself, so no two scenes
+// begin alike or end alike, and no two shots in a row are like an earlier two.
 fn shoot(edit rng: Rng, count: Int) -> List<List<Shot>> {
   edges = List.filled_by(count, i => 12 + 16 * i)
   (firsts, lasts) = (rng.sample(edges, count), rng.sample(edges, count))
-  List.filled_by(count, i => {
-    frames = [firsts[i]] + List.filled_by(10, _ => rng.between(12, 212)) + [lasts[i]]
-    List.filled_by(frames.size, place => Shot { footage: 12 * i + place, frames: frames[place] })
-  })
+  var frames = List<Int>()
+  for i in 0..count {
+    frames.push(firsts[i])
+    while frames.size < 12 * i + 11 {
+      next = rng.between(12, 300)
+      if not is_look_alike(frames, next) { frames.push(next) }
+    }
+
+    frames.push(lasts[i])
+  }
+
+  shots = List.filled_by(frames.size, footage => Shot { footage, frames: frames[footage] })
+  shots.chunks(12).list().map(scene => scene.list())
+}
+
+fn is_look_alike(frames: [Int], next: Int) -> Bool {
+  last = frames[frames.size - 1]
+  for i in 1..frames.size {
+    if (frames[i - 1] - last).abs() <= 7 and (frames[i] - next).abs() <= 7 { return true }
+  }
+
+  (last - next).abs() <= 7
 }
 
 fn play(scenes: [List<Shot>], numbers: [Int]) -> List<Shot> { numbers.flat_map(it => scenes[it]) }

@@ -123,6 +123,19 @@ test "lengths that are rounded to a tenth of a second are enough" {
   expect outline(comparison.theirs) == "150m 50u 200m"
 }
 
+test "a short cliffhanger recap is recognized, though its cuts were rounded the other way" {
+  (first, second) = (scene(1, 300), scene(3, 300))
+  recap = [first[297] + 100, first[298] - 100, first[299]]
+  comparison = compared([first + second], [first, recap + second])
+  expect outline(comparison.mine) == "300m 3r 300m"
+}
+
+test "a scene of quick cuts is found, though rounding blurs the ratios between its shots" {
+  theirs: List<Int> = [500, 7200, 700, 8500, 500, 3800, 600, 6300, 800, 5100]
+  mine: List<Int> = [600, 7200, 600, 8500, 600, 3800, 500, 6300, 900, 5100]
+  expect outline(compared([theirs], [mine]).mine) == "10m"
+}
+
 // Every one of these shots fits every other, which once kept the search busy for minutes.
 test "thousands of shots that are all a few milliseconds long don't take long" {
   episodes = List.filled(2, List.filled_by(10_000, i => 2 + i * i % 7))

@@ -2,7 +2,7 @@
 // edition and `there` is in your friends'.
 import ../comparison { Class, Comparison, Cut }
 import ../edition { Span }
-import ./rhythm { Area, Rhythm, Run }
+import ./rhythm { Area, Fit, Rhythm, Run }
 import ./scan
 
 // Any recap that's longer than this has already been set aside.
@@ -22,27 +22,33 @@ pub fn mark(edit comparison: Comparison) {
   // Where two runs want the same shot, the more convincing one gets it.
   for run in runs.sorted_by(run => -run.evidence) { pair_run(edit comparison, run) }
   runs = runs.filter_map(run => paired_part(comparison, run))
-  extend_all(edit comparison, edit runs, takes_repeats: false)
+  extend_all(edit comparison, edit runs, :loose)
 
   (my_rest, their_rest) = (unmatched(comparison.mine), unmatched(comparison.theirs))
-  for run in runs {
-    fill(edit comparison, my_rest, their_rest, gap_before(comparison, run), run.stretch)
-    fill(edit comparison, my_rest, their_rest, gap_after(comparison, run), run.stretch)
+  var next = 0
+  while runs.get(next) is some(run) {
+    before = fill(edit comparison, my_rest, their_rest, gap_before(comparison, run), run.stretch)
+    after = fill(edit comparison, my_rest, their_rest, gap_after(comparison, run), run.stretch)
+    runs.extend([before, after].filter_map(found => found))
+    next += 1
   }
 
+  // A rough fit comes last, so that it takes no shot that has a better partner.
+  extend_all(edit comparison, edit runs, :rough)
+
   // Now and then the shot beside a recap fits it by chance, and is taken for part of it.
-  extend_all(edit comparison, edit runs, takes_repeats: true)
+  extend_all(edit comparison, edit runs, :rough, takes_repeats: true)
 }
 
 fn unmatched(cut: Cut) -> Rhythm { Rhythm(cut, class => class == :unmatched) }
 
 // Leaves out the ends that another run may have a better right to. The first few shots may be a
-// short recap of how another run ends, and a last shot that fits only loosely is often chance.
+// short recap of how another run ends, and a last shot that fits only loosely is often chance,
+// unless the lists are timed so coarsely that many do.
 fn core_of(here: Rhythm, there: Rhythm, run: Run) -> Run {
   head = min(head_size, run.count / 2)
   last = run.count - 1
-  is_sure =
-    rhythm.is_close(here.lengths[run.here + last], there.lengths[run.there + last], run.stretch)
+  is_sure = run.fit(here, there, last) == :close or run.is_coarse(here, there)
   run.part(head, if is_sure { run.count } else { last })
 }
 
@@ -67,18 +73,29 @@ fn is_paired(comparison: Comparison, run: Run, step: Int) -> Bool {
 }
 
 // Grows the runs for as long as their shots fit, first backward and then forward.
-fn extend_all(edit comparison: Comparison, edit runs: [Run], takes_repeats: Bool) {
+fn extend_all(
+  edit comparison: Comparison,
+  edit runs: [Run],
+  fit: Fit,
+  takes_repeats: Bool = false,
+) {
   for edit run in runs {
-    while pair_step(edit comparison, run, -1, takes_repeats) { run = run.part(-1, run.count) }
+    while pair_step(edit comparison, run, -1, fit, takes_repeats) { run = run.part(-1, run.count) }
   }
 
   for edit run in runs {
-    while pair_step(edit comparison, run, run.count, takes_repeats) { run.count += 1 }
+    while pair_step(edit comparison, run, run.count, fit, takes_repeats) { run.count += 1 }
   }
 }
 
 // Pairs the shots that are `step` from a run's start, if they're free and they fit.
-fn pair_step(edit comparison: Comparison, run: Run, step: Int, takes_repeats: Bool) -> Bool {
+fn pair_step(
+  edit comparison: Comparison,
+  run: Run,
+  step: Int,
+  fit: Fit,
+  takes_repeats: Bool,
+) -> Bool {
   (here, there) = (run.here + step, run.there + step)
   is_free = match (comparison.mine.classes.get(here), comparison.theirs.classes.get(there)) {
     (some(:unmatched), some(:unmatched)) => true
@@ -89,7 +106,7 @@ fn pair_step(edit comparison: Comparison, run: Run, step: Int, takes_repeats: Bo
   if not is_free { return false }
   my_length = F64(comparison.mine.edition.shot_length(here))
   their_length = F64(comparison.theirs.edition.shot_length(there))
-  rhythm.fits(my_length, their_length, run.stretch)
+  rhythm.fits(my_length, their_length, run.stretch, fit: fit)
     and comparison.pair(Span.single(there), Span.single(here))
 }
 
@@ -122,16 +139,16 @@ fn open_from(classes: [Class], from: Int) -> Span {
 }
 
 // A gap beside a known run is a small place to search, so a shot or two can be evidence enough.
-fn fill(edit comparison: Comparison, here: Rhythm, there: Rhythm, gap: Area, stretch: F64) {
+// Returns the run that it found there, which has gaps of its own.
+fn fill(edit comparison: Comparison, here: Rhythm, there: Rhythm, gap: Area, stretch: F64) -> Run? {
   is_same_footage = is_few(here, gap.here)
     and is_few(there, gap.there)
     and rhythm.fits(here.total(gap.here), there.total(gap.there), stretch)
-  if is_same_footage and comparison.pair(gap.there, gap.here) { return }
+  if is_same_footage and comparison.pair(gap.there, gap.here) { return none }
 
-  run = rhythm.best_run(here, there, gap, stretch, gap_margin) else return
+  run = try rhythm.best_run(here, there, gap, stretch, gap_margin)
   pair_run(edit comparison, run)
-  fill(edit comparison, here, there, gap.before(run), stretch)
-  fill(edit comparison, here, there, gap.after(run), stretch)
+  run
 }
 
 fn is_few(shots: Rhythm, span: Span) -> Bool {

@@ -14,6 +14,10 @@ const most_opening_shots = 150
 // A short recap is looked for in every episode, so each search has to be well clear of chance.
 const short_recap_margin = 7.0
 
+// Chance seldom accounts for all of an unmatched stretch, so a clip that does needs less. Three
+// shots that are timed to a tenth wouldn't be enough otherwise.
+const whole_recap_margin = 4.0
+
 // Marks the repeats that are long enough to be recognized anywhere. The original is the earliest
 // showing, unless that's a preview. So previews are set aside before the rest are looked for.
 pub fn mark_long(edit comparison: Comparison, side: Side) {
@@ -76,10 +80,22 @@ pub fn mark_short(edit comparison: Comparison, side: Side) {
 }
 
 fn find_clips(leftovers: Rhythm, originals: Rhythm, area: Area, edit clips: List<Run>) {
-  clip = rhythm.best_run(leftovers, originals, area, 1.0, short_recap_margin) else return
+  clip = best_clip(leftovers, originals, area) else return
   clips.push(clip)
   find_clips(leftovers, originals, Area { ..area, here: area.before(clip).here }, edit clips)
   find_clips(leftovers, originals, Area { ..area, here: area.after(clip).here }, edit clips)
+}
+
+fn best_clip(leftovers: Rhythm, originals: Rhythm, area: Area) -> Run? {
+  clip = try rhythm.best_run(leftovers, originals, area, 1.0, whole_recap_margin)
+  is_whole = clip.count >= 3
+    and not leftovers.has(clip.here - 1)
+    and not leftovers.has(clip.here + clip.count)
+  if is_whole {
+    clip
+  } else {
+    rhythm.best_run(leftovers, originals, area, 1.0, short_recap_margin)
+  }
 }
 
 fn opening_of(edition: Edition, episode: Episode) -> Span {

@@ -5,9 +5,17 @@
 import ../comparison { Class, Cut, slack }
 import ../edition { Span }
 
-// Most true matches agree to about a frame, in milliseconds, and the others to within the slack.
-const frame = 45
-const loose_fit_penalty = 2.7
+// How well two lengths agree, in milliseconds, and the bits that such a fit loses. Most true
+// matches agree to about a frame, and only a few, in lists that are timed to a tenth, need all the
+// slack.
+pub table Fit | within: Int | penalty: F64 {
+  close       | 45          | 0.0
+  loose       | 120         | 2.7
+  rough       | slack       | 6.0
+}
+
+// What a shot loses instead, if its error just makes up for an earlier one's.
+const made_up_penalty = 0.7
 
 // No single length counts for more than this, however rare it is.
 const most_bits = 9.0
@@ -35,12 +43,14 @@ pub fn Rhythm.new(cut: Cut, includes: fn(Class) -> Bool) -> Rhythm {
 
 // A short list says little about which lengths are common, so it's padded with imaginary shots.
 fn rarity(length: Int, sorted: [Int]) -> F64 {
-  alike = sorted.partition_point(it => it <= length + frame)
-    - sorted.partition_point(it => it < length - frame)
+  alike = sorted.partition_point(it => it <= length + Fit.close.within)
+    - sorted.partition_point(it => it < length - Fit.close.within)
   min(most_bits, (0.8 * F64(sorted.size + 60) / F64(alike)).log2())
 }
 
 pub fn Rhythm.all(self) -> Span { Span { from: 0, to: @lengths.size } }
+
+pub fn Rhythm.has(self, shot: Int) -> Bool { @lengths.get(shot) is some(length) and length > 0.0 }
 
 pub fn Rhythm.leave_out(edit self, shots: Span) { @lengths[shots.from..shots.to].fill(0.0) }
 
@@ -73,19 +83,21 @@ pub fn Area.after(self, run: Run) -> Area {
   }
 }
 
-pub fn fits(here: F64, there: F64, stretch: F64) -> Bool {
-  here > 0.0 and there > 0.0 and (there - here * stretch).abs() <= F64(slack)
+pub fn fits(here: F64, there: F64, stretch: F64, fit: Fit = :rough) -> Bool {
+  here > 0.0 and there > 0.0 and (there - here * stretch).abs() <= F64(fit.within)
 }
 
-pub fn is_close(here: F64, there: F64, stretch: F64) -> Bool {
-  (there - here * stretch).abs() <= F64(frame)
+// Two lengths that differ by `error` are known to fit. This says how well.
+fn fit_of(error: F64) -> Fit {
+  if error.abs() <= F64(Fit.close.within) { return :close }
+  if error.abs() <= F64(Fit.loose.within) { :loose } else { :rough }
 }
 
 // The evidence that a run needs if it was the best of this many tries. Each bit of the margin
 // halves the chance of a false match.
 pub fn evidence_needed(tries: Int, margin: F64 = 5.0) -> F64 { F64(max(tries, 1)).log2() + margin }
 
-// The longest run in the area that pairs these two shots. It's empty if they don't fit.
+// The longest run in the area that these two shots lead to. It's empty if they don't fit.
 pub fn follow(here: Rhythm, there: Rhythm, area: Area, shots: (Int, Int), stretch: F64) -> Run {
   (i, j) = shots
   var count = 0, back = 0
@@ -99,15 +111,61 @@ pub fn follow(here: Rhythm, there: Rhythm, area: Area, shots: (Int, Int), stretc
     back += 1
   }
 
-  var evidence = 0.0
-  for step in -back..count {
-    evidence += there.bits[j + step]
-    if not is_close(here.lengths[i + step], there.lengths[j + step], stretch) {
-      evidence -= loose_fit_penalty
-    }
+  // At either end, a rough fit is as likely as not to be chance.
+  var run = Run { here: i - back, there: j - back, count: back + count, stretch, evidence: 0.0 }
+  while run.count > 0 and run.fit(here, there, run.count - 1) == :rough { run.count -= 1 }
+  while run.count > 0 and run.fit(here, there, 0) == :rough { run = run.part(1, run.count) }
+
+  Run { ..run, evidence: run.weigh(here, there) }
+}
+
+pub fn Run.fit(self, here: Rhythm, there: Rhythm, step: Int) -> Fit {
+  fit_of(@error(here, there, step))
+}
+
+// How much longer one of the run's shots is there than it should be.
+fn Run.error(self, here: Rhythm, there: Rhythm, step: Int) -> F64 {
+  there.lengths[@there + step] - here.lengths[@here + step] * @stretch
+}
+
+// Whether the lists are timed so coarsely that a poor fit is nothing unusual.
+pub fn Run.is_coarse(self, here: Rhythm, there: Rhythm) -> Bool {
+  var poor = 0
+  for step in 0..@count {
+    if @fit(here, there, step) != :close { poor += 1 }
   }
 
-  Run { here: i - back, there: j - back, count: back + count, stretch, evidence }
+  poor > 1 + @count / 10
+}
+
+// The speed that the run's shots show. In lists that are finely timed, a shot that fits only
+// roughly was probably shortened, so it has no say.
+pub fn Run.measured_stretch(self, here: Rhythm, there: Rhythm) -> F64 {
+  is_coarse = @is_coarse(here, there)
+  var near = 0.0, far = 0.0
+  for step in 0..@count {
+    if not is_coarse and @fit(here, there, step) == :rough { continue }
+    near += here.lengths[@here + step]
+    far += there.lengths[@there + step]
+  }
+
+  far / near
+}
+
+// A cut that's rounded the other way makes one shot too long, and a later one as much too short.
+// That is one disagreement, so the second shot loses little for it.
+fn Run.weigh(self, here: Rhythm, there: Rhythm) -> F64 {
+  var evidence = 0.0, drift = 0.0
+  for step in 0..@count {
+    error = @error(here, there, step)
+    evidence += there.bits[@there + step]
+    if fit_of(error) == :close { continue }
+    is_made_up = fit_of(drift + error) == :close
+    evidence -= if is_made_up { made_up_penalty } else { fit_of(error).penalty }
+    drift = if is_made_up { 0.0 } else { error }
+  }
+
+  evidence
 }
 
 // Tries every pair of shots in a small area, and returns the best run if it's convincing.

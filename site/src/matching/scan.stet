@@ -12,11 +12,17 @@ const seed_size = 3
 const bins = 128
 const bin_width = 0.06
 
+// The coarsest that a list may be timed, in milliseconds.
+const tenth = 100.0
+
 // A seed that's commoner than this says little, and trying every copy of it would take too long.
 const most_copies = 150
 
 // Being free to choose the speed makes a chance likeness about 2^5 times as easy to find.
 const cost_of_any_speed = 5.0
+
+// A run's speed usually settles after two or three.
+const most_measurements = 6
 
 // Returns runs in the order of `here`, at any slight change of speed.
 pub fn shared_runs(here: Rhythm, there: Rhythm) -> List<Run> {
@@ -57,25 +63,40 @@ fn next_seed(i: Int, best: Run?) -> Int {
 
 // The two showings can't overlap, so the first has to end before the second begins.
 fn repeat_of(shots: Rhythm, i: Int, j: Int) -> Run? {
-  if j + seed_size > i { return none }
+  if j + seed_size > i or not seeds_fit(shots, shots, i, j, 1.0) { return none }
   area = Area { here: shots.all(), there: Span { from: 0, to: i } }
   run = rhythm.follow(shots, shots, area, (i, j), 1.0)
   Run { ..run, count: min(run.count, i - j) }
 }
 
-// Guesses the speed from the seed, and then measures it again over the whole run.
+// Guesses the speed from the seed, and then measures it again over the run, until it settles.
 fn at_any_speed(here: Rhythm, there: Rhythm, i: Int, j: Int) -> Run? {
+  var stretch = there.total(Span { from: j, to: j + seed_size })
+    / here.total(Span { from: i, to: i + seed_size })
+  if not seeds_fit(here, there, i, j, stretch) { return none }
+
   area = Area { here: here.all(), there: there.all() }
-  seed = Run { here: i, there: j, count: seed_size, stretch: 1.0, evidence: 0.0 }
-  rough = rhythm.follow(here, there, area, (i, j), try stretch_of(here, there, seed))
-  if rough.count < seed_size { return none }
-  rhythm.follow(here, there, area, (i, j), try stretch_of(here, there, rough))
+  var run: Run? = none
+  for _ in 0..most_measurements {
+    if max(stretch, 1.0 / stretch) > 1.0 + F64(most_speedup) / 100.0 { return none }
+    next = rhythm.follow(here, there, area, (i, j), stretch)
+    if next.count < seed_size { return none }
+    (run, stretch) = (next, next.measured_stretch(here, there))
+    if stretch == next.stretch { break }
+  }
+
+  run
 }
 
-// This is none if the change of speed would be more than slight.
-fn stretch_of(here: Rhythm, there: Rhythm, run: Run) -> F64? {
-  stretch = there.total(run.there_shots()) / here.total(run.here_shots())
-  if max(stretch, 1.0 / stretch) <= 1.0 + F64(most_speedup) / 100.0 { stretch } else { none }
+// Most seeds with the right ratios have the wrong lengths, and this rules them out quickly.
+fn seeds_fit(here: Rhythm, there: Rhythm, i: Int, j: Int, stretch: F64) -> Bool {
+  for step in 0..seed_size {
+    if not rhythm.fits(here.lengths[i + step], there.lengths[j + step], stretch, fit: :loose) {
+      return false
+    }
+  }
+
+  true
 }
 
 // For each pair of bins, where the seeds with those ratios start.
@@ -97,9 +118,13 @@ fn Index.longest_run(self, shots: Rhythm, i: Int, grow: fn(Int) -> Run?) -> Run?
   (first, second) = try ratios(shots, i)
   var best: Run? = none
 
-  // Rounding can push a ratio over the edge of its bin, so this looks in the two nearest.
-  for row in bin_of(first - 0.5)..=bin_of(first + 0.5) {
-    for column in bin_of(second - 0.5)..=bin_of(second + 0.5) {
+  // Rounding can push a ratio out of its bin, so this looks in the two nearest, and further for
+  // short shots. It looks no further for a common seed, which would take too long.
+  is_common =
+    @places.get(bin_of(first) * bins + bin_of(second)) is some(own) and own.size > most_copies / 5
+  (rows, columns) = if is_common { (0.5, 0.5) } else { (blur(shots, i), blur(shots, i + 1)) }
+  for row in bin_of(first - rows)..=bin_of(first + rows) {
+    for column in bin_of(second - columns)..=bin_of(second + columns) {
       places = @places.get(row * bins + column) else continue
       for j in places {
         run = grow(j) else continue
@@ -120,6 +145,12 @@ fn ratios(shots: Rhythm, i: Int) -> (F64, F64)? {
   (a, b, c) = (shots.lengths[i], shots.lengths[i + 1], shots.lengths[i + 2])
   if a == 0.0 or b == 0.0 or c == 0.0 { return none }
   ((b / a).ln() / bin_width, (c / b).ln() / bin_width)
+}
+
+// By how many bins rounding may have moved the ratio between this shot and the next. It moves the
+// ratios of short shots the most.
+fn blur(shots: Rhythm, i: Int) -> F64 {
+  (tenth / min(shots.lengths[i], shots.lengths[i + 1]) / bin_width).clamp(0.5, 3.0)
 }
 
 fn bin_of(ratio: F64) -> Int { (ratio + F64(bins / 2)).to_int_clamped(0, bins - 1) }
