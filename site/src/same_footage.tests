@@ -9,6 +9,7 @@ with test_tabs
 
 const a = "6.0 6.9 7.4 8.5 3.9 8.4 1.2 4.7 2.5 6.2"
 const b = "8.2 1.9 4.8 3.0 5.4 5.6 1.1 2.7 3.2 8.3"
+const c = "7.1 2.3 7.7 2.1 5.9 2.0 1.0 8.0 3.6 4.4"
 
 const lacks_nothing = "Your edition lacks nothing."
 
@@ -64,4 +65,28 @@ test "a shot that was cut is missing, however short it is" {
 test "a shot that was shortened by more than a quarter of a second is unmatched" {
   (whole, shortened) = each(("9.0", "8.74"), ("60.0", "59.7"))
   expect counts(open_with("{a} {whole} {b}", "{a} {shortened} {b}")) == "20 0 1 20 0 1"
+}
+
+test "divided shots that are side by side are matched" {
+  (whole, divided) = ("{a} 9.0 7.0 {b}", "{a} 4.0 5.0 3.0 4.0 {b}")
+  tab = open_with(whole, divided)
+  expect answer(tab, 1, "1:02") == ["Episode 1 at 1:02"]
+  expect counts(tab) == "22 0 0 24 0 0" and lack(tab) == lacks_nothing
+  expect counts(open_with(divided, whole)) == "24 0 0 22 0 0"
+}
+
+test "so are two that have one shot between them" {
+  tab = open_with("{a} 9.0 2.0 7.0 {b}", "{a} 4.0 5.0 2.0 3.0 4.0 {b}")
+  expect counts(tab) == "23 0 0 25 0 0"
+}
+
+test "stretches that don't last as long are different footage" {
+  tab = open_with("{a} 9.0 7.0 {b}", "{a} 4.0 5.0 3.0 2.5 {b}")
+  expect answer(tab, 1, "1:02")[0] == "This moment is missing"
+  expect lack(tab) == "Your edition lacks 16 s, in 1 place." and counts(tab) == "20 0 2 20 0 4"
+}
+
+test "so are stretches that last as long, if one has more than eight shots" {
+  tab = open_with("{a} {c} {b}", "{a} 20.0 24.1 {b}")
+  expect lack(tab) == "Your edition lacks 44 s, in 1 place." and counts(tab) == "20 0 10 20 0 2"
 }
