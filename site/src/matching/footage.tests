@@ -2,7 +2,7 @@
 import random { Rng }
 
 import ../comparison { Side }
-import ../lists { Rounded, list_of, to_tenths }
+import ../lists { Rounded, list_of, stretched, to_tenths }
 import ../lookup
 import ../sample/studio { Shot }
 import ../shot_list
@@ -102,4 +102,45 @@ test "lists that are timed to a tenth lack only what was cut, at any speed" (
     Listing { episodes: theirs, rounded: their_rounding },
     Listing { episodes: mine, frame_rate: 21.6 + 5.0 * rng.float(), rounded: my_rounding },
   ) == []
+}
+
+type Pieces = Int where 1 <= it <= 8
+
+// Cuts a length at random into pieces of a second or more.
+fn pieces_of(edit rng: Rng, length: Int, count: Int) -> List<Int> {
+  spare = length - 1000 * count
+  marks = [0] + List.filled_by(count - 1, _ => rng.below(spare / 100) * 100).sorted() + [spare]
+  List.filled_by(count, i => 1000 + marks[i + 1] - marks[i])
+}
+
+fn lengths_of(shots: [Shot]) -> List<Int> { shots.map(shot => shot.frames * 40) }
+
+test "a stretch between the same matches is the same footage if it's short and lasts as long" (
+  seed: u32,
+  their_count: Pieces,
+  my_count: Pieces,
+) {
+  var rng = random.new(seed)
+  scenes = shoot(edit rng, 2).map(scene => lengths_of(scene))
+  length = 100 * rng.between(150, 600)
+  excess = [-1000, -200, 0, 200, 1000][rng.below(5)]
+  (their_stretch, my_stretch) =
+    (pieces_of(edit rng, length, their_count), pieces_of(edit rng, length + excess, my_count))
+  thousandths = rng.between(900, 1110)
+  comparison = matcher.compare(
+    shot_list.read(list_of([scenes[0] + their_stretch + scenes[1]])),
+    shot_list.read(list_of([stretched(scenes[0] + my_stretch + scenes[1], thousandths)])),
+  )
+  is_all_matched = Side.all.all(side => not comparison.cut(side).classes.has(:unmatched))
+  if excess.abs() > 250 { expect not is_all_matched }
+  if excess.abs() > 250 { return }
+
+  expect is_all_matched
+  elapsed = rng.below(length)
+  :found(time) = lookup.translate(comparison, :theirs, scenes[0].sum() + elapsed).outcome
+    else panic("it's matched")
+  expected = (scenes[0].sum() + elapsed * (length + excess) / length) * thousandths / 1000
+
+  // Where the two lists happen to share a cut, the answer goes by that cut.
+  expect (time - expected).abs() <= 350
 }
