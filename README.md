@@ -39,11 +39,20 @@ These are **only tested**:
 - Which scenes are said to have moved.
 - Reading the lists and the typed time, and all that the page shows: its words, tables, ribbons and gestures.
 
+## Shots that one list divides
+
+Two lists needn't put their cuts in the same places.
+
+- **Between two matches.** Take a stretch that lies between the same two matched stretches in both editions. If it has at most eight shots in each list, and lasts as long in both to within a quarter of a second, at the speed of the match around it, then it's the same footage. Its shots are matched, and a moment in it is translated to the point that's just as far through the other's. Repeats at either end of it are set aside first, and stay repeats.
+- **Beside one match,** as at the end of a list or of a moved scene, the same goes for up to three shots in each list.
+
+The rule goes by length alone. Different footage that happens to fit it is matched, and so is a cut of under a quarter of a second inside such a stretch. A longer stretch stays unmatched, apart from any shots in it that are recognized by their rhythm, and so does a divided shot at the very edge of a cut.
+
 ## What lengths can't tell
 
 - A shot at the edge of a cut or a recap can fit the wrong partner by chance, so an edge may be off by a shot or two.
 - A recap's clip needs about three shots in a row if it opens an episode and recalls the one before, and about six otherwise. If the cuts are timed to a tenth, it may need one or two more. A shorter clip stays unmatched, and so counts as new.
-- A shot that was shortened, or split between two episodes, is unmatched in both editions. One that a list merely divides in two or three is matched.
+- A shot that was shortened by more than a quarter of a second is unmatched in both editions. So is one that's split between two episodes, if titles or a recap come between its halves.
 - Shots that are all the same length match nothing.
 
 Where the brief is silent, the page decides these:

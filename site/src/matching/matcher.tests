@@ -1,5 +1,5 @@
 import ../comparison { Cut }
-import ../lists { list_of, scene, stretched }
+import ../lists { list_of, scene, stretched, to_tenths }
 import ../sample/plot
 import ../sample/studio { Series, Shot }
 import ../shot_list
@@ -39,6 +39,46 @@ test "a cut that only one list noticed loses nothing" {
   (before, after) = (scene(1, 20), scene(2, 20))
   comparison = compared([before + [7000] + after], [before + [2500, 4500] + after])
   expect outline(comparison.theirs) == "41m" and outline(comparison.mine) == "42m"
+}
+
+test "a stretch is the same footage, though its first shots nearly fit by chance" {
+  (before, after) = (scene(1, 20), scene(2, 20))
+  comparison = compared([before + [4000, 9000] + after], [before + [4100, 4300, 4400] + after])
+  expect outline(comparison.theirs) == "42m" and outline(comparison.mine) == "43m"
+}
+
+test "divided shots are matched beside a recap, which stays a recap" {
+  (before, after) = (scene(1, 20), scene(2, 20))
+  comparison = compared(
+    [before + [9000, 7000] + after],
+    [before + [4000, 5000, 3000, 4000], before[5..13] + after],
+  )
+  expect outline(comparison.theirs) == "42m" and outline(comparison.mine) == "24m 8r 20m"
+}
+
+test "with a match on one side only, four shots that last as long as two prove nothing" {
+  before = scene(1, 20)
+  comparison = compared([before + [9000, 7000]], [before + [4000, 5000, 3000, 4000]])
+  expect outline(comparison.theirs) == "20m 2u"
+}
+
+test "nor do they, between scenes that one edition doesn't have side by side" {
+  (first, second, third) = (scene(1, 20), scene(2, 20), scene(3, 20))
+  comparison = compared(
+    [first + [9000, 7000] + second + third],
+    [first + [4000, 5000, 3000, 4000] + third + second],
+  )
+  expect outline(comparison.theirs) == "20m 2u 40m"
+}
+
+test "a very short cut isn't lost among the errors of lists that are timed to a tenth" {
+  for seed in 1..=60 {
+    story = stretched(scene(seed, 60), 1013)
+    theirs = to_tenths(story[..30] + [200] + story[30..], :cuts)
+    mine = to_tenths(stretched(story, 959), :cuts)
+    comparison = compare(shot_list.read(list_of([theirs])), shot_list.read(list_of([mine])))
+    expect outline(comparison.theirs) == "30m 1u 30m"
+  }
 }
 
 test "each episode may have its own speed" {

@@ -1,6 +1,6 @@
 // Pairs the shots that both editions have. In every Run and Area in this file, `here` is in your
 // edition and `there` is in your friends'.
-import ../comparison { Class, Comparison, Cut }
+import ../comparison { Class, Comparison, Cut, Twin }
 import ../edition { Span }
 import ./rhythm { Area, Fit, Rhythm, Run }
 import ./scan
@@ -12,9 +12,6 @@ const head_size = 8
 const gap_reach = 120
 const gap_margin = 4.0
 
-// The most shots that one list may have where the other has fewer, because it missed some cuts.
-const most_pieces = 3
-
 pub fn mark(edit comparison: Comparison) {
   (here, there) = (unmatched(comparison.mine), unmatched(comparison.theirs))
   var runs = scan.shared_runs(here, there).map(run => core_of(here, there, run))
@@ -23,6 +20,11 @@ pub fn mark(edit comparison: Comparison) {
   for run in runs.sorted_by(run => -run.evidence) { pair_run(edit comparison, run) }
   runs = runs.filter_map(run => paired_part(comparison, run))
   extend_all(edit comparison, edit runs, :loose)
+
+  // In a coarse run a rough fit is only rounding. Left in a gap, it could hide a very short cut.
+  var coarse = runs.filter(run => run.is_coarse(here, there))
+  extend_all(edit comparison, edit coarse, :rough)
+  runs = coarse + runs.filter(run => not run.is_coarse(here, there))
 
   (my_rest, their_rest) = (unmatched(comparison.mine), unmatched(comparison.theirs))
   var next = 0
@@ -33,7 +35,7 @@ pub fn mark(edit comparison: Comparison) {
     next += 1
   }
 
-  // A rough fit comes last, so that it takes no shot that has a better partner.
+  // Elsewhere a rough fit comes last, so that it takes no shot that has a better partner.
   extend_all(edit comparison, edit runs, :rough)
 
   // Now and then the shot beside a recap fits it by chance, and is taken for part of it.
@@ -103,11 +105,10 @@ fn pair_step(
     else => false
   }
 
-  if not is_free { return false }
-  my_length = F64(comparison.mine.edition.shot_length(here))
-  their_length = F64(comparison.theirs.edition.shot_length(there))
-  rhythm.fits(my_length, their_length, run.stretch, fit: fit)
-    and comparison.pair(Span.single(there), Span.single(here))
+  shots = Area { here: Span.single(here), there: Span.single(there) }
+  is_free
+    and lasts_as_long(comparison, shots, run.stretch, fit)
+    and comparison.pair(shots.there, shots.here)
 }
 
 fn gap_before(comparison: Comparison, run: Run) -> Area {
@@ -141,16 +142,55 @@ fn open_from(classes: [Class], from: Int) -> Span {
 // A gap beside a known run is a small place to search, so a shot or two can be evidence enough.
 // Returns the run that it found there, which has gaps of its own.
 fn fill(edit comparison: Comparison, here: Rhythm, there: Rhythm, gap: Area, stretch: F64) -> Run? {
-  is_same_footage = is_few(here, gap.here)
-    and is_few(there, gap.there)
-    and rhythm.fits(here.total(gap.here), there.total(gap.there), stretch)
-  if is_same_footage and comparison.pair(gap.there, gap.here) { return none }
+  // A recap or the titles may come beside the footage, in either edition.
+  footage = Area { here: here.trimmed(gap.here), there: there.trimmed(gap.there) }
+  is_all_free = here.has_all(footage.here) and there.has_all(footage.there)
+  is_same = if is_enclosed(comparison, gap) {
+    [footage, with_poor_fits(comparison, footage, stretch)].any(
+      it => is_same_footage(comparison, it, stretch, rhythm.most_in_stretch)
+    )
+  } else {
+    is_same_footage(comparison, footage, stretch, rhythm.most_pieces)
+  }
+
+  if is_all_free and is_same and comparison.pair(footage.there, footage.here) { return none }
 
   run = try rhythm.best_run(here, there, gap, stretch, gap_margin)
   pair_run(edit comparison, run)
   run
 }
 
-fn is_few(shots: Rhythm, span: Span) -> Bool {
-  span.size() <= most_pieces and not shots.lengths[span.from..span.to].has(0.0)
+// Whether the gap lies between the same two matches in both editions.
+fn is_enclosed(comparison: Comparison, gap: Area) -> Bool {
+  comparison.mine.classes.get(gap.here.from - 1) is some(:matched(before))
+    and comparison.mine.classes.get(gap.here.to) is some(:matched(after))
+    and gap.there == Span { from: before.there.to, to: after.there.from }
+}
+
+fn is_same_footage(comparison: Comparison, area: Area, stretch: F64, most_shots: Int) -> Bool {
+  max(area.here.size(), area.there.size()) <= most_shots
+    and lasts_as_long(comparison, area, stretch, :rough)
+}
+
+// A piece of a divided shot can nearly fit another by chance, and be paired with it. That leaves
+// the rest of the stretch a little out, so this takes in any such pairs on either side.
+fn with_poor_fits(comparison: Comparison, take area: Area, stretch: F64) -> Area {
+  for direction in [-1, 1] {
+    while area.here.size() < rhythm.most_in_stretch {
+      next = area.beside(direction, 1, 1)
+      is_poor = comparison.mine.classes.get(next.here.from)
+          == some(Class.matched(Twin { here: next.here, there: next.there }))
+        and not lasts_as_long(comparison, next, stretch, :close)
+      if not is_poor { break }
+      area = area.joined(next)
+    }
+  }
+
+  area
+}
+
+fn lasts_as_long(comparison: Comparison, area: Area, stretch: F64, fit: Fit) -> Bool {
+  my_length = F64(comparison.mine.edition.length_of(area.here))
+  their_length = F64(comparison.theirs.edition.length_of(area.there))
+  rhythm.fits(my_length, their_length, stretch, fit: fit)
 }

@@ -17,6 +17,13 @@ pub table Fit | within: Int | penalty: F64 {
 // What a shot loses instead, if its error just makes up for an earlier one's.
 const made_up_penalty = 0.7
 
+// The most pieces that a list may divide a shot into, unless it's in a stretch that's enclosed.
+pub const most_pieces = 3
+
+// The most shots that each list may have in a stretch that's known only by how long it lasts, and
+// by what's on both sides of it.
+pub const most_in_stretch = 8
+
 // No single length counts for more than this, however rare it is.
 const most_bits = 9.0
 
@@ -52,6 +59,17 @@ pub fn Rhythm.all(self) -> Span { Span { from: 0, to: @lengths.size } }
 
 pub fn Rhythm.has(self, shot: Int) -> Bool { @lengths.get(shot) is some(length) and length > 0.0 }
 
+pub fn Rhythm.has_all(self, shots: Span) -> Bool {
+  @lengths.slice(shots.from, shots.to) is some(lengths) and not lengths.has(0.0)
+}
+
+// Drops the shots at either end that are left out.
+pub fn Rhythm.trimmed(self, take shots: Span) -> Span {
+  while shots.size() > 0 and not @has(shots.from) { shots.from += 1 }
+  while shots.size() > 0 and not @has(shots.to - 1) { shots.to -= 1 }
+  shots
+}
+
 pub fn Rhythm.leave_out(edit self, shots: Span) { @lengths[shots.from..shots.to].fill(0.0) }
 
 pub fn Rhythm.total(self, shots: Span) -> F64 { @lengths[shots.from..shots.to].sum() }
@@ -82,6 +100,24 @@ pub fn Area.after(self, run: Run) -> Area {
     there: Span { ..@there, from: run.there + run.count },
   }
 }
+
+// So many shots of each list, just after the area if `direction` is 1, or just before it if
+// it's -1.
+pub fn Area.beside(self, direction: Int, here_count: Int, there_count: Int) -> Area {
+  Area { here: beside(@here, direction, here_count), there: beside(@there, direction, there_count) }
+}
+
+fn beside(shots: Span, direction: Int, count: Int) -> Span {
+  from = if direction > 0 { shots.to } else { shots.from - count }
+  Span { from, to: from + count }
+}
+
+// Both areas, and whatever lies between them.
+pub fn Area.joined(self, other: Area) -> Area {
+  Area { here: joined(@here, other.here), there: joined(@there, other.there) }
+}
+
+fn joined(a: Span, b: Span) -> Span { Span { from: min(a.from, b.from), to: max(a.to, b.to) } }
 
 pub fn fits(here: F64, there: F64, stretch: F64, fit: Fit = :rough) -> Bool {
   here > 0.0 and there > 0.0 and (there - here * stretch).abs() <= F64(fit.within)
