@@ -93,3 +93,22 @@ test "a gap at the very start is placed by what follows it" {
   tab = open_with(list_of([[5000] + scene(1, 20)]), list_of([scene(1, 20)]))
   expect cells(tab) == ["1 shot", "Ep 1 · 0:00–0:05", "5 s", "Before Ep 1 · 0:00"]
 }
+
+test "the guide follows divided shots across the end of an episode" {
+  (before, after) =
+    (List.filled_by(10, i => 1500 + 1000 * i), List.filled_by(10, i => 10_500 - 1000 * i))
+  mine = list_of([before + [4000, 5000], [3000, 4000] + after])
+  (theirs, expected) = each(
+    (
+      list_of([before + [9000, 7000] + after]),
+      "Episode 1, Ep 1 · 0:00 to Ep 2 · 1:07, Episode 2, Nothing",
+    ),
+    (
+      list_of([before + [9000], [7000] + after]),
+      "Episode 1, Ep 1 · 0:00–1:09, Episode 1, Nothing, Episode 2, Ep 2 · 0:00–1:07, Episode 2, Nothing",
+    ),
+  )
+  tab = open_with(theirs, mine)
+  tab.click("Episode guide")
+  expect cells(tab).join(", ") == expected
+}
