@@ -1,8 +1,10 @@
 // For each of your friends' episodes, where it is in your edition.
 import fields
 
-import ../analysis { Analysis }
+import ../analysis { Analysis, Spot }
+import ../comparison { slack }
 import ../edition { Span }
+import ../passages { Passage }
 
 pub data Entry {
   number: Int,
@@ -22,12 +24,11 @@ pub fn entries(analysis: Analysis) -> List<Entry> {
   for passages in analysis.passages(:theirs)
       .chunks_by(it => theirs.edition.episode_of(it.shots.from)) {
     for passage in passages.filter(it => it.kind.is_matched()) {
-      there = passage.counterpart(theirs) else continue
-      caught_up = max(caught_up else 0, mine.episode_of(there.from).number)
+      caught_up = max(caught_up else 0, mine.episode_of(in_mine(analysis, passage).to - 1).number)
     }
 
     // A moved scene may be far from the rest, so it isn't part of the span.
-    shared = passages.filter(it => it.kind == :shared).filter_map(it => it.counterpart(theirs))
+    shared = passages.filter(it => it.kind == :shared).map(it => in_mine(analysis, it))
     span = if shared.first() is some(first) and shared.last() is some(last) {
       analysis.when(:mine, Span { from: first.from, to: last.to })
     } else {
@@ -47,4 +48,19 @@ pub fn entries(analysis: Analysis) -> List<Entry> {
   }
 
   list
+}
+
+// Your shots that show a matched passage of theirs. An episode can end inside a stretch that's
+// matched as a whole, so this goes by moments just inside the passage's ends.
+fn in_mine(analysis: Analysis, passage: Passage) -> Span {
+  (theirs, shots) = (analysis.edition(:theirs), passage.shots)
+  start = theirs.cuts[shots.from] + min(slack, theirs.shot_length(shots.from) / 2)
+  end = theirs.cuts[shots.to] - 1 - min(slack, theirs.shot_length(shots.to - 1) / 2)
+  Span { from: my_shot_at(analysis, start), to: my_shot_at(analysis, end) + 1 }
+}
+
+fn my_shot_at(analysis: Analysis, their_time: Int) -> Int {
+  :found(time) = analysis.translate(Spot { side: :theirs, time: their_time }).outcome
+    else panic("a matched moment is found")
+  analysis.edition(:mine).shot_at(time)
 }
