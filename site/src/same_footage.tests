@@ -90,3 +90,35 @@ test "so are stretches that last as long, if one has more than eight shots" {
   tab = open_with("{a} {c} {b}", "{a} 20.0 24.1 {b}")
   expect lack(tab) == "Your edition lacks 44 s, in 1 place." and counts(tab) == "20 0 10 20 0 2"
 }
+
+fn episodes(lists: [Text]) -> Text {
+  List.filled_by(lists.size, i => "Episode {i + 1}\n{lists[i]}\n").join("")
+}
+
+test "a shot that's divided in my recap isn't new" {
+  tab = open_with("{a} 9.0 {b} {c}", episodes(["{a} 9.0 {b}", "{a} 4.0 5.0 {b} {c}"]))
+  tab.click("Swap the editions")
+  expect answer(tab, 2, "1:00") == ["Episode 1 at 1:00", "You asked about a recap of Ep 1 · 1:00."]
+  expect counts(tab) == "31 0 0 31 22 0"
+  tab.click("Only in yours")
+  expect tab.is_visible("Their edition has everything that yours has.")
+  tab.click("Your recaps")
+  expect cells(tab) == ["22 shots", "Ep 2 · 0:00–1:48", "1 min 49 s", "Recap of Ep 1 · 0:00–1:48"]
+}
+
+test "a shot that's divided in their scene, and not in its recap, isn't missing" {
+  tab = open_with(episodes(["{a} 4.0 5.0 {b}", "{a} 9.0 {b} {c}"]), "{a} 4.0 5.0 {b} {c}")
+  expect answer(tab, 2, "1:00") == ["Episode 1 at 1:00", "You asked about a recap of Ep 1 · 1:00."]
+  expect counts(tab) == "32 21 0 32 0 0" and lack(tab) == lacks_nothing
+}
+
+test "a stretch in a recap is new if it's too long, or doesn't last as long as the original's" {
+  (original, recalled, expected) = each(
+    ("9.0 7.0", "4.0 5.0 3.0 2.5", "22 20 4 22 0 0"),
+    ("9.0", "4.0 5.3", "21 20 2 21 0 0"),
+    ("20.0 24.1", c, "22 20 10 22 0 0"),
+    ("", "0.2", "20 20 1 20 0 0"),
+  )
+  scene = "{a} {original} {b}"
+  expect counts(open_with(episodes([scene, "{a} {recalled} {b}"]), scene)) == expected
+}
