@@ -106,11 +106,18 @@ test "lists that are timed to a tenth lack only what was cut, at any speed" (
 
 type Pieces = Int where 1 <= it <= 8
 
-// Cuts a length at random into pieces of a second or more.
-fn pieces_of(edit rng: Rng, length: Int, count: Int) -> List<Int> {
-  spare = length - 1000 * count
-  marks = [0] + List.filled_by(count - 1, _ => rng.below(spare / 100) * 100).sorted() + [spare]
-  List.filled_by(count, i => 1000 + marks[i + 1] - marks[i])
+// Cuts a length at random, on multiples of `step`, into pieces that last at least `least`.
+fn pieces_of(
+  edit rng: Rng,
+  length: Int,
+  count: Int,
+  least: Int = 1000,
+  step: Int = 100,
+) -> List<Int> {
+  spare = length - least * count
+  marks =
+    [0] + List.filled_by(count - 1, _ => rng.between(0, spare / step) * step).sorted() + [spare]
+  List.filled_by(count, i => least + marks[i + 1] - marks[i])
 }
 
 fn lengths_of(shots: [Shot]) -> List<Int> { shots.map(shot => shot.frames * 40) }
@@ -143,4 +150,42 @@ test "a stretch between the same matches is the same footage if it's short and l
 
   // Where the two lists happen to share a cut, the answer goes by that cut.
   expect (time - expected).abs() <= 350
+}
+
+// Divides a shot in two or three, if its pieces can each last half a second.
+fn divide(edit rng: Rng, edit shots: List<Shot>, place: Int) {
+  shot = shots[place]
+  count = min(rng.between(2, 3), shot.frames / 12)
+  frames = pieces_of(edit rng, shot.frames, count, least: 12, step: 1)
+  shots = shots[..place] + frames.map(it => Shot { ..shot, frames: it }) + shots[place + 1..]
+}
+
+test "a repeat points to its scene, whichever of its shots a list divides, in whichever showing" (
+  seed: u32,
+  side: Side,
+  is_pair: Bool,
+) {
+  var rng = random.new(seed)
+  scenes = shoot(edit rng, 14)
+
+  // Scene 0 is the titles. The first episode ends with a preview, and the last has a flashback.
+  plan: List<List<Int>> = [
+    [0, 1, 2, 3, 8, 10],
+    [0, 2, 4, 5, 6, 7, 8, 9, 10, 11],
+    [0, 11, 12, 5, 13],
+  ]
+  repeats = [(0, 4), (0, 5), (1, 0), (1, 1), (2, 0), (2, 1), (2, 3)]
+  originals = [(0, 0), (0, 2), (1, 3), (1, 6), (1, 8), (1, 9)]
+  var showings = plan.map(numbers => numbers.map(number => scenes[number]))
+  for (episode, place) in repeats { showings[episode][place] = again(showings[episode][place]) }
+
+  (episode, place) = rng.choice(repeats.list() + originals.list()) else panic("there are some")
+  shot = rng.below(12)
+  divide(edit rng, edit showings[episode][place], shot)
+  if is_pair and shot > 0 { divide(edit rng, edit showings[episode][place], shot - 1) }
+
+  recut = Listing { episodes: showings.map(it => it.flatten()), frame_rate: 25.0 }
+  plain = Listing { episodes: [scenes.flatten()] }
+  expect (if side == :mine { wrong_answers(plain, recut) } else { wrong_answers(recut, plain) })
+    == []
 }
