@@ -29,7 +29,7 @@ The matcher only proposes. A small type, `Comparison`, records its proposals and
 - **Every shot is classed exactly once,** as matched, repeated or unmatched. The three totals add up to the edition's shots, and to its running time. Each shot is in exactly one of the passages that the page draws and lists, and that passage agrees with its class.
 - **A match is mutual.** The two sides point to each other and to nothing else, and their lengths agree to within 12% plus 0.25 s. A matched moment is translated to the point that's just as far through its counterpart.
 - **A moment in an unmatched shot is reported as missing,** and is never given a time. Its neighbors are the nearest matched moments before and after it, and one is left out only if nothing on that side is matched.
-- **A shot that's classed as a repeat points to an original,** which is as long to within 0.25 s and isn't itself a repeat. It's translated by way of that original, and is never part of the time that's counted as missing or new.
+- **A shot that's classed as a repeat points to an original,** which has no repeat in it. Either may be a stretch of several shots, and the two are as long to within 0.25 s. A moment in the repeat points to the one that's just as far through the original, is translated by way of it, and is never part of the time that's counted as missing or new.
 - **An episode and a time are accepted exactly when the edition has them,** and they name the moment that reads back as the same episode and time.
 
 These are **only tested**:

@@ -60,7 +60,8 @@ pub fn Analysis.when(self, side: Side, shots: Span) -> Text {
 // A scene takes its name from either list, and a repeat takes its original's.
 pub fn Analysis.scene_name(self, side: Side, shot: Int) -> Text? {
   cut = @cut(side)
-  original = cut.original_of(shot)
+  middle = @middle_of(side, Span.single(shot)).time
+  original = cut.edition.shot_at(lookup.original_of(cut, middle) else middle)
   if cut.edition.scene_name(original) is some(name) { return name }
   :matched(twin) = cut.classes[original] else return none
   @edition(side.other()).scene_name(twin.there.from)

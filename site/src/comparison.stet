@@ -18,14 +18,14 @@ pub fn Side.other(self) -> Side {
   if self == :theirs { :mine } else { :theirs }
 }
 
-// The same footage in both editions. It's one shot in each, unless a list missed or added a cut.
+// The same footage in two places. It's one shot in each, unless a list missed or added a cut.
 pub data Twin { here: Span, there: Span }
 
 pub fn Twin.flipped(self) -> Twin { Twin { here: @there, there: @here } }
 
 pub type Class =
-  | matched(Twin)
-  | repeated(source: Int)  // It shows another shot of its own edition again.
+  | matched(Twin)   // `there` is in the other edition.
+  | repeated(Twin)  // `there` is the original, in its own edition.
   | unmatched
 
 pub type Cut {
@@ -35,13 +35,16 @@ pub type Cut {
 }
   // Every shot has exactly one class.
   claim @classes.size == @edition.shot_count() and @is_source.size == @classes.size
-  // A repeat points to a shot of the same length that isn't itself a repeat.
+  // A repeat points to shots that last as long, none of which is itself a repeat.
   claim every shot, class in @classes {
-    if class is :repeated(source) {
-      0 <= source < @classes.size
-        and @is_source[source]
-        and @classes[source] is not :repeated(_)
-        and (@edition.shot_length(shot) - @edition.shot_length(source)).abs() <= slack
+    if class is :repeated(twin) {
+      twin.here.has(shot)
+        and is_inside(twin.here, @classes.size)
+        and is_inside(twin.there, @classes.size)
+        and (@edition.length_of(twin.here) - @edition.length_of(twin.there)).abs() <= slack
+        and every source in twin.there.from..twin.there.to {
+          @is_source[source] and @classes[source] is not :repeated(_)
+        }
     }
   }
 
@@ -118,31 +121,30 @@ fn is_open(cut: Cut, shots: Span) -> Bool {
     and cut.classes[shots.from..shots.to].all(class => class is not :matched(_))
 }
 
-// Records that an unmatched shot shows `source` again. Returns false if it can't.
-pub fn Comparison.repeat(edit self, side: Side, shot: Int, source: Int) -> ignorable Bool {
+// Records that some unmatched shots show `source` again. Returns false if they can't.
+pub fn Comparison.repeat(edit self, side: Side, shots: Span, source: Span) -> ignorable Bool {
   claim if result {
-    @cut(side).classes[shot] == :repeated(source)
+    every shot in shots.from..shots.to {
+      @cut(side).classes[shot] == :repeated(Twin { here: shots, there: source })
+    }
   } else {
     identical(self, old self)
   }
 
-  if side == :theirs { @theirs.repeat(shot, source) } else { @mine.repeat(shot, source) }
+  if side == :theirs { @theirs.repeat(shots, source) } else { @mine.repeat(shots, source) }
 }
 
-fn Cut.repeat(edit self, shot: Int, source: Int) -> Bool {
-  is_sound = shot != source
-    and @classes[shot] == :unmatched
-    and not @is_source[shot]
-    and @classes[source] is not :repeated(_)
-    and (@edition.shot_length(shot) - @edition.shot_length(source)).abs() <= slack
+fn Cut.repeat(edit self, shots: Span, source: Span) -> Bool {
+  is_sound = is_inside(shots, @classes.size)
+    and is_inside(source, @classes.size)
+    and (shots.to <= source.from or source.to <= shots.from)
+    and @classes[shots.from..shots.to].all(class => class == :unmatched)
+    and not @is_source[shots.from..shots.to].has(true)
+    and @classes[source.from..source.to].all(class => class is not :repeated(_))
+    and (@edition.length_of(shots) - @edition.length_of(source)).abs() <= slack
   if not is_sound { return false }
 
-  @classes[shot] = :repeated(source)
-  @is_source[source] = true
+  @classes[shots.from..shots.to].fill(:repeated(Twin { here: shots, there: source }))
+  @is_source[source.from..source.to].fill(true)
   true
-}
-
-// The shot itself, or the one that it repeats.
-pub fn Cut.original_of(self, shot: Int) -> Int {
-  if @classes[shot] is :repeated(source) { source } else { shot }
 }

@@ -6,12 +6,23 @@ fn unpaired() -> Comparison {
 
 test "a repeat needs an original of its own length that isn't a repeat" {
   var comparison = unpaired()
-  expect not comparison.repeat(:theirs, 0, 0)
-  expect not comparison.repeat(:theirs, 1, 0)
-  expect comparison.repeat(:theirs, 2, 0)
-  expect not comparison.repeat(:theirs, 3, 2)
-  expect not comparison.repeat(:theirs, 0, 3)
-  expect comparison.theirs.classes == [:unmatched, :unmatched, :repeated(0), :unmatched]
+  expect not comparison.repeat(:theirs, Span.single(0), Span.single(0))
+  expect not comparison.repeat(:theirs, Span.single(1), Span.single(0))
+  expect comparison.repeat(:theirs, Span.single(2), Span.single(0))
+  expect not comparison.repeat(:theirs, Span.single(3), Span.single(2))
+  expect not comparison.repeat(:theirs, Span.single(0), Span.single(3))
+  twin = Twin { here: Span.single(2), there: Span.single(0) }
+  expect comparison.theirs.classes == [:unmatched, :unmatched, :repeated(twin), :unmatched]
+}
+
+test "a repeat and its original may be cut differently, but can't overlap" {
+  var comparison = Comparison(shot_list.read("4 5 4 6 3.25 9.251"), shot_list.read("1"))
+  original = Span { from: 0, to: 2 }
+  expect not comparison.repeat(:theirs, Span { from: 1, to: 3 }, original)
+  expect not comparison.repeat(:theirs, Span.single(5), original)
+  expect comparison.repeat(:theirs, Span { from: 3, to: 5 }, original)
+  expect comparison.theirs.classes[4]
+    == :repeated(Twin { here: Span { from: 3, to: 5 }, there: original })
 }
 
 test "a shot is paired once, and only with footage of about its length" {

@@ -1,5 +1,5 @@
 // Translates a moment in one edition to the other.
-import ./comparison { Comparison, Cut, Side, matches_are_mutual }
+import ./comparison { Comparison, Cut, Side, Twin, matches_are_mutual }
 import ./edition { Edition, Span }
 
 // One moment's time in the edition that was asked about, and in the other.
@@ -18,26 +18,25 @@ pub fn translate(comparison: Comparison, side: Side, time: Int) -> Answer {
   spec far = comparison.cut(side.other())
   require 0 <= time < comparison.cut(side).edition.length()
 
-  // A repeat, and nothing else, points to a moment in its original shot.
+  // A repeat, and nothing else, points to the moment that's just as far through its original.
   claim match near.classes[near.edition.shot_at(time)] {
-    :repeated(source) =>
-      result.repeat_of is some(original) and is_in(near, Span.single(source), original)
+    :repeated(twin) => result.repeat_of is some(original)
+      and is_in(near, twin.there, original)
+      and original == just_as_far(near, near, twin, time)
     else => result.repeat_of is none
   }
 
-  // A matched moment is just as far through its counterpart.
-  claim if near.classes[near.edition.shot_at(time)] is :matched(twin) {
-    elapsed = time - near.edition.cuts[twin.here.from]
-    scaled = elapsed * far.edition.length_of(twin.there) / near.edition.length_of(twin.here)
-    result.outcome == :found(far.edition.cuts[twin.there.from] + scaled)
+  // A matched moment is just as far through its counterpart, and a repeat goes by its original.
+  claim if near.classes[near.edition.shot_at(result.repeat_of else time)] is :matched(twin) {
+    result.outcome == :found(just_as_far(near, far, twin, result.repeat_of else time))
   }
 
-  claim is_true_of(near, far, near.original_of(near.edition.shot_at(time)), result.outcome)
+  claim is_true_of(near, far, near.edition.shot_at(result.repeat_of else time), result.outcome)
 
   (cut, other) = (comparison.cut(side), comparison.cut(side.other()))
-  shot = cut.edition.shot_at(time)
-  original = cut.original_of(shot)
-  original_time = carry(time, cut.edition, Span.single(shot), cut.edition, Span.single(original))
+  repeat_of = original_of(cut, time)
+  original_time = repeat_of else time
+  original = cut.edition.shot_at(original_time)
   outcome = match cut.classes[original] {
     :matched(twin) =>
       Outcome.found(carry(original_time, cut.edition, twin.here, other.edition, twin.there))
@@ -47,7 +46,21 @@ pub fn translate(comparison: Comparison, side: Side, time: Int) -> Answer {
     })
   }
 
-  Answer { repeat_of: if original != shot { original_time } else { none }, outcome }
+  Answer { repeat_of, outcome }
+}
+
+// The moment that this one shows again, if it's in a repeat.
+pub fn original_of(cut: Cut, time: Int) -> Int? {
+  require 0 <= time < cut.edition.length()
+
+  :repeated(twin) = cut.classes[cut.edition.shot_at(time)] else return none
+  carry(time, cut.edition, twin.here, cut.edition, twin.there)
+}
+
+spec fn just_as_far(near: Cut, far: Cut, twin: Twin, time: Int) -> Int {
+  elapsed = time - near.edition.cuts[twin.here.from]
+  far.edition.cuts[twin.there.from]
+    + elapsed * far.edition.length_of(twin.there) / near.edition.length_of(twin.here)
 }
 
 // A matched shot is found in its counterpart. Any other is missing, and its neighbors are the edges

@@ -5,8 +5,8 @@ fn example() -> Comparison {
   var comparison = Comparison(shot_list.read("3 10 6 5 2 6"), shot_list.read("9.6 4.8 9.6"))
   comparison.pair(Span.single(1), Span.single(0))
   comparison.pair(Span.single(3), Span.single(1))
-  comparison.repeat(:theirs, 5, 2)
-  comparison.repeat(:mine, 2, 0)
+  comparison.repeat(:theirs, Span.single(5), Span.single(2))
+  comparison.repeat(:mine, Span.single(2), Span.single(0))
   comparison
 }
 
@@ -33,6 +33,17 @@ test "a recap is looked up by its original" {
   expect translate(example(), :mine, 19_200) == Answer { repeat_of: 4800, outcome: :found(8000) }
   expect translate(example(), :theirs, 27_000)
     == Answer { repeat_of: 14_000, outcome: :missing(around_c) }
+}
+
+test "one shot of a recap can lead to several, each with its own answer" {
+  var comparison = Comparison(shot_list.read("4 6 10.2"), shot_list.read("4"))
+  comparison.pair(Span.single(0), Span.single(0))
+  comparison.repeat(:theirs, Span.single(2), Span { from: 0, to: 2 })
+  expect translate(comparison, :theirs, 12_040) == Answer { repeat_of: 2000, outcome: :found(2000) }
+  expect translate(comparison, :theirs, 15_100) == Answer {
+    repeat_of: 5000,
+    outcome: :missing(Neighbors { before: Link { here: 3999, there: 3999 }, after: none }),
+  }
 }
 
 test "translating there and back comes home, to within two milliseconds" (offset: u16) {

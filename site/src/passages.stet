@@ -82,7 +82,7 @@ fn plays_on(cut: Cut, other: Cut, shot: Int) -> Bool {
   match (cut.classes[shot - 1], cut.classes[shot]) {
     (:matched(a), :matched(b)) =>
       a == b or (a.there.to == b.there.from and not other.edition.starts_episode(b.there.from))
-    (:repeated(a), :repeated(b)) => a + 1 == b
+    (:repeated(a), :repeated(b)) => a == b or a.there.to == b.there.from
     (:unmatched, :unmatched) => true
     else => false
   }
@@ -91,8 +91,10 @@ fn plays_on(cut: Cut, other: Cut, shot: Int) -> Bool {
 // How many times each shot is repeated.
 fn count_repeats(cut: Cut) -> List<Int> {
   var counts = List.filled(cut.classes.size, 0)
-  for class in cut.classes {
-    if class is :repeated(source) { counts[source] += 1 }
+  for shot, class in cut.classes {
+    if class is :repeated(twin) and shot == twin.here.from {
+      for source in twin.there.from..twin.there.to { counts[source] += 1 }
+    }
   }
 
   counts
@@ -102,8 +104,8 @@ fn kind_of(cut: Cut, shots: Span, in_order: [Bool], repeats: [Int]) -> Kind {
   middle = shots.middle()
   match cut.classes[middle] {
     :matched(_) => if in_order[middle] { :shared } else { :moved }
-    :repeated(source) if repeats[source] >= max(3, cut.edition.episodes.size / 2) => :titles
-    :repeated(source) => if source < middle { :recap } else { :preview }
+    :repeated(twin) if repeats[twin.there.from] >= max(3, cut.edition.episodes.size / 2) => :titles
+    :repeated(twin) => if twin.there.from < middle { :recap } else { :preview }
     :unmatched => :unique
   }
 }
@@ -111,8 +113,10 @@ fn kind_of(cut: Cut, shots: Span, in_order: [Bool], repeats: [Int]) -> Kind {
 // A matched passage's shots in the other edition, or a repeat's original shots in its own.
 pub fn Passage.counterpart(self, cut: Cut) -> Span? {
   match (cut.classes[@shots.from], cut.classes[@shots.to - 1]) {
-    (:matched(first), :matched(last)) => Span { from: first.there.from, to: last.there.to }
-    (:repeated(first), :repeated(last)) => Span { from: first, to: last + 1 }
+    (:matched(first), :matched(last)) | (:repeated(first), :repeated(last)) => Span {
+      from: first.there.from,
+      to: last.there.to,
+    }
     else => none
   }
 }

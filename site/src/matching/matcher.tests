@@ -130,7 +130,7 @@ fn mistakes(cut: Cut, shots: [Shot], other_shots: [Shot]) -> Int {
     .filled_by(shots.size, i => match cut.classes[i] {
       :matched(twin) =>
         not shots[i].is_repeat and other_shots[twin.there.from].footage == shots[i].footage
-      :repeated(source) => shots[i].is_repeat and shots[source].footage == shots[i].footage
+      :repeated(twin) => shots[i].is_repeat and shots[twin.there.from].footage == shots[i].footage
       :unmatched => not shots[i].is_repeat and not other_footage.has(shots[i].footage)
     })
     .count(is_right => not is_right)

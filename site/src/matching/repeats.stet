@@ -33,7 +33,9 @@ fn repeated_runs(cut: Cut) -> List<Run> {
 }
 
 fn mark(edit comparison: Comparison, side: Side, run: Run) {
-  for step in 0..run.count { comparison.repeat(side, run.here + step, run.there + step) }
+  for step in 0..run.count {
+    comparison.repeat(side, Span.single(run.here + step), Span.single(run.there + step))
+  }
 }
 
 // Tells a preview from a scene that's recalled later. A preview strings together clips from the

@@ -12,7 +12,7 @@ fn marked(episodes: [List<Int>]) -> Comparison {
 fn repeats_in(episodes: [List<Int>]) -> List<(Int, Int)> {
   var found = List<(Int, Int)>()
   for shot, class in marked(episodes).mine.classes {
-    if class is :repeated(source) { found.push((shot, source)) }
+    if class is :repeated(twin) { found.push((shot, twin.there.from)) }
   }
 
   found
