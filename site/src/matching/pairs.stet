@@ -1,6 +1,6 @@
 // Pairs the shots that both editions have. In every Run and Area in this file, `here` is in your
 // edition and `there` is in your friends'.
-import ../comparison { Class, Comparison, Cut, Twin }
+import ../comparison { Class, Comparison, Cut }
 import ../edition { Span }
 import ./rhythm { Area, Fit, Rhythm, Run }
 import ./scan
@@ -26,11 +26,10 @@ pub fn mark(edit comparison: Comparison) {
   extend_all(edit comparison, edit coarse, :rough)
   runs = coarse + runs.filter(run => not run.is_coarse(here, there))
 
-  (my_rest, their_rest) = (unmatched(comparison.mine), unmatched(comparison.theirs))
   var next = 0
   while runs.get(next) is some(run) {
-    before = fill(edit comparison, my_rest, their_rest, gap_before(comparison, run), run.stretch)
-    after = fill(edit comparison, my_rest, their_rest, gap_after(comparison, run), run.stretch)
+    before = fill(edit comparison, here, there, gap_before(comparison, run), run.stretch)
+    after = fill(edit comparison, here, there, gap_after(comparison, run), run.stretch)
     runs.extend([before, after].filter_map(found => found))
     next += 1
   }
@@ -105,10 +104,11 @@ fn pair_step(
     else => false
   }
 
-  shots = Area { here: Span.single(here), there: Span.single(there) }
-  is_free
-    and lasts_as_long(comparison, shots, run.stretch, fit)
-    and comparison.pair(shots.there, shots.here)
+  if not is_free { return false }
+  my_length = F64(comparison.mine.edition.shot_length(here))
+  their_length = F64(comparison.theirs.edition.shot_length(there))
+  rhythm.fits(my_length, their_length, run.stretch, fit: fit)
+    and comparison.pair(Span.single(there), Span.single(here))
 }
 
 fn gap_before(comparison: Comparison, run: Run) -> Area {
@@ -144,18 +144,13 @@ fn open_from(classes: [Class], from: Int) -> Span {
 fn fill(edit comparison: Comparison, here: Rhythm, there: Rhythm, gap: Area, stretch: F64) -> Run? {
   // A recap or the titles may come beside the footage, in either edition.
   footage = Area { here: here.trimmed(gap.here), there: there.trimmed(gap.there) }
-  is_all_free = here.has_all(footage.here) and there.has_all(footage.there)
-  is_same = if is_enclosed(comparison, gap) {
-    [footage, with_poor_fits(comparison, footage, stretch)].any(
-      it => is_same_footage(comparison, it, stretch, rhythm.most_in_stretch)
-    )
-  } else {
-    is_same_footage(comparison, footage, stretch, rhythm.most_pieces)
-  }
+  most_shots = if is_enclosed(comparison, gap) { rhythm.most_in_stretch } else { rhythm.most_pieces }
+  is_same = rhythm.same_footage(here, there, footage, stretch, most_shots: most_shots) is not none
+  if is_same and comparison.pair(footage.there, footage.here) { return none }
 
-  if is_all_free and is_same and comparison.pair(footage.there, footage.here) { return none }
-
-  run = try rhythm.best_run(here, there, gap, stretch, gap_margin)
+  found = rhythm.search(here, there, gap, stretch)
+  run = try found.runs.max_by(it => it.evidence)
+  if run.evidence < rhythm.evidence_needed(found.tries, margin: gap_margin) { return none }
   pair_run(edit comparison, run)
   run
 }
@@ -165,32 +160,4 @@ fn is_enclosed(comparison: Comparison, gap: Area) -> Bool {
   comparison.mine.classes.get(gap.here.from - 1) is some(:matched(before))
     and comparison.mine.classes.get(gap.here.to) is some(:matched(after))
     and gap.there == Span { from: before.there.to, to: after.there.from }
-}
-
-fn is_same_footage(comparison: Comparison, area: Area, stretch: F64, most_shots: Int) -> Bool {
-  max(area.here.size(), area.there.size()) <= most_shots
-    and lasts_as_long(comparison, area, stretch, :rough)
-}
-
-// A piece of a divided shot can nearly fit another by chance, and be paired with it. That leaves
-// the rest of the stretch a little out, so this takes in any such pairs on either side.
-fn with_poor_fits(comparison: Comparison, take area: Area, stretch: F64) -> Area {
-  for direction in [-1, 1] {
-    while area.here.size() < rhythm.most_in_stretch {
-      next = area.beside(direction, 1, 1)
-      is_poor = comparison.mine.classes.get(next.here.from)
-          == some(Class.matched(Twin { here: next.here, there: next.there }))
-        and not lasts_as_long(comparison, next, stretch, :close)
-      if not is_poor { break }
-      area = area.joined(next)
-    }
-  }
-
-  area
-}
-
-fn lasts_as_long(comparison: Comparison, area: Area, stretch: F64, fit: Fit) -> Bool {
-  my_length = F64(comparison.mine.edition.length_of(area.here))
-  their_length = F64(comparison.theirs.edition.length_of(area.there))
-  rhythm.fits(my_length, their_length, stretch, fit: fit)
 }

@@ -2,7 +2,8 @@
 import ../clock
 import ../comparison { Comparison, Cut, Side }
 import ../edition { Edition, Episode, Span }
-import ./rhythm { Area, Rhythm, Run }
+import ./clips { Clip }
+import ./rhythm { Area, Rhythm }
 import ./scan
 
 // Recaps are in an episode's opening minutes, and previews in its closing ones.
@@ -18,47 +19,48 @@ const short_recap_margin = 7.0
 // shots that are timed to a tenth wouldn't be enough otherwise.
 const whole_recap_margin = 4.0
 
+// Only unmatched shots are at stake in a short recap, so one shot is enough to go on past a seam.
+const least_gain = 3.0
+
 // Marks the repeats that are long enough to be recognized anywhere. The original is the earliest
 // showing, unless that's a preview. So previews are set aside before the rest are looked for.
 pub fn mark_long(edit comparison: Comparison, side: Side) {
-  for run in previews_among(comparison.cut(side).edition, repeated_runs(comparison.cut(side))) {
-    mark(edit comparison, side, Run { ..run, here: run.there, there: run.here })
+  for clip in previews_among(comparison.cut(side).edition, repeated_clips(comparison.cut(side))) {
+    for piece in clip.pieces() { comparison.repeat(side, piece.there, piece.here) }
   }
 
-  for run in repeated_runs(comparison.cut(side)) { mark(edit comparison, side, run) }
+  for clip in repeated_clips(comparison.cut(side)) { mark(edit comparison, side, clip) }
 }
 
-fn repeated_runs(cut: Cut) -> List<Run> {
-  scan.repeated_runs(Rhythm(cut, class => class == :unmatched))
+fn repeated_clips(cut: Cut) -> List<Clip> {
+  scan.repeated_clips(Rhythm(cut, class => class == :unmatched))
 }
 
-fn mark(edit comparison: Comparison, side: Side, run: Run) {
-  for step in 0..run.count {
-    comparison.repeat(side, Span.single(run.here + step), Span.single(run.there + step))
-  }
+fn mark(edit comparison: Comparison, side: Side, clip: Clip) {
+  for piece in clip.pieces() { comparison.repeat(side, piece.here, piece.there) }
 }
 
 // Tells a preview from a scene that's recalled later. A preview strings together clips from the
-// body of the next episode, so it shows as runs whose first showings touch.
-fn previews_among(edition: Edition, runs: [Run]) -> List<Run> {
-  clips = runs.filter(run => could_be_preview(edition, run))
-  clips.filter(clip => clips.any(other => are_strung_together(edition, clip, other)))
+// body of the next episode, so it shows as clips whose first showings touch.
+fn previews_among(edition: Edition, all: [Clip]) -> List<Clip> {
+  likely = all.filter(clip => could_be_preview(edition, clip.area))
+  likely.filter(clip => likely.any(other => are_strung_together(edition, clip.area, other.area)))
 }
 
 // Credits also come back in the next episode, but at its very end.
-fn could_be_preview(edition: Edition, run: Run) -> Bool {
-  (first, next) = (edition.episode_of(run.there), edition.episode_of(run.here))
+fn could_be_preview(edition: Edition, clip: Area) -> Bool {
+  (first, next) = (edition.episode_of(clip.there.from), edition.episode_of(clip.here.from))
   first.end == next.start
-    and edition.cuts[run.there] >= first.end - edge
-    and edition.cuts[run.here_shots().to] < next.end - clock.minute / 2
+    and edition.cuts[clip.there.from] >= first.end - edge
+    and edition.cuts[clip.here.to] < next.end - clock.minute / 2
 }
 
-// A run may take in one shot too many by chance, so the two needn't touch exactly.
-fn are_strung_together(edition: Edition, a: Run, b: Run) -> Bool {
-  gap = max(a.there, b.there) - min(a.there_shots().to, b.there_shots().to)
+// A clip may take in one shot too many by chance, so the two needn't touch exactly.
+fn are_strung_together(edition: Edition, a: Area, b: Area) -> Bool {
+  gap = max(a.there.from, b.there.from) - min(a.there.to, b.there.to)
   a != b
     and -2 <= gap <= 1
-    and not (is_in_opening(edition, a.here) and is_in_opening(edition, b.here))
+    and not (is_in_opening(edition, a.here.from) and is_in_opening(edition, b.here.from))
 }
 
 fn is_in_opening(edition: Edition, shot: Int) -> Bool {
@@ -71,33 +73,35 @@ pub fn mark_short(edit comparison: Comparison, side: Side) {
   cut = comparison.cut(side)
   leftovers = Rhythm(cut, class => class == :unmatched)
   originals = Rhythm(cut, class => class is not :repeated(_))
-  var clips = List<Run>()
+  var found = List<Clip>()
   for i in 1..cut.edition.episodes.size {
     (previous, episode) = (cut.edition.episodes[i - 1], cut.edition.episodes[i])
     area = Area { here: opening_of(cut.edition, episode), there: shots_in(cut.edition, previous) }
-    find_clips(leftovers, originals, area, edit clips)
+    find_clips(leftovers, originals, area, edit found)
   }
 
-  for clip in clips { mark(edit comparison, side, clip) }
+  for clip in found { mark(edit comparison, side, clip) }
 }
 
-fn find_clips(leftovers: Rhythm, originals: Rhythm, area: Area, edit clips: List<Run>) {
+fn find_clips(leftovers: Rhythm, originals: Rhythm, area: Area, edit found: List<Clip>) {
   clip = best_clip(leftovers, originals, area) else return
-  clips.push(clip)
-  find_clips(leftovers, originals, Area { ..area, here: area.before(clip).here }, edit clips)
-  find_clips(leftovers, originals, Area { ..area, here: area.after(clip).here }, edit clips)
+  found.push(clip)
+  (before, after) =
+    (Span { ..area.here, to: clip.area.here.from }, Span { ..area.here, from: clip.area.here.to })
+  find_clips(leftovers, originals, Area { ..area, here: before }, edit found)
+  find_clips(leftovers, originals, Area { ..area, here: after }, edit found)
 }
 
-fn best_clip(leftovers: Rhythm, originals: Rhythm, area: Area) -> Run? {
-  clip = try rhythm.best_run(leftovers, originals, area, 1.0, whole_recap_margin)
-  is_whole = clip.count >= 3
-    and not leftovers.has(clip.here - 1)
-    and not leftovers.has(clip.here + clip.count)
-  if is_whole {
-    clip
-  } else {
-    rhythm.best_run(leftovers, originals, area, 1.0, short_recap_margin)
-  }
+fn best_clip(leftovers: Rhythm, originals: Rhythm, area: Area) -> Clip? {
+  search = rhythm.search(leftovers, originals, area, 1.0)
+  clip = try search.runs
+    .filter(run => run.count >= 2)
+    .map(run => clips.around(leftovers, originals, area, run, least_gain))
+    .max_by(it => it.evidence)
+  shots = clip.area.here
+  is_whole = shots.size() >= 3 and not leftovers.has(shots.from - 1) and not leftovers.has(shots.to)
+  margin = if is_whole { whole_recap_margin } else { short_recap_margin }
+  if clip.evidence >= rhythm.evidence_needed(search.tries, margin: margin) { clip } else { none }
 }
 
 fn opening_of(edition: Edition, episode: Episode) -> Span {

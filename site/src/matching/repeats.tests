@@ -35,6 +35,35 @@ test "a recap that's too short to find anywhere is found in an episode's opening
   expect repeats_in(episodes) == clip(3000, 2920, 4)
 }
 
+test "a repeat is recognized as a whole, though neither side of its divided shot is enough" {
+  (before, after) = (scene(5, 4), scene(6, 4))
+  story = scene(1, 1500) + before + [9000] + after + scene(2, 1500)
+  expect repeats_in([story + before + [4000, 5000] + after + scene(3, 50)])
+    == clip(3009, 1500, 5) + clip(3014, 1504, 5)
+}
+
+test "so is a short recap in an episode's opening" {
+  (before, after) = (scene(5, 2), scene(6, 2))
+  first = scene(1, 100) + before + [4000, 5000] + after + scene(2, 100)
+  expect repeats_in([first, before + [9000] + after + scene(3, 50)])
+    == clip(206, 100, 3) + clip(209, 104, 2)
+}
+
+test "a flashback's divided shot doesn't make it two clips of a preview" {
+  (before, after) = (scene(5, 8), scene(6, 8))
+  flashback = before + [4000, 5000] + after
+  expect repeats_in([
+    scene(1, 100) + before + [9000] + after,
+    scene(2, 80) + flashback + scene(3, 80),
+  ]) == clip(197, 100, 9) + clip(206, 108, 9)
+}
+
+test "a seam is found, though its first shots nearly fit by chance" {
+  (before, after) = (scene(5, 10), scene(6, 10))
+  episodes = [before + [4000, 9000] + after, before + [4100, 4300, 4400] + after]
+  expect repeats_in(episodes).size == 23
+}
+
 test "a preview points forward, so that the scene itself is the original" {
   second = scene(2, 200)
   expect repeats_in([scene(1, 100) + second[60..68] + second[120..128], second])

@@ -59,7 +59,7 @@ pub fn Rhythm.all(self) -> Span { Span { from: 0, to: @lengths.size } }
 
 pub fn Rhythm.has(self, shot: Int) -> Bool { @lengths.get(shot) is some(length) and length > 0.0 }
 
-pub fn Rhythm.has_all(self, shots: Span) -> Bool {
+fn Rhythm.has_all(self, shots: Span) -> Bool {
   @lengths.slice(shots.from, shots.to) is some(lengths) and not lengths.has(0.0)
 }
 
@@ -78,28 +78,20 @@ pub fn Rhythm.total(self, shots: Span) -> F64 { @lengths[shots.from..shots.to].s
 // Each lasts `stretch` times as long there.
 pub data Run { here: Int, there: Int, count: Int, stretch: F64, evidence: F64 }
 
-pub fn Run.here_shots(self) -> Span { Span { from: @here, to: @here + @count } }
-
-pub fn Run.there_shots(self) -> Span { Span { from: @there, to: @there + @count } }
+pub fn Run.area(self) -> Area {
+  Area { here: Span { from: @here, to: @here + @count }, there: Span { from: @there, to: @there + @count } }
+}
 
 // The shots between two steps from the run's start, which may reach beyond its ends.
 pub fn Run.part(self, from: Int, to: Int) -> Run {
   Run { ..self, here: @here + from, there: @there + from, count: to - from }
 }
 
-// The part of each list to look in.
+// A part of each list.
 pub data Area { here: Span, there: Span }
 
-pub fn Area.before(self, run: Run) -> Area {
-  Area { here: Span { ..@here, to: run.here }, there: Span { ..@there, to: run.there } }
-}
-
-pub fn Area.after(self, run: Run) -> Area {
-  Area {
-    here: Span { ..@here, from: run.here + run.count },
-    there: Span { ..@there, from: run.there + run.count },
-  }
-}
+// The number of shots in whichever list has more.
+pub fn Area.size(self) -> Int { max(@here.size(), @there.size()) }
 
 // So many shots of each list, just after the area if `direction` is 1, or just before it if
 // it's -1.
@@ -118,6 +110,14 @@ pub fn Area.joined(self, other: Area) -> Area {
 }
 
 fn joined(a: Span, b: Span) -> Span { Span { from: min(a.from, b.from), to: max(a.to, b.to) } }
+
+pub fn Area.between(self, other: Area) -> Area {
+  (first, last) = if @here.from < other.here.from { (self, other) } else { (other, self) }
+  Area {
+    here: Span { from: first.here.to, to: last.here.from },
+    there: Span { from: first.there.to, to: last.there.from },
+  }
+}
 
 pub fn fits(here: F64, there: F64, stretch: F64, fit: Fit = :rough) -> Bool {
   here > 0.0 and there > 0.0 and (there - here * stretch).abs() <= F64(fit.within)
@@ -204,22 +204,47 @@ fn Run.weigh(self, here: Rhythm, there: Rhythm) -> F64 {
   evidence
 }
 
-// Tries every pair of shots in a small area, and returns the best run if it's convincing.
-pub fn best_run(here: Rhythm, there: Rhythm, area: Area, stretch: F64, margin: F64) -> Run? {
-  var best: Run? = none, tries = 0
+// Every run in a small area, and how many pairs of shots were tried to find them.
+pub data Search { runs: List<Run> = [], tries: Int = 0 }
+
+pub fn search(here: Rhythm, there: Rhythm, area: Area, stretch: F64) -> Search {
+  var found = Search {}
   for i in area.here.from..area.here.to {
     if here.lengths[i] == 0.0 { continue }
     for j in area.there.from..area.there.to {
-      if there.lengths[j] > 0.0 { tries += 1 }
+      if there.lengths[j] > 0.0 { found.tries += 1 }
       if not fits(here.lengths[i], there.lengths[j], stretch) { continue }
 
       // A run is followed only from its first shots, so that each is followed once.
       is_inside = i > area.here.from and j > area.there.from
       if is_inside and fits(here.lengths[i - 1], there.lengths[j - 1], stretch) { continue }
-      run = follow(here, there, area, (i, j), stretch)
-      if run.evidence > (best?.evidence else 0.0) { best = run }
+      found.runs.push(follow(here, there, area, (i, j), stretch))
     }
   }
 
-  if (best?.evidence else 0.0) >= evidence_needed(tries, margin: margin) { best } else { none }
+  found
+}
+
+// The rule for a stretch that's cut differently in the two lists: it's the same footage if it has few
+// shots in each, and lasts as long in both. Returns the shots that do.
+//
+// A piece of a divided shot can nearly fit another by chance, and be taken for part of the run beside
+// it. That leaves the rest a little out, so the stretch is also tried with such pairs put back.
+pub fn same_footage(here: Rhythm, there: Rhythm, area: Area, stretch: F64, most_shots: Int = most_in_stretch) -> Area? {
+  if area.here.size() <= 0 or area.there.size() <= 0 { return none }
+  var wider = area
+  for direction in [-1, 1] {
+    while wider.size() < most_shots {
+      next = wider.beside(direction, 1, 1)
+      if not next.fits(here, there, stretch, :rough) or next.fits(here, there, stretch, :close) { break }
+      wider = wider.joined(next)
+    }
+  }
+
+  [area, wider].first_where(it => it.size() <= most_shots and it.fits(here, there, stretch, :rough))
+}
+
+// Whether the area's shots are all in the search, and last as long in both lists.
+pub fn Area.fits(self, here: Rhythm, there: Rhythm, stretch: F64, fit: Fit) -> Bool {
+  here.has_all(@here) and there.has_all(@there) and fits(here.total(@here), there.total(@there), stretch, fit: fit)
 }

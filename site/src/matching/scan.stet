@@ -4,6 +4,7 @@
 // so an index of those ratios finds the few places where a run might be.
 import ../comparison { most_speedup }
 import ../edition { Span }
+import ./clips { Clip }
 import ./rhythm { Area, Rhythm, Run }
 
 const seed_size = 3
@@ -20,6 +21,9 @@ const most_copies = 150
 
 // Being free to choose the speed makes a chance likeness about 2^5 times as easy to find.
 const cost_of_any_speed = 5.0
+
+// What it takes for a repeat to go on past a divided shot, and claim footage that may be new.
+const least_gain = 8.0
 
 // A run's speed usually settles after two or three.
 const most_measurements = 6
@@ -38,27 +42,29 @@ pub fn shared_runs(here: Rhythm, there: Rhythm) -> List<Run> {
   runs
 }
 
-// Returns the runs that show earlier shots again, in order. Each points to a first showing.
-pub fn repeated_runs(take shots: Rhythm) -> List<Run> {
+// Returns the clips that show earlier shots again, in order. Each points to a first showing.
+pub fn repeated_clips(take shots: Rhythm) -> List<Clip> {
   needed = rhythm.evidence_needed(shots.lengths.size * shots.lengths.size / 2)
   index = Index(shots)
-  var runs = List<Run>(), i = 0
+  everywhere = Area { here: shots.all(), there: shots.all() }
+  var found = List<Clip>(), i = 0
   while i + seed_size <= shots.lengths.size {
     best = index.longest_run(shots, i, j => repeat_of(shots, i, j))
-    if best is some(run) and run.evidence >= needed {
-      runs.push(run)
-      shots.leave_out(run.here_shots())
+    clip = best.map(run => clips.around(shots, shots, everywhere, run, least_gain))
+    if clip is some(repeat) and repeat.evidence >= needed {
+      shots.leave_out(repeat.area.here)
+      found.push(repeat)
     }
 
     i = next_seed(i, best)
   }
 
-  runs
+  found
 }
 
 // Even an unconvincing run is stepped over, or an even rhythm would be followed from every shot.
 fn next_seed(i: Int, best: Run?) -> Int {
-  if best is some(run) { max(i, run.here_shots().to - seed_size) + 1 } else { i + 1 }
+  if best is some(run) { max(i, run.here + run.count - seed_size) + 1 } else { i + 1 }
 }
 
 // The two showings can't overlap, so the first has to end before the second begins.

@@ -24,16 +24,16 @@ test "a much faster run isn't the same footage" {
 
 test "unrelated lists share nothing, however long they are" {
   expect shared_runs(rhythm_of(scene(1, 5000)), rhythm_of(scene(2, 5000))).is_empty()
-  expect repeated_runs(rhythm_of(scene(3, 5000))).is_empty()
+  expect repeated_clips(rhythm_of(scene(3, 5000))).is_empty()
 }
 
 test "an even rhythm is no evidence" {
   metronome = rhythm_of(List.filled(2000, 4000))
   expect shared_runs(metronome, metronome).is_empty()
-  expect repeated_runs(metronome).is_empty()
+  expect repeated_clips(metronome).is_empty()
 }
 
 test "a repeated run points back" {
   shots = rhythm_of(scene(1, 30) + scene(2, 20) + scene(1, 30)[10..18] + scene(3, 10))
-  expect places(repeated_runs(shots)) == [(50, 10, 8)]
+  expect places(repeated_clips(shots).flat_map(clip => clip.parts)) == [(50, 10, 8)]
 }

@@ -1,0 +1,77 @@
+// Follows a repeat across the shots that its two showings divide differently. `here` is in the one
+// showing and `there` is in the other, and both play at the same speed.
+import ../comparison { slack }
+import ../edition { Span }
+import ./rhythm { Area, Rhythm, Run, most_in_stretch }
+
+// Runs that follow one another in both showings. Between each two is a *seam*: a stretch that lasts
+// as long in both, but has other cuts.
+pub data Clip { area: Area, parts: List<Run>, seams: List<Area>, evidence: F64 }
+
+// The more shots a seam has, the more ways it has to fit by chance. It costs a bit for each.
+const most_seam_cost = 6
+
+// Adds the parts that come before and after a run, inside `bounds`. Each has to add `least_gain` bits.
+pub fn around(here: Rhythm, there: Rhythm, bounds: Area, run: Run, least_gain: F64) -> Clip {
+  var clip = Clip { area: run.area(), parts: [run], seams: [], evidence: run.evidence }
+  for direction in [-1, 1] {
+    while next_part(here, there, bounds, clip.area, direction, least_gain) is some(next) {
+      clip.area = clip.area.joined(next.part.area())
+      clip.parts.push(next.part)
+      clip.seams.push(next.seam)
+      clip.evidence += next.gain
+    }
+  }
+
+  clip
+}
+
+data Continuation { seam: Area, part: Run, gain: F64 }
+
+fn next_part(here: Rhythm, there: Rhythm, bounds: Area, clip: Area, direction: Int, least_gain: F64) -> Continuation? {
+  room = room_beside(bounds, clip, direction)
+  nearest = clip.beside(direction, 1, 1)
+  var best: Continuation? = none, i = nearest.here.from, here_skipped = 0.0
+  for _ in 0..min(most_in_stretch, room.here.size() - 1) {
+    here_skipped += here.lengths[i]
+    i += direction
+    var j = nearest.there.from, there_skipped = 0.0
+    for _ in 0..min(most_in_stretch, room.there.size() - 1) {
+      there_skipped += there.lengths[j]
+      j += direction
+
+      // This is only a quick first look, so it leaves room for a shot that was paired by chance.
+      is_likely = (here_skipped - there_skipped).abs() <= F64(2 * slack) and rhythm.fits(here.lengths[i], there.lengths[j], 1.0)
+      if not is_likely { continue }
+      part = rhythm.follow(here, there, room, (i, j), 1.0)
+      if part.evidence < least_gain { continue }
+      seam = rhythm.same_footage(here, there, clip.between(part.area()), 1.0) else continue
+      cost = (seam.here.size() + seam.there.size() - 3).clamp(0, most_seam_cost)
+      gain = part.evidence - F64(cost)
+      if gain > (best?.gain else least_gain) { best = Continuation { seam, part, gain } }
+    }
+  }
+
+  best
+}
+
+// The showing that's `there` has to end before the one that's `here` begins.
+fn room_beside(bounds: Area, clip: Area, direction: Int) -> Area {
+  if direction > 0 {
+    Area {
+      here: Span { ..bounds.here, from: clip.here.to },
+      there: Span { from: clip.there.to, to: min(bounds.there.to, clip.here.from) },
+    }
+  } else {
+    Area {
+      here: Span { from: max(bounds.here.from, clip.there.to), to: clip.here.from },
+      there: Span { ..bounds.there, to: clip.there.from },
+    }
+  }
+}
+
+// The footage that the showings share, piece by piece. A seam comes first, since it may take in a
+// shot of the part beside it.
+pub fn Clip.pieces(self) -> List<Area> {
+  @seams + @parts.flat_map(part => List.filled_by(part.count, step => part.part(step, step + 1).area()))
+}
