@@ -21,6 +21,14 @@ test "a passage ends where an episode of either edition does" {
   expect outline(theirs, mine, :mine) == "20 shared, 25 shared, 15 shared"
 }
 
+test "a repeat with a divided shot is one passage, and its pieces count as one showing" {
+  (before, after) = (scene(5, 8), scene(6, 8))
+  (whole, divided) = (before + [9000] + after, before + [2000, 3000, 4000] + after)
+  expect outline([whole], [whole, divided], :mine) == "17 shared, 19 recap"
+  expect outline([whole], [whole, divided, whole, divided], :mine)
+    == "17 shared, 19 titles, 17 titles, 19 titles"
+}
+
 test "titles are told from a recap by how often they come round" {
   (titles, first) = (scene(8, 8), scene(1, 30))
   mine = [titles + first, titles + first[10..18], titles + scene(2, 9), titles + scene(4, 9)]

@@ -2,16 +2,18 @@
 // showing and `there` is in the other, and both play at the same speed.
 import ../comparison { slack }
 import ../edition { Span }
-import ./rhythm { Area, Rhythm, Run, most_in_stretch }
+import ./rhythm { Area, Rhythm, Run, most_in_stretch, most_pieces }
 
 // Runs that follow one another in both showings. Between each two is a *seam*: a stretch that lasts
 // as long in both, but has other cuts.
 pub data Clip { area: Area, parts: List<Run>, seams: List<Area>, evidence: F64 }
 
-// The more shots a seam has, the more ways it has to fit by chance. It costs a bit for each.
-const most_seam_cost = 6
+// The bits that a seam costs unless it's plainly a few divided shots, since chance often makes
+// others.
+const odd_seam_cost = 4.0
 
-// Adds the parts that come before and after a run, inside `bounds`. Each has to add `least_gain` bits.
+// Adds the parts that come before and after a run, inside `bounds`. Each has to add `least_gain`
+// bits.
 pub fn around(here: Rhythm, there: Rhythm, bounds: Area, run: Run, least_gain: F64) -> Clip {
   var clip = Clip { area: run.area(), parts: [run], seams: [], evidence: run.evidence }
   for direction in [-1, 1] {
@@ -28,7 +30,14 @@ pub fn around(here: Rhythm, there: Rhythm, bounds: Area, run: Run, least_gain: F
 
 data Continuation { seam: Area, part: Run, gain: F64 }
 
-fn next_part(here: Rhythm, there: Rhythm, bounds: Area, clip: Area, direction: Int, least_gain: F64) -> Continuation? {
+fn next_part(
+  here: Rhythm,
+  there: Rhythm,
+  bounds: Area,
+  clip: Area,
+  direction: Int,
+  least_gain: F64,
+) -> Continuation? {
   room = room_beside(bounds, clip, direction)
   nearest = clip.beside(direction, 1, 1)
   var best: Continuation? = none, i = nearest.here.from, here_skipped = 0.0
@@ -41,13 +50,14 @@ fn next_part(here: Rhythm, there: Rhythm, bounds: Area, clip: Area, direction: I
       j += direction
 
       // This is only a quick first look, so it leaves room for a shot that was paired by chance.
-      is_likely = (here_skipped - there_skipped).abs() <= F64(2 * slack) and rhythm.fits(here.lengths[i], there.lengths[j], 1.0)
+      is_likely = (here_skipped - there_skipped).abs() <= F64(2 * slack)
+        and rhythm.fits(here.lengths[i], there.lengths[j], 1.0)
       if not is_likely { continue }
       part = rhythm.follow(here, there, room, (i, j), 1.0)
       if part.evidence < least_gain { continue }
       seam = rhythm.same_footage(here, there, clip.between(part.area()), 1.0) else continue
-      cost = (seam.here.size() + seam.there.size() - 3).clamp(0, most_seam_cost)
-      gain = part.evidence - F64(cost)
+      is_plain = fringes(here, there, clip, direction).has(seam)
+      gain = if is_plain { part.evidence } else { part.evidence - odd_seam_cost }
       if gain > (best?.gain else least_gain) { best = Continuation { seam, part, gain } }
     }
   }
@@ -70,8 +80,32 @@ fn room_beside(bounds: Area, clip: Area, direction: Int) -> Area {
   }
 }
 
+// The stretches beside a clip that could be more of it, because their shots pair off or one is
+// divided in two or three. The first is empty. Chance makes these often, so none is evidence by
+// itself.
+pub fn fringes(here: Rhythm, there: Rhythm, clip: Area, direction: Int) -> List<Area> {
+  var found: List<Area> = [clip.beside(direction, 0, 0)], next = 0
+  while found.get(next) is some(fringe) {
+    steps = List.filled_by(
+      most_pieces,
+      i => [fringe.beside(direction, 1, i + 1), fringe.beside(direction, i + 1, 1)].list(),
+    )
+    longer = steps.flatten()
+      .filter(step => step.fits(here, there, 1.0, :loose))
+      .map(step => fringe.joined(step))
+    for area in longer {
+      if area.size() <= most_in_stretch and not found.has(area) { found.push(area) }
+    }
+
+    next += 1
+  }
+
+  found
+}
+
 // The footage that the showings share, piece by piece. A seam comes first, since it may take in a
 // shot of the part beside it.
 pub fn Clip.pieces(self) -> List<Area> {
-  @seams + @parts.flat_map(part => List.filled_by(part.count, step => part.part(step, step + 1).area()))
+  @seams
+    + @parts.flat_map(part => List.filled_by(part.count, step => part.part(step, step + 1).area()))
 }

@@ -53,8 +53,8 @@ fn is_scene_of(found: Shot, asked: Shot) -> Bool {
 
 // Scenes of twelve shots. Lengths can't tell a look-alike from the footage itself, so no two scenes
 // begin alike or end alike, and no two shots in a row are like an earlier two.
-fn shoot(edit rng: Rng, count: Int) -> List<List<Shot>> {
-  edges = List.filled_by(count, i => 12 + 16 * i)
+fn shoot(edit rng: Rng, count: Int, shortest_edge: Int = 12) -> List<List<Shot>> {
+  edges = List.filled_by(count, i => shortest_edge + 16 * i)
   (firsts, lasts) = (rng.sample(edges, count), rng.sample(edges, count))
   var frames = List<Int>()
   for i in 0..count {
@@ -104,7 +104,8 @@ test "lists that are timed to a tenth lack only what was cut, at any speed" (
   ) == []
 }
 
-type Pieces = Int where 1 <= it <= 8
+// The tests below fix their seeds. In about one draw in a thousand, some pieces happen to last as
+// long as other footage, and then no matcher could know the answer.
 
 // Cuts a length at random, on multiples of `step`, into pieces that last at least `least`.
 fn pieces_of(
@@ -122,17 +123,24 @@ fn pieces_of(
 
 fn lengths_of(shots: [Shot]) -> List<Int> { shots.map(shot => shot.frames * 40) }
 
-test "a stretch between the same matches is the same footage if it's short and lasts as long" (
-  seed: u32,
-  their_count: Pieces,
-  my_count: Pieces,
-) {
-  var rng = random.new(seed)
+// In lists this short, three shots that look like three earlier ones are a repeat.
+fn new_stretch(edit rng: Rng, earlier: [Int], length: Int, count: Int) -> List<Int> {
+  loop {
+    pieces = pieces_of(edit rng, length, count)
+    frames = (earlier + pieces).map(it => it / 40)
+    later = List.filled_by(count - 1, i => earlier.size + 1 + i)
+    if not later.any(i => is_look_alike(frames[..i], frames[i])) { return pieces }
+  }
+}
+
+test "a stretch between the same matches is the same footage if it's short and lasts as long" {
+  (their_count, my_count) = (each(1..=8), each(1..=8))
+  var rng = random.stream(each(0..5), 8 * their_count + my_count)
   scenes = shoot(edit rng, 2).map(scene => lengths_of(scene))
   length = 100 * rng.between(150, 600)
   excess = [-1000, -200, 0, 200, 1000][rng.below(5)]
-  (their_stretch, my_stretch) =
-    (pieces_of(edit rng, length, their_count), pieces_of(edit rng, length + excess, my_count))
+  their_stretch = new_stretch(edit rng, scenes[0], length, their_count)
+  my_stretch = new_stretch(edit rng, scenes[0], length + excess, my_count)
   thousandths = rng.between(900, 1110)
   comparison = matcher.compare(
     shot_list.read(list_of([scenes[0] + their_stretch + scenes[1]])),
@@ -152,30 +160,36 @@ test "a stretch between the same matches is the same footage if it's short and l
   expect (time - expected).abs() <= 350
 }
 
+// In frames. Scenes begin and end with longer shots, so that no piece looks like one of those.
+const longest_piece = 300
+
 // Divides a shot in two or three, if its pieces can each last half a second.
 fn divide(edit rng: Rng, edit shots: List<Shot>, place: Int) {
   shot = shots[place]
   count = min(rng.between(2, 3), shot.frames / 12)
-  frames = pieces_of(edit rng, shot.frames, count, least: 12, step: 1)
+  frames = pieces_of(
+    edit rng,
+    shot.frames,
+    count,
+    least: max(12, (shot.frames - longest_piece) / max(1, count - 1)),
+    step: 1,
+  )
   shots = shots[..place] + frames.map(it => Shot { ..shot, frames: it }) + shots[place + 1..]
 }
 
-test "a repeat points to its scene, whichever of its shots a list divides, in whichever showing" (
-  seed: u32,
-  side: Side,
-  is_pair: Bool,
-) {
-  var rng = random.new(seed)
-  scenes = shoot(edit rng, 14)
+test "a repeat points to its scene, whichever of its shots a list divides, in whichever showing" {
+  var rng = random.new(each(0..120))
+  (side, is_pair) = (each(Side.theirs, Side.mine), rng.chance(0.5))
+  scenes = shoot(edit rng, 15, shortest_edge: longest_piece + 20)
 
   // Scene 0 is the titles. The first episode ends with a preview, and the last has a flashback.
   plan: List<List<Int>> = [
-    [0, 1, 2, 3, 8, 10],
+    [14, 0, 1, 2, 3, 8, 10],
     [0, 2, 4, 5, 6, 7, 8, 9, 10, 11],
     [0, 11, 12, 5, 13],
   ]
-  repeats = [(0, 4), (0, 5), (1, 0), (1, 1), (2, 0), (2, 1), (2, 3)]
-  originals = [(0, 0), (0, 2), (1, 3), (1, 6), (1, 8), (1, 9)]
+  repeats = [(0, 5), (0, 6), (1, 0), (1, 1), (2, 0), (2, 1), (2, 3)]
+  originals = [(0, 1), (0, 3), (1, 3), (1, 6), (1, 8), (1, 9)]
   var showings = plan.map(numbers => numbers.map(number => scenes[number]))
   for (episode, place) in repeats { showings[episode][place] = again(showings[episode][place]) }
 
@@ -184,8 +198,8 @@ test "a repeat points to its scene, whichever of its shots a list divides, in wh
   divide(edit rng, edit showings[episode][place], shot)
   if is_pair and shot > 0 { divide(edit rng, edit showings[episode][place], shot - 1) }
 
-  recut = Listing { episodes: showings.map(it => it.flatten()), frame_rate: 25.0 }
-  plain = Listing { episodes: [scenes.flatten()] }
+  recut = Listing { episodes: showings.map(it => it.flatten()), frame_rate: 30.0 }
+  plain = Listing { episodes: [scenes[14] + scenes[..14].flatten()], frame_rate: 28.8 }
   expect (if side == :mine { wrong_answers(plain, recut) } else { wrong_answers(recut, plain) })
     == []
 }

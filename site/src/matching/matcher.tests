@@ -100,6 +100,28 @@ test "a short recap is the later showing, even if it leads into a longer run" {
   expect outline(compared(cliffhanger, [first + second]).theirs) == "100m 3r 500m"
 }
 
+test "a recap isn't new because its first or last shot is divided" {
+  (clip, second) = ([9000] + scene(5, 8) + [7000], scene(3, 50))
+  first = scene(1, 30) + clip + scene(2, 30)
+  recap = [4000, 5000] + scene(5, 8) + [1500, 2500, 3000]
+  comparison = compared([first + second], [first, recap + second])
+  expect outline(comparison.theirs) == "120m" and outline(comparison.mine) == "70m 13r 50m"
+}
+
+test "nor is a cliffhanger, because its last shot is divided only the first time" {
+  (first, second) = (scene(1, 50), scene(3, 50))
+  comparison =
+    compared([first + [9000] + second], [first + [4000, 5000], first[42..] + [9000] + second])
+  expect outline(comparison.theirs) == "101m" and outline(comparison.mine) == "52m 9r 50m"
+}
+
+test "a new scene after a recap stays new, though it begins like a divided shot" {
+  first = scene(1, 30) + [9000] + scene(2, 30)
+  added = [4000, 5000] + scene(4, 10)
+  comparison = compared([first + scene(3, 50)], [first, first[20..30] + added + scene(3, 50)])
+  expect outline(comparison.mine) == "61m 10r 12u 50m"
+}
+
 test "a recap that both editions have is a repeat in both" {
   episodes = [scene(1, 50), scene(1, 50)[10..20] + scene(2, 50)]
   comparison = compared(episodes, episodes)

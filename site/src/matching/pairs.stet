@@ -144,7 +144,12 @@ fn open_from(classes: [Class], from: Int) -> Span {
 fn fill(edit comparison: Comparison, here: Rhythm, there: Rhythm, gap: Area, stretch: F64) -> Run? {
   // A recap or the titles may come beside the footage, in either edition.
   footage = Area { here: here.trimmed(gap.here), there: there.trimmed(gap.there) }
-  most_shots = if is_enclosed(comparison, gap) { rhythm.most_in_stretch } else { rhythm.most_pieces }
+  most_shots = if is_enclosed(comparison, gap) {
+    rhythm.most_in_stretch
+  } else {
+    rhythm.most_pieces
+  }
+
   is_same = rhythm.same_footage(here, there, footage, stretch, most_shots: most_shots) is not none
   if is_same and comparison.pair(footage.there, footage.here) { return none }
 

@@ -25,16 +25,20 @@ const least_gain = 3.0
 // Marks the repeats that are long enough to be recognized anywhere. The original is the earliest
 // showing, unless that's a preview. So previews are set aside before the rest are looked for.
 pub fn mark_long(edit comparison: Comparison, side: Side) {
-  for clip in previews_among(comparison.cut(side).edition, repeated_clips(comparison.cut(side))) {
+  for clip in previews(comparison.cut(side)) {
     for piece in clip.pieces() { comparison.repeat(side, piece.there, piece.here) }
   }
 
-  for clip in repeated_clips(comparison.cut(side)) { mark(edit comparison, side, clip) }
+  for clip in scan.repeated_clips(unmatched(comparison.cut(side))) {
+    mark(edit comparison, side, clip)
+  }
+
+  mark_leftovers(edit comparison, side)
 }
 
-fn repeated_clips(cut: Cut) -> List<Clip> {
-  scan.repeated_clips(Rhythm(cut, class => class == :unmatched))
-}
+fn unmatched(cut: Cut) -> Rhythm { Rhythm(cut, class => class == :unmatched) }
+
+fn not_repeated(cut: Cut) -> Rhythm { Rhythm(cut, class => class is not :repeated(_)) }
 
 fn mark(edit comparison: Comparison, side: Side, clip: Clip) {
   for piece in clip.pieces() { comparison.repeat(side, piece.here, piece.there) }
@@ -42,9 +46,12 @@ fn mark(edit comparison: Comparison, side: Side, clip: Clip) {
 
 // Tells a preview from a scene that's recalled later. A preview strings together clips from the
 // body of the next episode, so it shows as clips whose first showings touch.
-fn previews_among(edition: Edition, all: [Clip]) -> List<Clip> {
-  likely = all.filter(clip => could_be_preview(edition, clip.area))
-  likely.filter(clip => likely.any(other => are_strung_together(edition, clip.area, other.area)))
+fn previews(cut: Cut) -> List<Clip> {
+  shots = unmatched(cut)
+  likely = scan.repeated_clips(shots).filter(clip => could_be_preview(cut.edition, clip.area))
+  likely.filter(
+    clip => likely.any(other => are_strung_together(cut.edition, shots, clip.area, other.area))
+  )
 }
 
 // Credits also come back in the next episode, but at its very end.
@@ -55,12 +62,21 @@ fn could_be_preview(edition: Edition, clip: Area) -> Bool {
     and edition.cuts[clip.here.to] < next.end - clock.minute / 2
 }
 
-// A clip may take in one shot too many by chance, so the two needn't touch exactly.
-fn are_strung_together(edition: Edition, a: Area, b: Area) -> Bool {
-  gap = max(a.there.from, b.there.from) - min(a.there.to, b.there.to)
+fn are_strung_together(edition: Edition, shots: Rhythm, a: Area, b: Area) -> Bool {
+  (first, second) = if a.there.from < b.there.from { (a, b) } else { (b, a) }
   a != b
-    and -2 <= gap <= 1
+    and do_touch(shots, first, second)
     and not (is_in_opening(edition, a.here.from) and is_in_opening(edition, b.here.from))
+}
+
+// A clip may take in one shot too many by chance, or stop short at a divided shot, so the two
+// needn't touch exactly.
+fn do_touch(shots: Rhythm, first: Area, second: Area) -> Bool {
+  gap = second.there.from - first.there.to
+  if gap <= 1 or gap > rhythm.most_in_stretch { return -2 <= gap <= 1 }
+  before_second = clips.fringes(shots, shots, second, -1)
+  clips.fringes(shots, shots, first, 1)
+    .any(after => before_second.any(before => after.there.to == before.there.from))
 }
 
 fn is_in_opening(edition: Edition, shot: Int) -> Bool {
@@ -71,8 +87,7 @@ fn is_in_opening(edition: Edition, shot: Int) -> Bool {
 // against the episode before, and so needs much less evidence.
 pub fn mark_short(edit comparison: Comparison, side: Side) {
   cut = comparison.cut(side)
-  leftovers = Rhythm(cut, class => class == :unmatched)
-  originals = Rhythm(cut, class => class is not :repeated(_))
+  (leftovers, originals) = (unmatched(cut), not_repeated(cut))
   var found = List<Clip>()
   for i in 1..cut.edition.episodes.size {
     (previous, episode) = (cut.edition.episodes[i - 1], cut.edition.episodes[i])
@@ -81,6 +96,7 @@ pub fn mark_short(edit comparison: Comparison, side: Side) {
   }
 
   for clip in found { mark(edit comparison, side, clip) }
+  mark_leftovers(edit comparison, side)
 }
 
 fn find_clips(leftovers: Rhythm, originals: Rhythm, area: Area, edit found: List<Clip>) {
@@ -111,4 +127,32 @@ fn opening_of(edition: Edition, episode: Episode) -> Span {
 
 fn shots_in(edition: Edition, episode: Episode) -> Span {
   Span { from: edition.shot_at(episode.start), to: edition.shot_at(episode.end - 1) + 1 }
+}
+
+// Marks the unmatched shots that a divided shot has cut off from the repeat beside them.
+fn mark_leftovers(edit comparison: Comparison, side: Side) {
+  (leftovers, originals) = (unmatched(comparison.cut(side)), not_repeated(comparison.cut(side)))
+  for shot in 0..leftovers.lengths.size {
+    :repeated(twin) = comparison.cut(side).classes[shot] else continue
+    for direction in [-1, 1] {
+      if not leftovers.has(shot + direction) { continue }
+      (cut, end) = (comparison.cut(side), Area { here: twin.here, there: twin.there })
+      rest = clips.fringes(leftovers, originals, end, direction)
+          .first_where(it => ends_clip(cut, leftovers, originals, it, direction))
+        else continue
+      comparison.repeat(side, rest.here, rest.there)
+    }
+  }
+}
+
+// A fringe is believed if it reaches a place where a clip would have to end: in either showing, the
+// end of an episode, or a shot that can't be part of it.
+fn ends_clip(cut: Cut, leftovers: Rhythm, originals: Rhythm, fringe: Area, direction: Int) -> Bool {
+  beyond = fringe.beside(direction, 1, 1)
+  end = fringe.beside(direction, 0, 0)
+  fringe.size() > 0
+    and (not leftovers.has(beyond.here.from)
+      or not originals.has(beyond.there.from)
+      or cut.edition.starts_episode(end.here.from)
+      or cut.edition.starts_episode(end.there.from))
 }

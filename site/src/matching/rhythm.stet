@@ -79,7 +79,10 @@ pub fn Rhythm.total(self, shots: Span) -> F64 { @lengths[shots.from..shots.to].s
 pub data Run { here: Int, there: Int, count: Int, stretch: F64, evidence: F64 }
 
 pub fn Run.area(self) -> Area {
-  Area { here: Span { from: @here, to: @here + @count }, there: Span { from: @there, to: @there + @count } }
+  Area {
+    here: Span { from: @here, to: @here + @count },
+    there: Span { from: @there, to: @there + @count },
+  }
 }
 
 // The shots between two steps from the run's start, which may reach beyond its ends.
@@ -225,18 +228,28 @@ pub fn search(here: Rhythm, there: Rhythm, area: Area, stretch: F64) -> Search {
   found
 }
 
-// The rule for a stretch that's cut differently in the two lists: it's the same footage if it has few
-// shots in each, and lasts as long in both. Returns the shots that do.
+// The rule for a stretch that's cut differently in the two lists: it's the same footage if it has
+// few shots in each, and lasts as long in both. Returns the shots that do.
 //
-// A piece of a divided shot can nearly fit another by chance, and be taken for part of the run beside
-// it. That leaves the rest a little out, so the stretch is also tried with such pairs put back.
-pub fn same_footage(here: Rhythm, there: Rhythm, area: Area, stretch: F64, most_shots: Int = most_in_stretch) -> Area? {
+// A piece of a divided shot can nearly fit another by chance, and be taken for part of the run
+// beside it. That leaves the rest a little out, so the stretch is also tried with such pairs put
+// back.
+pub fn same_footage(
+  here: Rhythm,
+  there: Rhythm,
+  area: Area,
+  stretch: F64,
+  most_shots: Int = most_in_stretch,
+) -> Area? {
   if area.here.size() <= 0 or area.there.size() <= 0 { return none }
   var wider = area
   for direction in [-1, 1] {
     while wider.size() < most_shots {
       next = wider.beside(direction, 1, 1)
-      if not next.fits(here, there, stretch, :rough) or next.fits(here, there, stretch, :close) { break }
+      if not next.fits(here, there, stretch, :rough) or next.fits(here, there, stretch, :close) {
+        break
+      }
+
       wider = wider.joined(next)
     }
   }
@@ -246,5 +259,7 @@ pub fn same_footage(here: Rhythm, there: Rhythm, area: Area, stretch: F64, most_
 
 // Whether the area's shots are all in the search, and last as long in both lists.
 pub fn Area.fits(self, here: Rhythm, there: Rhythm, stretch: F64, fit: Fit) -> Bool {
-  here.has_all(@here) and there.has_all(@there) and fits(here.total(@here), there.total(@there), stretch, fit: fit)
+  here.has_all(@here)
+    and there.has_all(@there)
+    and fits(here.total(@here), there.total(@there), stretch, fit: fit)
 }
