@@ -10,7 +10,7 @@ pub data Clip { area: Area, parts: List<Run>, seams: List<Area>, evidence: F64 }
 
 // The bits that a seam costs unless it's plainly a few divided shots, since chance often makes
 // others.
-const odd_seam_cost = 4.0
+const odd_seam_cost = 5.0
 
 // Adds the parts that come before and after a run, inside `bounds`. Each has to add `least_gain`
 // bits.

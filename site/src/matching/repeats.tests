@@ -64,6 +64,12 @@ test "a seam is found, though its first shots nearly fit by chance" {
   expect repeats_in(episodes).size == 23
 }
 
+test "a repeat doesn't run on through a rough fit and one more" {
+  (recalled, after) = (scene(5, 10), scene(6, 10))
+  episodes = [recalled + [4000, 7000] + after, recalled + [4200, 7000] + scene(7, 10)]
+  expect repeats_in(episodes) == clip(22, 0, 10)
+}
+
 test "a preview points forward, so that the scene itself is the original" {
   second = scene(2, 200)
   expect repeats_in([scene(1, 100) + second[60..68] + second[120..128], second])

@@ -150,12 +150,20 @@ pub fn follow(here: Rhythm, there: Rhythm, area: Area, shots: (Int, Int), stretc
     back += 1
   }
 
-  // At either end, a rough fit is as likely as not to be chance.
+  // Within two shots of either end, a rough fit is as likely as not to be chance.
   var run = Run { here: i - back, there: j - back, count: back + count, stretch, evidence: 0.0 }
-  while run.count > 0 and run.fit(here, there, run.count - 1) == :rough { run.count -= 1 }
-  while run.count > 0 and run.fit(here, there, 0) == :rough { run = run.part(1, run.count) }
+  while run.is_rough_in(here, there, run.count - 2, run.count) { run.count -= 1 }
+  while run.is_rough_in(here, there, 0, 2) { run = run.part(1, run.count) }
 
   Run { ..run, evidence: run.weigh(here, there) }
+}
+
+fn Run.is_rough_in(self, here: Rhythm, there: Rhythm, from: Int, to: Int) -> Bool {
+  for step in max(from, 0)..min(to, @count) {
+    if @fit(here, there, step) == :rough { return true }
+  }
+
+  false
 }
 
 pub fn Run.fit(self, here: Rhythm, there: Rhythm, step: Int) -> Fit {
