@@ -34,7 +34,8 @@ The matcher only proposes. A small type, `Comparison`, records its proposals and
 
 These are **only tested**:
 
-- **Finding the matches and the recaps.** The tests mark the matcher against invented series whose true edits are known. It gets every shot of the supplied series right, but that one was picked for it. In one trial of 200 such series, it typically got 8 of about 25,000 shots wrong, and at worst 24. It hasn't been tried on a real series.
+- **Finding the matches and the recaps.** The tests mark the matcher against invented series whose true edits are known. It gets every shot of the supplied series right, but that one was picked for it. In one trial of 200 such series, it typically gave a wrong answer for 10 of about 25,000 shots, and at worst for 64. With their cuts timed to a tenth, it was 23 and 272, of which 5 and 34 were falsely missing or new. It hasn't been tried on a real series.
+- The rules below for shots that one list divides.
 - That a recap's original is its earlier showing, and a preview's its later one.
 - Which scenes are said to have moved.
 - Reading the lists and the typed time, and all that the page shows: its words, tables, ribbons and gestures.
@@ -45,8 +46,14 @@ Two lists needn't put their cuts in the same places.
 
 - **Between two matches.** Take a stretch that lies between the same two matched stretches in both editions. If it has at most eight shots in each list, and lasts as long in both to within a quarter of a second, at the speed of the match around it, then it's the same footage. Its shots are matched, and a moment in it is translated to the point that's just as far through the other's. Repeats at either end of it are set aside first, and stay repeats.
 - **Beside one match,** as at the end of a list or of a moved scene, the same goes for up to three shots in each list.
+- **Between two recognized parts of a recap, a preview or the titles,** the first rule holds too, against what lies between those parts in the original. The stretch's shots are repeats, and a moment in it points to the one that's just as far through the original's stretch.
+- **At either end of a repeat,** up to eight more shots are part of it if they're the original's next shots, with some divided in two or three, to within 0.12 s each. They have to reach all the way to a matched shot, another repeat or the end of an episode, or the original's have to reach one of the last two.
 
-The rule goes by length alone. Different footage that happens to fit it is matched, and so is a cut of under a quarter of a second inside such a stretch. A longer stretch stays unmatched, apart from any shots in it that are recognized by their rhythm, and so does a divided shot at the very edge of a cut.
+These rules have limits:
+
+- They go by length alone. Different footage that happens to fit one is taken for the same, and a cut of under a quarter of a second is lost if it's inside such a stretch. A cut between two matched shots is missing, however short it is.
+- A longer stretch stays unmatched, apart from any shots in it that are recognized by their rhythm. So does one with a repeat in its middle, and a divided shot at the very edge of a cut.
+- A divided shot doesn't count toward the shots that a recap's clip needs, though those on its two sides are added together.
 
 ## What lengths can't tell
 
@@ -70,7 +77,7 @@ It's all in site/src.
 | | |
 |-|-|
 | edition, comparison, lookup, passages, tally | The rules, with their claims |
-| matching/ | Finds runs by the ratios between shot lengths, which a change of speed leaves alone, and keeps those that are too unlikely to be chance |
+| matching/ | Finds runs by the ratios between shot lengths, which a change of speed leaves alone, and keeps those that are too unlikely to be chance. Then it joins them across divided shots |
 | sample/ | Shoots and cuts the invented series |
 | library, marker | The open series, and the moment that's being asked about |
 | translator, editor, stage/, report/ | The page |
