@@ -60,6 +60,7 @@ These rules have limits:
 - A shot at the edge of a cut or a recap can fit the wrong partner by chance, so an edge may be off by a shot or two.
 - A recap's clip needs about three shots in a row if it opens an episode and recalls the one before, and about six otherwise. If the cuts are timed to a tenth, it may need one or two more. A shorter clip stays unmatched, and so counts as new.
 - A shot that was shortened by more than a quarter of a second is unmatched in both editions. So is one that's split between two episodes, if titles or a recap come between its halves.
+- Where the cuts are timed to a tenth, a scene of a dozen shots that stands alone can be rounded past recognition, though that happened once in 60,000 drawn recuts.
 - Shots that are all the same length match nothing.
 
 Where the brief is silent, the page decides these:

@@ -84,6 +84,8 @@ fn play(scenes: [List<Shot>], numbers: [Int]) -> List<Shot> { numbers.flat_map(i
 
 fn again(shots: [Shot]) -> List<Shot> { shots.map(shot => Shot { ..shot, is_repeat: true }) }
 
+// A long search with --for fails on about one draw in 10,000, mostly where a shot at the edge of a
+// scene fits the wrong partner by chance.
 test "lists that are timed to a tenth lack only what was cut, at any speed" (
   seed: u32,
   their_rounding: Rounded?,

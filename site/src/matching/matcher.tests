@@ -198,6 +198,16 @@ test "a scene of quick cuts is found, though rounding blurs the ratios between i
   expect outline(compared([theirs], [mine]).mine) == "10m"
 }
 
+test "a scene is found, though nearly half of its shots were rounded as badly as they could be" {
+  theirs: List<Int> = [500, 3800, 8800, 1900, 3600, 11_600, 3100, 2200, 3900, 10_900, 11_800, 4500]
+  mine: List<Int> = [500, 3800, 9000, 1800, 3700, 11_800, 3000, 2400, 3900, 10_900, 12_100, 4500]
+  comparison = compare(
+    shot_list.read(list_of([theirs + scene(1, 140)])),
+    shot_list.read(list_of([scene(1, 140) + mine])),
+  )
+  expect outline(comparison.mine) == "152m"
+}
+
 // Every one of these shots fits every other, which once kept the search busy for minutes.
 test "thousands of shots that are all a few milliseconds long don't take long" {
   episodes = List.filled(2, List.filled_by(10_000, i => 2 + i * i % 7))

@@ -151,19 +151,18 @@ pub fn follow(here: Rhythm, there: Rhythm, area: Area, shots: (Int, Int), stretc
   }
 
   // Within two shots of either end, a rough fit is as likely as not to be chance.
-  var run = Run { here: i - back, there: j - back, count: back + count, stretch, evidence: 0.0 }
-  while run.is_rough_in(here, there, run.count - 2, run.count) { run.count -= 1 }
-  while run.is_rough_in(here, there, 0, 2) { run = run.part(1, run.count) }
+  whole = Run { here: i - back, there: j - back, count: back + count, stretch, evidence: 0.0 }
+  var from = if whole.is_rough(here, there, 1) { 1 } else { 0 }
+  var to = if whole.is_rough(here, there, whole.count - 2) { whole.count - 1 } else { whole.count }
+  while whole.is_rough(here, there, from) { from += 1 }
+  while whole.is_rough(here, there, to - 1) { to -= 1 }
 
+  run = whole.part(from, max(from, to))
   Run { ..run, evidence: run.weigh(here, there) }
 }
 
-fn Run.is_rough_in(self, here: Rhythm, there: Rhythm, from: Int, to: Int) -> Bool {
-  for step in max(from, 0)..min(to, @count) {
-    if @fit(here, there, step) == :rough { return true }
-  }
-
-  false
+fn Run.is_rough(self, here: Rhythm, there: Rhythm, step: Int) -> Bool {
+  0 <= step < @count and @fit(here, there, step) == :rough
 }
 
 pub fn Run.fit(self, here: Rhythm, there: Rhythm, step: Int) -> Fit {
