@@ -15,6 +15,8 @@ pub table Side | title: Str {
 }
 
 pub fn Side.other(self) -> Side {
+  claim result != self
+
   if self == :theirs { :mine } else { :theirs }
 }
 
@@ -70,14 +72,22 @@ pub spec fn matches_are_mutual(near: Cut, far: Cut) -> Bool {
 fn is_inside(span: Span, count: Int) -> Bool { 0 <= span.from < span.to <= count }
 
 pub fn could_be_same(a: Int, b: Int) -> Bool {
-  claim result == (100 * (max(a, b) - slack) <= (100 + most_speedup) * min(a, b))
+  // The longer is at most 12% and a quarter of a second more than the shorter.
+  claim result == (100 * (max(a, b) - 250) <= 112 * min(a, b))
 
   100 * ((a - b).abs() - slack) <= most_speedup * min(a, b)
 }
 
 // Starts with every shot unmatched.
 pub fn Comparison.new(take theirs: Edition, take mine: Edition) -> Comparison {
+  claim result.theirs.edition == theirs and result.mine.edition == mine
+  claim is_untouched(result.theirs) and is_untouched(result.mine)
+
   Comparison { theirs: Cut(theirs), mine: Cut(mine) }
+}
+
+spec fn is_untouched(cut: Cut) -> Bool {
+  every shot, class in cut.classes { class == :unmatched and not cut.is_source[shot] }
 }
 
 fn Cut.new(take edition: Edition) -> Cut {
@@ -90,6 +100,8 @@ fn Cut.new(take edition: Edition) -> Cut {
 }
 
 pub fn Comparison.cut(self, side: Side) -> read Cut {
+  claim if side == :mine { result == @mine } else { result == @theirs }
+
   if side == :theirs { @theirs } else { @mine }
 }
 
@@ -100,10 +112,13 @@ pub fn Comparison.pair(edit self, theirs: Span, mine: Span) -> ignorable Bool {
       and is_open(old @mine, mine)
       and could_be_same(@theirs.edition.length_of(theirs), @mine.edition.length_of(mine)))
   claim if result {
-    @theirs.classes[theirs.from] == :matched(Twin { here: theirs, there: mine })
+    is_reclassed(old @theirs, @theirs, theirs, :matched(Twin { here: theirs, there: mine }))
+      and is_reclassed(old @mine, @mine, mine, :matched(Twin { here: mine, there: theirs }))
+      and @theirs.is_source == old @theirs.is_source
+      and @mine.is_source == old @mine.is_source
+  } else {
+    identical(self, old self)
   }
-
-  claim if not result { identical(self, old self) }
 
   if not is_open(@theirs, theirs) or not is_open(@mine, mine) { return false }
   if not could_be_same(@theirs.edition.length_of(theirs), @mine.edition.length_of(mine)) {
@@ -116,6 +131,13 @@ pub fn Comparison.pair(edit self, theirs: Span, mine: Span) -> ignorable Bool {
   true
 }
 
+// These shots now have this class, and the other shots and the edition are as they were.
+spec fn is_reclassed(before: Cut, after: Cut, shots: Span, class: Class) -> Bool {
+  after.edition == before.edition and every shot, now in after.classes {
+    now == if shots.has(shot) { class } else { before.classes[shot] }
+  }
+}
+
 fn is_open(cut: Cut, shots: Span) -> Bool {
   is_inside(shots, cut.classes.size)
     and cut.classes[shots.from..shots.to].all(class => class is not :matched(_))
@@ -123,15 +145,31 @@ fn is_open(cut: Cut, shots: Span) -> Bool {
 
 // Records that some unmatched shots show `source` again. Returns false if they can't.
 pub fn Comparison.repeat(edit self, side: Side, shots: Span, source: Span) -> ignorable Bool {
+  spec before = old @cut(side)
+  claim result == is_sound_repeat(before, shots, source)
+  claim @cut(side.other()) == old @cut(side.other())
   claim if result {
-    every shot in shots.from..shots.to {
-      @cut(side).classes[shot] == :repeated(Twin { here: shots, there: source })
-    }
+    is_reclassed(before, @cut(side), shots, :repeated(Twin { here: shots, there: source }))
+      and every shot, is_source in @cut(side).is_source {
+        is_source == (source.has(shot) or before.is_source[shot])
+      }
   } else {
     identical(self, old self)
   }
 
   if side == :theirs { @theirs.repeat(shots, source) } else { @mine.repeat(shots, source) }
+}
+
+// The shots are unmatched and aren't anything's original. The source is somewhere else, has no
+// repeat in it, and lasts as long to within a quarter of a second.
+spec fn is_sound_repeat(cut: Cut, shots: Span, source: Span) -> Bool {
+  is_inside(shots, cut.classes.size)
+    and is_inside(source, cut.classes.size)
+    and (every shot in shots.from..shots.to {
+      cut.classes[shot] == :unmatched and not cut.is_source[shot] and not source.has(shot)
+    })
+    and (every shot in source.from..source.to { cut.classes[shot] is not :repeated(_) })
+    and -250 <= cut.edition.length_of(shots) - cut.edition.length_of(source) <= 250
 }
 
 fn Cut.repeat(edit self, shots: Span, source: Span) -> Bool {
