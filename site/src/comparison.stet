@@ -37,13 +37,14 @@ pub type Cut {
 }
   // Every shot has exactly one class.
   claim @classes.size == @edition.shot_count() and @is_source.size == @classes.size
-  // A repeat points to shots that last as long, none of which is itself a repeat.
+  // A repeat's shots all point to the same original, which lasts as long and has no repeat in it.
   claim every shot, class in @classes {
     if class is :repeated(twin) {
       twin.here.has(shot)
         and is_inside(twin.here, @classes.size)
         and is_inside(twin.there, @classes.size)
-        and (@edition.length_of(twin.here) - @edition.length_of(twin.there)).abs() <= slack
+        and -250 <= @edition.length_of(twin.here) - @edition.length_of(twin.there) <= 250
+        and (every piece in twin.here.from..twin.here.to { @classes[piece] == class })
         and every source in twin.there.from..twin.there.to {
           @is_source[source] and @classes[source] is not :repeated(_)
         }
@@ -108,8 +109,8 @@ pub fn Comparison.cut(self, side: Side) -> read Cut {
 // Records that these shots are the same footage. Returns false if they can't be.
 pub fn Comparison.pair(edit self, theirs: Span, mine: Span) -> ignorable Bool {
   claim result
-    == (is_open(old @theirs, theirs)
-      and is_open(old @mine, mine)
+    == (is_free(old @theirs, theirs)
+      and is_free(old @mine, mine)
       and could_be_same(@theirs.edition.length_of(theirs), @mine.edition.length_of(mine)))
   claim if result {
     is_reclassed(old @theirs, @theirs, theirs, :matched(Twin { here: theirs, there: mine }))
@@ -138,9 +139,32 @@ spec fn is_reclassed(before: Cut, after: Cut, shots: Span, class: Class) -> Bool
   }
 }
 
+// None of the shots is matched, and any repeat among them is there in full.
+spec fn is_free(cut: Cut, shots: Span) -> Bool {
+  is_inside(shots, cut.classes.size) and every shot in shots.from..shots.to {
+    match cut.classes[shot] {
+      :matched(_) => false
+      :repeated(twin) => shots.from <= twin.here.from and twin.here.to <= shots.to
+      :unmatched => true
+    }
+  }
+}
+
 fn is_open(cut: Cut, shots: Span) -> Bool {
+  claim result == is_free(cut, shots)
+
   is_inside(shots, cut.classes.size)
     and cut.classes[shots.from..shots.to].all(class => class is not :matched(_))
+    and cut.stretch_at(shots.from).from == shots.from
+    and cut.stretch_at(shots.to - 1).to == shots.to
+}
+
+// The shots that were classed together with this one, as a divided shot's pieces are.
+pub fn Cut.stretch_at(self, shot: Int) -> Span {
+  match @classes.get(shot) {
+    some(:matched(twin)) | some(:repeated(twin)) => twin.here
+    else => Span.single(shot)
+  }
 }
 
 // Records that some unmatched shots show `source` again. Returns false if they can't.

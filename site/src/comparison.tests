@@ -41,3 +41,12 @@ test "a shot can be paired with its two halves" {
 }
 
 expect could_be_same(10_000, 11_450) and not could_be_same(11_451, 10_000)
+
+test "a repeat of several shots is paired as a whole, or not at all" {
+  var comparison = Comparison(shot_list.read("9 4 5"), shot_list.read("4 5"))
+  pieces = Span { from: 1, to: 3 }
+  expect comparison.repeat(:theirs, pieces, Span.single(0))
+  expect not comparison.pair(Span.single(1), Span.single(0))
+  expect not comparison.pair(Span.single(2), Span.single(1))
+  expect comparison.pair(pieces, Span { from: 0, to: 2 })
+}

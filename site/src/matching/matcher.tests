@@ -220,3 +220,18 @@ test "lists that are short enough to type by hand are matched" {
   comparison = compared(theirs, mine)
   expect outline(comparison.theirs) == "3m 3u 3m" and outline(comparison.mine) == "3m 3r 3m"
 }
+
+test "a recap keeps both pieces of its last shot, though one fits the end of a cut scene" {
+  first = scene(1, 30) + [9000] + scene(2, 30)
+  (cut, second) = (scene(4, 10) + [5000], scene(3, 50))
+  comparison = compared([first + cut + second], [first, first[20..30] + [4000, 5000], second])
+  expect outline(comparison.theirs) == "61m 11u 50m" and outline(comparison.mine) == "61m 12r 50m"
+}
+
+test "two shots that fit the end of a recap by chance are still matched" {
+  first = scene(1, 30) + [9000] + scene(2, 30)
+  second = [4000, 5000] + scene(3, 50)
+  recut = [first, first[20..30] + second[..2], second[2..].list()]
+  expect outline(compared([first + second], recut).mine) == "61m 10r 52m"
+  expect outline(compared(recut, [first + second]).theirs) == "61m 10r 52m"
+}

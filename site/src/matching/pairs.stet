@@ -81,22 +81,42 @@ fn extend_all(
   takes_repeats: Bool = false,
 ) {
   for edit run in runs {
-    while pair_step(edit comparison, run, -1, fit, takes_repeats) { run = run.part(-1, run.count) }
+    while pair_next(edit comparison, run, -1, fit, takes_repeats) is some(count) {
+      run = run.part(-count, run.count)
+    }
   }
 
   for edit run in runs {
-    while pair_step(edit comparison, run, run.count, fit, takes_repeats) { run.count += 1 }
+    while pair_next(edit comparison, run, 1, fit, takes_repeats) is some(count) {
+      run.count += count
+    }
   }
 }
 
-// Pairs the shots that are `step` from a run's start, if they're free and they fit.
-fn pair_step(
+// Pairs the next shots beside a run, and returns how many. That's one, unless it's part of a repeat
+// of several, which is taken only if they all fit.
+fn pair_next(
   edit comparison: Comparison,
   run: Run,
-  step: Int,
+  direction: Int,
   fit: Fit,
   takes_repeats: Bool,
-) -> Bool {
+) -> Int? {
+  nearest = run.area().beside(direction, 1, 1)
+  count = max(
+    comparison.mine.stretch_at(nearest.here.from).size(),
+    comparison.theirs.stretch_at(nearest.there.from).size(),
+  )
+  next = run.area().beside(direction, count, count)
+  for here in next.here.from..next.here.to {
+    if not can_pair(comparison, run, here - run.here, fit, takes_repeats) { return none }
+  }
+
+  if comparison.pair(next.there, next.here) { count } else { none }
+}
+
+// Whether the shots that are `step` from a run's start are free, and fit.
+fn can_pair(comparison: Comparison, run: Run, step: Int, fit: Fit, takes_repeats: Bool) -> Bool {
   (here, there) = (run.here + step, run.there + step)
   is_free = match (comparison.mine.classes.get(here), comparison.theirs.classes.get(there)) {
     (some(:unmatched), some(:unmatched)) => true
@@ -108,7 +128,6 @@ fn pair_step(
   my_length = F64(comparison.mine.edition.shot_length(here))
   their_length = F64(comparison.theirs.edition.shot_length(there))
   rhythm.fits(my_length, their_length, run.stretch, fit: fit)
-    and comparison.pair(Span.single(there), Span.single(here))
 }
 
 fn gap_before(comparison: Comparison, run: Run) -> Area {
