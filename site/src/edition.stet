@@ -44,6 +44,7 @@ pub type Edition {
   claim @episodes[@episodes.size - 1].end == @cuts[@cuts.size - 1]
   claim every i in 1..@episodes.size { @episodes[i - 1].end == @episodes[i].start }
   claim every episode in @episodes { 0 <= episode.start < episode.end <= @cuts[@cuts.size - 1] }
+  claim every episode in @episodes { @cuts.has(episode.start) }
   claim every later in 0..@episodes.size {
     every earlier in 0..later {
       @episodes[earlier].number < @episodes[later].number
@@ -52,6 +53,8 @@ pub type Edition {
   }
 
 pub fn Edition.new(first: Reel) -> Edition {
+  claim result.episodes.size == 1 and ends_with(result, 0, first)
+
   var cuts: List<Int> = [0]
   add_cuts(edit cuts, first.lengths)
   episode = Episode { number: first.number, start: 0, end: cuts[cuts.size - 1] }
@@ -60,6 +63,8 @@ pub fn Edition.new(first: Reel) -> Edition {
 
 pub fn Edition.add(edit self, reel: Reel) {
   require reel.number > @episodes[@episodes.size - 1].number
+  claim @episodes.size == old @episodes.size + 1 and ends_with(self, old @shot_count(), reel)
+  claim (old @episodes).is_prefix_of(@episodes) and (old @cuts).is_prefix_of(@cuts)
 
   (first_shot, start) = (@shot_count(), @length())
   for scene in reel.scenes {
@@ -69,6 +74,18 @@ pub fn Edition.add(edit self, reel: Reel) {
 
   add_cuts(edit @cuts, reel.lengths)
   @episodes.push(Episode { number: reel.number, start, end: @cuts[@cuts.size - 1] })
+}
+
+// The last episode has the reel's number, and just its shots, starting with `first_shot`.
+spec fn ends_with(edition: Edition, first_shot: Int, reel: Reel) -> Bool {
+  last = edition.episodes[edition.episodes.size - 1]
+  first_shot >= 0
+    and edition.shot_count() == first_shot + reel.lengths.size
+    and last.number == reel.number
+    and last.start == edition.cuts[first_shot]
+    and every i, length in reel.lengths {
+      edition.cuts[first_shot + i + 1] - edition.cuts[first_shot + i] == length
+    }
 }
 
 fn add_cuts(edit cuts: List<Int>, lengths: [Length]) {
@@ -103,6 +120,11 @@ pub fn Edition.starts_episode(self, shot: Int) -> Bool { @episode_of(shot).start
 
 pub fn Edition.stamp_at(self, time: Int) -> Stamp {
   require 0 <= time < @length()
+  claim every listed in @episodes {
+    if listed.start <= time < listed.end {
+      result == Stamp { episode: listed.number, offset: time - listed.start }
+    }
+  }
 
   episode = @episode_at(time)
   Stamp { episode: episode.number, offset: time - episode.start }
