@@ -14,8 +14,12 @@ pub type Analysis {
   their_passages: List<Passage>,
   my_passages: List<Passage>,
 }
+  claim passages.describes(@their_passages, @comparison.theirs)
+  claim passages.describes(@my_passages, @comparison.mine)
 
 pub fn Analysis.new(take theirs: Edition, take mine: Edition) -> Analysis {
+  claim result.edition(:theirs) == theirs and result.edition(:mine) == mine
+
   comparison = matcher.compare(theirs, mine)
   Analysis {
     their_passages: passages.of(comparison, :theirs),
@@ -29,6 +33,8 @@ pub fn Analysis.cut(self, side: Side) -> read Cut { @comparison.cut(side) }
 pub fn Analysis.edition(self, side: Side) -> read Edition { @comparison.cut(side).edition }
 
 pub fn Analysis.passages(self, side: Side) -> [Passage] {
+  claim passages.describes(result, @comparison.cut(side))
+
   if side == :theirs { @their_passages } else { @my_passages }
 }
 
@@ -39,6 +45,10 @@ pub fn Analysis.translate(self, spot: Spot) -> Answer {
 pub fn Analysis.stamp(self, spot: Spot) -> Stamp { @edition(spot.side).stamp_at(spot.time) }
 
 pub fn Analysis.passage_at(self, spot: Spot) -> Passage {
+  spec cuts = @comparison.cut(spot.side).edition.cuts
+  claim @passages(spot.side).has(result)
+  claim cuts[result.shots.from] <= spot.time < cuts[result.shots.to]
+
   passages.containing(@passages(spot.side), @edition(spot.side).shot_at(spot.time))
 }
 

@@ -37,6 +37,9 @@ pub type Cut {
 }
   // Every shot has exactly one class.
   claim @classes.size == @edition.shot_count() and @is_source.size == @classes.size
+  claim every class in @classes {
+    if class is :matched(twin) { twin.there.from < twin.there.to }
+  }
   // A repeat's shots all point to the same original, which lasts as long and has no repeat in it.
   claim every shot, class in @classes {
     if class is :repeated(twin) {

@@ -1,5 +1,5 @@
 // Gathers an edition's shots into passages, which are what the page draws and lists.
-import ./comparison { Class, Comparison, Cut, Side }
+import ./comparison { Class, Comparison, Cut, Side, Twin }
 import ./edition { Span }
 import ./story_order
 
@@ -19,13 +19,7 @@ pub fn Kind.is_repeat(self) -> Bool { self is :recap | :preview | :titles }
 pub data Passage { shots: Span, kind: Kind }
 
 pub fn of(comparison: Comparison, side: Side) -> List<Passage> {
-  spec classes = comparison.cut(side).classes
-
-  // Every shot is in exactly one passage, whose kind agrees with the shot's class.
-  claim is_tiling(result.map(passage => passage.shots), classes.size)
-  claim every passage in result {
-    every shot in passage.shots.from..passage.shots.to { agree(passage.kind, classes[shot]) }
-  }
+  claim describes(result, comparison.cut(side))
 
   (cut, other) = (comparison.cut(side), comparison.cut(side.other()))
   in_order = story_order.shots_in_order(comparison, side)
@@ -34,15 +28,31 @@ pub fn of(comparison: Comparison, side: Side) -> List<Passage> {
     .map(shots => Passage { shots, kind: kind_of(cut, shots, in_order, repeats) })
 }
 
+// Every shot is in exactly one passage, whose kind agrees with the shot's class. A passage is
+// unbroken, and is all in one episode.
+pub spec fn describes(passages: [Passage], cut: Cut) -> Bool {
+  is_tiling(passages.map(passage => passage.shots), cut.classes.size)
+    and every passage in passages {
+      is_unbroken(cut, passage.shots)
+        and is_in_one_episode(cut, passage.shots)
+        and every shot in passage.shots.from..passage.shots.to {
+          agree(passage.kind, cut.classes[shot])
+        }
+    }
+}
+
 spec fn is_tiling(spans: [Span], count: Int) -> Bool {
   spans.size > 0
     and spans[0].from == 0
     and spans[spans.size - 1].to == count
     and (every span in spans { 0 <= span.from < span.to <= count })
-    and every i in 1..spans.size { spans[i - 1].to == spans[i].from }
+    and (every i in 1..spans.size { spans[i - 1].to == spans[i].from })
+    and every later in 0..spans.size {
+      every earlier in 0..later { spans[earlier].to <= spans[later].from }
+    }
 }
 
-spec fn agree(kind: Kind, class: Class) -> Bool {
+pub spec fn agree(kind: Kind, class: Class) -> Bool {
   match class {
     :matched(_) => kind is :shared | :moved
     :repeated(_) => kind is :recap | :preview | :titles
@@ -57,13 +67,36 @@ spec fn is_of_one_class(cut: Cut, from: Int, to: Int) -> Bool {
   }
 }
 
+// The shots are of one class, and what they point to runs on with nothing skipped or reordered.
+pub spec fn is_unbroken(cut: Cut, shots: Span) -> Bool {
+  is_of_one_class(cut, shots.from, shots.to) and every shot in shots.from + 1..shots.to {
+    if twin_of(cut, shot - 1) is some(a) and twin_of(cut, shot) is some(b) {
+      a == b or a.there.to == b.there.from
+    }
+  }
+}
+
+pub spec fn twin_of(cut: Cut, shot: Int) -> Twin? {
+  match cut.classes.get(shot) {
+    some(:matched(twin)) | some(:repeated(twin)) => twin
+    else => none
+  }
+}
+
+pub spec fn is_in_one_episode(cut: Cut, shots: Span) -> Bool {
+  0 <= shots.from < shots.to <= cut.classes.size and every episode in cut.edition.episodes {
+    episode.start <= cut.edition.cuts[shots.from] or cut.edition.cuts[shots.to] <= episode.start
+  }
+}
+
 fn stretches(cut: Cut, other: Cut) -> List<Span> {
   claim is_tiling(result, cut.classes.size)
-  claim every span in result { is_of_one_class(cut, span.from, span.to) }
+  claim every span in result { is_unbroken(cut, span) and is_in_one_episode(cut, span) }
 
   var spans = List<Span>(), from = 0
   for shot in 1..cut.classes.size {
-    invariant 0 <= from < shot and is_of_one_class(cut, from, shot)
+    invariant 0 <= from < shot and is_unbroken(cut, Span { from, to: shot })
+    invariant is_in_one_episode(cut, Span { from, to: shot })
     invariant if spans.is_empty() { from == 0 } else { is_tiling(spans, from) }
 
     if not plays_on(cut, other, shot) {
@@ -112,6 +145,13 @@ fn kind_of(cut: Cut, shots: Span, in_order: [Bool], repeats: [Int]) -> Kind {
 
 // A matched passage's shots in the other edition, or a repeat's original shots in its own.
 pub fn Passage.counterpart(self, cut: Cut) -> Span? {
+  claim if is_unbroken(cut, @shots) {
+    match result {
+      some(there) => points_to_just(cut, @shots, there)
+      none => every shot in @shots.from..@shots.to { cut.classes[shot] == :unmatched }
+    }
+  }
+
   match (cut.classes[@shots.from], cut.classes[@shots.to - 1]) {
     (:matched(first), :matched(last)) | (:repeated(first), :repeated(last)) => Span {
       from: first.there.from,
@@ -121,6 +161,24 @@ pub fn Passage.counterpart(self, cut: Cut) -> Span? {
   }
 }
 
+// Each of the shots points to something in `there`, and everything in `there` is pointed to.
+pub spec fn points_to_just(cut: Cut, shots: Span, there: Span) -> Bool {
+  (every shot in shots.from..shots.to {
+    twin_of(cut, shot) is some(twin) and there.from <= twin.there.from < twin.there.to <= there.to
+  })
+    and every other in there.from..there.to {
+      any shot in shots.from..shots.to {
+        twin_of(cut, shot) is some(twin) and twin.there.has(other)
+      }
+    }
+}
+
 pub fn containing(passages: [Passage], shot: Int) -> Passage {
+  spec spans = passages.map(passage => passage.shots)
+  proved require passages.last() is some(last)
+    and is_tiling(spans, last.shots.to)
+    and 0 <= shot < last.shots.to
+  claim passages.has(result) and result.shots.has(shot)
+
   passages[passages.partition_point(passage => passage.shots.to <= shot)]
 }
