@@ -76,6 +76,16 @@ pub spec fn is_unbroken(cut: Cut, shots: Span) -> Bool {
   }
 }
 
+pub proof fn runs_in_order(cut: Cut, shots: Span, shot: Int) {
+  require is_unbroken(cut, shots) and shots.has(shot)
+  decreases shots.to - shot
+  claim if twin_of(cut, shot) is some(a) and twin_of(cut, shots.to - 1) is some(b) {
+    a == b or a.there.to <= b.there.from
+  }
+
+  if shot < shots.to - 1 { runs_in_order(cut, Span { ..shots, to: shots.to - 1 }, shot) }
+}
+
 pub spec fn twin_of(cut: Cut, shot: Int) -> Twin? {
   match cut.classes.get(shot) {
     some(:matched(twin)) | some(:repeated(twin)) => twin

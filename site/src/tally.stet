@@ -42,3 +42,21 @@ spec fn matched_time(cut: Cut, shot: Int) -> Int {
 spec fn unmatched_time(cut: Cut, shot: Int) -> Int {
   if cut.classes.get(shot) is some(:unmatched) { cut.edition.shot_length(shot) } else { 0 }
 }
+
+// How much of the shots from `from` up to `to` the other edition lacks.
+pub spec fn unmatched_in(cut: Cut, from: Int, to: Int) -> Int {
+  range_list(from, to).sum(shot => unmatched_time(cut, shot))
+}
+
+pub proof fn all_or_nothing(cut: Cut, from: Int, to: Int) {
+  require 0 <= from <= to <= cut.classes.size
+  claim if every shot in from..to { cut.classes[shot] == :unmatched } {
+    unmatched_in(cut, from, to) == cut.edition.cuts[to] - cut.edition.cuts[from]
+  }
+
+  claim if every shot in from..to { cut.classes[shot] != :unmatched } {
+    unmatched_in(cut, from, to) == 0
+  }
+
+  if from < to { all_or_nothing(cut, from, to - 1) }
+}

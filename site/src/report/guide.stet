@@ -2,9 +2,11 @@
 import fields
 
 import ../analysis { Analysis, Spot }
-import ../comparison { slack }
-import ../edition { Span }
+import ../comparison { Comparison, slack }
+import ../edition { Edition, Episode, Span }
+import ../lookup
 import ../passages { Passage }
+import ../tally
 
 pub data Entry {
   number: Int,
@@ -19,29 +21,52 @@ pub data Entry {
 pub Entry is fields.Fields
 
 pub fn entries(analysis: Analysis) -> List<Entry> {
-  var list = List<Entry>(), caught_up: Int? = none
-  (theirs, mine) = (analysis.cut(:theirs), analysis.edition(:mine))
-  for passages in analysis.passages(:theirs)
-      .chunks_by(it => theirs.edition.episode_of(it.shots.from)) {
-    for passage in passages.filter(it => it.kind.is_matched()) {
-      caught_up = max(caught_up else 0, mine.episode_of(in_mine(analysis, passage).to - 1).number)
+  spec comparison = analysis.comparison
+  spec episodes = comparison.theirs.edition.episodes
+  claim result.size == episodes.size
+  claim every i, entry in result { is_true_of(comparison, episodes[i], entry) }
+
+  (theirs, all) = (analysis.edition(:theirs), analysis.passages(:theirs))
+  var list = List<Entry>(), caught_up: Int? = none, next = 0
+  spec var done = 0  // The number of shots in all[..next].
+  for i, episode in theirs.episodes {
+    invariant list.size == i
+      and every j, entry in list { is_true_of(comparison, episodes[j], entry) }
+    invariant 0 <= next <= all.size
+      and done == if next < all.size { all[next].shots.from } else { theirs.shot_count() }
+    invariant theirs.cuts[done]
+      == if i < episodes.size { episodes[i].start } else { theirs.length() }
+    invariant is_enough(comparison, Span { from: 0, to: done }, caught_up)
+    invariant is_needed(comparison, Span { from: 0, to: done }, caught_up)
+
+    first = next
+    spec first_shot = done
+    var lacking = 0
+    while all.get(next) is some(passage) and theirs.cuts[passage.shots.from] < episode.end {
+      invariant first <= next <= all.size
+        and done == if next < all.size { all[next].shots.from } else { theirs.shot_count() }
+      invariant first_shot <= done and theirs.cuts[done] <= episode.end
+      invariant is_enough(comparison, Span { from: 0, to: done }, caught_up)
+      invariant is_needed(comparison, Span { from: 0, to: done }, caught_up)
+      invariant lacking == tally.unmatched_in(comparison.theirs, first_shot, done)
+
+      lacking += time_lacking(analysis, passage)
+      if passage.kind.is_matched() {
+        needed = last_episode_with(analysis, passage)
+        caught_up = max(caught_up else needed, needed)
+      }
+
+      next += 1
+      spec done = passage.shots.to
     }
 
-    // A moved scene may be far from the rest, so it isn't part of the span.
-    shared = passages.filter(it => it.kind == :shared).map(it => in_mine(analysis, it))
-    span = if shared.first() is some(first) and shared.last() is some(last) {
-      analysis.when(:mine, Span { from: first.from, to: last.to })
-    } else {
-      "—"
-    }
-
-    episode = theirs.edition.episode_of(passages[0].shots.from)
-    lacking =
-      passages.filter(it => it.kind == :unique).sum(it => theirs.edition.length_of(it.shots))
+    prove theirs.cuts[done] == episode.end
+    prove theirs.shot_at(episode.start) == first_shot
+      and theirs.shot_at(episode.end - 1) + 1 == done
     list.push(Entry {
       number: episode.number,
       middle: (episode.start + episode.end) / 2,
-      span,
+      span: span_in_mine(analysis, all[first..next]),
       caught_up,
       lacking,
     })
@@ -50,17 +75,133 @@ pub fn entries(analysis: Analysis) -> List<Entry> {
   list
 }
 
-// Your shots that show a matched passage of theirs. An episode can end inside a stretch that's
-// matched as a whole, so this goes by moments just inside the passage's ends.
-fn in_mine(analysis: Analysis, passage: Passage) -> Span {
-  (theirs, shots) = (analysis.edition(:theirs), passage.shots)
-  start = theirs.cuts[shots.from] + min(slack, theirs.shot_length(shots.from) / 2)
-  end = theirs.cuts[shots.to] - 1 - min(slack, theirs.shot_length(shots.to - 1) / 2)
-  Span { from: my_shot_at(analysis, start), to: my_shot_at(analysis, end) + 1 }
+spec fn is_true_of(comparison: Comparison, episode: Episode, entry: Entry) -> Bool {
+  theirs = comparison.theirs.edition
+  if not (0 <= episode.start < episode.end <= theirs.length()) { return false }
+  (from, to) = (theirs.shot_at(episode.start), theirs.shot_at(episode.end - 1) + 1)
+  entry.number == episode.number
+    and entry.lacking == tally.unmatched_in(comparison.theirs, from, to)
+    and is_enough(comparison, Span { from: 0, to }, entry.caught_up)
+    and is_needed(comparison, Span { from: 0, to }, entry.caught_up)
 }
 
-fn my_shot_at(analysis: Analysis, their_time: Int) -> Int {
+// Once you finish this episode, you've seen every matched moment in these shots of theirs. That
+// leaves out a shot's last quarter of a second, since the lists can disagree by as much.
+spec fn is_enough(comparison: Comparison, shots: Span, caught_up: Int?) -> Bool {
+  cuts = comparison.theirs.edition.cuts
+  every shot, class in comparison.theirs.classes {
+    if shots.has(shot) and class is :matched(_) {
+      caught_up is some(number) and every time in cuts[shot]..cuts[shot + 1] - 250 {
+        every episode in comparison.mine.edition.episodes {
+          if is_shown_in(comparison, shot, time, episode) { episode.number <= number }
+        }
+      }
+    }
+  }
+}
+
+// This episode of yours has a moment from one of these shots of theirs, so you can't stop sooner.
+spec fn is_needed(comparison: Comparison, shots: Span, caught_up: Int?) -> Bool {
+  number = caught_up else return true
+  cuts = comparison.theirs.edition.cuts
+  any shot in 0..comparison.theirs.classes.size {
+    shots.has(shot) and any time in cuts[shot]..cuts[shot + 1] {
+      any episode in comparison.mine.edition.episodes {
+        episode.number == number and is_shown_in(comparison, shot, time, episode)
+      }
+    }
+  }
+}
+
+// Whether a moment in a shot of theirs is translated to this episode of yours.
+spec fn is_shown_in(comparison: Comparison, shot: Int, time: Int, episode: Episode) -> Bool {
+  comparison.theirs.classes.get(shot) is some(:matched(twin))
+    and episode.start
+      <= lookup.just_as_far(comparison.theirs, comparison.mine, twin, time)
+      < episode.end
+}
+
+fn time_lacking(analysis: Analysis, passage: Passage) -> Int {
+  proved require analysis.passages(:theirs).has(passage)
+  claim result
+    == tally.unmatched_in(analysis.comparison.theirs, passage.shots.from, passage.shots.to)
+
+  proof tally.all_or_nothing(analysis.comparison.theirs, passage.shots.from, passage.shots.to)
+  if passage.kind == :unique { analysis.edition(:theirs).length_of(passage.shots) } else { 0 }
+}
+
+fn last_episode_with(analysis: Analysis, passage: Passage) -> Int {
+  spec comparison = analysis.comparison
+  spec cuts = comparison.theirs.edition.cuts
+  proved require analysis.passages(:theirs).has(passage) and passage.kind.is_matched()
+  claim is_enough(comparison, passage.shots, result)
+    and is_needed(comparison, passage.shots, result)
+
+  end = last_moment(analysis.edition(:theirs), passage.shots)
+  episode = analysis.edition(:mine).episode_at(my_time(analysis, end))
+  prove is_shown_in(comparison, passage.shots.to - 1, end, episode)
+  prove every shot in passage.shots.from..passage.shots.to {
+    every time in cuts[shot]..cuts[shot + 1] - 250 {
+      every other in comparison.mine.edition.episodes {
+        if is_shown_in(comparison, shot, time, other) { other.number <= episode.number }
+      }
+    }
+  } by {
+    keeps_order(comparison, passage.shots, shot, end)
+  }
+
+  episode.number
+}
+
+// An unbroken stretch is translated in order, so no moment up to `end` is translated to after it.
+proof fn keeps_order(comparison: Comparison, shots: Span, shot: Int, end: Int) {
+  spec near = comparison.theirs
+  spec far = comparison.mine
+  spec cuts = near.edition.cuts
+
+  require passages.is_unbroken(near, shots) and shots.has(shot)
+  require cuts[shots.to - 1] <= end < cuts[shots.to]
+
+  claim if near.classes[shot] is :matched(a) and near.classes[shots.to - 1] is :matched(b) {
+    every time in cuts[shot]..min(cuts[shot + 1], end + 1) {
+      lookup.just_as_far(near, far, a, time) <= lookup.just_as_far(near, far, b, end)
+    }
+  }
+
+  :matched(a) = near.classes[shot] else return
+  :matched(b) = near.classes[shots.to - 1] else return
+  passages.runs_in_order(near, shots, shot)
+  prove every time in cuts[shot]..min(cuts[shot + 1], end + 1) {
+    lookup.just_as_far(near, far, a, time) <= lookup.just_as_far(near, far, b, end)
+  } by {
+    lookup.stays_in_order(comparison, shot, time, time)
+    lookup.stays_in_order(comparison, shots.to - 1, end, end)
+    if a == b { lookup.stays_in_order(comparison, shot, time, end) }
+  }
+}
+
+// A moved scene may be far from the rest, so it isn't part of the span.
+fn span_in_mine(analysis: Analysis, episode: [Passage]) -> Text {
+  (theirs, mine) = (analysis.edition(:theirs), analysis.edition(:mine))
+  first = episode.first_where(it => it.kind == :shared) else return "—"
+  last = episode.last_where(it => it.kind == :shared) else first
+  from = mine.shot_at(my_time(analysis, first_moment(theirs, first.shots)))
+  to = mine.shot_at(my_time(analysis, last_moment(theirs, last.shots))) + 1
+  analysis.when(:mine, Span { from, to })
+}
+
+// An episode can end inside a stretch that's matched as a whole, so the guide goes by moments just
+// inside a passage's ends.
+fn first_moment(edition: Edition, shots: Span) -> Int {
+  edition.cuts[shots.from] + min(slack, edition.shot_length(shots.from) / 2)
+}
+
+fn last_moment(edition: Edition, shots: Span) -> Int {
+  edition.cuts[shots.to] - 1 - min(slack, edition.shot_length(shots.to - 1) / 2)
+}
+
+fn my_time(analysis: Analysis, their_time: Int) -> Int {
   :found(time) = analysis.translate(Spot { side: :theirs, time: their_time }).outcome
     else panic("a matched moment is found")
-  analysis.edition(:mine).shot_at(time)
+  time
 }

@@ -1,4 +1,6 @@
 import ../lists { list_of, scene }
+import ../sample/plot
+import ../sample/studio
 import ../shot_list
 
 fn broken_at(shots: [Int], place: Int) -> Text {
@@ -14,4 +16,35 @@ test "you catch up in the episode that has their last moment, wherever each edit
   )
   is_ahead = theirs[..their_break].sum() > mine[..my_break].sum()
   expect entries(analysis).map(it => it.caught_up else 0) == [if is_ahead { 2 } else { 1 }, 2]
+}
+
+test "there's nothing to catch up on until an episode has something that you have" {
+  analysis = Analysis(
+    shot_list.read(list_of([scene(1, 10), scene(2, 20), scene(3, 10)])),
+    shot_list.read(list_of([scene(4, 10), scene(2, 20), scene(5, 10)])),
+  )
+  expect entries(analysis).map(it => it.caught_up) == [none, 2, 2]
+  expect entries(analysis).map(it => it.lacking) == [scene(1, 10).sum(), 0, scene(3, 10).sum()]
+  expect entries(analysis).map(it => it.span == "—") == [true, false, true]
+}
+
+// This goes by the studio's own record of the footage, so it shares nothing with the claims.
+test "in the invented series, you catch up in the first episode that leaves nothing to spoil" {
+  series = studio.produce(plot.seed)
+  var my_episode = Map<Int, Int>()
+  for i, shots in series.recut {
+    for shot in shots.filter(it => not it.is_repeat) { my_episode[shot.footage] = i + 1 }
+  }
+
+  var needed = 0
+  expected = series.original.map(shots => {
+    for shot in shots.filter(it => not it.is_repeat) {
+      needed = max(needed, my_episode.get(shot.footage) else 0)
+    }
+
+    some(needed)
+  })
+
+  analysis = Analysis(shot_list.read(series.original_list()), shot_list.read(series.recut_list()))
+  expect entries(analysis).map(it => it.caught_up) == expected
 }
