@@ -10,7 +10,8 @@ pub fn compare(take theirs: Edition, take mine: Edition) -> Comparison {
 
   var comparison = Comparison(theirs, mine)
   for side in Side.all { repeats.mark_long(edit comparison, side) }
-  pairs.mark(edit comparison)
+  runs = pairs.mark(edit comparison)
   for side in Side.all { repeats.mark_short(edit comparison, side) }
+  pairs.mark_leftovers(edit comparison, runs)
   comparison
 }

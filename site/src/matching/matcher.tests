@@ -235,3 +235,20 @@ test "two shots that fit the end of a recap by chance are still matched" {
   expect outline(compared([first + second], recut).mine) == "61m 10r 52m"
   expect outline(compared(recut, [first + second]).theirs) == "61m 10r 52m"
 }
+
+test "divided shots are matched beside a recap that's too short to be set aside at first" {
+  (first, second) = (scene(1, 3000), scene(3, 300))
+  whole = [first + [9000] + second]
+  recut = [first[..2900].list(), first[2900..].list(), first[2996..] + [4000, 5000] + second]
+  expect outline(compared(whole, recut).mine) == "3000m 4r 302m"
+  expect outline(compared(recut, whole).theirs) == "3000m 4r 302m"
+}
+
+test "a divided shot between a match and a repeat is matched, whatever is beyond the repeat" {
+  (first, credits, second) = (scene(1, 50), scene(8, 8), scene(3, 50))
+  whole = [first + [9000] + second]
+  opens_divided = [first + credits, first[20..30] + [4000, 5000] + second]
+  expect outline(compared(whole, opens_divided).mine) == "50m 8u 10r 52m"
+  ends_divided = [first + [4000, 5000] + first[20..30] + credits, second]
+  expect outline(compared(ends_divided, whole).theirs) == "52m 10r 8u 50m"
+}

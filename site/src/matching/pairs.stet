@@ -12,7 +12,8 @@ const head_size = 8
 const gap_reach = 120
 const gap_margin = 4.0
 
-pub fn mark(edit comparison: Comparison) {
+// Returns the runs that it paired.
+pub fn mark(edit comparison: Comparison) -> List<Run> {
   (here, there) = (unmatched(comparison.mine), unmatched(comparison.theirs))
   var runs = scan.shared_runs(here, there).map(run => core_of(here, there, run))
 
@@ -39,6 +40,26 @@ pub fn mark(edit comparison: Comparison) {
 
   // Now and then the shot beside a recap fits it by chance, and is taken for part of it.
   extend_all(edit comparison, edit runs, :rough, takes_repeats: true)
+  runs
+}
+
+// Pairs the divided shots beside each run that only show as a stretch once all else is classed.
+pub fn mark_leftovers(edit comparison: Comparison, runs: [Run]) {
+  (here, there) = (unmatched(comparison.mine), unmatched(comparison.theirs))
+  for run in runs {
+    for direction in [-1, 1] {
+      gap = if direction < 0 { gap_before(comparison, run) } else { gap_after(comparison, run) }
+      if pair_stretch(edit comparison, here, there, gap, run.stretch) { continue }
+
+      // A repeat ends a stretch, even if there's more of the gap beyond it.
+      nearest = run.area().beside(
+        direction,
+        here.count_beside(run.area().here, direction),
+        there.count_beside(run.area().there, direction),
+      )
+      pair_stretch(edit comparison, here, there, nearest, run.stretch)
+    }
+  }
 }
 
 fn unmatched(cut: Cut) -> Rhythm { Rhythm(cut, class => class == :unmatched) }
@@ -161,6 +182,23 @@ fn open_from(classes: [Class], from: Int) -> Span {
 // A gap beside a known run is a small place to search, so a shot or two can be evidence enough.
 // Returns the run that it found there, which has gaps of its own.
 fn fill(edit comparison: Comparison, here: Rhythm, there: Rhythm, gap: Area, stretch: F64) -> Run? {
+  if pair_stretch(edit comparison, here, there, gap, stretch) { return none }
+
+  found = rhythm.search(here, there, gap, stretch)
+  run = try found.runs.max_by(it => it.evidence)
+  if run.evidence < rhythm.evidence_needed(found.tries, margin: gap_margin) { return none }
+  pair_run(edit comparison, run)
+  run
+}
+
+// Pairs a gap's shots as a whole, if they're the same footage with other cuts.
+fn pair_stretch(
+  edit comparison: Comparison,
+  here: Rhythm,
+  there: Rhythm,
+  gap: Area,
+  stretch: F64,
+) -> ignorable Bool {
   // A recap or the titles may come beside the footage, in either edition.
   footage = Area { here: here.trimmed(gap.here), there: there.trimmed(gap.there) }
   most_shots = if is_enclosed(comparison, gap) {
@@ -169,14 +207,8 @@ fn fill(edit comparison: Comparison, here: Rhythm, there: Rhythm, gap: Area, str
     rhythm.most_pieces
   }
 
-  is_same = rhythm.same_footage(here, there, footage, stretch, most_shots: most_shots) is not none
-  if is_same and comparison.pair(footage.there, footage.here) { return none }
-
-  found = rhythm.search(here, there, gap, stretch)
-  run = try found.runs.max_by(it => it.evidence)
-  if run.evidence < rhythm.evidence_needed(found.tries, margin: gap_margin) { return none }
-  pair_run(edit comparison, run)
-  run
+  rhythm.same_footage(here, there, footage, stretch, most_shots: most_shots) is not none
+    and comparison.pair(footage.there, footage.here)
 }
 
 // Whether the gap lies between the same two matches in both editions.

@@ -70,6 +70,14 @@ pub fn Rhythm.trimmed(self, take shots: Span) -> Span {
   shots
 }
 
+// How many shots in a row beside these are in the search, counting no further than a stretch could
+// go.
+pub fn Rhythm.count_beside(self, shots: Span, direction: Int) -> Int {
+  var count = 0
+  while count <= most_in_stretch and @has_all(beside(shots, direction, count + 1)) { count += 1 }
+  count
+}
+
 pub fn Rhythm.leave_out(edit self, shots: Span) { @lengths[shots.from..shots.to].fill(0.0) }
 
 pub fn Rhythm.total(self, shots: Span) -> F64 { @lengths[shots.from..shots.to].sum() }
