@@ -252,3 +252,11 @@ test "a divided shot between a match and a repeat is matched, whatever is beyond
   ends_divided = [first + [4000, 5000] + first[20..30] + credits, second]
   expect outline(compared(ends_divided, whole).theirs) == "52m 10r 8u 50m"
 }
+
+test "a short recap doesn't take the place of the divided shot that it recalls" {
+  (before, after) = (scene(1, 2000), scene(2, 100))
+  recap = before[1996..] + [1500, 3100]
+  recut = [before[..1900].list(), before[1900..] + [800, 700, 3100] + after, recap + scene(3, 500)]
+  comparison = compared(recut, [before + [1500, 3100] + after + scene(3, 500)])
+  expect outline(comparison.theirs) == "2103m 6r 500m"
+}

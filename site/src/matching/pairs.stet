@@ -15,11 +15,14 @@ const gap_margin = 4.0
 // Returns the runs that it paired.
 pub fn mark(edit comparison: Comparison) -> List<Run> {
   (here, there) = (unmatched(comparison.mine), unmatched(comparison.theirs))
-  var runs = scan.shared_runs(here, there).map(run => core_of(here, there, run))
+  candidates = scan.shared_runs(here, there)
 
   // Where two runs want the same shot, the more convincing one gets it.
-  for run in runs.sorted_by(run => -run.evidence) { pair_run(edit comparison, run) }
-  runs = runs.filter_map(run => paired_part(comparison, run))
+  for run in candidates.sorted_by(run => -run.evidence) {
+    if not is_outdone(comparison, run) { pair_run(edit comparison, core_of(here, there, run)) }
+  }
+
+  var runs = candidates.filter_map(run => paired_part(comparison, core_of(here, there, run)))
   extend_all(edit comparison, edit runs, :loose)
 
   // In a coarse run a rough fit is only rounding. Left in a gap, it could hide a very short cut.
@@ -72,6 +75,18 @@ fn core_of(here: Rhythm, there: Rhythm, run: Run) -> Run {
   last = run.count - 1
   is_sure = run.fit(here, there, last) == :close or run.is_coarse(here, there)
   run.part(head, if is_sure { run.count } else { last })
+}
+
+// Whether other runs have taken most of this one, and left only a few shots. It's then likely to be
+// a short recap, and those shots to be divided in the scene itself.
+fn is_outdone(comparison: Comparison, run: Run) -> Bool {
+  area = run.area()
+  free = min(free_in(comparison.mine, area.here), free_in(comparison.theirs, area.there))
+  free <= head_size and 2 * free < run.count
+}
+
+fn free_in(cut: Cut, shots: Span) -> Int {
+  cut.classes[shots.from..shots.to].count(class => class == :unmatched)
 }
 
 fn pair_run(edit comparison: Comparison, run: Run) {
