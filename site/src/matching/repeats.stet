@@ -29,19 +29,30 @@ pub fn mark_long(edit comparison: Comparison, side: Side) {
     for piece in clip.pieces() { comparison.repeat(side, piece.there, piece.here) }
   }
 
-  for clip in scan.repeated_clips(unmatched(comparison.cut(side))) {
-    mark(edit comparison, side, clip)
-  }
-
-  mark_leftovers(edit comparison, side)
+  mark_all(edit comparison, side, scan.repeated_clips(unmatched(comparison.cut(side))))
 }
 
 fn unmatched(cut: Cut) -> Rhythm { Rhythm(cut, class => class == :unmatched) }
 
 fn not_repeated(cut: Cut) -> Rhythm { Rhythm(cut, class => class is not :repeated(_)) }
 
-fn mark(edit comparison: Comparison, side: Side, clip: Clip) {
-  for piece in clip.pieces() { comparison.repeat(side, piece.here, piece.there) }
+// Marks the clips, and the shots that a divided shot has cut off from them.
+fn mark_all(edit comparison: Comparison, side: Side, found: [Clip]) {
+  pieces = found.flat_map(clip => clip.pieces())
+  var trial = copy comparison
+  mark(edit trial, side, pieces)
+  rest = leftovers_of(trial.cut(side))
+
+  // A later showing may have taken a leftover for its original. So those go first, and the later
+  // showing is then a leftover itself.
+  mark(edit comparison, side, rest + pieces)
+  if not rest.is_empty() {
+    mark(edit comparison, side, leftovers_of(comparison.cut(side)))
+  }
+}
+
+fn mark(edit comparison: Comparison, side: Side, pieces: [Area]) {
+  for piece in pieces { comparison.repeat(side, piece.here, piece.there) }
 }
 
 // Tells a preview from a scene that's recalled later. A preview strings together clips from the
@@ -95,8 +106,7 @@ pub fn mark_short(edit comparison: Comparison, side: Side) {
     find_clips(leftovers, originals, area, edit found)
   }
 
-  for clip in found { mark(edit comparison, side, clip) }
-  mark_leftovers(edit comparison, side)
+  mark_all(edit comparison, side, found)
 }
 
 fn find_clips(leftovers: Rhythm, originals: Rhythm, area: Area, edit found: List<Clip>) {
@@ -129,20 +139,24 @@ fn shots_in(edition: Edition, episode: Episode) -> Span {
   Span { from: edition.shot_at(episode.start), to: edition.shot_at(episode.end - 1) + 1 }
 }
 
-// Marks the unmatched shots that a divided shot has cut off from the repeat beside them.
-fn mark_leftovers(edit comparison: Comparison, side: Side) {
-  (leftovers, originals) = (unmatched(comparison.cut(side)), not_repeated(comparison.cut(side)))
-  for shot in 0..leftovers.lengths.size {
-    :repeated(twin) = comparison.cut(side).classes[shot] else continue
+// The unmatched shots that a divided shot has cut off from the repeat beside them. Two repeats may
+// want the same ones, so those that share more cuts with their originals come first.
+fn leftovers_of(cut: Cut) -> List<Area> {
+  (leftovers, originals) = (unmatched(cut), not_repeated(cut))
+  var found = List<Area>()
+  for shot, class in cut.classes {
+    :repeated(twin) = class else continue
     for direction in [-1, 1] {
       if not leftovers.has(shot + direction) { continue }
-      (cut, end) = (comparison.cut(side), Area { here: twin.here, there: twin.there })
+      end = Area { here: twin.here, there: twin.there }
       rest = clips.fringes(leftovers, originals, end, direction)
           .first_where(it => ends_clip(cut, leftovers, originals, it, direction))
         else continue
-      comparison.repeat(side, rest.here, rest.there)
+      found.push(rest)
     }
   }
+
+  found.sorted_by(area => -min(area.here.size(), area.there.size()))
 }
 
 // A fringe is believed if it reaches a place where a clip would have to end: in either showing, the

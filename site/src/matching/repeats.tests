@@ -86,3 +86,19 @@ test "nor is a cliffhanger that's followed by the credits" {
   expect repeats_in([first + credits, first[92..] + scene(2, 100) + credits])
     == clip(108, 92, 8) + clip(216, 100, 8)
 }
+
+test "the titles' first shot isn't new the second time, because it's divided the first time" {
+  (titles, credits) = (scene(8, 10), scene(9, 8))
+  episodes = [
+    [4000, 5000] + titles + scene(1, 30) + credits,
+    [9000] + titles + scene(2, 30) + credits,
+    [9000] + titles + scene(3, 30) + credits,
+  ]
+  expect repeats_in(episodes).filter(it => it.0 is 50 | 99) == [(50, 0), (99, 0)]
+}
+
+test "shots between two clips go to the one whose cuts they share" {
+  (first, second) = (scene(5, 8), scene(6, 8))
+  story = scene(1, 20) + first + [7000] + scene(2, 20) + [2500, 1500, 3000] + second + scene(3, 20)
+  expect repeats_in([story, first + [2500, 4500] + second + scene(4, 20)]).has((88, 49))
+}
