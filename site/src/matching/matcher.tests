@@ -260,3 +260,15 @@ test "a short recap doesn't take the place of the divided shot that it recalls" 
   comparison = compared(recut, [before + [1500, 3100] + after + scene(3, 500)])
   expect outline(comparison.theirs) == "2103m 6r 500m"
 }
+
+test "a short cliffhanger stays a recap, whichever of its shots is divided the first time" {
+  (first, second, place) = (scene(1, 3000), scene(3, 300), each(2995..3000))
+  halves = [first[place] / 2 - 150, first[place] / 2 + 150]
+  recut = [
+    first[..2900].list(),
+    first[2900..place] + halves + first[place + 1..],
+    first[2995..] + second,
+  ]
+  expect outline(compared([first + second], recut).mine) == "3001m 5r 300m"
+  expect outline(compared(recut, [first + second]).theirs) == "3001m 5r 300m"
+}

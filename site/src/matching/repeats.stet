@@ -12,6 +12,9 @@ const edge = 4 * clock.minute
 // Each of an opening's shots is tried against a whole episode, so their number has to be limited.
 const most_opening_shots = 150
 
+// A short cliffhanger is among so many of an episode's last shots, even if the credits follow it.
+const most_ending_shots = 16
+
 // A short recap is looked for in every episode, so each search has to be well clear of chance.
 const short_recap_margin = 7.0
 
@@ -92,6 +95,22 @@ fn do_touch(shots: Rhythm, first: Area, second: Area) -> Bool {
 
 fn is_in_opening(edition: Edition, shot: Int) -> Bool {
   edition.cuts[shot] < edition.episode_of(shot).start + edge
+}
+
+// Marks short recaps of how the episode before ended. They lead straight into the story, so if they
+// were left until later, they could be paired in place of the ending that they recall.
+pub fn mark_cliffhangers(edit comparison: Comparison, side: Side) {
+  cut = comparison.cut(side)
+  shots = unmatched(cut)
+  var found = List<Clip>()
+  for i in 1..cut.edition.episodes.size {
+    story = shots.trimmed(shots_in(cut.edition, cut.edition.episodes[i - 1]))
+    ending = Span { ..story, from: max(story.from, story.to - most_ending_shots) }
+    area = Area { here: opening_of(cut.edition, cut.edition.episodes[i]), there: ending }
+    if best_clip(shots, shots, area) is some(clip) { found.push(clip) }
+  }
+
+  mark_all(edit comparison, side, found)
 }
 
 // Marks recaps of only a few shots. It tries just the unmatched shots in each episode's opening,
