@@ -272,3 +272,11 @@ test "a short cliffhanger stays a recap, whichever of its shots is divided the f
   expect outline(compared([first + second], recut).mine) == "3001m 5r 300m"
   expect outline(compared(recut, [first + second]).theirs) == "3001m 5r 300m"
 }
+
+test "a short recap doesn't take the place of the shots that follow a divided one" {
+  (before, after) = (scene(1, 6000), scene(each(2..6), 100))
+  recap = [before[5999], 9000] + after[..4]
+  recut = [before[..5900].list(), before[5900..] + [4000, 5000] + after, recap + scene(13, 500)]
+  comparison = compared(recut, [before + [9000] + after + scene(13, 500)])
+  expect outline(comparison.theirs) == "6102m 6r 500m"
+}

@@ -18,8 +18,12 @@ pub fn mark(edit comparison: Comparison) -> List<Run> {
   candidates = scan.shared_runs(here, there)
 
   // Where two runs want the same shot, the more convincing one gets it.
+  var free_here = copy here, free_there = copy there
   for run in candidates.sorted_by(run => -run.evidence) {
-    if not is_outdone(comparison, run) { pair_run(edit comparison, core_of(here, there, run)) }
+    if is_outdone(run, free_here, free_there) { continue }
+    pair_run(edit comparison, core_of(here, there, run))
+    free_here.leave_out(run.area().here)
+    free_there.leave_out(run.area().there)
   }
 
   var runs = candidates.filter_map(run => paired_part(comparison, core_of(here, there, run)))
@@ -77,16 +81,11 @@ fn core_of(here: Rhythm, there: Rhythm, run: Run) -> Run {
   run.part(head, if is_sure { run.count } else { last })
 }
 
-// Whether other runs have taken most of this one, and left only a few shots. It's then likely to be
-// a short recap, and those shots to be divided in the scene itself.
-fn is_outdone(comparison: Comparison, run: Run) -> Bool {
-  area = run.area()
-  free = min(free_in(comparison.mine, area.here), free_in(comparison.theirs, area.there))
+// Whether better runs cover most of this one, and leave only a few shots free. It's then likely to
+// be a short recap, and those shots to be divided in the scene itself.
+fn is_outdone(run: Run, here: Rhythm, there: Rhythm) -> Bool {
+  free = min(here.count_in(run.area().here), there.count_in(run.area().there))
   free <= head_size and 2 * free < run.count
-}
-
-fn free_in(cut: Cut, shots: Span) -> Int {
-  cut.classes[shots.from..shots.to].count(class => class == :unmatched)
 }
 
 fn pair_run(edit comparison: Comparison, run: Run) {

@@ -70,6 +70,10 @@ pub fn Rhythm.trimmed(self, take shots: Span) -> Span {
   shots
 }
 
+pub fn Rhythm.count_in(self, shots: Span) -> Int {
+  @lengths[shots.from..shots.to].count(length => length > 0.0)
+}
+
 // How many shots in a row beside these are in the search, counting no further than a stretch could
 // go.
 pub fn Rhythm.count_beside(self, shots: Span, direction: Int) -> Int {
