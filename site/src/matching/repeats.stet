@@ -158,8 +158,7 @@ fn shots_in(edition: Edition, episode: Episode) -> Span {
   Span { from: edition.shot_at(episode.start), to: edition.shot_at(episode.end - 1) + 1 }
 }
 
-// The unmatched shots that a divided shot has cut off from the repeat beside them. Two repeats may
-// want the same ones, so those that share more cuts with their originals come first.
+// The unmatched shots that a divided shot has cut off from the repeat beside them.
 fn leftovers_of(cut: Cut) -> List<Area> {
   (leftovers, originals) = (unmatched(cut), not_repeated(cut))
   var found = List<Area>()
@@ -175,7 +174,10 @@ fn leftovers_of(cut: Cut) -> List<Area> {
     }
   }
 
-  found.sorted_by(area => -min(area.here.size(), area.there.size()))
+  // Two repeats may want the same shots, so the one that shares more cuts with its original comes
+  // first. One that points to another leftover comes last, since that may be a repeat too.
+  starts = Set.of(found.map(area => area.here.from))
+  found.sorted_by(area => (starts.has(area.there.from), -min(area.here.size(), area.there.size())))
 }
 
 // A fringe is believed if it reaches a place where a clip would have to end: in either showing, the

@@ -97,6 +97,16 @@ test "the titles' first shot isn't new the second time, because it's divided the
   expect repeats_in(episodes).filter(it => it.0 is 50 | 99) == [(50, 0), (99, 0)]
 }
 
+test "nor because it's divided the second time, and again the third" {
+  (titles, credits) = (scene(8, 10), scene(9, 8))
+  episodes = [
+    [9000] + titles + scene(1, 30) + credits,
+    [4000, 5000] + titles + scene(2, 30) + credits,
+    [1500, 2500, 5000] + titles + scene(3, 30) + credits,
+  ]
+  expect repeats_in(episodes).filter(it => it.1 == 0).map(it => it.0) == [49, 50, 99, 100, 101]
+}
+
 test "shots between two clips go to the one whose cuts they share" {
   (first, second) = (scene(5, 8), scene(6, 8))
   story = scene(1, 20) + first + [7000] + scene(2, 20) + [2500, 1500, 3000] + second + scene(3, 20)
