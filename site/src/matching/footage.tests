@@ -1,7 +1,7 @@
 // Draws editions whose footage is known, lists them as people would, and marks the answers.
 import random { Rng }
 
-import ../comparison { Side }
+import ../comparison { Class, Comparison, Side }
 import ../lists { Rounded, list_of, stretched, to_tenths }
 import ../lookup
 import ../sample/studio { Shot }
@@ -18,13 +18,18 @@ fn Listing.text(self) -> Text {
   }))
 }
 
-// Asks about the middle of every shot, and names those whose answer isn't the truth.
-fn wrong_answers(theirs: Listing, mine: Listing) -> List<Text> {
+pub data Mistake { side: Side, place: Int, shot: Shot, class: Class }
+
+fn wrong_answers(theirs: Listing, mine: Listing) -> List<Mistake> {
   comparison = matcher.compare(shot_list.read(theirs.text()), shot_list.read(mine.text()))
-  var wrong = List<Text>()
+  mistakes_in(comparison, theirs.episodes.flatten(), mine.episodes.flatten())
+}
+
+// Asks about the middle of every shot, and names those whose answer isn't the truth.
+pub fn mistakes_in(comparison: Comparison, theirs: [Shot], mine: [Shot]) -> List<Mistake> {
+  var wrong = List<Mistake>()
   for side in Side.all {
-    (near, far) = if side == :theirs { (theirs, mine) } else { (mine, theirs) }
-    (here, there) = (near.episodes.flatten(), far.episodes.flatten())
+    (here, there) = if side == :theirs { (theirs, mine) } else { (mine, theirs) }
     (edition, other) = (comparison.cut(side).edition, comparison.cut(side.other()).edition)
     shared = Set.of(there.map(shot => shot.footage))
     for i, shot in here {
@@ -40,7 +45,7 @@ fn wrong_answers(theirs: Listing, mine: Listing) -> List<Text> {
       }
 
       if is_original_right and is_outcome_right { continue }
-      wrong.push("{side.name} {i} is {comparison.cut(side).classes[i]}")
+      wrong.push(Mistake { side, place: i, shot, class: comparison.cut(side).classes[i] })
     }
   }
 
@@ -110,7 +115,7 @@ test "lists that are timed to a tenth lack only what was cut, at any speed" (
 // long as other footage, and then no matcher could know the answer.
 
 // Cuts a length at random, on multiples of `step`, into pieces that last at least `least`.
-fn pieces_of(
+pub fn pieces_of(
   edit rng: Rng,
   length: Int,
   count: Int,
