@@ -89,15 +89,12 @@ fn play(scenes: [List<Shot>], numbers: [Int]) -> List<Shot> { numbers.flat_map(i
 
 fn again(shots: [Shot]) -> List<Shot> { shots.map(shot => Shot { ..shot, is_repeat: true }) }
 
-// A long search with --for fails on about one draw in 10,000, mostly where a shot at the edge of a
-// scene fits the wrong partner by chance.
-test "lists that are timed to a tenth lack only what was cut, at any speed" (
-  seed: u32,
-  their_rounding: Rounded?,
-  my_rounding: Rounded,
-  is_trimmed: Bool,
-) {
+// Draws a recut, with one or both lists timed to a tenth. Any twelve seeds in a row cover every way
+// of rounding them, with and without a trim.
+fn wrong_in_recut(seed: Int) -> List<Mistake> {
   var rng = random.new(seed)
+  their_rounding = [none, some(Rounded.cuts), some(Rounded.lengths)][seed % 3]
+  (my_rounding, is_trimmed) = (Rounded.all[seed / 3 % 2], seed / 6 % 2 == 0)
   scenes = shoot(edit rng, 12)
   theirs = [play(scenes, [0, 1, 2, 3, 4, 5]), again(scenes[3]) + play(scenes, [6, 7, 8, 9, 10, 11])]
   mine = [
@@ -105,10 +102,28 @@ test "lists that are timed to a tenth lack only what was cut, at any speed" (
     again(scenes[3]) + play(scenes, [4, 5, 6, 7, 1]),
     again(scenes[5]) + play(scenes, if is_trimmed { [8, 10] } else { [8, 9, 10, 11] }),
   ]
-  expect wrong_answers(
+  wrong_answers(
     Listing { episodes: theirs, rounded: their_rounding },
     Listing { episodes: mine, frame_rate: 21.6 + 5.0 * rng.float(), rounded: my_rounding },
-  ) == []
+  )
+}
+
+// These draws never change, so if one fails, the matcher has got worse.
+test "lists that are timed to a tenth lack only what was cut, at any speed" {
+  set_time_limit(120s)
+  expect wrong_in_recut(each(0..6000)) == []
+}
+
+// In each of these, what was left of a chance run took the first shots of a scene from its own run.
+test "a scene keeps its first shots, though they look like others at another speed" {
+  expect wrong_in_recut(each(8473, 13_600, 14_586, 34_083, 59_344, 79_959, 81_925, 94_432)) == []
+}
+
+// Of the first 2,300,000 draws, 58 meet one of the limits in README.md. So chance would spoil two
+// of ten about once in 35 million runs, and a failure here is real.
+test "no two of any ten such recuts have a wrong answer" (batch: u32) {
+  seeds = List.filled_by(10, i => 10 * Int(batch) + i)
+  expect seeds.filter(seed => not wrong_in_recut(seed).is_empty()).size < 2
 }
 
 // The tests below fix their seeds. In about one draw in a thousand, some pieces happen to last as
