@@ -10,6 +10,7 @@ pub fn of(cut: Cut) -> Tally {
   claim result.matched.shots + result.repeated.shots + result.unmatched.shots
     == cut.edition.shot_count()
   claim result.matched.time + result.repeated.time + result.unmatched.time == cut.edition.length()
+  claim result.matched.shots == cut.classes.count(class => class is :matched(_))
   claim result.matched.time == range_list(0, cut.classes.size).sum(shot => matched_time(cut, shot))
 
   // Only unmatched shots are material that the other edition lacks, so a recap never is.

@@ -4,8 +4,9 @@ import fields
 
 import ../analysis { Analysis, Spot }
 import ../clock
-import ../comparison { Side }
+import ../comparison { Cut, Side }
 import ../passages { Kind, Passage }
+import ../tally
 
 // A table sorts by `order` and `length`, and shows `when` and a duration in their place.
 pub data Change {
@@ -24,7 +25,25 @@ pub fn Change.spot(self) -> Spot { Spot { side: @side, time: @middle } }
 
 // What one edition has and the other lacks, and where the other skips it.
 pub fn only_in(analysis: Analysis, side: Side) -> List<Change> {
+  spec cut = analysis.comparison.cut(side)
+  spec gaps = analysis.passages(side).filter(passage => passage.kind == :unique)
+
+  // There's a row for each unmatched passage, and together they're all that's unmatched.
+  claim result.map(row => row.length) == gaps.map(gap => cut.edition.length_of(gap.shots))
+  claim result.sum(row => row.length) == tally.unmatched_in(cut, 0, cut.classes.size)
+
+  proof gaps_add_up(cut, analysis.passages(side), analysis.passages(side).size)
   changes(analysis, side, kind => kind == :unique, passage => gap_in_other(analysis, side, passage))
+}
+
+proof fn gaps_add_up(cut: Cut, all: [Passage], count: Int) {
+  require passages.describes(all, cut) and 0 <= count <= all.size
+  claim all[..count].filter(it => it.kind == :unique).sum(it => cut.edition.length_of(it.shots))
+    == tally.unmatched_in(cut, 0, if count == 0 { 0 } else { all[count - 1].shots.to })
+
+  if count == 0 { return }
+  gaps_add_up(cut, all, count - 1)
+  tally.all_or_nothing(cut, all[count - 1].shots.from, all[count - 1].shots.to)
 }
 
 fn gap_in_other(analysis: Analysis, side: Side, passage: Passage) -> Text {
