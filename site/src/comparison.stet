@@ -187,6 +187,12 @@ pub fn Comparison.repeat(edit self, side: Side, shots: Span, source: Span) -> ig
   if side == :theirs { @theirs.repeat(shots, source) } else { @mine.repeat(shots, source) }
 }
 
+// How this edition would be classed if each of these shots were proposed as a repeat of its source.
+pub fn Cut.with_repeats(take self, repeats: [(Span, Span)]) -> Cut {
+  for (shots, source) in repeats { _ = @repeat(shots, source) }
+  self
+}
+
 // The shots are unmatched and aren't anything's original. The source is somewhere else, has no
 // repeat in it, and lasts as long to within a quarter of a second.
 spec fn is_sound_repeat(cut: Cut, shots: Span, source: Span) -> Bool {

@@ -9,11 +9,7 @@ pub fn compare(take theirs: Edition, take mine: Edition) -> Comparison {
   claim result.theirs.edition == theirs and result.mine.edition == mine
 
   var comparison = Comparison(theirs, mine)
-  for side in Side.all {
-    repeats.mark_long(edit comparison, side)
-    repeats.mark_cliffhangers(edit comparison, side)
-  }
-
+  for side in Side.all { repeats.mark_long(edit comparison, side) }
   runs = pairs.mark(edit comparison)
   for side in Side.all { repeats.mark_short(edit comparison, side) }
   pairs.mark_leftovers(edit comparison, runs)

@@ -25,32 +25,34 @@ const whole_recap_margin = 4.0
 // Only unmatched shots are at stake in a short recap, so one shot is enough to go on past a seam.
 const least_gain = 3.0
 
-// Marks the repeats that are long enough to be recognized anywhere. The original is the earliest
-// showing, unless that's a preview. So previews are set aside before the rest are looked for.
+// Marks the repeats that are long enough to be recognized anywhere, and then the cliffhangers. The
+// original is the earliest showing, unless that's a preview. So previews are set aside first.
 pub fn mark_long(edit comparison: Comparison, side: Side) {
-  for clip in previews(comparison.cut(side)) {
+  all = Rhythm(comparison.cut(side), _ => true)
+  for clip in previews(comparison.cut(side), all) {
     for piece in clip.pieces() { comparison.repeat(side, piece.there, piece.here) }
   }
 
-  mark_all(edit comparison, side, scan.repeated_clips(unmatched(comparison.cut(side))))
+  mark_all(edit comparison, side, all, scan.repeated_clips(unmatched(comparison.cut(side), all)))
+  mark_cliffhangers(edit comparison, side, all)
 }
 
-fn unmatched(cut: Cut) -> Rhythm { Rhythm(cut, class => class == :unmatched) }
+fn unmatched(cut: Cut, all: Rhythm) -> Rhythm { all.only(cut, class => class == :unmatched) }
 
-fn not_repeated(cut: Cut) -> Rhythm { Rhythm(cut, class => class is not :repeated(_)) }
+fn not_repeated(cut: Cut, all: Rhythm) -> Rhythm {
+  all.only(cut, class => class is not :repeated(_))
+}
 
 // Marks the clips, and the shots that a divided shot has cut off from them.
-fn mark_all(edit comparison: Comparison, side: Side, found: [Clip]) {
+fn mark_all(edit comparison: Comparison, side: Side, all: Rhythm, found: [Clip]) {
   pieces = found.flat_map(clip => clip.pieces())
-  var trial = copy comparison
-  mark(edit trial, side, pieces)
-  rest = leftovers_of(trial.cut(side))
+  rest = leftovers_of(comparison.cut(side).with_repeats(pieces.map(it => (it.here, it.there))), all)
 
   // A later showing may have taken a leftover for its original. So those go first, and the later
   // showing is then a leftover itself.
   mark(edit comparison, side, rest + pieces)
   if not rest.is_empty() {
-    mark(edit comparison, side, leftovers_of(comparison.cut(side)))
+    mark(edit comparison, side, leftovers_of(comparison.cut(side), all))
   }
 }
 
@@ -60,8 +62,8 @@ fn mark(edit comparison: Comparison, side: Side, pieces: [Area]) {
 
 // Tells a preview from a scene that's recalled later. A preview strings together clips from the
 // body of the next episode, so it shows as clips whose first showings touch.
-fn previews(cut: Cut) -> List<Clip> {
-  shots = unmatched(cut)
+fn previews(cut: Cut, all: Rhythm) -> List<Clip> {
+  shots = unmatched(cut, all)
   likely = scan.repeated_clips(shots).filter(clip => could_be_preview(cut.edition, clip.area))
   likely.filter(
     clip => likely.any(other => are_strung_together(cut.edition, shots, clip.area, other.area))
@@ -99,9 +101,9 @@ fn is_in_opening(edition: Edition, shot: Int) -> Bool {
 
 // Marks short recaps of how the episode before ended. They lead straight into the story, so if they
 // were left until later, they could be paired in place of the ending that they recall.
-pub fn mark_cliffhangers(edit comparison: Comparison, side: Side) {
+fn mark_cliffhangers(edit comparison: Comparison, side: Side, all: Rhythm) {
   cut = comparison.cut(side)
-  shots = unmatched(cut)
+  shots = unmatched(cut, all)
   var found = List<Clip>()
   for i in 1..cut.edition.episodes.size {
     story = shots.trimmed(shots_in(cut.edition, cut.edition.episodes[i - 1]))
@@ -110,14 +112,15 @@ pub fn mark_cliffhangers(edit comparison: Comparison, side: Side) {
     if best_clip(shots, shots, area) is some(clip) { found.push(clip) }
   }
 
-  mark_all(edit comparison, side, found)
+  if not found.is_empty() { mark_all(edit comparison, side, all, found) }
 }
 
 // Marks recaps of only a few shots. It tries just the unmatched shots in each episode's opening,
 // against the episode before, and so needs much less evidence.
 pub fn mark_short(edit comparison: Comparison, side: Side) {
   cut = comparison.cut(side)
-  (leftovers, originals) = (unmatched(cut), not_repeated(cut))
+  all = Rhythm(cut, _ => true)
+  (leftovers, originals) = (unmatched(cut, all), not_repeated(cut, all))
   var found = List<Clip>()
   for i in 1..cut.edition.episodes.size {
     (previous, episode) = (cut.edition.episodes[i - 1], cut.edition.episodes[i])
@@ -125,7 +128,7 @@ pub fn mark_short(edit comparison: Comparison, side: Side) {
     find_clips(leftovers, originals, area, edit found)
   }
 
-  mark_all(edit comparison, side, found)
+  mark_all(edit comparison, side, all, found)
 }
 
 fn find_clips(leftovers: Rhythm, originals: Rhythm, area: Area, edit found: List<Clip>) {
@@ -159,8 +162,8 @@ fn shots_in(edition: Edition, episode: Episode) -> Span {
 }
 
 // The unmatched shots that a divided shot has cut off from the repeat beside them.
-fn leftovers_of(cut: Cut) -> List<Area> {
-  (leftovers, originals) = (unmatched(cut), not_repeated(cut))
+fn leftovers_of(cut: Cut, all: Rhythm) -> List<Area> {
+  (leftovers, originals) = (unmatched(cut, all), not_repeated(cut, all))
   var found = List<Area>()
   for shot, class in cut.classes {
     :repeated(twin) = class else continue

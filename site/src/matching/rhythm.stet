@@ -38,14 +38,20 @@ pub type Rhythm {
 pub fn Rhythm.new(cut: Cut, includes: fn(Class) -> Bool) -> Rhythm {
   lengths = List.filled_by(cut.classes.size, shot => cut.edition.shot_length(shot))
   sorted = lengths.sorted()
-  Rhythm {
-    lengths: List.filled_by(lengths.size, i => if includes(cut.classes[i]) {
-      F64(lengths[i])
-    } else {
-      0.0
-    }),
-    bits: lengths.map(length => rarity(length, sorted)),
-  }
+  Rhythm { lengths: lengths_in(cut, includes), bits: lengths.map(length => rarity(length, sorted)) }
+}
+
+// The same edition with other shots in the search. This is much quicker than weighing it again.
+pub fn Rhythm.only(self, cut: Cut, includes: fn(Class) -> Bool) -> Rhythm {
+  Rhythm { lengths: lengths_in(cut, includes), bits: @bits }
+}
+
+fn lengths_in(cut: Cut, includes: fn(Class) -> Bool) -> List<F64> {
+  List.filled_by(cut.classes.size, shot => if includes(cut.classes[shot]) {
+    F64(cut.edition.shot_length(shot))
+  } else {
+    0.0
+  })
 }
 
 // A short list says little about which lengths are common, so it's padded with imaginary shots.
