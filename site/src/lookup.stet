@@ -63,21 +63,6 @@ pub spec fn just_as_far(near: Cut, far: Cut, twin: Twin, time: Int) -> Int {
     + elapsed * far.edition.length_of(twin.there) / near.edition.length_of(twin.here)
 }
 
-// Two moments in a matched stretch of theirs keep their order, and land in its counterpart.
-pub proof fn stays_in_order(comparison: Comparison, shot: Int, earlier: Int, later: Int) {
-  spec near = comparison.theirs
-  spec far = comparison.mine
-  claim if near.classes.get(shot) is some(:matched(twin))
-      and is_in(near, twin.here, earlier)
-      and is_in(near, twin.here, later)
-      and earlier <= later {
-    far.edition.cuts[twin.there.from]
-      <= just_as_far(near, far, twin, earlier)
-      <= just_as_far(near, far, twin, later)
-      < far.edition.cuts[twin.there.to]
-  }
-}
-
 // A matched shot is found in its counterpart. Any other is missing, and its neighbors are the edges
 // of the nearest matched shots. A neighbor is left out only if there's no matched shot on that
 // side.

@@ -107,6 +107,8 @@ fn stretches(cut: Cut, other: Cut) -> List<Span> {
   for shot in 1..cut.classes.size {
     invariant 0 <= from < shot and is_unbroken(cut, Span { from, to: shot })
     invariant is_in_one_episode(cut, Span { from, to: shot })
+
+    // The spans so far cover everything before the one that's still growing.
     invariant if spans.is_empty() { from == 0 } else { is_tiling(spans, from) }
 
     if not plays_on(cut, other, shot) {

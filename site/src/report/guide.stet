@@ -60,9 +60,6 @@ pub fn entries(analysis: Analysis) -> List<Entry> {
       spec done = passage.shots.to
     }
 
-    prove theirs.cuts[done] == episode.end
-    prove theirs.shot_at(episode.start) == first_shot
-      and theirs.shot_at(episode.end - 1) + 1 == done
     list.push(Entry {
       number: episode.number,
       middle: (episode.start + episode.end) / 2,
@@ -168,16 +165,7 @@ proof fn keeps_order(comparison: Comparison, shots: Span, shot: Int, end: Int) {
     }
   }
 
-  :matched(a) = near.classes[shot] else return
-  :matched(b) = near.classes[shots.to - 1] else return
   passages.runs_in_order(near, shots, shot)
-  prove every time in cuts[shot]..min(cuts[shot + 1], end + 1) {
-    lookup.just_as_far(near, far, a, time) <= lookup.just_as_far(near, far, b, end)
-  } by {
-    lookup.stays_in_order(comparison, shot, time, time)
-    lookup.stays_in_order(comparison, shots.to - 1, end, end)
-    if a == b { lookup.stays_in_order(comparison, shot, time, end) }
-  }
 }
 
 // A moved scene may be far from the rest, so it isn't part of the span.
