@@ -24,20 +24,27 @@ A list gives each shot's length in seconds, to a tenth or finer, and may have up
 
 ## The rules that it keeps
 
-The matcher only proposes. A small type, `Comparison`, records its proposals and refuses any that would break a rule. These are **proved** for any two editions:
+The matcher only proposes. A small type, `Comparison`, records its proposals and refuses any that would break a rule. These are **proved** for any two editions, whatever is proposed:
 
+- **The editions stay as they were given,** each on its own side. Recording a match or a repeat changes the class of just those shots, and a proposal is accepted exactly when it's sound.
 - **Every shot is classed exactly once,** as matched, repeated or unmatched. The three totals add up to the edition's shots, and to its running time. Each shot is in exactly one of the passages that the page draws and lists, and that passage agrees with its class.
+- **A passage is unbroken, and lies in one episode.** The passage that's found for a moment has that moment. Its counterpart, where its ribbon or loop ends, is all that its shots point to and nothing else.
 - **A match is mutual.** The two sides point to each other and to nothing else, and their lengths agree to within 12% plus 0.25 s. A matched moment is translated to the point that's just as far through its counterpart.
 - **A moment in an unmatched shot is reported as missing,** and is never given a time. Its neighbors are the nearest matched moments before and after it, and one is left out only if nothing on that side is matched.
-- **A shot that's classed as a repeat points to an original,** which has no repeat in it. Either may be a stretch of several shots, and the two are as long to within 0.25 s. A moment in the repeat points to the one that's just as far through the original, is translated by way of it, and is never part of the time that's counted as missing or new.
-- **An episode and a time are accepted exactly when the edition has them,** and they name the moment that reads back as the same episode and time.
+- **A shot that's classed as a repeat points to an original,** which has no repeat in it. Either may be a stretch of several shots, and the two are as long to within 0.25 s. All of that stretch's shots are repeats of the same original, so a match takes all of them or none. A moment in the repeat points to the one that's just as far through the original, is translated by way of it, and is never part of the time that's counted as missing or new.
+- **What's missing adds up.** The list of what one edition lacks has a row for each unmatched passage, and their lengths add up to the unmatched time. The guide's figure for an episode is the unmatched time in that episode.
+- **The guide's advice on catching up is enough, and no more than you need.** Every matched moment in that episode of theirs, or an earlier one, is translated to the episode that it names or an earlier one. That leaves out the last quarter of a second of each shot. The episode that it names has such a moment, and it names none only if nothing so far is matched.
+- **A typed time that can be read is accepted exactly when the edition has that episode and time.** It names a moment in that same second, or that exact moment if a fraction was typed.
+
+The proofs start from the lengths and the time once they've been read, and stop at the values that the page is handed. They'd all hold for a matcher that found nothing. They say nothing of a call that panics, and that a moment lies inside its edition is **checked at run time**.
 
 These are **only tested**:
 
-- **Finding the matches and the recaps.** The tests mark the matcher against invented series whose true edits are known. It gets every shot of the supplied series right, but that one was picked for it. In one trial of 200 such series, it typically gave a wrong answer for 10 of about 25,000 shots, and at worst for 64. With their cuts timed to a tenth, it was 23 and 272, of which 5 and 34 were falsely missing or new. It hasn't been tried on a real series.
-- The rules below for shots that one list divides.
+- **Finding the matches and the recaps.** The tests mark the matcher against invented series whose true edits are known. It gets every shot of the supplied series right, but that one was picked for it. In one trial of 200 such series, it typically gave a wrong answer for 10 of about 25,000 shots, and at worst for 64. With their cuts timed to a tenth, it was 22 and 272, of which 4 and 24 were wrongly left unmatched. It hasn't been tried on a real series.
+- **The rules below for shots that one list divides,** on short lists and on the whole supplied series. There a shot is divided in each episode: beside its ends, in its titles or credits, in a recap, or in a scene that's recalled. Away from the limits below, that spoils no answer, except that a shot where two repeats meet may be taken for part of the other.
 - That a recap's original is its earlier showing, and a preview's its later one.
-- Which scenes are said to have moved.
+- Which scenes are said to have moved, and that a passage goes on for as long as it can, which decides the number of places that you lack.
+- The guide's "In yours" column, and the times that are written in the lists.
 - Reading the lists and the typed time, and all that the page shows: its words, tables, ribbons and gestures.
 
 ## Shots that one list divides
@@ -45,22 +52,26 @@ These are **only tested**:
 Two lists needn't put their cuts in the same places.
 
 - **Between two matches.** Take a stretch that lies between the same two matched stretches in both editions. If it has at most eight shots in each list, and lasts as long in both to within a quarter of a second, at the speed of the match around it, then it's the same footage. Its shots are matched, and a moment in it is translated to the point that's just as far through the other's. Repeats at either end of it are set aside first, and stay repeats.
-- **Beside one match,** as at the end of a list or of a moved scene, the same goes for up to three shots in each list.
+- **Beside one match,** as at the end of a list or of a moved scene, or between a match and a repeat, the same goes for up to three shots in each list.
 - **Between two recognized parts of a recap, a preview or the titles,** the first rule holds too, against what lies between those parts in the original. The stretch's shots are repeats, and a moment in it points to the one that's just as far through the original's stretch.
 - **At either end of a repeat,** up to eight more shots are part of it if they're the original's next shots, with some divided in two or three, to within 0.12 s each. They have to reach all the way to a matched shot, another repeat or the end of an episode, or the original's have to reach one of the last two.
 
 These rules have limits:
 
 - They go by length alone. Different footage that happens to fit one is taken for the same, and a cut of under a quarter of a second is lost if it's inside such a stretch. A cut between two matched shots is missing, however short it is.
-- A longer stretch stays unmatched, apart from any shots in it that are recognized by their rhythm. So does one with a repeat in its middle, and a divided shot at the very edge of a cut.
-- A divided shot doesn't count toward the shots that a recap's clip needs, though those on its two sides are added together.
+- A longer stretch stays unmatched, apart from any shots in it that are recognized by their rhythm. So does one with a repeat in its middle.
+- A divided shot at the edge of a cut stays unmatched, along with any shot or two between it and the cut. So does one beside anything else that only one edition has, such as the first showing of its credits.
+- A repeat's first or last shot stays unmatched if both showings divide it, in different places.
+- A divided shot doesn't count toward the shots that a recap's clip needs, though those on its two sides are added together. So it can hide a preview's clip, or credits, of up to about eight shots. The first showing is then taken for the preview's original, and later credits may point to the hidden ones.
+
+In one trial of 100 invented series, with one shot in fifty divided at random in both lists, typically 61 of about 25,000 shots were wrongly left unmatched, and at worst 126.
 
 ## What lengths can't tell
 
 - A shot at the edge of a cut or a recap can fit the wrong partner by chance, so an edge may be off by a shot or two.
 - A recap's clip needs about three shots in a row if it opens an episode and recalls the one before, and about six otherwise. If the cuts are timed to a tenth, it may need one or two more. A shorter clip stays unmatched, and so counts as new.
 - A shot that was shortened by more than a quarter of a second is unmatched in both editions. So is one that's split between two episodes, if titles or a recap come between its halves.
-- Where the cuts are timed to a tenth, a scene of a dozen shots that stands alone can be rounded past recognition, though that happened once in 60,000 drawn recuts.
+- Where the cuts are timed to a tenth, a scene of a dozen shots that stands alone can be rounded past recognition, though that happened in only 16 of 2,300,000 drawn recuts.
 - Shots that are all the same length match nothing.
 
 Where the brief is silent, the page decides these:
@@ -77,7 +88,7 @@ It's all in site/src.
 
 | | |
 |-|-|
-| edition, comparison, lookup, passages, tally | The rules, with their claims |
+| edition, comparison, lookup, passages, tally, analysis, question | The rules, with their claims. Those on the guide and the lists are in report/guide and report/rows |
 | matching/ | Finds runs by the ratios between shot lengths, which a change of speed leaves alone, and keeps those that are too unlikely to be chance. Then it joins them across divided shots |
 | sample/ | Shoots and cuts the invented series |
 | library, marker | The open series, and the moment that's being asked about |
