@@ -280,3 +280,13 @@ test "a short recap doesn't take the place of the shots that follow a divided on
   comparison = compared(recut, [before + [9000] + after + scene(13, 500)])
   expect outline(comparison.theirs) == "6102m 6r 500m"
 }
+
+test "four shots well into an episode aren't a cliffhanger, though they look like one" {
+  first = scene(1, 3000)
+  episodes = [
+    first[..2900].list(),
+    first[2900..].list(),
+    scene(2, 20) + first[2996..] + scene(3, 300),
+  ]
+  expect outline(compared(episodes, episodes).mine) == "3324m"
+}

@@ -22,7 +22,7 @@ const short_recap_margin = 7.0
 // shots that are timed to a tenth wouldn't be enough otherwise.
 const whole_recap_margin = 4.0
 
-// Only unmatched shots are at stake in a short recap, so one shot is enough to go on past a seam.
+// Little is at stake in a short recap, so one shot is enough to go on past a seam.
 const least_gain = 3.0
 
 // Marks the repeats that are long enough to be recognized anywhere, and then the cliffhangers. The
@@ -109,7 +109,11 @@ fn mark_cliffhangers(edit comparison: Comparison, side: Side, all: Rhythm) {
     story = shots.trimmed(shots_in(cut.edition, cut.edition.episodes[i - 1]))
     ending = Span { ..story, from: max(story.from, story.to - most_ending_shots) }
     area = Area { here: opening_of(cut.edition, cut.edition.episodes[i]), there: ending }
-    if best_clip(shots, shots, area) is some(clip) { found.push(clip) }
+    clip = best_clip(shots, shots, area) else continue
+
+    // The story itself is at stake here, so a likeness that's well into it is taken for chance.
+    earlier = shots.count_in(Span { ..area.here, to: clip.area.here.from })
+    if earlier <= rhythm.most_in_stretch { found.push(clip) }
   }
 
   if not found.is_empty() { mark_all(edit comparison, side, all, found) }
