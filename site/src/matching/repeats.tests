@@ -87,6 +87,29 @@ test "nor is a cliffhanger that's followed by the credits" {
     == clip(108, 92, 8) + clip(216, 100, 8)
 }
 
+test "nor is one that's followed by a preview" {
+  (first, second) = (scene(1, 100), scene(2, 200))
+  expect repeats_in([first + second[60..68] + second[120..128], first[92..] + second])
+    == clip(100, 184, 8) + clip(108, 244, 8) + clip(116, 92, 8)
+}
+
+test "nor is an ending whose flashback leaves out a shot" {
+  first = scene(1, 100)
+  expect repeats_in([first, scene(2, 80) + first[80..90] + first[91..] + scene(3, 80)])
+    == clip(180, 80, 10) + clip(190, 91, 9)
+}
+
+test "nor are credits that are followed by a preview" {
+  (credits, second, third) = (scene(8, 8), scene(2, 200), scene(3, 200))
+  episodes = [
+    scene(1, 100) + credits + second[60..68] + second[120..128],
+    second + credits + third[60..68] + third[120..128],
+    third + credits,
+  ]
+  expect repeats_in(episodes).filter(it => it.1 is 100..=107)
+    == clip(324, 100, 8) + clip(548, 100, 8)
+}
+
 test "the titles' first shot isn't new the second time, because it's divided the first time" {
   (titles, credits) = (scene(8, 10), scene(9, 8))
   episodes = [
