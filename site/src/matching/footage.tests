@@ -9,9 +9,9 @@ import ../shot_list
 import ./matcher
 
 // An edition, and how it was timed. One that isn't rounded is timed to the millisecond.
-data Listing { episodes: List<List<Shot>>, frame_rate: F64 = 24.0, rounded: Rounded? = none }
+pub data Listing { episodes: List<List<Shot>>, frame_rate: F64 = 24.0, rounded: Rounded? = none }
 
-fn Listing.text(self) -> Text {
+pub fn Listing.text(self) -> Text {
   list_of(@episodes.map(shots => {
     lengths = shots.map(it => (F64(it.frames) * 1000.0 / @frame_rate).to_int() else panic("finite"))
     if @rounded is some(rounded) { to_tenths(lengths, rounded) } else { lengths }
@@ -20,7 +20,7 @@ fn Listing.text(self) -> Text {
 
 pub data Mistake { side: Side, place: Int, shot: Shot, class: Class }
 
-fn wrong_answers(theirs: Listing, mine: Listing) -> List<Mistake> {
+pub fn wrong_answers(theirs: Listing, mine: Listing) -> List<Mistake> {
   comparison = matcher.compare(shot_list.read(theirs.text()), shot_list.read(mine.text()))
   mistakes_in(comparison, theirs.episodes.flatten(), mine.episodes.flatten())
 }
@@ -56,15 +56,20 @@ fn is_scene_of(found: Shot, asked: Shot) -> Bool {
   found.footage == asked.footage and not found.is_repeat
 }
 
-// Scenes of twelve shots. Lengths can't tell a look-alike from the footage itself, so no two scenes
+// Scenes of `size` shots. Lengths can't tell a look-alike from the footage itself, so no two scenes
 // begin alike or end alike, and no two shots in a row are like an earlier two.
-fn shoot(edit rng: Rng, count: Int, shortest_edge: Int = 12) -> List<List<Shot>> {
+pub fn shoot(
+  edit rng: Rng,
+  count: Int,
+  shortest_edge: Int = 12,
+  size: Int = 12,
+) -> List<List<Shot>> {
   edges = List.filled_by(count, i => shortest_edge + 16 * i)
   (firsts, lasts) = (rng.sample(edges, count), rng.sample(edges, count))
   var frames = List<Int>()
   for i in 0..count {
     frames.push(firsts[i])
-    while frames.size < 12 * i + 11 {
+    while frames.size < size * (i + 1) - 1 {
       next = rng.between(12, 300)
       if not is_look_alike(frames, next) { frames.push(next) }
     }
@@ -73,7 +78,7 @@ fn shoot(edit rng: Rng, count: Int, shortest_edge: Int = 12) -> List<List<Shot>>
   }
 
   shots = List.filled_by(frames.size, footage => Shot { footage, frames: frames[footage] })
-  shots.chunks(12).list().map(scene => scene.list())
+  shots.chunks(size).list().map(scene => scene.list())
 }
 
 fn is_look_alike(frames: [Int], next: Int) -> Bool {
@@ -87,7 +92,7 @@ fn is_look_alike(frames: [Int], next: Int) -> Bool {
 
 fn play(scenes: [List<Shot>], numbers: [Int]) -> List<Shot> { numbers.flat_map(it => scenes[it]) }
 
-fn again(shots: [Shot]) -> List<Shot> { shots.map(shot => Shot { ..shot, is_repeat: true }) }
+pub fn again(shots: [Shot]) -> List<Shot> { shots.map(shot => Shot { ..shot, is_repeat: true }) }
 
 // Draws a recut, with one or both lists timed to a tenth. Any twelve seeds in a row cover every way
 // of rounding them, with and without a trim.
