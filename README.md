@@ -77,7 +77,7 @@ In one trial of 100 invented series, with one shot in fifty divided at random in
 Where the brief is silent, the page decides these:
 
 - Titles, credits and flashbacks are repeats too, so they count only the first time that they're shown.
-- A preview points forward to its scene. It's recognized when it strings together two or more clips from the next episode. Otherwise the first showing is taken for the original.
+- A preview points forward to its scene. It's recognized when it strings together two or more clips from different places in the next episode, after that has had two minutes of new footage. Otherwise the first showing is taken for the original.
 - If an edition keeps only a recap of a scene, that recap is matched to the scene in the other edition.
 - When scenes change order, as many shots as possible are said to have stayed in place.
 - A typed time means the middle of that second, so an answer is right to about a second.
