@@ -28,6 +28,15 @@ test "there's nothing to catch up on until an episode has something that you hav
   expect entries(analysis).map(it => it.span == "—") == [true, false, true]
 }
 
+test "you needn't wait for your last episode, because only that one has their credits" {
+  (story, credits) = (List.filled_by(4, i => scene(i + 1, 50)), scene(9, 12))
+  analysis = Analysis(
+    shot_list.read(list_of(story.map(episode => episode + credits))),
+    shot_list.read(list_of(story[..3] + [story[3] + credits])),
+  )
+  expect entries(analysis).map(it => it.caught_up) == [1, 2, 3, 4]
+}
+
 // This goes by the studio's own record of the footage, so it shares nothing with the claims.
 test "in the invented series, you catch up in the first episode that leaves nothing to spoil" {
   series = studio.produce(plot.seed)
