@@ -1,3 +1,5 @@
+import random
+
 import ../lists { list_of, scene }
 import ../sample/plot
 import ../sample/studio
@@ -35,6 +37,25 @@ test "you needn't wait for your last episode, because only that one has their cr
     shot_list.read(list_of(story[..3] + [story[3] + credits])),
   )
   expect entries(analysis).map(it => it.caught_up) == [1, 2, 3, 4]
+}
+
+// Their four episodes have four scenes each. Yours have `size`, and some have their titles or
+// credits.
+test "you catch up by the story, whichever of your episodes have the titles and the credits" {
+  var rng = random.new(each(0..100))
+  (titles, credits, size) = (scene(21, 12), scene(22, 12), rng.between(1, 6))
+  scenes = List.filled_by(16, i => scene(i + 1, 20))
+  theirs = scenes.chunks(4).list().map(story => titles + story.flatten() + credits)
+  mine = scenes.chunks(size).list().map(story => {
+    (has_titles, has_credits) = (rng.chance(0.2), rng.chance(0.2))
+    (if has_titles { titles } else { [] })
+      + story.flatten()
+      + if has_credits { credits } else { [] }
+  })
+
+  analysis = Analysis(shot_list.read(list_of(theirs)), shot_list.read(list_of(mine)))
+  expect entries(analysis).map(it => it.caught_up else 0)
+    == List.filled_by(4, i => (4 * (i + 1)).ceil_div(size))
 }
 
 // This goes by the studio's own record of the footage, so it shares nothing with the claims.
