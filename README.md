@@ -33,7 +33,7 @@ The matcher only proposes. A small type, `Comparison`, records its proposals and
 - **A moment in an unmatched shot is reported as missing,** and is never given a time. Its neighbors are the nearest matched moments before and after it, and one is left out only if nothing on that side is matched.
 - **A shot that's classed as a repeat points to an original,** which has no repeat in it. Either may be a stretch of several shots, and the two are as long to within 0.25 s. All of that stretch's shots are repeats of the same original, so a match takes all of them or none. A moment in the repeat points to the one that's just as far through the original, is translated by way of it, and is never part of the time that's counted as missing or new.
 - **What's missing adds up.** The list of what one edition lacks has a row for each unmatched passage, and their lengths add up to the unmatched time. The guide's figure for an episode is the unmatched time in that episode.
-- **The guide's advice on catching up is enough, and no more than you need.** Every matched moment in that episode of theirs, or an earlier one, is translated to the episode that it names or an earlier one. That leaves out the last quarter of a second of each shot. The episode that it names has such a moment, and it names none only if nothing so far is matched.
+- **The guide's advice on catching up is enough, and no more than you need.** Every matched moment in that episode of theirs, or an earlier one, is translated to the episode that it names or an earlier one. That leaves out the last quarter of a second of each shot, and titles or credits that you have at some other point in the story, with two shots on either side. Only footage that their edition repeats can be taken for those. The episode that it names has such a moment, and it names none only if there's no such moment so far.
 - **A typed time that can be read is accepted exactly when the edition has that episode and time.** It names a moment in that same second, or that exact moment if a fraction was typed.
 
 The proofs start from the lengths and the time once they've been read, and stop at the values that the page is handed. They'd all hold for a matcher that found nothing. They say nothing of a call that panics, and that a moment lies inside its edition is **checked at run time**.
@@ -43,7 +43,7 @@ These are **only tested**:
 - **Finding the matches and the recaps.** The tests mark the matcher against invented series whose true edits are known. It gets every shot of the supplied series right, but that one was picked for it. In one trial of 200 such series, it typically gave a wrong answer for 10 of about 25,000 shots, and at worst for 64. With their cuts timed to a tenth, it was 22 and 272, of which 4 and 24 were wrongly left unmatched. It hasn't been tried on a real series.
 - **The rules below for shots that one list divides,** on short lists and on the whole supplied series. There a shot is divided in each episode: beside its ends, in its titles or credits, in a recap, or in a scene that's recalled. Away from the limits below, that spoils no answer, except that a shot where two repeats meet may be taken for part of the other.
 - That a recap's original is its earlier showing, and a preview's its later one.
-- Which scenes are said to have moved, and that a passage goes on for as long as it can, which decides the number of places that you lack.
+- Which repeats are titles or credits, which scenes are said to have moved, and that a passage goes on for as long as it can, which decides the number of places that you lack.
 - The guide's "In yours" column, and the times that are written in the lists.
 - Reading the lists and the typed time, and all that the page shows: its words, tables, ribbons and gestures.
 

@@ -13,7 +13,7 @@ pub data Entry {
   middle: Int,
   span: Text,
 
-  // The last of your episodes with anything from this one of theirs, or from an earlier one.
+  // The last of your episodes with any of the story from this one of theirs, or an earlier one.
   caught_up: Int?,
   lacking: Int,
 }
@@ -24,20 +24,23 @@ pub fn entries(analysis: Analysis) -> List<Entry> {
   spec comparison = analysis.comparison
   spec episodes = comparison.theirs.edition.episodes
   claim result.size == episodes.size
-  claim every i, entry in result { is_true_of(comparison, episodes[i], entry) }
+  claim every i, entry in result {
+    is_true_of(comparison, stray_titles(analysis), episodes[i], entry)
+  }
 
   (theirs, all) = (analysis.edition(:theirs), analysis.passages(:theirs))
+  is_stray = stray_titles(analysis)
   var list = List<Entry>(), caught_up: Int? = none, next = 0
   spec var done = 0  // The number of shots in all[..next].
   for i, episode in theirs.episodes {
     invariant list.size == i
-      and every j, entry in list { is_true_of(comparison, episodes[j], entry) }
+      and every j, entry in list { is_true_of(comparison, is_stray, episodes[j], entry) }
     invariant 0 <= next <= all.size
       and done == if next < all.size { all[next].shots.from } else { theirs.shot_count() }
     invariant theirs.cuts[done]
       == if i < episodes.size { episodes[i].start } else { theirs.length() }
-    invariant is_enough(comparison, Span { from: 0, to: done }, caught_up)
-    invariant is_needed(comparison, Span { from: 0, to: done }, caught_up)
+    invariant is_enough(comparison, is_stray, Span { from: 0, to: done }, caught_up)
+    invariant is_needed(comparison, is_stray, Span { from: 0, to: done }, caught_up)
 
     first = next
     spec first_shot = done
@@ -46,13 +49,12 @@ pub fn entries(analysis: Analysis) -> List<Entry> {
       invariant first <= next <= all.size
         and done == if next < all.size { all[next].shots.from } else { theirs.shot_count() }
       invariant first_shot <= done and theirs.cuts[done] <= episode.end
-      invariant is_enough(comparison, Span { from: 0, to: done }, caught_up)
-      invariant is_needed(comparison, Span { from: 0, to: done }, caught_up)
+      invariant is_enough(comparison, is_stray, Span { from: 0, to: done }, caught_up)
+      invariant is_needed(comparison, is_stray, Span { from: 0, to: done }, caught_up)
       invariant lacking == tally.unmatched_in(comparison.theirs, first_shot, done)
 
       lacking += time_lacking(analysis, passage)
-      if passage.kind.is_matched() {
-        needed = last_episode_with(analysis, passage)
+      if last_episode_with(analysis, is_stray, passage) is some(needed) {
         caught_up = max(caught_up else needed, needed)
       }
 
@@ -72,22 +74,28 @@ pub fn entries(analysis: Analysis) -> List<Entry> {
   list
 }
 
-spec fn is_true_of(comparison: Comparison, episode: Episode, entry: Entry) -> Bool {
+spec fn is_true_of(
+  comparison: Comparison,
+  is_stray: [Bool],
+  episode: Episode,
+  entry: Entry,
+) -> Bool {
   theirs = comparison.theirs.edition
   if not (0 <= episode.start < episode.end <= theirs.length()) { return false }
   (from, to) = (theirs.shot_at(episode.start), theirs.shot_at(episode.end - 1) + 1)
   entry.number == episode.number
     and entry.lacking == tally.unmatched_in(comparison.theirs, from, to)
-    and is_enough(comparison, Span { from: 0, to }, entry.caught_up)
-    and is_needed(comparison, Span { from: 0, to }, entry.caught_up)
+    and is_enough(comparison, is_stray, Span { from: 0, to }, entry.caught_up)
+    and is_needed(comparison, is_stray, Span { from: 0, to }, entry.caught_up)
 }
 
 // Once you finish this episode, you've seen every matched moment in these shots of theirs. That
-// leaves out a shot's last quarter of a second, since the lists can disagree by as much.
-spec fn is_enough(comparison: Comparison, shots: Span, caught_up: Int?) -> Bool {
+// leaves out stray titles, and a shot's last quarter of a second, since the lists can disagree by
+// as much.
+spec fn is_enough(comparison: Comparison, is_stray: [Bool], shots: Span, caught_up: Int?) -> Bool {
   cuts = comparison.theirs.edition.cuts
   every shot, class in comparison.theirs.classes {
-    if shots.has(shot) and class is :matched(_) {
+    if shots.has(shot) and class is :matched(_) and not is_stray[shot] {
       caught_up is some(number) and every time in cuts[shot]..cuts[shot + 1] - 250 {
         every episode in comparison.mine.edition.episodes {
           if is_shown_in(comparison, shot, time, episode) { episode.number <= number }
@@ -98,11 +106,11 @@ spec fn is_enough(comparison: Comparison, shots: Span, caught_up: Int?) -> Bool 
 }
 
 // This episode of yours has a moment from one of these shots of theirs, so you can't stop sooner.
-spec fn is_needed(comparison: Comparison, shots: Span, caught_up: Int?) -> Bool {
+spec fn is_needed(comparison: Comparison, is_stray: [Bool], shots: Span, caught_up: Int?) -> Bool {
   number = caught_up else return true
   cuts = comparison.theirs.edition.cuts
   any shot in 0..comparison.theirs.classes.size {
-    shots.has(shot) and any time in cuts[shot]..cuts[shot + 1] {
+    shots.has(shot) and not is_stray[shot] and any time in cuts[shot]..cuts[shot + 1] {
       any episode in comparison.mine.edition.episodes {
         episode.number == number and is_shown_in(comparison, shot, time, episode)
       }
@@ -127,24 +135,59 @@ fn time_lacking(analysis: Analysis, passage: Passage) -> Int {
   if passage.kind == :unique { analysis.edition(:theirs).length_of(passage.shots) } else { 0 }
 }
 
-fn last_episode_with(analysis: Analysis, passage: Passage) -> Int {
+// For each of their shots, whether it's in titles or credits that you have at some other point in
+// the story. They spoil nothing, so you needn't watch as far as those. Nor need you for a shot or
+// two beside them, which may have been matched along with them by chance.
+fn stray_titles(analysis: Analysis) -> List<Bool> {
+  spec classes = analysis.comparison.theirs.classes
+  claim result.size == classes.size
+
+  // Nothing is left out unless it's within two shots of footage that their edition repeats.
+  claim every shot, is_stray in result {
+    if is_stray {
+      any class in classes {
+        class is :repeated(twin) and twin.there.from - 2 <= shot < twin.there.to + 2
+      }
+    }
+  }
+
+  (cut, all) = (analysis.cut(:theirs), analysis.passages(:theirs))
+  var is_stray = List.filled(cut.classes.size, false)
+  for passage in all {
+    if passage.kind == :titles and passage.counterpart(cut) is some(original) {
+      is_stray[max(0, original.from - 2)..min(is_stray.size, original.to + 2)].fill(true)
+    }
+  }
+
+  for passage in all {
+    if passage.kind != :moved { is_stray[passage.shots.from..passage.shots.to].fill(false) }
+  }
+
+  is_stray
+}
+
+fn last_episode_with(analysis: Analysis, is_stray: [Bool], passage: Passage) -> Int? {
   spec comparison = analysis.comparison
   spec cuts = comparison.theirs.edition.cuts
-  proved require analysis.passages(:theirs).has(passage) and passage.kind.is_matched()
-  claim is_enough(comparison, passage.shots, result)
-    and is_needed(comparison, passage.shots, result)
+  proved require analysis.passages(:theirs).has(passage)
+  proved require is_stray.size == comparison.theirs.classes.size
+  claim is_enough(comparison, is_stray, passage.shots, result)
+    and is_needed(comparison, is_stray, passage.shots, result)
 
-  end = last_moment(analysis.edition(:theirs), passage.shots)
+  if not passage.kind.is_matched() { return none }
+  last = try is_stray[passage.shots.from..passage.shots.to].find_last_where(it => not it)
+  shots = Span { ..passage.shots, to: passage.shots.from + last + 1 }
+  end = last_moment(analysis.edition(:theirs), shots)
   episode = analysis.edition(:mine).episode_at(my_time(analysis, end))
-  prove is_shown_in(comparison, passage.shots.to - 1, end, episode)
-  prove every shot in passage.shots.from..passage.shots.to {
+  prove is_shown_in(comparison, shots.to - 1, end, episode)
+  prove every shot in shots.from..shots.to {
     every time in cuts[shot]..cuts[shot + 1] - 250 {
       every other in comparison.mine.edition.episodes {
         if is_shown_in(comparison, shot, time, other) { other.number <= episode.number }
       }
     }
   } by {
-    keeps_order(comparison, passage.shots, shot, end)
+    keeps_order(comparison, shots, shot, end)
   }
 
   episode.number

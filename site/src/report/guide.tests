@@ -39,6 +39,15 @@ test "you needn't wait for your last episode, because only that one has their cr
   expect entries(analysis).map(it => it.caught_up) == [1, 2, 3, 4]
 }
 
+test "nor for your titles, because the shot after them is like the one after theirs" {
+  (titles, first, second) = (scene(9, 12), [5000] + scene(1, 50), [5000] + scene(2, 50))
+  analysis = Analysis(
+    shot_list.read(list_of([titles + first, titles + second, titles, titles])),
+    shot_list.read(list_of([first, titles + second])),
+  )
+  expect entries(analysis).map(it => it.caught_up) == [1, 2, 2, 2]
+}
+
 // Their four episodes have four scenes each. Yours have `size`, and some have their titles or
 // credits.
 test "you catch up by the story, whichever of your episodes have the titles and the credits" {
