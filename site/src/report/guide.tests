@@ -67,6 +67,15 @@ test "you catch up by the story, whichever of your episodes have the titles and 
     == List.filled_by(4, i => (4 * (i + 1)).ceil_div(size))
 }
 
+test "an episode that you have in another order is placed, like any other" {
+  (first, second, third) = (scene(1, 40), List.filled_by(20, i => 1000 + 400 * i), scene(3, 40))
+  analysis = Analysis(
+    shot_list.read(list_of([first, second, third])),
+    shot_list.read(list_of([first, third, second])),
+  )
+  expect entries(analysis)[1].span == "Ep 3 · 0:00–1:36"
+}
+
 // This goes by the studio's own record of the footage, so it shares nothing with the claims.
 test "in the invented series, you catch up in the first episode that leaves nothing to spoil" {
   series = studio.produce(plot.seed)
