@@ -1,5 +1,6 @@
 import random
 
+import ../clock
 import ../lists { list_of, scene }
 import ../sample/plot
 import ../sample/studio
@@ -74,6 +75,22 @@ test "an episode that you have in another order is placed, like any other" {
     shot_list.read(list_of([first, third, second])),
   )
   expect entries(analysis)[1].span == "Ep 3 · 0:00–1:36"
+}
+
+test "each episode is placed where you have it, in any order, and if you lack it, nowhere" {
+  var rng = random.new(each(0..100))
+  episodes = List.filled_by(5, i => scene(i + 1, rng.between(20, 60)))
+  order = rng.sample([0, 1, 2, 3, 4], rng.between(3, 5))
+  analysis = Analysis(
+    shot_list.read(list_of(episodes)),
+    shot_list.read(list_of(order.map(i => episodes[i]))),
+  )
+  expected = List.filled_by(5, i => {
+    place = order.find(i) else return "—"
+    "Ep {place + 1} · 0:00–{clock.text(episodes[i].sum())}"
+  })
+
+  expect entries(analysis).map(it => it.span) == expected
 }
 
 // This goes by the studio's own record of the footage, so it shares nothing with the claims.
