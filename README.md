@@ -80,6 +80,7 @@ Where the brief is silent, the page decides these:
 - A preview points forward to its scene. It's recognized when it strings together two or more clips from different places in the next episode, after that has had two minutes of new footage. Otherwise the first showing is taken for the original.
 - If an edition keeps only a recap of a scene, that recap is matched to the scene in the other edition.
 - When scenes change order, as many shots as possible are said to have stayed in place.
+- The guide's "In yours" leaves out an episode's moved scenes, unless most of the episode moved. Then it gives those.
 - A typed time means the middle of that second, so an answer is right to about a second.
 
 ## The code

@@ -211,14 +211,20 @@ proof fn keeps_order(comparison: Comparison, shots: Span, shot: Int, end: Int) {
   passages.runs_in_order(near, shots, shot)
 }
 
-// A moved scene may be far from the rest, so it isn't part of the span.
+// A moved scene may be far from the rest, so it isn't part of the span, unless most of the episode
+// moved.
 fn span_in_mine(analysis: Analysis, episode: [Passage]) -> Text {
   (theirs, mine) = (analysis.edition(:theirs), analysis.edition(:mine))
-  first = episode.first_where(it => it.kind == :shared) else return "—"
-  last = episode.last_where(it => it.kind == :shared) else first
-  from = mine.shot_at(my_time(analysis, first_moment(theirs, first.shots)))
-  to = mine.shot_at(my_time(analysis, last_moment(theirs, last.shots))) + 1
-  analysis.when(:mine, Span { from, to })
+  (shared, moved) =
+    (episode.filter(it => it.kind == :shared), episode.filter(it => it.kind == :moved))
+  has_moved =
+    moved.sum(it => theirs.length_of(it.shots)) > shared.sum(it => theirs.length_of(it.shots))
+  bulk = if has_moved { moved } else { shared }
+  times = bulk
+    .flat_map(it => [first_moment(theirs, it.shots), last_moment(theirs, it.shots)])
+    .map(time => my_time(analysis, time))
+  (some(first), some(last)) = (times.min(), times.max()) else return "—"
+  analysis.when(:mine, Span { from: mine.shot_at(first), to: mine.shot_at(last) + 1 })
 }
 
 // An episode can end inside a stretch that's matched as a whole, so the guide goes by moments just
