@@ -135,6 +135,27 @@ test "a shot that fits the end of a recap by chance is still matched" {
   expect outline(comparison.theirs) == "101m" and outline(comparison.mine) == "50m 10r 51m"
 }
 
+test "a scene isn't a recap of its preview, because the preview has only one clip" {
+  (first, second) = (scene(1, 100), scene(2, 200))
+  teased = [first + second[100..110], second]
+  expect outline(compared([first + second], teased).mine) == "100m 10r 200m"
+  expect outline(compared(teased, [first + second]).theirs) == "100m 10r 200m"
+}
+
+test "nor because the recut keeps the preview, and puts its scenes in later episodes" {
+  (first, second) = (scene(1, 100), scene(2, 200))
+  ending = first + second[50..60] + second[150..160]
+  comparison = compared([ending, second], [ending, second[..100].list(), second[100..].list()])
+  expect outline(comparison.theirs) == "100m 20r 200m"
+  expect outline(comparison.mine) == "100m 20r 200m"
+}
+
+test "an ending isn't a preview of its flashback, because a preview comes next" {
+  (first, second) = (scene(1, 100), scene(2, 200))
+  recut = [first + second[50..60] + second[150..160], second[..100] + first[90..] + second[100..]]
+  expect outline(compared([first + second], recut).mine) == "100m 20r 100m 10r 100m"
+}
+
 test "any two lists can be compared" (theirs: List<u8>, mine: List<u8>) {
   comparison = compared(short_episodes(theirs), short_episodes(mine))
   expect comparison.theirs.classes.size == theirs.size + 1
