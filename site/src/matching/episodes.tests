@@ -32,7 +32,18 @@ type Recall = nothing | cliffhanger | long | flashback
 
 type Closing = preview | credits | tag
 
-data Format { has_titles: Bool, has_recap: Bool, recall: Recall, closing: List<Closing> }
+// Footage that's shown before its scene, and that one list alone can't tell from the scene itself:
+// a preview of one clip, one of the episode after next, a glimpse of the episode's own climax at
+// its start, or titles that borrow from the story.
+type Teaser = one_clip | far_preview | cold_open | montage
+
+data Format {
+  has_titles: Bool,
+  has_recap: Bool,
+  recall: Recall,
+  closing: List<Closing>,
+  teaser: Teaser? = none,
+}
 
 fn draw_format(edit rng: Rng) -> Format {
   Format {
@@ -50,6 +61,8 @@ fn abridged(scenes: [List<Shot>]) -> List<Shot> {
 
 fn Footage.opening(self, format: Format, episode: Int) -> List<Shot> {
   var shots = if format.has_titles { copy @titles } else { [] }
+  if format.teaser == :montage { shots.extend(again(@story[1][2] + @story[0][5])) }
+  if format.teaser == :cold_open { shots = again(@story[episode][9]) + shots }
   previous = @story.get(episode - 1) else return shots
   if format.has_recap { shots.extend(previous[6]) }
   if format.recall == :cliffhanger { shots.extend(previous[scene_count - 1]) }
@@ -66,9 +79,14 @@ fn Footage.body(self, format: Format, episode: Int) -> List<Shot> {
   scenes.flatten()
 }
 
+fn Footage.preview(self, format: Format, episode: Int) -> List<Shot> {
+  next = @story.get(episode + if format.teaser == :far_preview { 2 } else { 1 }) else return []
+  again(if format.teaser == :one_clip { next[4] } else { next[4] + next[8] })
+}
+
 fn Footage.closing(self, format: Format, episode: Int) -> List<Shot> {
   format.closing.flat_map(part => match part {
-    :preview => if @story.get(episode + 1) is some(next) { again(next[4] + next[8]) } else { [] }
+    :preview => @preview(format, episode)
     :credits => if episode == 0 { copy @credits } else { again(@credits) }
     :tag => copy @tags[episode]
   })
@@ -94,14 +112,26 @@ fn wrong_in_broadcast(seed: Int) -> List<Mistake> {
   var rng = random.new(seed)
   (footage, format) = (film(edit rng), draw_format(edit rng))
 
-  // Nothing in one list tells a flashback's scene from a clip of the preview that it touches.
-  if format.recall == :flashback and format.closing.first() == :preview { return [] }
+  // Only the plain story can tell a flashback's scene from a clip of the preview that it touches.
+  is_unclear = format.recall == :flashback and format.closing.first() == :preview
   listing = footage.broadcast(format)
-  other = [footage.plain(scene_count), footage.plain(scene_count - 4), listing][seed % 3]
-  wrong_on(Side.all[seed / 3 % 2], listing, other)
+  others = [footage.plain(scene_count), footage.plain(scene_count - 4), listing]
+  wrong_on(Side.all[seed / 3 % 2], listing, others[if is_unclear { 0 } else { seed % 3 }])
 }
 
 test "every repeat points to its scene, however the episodes open and close" {
   set_time_limit(120s)
   expect wrong_in_broadcast(each(0..600)) == []
+}
+
+fn wrong_with_teaser(teaser: Teaser, seed: Int) -> List<Mistake> {
+  var rng = random.new(seed)
+  footage = film(edit rng)
+  listing = footage.broadcast(Format { ..draw_format(edit rng), teaser })
+  wrong_on(Side.all[seed % 2], listing, footage.plain(scene_count))
+}
+
+test "footage that's shown early points to its scene, if the other edition has that in place" {
+  set_time_limit(120s)
+  expect wrong_with_teaser(each(Teaser.all), each(0..150)) == []
 }
