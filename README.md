@@ -62,7 +62,7 @@ These rules have limits:
 - A longer stretch stays unmatched, apart from any shots in it that are recognized by their rhythm. So does one with a repeat in its middle.
 - A divided shot at the edge of a cut stays unmatched, along with any shot or two between it and the cut. So does one beside anything else that only one edition has, such as the first showing of its credits.
 - A repeat's first or last shot stays unmatched if both showings divide it, in different places.
-- A divided shot doesn't count toward the shots that a recap's clip needs, though those on its two sides are added together. So it can hide a preview's clip, or credits, of up to about eight shots. The first showing is then taken for the preview's original, and later credits may point to the hidden ones.
+- A divided shot doesn't count toward the shots that a recap's clip needs, though those on its two sides are added together. So it can hide a preview's clip, or credits, of up to about eight shots. The preview may then be taken for the original, and later credits may point to the hidden ones.
 
 In one trial of 100 invented series, with one shot in fifty divided at random in both lists, typically 61 of about 25,000 shots were wrongly left unmatched, and at worst 126.
 
@@ -76,8 +76,9 @@ In one trial of 100 invented series, with one shot in fifty divided at random in
 
 Where the brief is silent, the page decides these:
 
-- Titles, credits and flashbacks are repeats too, so they count only the first time that they're shown.
+- Titles, credits and flashbacks are repeats too, so they count only once.
 - A preview points forward to its scene. It's recognized when it strings together two or more clips from different places in the next episode, after that has had two minutes of new footage. Otherwise the first showing is taken for the original.
+- The other edition can overrule that. If the showing that was taken for the original seems to have moved all by itself, and another stands where the other edition has the scene, then that one is the original. This finds a preview of one clip, a cold open, and titles that borrow from the story. It can't if the other edition cuts or moves the scene, or has the same early showing and doesn't recognize it either. Nor does it apply to an episode's first eight shots of story.
 - If an edition keeps only a recap of a scene, that recap is matched to the scene in the other edition.
 - When scenes change order, as many shots as possible are said to have stayed in place.
 - The guide's "In yours" leaves out an episode's moved scenes, unless most of the episode moved. Then it gives those.
@@ -90,7 +91,7 @@ It's all in site/src.
 | | |
 |-|-|
 | edition, comparison, lookup, passages, tally, analysis, question | The rules, with their claims. Those on the guide and the lists are in report/guide and report/rows |
-| matching/ | Finds runs by the ratios between shot lengths, which a change of speed leaves alone, and keeps those that are too unlikely to be chance. Then it joins them across divided shots |
+| matching/ | Finds runs by the ratios between shot lengths, which a change of speed leaves alone, and keeps those that are too unlikely to be chance. Then it joins them across divided shots, and checks each repeat's original against the other edition |
 | sample/ | Shoots and cuts the invented series |
 | library, marker | The open series, and the moment that's being asked about |
 | translator, editor, stage/, report/ | The page |

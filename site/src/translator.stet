@@ -123,7 +123,7 @@ view Answer() {
 view RepeatNote(original: Spot) {
   live opening = match library.analysis.passage_at(marker.spot).kind {
     :preview => "You asked about a preview of "
-    :titles => "You asked about titles or credits, first shown at "
+    :titles => "You asked about titles or credits, also shown at "
     else => "You asked about a recap of "
   }
 

@@ -118,5 +118,5 @@ test "a preview and the titles each say what they are" {
   expect tab.texts(css(".repeat"))[0].starts_with("You asked about a preview of Ep 2")
   ask(tab, 3, "0:05")
   expect tab.texts(css(".repeat"))
-    == ["You asked about titles or credits, first shown at Ep 2 · 0:05."]
+    == ["You asked about titles or credits, also shown at Ep 2 · 0:05."]
 }

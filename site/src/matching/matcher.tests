@@ -156,6 +156,37 @@ test "an ending isn't a preview of its flashback, because a preview comes next" 
   expect outline(compared([first + second], recut).mine) == "100m 20r 100m 10r 100m"
 }
 
+test "nor if both editions have the flashback" {
+  (first, second) = (scene(1, 100), scene(2, 200))
+  recalled = second[..90] + first[90..] + second[90..]
+  comparison = compared([first + second[50..60] + second[150..160], recalled], [first + recalled])
+  expect outline(comparison.theirs) == "100m 20r 90m 10r 110m"
+  expect outline(comparison.mine) == "190m 10r 110m"
+}
+
+test "a recap, a flashback or a preview stays one, though the other edition has only that" {
+  (first, cut, second, third) = (scene(1, 50), scene(4, 40), scene(2, 50), scene(3, 100))
+  (recap, flashback) = (cut[..10] + third, third[..50] + cut[10..20] + third[50..])
+  preview = first + cut[10..20] + third[60..70]
+  (theirs, mine, expected) = each(
+    ([first + cut + second, recap], [first + second, recap], "60m 30u 50m 10r 100m"),
+    (
+      [first + cut + second, flashback],
+      [first + second, flashback],
+      "50m 10u 10m 20u 100m 10r 50m",
+    ),
+    ([preview, second + cut + third], [preview, second + third], "50m 20r 50m 10u 10m 20u 100m"),
+  )
+  expect outline(compared(theirs, mine).theirs) == expected
+}
+
+test "a scene that moved stays moved, though its end is recalled where it used to be" {
+  (first, moved, second, third) = (scene(1, 50), scene(4, 30), scene(2, 50), scene(3, 50))
+  comparison =
+    compared([first + second + moved + third], [first + moved + second + moved[20..] + third])
+  expect outline(comparison.mine) == "130m 10r 50m"
+}
+
 test "any two lists can be compared" (theirs: List<u8>, mine: List<u8>) {
   comparison = compared(short_episodes(theirs), short_episodes(mine))
   expect comparison.theirs.classes.size == theirs.size + 1

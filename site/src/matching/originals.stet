@@ -1,0 +1,113 @@
+// Uses the other edition to check which showing of a repeat is the scene itself.
+//
+// One list can't tell a glimpse of what's to come from a scene that's recalled later. But if the
+// wrong showing was taken for the original, it seems to have moved, while a repeat of it stands
+// just where the other edition has the scene.
+import ../comparison { Comparison, Cut, Side, Twin }
+import ../edition { Span }
+import ../passages { Passage }
+import ./rhythm
+
+// A clip's edge may be off by this many shots, by chance or because they were shortened.
+const ragged_edge = 2
+
+// The `clip` was taken for the original of the `scene`, and matched to `there` in the other
+// edition. It's strung together with another, as in a preview, if what's beside it moved too.
+data Mixup { clip: Span, scene: Span, there: Span, is_strung: Bool }
+
+// If any original was mistaken, returns the same repeats with that put right, and nothing paired.
+pub fn corrected(comparison: Comparison) -> Comparison? {
+  claim if result is some(again) {
+    again.theirs.edition == comparison.theirs.edition
+      and again.mine.edition == comparison.mine.edition
+  }
+
+  (theirs, mine) = (mixups(comparison, :theirs), mixups(comparison, :mine))
+  if theirs.is_empty() and mine.is_empty() { return none }
+  var again = Comparison(comparison.theirs.edition, comparison.mine.edition)
+  mark_again(edit again, :theirs, comparison.theirs, theirs.filter(it => it.prevails_over(mine)))
+  mark_again(edit again, :mine, comparison.mine, mine.filter(it => it.prevails_over(theirs)))
+  again
+}
+
+// If both editions have both showings, and disagree about them, only one of them is wrong. The
+// early showing is then a preview just if each edition strings it together with another clip.
+fn Mixup.prevails_over(self, others: [Mixup]) -> Bool {
+  rival = others.first_where(it => it.clip.has(@there.middle())) else return true
+  if @clip.from < @scene.from { @is_strung } else { not rival.is_strung }
+}
+
+fn mark_again(edit again: Comparison, side: Side, before: Cut, found: [Mixup]) {
+  // For each piece of a clip, the same footage in its scene.
+  var scenes = Map<Span, Span>()
+  for twin in found.flat_map(mixup => repeats_in(before, mixup.scene)) {
+    _ = scenes.get_or_insert(twin.there, twin.here)
+  }
+
+  for clip, scene in scenes { again.repeat(side, clip, scene) }
+  for twin in repeats_in(before, Span { from: 0, to: before.classes.size }) {
+    original = scenes.get(twin.there) else twin.there
+    if twin.here != original { again.repeat(side, twin.here, original) }
+  }
+}
+
+fn repeats_in(cut: Cut, shots: Span) -> List<Twin> {
+  var twins = List<Twin>()
+  for shot in shots.from..shots.to {
+    if cut.classes[shot] is :repeated(twin) and shot == twin.here.from { twins.push(twin) }
+  }
+
+  twins
+}
+
+fn mixups(comparison: Comparison, side: Side) -> List<Mixup> {
+  all = passages.of(comparison, side)
+  List.filled_by(all.size, place => mixup_at(comparison.cut(side), all, place)).filter_map(it => it)
+}
+
+// Checks whether the passage at `place` was taken for a repeat, but is the scene itself.
+fn mixup_at(cut: Cut, all: [Passage], place: Int) -> Mixup? {
+  scene = all[place]
+  if not scene.kind.is_repeat() { return none }
+  source = counterpart(cut, scene)
+  clip_place = all.partition_point(it => it.shots.to <= source.middle())
+  clip = all[clip_place]
+  if clip.kind != :moved { return none }
+
+  // If more than the repeated shots moved, then a scene really did.
+  if clip.shots.from < source.from - ragged_edge or source.to + ragged_edge < clip.shots.to {
+    return none
+  }
+
+  // The other edition may have cut the scene, and kept only its recap or its preview.
+  beside = [clip_place - 1, clip_place + 1].filter_map(i => all.get(i))
+  if beside.count(it => it.kind == :unique and it.shots.size() > ragged_edge) == 2 { return none }
+  if opens_episode(cut, scene.shots) { return none }
+
+  there = counterpart(cut, clip)
+  if not is_in_order(cut, all, place, there) { return none }
+  Mixup {
+    clip: clip.shots,
+    scene: scene.shots,
+    there,
+    is_strung: beside.any(it => it.kind == :moved),
+  }
+}
+
+fn counterpart(cut: Cut, passage: Passage) -> Span {
+  passage.counterpart(cut) else panic("it isn't unmatched")
+}
+
+// What comes before an episode's story is a recap, wherever the other edition has it.
+fn opens_episode(cut: Cut, shots: Span) -> Bool {
+  first = cut.edition.shot_at(cut.edition.episode_of(shots.from).start)
+  cut.classes[first..shots.from].count(class => class is not :repeated(_)) <= rhythm.most_in_stretch
+}
+
+// Whether these shots of the other edition would keep to the story's order, if they were matched to
+// the passage at `place`.
+fn is_in_order(cut: Cut, all: [Passage], place: Int, there: Span) -> Bool {
+  before = all[..place].last_where(it => it.kind == :shared).map(it => counterpart(cut, it).to)
+  after = all[place..].first_where(it => it.kind == :shared).map(it => counterpart(cut, it).from)
+  (before else there.from) <= there.from and there.to <= (after else there.to)
+}
