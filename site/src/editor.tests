@@ -1,6 +1,6 @@
 import test_tabs { BrowserTab, css, open_tab, role }
 
-import ./example { my_list, their_list }
+import ./example { my_list, open_with, their_list }
 
 with test_tabs
 
@@ -45,6 +45,32 @@ test "closing the dialog keeps what was typed" {
   expect tab.count(role(:dialog)) == 0
   tab.click("Use your own lists")
   expect tab.value("Your edition") == "4.5 3"
+}
+
+test "a list outlasts a reload, though the other isn't ready yet" {
+  set_time_limit(120s)
+  tab = open_tab("/")
+  tab.click("Use your own lists")
+  tab.type("Your edition", "4.5 3")
+  tab.click("Close")
+  tab.reload()
+  tab.click("Use your own lists")
+  expect tab.value("Your edition") == "4.5 3"
+}
+
+test "a tab that was opened earlier doesn't put back the lists that it began with" {
+  set_time_limit(120s)
+  first = open_with("4 9 2", "7.5 1")
+  second = open_tab("/")
+  second.click("Edit your lists")
+  second.type("Your edition", "7.5 1 6 2.5")
+  second.click("Match them")
+  first.click("Edit your lists")
+  first.type("Title", "Cartas de sal")
+  first.click("Match them")
+  second.reload()
+  second.click("Edit your lists")
+  expect second.value("Your edition") == "7.5 1 6 2.5"
 }
 
 test "a file fills the list that it's dropped on, unless it isn't text" {
