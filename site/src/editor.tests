@@ -1,3 +1,4 @@
+import random
 import test_tabs { BrowserTab, css, open_tab, role }
 
 import ./example { my_list, open_with, their_list }
@@ -71,6 +72,32 @@ test "a tab that was opened earlier doesn't put back the lists that it began wit
   second.reload()
   second.click("Edit your lists")
   expect second.value("Your edition") == "7.5 1 6 2.5"
+}
+
+const field_names: List<Text> = ["Title", "Your friends' edition", "Your edition"]
+
+fn open_editor(tab: BrowserTab) {
+  if tab.count(role(:dialog)) == 0 { tab.click("Edit your lists") }
+}
+
+test "every tab shows what was last typed in each field, whatever has happened since" {
+  set_time_limit(120s)
+  var rng = random.new(each(0..12)), expected: List<Text> = ["", "4 9 2", "7.5 1"]
+  tabs = [open_with(expected[1], expected[2]), open_tab("/")]
+  for step in 1..=12 {
+    tab = tabs[rng.below(2)]
+    open_editor(tab)
+    expect field_names.map(name => tab.value(name)) == expected
+    field = rng.below(3)
+    expected[field] = if rng.chance(0.8) { "{step} 3.5" } else { "{step} oops" }
+    tab.type(field_names[field], expected[field])
+    match rng.below(4) {
+      0 => tab.click("Match them")
+      1 => tab.click("Close")
+      2 => tab.reload()
+      else => {}
+    }
+  }
 }
 
 test "a file fills the list that it's dropped on, unless it isn't text" {
