@@ -14,7 +14,7 @@ It's written in Stet, whose pages are experimental. It has been tried only in Ch
 - **Translate.** Choose your friend's episode and type a time, such as `23:14`, or `23` for minute 23. The round button asks from your edition instead.
 - **Explore.** Drag either strip and both scroll. Pinch, or hold Ctrl and turn the wheel, to zoom from the whole series down to single shots. Click a moment to translate it. On the keyboard, use the left and right arrows, `+`, `-`, `0` and Enter.
 - **See what you lack.** The lists under the ribbons give each missing stretch to the second, and the episode guide says how far to watch to catch up.
-- **Use your own lists.** Paste them, or open text files. They're kept in your browser.
+- **Use your own lists.** Paste them, or open text files. They're kept in your browser as you type, and every tab edits the same ones. Until you match them again, you can discard your changes.
 
 A list gives each shot's length in seconds, to a tenth or finer, and may have up to 100,000 shots. You may round the lengths, or round the times of the cuts and subtract. Spaces, lines, commas or semicolons separate them. `4,2` is refused, since it could be one length or two. Naming scenes is optional.
 

@@ -14,9 +14,6 @@ const example =
 
 var is_editing = false
 
-// This outlasts the dialog, so that a stray click outside it loses nothing.
-var draft = library.own_lists
-
 pub view SeriesButtons() {
   <div class="row">
     if not library.is_invented {
@@ -43,7 +40,7 @@ view Editor() {
 
   fn match_lists() {
     @has_tried = true
-    library.open_own(@draft) catch _ { return }
+    library.open_draft() catch _ { return }
     marker.start_over()
     @is_editing = false
   }
@@ -57,14 +54,30 @@ view Editor() {
         ". A line that begins with " <code>"#"</code>
         " names the scene that follows. The lists stay in this browser."
       </p>
-      <label>"Title" <input placeholder="Your series" value={edit @draft.title}/></label>
+      <label>
+        "Title"
+        <input
+          placeholder="Your series"
+          value={library.draft.title}
+          on.input={library.set_title(value)}
+        />
+      </label>
       <div class="lists">
-        <ListField side={:theirs} text={edit @draft.theirs} is_required={@has_tried}/>
-        <ListField side={:mine} text={edit @draft.mine} is_required={@has_tried}/>
+        <ListField side={:theirs} is_required={@has_tried}/>
+        <ListField side={:mine} is_required={@has_tried}/>
       </div>
       <footer>
-        if @draft.theirs.is_blank() and @draft.mine.is_blank() {
-          <button type="button" class="ghost fill" on.click={@draft = library.invented_lists()}>
+        if library.can_discard_draft {
+          <button type="button" class="ghost fill" on.click={library.discard_draft()}>
+            "Discard your changes"
+          </button>
+        }
+        if library.draft.theirs.is_blank() and library.draft.mine.is_blank() {
+          <button
+            type="button"
+            class="ghost fill"
+            on.click={library.set_draft(library.invented_lists())}
+          >
             "Fill in the invented series"
           </button>
         }
@@ -84,8 +97,9 @@ fn check(text: Str) -> Check {
   Check { is_valid: true, message: "{episodes}, {shots}, {clock.duration(edition.length())}" }
 }
 
-view ListField(side: Side, edit text: Text, is_required: Bool) {
+view ListField(side: Side, is_required: Bool) {
   var file_problem: Text? = none
+  live text = library.draft.of(side)
   live checked = check(@text)
   live is_wrong = not @checked.is_valid and (is_required or not @text.is_blank())
 
@@ -95,7 +109,7 @@ view ListField(side: Side, edit text: Text, is_required: Bool) {
     file = files.first() else return
     @file_problem = none
     if await Files.read_text(file) is some(contents) {
-      @text = contents
+      library.set_list(side, contents)
     } else {
       @file_problem = "{Files.name(file)} isn't a text file."
     }
@@ -108,8 +122,11 @@ view ListField(side: Side, edit text: Text, is_required: Bool) {
         spellcheck="false"
         placeholder={example}
         aria-invalid={@is_wrong}
-        value={edit @text}
-        on.input={@file_problem = none}
+        value={@text}
+        on.input={
+          @file_problem = none
+          library.set_list(side, value)
+        }
       ></textarea>
     </label>
     <div class="under">

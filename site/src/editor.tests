@@ -74,6 +74,19 @@ test "a tab that was opened earlier doesn't put back the lists that it began wit
   expect second.value("Your edition") == "7.5 1 6 2.5"
 }
 
+test "changes can be discarded, back to the lists that were last matched" {
+  set_time_limit(120s)
+  tab = open_with("4 9 2", "7.5 1")
+  tab.click("Edit your lists")
+  expect not tab.is_visible("Discard your changes")
+  tab.type("Your edition", "oops")
+  tab.reload()
+  expect tab.texts(css(".classes h3 small")) == ["3 shots", "2 shots"]
+  tab.click("Edit your lists")
+  tab.click("Discard your changes")
+  expect tab.value("Your edition") == "7.5 1"
+}
+
 const field_names: List<Text> = ["Title", "Your friends' edition", "Your edition"]
 
 fn open_editor(tab: BrowserTab) {
