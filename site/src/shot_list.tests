@@ -38,6 +38,11 @@ test "any lengths read back to the millisecond" (first: Length, rest: List<Lengt
   expect lengths_in(words.join(" ")) == lengths
 }
 
+// These are shots of one, two and three frames at 24 a second, which last a quarter of a second.
+test "lengths that are finer than a millisecond add up to the true running time" {
+  expect read("0.041667 0.083333 0.125 ".repeat(4000)).length() == 1_000_000
+}
+
 test "any text is read or refused, without a panic" (text: Text) {
   _ = read(text) catch e { return }
 }
