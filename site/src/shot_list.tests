@@ -38,6 +38,12 @@ test "any lengths read back to the millisecond" (first: Length, rest: List<Lengt
   expect lengths_in(words.join(" ")) == lengths
 }
 
+test "a finer length is read to the nearest millisecond" (extra: u32) {
+  microseconds = 1000 + Int(extra)
+  word = "{microseconds / 1_000_000}.{(microseconds % 1_000_000).zero_pad(6)}"
+  expect (lengths_in(word)[0] * 1000 - microseconds).abs() <= 500
+}
+
 // These are shots of one, two and three frames at 24 a second, which last a quarter of a second.
 test "lengths that are finer than a millisecond add up to the true running time" {
   expect read("0.041667 0.083333 0.125 ".repeat(4000)).length() == 1_000_000
