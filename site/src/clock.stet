@@ -30,10 +30,12 @@ fn read_digits(text: Str) -> Int? {
   text.parse_digits(10)
 }
 
-// Returns the digits after a decimal point as milliseconds, dropping any that are finer.
+// Returns the digits after a decimal point, to the nearest millisecond. Always rounding down would
+// add up over an episode's shots.
 fn read_fraction(digits: Str) -> Int? {
   if digits.is_empty() or not digits.bytes.all(byte => byte.is_digit()) { return none }
-  read_digits("{digits}00".first_bytes(3))
+  tenths_of_a_millisecond = try read_digits("{digits}000".first_bytes(4))
+  (tenths_of_a_millisecond + 5) / 10
 }
 
 // Writes "4:07" or "1:02:34". Like a player, it rounds down.

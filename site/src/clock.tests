@@ -3,7 +3,8 @@ expect read("12:34") == 754_000
 expect read("1:02:34") == 3_754_000
 expect read("62:34") == 3_754_000
 expect read("4.2") == 4200
-expect read("0:04.04171") == 4041
+expect read("0:04.04171") == 4042
+expect read("59.9996") == 60_000
 
 test "what isn't a time is refused" {
   for wrong in ["", ":", "12:", "12:5", "12:60", "-4", "+4", "4.", "1.2.3", "1:02:03:04", "4e3"] {
