@@ -9,6 +9,16 @@ It's written in Stet, whose pages are experimental. It has been tried only in Ch
     stet prove
     stet release        # writes the site to site/dist
 
+## Open questions
+
+In each of these, the page falls short of the spec's words, and mending it needs a rule that's the owner's to choose.
+
+1. **Should a recap be recognized at another speed?** Episodes may each have their own speed, but a repeat has to play within about 2% of its original. At 4%, a recap counts as new, and so can the ending that it recalls. Allowing it would loosen the proved rule that a repeat is as long as its original.
+2. **Should part of a shot count as that shot?** A shot that's shortened, or split between two episodes with titles or a recap between its halves, is wholly missing from one edition and new in the other. So a recap's first and last shots are new if it starts or stops inside them. Matching the part would mean guessing which end was kept.
+3. **Should a divided shot at the edge of a cut be matched?** It's now reported as missing, with any shot or two between it and the cut. A rule for it would go by one length alone, and so sometimes report cut footage as found.
+4. **Should a lone shot be believed?** Where each edition has a different scene in the same place, about one time in fifty a shot or two in the middle is matched by chance, and a missing moment is given a time. Asking for more evidence would lose some of the shots that survive a heavy trim.
+5. **Should anything short that opens an episode be taken for a recap?** Clips of one or two shots now count as new. Taking them all for recaps would hide a short scene that's really new.
+
 ## Using it
 
 - **Translate.** Choose your friend's episode and type a time, such as `23:14`, or `23` for minute 23. The round button asks from your edition instead.
@@ -42,7 +52,7 @@ These are **only tested**:
 
 - **Finding the matches and the recaps.** The tests mark the matcher against invented series whose true edits are known. It gets every shot of the supplied series right, but that one was picked for it. In one trial of 200 such series, it typically gave a wrong answer for 10 of about 25,000 shots, and at worst for 64. With their cuts timed to a tenth, it was 22 and 272, of which 4 and 24 were wrongly left unmatched. It hasn't been tried on a real series.
 - **The rules below for shots that one list divides,** on short lists and on the whole supplied series. There a shot is divided in each episode: beside its ends, in its titles or credits, in a recap, or in a scene that's recalled. Away from the limits below, that spoils no answer, except that a shot where two repeats meet may be taken for part of the other.
-- That a recap's original is its earlier showing, and a preview's its later one.
+- That a recap's original is its earlier showing, and a preview's its later one. The claims would let a repeat point either way. The tests draw titles, recaps, flashbacks, previews and credits in any mix. With previews of only one clip, a full-length series typically has 35 wrong answers.
 - Which repeats are titles or credits, which scenes are said to have moved, and that a passage goes on for as long as it can, which decides the number of places that you lack.
 - The guide's "In yours" column, and the times that are written in the lists.
 - Reading the lists and the typed time, and all that the page shows: its words, tables, ribbons and gestures.
@@ -72,6 +82,7 @@ In one trial of 100 invented series, with one shot in fifty divided at random in
 - A recap's clip needs about three shots in a row if it opens an episode and recalls the one before, and about six otherwise. If the cuts are timed to a tenth, it may need one or two more. A shorter clip stays unmatched, and so counts as new.
 - A shot that was shortened by more than a quarter of a second is unmatched in both editions. So is one that's split between two episodes, if titles or a recap come between its halves.
 - Where the cuts are timed to a tenth, a scene of a dozen shots that stands alone can be rounded past recognition, though that happened in only 16 of 2,300,000 drawn recuts.
+- An ending that touches a preview, and is shown again as a flashback in the next episode, looks like one of the preview's clips. It's taken for one if the other edition lacks it, or has the same preview and flashback.
 - Shots that are all the same length match nothing.
 
 Where the brief is silent, the page decides these:
