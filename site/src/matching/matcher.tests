@@ -180,6 +180,13 @@ test "a recap, a flashback or a preview stays one, though the other edition has 
   expect outline(compared(theirs, mine).theirs) == expected
 }
 
+test "so does a flashback to how a cut scene began" {
+  (first, cut, second, third) = (scene(1, 80), scene(4, 40), scene(2, 80), scene(3, 100))
+  flashback = third[..50] + cut[..12] + third[50..]
+  comparison = compared([first + cut + second, flashback], [first + second, flashback])
+  expect outline(comparison.theirs) == "92m 28u 130m 12r 50m"
+}
+
 test "a scene that moved stays moved, though its end is recalled where it used to be" {
   (first, moved, second, third) = (scene(1, 50), scene(4, 30), scene(2, 50), scene(3, 50))
   comparison =
