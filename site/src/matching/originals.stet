@@ -6,6 +6,7 @@
 import ../comparison { Comparison, Cut, Side, Twin }
 import ../edition { Span }
 import ../passages { Passage }
+import ./repeats
 import ./rhythm
 
 // A clip's edge may be off by this many shots, by chance or because they were shortened.
@@ -79,9 +80,11 @@ fn mixup_at(cut: Cut, all: [Passage], place: Int) -> Mixup? {
     return none
   }
 
-  // The other edition may have cut the scene, and kept only its recap or its preview.
+  // The other edition may have cut the scene, and kept only its recap or its preview. Then the rest
+  // of the scene is missing beside the clip, though at an episode's edge so may the credits be.
   beside = [clip_place - 1, clip_place + 1].filter_map(i => all.get(i))
-  if beside.count(it => it.kind == :unique and it.shots.size() > ragged_edge) == 2 { return none }
+  gaps = beside.count(it => it.kind == :unique and it.shots.size() > ragged_edge)
+  if gaps == 2 or (gaps == 1 and not is_at_an_edge(cut, clip.shots)) { return none }
   if opens_episode(cut, scene.shots) { return none }
 
   there = counterpart(cut, clip)
@@ -96,6 +99,11 @@ fn mixup_at(cut: Cut, all: [Passage], place: Int) -> Mixup? {
 
 fn counterpart(cut: Cut, passage: Passage) -> Span {
   passage.counterpart(cut) else panic("it isn't unmatched")
+}
+
+fn is_at_an_edge(cut: Cut, shots: Span) -> Bool {
+  (episode, cuts) = (cut.edition.episode_of(shots.from), cut.edition.cuts)
+  cuts[shots.from] < episode.start + repeats.edge or cuts[shots.to] > episode.end - repeats.edge
 }
 
 // What comes before an episode's story is a recap, wherever the other edition has it.

@@ -7,7 +7,7 @@ import ./rhythm { Area, Rhythm }
 import ./scan
 
 // Recaps are in an episode's opening minutes, and previews in its closing ones.
-const edge = 4 * clock.minute
+pub const edge = 4 * clock.minute
 
 // A recap comes before there's been this much new footage, which may be clips that were too short
 // to recognize.
