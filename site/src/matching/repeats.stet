@@ -3,15 +3,12 @@ import ../clock
 import ../comparison { Comparison, Cut, Side }
 import ../edition { Edition, Episode, Span }
 import ./clips { Clip }
+import ./previews
 import ./rhythm { Area, Rhythm }
 import ./scan
 
 // Recaps are in an episode's opening minutes, and previews in its closing ones.
 pub const edge = 4 * clock.minute
-
-// A recap comes before there's been this much new footage, which may be clips that were too short
-// to recognize.
-const lead_in = 2 * clock.minute
 
 // Each of an opening's shots is tried against a whole episode, so their number has to be limited.
 const most_opening_shots = 150
@@ -33,7 +30,7 @@ const least_gain = 3.0
 // original is the earliest showing, unless that's a preview. So previews are set aside first.
 pub fn mark_long(edit comparison: Comparison, side: Side) {
   all = Rhythm(comparison.cut(side), _ => true)
-  for clip in previews(comparison.cut(side), all) {
+  for clip in previews.find(comparison.cut(side), all) {
     for piece in clip.pieces() { comparison.repeat(side, piece.there, piece.here) }
   }
 
@@ -62,69 +59,6 @@ fn mark_all(edit comparison: Comparison, side: Side, all: Rhythm, found: [Clip])
 
 fn mark(edit comparison: Comparison, side: Side, pieces: [Area]) {
   for piece in pieces { comparison.repeat(side, piece.here, piece.there) }
-}
-
-// Tells a preview from a scene that's recalled later. A preview strings together clips from the
-// body of the next episode, so it shows as clips whose first showings touch.
-fn previews(cut: Cut, all: Rhythm) -> List<Clip> {
-  shots = unmatched(cut, all)
-  found = scan.repeated_clips(shots)
-  var fresh = copy shots
-  for clip in found { fresh.leave_out(clip.area.here) }
-  credits = credits_in(cut.edition, found)
-  likely = found.filter(
-    clip => could_be_preview(cut.edition, fresh, clip.area)
-      and not credits.has(clip.area.there.middle())
-  )
-  likely.filter(
-    clip => likely.any(other => are_strung_together(cut.edition, shots, clip.area, other.area))
-  )
-}
-
-// A cliffhanger also comes back in the next episode, but before its story, and credits at its very
-// end. `fresh` has the shots that are shown for the first time.
-fn could_be_preview(edition: Edition, fresh: Rhythm, clip: Area) -> Bool {
-  (first, next) = (edition.episode_of(clip.there.from), edition.episode_of(clip.here.from))
-  first.end == next.start
-    and edition.cuts[clip.there.from] >= first.end - edge
-    and edition.cuts[clip.here.to] < next.end - clock.minute / 2
-    and fresh.total(Span { ..shots_in(edition, next), to: clip.here.from }) >= F64(lead_in)
-}
-
-// Credits may have a preview after them, so they're also known by closing a third episode.
-fn credits_in(edition: Edition, found: [Clip]) -> Set<Int> {
-  var shots = Set<Int>()
-  for clip in found {
-    (here, there) = (clip.area.here, clip.area.there)
-    (first, later) = (edition.episode_of(there.from), edition.episode_of(here.from))
-    if later.start <= first.end or edition.cuts[here.from] < later.end - edge { continue }
-    for shot in there.from..there.to { shots.add(shot) }
-  }
-
-  shots
-}
-
-// Two clips that are side by side in both showings are one scene, which one of them has trimmed.
-fn are_strung_together(edition: Edition, shots: Rhythm, a: Area, b: Area) -> Bool {
-  (first, second) = if a.there.from < b.there.from { (a, b) } else { (b, a) }
-  a != b
-    and do_touch(shots, first, second)
-    and (second.here.from - first.here.to).abs() > rhythm.most_in_stretch
-    and not (is_in_opening(edition, a.here.from) and is_in_opening(edition, b.here.from))
-}
-
-// A clip may take in one shot too many by chance, or stop short at a divided shot, so the two
-// needn't touch exactly.
-fn do_touch(shots: Rhythm, first: Area, second: Area) -> Bool {
-  gap = second.there.from - first.there.to
-  if gap <= 1 or gap > rhythm.most_in_stretch { return -2 <= gap <= 1 }
-  before_second = clips.fringes(shots, shots, second, -1)
-  clips.fringes(shots, shots, first, 1)
-    .any(after => before_second.any(before => after.there.to == before.there.from))
-}
-
-fn is_in_opening(edition: Edition, shot: Int) -> Bool {
-  edition.cuts[shot] < edition.episode_of(shot).start + edge
 }
 
 // Marks short recaps of how the episode before ended. They lead straight into the story, so if they
@@ -189,7 +123,7 @@ fn opening_of(edition: Edition, episode: Episode) -> Span {
   Span { ..shots, to: min(shots.to, shots.from + most_opening_shots) }
 }
 
-fn shots_in(edition: Edition, episode: Episode) -> Span {
+pub fn shots_in(edition: Edition, episode: Episode) -> Span {
   Span { from: edition.shot_at(episode.start), to: edition.shot_at(episode.end - 1) + 1 }
 }
 
