@@ -4,7 +4,7 @@
 //     theirs  Ep 1: Ferry, Pier, Market, Storm     Ep 2: a recap of Pier, Letter, Wedding, Goat
 //     mine    Ep 1: Ferry, Market     Ep 2: a recap of Market, Letter, Wedding     Ep 3: Goat, Storm, Dream
 import json
-import test_tabs { BrowserTab, open_blank_tab }
+import test_tabs { BrowserTab, css, open_blank_tab }
 
 import ./analysis { Analysis }
 import ./lists { scene, stretched }
@@ -60,6 +60,20 @@ pub fn open_example() -> BrowserTab { open_with(their_list(), my_list()) }
 pub fn ask(tab: BrowserTab, episode: Int, time: Str) {
   tab.type("Episode", "{episode}")
   tab.type("Time", time)
+}
+
+pub const lacks_nothing = "Your edition lacks nothing."
+
+pub fn lack(tab: BrowserTab) -> Text { tab.texts(css(".ledger h2"))[0] }
+
+// How many shots are matched, repeated and unmatched, in theirs and then in mine.
+pub fn counts(tab: BrowserTab) -> Text { tab.texts(css(".classes .count")).join(" ") }
+
+pub fn cells(tab: BrowserTab) -> List<Text> { tab.texts(css("tbody td")) }
+
+pub fn answer(tab: BrowserTab, episode: Int, time: Str) -> List<Text> {
+  ask(tab, episode, time)
+  tab.texts(css(".verdict p"))[1..].list()
 }
 
 test "the example is matched as its plan says" {

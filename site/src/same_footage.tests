@@ -1,8 +1,8 @@
 // What the page says when two lists describe the same footage differently, and when they only
 // seem to.
-import test_tabs { BrowserTab, css }
+import test_tabs
 
-import ./example { ask, open_with }
+import ./example { answer, cells, counts, lack, lacks_nothing, open_with }
 import ./lists { list_of, to_tenths }
 
 with test_tabs
@@ -10,20 +10,6 @@ with test_tabs
 const a = "6.0 6.9 7.4 8.5 3.9 8.4 1.2 4.7 2.5 6.2"
 const b = "8.2 1.9 4.8 3.0 5.4 5.6 1.1 2.7 3.2 8.3"
 const c = "7.1 2.3 7.7 2.1 5.9 2.0 1.0 8.0 3.6 4.4"
-
-const lacks_nothing = "Your edition lacks nothing."
-
-fn lack(tab: BrowserTab) -> Text { tab.texts(css(".ledger h2"))[0] }
-
-// How many shots are matched, repeated and unmatched, in theirs and then in mine.
-fn counts(tab: BrowserTab) -> Text { tab.texts(css(".classes .count")).join(" ") }
-
-fn cells(tab: BrowserTab) -> List<Text> { tab.texts(css("tbody td")) }
-
-fn answer(tab: BrowserTab, episode: Int, time: Str) -> List<Text> {
-  ask(tab, episode, time)
-  tab.texts(css(".verdict p"))[1..].list()
-}
 
 test "twenty shots whose cuts were timed to a tenth are all matched" {
   tab = open_with(

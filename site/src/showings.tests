@@ -1,0 +1,50 @@
+// What the page says of footage that an edition shows more than once.
+import test_tabs { BrowserTab }
+
+import ./example { answer, cells, counts, lack, lacks_nothing, open_with }
+import ./lists { numbered }
+
+with test_tabs
+
+fn open_numbered(theirs: Str, mine: Str) -> BrowserTab {
+  open_with(numbered(theirs), numbered(mine))
+}
+
+// The rows of a list of recaps, as in "8 shots: Preview of Ep 2".
+fn repeats(tab: BrowserTab, list: Str) -> List<Text> {
+  tab.click(list)
+  cells(tab).chunks(4).list().map(row => "{row[0]}: {row[3].cut_text(" ·").0}")
+}
+
+const preview = "8 shots: Preview of Ep 2"
+const recap = "8 shots: Recap of Ep 1"
+
+test "a preview that shows the start of the next episode isn't taken for the scene" {
+  tab = open_numbered("1-300", "1-100 104-111 201-208 | 101-300")
+  expect answer(tab, 1, "8:02") == ["Episode 2 at 0:03"]
+  expect answer(tab, 1, "8:20") == ["Episode 2 at 0:21"]
+  expect counts(tab) == "300 0 0 300 16 0" and lack(tab) == lacks_nothing
+  expect repeats(tab, "Your recaps") == [preview, preview]
+}
+
+test "nor if both editions have it" {
+  both = "1-100 115-122 201-208 | 101-300"
+  tab = open_numbered(both, both)
+  expect answer(tab, 2, "1:20") == ["Episode 2 at 1:20"]
+  expect repeats(tab, "Your recaps") == [preview, preview]
+  expect repeats(tab, "Their recaps") == [preview, preview]
+}
+
+test "a cliffhanger stays a recap, after clips that are too short to recognize" {
+  tab = open_numbered("1-300", "1-100 151-158 201-208 | 21-22 51-52 93-300")
+  expect answer(tab, 1, "7:40") == ["Episode 1 at 7:40"]
+  expect counts(tab) == "300 0 0 300 24 4"
+  expect repeats(tab, "Your recaps") == [preview, preview, recap]
+}
+
+test "a clip that opens the story is a recap, though it's strung together with a preview's" {
+  tab = open_numbered("1-300", "1-108 201-208 | 101-300")
+  expect answer(tab, 1, "8:10") == ["Episode 1 at 8:10"]
+  expect repeats(tab, "Your recaps") == [preview, recap]
+  expect cells(tab)[5].starts_with("Ep 2 · 0:00–")
+}
