@@ -43,6 +43,9 @@ data Format {
   recall: Recall,
   closing: List<Closing>,
   teaser: Teaser? = none,
+
+  // Which of the next episode's scenes a preview shows.
+  previewed: List<Int> = [4, 8],
 }
 
 fn draw_format(edit rng: Rng) -> Format {
@@ -53,6 +56,9 @@ fn draw_format(edit rng: Rng) -> Format {
     closing: rng.sample(Closing.all, rng.between(0, 2)),
   }
 }
+
+// Only the plain story can tell a flashback's scene from a clip of the preview that it touches.
+fn Format.is_unclear(self) -> Bool { @recall == :flashback and @closing.first() == :preview }
 
 fn abridged(scenes: [List<Shot>]) -> List<Shot> {
   shots = again(scenes.flatten())
@@ -81,7 +87,9 @@ fn Footage.body(self, format: Format, episode: Int) -> List<Shot> {
 
 fn Footage.preview(self, format: Format, episode: Int) -> List<Shot> {
   next = @story.get(episode + if format.teaser == :far_preview { 2 } else { 1 }) else return []
-  again(if format.teaser == :one_clip { next[4] } else { next[4] + next[8] })
+  again(
+    if format.teaser == :one_clip { next[4] } else { format.previewed.flat_map(it => next[it]) }
+  )
 }
 
 fn Footage.closing(self, format: Format, episode: Int) -> List<Shot> {
@@ -111,12 +119,9 @@ fn wrong_on(side: Side, listing: Listing, other: Listing) -> List<Mistake> {
 fn wrong_in_broadcast(seed: Int) -> List<Mistake> {
   var rng = random.new(seed)
   (footage, format) = (film(edit rng), draw_format(edit rng))
-
-  // Only the plain story can tell a flashback's scene from a clip of the preview that it touches.
-  is_unclear = format.recall == :flashback and format.closing.first() == :preview
   listing = footage.broadcast(format)
   others = [footage.plain(scene_count), footage.plain(scene_count - 4), listing]
-  wrong_on(Side.all[seed / 3 % 2], listing, others[if is_unclear { 0 } else { seed % 3 }])
+  wrong_on(Side.all[seed / 3 % 2], listing, others[if format.is_unclear() { 0 } else { seed % 3 }])
 }
 
 test "every repeat points to its scene, however the episodes open and close" {
@@ -134,4 +139,36 @@ fn wrong_with_teaser(teaser: Teaser, seed: Int) -> List<Mistake> {
 test "footage that's shown early points to its scene, if the other edition has that in place" {
   set_time_limit(120s)
   expect wrong_with_teaser(each(Teaser.all), each(0..150)) == []
+}
+
+// The preview has two or three clips in any order. One is among the first scenes, after as few as
+// two shots of the story, and the rest may be too.
+fn wrong_with_early_preview(seed: Int) -> List<Mistake> {
+  var rng = random.new(seed), footage = film(edit rng), format = draw_format(edit rng)
+  for edit scenes in footage.story { scenes[0].remove_range(1, rng.between(1, 7)) }
+
+  // A preview has to begin in the last four minutes, so only a short one has anything after it.
+  first = rng.between(1, 2)
+  format.previewed = [first] + rng.sample([first + 3, first + 6], rng.between(1, 2))
+  rng.shuffle(edit format.previewed)
+  format.closing = rng.sample([Closing.credits, :tag], rng.between(0, 1)) + [Closing.preview]
+  if format.previewed.size == 2 { rng.shuffle(edit format.closing) }
+
+  listing = footage.broadcast(format)
+  others = [
+    footage.plain(scene_count),
+    footage.broadcast(Format {
+      ..draw_format(edit rng),
+      has_titles: format.has_titles,
+      closing: [],
+    }),
+    listing,
+  ]
+  wrong_on(Side.all[seed / 3 % 2], listing, others[if format.is_unclear() { 0 } else { seed % 3 }])
+}
+
+// Of the first 1,500 draws, two have other footage beside a clip that happens to last as long.
+test "a preview points to its scenes, however early in the next episode they come" {
+  set_time_limit(120s)
+  expect wrong_with_early_preview(each(0..300)) == []
 }
