@@ -52,7 +52,7 @@ These are **only tested**:
 
 - **Finding the matches and the recaps.** The tests mark the matcher against invented series whose true edits are known. It gets every shot of the supplied series right, but that one was picked for it. In one trial of 200 such series, it typically gave a wrong answer for 10 of about 25,000 shots, and at worst for 64. With their cuts timed to a tenth, it was 22 and 272, of which 4 and 24 were wrongly left unmatched. It hasn't been tried on a real series.
 - **The rules below for shots that one list divides,** on short lists and on the whole supplied series. There a shot is divided in each episode: beside its ends, in its titles or credits, in a recap, or in a scene that's recalled. Away from the limits below, that spoils no answer, except that a shot where two repeats meet may be taken for part of the other.
-- That a recap's original is its earlier showing, and a preview's its later one. The claims would let a repeat point either way. The tests draw titles, recaps, flashbacks, previews and credits in any mix. With previews of only one clip, a full-length series typically has 35 wrong answers.
+- That a recap's original is its earlier showing, and a preview's its later one. The claims would let a repeat point either way. The tests draw titles, recaps, flashbacks, previews and credits in any mix, and previews from the very start of an episode. With three clips from anywhere in the next episode, a full-length series typically has 15 wrong answers. With previews of only one clip, a full-length series typically has 35 wrong answers.
 - Which repeats are titles or credits, which scenes are said to have moved, and that a passage goes on for as long as it can, which decides the number of places that you lack.
 - The guide's "In yours" column, and the times that are written in the lists.
 - Reading the lists and the typed time, and all that the page shows: its words, tables, ribbons and gestures.
@@ -83,12 +83,14 @@ In one trial of 100 invented series, with one shot in fifty divided at random in
 - A shot that was shortened by more than a quarter of a second is unmatched in both editions. So is one that's split between two episodes, if titles or a recap come between its halves.
 - Where the cuts are timed to a tenth, a scene of a dozen shots that stands alone can be rounded past recognition, though that happened in only 16 of 2,300,000 drawn recuts.
 - An ending that touches a preview, and is shown again as a flashback in the next episode, looks like one of the preview's clips. It's taken for one if the other edition lacks it, or has the same preview and flashback.
+- A preview's clip that opens the next episode's story, after nothing but titles and recaps, looks just like a cliffhanger. It's taken for one, so the preview has the original. So is an early clip if the other edition lacks it or the shot before it, or if the only shot or two before it happen to last as long as those before its first showing.
+- If both editions have the same opening, a cliffhanger that touches a preview looks like one of its early clips. It's taken for one if it comes straight after something new to that edition, such as a cold open, or a recap's clip of a shot or two that isn't recognized. The other way round, an early clip is taken for a recap if both have it and it comes straight after the titles or a recap, or if the preview's only other clip is a cliffhanger, or is from within eight shots of it.
 - Shots that are all the same length match nothing.
 
 Where the brief is silent, the page decides these:
 
 - Titles, credits and flashbacks are repeats too, so they count only once.
-- A preview points forward to its scene. It's recognized when it strings together two or more clips from different places in the next episode, after that has had two minutes of new footage. Otherwise the first showing is taken for the original.
+- A preview points forward to its scene. It's recognized when an episode's last four minutes string together two or more clips from different places in the next. If one comes before that has had two minutes of new footage, or both are in its first four, the other edition has to have the shot just before the earlier one, and run straight on from it into the clip. Titles and recaps may come between the two. Otherwise the first showing is taken for the original.
 - The other edition can overrule that. If the showing that was taken for the original seems to have moved all by itself, and another stands where the other edition has the scene, then that one is the original. This finds a preview of one clip, a cold open, and titles that borrow from the story. It can't if the other edition cuts or moves the scene, or has the same early showing and doesn't recognize it either. Nor does it apply to an episode's first eight shots of story.
 - If an edition keeps only a recap of a scene, that recap is matched to the scene in the other edition.
 - When scenes change order, as many shots as possible are said to have stayed in place.
@@ -102,7 +104,7 @@ It's all in site/src.
 | | |
 |-|-|
 | edition, comparison, lookup, passages, tally, analysis, question | The rules, with their claims. Those on the guide and the lists are in report/guide and report/rows |
-| matching/ | Finds runs by the ratios between shot lengths, which a change of speed leaves alone, and keeps those that are too unlikely to be chance. Then it joins them across divided shots, and checks each repeat's original against the other edition |
+| matching/ | Finds runs by the ratios between shot lengths, which a change of speed leaves alone, and keeps those that are too unlikely to be chance. Then it joins them across divided shots, and checks each early preview, and each repeat's original, against the other edition |
 | sample/ | Shoots and cuts the invented series |
 | library, marker | The open series, and the moment that's being asked about |
 | translator, editor, stage/, report/ | The page |

@@ -33,7 +33,7 @@ pub type Class =
 pub type Cut {
   pub readonly edition: Edition,
   pub readonly classes: List<Class>,
-  is_source: List<Bool>,  // Whether a repeat has ever pointed to each shot.
+  pub readonly is_source: List<Bool>,  // Whether a repeat has ever pointed to each shot.
 }
   // Every shot has exactly one class.
   claim @classes.size == @edition.shot_count() and @is_source.size == @classes.size

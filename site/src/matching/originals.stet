@@ -17,13 +17,15 @@ const ragged_edge = 2
 data Mixup { clip: Span, scene: Span, there: Span, is_strung: Bool }
 
 // If any original was mistaken, returns the same repeats with that put right, and nothing paired.
-pub fn corrected(comparison: Comparison) -> Comparison? {
+// `teased` has the scenes that their edition seems to preview early, and then those that yours
+// does.
+pub fn corrected(comparison: Comparison, teased: (List<Span>, List<Span>)) -> Comparison? {
   claim if result is some(again) {
     again.theirs.edition == comparison.theirs.edition
       and again.mine.edition == comparison.mine.edition
   }
 
-  (theirs, mine) = (mixups(comparison, :theirs), mixups(comparison, :mine))
+  (theirs, mine) = (mixups(comparison, :theirs, teased.1), mixups(comparison, :mine, teased.0))
   if theirs.is_empty() and mine.is_empty() { return none }
   var again = Comparison(comparison.theirs.edition, comparison.mine.edition)
   mark_again(edit again, :theirs, comparison.theirs, theirs.filter(it => it.prevails_over(mine)))
@@ -61,33 +63,45 @@ fn repeats_in(cut: Cut, shots: Span) -> List<Twin> {
   twins
 }
 
-fn mixups(comparison: Comparison, side: Side) -> List<Mixup> {
+// `teased` is in the other edition.
+fn mixups(comparison: Comparison, side: Side, teased: [Span]) -> List<Mixup> {
   all = passages.of(comparison, side)
-  List.filled_by(all.size, place => mixup_at(comparison.cut(side), all, place)).filter_map(it => it)
+  List
+    .filled_by(all.size, place => mixup_at(comparison.cut(side), all, place, teased))
+    .filter_map(it => it)
 }
 
 // Checks whether the passage at `place` was taken for a repeat, but is the scene itself.
-fn mixup_at(cut: Cut, all: [Passage], place: Int) -> Mixup? {
+fn mixup_at(cut: Cut, all: [Passage], place: Int, teased: [Span]) -> Mixup? {
   scene = all[place]
   if not scene.kind.is_repeat() { return none }
   source = counterpart(cut, scene)
   clip_place = all.partition_point(it => it.shots.to <= source.middle())
   clip = all[clip_place]
-  if clip.kind != :moved { return none }
+  if not clip.kind.is_matched() { return none }
 
   // If more than the repeated shots moved, then a scene really did.
   if clip.shots.from < source.from - ragged_edge or source.to + ragged_edge < clip.shots.to {
     return none
   }
 
+  // A recut may keep the other edition's preview, though it ends its episodes elsewhere. An early
+  // clip doesn't seem to have moved then, since it outweighs the few shots that it jumps.
+  beside = [clip_place - 1, clip_place + 1].filter_map(i => all.get(i))
+  there = counterpart(cut, clip)
+  if scene.kind == :recap
+      and shows_any(cut, clip, teased)
+      and beside.any(it => shows_any(cut, it, teased)) {
+    return Mixup { clip: clip.shots, scene: scene.shots, there, is_strung: true }
+  }
+
+  if clip.kind != :moved { return none }
+
   // The other edition may have cut the scene, and kept only its recap or its preview. Then the rest
   // of the scene is missing beside the clip, though at an episode's edge so may the credits be.
-  beside = [clip_place - 1, clip_place + 1].filter_map(i => all.get(i))
   gaps = beside.count(it => it.kind == :unique and it.shots.size() > ragged_edge)
   if gaps == 2 or (gaps == 1 and not is_at_an_edge(cut, clip.shots)) { return none }
   if opens_episode(cut, scene.shots) { return none }
-
-  there = counterpart(cut, clip)
   if not is_in_order(cut, all, place, there) { return none }
   Mixup {
     clip: clip.shots,
@@ -99,6 +113,10 @@ fn mixup_at(cut: Cut, all: [Passage], place: Int) -> Mixup? {
 
 fn counterpart(cut: Cut, passage: Passage) -> Span {
   passage.counterpart(cut) else panic("it isn't unmatched")
+}
+
+fn shows_any(cut: Cut, passage: Passage, scenes: [Span]) -> Bool {
+  passage.kind.is_matched() and scenes.any(it => it.has(counterpart(cut, passage).middle()))
 }
 
 fn is_at_an_edge(cut: Cut, shots: Span) -> Bool {

@@ -1,7 +1,10 @@
 // Tells a preview from a scene that's recalled later. A preview strings together clips from the
-// body of the next episode, so it shows as clips whose first showings touch.
+// next episode, so it shows as clips whose first showings touch.
+//
+// A clip that comes back early in that episode may be a cliffhanger instead, and one list can't
+// tell. So it's tried as a preview, and stays one if the other edition bears that out.
 import ../clock
-import ../comparison { Cut }
+import ../comparison { Comparison, Cut, Side }
 import ../edition { Edition, Span }
 import ./clips { Clip }
 import ./repeats { edge, shots_in }
@@ -12,28 +15,115 @@ import ./scan
 // to recognize.
 const lead_in = 2 * clock.minute
 
-pub fn find(cut: Cut, shots: Rhythm) -> List<Clip> {
+// The clip's `there` is a preview of its `here`, if the other edition has what's needed.
+pub data Guess { clip: Clip, needs: Need }
+
+pub type Need =
+  | nothing
+  | lead_up(Span)       // It has the shots just before this scene, and runs on from them into it.
+  | sole_lead_up(Span)  // It also shows the scene only once.
+
+// The new footage that an episode has shown by the time that a clip comes back in it.
+type Lead = nothing | maybe_recaps | some_story | whole_lead_in
+
+// A clip that comes back in the next episode.
+data Candidate { clip: Clip, scene: Span, lead: Lead }
+
+pub fn guesses(cut: Cut) -> List<Guess> {
+  shots = Rhythm(cut, _ => true)
+  likely = candidates(cut.edition, shots)
+  var found = List<Guess>()
+  for one in likely {
+    for other in likely {
+      if not do_touch(shots, one.clip, other.clip) { continue }
+      for needs in needs_of(cut.edition, one, other) { found.push(Guess { clip: one.clip, needs }) }
+    }
+  }
+
+  found
+}
+
+// A clip may have several guesses, which come together.
+pub fn clips_of(list: [Guess]) -> List<Clip> {
+  list.chunks_by(guess => guess.clip.area).map(same => same[0].clip)
+}
+
+// The scenes of the clips that are only being tried.
+pub fn scenes_on_trial(list: [Guess]) -> List<Span> {
+  list.filter(guess => guess.needs is :lead_up(_)).map(guess => guess.clip.area.here)
+}
+
+fn candidates(edition: Edition, shots: Rhythm) -> List<Candidate> {
   found = scan.repeated_clips(shots)
   var fresh = copy shots
   for clip in found { fresh.leave_out(clip.area.here) }
-  credits = credits_in(cut.edition, found)
-  likely = found.filter(
-    clip => could_be_preview(cut.edition, fresh, clip.area)
-      and not credits.has(clip.area.there.middle())
-  )
-  likely.filter(
-    clip => likely.any(other => are_strung_together(cut.edition, shots, clip.area, other.area))
-  )
+
+  // The titles are fresh the first time, which needn't be in the first episode.
+  var story = copy fresh
+  for clip in found {
+    (here, there) = (clip.area.here, clip.area.there)
+    if is_in_opening(edition, here) and is_in_opening(edition, there) { story.leave_out(there) }
+  }
+
+  credits = credits_in(edition, found)
+  found
+    .filter(
+      clip => could_be_preview(edition, clip.area) and not credits.has(clip.area.there.middle())
+    )
+    .map(clip => {
+      whole = with_ragged_start(edition, shots, clip)
+      Candidate { clip, scene: whole.here, lead: lead_of(edition, shots, fresh, story, whole) }
+    })
 }
 
-// A cliffhanger also comes back in the next episode, but before its story, and credits at its very
-// end. `fresh` has the shots that are shown for the first time.
-fn could_be_preview(edition: Edition, fresh: Rhythm, clip: Area) -> Bool {
+// A clip may have lost its first shots, to a rough fit or to the clip before it. They mustn't be
+// taken for a lead-up to it.
+fn with_ragged_start(edition: Edition, shots: Rhythm, clip: Clip) -> Area {
+  var area = clip.area
+  while not edition.starts_episode(area.here.from)
+      and area.beside(-1, 1, 1).fits(shots, shots, 1.0, :rough) {
+    area = area.joined(area.beside(-1, 1, 1))
+  }
+
+  area
+}
+
+// `fresh` has the shots that are shown for the first time, and `story` those that aren't titles.
+fn lead_of(edition: Edition, shots: Rhythm, fresh: Rhythm, story: Rhythm, clip: Area) -> Lead {
+  lead = fresh.trimmed(shots_before(edition, clip.here))
+  if lead.size() == 0 { return :nothing }
+  if fresh.total(lead) >= F64(lead_in) { return :whole_lead_in }
+
+  previous = shots_in(edition, edition.episode_of(clip.there.middle()))
+  is_doubtful = lead.to < clip.here.from
+    or story.count_in(lead) == 0
+    or ends_with_recaps(fresh, shots, Area { here: lead, there: previous })
+  if is_doubtful { :maybe_recaps } else { :some_story }
+}
+
+// Whether the last shots `here` are clips from `there`. One of two shots is too short to be marked
+// as a recap, but several in a row are unlikely to be chance.
+fn ends_with_recaps(fresh: Rhythm, shots: Rhythm, area: Area) -> Bool {
+  var rest = area.here, evidence = 0.0
+  last_few = Span { ..rest, from: max(rest.from, rest.to - rhythm.most_in_stretch) }
+  runs = rhythm.search(fresh, shots, Area { ..area, here: last_few }, 1.0).runs
+  loop {
+    run = runs
+        .filter(it => it.count >= 2 and it.area().here.to == rest.to)
+        .max_by(it => it.evidence)
+      else return false
+    rest = fresh.trimmed(Span { ..rest, to: run.here })
+    evidence += run.evidence - rhythm.evidence_needed(area.there.size(), margin: 0.0)
+    if evidence >= repeats.recap_margin(rest.size() == 0) { return true }
+  }
+}
+
+// Credits also come back in the next episode, but at its very end.
+fn could_be_preview(edition: Edition, clip: Area) -> Bool {
   (first, next) = (edition.episode_of(clip.there.from), edition.episode_of(clip.here.from))
   first.end == next.start
     and edition.cuts[clip.there.from] >= first.end - edge
     and edition.cuts[clip.here.to] < next.end - clock.minute / 2
-    and fresh.total(Span { ..shots_in(edition, next), to: clip.here.from }) >= F64(lead_in)
 }
 
 // Credits may have a preview after them, so they're also known by closing a third episode.
@@ -49,18 +139,40 @@ fn credits_in(edition: Edition, found: [Clip]) -> Set<Int> {
   shots
 }
 
+// The ways in which a clip can be a preview's, given another that it touches.
+fn needs_of(edition: Edition, one: Candidate, other: Candidate) -> List<Need> {
+  is_strung = are_from_different_places(one.clip.area, other.clip.area)
+  (own, others) = (one.scene, other.scene)
+  (first, last) = if own.from < others.from { (own, others) } else { (others, own) }
+  lead = if first == own { one.lead } else { other.lead }
+  if lead == :whole_lead_in and not is_in_opening(edition, last) {
+    return if is_strung { [:nothing] } else { [] }
+  }
+
+  var needs = List<Need>()
+  if is_strung and lead is :some_story | :whole_lead_in { needs.push(:lead_up(first)) }
+
+  // If both editions have the repeat, it may be a recap or a flashback in both. One that shows the
+  // scene only once settles it.
+  if one.lead != :nothing { needs.push(:sole_lead_up(own)) }
+  needs
+}
+
 // Two clips that are side by side in both showings are one scene, which one of them has trimmed.
-fn are_strung_together(edition: Edition, shots: Rhythm, a: Area, b: Area) -> Bool {
+fn are_from_different_places(a: Area, b: Area) -> Bool {
   (first, second) = if a.there.from < b.there.from { (a, b) } else { (b, a) }
-  a != b
-    and do_touch(shots, first, second)
-    and (second.here.from - first.here.to).abs() > rhythm.most_in_stretch
-    and not (is_in_opening(edition, a.here.from) and is_in_opening(edition, b.here.from))
+  (second.here.from - first.here.to).abs() > rhythm.most_in_stretch
 }
 
 // A clip may take in one shot too many by chance, or stop short at a divided shot, so the two
 // needn't touch exactly.
-fn do_touch(shots: Rhythm, first: Area, second: Area) -> Bool {
+fn do_touch(shots: Rhythm, a: Clip, b: Clip) -> Bool {
+  (first, second) = if a.area.there.from < b.area.there.from {
+    (a.area, b.area)
+  } else {
+    (b.area, a.area)
+  }
+
   gap = second.there.from - first.there.to
   if gap <= 1 or gap > rhythm.most_in_stretch { return -2 <= gap <= 1 }
   before_second = clips.fringes(shots, shots, second, -1)
@@ -68,6 +180,36 @@ fn do_touch(shots: Rhythm, first: Area, second: Area) -> Bool {
     .any(after => before_second.any(before => after.there.to == before.there.from))
 }
 
-fn is_in_opening(edition: Edition, shot: Int) -> Bool {
-  edition.cuts[shot] < edition.episode_of(shot).start + edge
+fn is_in_opening(edition: Edition, shots: Span) -> Bool {
+  edition.cuts[shots.from] < edition.episode_of(shots.from).start + edge
+}
+
+// The shots that come before these in their episode.
+fn shots_before(edition: Edition, shots: Span) -> Span {
+  Span { ..shots_in(edition, edition.episode_of(shots.from)), to: shots.from }
+}
+
+// The guesses that hold, in a comparison that was made as if they all did.
+pub fn borne_out(trial: Comparison, side: Side, tried: [Guess]) -> List<Guess> {
+  (cut, other) = (trial.cut(side), trial.cut(side.other()))
+  tried.filter(guess => match guess.needs {
+    :nothing => true
+    :lead_up(scene) => has_lead_up(cut, other, scene)
+    :sole_lead_up(scene) => has_lead_up(cut, other, scene) and is_shown_once(cut, other, scene)
+  })
+}
+
+// Titles or a recap may come between the scene and its lead-up, in either edition.
+fn has_lead_up(cut: Cut, other: Cut, scene: Span) -> Bool {
+  before = shots_before(cut.edition, scene)
+  some(:matched(last)) =
+    cut.classes[before.from..before.to].last_where(it => it is not :repeated(_)) else return false
+  :matched(first) = cut.classes[scene.from] else return false
+  last == first
+    or (last.there.to <= first.there.from
+      and other.classes[last.there.to..first.there.from].all(it => it is :repeated(_)))
+}
+
+fn is_shown_once(cut: Cut, other: Cut, scene: Span) -> Bool {
+  cut.classes[scene.middle()] is :matched(twin) and not other.is_source[twin.there.from]
 }

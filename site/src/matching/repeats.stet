@@ -3,7 +3,6 @@ import ../clock
 import ../comparison { Comparison, Cut, Side }
 import ../edition { Edition, Episode, Span }
 import ./clips { Clip }
-import ./previews
 import ./rhythm { Area, Rhythm }
 import ./scan
 
@@ -28,9 +27,9 @@ const least_gain = 3.0
 
 // Marks the repeats that are long enough to be recognized anywhere, and then the cliffhangers. The
 // original is the earliest showing, unless that's a preview. So previews are set aside first.
-pub fn mark_long(edit comparison: Comparison, side: Side) {
+pub fn mark_long(edit comparison: Comparison, side: Side, previews: [Clip]) {
   all = Rhythm(comparison.cut(side), _ => true)
-  for clip in previews.find(comparison.cut(side), all) {
+  for clip in previews {
     for piece in clip.pieces() { comparison.repeat(side, piece.there, piece.here) }
   }
 
@@ -114,8 +113,12 @@ fn best_clip(leftovers: Rhythm, originals: Rhythm, area: Area) -> Clip? {
     .max_by(it => it.evidence)
   shots = clip.area.here
   is_whole = shots.size() >= 3 and not leftovers.has(shots.from - 1) and not leftovers.has(shots.to)
-  margin = if is_whole { whole_recap_margin } else { short_recap_margin }
-  if clip.evidence >= rhythm.evidence_needed(search.tries, margin: margin) { clip } else { none }
+  needed = rhythm.evidence_needed(search.tries, margin: recap_margin(is_whole))
+  if clip.evidence >= needed { clip } else { none }
+}
+
+pub fn recap_margin(is_whole: Bool) -> F64 {
+  if is_whole { whole_recap_margin } else { short_recap_margin }
 }
 
 fn opening_of(edition: Edition, episode: Episode) -> Span {

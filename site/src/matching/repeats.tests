@@ -1,9 +1,11 @@
 import ../lists { list_of, scene }
 import ../shot_list
+import ./previews
 
 fn marked(episodes: [List<Int>]) -> Comparison {
   var comparison = Comparison(shot_list.read("1"), shot_list.read(list_of(episodes)))
-  mark_long(edit comparison, :mine)
+  sure = previews.guesses(comparison.mine).filter(guess => guess.needs == :nothing)
+  mark_long(edit comparison, :mine, previews.clips_of(sure))
   mark_short(edit comparison, :mine)
   comparison
 }
