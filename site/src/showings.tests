@@ -48,3 +48,21 @@ test "a clip that opens the story is a recap, though it's strung together with a
   expect repeats(tab, "Your recaps") == [preview, recap]
   expect cells(tab)[5].starts_with("Ep 2 · 0:00–")
 }
+
+test "a recap that plays a little faster than its scene isn't missing" {
+  tab = open_numbered("1-100 | 41-60×0.95 101-200×0.95", "1-200")
+  expect answer(tab, 2, "0:30") == ["Episode 1 at 3:48", "You asked about a recap of Ep 1 · 3:48."]
+  expect counts(tab) == "200 20 0 200 0 0" and lack(tab) == lacks_nothing
+}
+
+test "one that plays much faster is other footage" {
+  expect counts(open_numbered("1-100 | 41-60×0.8 101-200", "1-200")) == "200 0 20 200 0 0"
+}
+
+test "a cliffhanger at another speed isn't new, and nor is the ending that it recalls" {
+  tab = open_numbered("1-200", "1-100 | 86-200×0.95")
+  expect answer(tab, 1, "7:40") == ["Episode 1 at 7:40"]
+  tab.click("Swap the editions")
+  expect answer(tab, 2, "0:30") == ["Episode 1 at 7:17", "You asked about a recap of Ep 1 · 7:17."]
+  expect counts(tab) == "200 0 0 200 15 0"
+}
