@@ -172,3 +172,20 @@ test "a preview points to its scenes, however early in the next episode they com
   set_time_limit(120s)
   expect wrong_with_early_preview(each(0..300)) == []
 }
+
+// Each episode has its own speed. They're as much as 1% apart, or 4%, or all that's allowed.
+fn wrong_at_own_speeds(seed: Int) -> List<Mistake> {
+  var rng = random.new(seed)
+  (footage, format) = (film(edit rng), draw_format(edit rng))
+  spread = [0.01, 0.04, 0.12][seed / 6 % 3]
+  speeds = List.filled_by(episode_count, _ => 0.95 * (1.0 + spread * rng.float()))
+  broadcast = footage.broadcast(format)
+  others = [footage.plain(scene_count), footage.plain(scene_count - 4), broadcast]
+  other = others[if format.is_unclear() { 0 } else { seed % 3 }]
+  wrong_on(Side.all[seed / 3 % 2], Listing { ..broadcast, speeds }, other)
+}
+
+test "every repeat points to its scene, though each episode plays at its own speed" {
+  set_time_limit(120s)
+  expect wrong_at_own_speeds(each(0..540)) == []
+}

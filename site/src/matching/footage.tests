@@ -9,11 +9,19 @@ import ../shot_list
 import ./matcher
 
 // An edition, and how it was timed. One that isn't rounded is timed to the millisecond.
-pub data Listing { episodes: List<List<Shot>>, frame_rate: F64 = 24.0, rounded: Rounded? = none }
+pub data Listing {
+  episodes: List<List<Shot>>,
+  frame_rate: F64 = 24.0,
+  rounded: Rounded? = none,
+
+  // How many times as fast each episode plays, if they differ.
+  speeds: List<F64>? = none,
+}
 
 pub fn Listing.text(self) -> Text {
-  list_of(@episodes.map(shots => {
-    lengths = shots.map(it => (F64(it.frames) * 1000.0 / @frame_rate).to_int() else panic("finite"))
+  list_of(List.filled_by(@episodes.size, i => {
+    rate = if @speeds is some(speeds) { @frame_rate * speeds[i] } else { @frame_rate }
+    lengths = @episodes[i].map(it => (F64(it.frames) * 1000.0 / rate).to_int() else panic("finite"))
     if @rounded is some(rounded) { to_tenths(lengths, rounded) } else { lengths }
   }))
 }
@@ -207,6 +215,7 @@ fn divide(edit rng: Rng, edit shots: List<Shot>, place: Int) {
 test "a repeat points to its scene, whichever of its shots a list divides, in whichever showing" {
   var rng = random.new(each(0..120))
   (side, is_pair) = (each(Side.theirs, Side.mine), rng.chance(0.5))
+  speeds: List<F64> = if each(true, false) { [1.0, 1.0, 1.0] } else { [0.97, 1.04, 1.0] }
   scenes = shoot(edit rng, 15, shortest_edge: longest_piece + 20)
 
   // Scene 0 is the titles. The first episode ends with a preview, and the last has a flashback.
@@ -225,7 +234,7 @@ test "a repeat points to its scene, whichever of its shots a list divides, in wh
   divide(edit rng, edit showings[episode][place], shot)
   if is_pair and shot > 0 { divide(edit rng, edit showings[episode][place], shot - 1) }
 
-  recut = Listing { episodes: showings.map(it => it.flatten()), frame_rate: 30.0 }
+  recut = Listing { episodes: showings.map(it => it.flatten()), frame_rate: 30.0, speeds }
   plain = Listing { episodes: [scenes[14] + scenes[..14].flatten()], frame_rate: 28.8 }
   expect (if side == :mine { wrong_answers(plain, recut) } else { wrong_answers(recut, plain) })
     == []

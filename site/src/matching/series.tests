@@ -6,7 +6,7 @@ import ../comparison { Side }
 import ../sample/plot
 import ../sample/studio { Series, Shot }
 import ../shot_list
-import ./footage { Mistake, mistakes_in, pieces_of }
+import ./footage { Listing, Mistake, mistakes_in, pieces_of, wrong_answers }
 import ./matcher
 
 // `stock` is the titles and the credits. A `clip` is in a recap or a preview, and the story that it
@@ -231,4 +231,16 @@ test "with one shot in fifty divided anywhere, under one in 300 is falsely missi
   seed = each(0..4)
   series = divided_anywhere(with_short_recaps(studio.produce(seed + 1)), seed)
   expect marked(series).count(it => it.class == :unmatched) * 300 < count_shots(series)
+}
+
+test "nothing in the invented series is falsely new or missing, if each episode is sped up differently" {
+  set_time_limit(120s)
+  var rng = random.new(each(0..4))
+  series = studio.produce(plot.seed)
+  speeds = series.recut.map(_ => 1.0 + 0.04 * rng.float())
+  wrong = wrong_answers(
+    Listing { episodes: series.original, frame_rate: 23.976 },
+    Listing { episodes: series.recut, frame_rate: 25.0, speeds },
+  )
+  expect wrong.count(it => it.class == :unmatched) == 0
 }
