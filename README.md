@@ -13,11 +13,10 @@ It's written in Stet, whose pages are experimental. It has been tried only in Ch
 
 In each of these, the page falls short of the spec's words, and mending it needs a rule that's the owner's to choose.
 
-1. **Should a recap be recognized at another speed?** Episodes may each have their own speed, but a repeat has to play within about 2% of its original. At 4%, a recap counts as new, and so can the ending that it recalls. Allowing it would loosen the proved rule that a repeat is as long as its original.
-2. **Should part of a shot count as that shot?** A shot that's shortened, or split between two episodes with titles or a recap between its halves, is wholly missing from one edition and new in the other. So a recap's first and last shots are new if it starts or stops inside them. Matching the part would mean guessing which end was kept.
-3. **Should a divided shot at the edge of a cut be matched?** It's now reported as missing, with any shot or two between it and the cut. A rule for it would go by one length alone, and so sometimes report cut footage as found.
-4. **Should a lone shot be believed?** Where each edition has a different scene in the same place, about one time in fifty a shot or two in the middle is matched by chance, and a missing moment is given a time. Asking for more evidence would lose some of the shots that survive a heavy trim.
-5. **Should anything short that opens an episode be taken for a recap?** Clips of one or two shots now count as new. Taking them all for recaps would hide a short scene that's really new.
+1. **Should part of a shot count as that shot?** A shot that's shortened, or split between two episodes with titles or a recap between its halves, is wholly missing from one edition and new in the other. So a recap's first and last shots are new if it starts or stops inside them. Matching the part would mean guessing which end was kept.
+2. **Should a divided shot at the edge of a cut be matched?** It's now reported as missing, with any shot or two between it and the cut. A rule for it would go by one length alone, and so sometimes report cut footage as found.
+3. **Should a lone shot be believed?** Where each edition has a different scene in the same place, about one time in fifty a shot or two in the middle is matched by chance, and a missing moment is given a time. Asking for more evidence would lose some of the shots that survive a heavy trim.
+4. **Should anything short that opens an episode be taken for a recap?** Clips of one or two shots now count as new. Taking them all for recaps would hide a short scene that's really new.
 
 ## Using it
 
@@ -41,7 +40,7 @@ The matcher only proposes. A small type, `Comparison`, records its proposals and
 - **A passage is unbroken, and lies in one episode.** The passage that's found for a moment has that moment. Its counterpart, where its ribbon or loop ends, is all that its shots point to and nothing else.
 - **A match is mutual.** The two sides point to each other and to nothing else, and their lengths agree to within 12% plus 0.25 s. A matched moment is translated to the point that's just as far through its counterpart.
 - **A moment in an unmatched shot is reported as missing,** and is never given a time. Its neighbors are the nearest matched moments before and after it, and one is left out only if nothing on that side is matched.
-- **A shot that's classed as a repeat points to an original,** which has no repeat in it. Either may be a stretch of several shots, and the two are as long to within 0.25 s. All of that stretch's shots are repeats of the same original, so a match takes all of them or none. A moment in the repeat points to the one that's just as far through the original, is translated by way of it, and is never part of the time that's counted as missing or new.
+- **A shot that's classed as a repeat points to an original,** which has no repeat in it. Either may be a stretch of several shots, and their lengths agree as a match's do, to within 12% plus 0.25 s. All of that stretch's shots are repeats of the same original, so a match takes all of them or none. A moment in the repeat points to the one that's just as far through the original, is translated by way of it, and is never part of the time that's counted as missing or new.
 - **What's missing adds up.** The list of what one edition lacks has a row for each unmatched passage, and their lengths add up to the unmatched time. The guide's figure for an episode is the unmatched time in that episode.
 - **The guide's advice on catching up is enough, and no more than you need.** Every matched moment in that episode of theirs, or an earlier one, is translated to the episode that it names or an earlier one. That leaves out the last quarter of a second of each shot, and titles or credits that you have at some other point in the story, with two shots on either side. Only footage that their edition repeats can be taken for those. The episode that it names has such a moment, and it names none only if there's no such moment so far.
 - **A typed time that can be read is accepted exactly when the edition has that episode and time.** It names a moment in that same second, or that exact moment if a fraction was typed.
@@ -50,9 +49,9 @@ The proofs start from the lengths and the time once they've been read, and stop 
 
 These are **only tested**:
 
-- **Finding the matches and the recaps.** The tests mark the matcher against invented series whose true edits are known. It gets every shot of the supplied series right, but that one was picked for it. In one trial of 200 such series, it typically gave a wrong answer for 10 of about 25,000 shots, and at worst for 64. With their cuts timed to a tenth, it was 22 and 272, of which 4 and 24 were wrongly left unmatched. It hasn't been tried on a real series.
+- **Finding the matches and the recaps.** The tests mark the matcher against invented series whose true edits are known. It gets every shot of the supplied series right, but that one was picked for it. In one trial of 200 such series, it typically gave a wrong answer for 10 of about 25,000 shots, and at worst for 64. With their cuts timed to a tenth, it was 22 and 272, of which 4 and 24 were wrongly left unmatched. With each of the recut's episodes sped up by its own 0 to 4%, it was typically 11 and at worst 161, or 173 and 297 if timed to a tenth, mostly in the seven shots of credits. It hasn't been tried on a real series.
 - **The rules below for shots that one list divides,** on short lists and on the whole supplied series. There a shot is divided in each episode: beside its ends, in its titles or credits, in a recap, or in a scene that's recalled. Away from the limits below, that spoils no answer, except that a shot where two repeats meet may be taken for part of the other.
-- That a recap's original is its earlier showing, and a preview's its later one. The claims would let a repeat point either way. The tests draw titles, recaps, flashbacks, previews and credits in any mix, and previews from the very start of an episode. With three clips from anywhere in the next episode, a full-length series typically has 15 wrong answers. With previews of only one clip, a full-length series typically has 35 wrong answers.
+- That a recap's original is its earlier showing, and a preview's its later one. The claims would let a repeat point either way. The tests draw titles, recaps, flashbacks, previews and credits in any mix, with each episode at its own speed, and previews from the very start of an episode. With three clips from anywhere in the next episode, a full-length series typically has 15 wrong answers. With previews of only one clip, a full-length series typically has 35 wrong answers.
 - Which repeats are titles or credits, which scenes are said to have moved, and that a passage goes on for as long as it can, which decides the number of places that you lack.
 - The guide's "In yours" column, and the times that are written in the lists.
 - Reading the lists and the typed time, and all that the page shows: its words, tables, ribbons and gestures.
@@ -63,8 +62,8 @@ Two lists needn't put their cuts in the same places.
 
 - **Between two matches.** Take a stretch that lies between the same two matched stretches in both editions. If it has at most eight shots in each list, and lasts as long in both to within a quarter of a second, at the speed of the match around it, then it's the same footage. Its shots are matched, and a moment in it is translated to the point that's just as far through the other's. Repeats at either end of it are set aside first, and stay repeats.
 - **Beside one match,** as at the end of a list or of a moved scene, or between a match and a repeat, the same goes for up to three shots in each list.
-- **Between two recognized parts of a recap, a preview or the titles,** the first rule holds too, against what lies between those parts in the original. The stretch's shots are repeats, and a moment in it points to the one that's just as far through the original's stretch.
-- **At either end of a repeat,** up to eight more shots are part of it if they're the original's next shots, with some divided in two or three, to within 0.12 s each. They have to reach all the way to a matched shot, another repeat or the end of an episode, or the original's have to reach one of the last two.
+- **Between two recognized parts of a recap, a preview or the titles,** the first rule holds too, against what lies between those parts in the original, at the repeat's speed. The stretch's shots are repeats, and a moment in it points to the one that's just as far through the original's stretch.
+- **At either end of a repeat,** up to eight more shots are part of it if they're the original's next shots, with some divided in two or three, to within 0.12 s each, or 0.25 s for a whole shot at another speed. They have to reach all the way to a matched shot, another repeat or the end of an episode, or the original's have to reach one of the last two.
 
 These rules have limits:
 
@@ -80,6 +79,8 @@ In one trial of 100 invented series, with one shot in fifty divided at random in
 
 - A shot at the edge of a cut or a recap can fit the wrong partner by chance, so an edge may be off by a shot or two.
 - A recap's clip needs about three shots in a row if it opens an episode and recalls the one before, and about six otherwise. If the cuts are timed to a tenth, it may need one or two more. A shorter clip stays unmatched, and so counts as new.
+- A repeat may play up to 12% faster or slower than its original, and then needs one shot more: four in a row in such an opening, and about seven otherwise. If the cuts are timed to a tenth, it needs about six and nine. Short credits can fall below that, so that several showings count as new, and the rest point to one of those.
+- About one time in a hundred, a few shots of a new scene that opens an episode are taken for a recap by chance.
 - A shot that was shortened by more than a quarter of a second is unmatched in both editions. So is one that's split between two episodes, if titles or a recap come between its halves.
 - Where the cuts are timed to a tenth, a scene of a dozen shots that stands alone can be rounded past recognition, though that happened in only 16 of 2,300,000 drawn recuts.
 - An ending that touches a preview, and is shown again as a flashback in the next episode, looks like one of the preview's clips. It's taken for one if the other edition lacks it, or has the same preview and flashback.

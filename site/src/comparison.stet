@@ -6,7 +6,8 @@ import ./edition { Edition, Span }
 // a tenth of a second, which comes to over 0.2 s when one edition is sped up.
 pub const slack = 250
 
-// The most that one edition may be sped up, in percent. Film on European television runs 4% fast.
+// The most that an edition or a repeat may be sped up, in percent. Film on European television runs
+// 4% fast.
 pub const most_speedup = 12
 
 pub table Side | title: Str {
@@ -40,13 +41,14 @@ pub type Cut {
   claim every class in @classes {
     if class is :matched(twin) { twin.there.from < twin.there.to }
   }
-  // A repeat's shots all point to the same original, which lasts as long and has no repeat in it.
+  // A repeat's shots all point to the same original, which has no repeat in it, and lasts as long,
+  // give or take a slight change of speed.
   claim every shot, class in @classes {
     if class is :repeated(twin) {
       twin.here.has(shot)
         and is_inside(twin.here, @classes.size)
         and is_inside(twin.there, @classes.size)
-        and -250 <= @edition.length_of(twin.here) - @edition.length_of(twin.there) <= 250
+        and could_be_same(@edition.length_of(twin.here), @edition.length_of(twin.there))
         and (every piece in twin.here.from..twin.here.to { @classes[piece] == class })
         and every source in twin.there.from..twin.there.to {
           @is_source[source] and @classes[source] is not :repeated(_)
@@ -194,7 +196,7 @@ pub fn Cut.with_repeats(take self, repeats: [(Span, Span)]) -> Cut {
 }
 
 // The shots are unmatched and aren't anything's original. The source is somewhere else, has no
-// repeat in it, and lasts as long to within a quarter of a second.
+// repeat in it, and lasts about as long.
 spec fn is_sound_repeat(cut: Cut, shots: Span, source: Span) -> Bool {
   is_inside(shots, cut.classes.size)
     and is_inside(source, cut.classes.size)
@@ -202,7 +204,7 @@ spec fn is_sound_repeat(cut: Cut, shots: Span, source: Span) -> Bool {
       cut.classes[shot] == :unmatched and not cut.is_source[shot] and not source.has(shot)
     })
     and (every shot in source.from..source.to { cut.classes[shot] is not :repeated(_) })
-    and -250 <= cut.edition.length_of(shots) - cut.edition.length_of(source) <= 250
+    and could_be_same(cut.edition.length_of(shots), cut.edition.length_of(source))
 }
 
 fn Cut.repeat(edit self, shots: Span, source: Span) -> Bool {
@@ -212,7 +214,7 @@ fn Cut.repeat(edit self, shots: Span, source: Span) -> Bool {
     and @classes[shots.from..shots.to].all(class => class == :unmatched)
     and not @is_source[shots.from..shots.to].has(true)
     and @classes[source.from..source.to].all(class => class is not :repeated(_))
-    and (@edition.length_of(shots) - @edition.length_of(source)).abs() <= slack
+    and could_be_same(@edition.length_of(shots), @edition.length_of(source))
   if not is_sound { return false }
 
   @classes[shots.from..shots.to].fill(:repeated(Twin { here: shots, there: source }))

@@ -4,7 +4,7 @@ fn unpaired() -> Comparison {
   Comparison(shot_list.read("4 2 4 4"), shot_list.read("3.84 1 0.9 9"))
 }
 
-test "a repeat needs an original of its own length that isn't a repeat" {
+test "a repeat needs an original of about its length that isn't a repeat" {
   var comparison = unpaired()
   expect not comparison.repeat(:theirs, Span.single(0), Span.single(0))
   expect not comparison.repeat(:theirs, Span.single(1), Span.single(0))
@@ -16,13 +16,22 @@ test "a repeat needs an original of its own length that isn't a repeat" {
 }
 
 test "a repeat and its original may be cut differently, but can't overlap" {
-  var comparison = Comparison(shot_list.read("4 5 4 6 3.25 9.251"), shot_list.read("1"))
+  var comparison = Comparison(shot_list.read("4 5 4 6 3.25 10.331"), shot_list.read("1"))
   original = Span { from: 0, to: 2 }
   expect not comparison.repeat(:theirs, Span { from: 1, to: 3 }, original)
   expect not comparison.repeat(:theirs, Span.single(5), original)
   expect comparison.repeat(:theirs, Span { from: 3, to: 5 }, original)
   expect comparison.theirs.classes[4]
     == :repeated(Twin { here: Span { from: 3, to: 5 }, there: original })
+}
+
+test "a repeat may be 12% and a quarter of a second longer or shorter than its original" {
+  for (shot, source) in [(0, 1), (1, 0)] {
+    for (length, is_sound) in [("11.45", true), ("11.451", false)] {
+      var comparison = Comparison(shot_list.read("10 {length}"), shot_list.read("1"))
+      expect comparison.repeat(:theirs, Span.single(shot), Span.single(source)) == is_sound
+    }
+  }
 }
 
 test "a shot is paired once, and only with footage of about its length" {

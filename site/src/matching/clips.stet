@@ -1,12 +1,12 @@
 // Follows a repeat across the shots that its two showings divide differently. `here` is in the one
-// showing and `there` is in the other, and both play at the same speed.
+// showing and `there` is in the other, where it lasts `stretch` times as long.
 import ../comparison { slack }
 import ../edition { Span }
-import ./rhythm { Area, Rhythm, Run, most_in_stretch, most_pieces }
+import ./rhythm { Area, Fit, Rhythm, Run, most_in_stretch, most_pieces }
 
 // Runs that follow one another in both showings. Between each two is a *seam*: a stretch that lasts
 // as long in both, but has other cuts.
-pub data Clip { area: Area, parts: List<Run>, seams: List<Area>, evidence: F64 }
+pub data Clip { area: Area, stretch: F64, parts: List<Run>, seams: List<Area>, evidence: F64 }
 
 // The bits that a seam costs unless it's plainly a few divided shots, since chance often makes
 // others.
@@ -15,9 +15,17 @@ const odd_seam_cost = 5.0
 // Adds the parts that come before and after a run, inside `bounds`. Each has to add `least_gain`
 // bits.
 pub fn around(here: Rhythm, there: Rhythm, bounds: Area, run: Run, least_gain: F64) -> Clip {
-  var clip = Clip { area: run.area(), parts: [run], seams: [], evidence: run.evidence }
+  var clip = Clip {
+    area: run.area(),
+    stretch: run.stretch,
+    parts: [run],
+    seams: [],
+    evidence: run.evidence,
+  }
+
   for direction in [-1, 1] {
-    while next_part(here, there, bounds, clip.area, direction, least_gain) is some(next) {
+    while next_part(here, there, bounds, clip.area, clip.stretch, direction, least_gain)
+        is some(next) {
       clip.area = clip.area.joined(next.part.area())
       clip.parts.push(next.part)
       clip.seams.push(next.seam)
@@ -35,6 +43,7 @@ fn next_part(
   there: Rhythm,
   bounds: Area,
   clip: Area,
+  stretch: F64,
   direction: Int,
   least_gain: F64,
 ) -> Continuation? {
@@ -50,13 +59,13 @@ fn next_part(
       j += direction
 
       // This is only a quick first look, so it leaves room for a shot that was paired by chance.
-      is_likely = (here_skipped - there_skipped).abs() <= F64(2 * slack)
-        and rhythm.fits(here.lengths[i], there.lengths[j], 1.0)
+      is_likely = (here_skipped * stretch - there_skipped).abs() <= F64(2 * slack)
+        and rhythm.fits(here.lengths[i], there.lengths[j], stretch)
       if not is_likely { continue }
-      part = rhythm.follow(here, there, room, (i, j), 1.0)
+      part = rhythm.follow(here, there, room, (i, j), stretch)
       if part.evidence < least_gain { continue }
-      seam = rhythm.same_footage(here, there, clip.between(part.area()), 1.0) else continue
-      is_plain = fringes(here, there, clip, direction).has(seam)
+      seam = rhythm.same_footage(here, there, clip.between(part.area()), stretch) else continue
+      is_plain = fringes(here, there, clip, stretch, direction).has(seam)
       gain = if is_plain { part.evidence } else { part.evidence - odd_seam_cost }
       if gain > (best?.gain else least_gain) { best = Continuation { seam, part, gain } }
     }
@@ -83,7 +92,13 @@ fn room_beside(bounds: Area, clip: Area, direction: Int) -> Area {
 // The stretches beside a clip that could be more of it, because their shots pair off or one is
 // divided in two or three. The first is empty. Chance makes these often, so none is evidence by
 // itself.
-pub fn fringes(here: Rhythm, there: Rhythm, clip: Area, direction: Int) -> List<Area> {
+pub fn fringes(
+  here: Rhythm,
+  there: Rhythm,
+  clip: Area,
+  stretch: F64,
+  direction: Int,
+) -> List<Area> {
   var found: List<Area> = [clip.beside(direction, 0, 0)], next = 0
   while found.get(next) is some(fringe) {
     steps = List.filled_by(
@@ -91,7 +106,7 @@ pub fn fringes(here: Rhythm, there: Rhythm, clip: Area, direction: Int) -> List<
       i => [fringe.beside(direction, 1, i + 1), fringe.beside(direction, i + 1, 1)].list(),
     )
     longer = steps.flatten()
-      .filter(step => step.fits(here, there, 1.0, :loose))
+      .filter(step => step.fits(here, there, stretch, fit_for(step, stretch)))
       .map(step => fringe.joined(step))
     for area in longer {
       if area.size() <= most_in_stretch and not found.has(area) { found.push(area) }
@@ -101,6 +116,12 @@ pub fn fringes(here: Rhythm, there: Rhythm, clip: Area, direction: Int) -> List<
   }
 
   found
+}
+
+// At one speed, two showings of a shot are rounded to within a tenth. At two, they can be further
+// apart.
+fn fit_for(step: Area, stretch: F64) -> Fit {
+  if step.size() == 1 and stretch != 1.0 { :rough } else { :loose }
 }
 
 // The footage that the showings share, piece by piece. A seam comes first, since it may take in a

@@ -215,8 +215,12 @@ fn divide(edit rng: Rng, edit shots: List<Shot>, place: Int) {
 test "a repeat points to its scene, whichever of its shots a list divides, in whichever showing" {
   var rng = random.new(each(0..120))
   (side, is_pair) = (each(Side.theirs, Side.mine), rng.chance(0.5))
-  speeds: List<F64> = if each(true, false) { [1.0, 1.0, 1.0] } else { [0.97, 1.04, 1.0] }
-  scenes = shoot(edit rng, 15, shortest_edge: longest_piece + 20)
+  var scenes = shoot(edit rng, 15, shortest_edge: longest_piece + 20)
+
+  // The first episode may be slower. Its shot before the titles could then look like another
+  // scene's last, so it gets one that's longer than any.
+  speeds = [each(1.0, 0.96), 1.0, 1.0].list()
+  if speeds[0] != 1.0 { scenes[14].push(Shot { footage: 999, frames: 900 }) }
 
   // Scene 0 is the titles. The first episode ends with a preview, and the last has a flashback.
   plan: List<List<Int>> = [

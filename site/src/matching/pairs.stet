@@ -2,6 +2,7 @@
 // edition and `there` is in your friends'.
 import ../comparison { Class, Comparison, Cut }
 import ../edition { Span }
+import ./repeats
 import ./rhythm { Area, Fit, Rhythm, Run }
 import ./scan
 
@@ -36,7 +37,7 @@ pub fn mark(edit comparison: Comparison) -> List<Run> {
 
   var next = 0
   while runs.get(next) is some(run) {
-    before = fill(edit comparison, here, there, gap_before(comparison, run), run.stretch)
+    before = fill_before(edit comparison, here, there, run)
     after = fill(edit comparison, here, there, gap_after(comparison, run), run.stretch)
     runs.extend([before, after].filter_map(found => found))
     next += 1
@@ -193,6 +194,15 @@ fn open_from(classes: [Class], from: Int) -> Span {
   Span { from, to }
 }
 
+// If a cliffhanger leads into the run, the ending that it recalls may play at another speed.
+fn fill_before(edit comparison: Comparison, here: Rhythm, there: Rhythm, run: Run) -> Run? {
+  found = fill(edit comparison, here, there, gap_before(comparison, run), run.stretch)
+  change = repeats.stretches_at_end(comparison.theirs, run.there - 1, 1)[0]
+    / repeats.stretches_at_end(comparison.mine, run.here - 1, 1)[0]
+  if found is not none or change == 1.0 or not scan.is_slight(run.stretch * change) { return found }
+  fill(edit comparison, here, there, gap_before(comparison, run), run.stretch * change)
+}
+
 // A gap beside a known run is a small place to search, so a shot or two can be evidence enough.
 // Returns the run that it found there, which has gaps of its own.
 fn fill(edit comparison: Comparison, here: Rhythm, there: Rhythm, gap: Area, stretch: F64) -> Run? {
@@ -202,7 +212,9 @@ fn fill(edit comparison: Comparison, here: Rhythm, there: Rhythm, gap: Area, str
   run = try found.runs.max_by(it => it.evidence)
   if run.evidence < rhythm.evidence_needed(found.tries, margin: gap_margin) { return none }
   pair_run(edit comparison, run)
-  run
+
+  // One that's too fast to be paired would be found again and again.
+  if is_paired(comparison, run, run.count / 2) { run } else { none }
 }
 
 // Pairs a gap's shots as a whole, if they're the same footage with other cuts.

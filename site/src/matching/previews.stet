@@ -72,7 +72,11 @@ fn candidates(edition: Edition, shots: Rhythm) -> List<Candidate> {
     )
     .map(clip => {
       whole = with_ragged_start(edition, shots, clip)
-      Candidate { clip, scene: whole.here, lead: lead_of(edition, shots, fresh, story, whole) }
+      Candidate {
+        clip,
+        scene: whole.here,
+        lead: lead_of(edition, shots, fresh, story, Clip { ..clip, area: whole }),
+      }
     })
 }
 
@@ -81,7 +85,7 @@ fn candidates(edition: Edition, shots: Rhythm) -> List<Candidate> {
 fn with_ragged_start(edition: Edition, shots: Rhythm, clip: Clip) -> Area {
   var area = clip.area
   while not edition.starts_episode(area.here.from)
-      and area.beside(-1, 1, 1).fits(shots, shots, 1.0, :rough) {
+      and area.beside(-1, 1, 1).fits(shots, shots, clip.stretch, :rough) {
     area = area.joined(area.beside(-1, 1, 1))
   }
 
@@ -89,24 +93,24 @@ fn with_ragged_start(edition: Edition, shots: Rhythm, clip: Clip) -> Area {
 }
 
 // `fresh` has the shots that are shown for the first time, and `story` those that aren't titles.
-fn lead_of(edition: Edition, shots: Rhythm, fresh: Rhythm, story: Rhythm, clip: Area) -> Lead {
-  lead = fresh.trimmed(shots_before(edition, clip.here))
+fn lead_of(edition: Edition, shots: Rhythm, fresh: Rhythm, story: Rhythm, clip: Clip) -> Lead {
+  lead = fresh.trimmed(shots_before(edition, clip.area.here))
   if lead.size() == 0 { return :nothing }
   if fresh.total(lead) >= F64(lead_in) { return :whole_lead_in }
 
-  previous = shots_in(edition, edition.episode_of(clip.there.middle()))
-  is_doubtful = lead.to < clip.here.from
+  previous = shots_in(edition, edition.episode_of(clip.area.there.middle()))
+  is_doubtful = lead.to < clip.area.here.from
     or story.count_in(lead) == 0
-    or ends_with_recaps(fresh, shots, Area { here: lead, there: previous })
+    or ends_with_recaps(fresh, shots, Area { here: lead, there: previous }, clip.stretch)
   if is_doubtful { :maybe_recaps } else { :some_story }
 }
 
 // Whether the last shots `here` are clips from `there`. One of two shots is too short to be marked
 // as a recap, but several in a row are unlikely to be chance.
-fn ends_with_recaps(fresh: Rhythm, shots: Rhythm, area: Area) -> Bool {
+fn ends_with_recaps(fresh: Rhythm, shots: Rhythm, area: Area, stretch: F64) -> Bool {
   var rest = area.here, evidence = 0.0
   last_few = Span { ..rest, from: max(rest.from, rest.to - rhythm.most_in_stretch) }
-  runs = rhythm.search(fresh, shots, Area { ..area, here: last_few }, 1.0).runs
+  runs = rhythm.search(fresh, shots, Area { ..area, here: last_few }, stretch).runs
   loop {
     run = runs
         .filter(it => it.count >= 2 and it.area().here.to == rest.to)
@@ -166,17 +170,12 @@ fn are_from_different_places(a: Area, b: Area) -> Bool {
 
 // A clip may take in one shot too many by chance, or stop short at a divided shot, so the two
 // needn't touch exactly.
-fn do_touch(shots: Rhythm, a: Clip, b: Clip) -> Bool {
-  (first, second) = if a.area.there.from < b.area.there.from {
-    (a.area, b.area)
-  } else {
-    (b.area, a.area)
-  }
-
-  gap = second.there.from - first.there.to
+fn do_touch(shots: Rhythm, first: Clip, second: Clip) -> Bool {
+  if second.area.there.from < first.area.there.from { return do_touch(shots, second, first) }
+  gap = second.area.there.from - first.area.there.to
   if gap <= 1 or gap > rhythm.most_in_stretch { return -2 <= gap <= 1 }
-  before_second = clips.fringes(shots, shots, second, -1)
-  clips.fringes(shots, shots, first, 1)
+  before_second = clips.fringes(shots, shots, second.area, second.stretch, -1)
+  clips.fringes(shots, shots, first.area, first.stretch, 1)
     .any(after => before_second.any(before => after.there.to == before.there.from))
 }
 

@@ -4,7 +4,7 @@ import ../shot_list
 import ./matcher
 
 // Counts the shots in each stretch of one kind in the second list, whichever edition that is.
-fn outline(other: Str, plan: Str) -> Text {
+pub fn outline(other: Str, plan: Str) -> Text {
   (there, here) = (shot_list.read(numbered(other)), shot_list.read(numbered(plan)))
   side = each(Side.all)
   comparison = if side == :mine {
@@ -90,6 +90,13 @@ test "a cliffhanger's first shot isn't a lead-up to the rest, though it fits the
     "1-91 92×1.03 93-300",
     "1-100 151-158 201-208 | {each("", "21-22")} 92×1.03 93-300",
   ).ends_with("8 recap, 200 shared")
+}
+
+test "an early preview may play at another speed than its scenes" {
+  (ending, next) =
+    each(("104-111×0.95 201-208×1.05", "101-300"), ("104-111 201-208", "101-300×0.9"))
+  plan = "1-100 {ending} | {next}"
+  expect outline(each("1-300", plan[..]), plan) == with_preview
 }
 
 test "a flashback to an ending stays one, though it comes just after the story opens" {

@@ -3,7 +3,7 @@ import ../clock
 import ../comparison { Comparison, Cut, Side }
 import ../edition { Edition, Episode, Span }
 import ./clips { Clip }
-import ./rhythm { Area, Rhythm }
+import ./rhythm { Area, Fit, Rhythm }
 import ./scan
 
 // Recaps are in an episode's opening minutes, and previews in its closing ones.
@@ -21,6 +21,9 @@ const short_recap_margin = 7.0
 // Chance seldom accounts for all of an unmatched stretch, so a clip that does needs less. Three
 // shots that are timed to a tenth wouldn't be enough otherwise.
 const whole_recap_margin = 4.0
+
+// So many shots are enough to give a repeat's speed.
+const most_measured_shots = 16
 
 // Little is at stake in a short recap, so one shot is enough to go on past a seam.
 const least_gain = 3.0
@@ -107,8 +110,9 @@ fn find_clips(leftovers: Rhythm, originals: Rhythm, area: Area, edit found: List
 
 fn best_clip(leftovers: Rhythm, originals: Rhythm, area: Area) -> Clip? {
   search = rhythm.search(leftovers, originals, area, 1.0)
-  clip = try search.runs
-    .filter(run => run.count >= 2)
+  runs = search.runs.filter(run => run.count >= 2)
+    + scan.repeats_at_any_speed(leftovers, originals, area)
+  clip = try runs
     .map(run => clips.around(leftovers, originals, area, run, least_gain))
     .max_by(it => it.evidence)
   shots = clip.area.here
@@ -139,10 +143,14 @@ fn leftovers_of(cut: Cut, all: Rhythm) -> List<Area> {
     for direction in [-1, 1] {
       if not leftovers.has(shot + direction) { continue }
       end = Area { here: twin.here, there: twin.there }
-      rest = clips.fringes(leftovers, originals, end, direction)
-          .first_where(it => ends_clip(cut, leftovers, originals, it, direction))
-        else continue
-      found.push(rest)
+      for stretch in stretches_at_end(cut, shot, direction) {
+        rest = clips.fringes(leftovers, originals, end, stretch, direction)
+            .first_where(it => ends_clip(cut, leftovers, originals, it, direction))
+          else continue
+        if not rest.fits(leftovers, originals, stretch, :rough) { continue }
+        found.push(rest)
+        break
+      }
     }
   }
 
@@ -150,6 +158,24 @@ fn leftovers_of(cut: Cut, all: Rhythm) -> List<Area> {
   // first. One that points to another leftover comes last, since that may be a repeat too.
   starts = Set.of(found.map(area => area.here.from))
   found.sorted_by(area => (starts.has(area.there.from), -min(area.here.size(), area.there.size())))
+}
+
+// How many times as long a repeat's original lasts, over the shots that lead up to this end of it.
+// If rounding could explain the difference, 1 is likelier, and comes first.
+pub fn stretches_at_end(cut: Cut, shot: Int, direction: Int) -> List<F64> {
+  some(:repeated(end)) = cut.classes.get(shot) else return [1.0]
+  var area = Area { here: end.here, there: end.there }
+  while area.size() < most_measured_shots {
+    next = area.beside(-direction, 1, 1)
+    some(:repeated(twin)) = cut.classes.get(next.here.from) else break
+    if not twin.there.has(next.there.from) { break }
+    area = area.joined(Area { here: twin.here, there: twin.there })
+  }
+
+  (here, there) = (cut.edition.length_of(area.here), cut.edition.length_of(area.there))
+  (difference, measured) = ((here - there).abs(), F64(there) / F64(here))
+  if difference <= Fit.close.within { return [1.0] }
+  if difference <= Fit.rough.within { [1.0, measured] } else { [measured] }
 }
 
 // A fringe is believed if it reaches a place where a clip would have to end: in either showing, the

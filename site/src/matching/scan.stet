@@ -2,10 +2,10 @@
 //
 // Three shots in a row make a *seed*. The ratios between their lengths don't change with the speed,
 // so an index of those ratios finds the few places where a run might be.
-import ../comparison { most_speedup }
+import ../comparison { most_speedup, slack }
 import ../edition { Span }
 import ./clips { Clip }
-import ./rhythm { Area, Rhythm, Run }
+import ./rhythm { Area, Fit, Rhythm, Run }
 
 const seed_size = 3
 
@@ -28,35 +28,87 @@ const least_gain = 8.0
 // A run's speed usually settles after two or three.
 const most_measurements = 6
 
+// A measured speed is never exact, so it may come out a little over the most that's allowed.
+const most_stretch = 1.002 + F64(most_speedup) / 100.0
+
+// A few shots are often like some others at some speed. So a repeat at another speed needs this
+// many in a row, and this many in all if it could be anywhere, however short the list is.
+const fewest_in_run = 4
+const fewest_anywhere = 6
+
+// Only an even rhythm gives a run that's longer than this, and still unconvincing.
+const most_chance_shots = 24
+
 // Returns runs in the order of `here`, at any slight change of speed.
 pub fn shared_runs(here: Rhythm, there: Rhythm) -> List<Run> {
   needed = rhythm.evidence_needed(here.lengths.size * there.lengths.size) + cost_of_any_speed
-  index = Index(there)
-  var runs = List<Run>(), i = 0
-  while i + seed_size <= here.lengths.size {
-    best = index.longest_run(here, i, j => at_any_speed(here, there, i, j))
-    if best is some(run) and run.evidence >= needed { runs.push(run) }
+  runs_in(here, there, Area { here: here.all(), there: there.all() })
+    .filter(run => run.evidence >= needed)
+}
+
+// The runs in a small area that could be repeats at another speed.
+pub fn repeats_at_any_speed(here: Rhythm, there: Rhythm, area: Area) -> List<Run> {
+  if here.count_in(area.here) < fewest_in_run { return [] }
+  runs_in(here, there, area).filter_map(run => as_repeat(here, there, run))
+}
+
+// The longest run that each seed leads to, however little evidence it has.
+fn runs_in(here: Rhythm, there: Rhythm, area: Area) -> List<Run> {
+  index = Index(there, area.there)
+  var runs = List<Run>(), i = area.here.from
+  while i + seed_size <= area.here.to {
+    var best: Run? = none
+    index.for_each_like(here, i, j => {
+      if at_any_speed(here, there, area, i, j) is some(run) { keep_longer(edit best, run) }
+    })
+
+    if best is some(run) { runs.push(run) }
     i = next_seed(i, best)
   }
 
   runs
 }
 
+// A run that was free to choose its speed pays for that, so that it can be weighed against one that
+// wasn't. If only its ends call for another speed, they're chance.
+fn as_repeat(here: Rhythm, there: Rhythm, run: Run) -> Run? {
+  if run.count < fewest_in_run { return none }
+  ends = min(2, run.count / 4)
+  middle = run.part(ends, run.count - ends).area()
+  (near, far) = (here.total(middle.here), there.total(middle.there))
+  if (far - near).abs() - (far - near * run.stretch).abs() <= F64(Fit.close.within) { return none }
+
+  // Half the change of speed leaves chance half the room.
+  share = (run.stretch.ln() / most_stretch.ln()).abs()
+  Run { ..run, evidence: run.evidence - cost_of_any_speed - max(share, 0.125).log2() }
+}
+
 // Returns the clips that show earlier shots again, in order. Each points to a first showing.
 pub fn repeated_clips(take shots: Rhythm) -> List<Clip> {
   needed = rhythm.evidence_needed(shots.lengths.size * shots.lengths.size / 2)
-  index = Index(shots)
+  index = Index(shots, shots.all())
   everywhere = Area { here: shots.all(), there: shots.all() }
   var found = List<Clip>(), i = 0
   while i + seed_size <= shots.lengths.size {
-    best = index.longest_run(shots, i, j => repeat_of(shots, i, j))
-    clip = best.map(run => clips.around(shots, shots, everywhere, run, least_gain))
-    if clip is some(repeat) and repeat.evidence >= needed {
-      shots.leave_out(repeat.area.here)
-      found.push(repeat)
+    // A chance run at another speed mustn't hide a short one at the same speed, so both are kept.
+    var same: Run? = none, other: Run? = none
+    index.for_each_like(shots, i, j => {
+      if j + seed_size > i or not is_about_as_long(shots, i, j) { return }
+      if repeat_of(shots, i, j) is some(run) { keep_longer(edit same, run) }
+      if repeat_at_any_speed(shots, i, j) is some(run) { keep_longer(edit other, run) }
+    })
+
+    best = [same, other]
+      .filter_map(run => run)
+      .map(run => clips.around(shots, shots, everywhere, run, least_gain))
+      .filter(clip => clip.stretch == 1.0 or clip.area.size() >= fewest_anywhere)
+    if best.max_by(it => it.evidence) is some(clip) and clip.evidence >= needed {
+      shots.leave_out(clip.area.here)
+      found.push(clip)
     }
 
-    i = next_seed(i, best)
+    is_long = other is some(run) and run.count > most_chance_shots
+    i = max(next_seed(i, same), next_seed(i, if is_long { other } else { none }))
   }
 
   found
@@ -67,24 +119,46 @@ fn next_seed(i: Int, best: Run?) -> Int {
   if best is some(run) { max(i, run.here + run.count - seed_size) + 1 } else { i + 1 }
 }
 
+// Most seeds with the right ratios are far too long or too short.
+fn is_about_as_long(shots: Rhythm, i: Int, j: Int) -> Bool {
+  (a, b) = (shots.lengths[i], shots.lengths[j])
+  max(a, b) - F64(slack) <= most_stretch * min(a, b)
+}
+
 // The two showings can't overlap, so the first has to end before the second begins.
 fn repeat_of(shots: Rhythm, i: Int, j: Int) -> Run? {
-  if j + seed_size > i or not seeds_fit(shots, shots, i, j, 1.0) { return none }
+  if not seeds_fit(shots, shots, i, j, 1.0) { return none }
   area = Area { here: shots.all(), there: Span { from: 0, to: i } }
   run = rhythm.follow(shots, shots, area, (i, j), 1.0)
   Run { ..run, count: min(run.count, i - j) }
 }
 
+fn repeat_at_any_speed(shots: Rhythm, i: Int, j: Int) -> Run? {
+  if not could_repeat(shots, i, j) { return none }
+  area = Area { here: shots.all(), there: Span { from: 0, to: i } }
+  run = try at_any_speed(shots, shots, area, i, j)
+  as_repeat(shots, shots, Run { ..run, count: min(run.count, i - j) })
+}
+
+// Many seeds fit at some speed, but few go on to a fourth shot, and this rules them out quickly.
+fn could_repeat(shots: Rhythm, i: Int, j: Int) -> Bool {
+  here = shots.lengths.get(i + seed_size) else return false
+  stretch = (shots.lengths[j] + shots.lengths[j + 1] + shots.lengths[j + 2])
+    / (shots.lengths[i] + shots.lengths[i + 1] + shots.lengths[i + 2])
+  rhythm.fits(here, shots.lengths[j + seed_size], stretch)
+}
+
+pub fn is_slight(stretch: F64) -> Bool { max(stretch, 1.0 / stretch) <= most_stretch }
+
 // Guesses the speed from the seed, and then measures it again over the run, until it settles.
-fn at_any_speed(here: Rhythm, there: Rhythm, i: Int, j: Int) -> Run? {
+fn at_any_speed(here: Rhythm, there: Rhythm, area: Area, i: Int, j: Int) -> Run? {
   var stretch = there.total(Span { from: j, to: j + seed_size })
     / here.total(Span { from: i, to: i + seed_size })
   if not seeds_fit(here, there, i, j, stretch) { return none }
 
-  area = Area { here: here.all(), there: there.all() }
   var run: Run? = none
   for _ in 0..most_measurements {
-    if max(stretch, 1.0 / stretch) > 1.0 + F64(most_speedup) / 100.0 { return none }
+    if not is_slight(stretch) { return none }
     next = rhythm.follow(here, there, area, (i, j), stretch)
     if next.count < seed_size { return none }
     (run, stretch) = (next, next.measured_stretch(here, there))
@@ -94,7 +168,6 @@ fn at_any_speed(here: Rhythm, there: Rhythm, i: Int, j: Int) -> Run? {
   run
 }
 
-// Most seeds with the right ratios have the wrong lengths, and this rules them out quickly.
 fn seeds_fit(here: Rhythm, there: Rhythm, i: Int, j: Int, stretch: F64) -> Bool {
   for step in 0..seed_size {
     if not rhythm.fits(here.lengths[i + step], there.lengths[j + step], stretch, fit: :loose) {
@@ -108,9 +181,9 @@ fn seeds_fit(here: Rhythm, there: Rhythm, i: Int, j: Int, stretch: F64) -> Bool 
 // For each pair of bins, where the seeds with those ratios start.
 type Index { places: Map<Int, List<Int>> }
 
-fn Index.new(shots: Rhythm) -> Index {
+fn Index.new(shots: Rhythm, span: Span) -> Index {
   var places = Map<Int, List<Int>>()
-  for i in 0..=shots.lengths.size - seed_size {
+  for i in span.from..=span.to - seed_size {
     (first, second) = ratios(shots, i) else continue
     edit copies = places.get_or_insert(bin_of(first) * bins + bin_of(second), [])
     if copies.size < most_copies { copies.push(i) }
@@ -119,10 +192,9 @@ fn Index.new(shots: Rhythm) -> Index {
   Index { places }
 }
 
-// Calls `grow` with each place that has a seed like the one at `i`, and returns the longest run.
-fn Index.longest_run(self, shots: Rhythm, i: Int, grow: fn(Int) -> Run?) -> Run? {
-  (first, second) = try ratios(shots, i)
-  var best: Run? = none
+// Calls `visit` with each place that has a seed like the one at `i`.
+fn Index.for_each_like(self, shots: Rhythm, i: Int, visit: fn(Int)) {
+  (first, second) = ratios(shots, i) else return
 
   // Rounding can push a ratio out of its bin, so this looks in the two nearest, and further for
   // short shots. It looks no further for a common seed, which would take too long.
@@ -132,18 +204,17 @@ fn Index.longest_run(self, shots: Rhythm, i: Int, grow: fn(Int) -> Run?) -> Run?
   for row in bin_of(first - rows)..=bin_of(first + rows) {
     for column in bin_of(second - columns)..=bin_of(second + columns) {
       places = @places.get(row * bins + column) else continue
-      for j in places {
-        run = grow(j) else continue
-        if best is some(leader) and (leader.count, leader.evidence) >= (run.count, run.evidence) {
-          continue
-        }
-
-        best = run
-      }
+      for j in places { visit(j) }
     }
   }
+}
 
-  best
+fn keep_longer(edit best: Run?, run: Run) {
+  if best is some(leader) and (leader.count, leader.evidence) >= (run.count, run.evidence) {
+    return
+  }
+
+  best = run
 }
 
 // A seed's two ratios, measured in bins. This is none if one of its shots is left out.
