@@ -3,34 +3,36 @@ import ../comparison { Comparison, Side }
 import ../edition { Edition }
 import ./originals
 import ./pairs
-import ./previews { Guess }
+import ./previews { Survey }
 import ./repeats
 
 pub fn compare(take theirs: Edition, take mine: Edition) -> Comparison {
   claim result.theirs.edition == theirs and result.mine.edition == mine
 
   blank = Comparison(theirs, mine)
-  tried = (previews.guesses(blank.theirs), previews.guesses(blank.mine))
-  trial = compare_with(blank, tried)
-  kept = (previews.borne_out(trial, :theirs, tried.0), previews.borne_out(trial, :mine, tried.1))
-  if is_same(kept.0, tried.0) and is_same(kept.1, tried.1) {
-    trial
-  } else {
-    compare_with(blank, kept)
+  (their_survey, my_survey) = (previews.survey(blank.theirs), previews.survey(blank.mine))
+  trial = compare_with(blank, their_survey, my_survey)
+
+  // If an early clip wasn't a preview's after all, the editions are compared again without it.
+  (their_rest, my_rest) =
+    (their_survey.borne_out(trial, :theirs), my_survey.borne_out(trial, :mine))
+  if their_rest.previews() == their_survey.previews()
+      and my_rest.previews() == my_survey.previews() {
+    return trial
   }
+
+  compare_with(Comparison(trial.theirs.edition, trial.mine.edition), their_rest, my_rest)
 }
 
-fn is_same(a: [Guess], b: [Guess]) -> Bool { previews.clips_of(a) == previews.clips_of(b) }
-
 // Repeats are set aside first, so that a scene is paired with the scene and not with a recap of it.
-fn compare_with(take comparison: Comparison, guesses: (List<Guess>, List<Guess>)) -> Comparison {
-  repeats.mark_long(edit comparison, :theirs, previews.clips_of(guesses.0))
-  repeats.mark_long(edit comparison, :mine, previews.clips_of(guesses.1))
+fn compare_with(take comparison: Comparison, theirs: Survey, mine: Survey) -> Comparison {
+  repeats.mark_long(edit comparison, :theirs, theirs)
+  repeats.mark_long(edit comparison, :mine, mine)
   mark_the_rest(edit comparison)
 
   // Only now can it be seen whether the right showings were set aside.
-  on_trial = (previews.scenes_on_trial(guesses.0), previews.scenes_on_trial(guesses.1))
-  var again = originals.corrected(comparison, on_trial) else return comparison
+  var again = originals.corrected(comparison, theirs.scenes_on_trial(), mine.scenes_on_trial())
+    else return comparison
   mark_the_rest(edit again)
   again
 }

@@ -17,15 +17,14 @@ const ragged_edge = 2
 data Mixup { clip: Span, scene: Span, there: Span, is_strung: Bool }
 
 // If any original was mistaken, returns the same repeats with that put right, and nothing paired.
-// `teased` has the scenes that their edition seems to preview early, and then those that yours
-// does.
-pub fn corrected(comparison: Comparison, teased: (List<Span>, List<Span>)) -> Comparison? {
+// Each edition's `teased` scenes are those that it seems to preview early.
+pub fn corrected(comparison: Comparison, their_teased: [Span], my_teased: [Span]) -> Comparison? {
   claim if result is some(again) {
     again.theirs.edition == comparison.theirs.edition
       and again.mine.edition == comparison.mine.edition
   }
 
-  (theirs, mine) = (mixups(comparison, :theirs, teased.1), mixups(comparison, :mine, teased.0))
+  (theirs, mine) = (mixups(comparison, :theirs, my_teased), mixups(comparison, :mine, their_teased))
   if theirs.is_empty() and mine.is_empty() { return none }
   var again = Comparison(comparison.theirs.edition, comparison.mine.edition)
   mark_again(edit again, :theirs, comparison.theirs, theirs.filter(it => it.prevails_over(mine)))

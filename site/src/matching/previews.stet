@@ -29,32 +29,37 @@ type Lead = nothing | maybe_recaps | some_story | whole_lead_in
 // A clip that comes back in the next episode.
 data Candidate { clip: Clip, scene: Span, lead: Lead }
 
-pub fn guesses(cut: Cut) -> List<Guess> {
+// An edition's long repeats, each pointing to its first showing, and which may be previews.
+pub data Survey { found: List<Clip>, guesses: List<Guess> }
+
+pub fn survey(cut: Cut) -> Survey {
   shots = Rhythm(cut, _ => true)
-  likely = candidates(cut.edition, shots)
-  var found = List<Guess>()
+  found = scan.repeated_clips(shots)
+  likely = candidates(cut.edition, shots, found)
+  var guesses = List<Guess>()
   for one in likely {
     for other in likely {
       if not do_touch(shots, one.clip, other.clip) { continue }
-      for needs in needs_of(cut.edition, one, other) { found.push(Guess { clip: one.clip, needs }) }
+      for needs in needs_of(cut.edition, one, other) {
+        guesses.push(Guess { clip: one.clip, needs })
+      }
     }
   }
 
-  found
+  Survey { found, guesses }
 }
 
 // A clip may have several guesses, which come together.
-pub fn clips_of(list: [Guess]) -> List<Clip> {
-  list.chunks_by(guess => guess.clip.area).map(same => same[0].clip)
+pub fn Survey.previews(self) -> List<Clip> {
+  @guesses.chunks_by(guess => guess.clip.area).map(same => same[0].clip)
 }
 
-// The scenes of the clips that are only being tried.
-pub fn scenes_on_trial(list: [Guess]) -> List<Span> {
-  list.filter(guess => guess.needs is :lead_up(_)).map(guess => guess.clip.area.here)
+// The scenes of the previews that the other edition may have too.
+pub fn Survey.scenes_on_trial(self) -> List<Span> {
+  @guesses.filter(guess => guess.needs is :lead_up(_)).map(guess => guess.clip.area.here)
 }
 
-fn candidates(edition: Edition, shots: Rhythm) -> List<Candidate> {
-  found = scan.repeated_clips(shots)
+fn candidates(edition: Edition, shots: Rhythm, found: [Clip]) -> List<Candidate> {
   var fresh = copy shots
   for clip in found { fresh.leave_out(clip.area.here) }
 
@@ -188,14 +193,16 @@ fn shots_before(edition: Edition, shots: Span) -> Span {
   Span { ..shots_in(edition, edition.episode_of(shots.from)), to: shots.from }
 }
 
-// The guesses that hold, in a comparison that was made as if they all did.
-pub fn borne_out(trial: Comparison, side: Side, tried: [Guess]) -> List<Guess> {
+// Keeps the guesses that hold, in a comparison that was made as if they all did.
+pub fn Survey.borne_out(self, trial: Comparison, side: Side) -> Survey {
   (cut, other) = (trial.cut(side), trial.cut(side.other()))
-  tried.filter(guess => match guess.needs {
+  guesses = @guesses.filter(guess => match guess.needs {
     :nothing => true
     :lead_up(scene) => has_lead_up(cut, other, scene)
     :sole_lead_up(scene) => has_lead_up(cut, other, scene) and is_shown_once(cut, other, scene)
   })
+
+  Survey { ..self, guesses }
 }
 
 // Titles or a recap may come between the scene and its lead-up, in either edition.

@@ -3,6 +3,7 @@ import ../clock
 import ../comparison { Comparison, Cut, Side }
 import ../edition { Edition, Episode, Span }
 import ./clips { Clip }
+import ./previews { Survey }
 import ./rhythm { Area, Fit, Rhythm }
 import ./scan
 
@@ -30,13 +31,19 @@ const least_gain = 3.0
 
 // Marks the repeats that are long enough to be recognized anywhere, and then the cliffhangers. The
 // original is the earliest showing, unless that's a preview. So previews are set aside first.
-pub fn mark_long(edit comparison: Comparison, side: Side, previews: [Clip]) {
+pub fn mark_long(edit comparison: Comparison, side: Side, survey: Survey) {
   all = Rhythm(comparison.cut(side), _ => true)
-  for clip in previews {
+  for clip in survey.previews() {
     for piece in clip.pieces() { comparison.repeat(side, piece.there, piece.here) }
   }
 
-  mark_all(edit comparison, side, all, scan.repeated_clips(unmatched(comparison.cut(side), all)))
+  // The search is most of the matcher's work, so it's only done again if something was set aside.
+  if survey.guesses.is_empty() {
+    mark_all(edit comparison, side, all, survey.found)
+  } else {
+    mark_all(edit comparison, side, all, scan.repeated_clips(unmatched(comparison.cut(side), all)))
+  }
+
   mark_cliffhangers(edit comparison, side, all)
 }
 

@@ -4,8 +4,9 @@ import ./previews
 
 fn marked(episodes: [List<Int>]) -> Comparison {
   var comparison = Comparison(shot_list.read("1"), shot_list.read(list_of(episodes)))
-  sure = previews.guesses(comparison.mine).filter(guess => guess.needs == :nothing)
-  mark_long(edit comparison, :mine, previews.clips_of(sure))
+  var survey = previews.survey(comparison.mine)
+  survey.guesses.retain(guess => guess.needs == :nothing)
+  mark_long(edit comparison, :mine, survey)
   mark_short(edit comparison, :mine)
   comparison
 }
