@@ -66,3 +66,10 @@ test "a cliffhanger at another speed isn't new, and nor is the ending that it re
   expect answer(tab, 2, "0:30") == ["Episode 1 at 7:17", "You asked about a recap of Ep 1 · 7:17."]
   expect counts(tab) == "200 0 0 200 15 0"
 }
+
+test "a scene that moved isn't a preview of its flashback, which stands somewhere else" {
+  tab = open_numbered("1-100 | 101-150 41-52 151-200", "1-40 53-200 41-52")
+  expect answer(tab, 2, "4:30")[..2]
+    == ["Episode 1 at 15:41", "You asked about a recap of Ep 1 · 3:33."]
+  expect answer(tab, 1, "3:30")[1..] == ["This scene was moved. It comes later in your edition."]
+}
