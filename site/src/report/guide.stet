@@ -2,7 +2,7 @@
 import fields
 
 import ../analysis { Analysis, Spot }
-import ../comparison { Comparison, slack }
+import ../comparison { Comparison, Cut, slack }
 import ../edition { Edition, Episode, Span }
 import ../lookup
 import ../passages { Passage }
@@ -142,13 +142,12 @@ fn stray_titles(analysis: Analysis) -> List<Bool> {
   spec classes = analysis.comparison.theirs.classes
   claim result.size == classes.size
 
-  // Nothing is left out unless it's within two shots of footage that their edition repeats.
+  // A shot is left out just if it moved, and is within two shots of the titles' or credits'
+  // original.
   claim every shot, is_stray in result {
-    if is_stray {
-      any class in classes {
-        class is :repeated(twin) and twin.there.from - 2 <= shot < twin.there.to + 2
-      }
-    }
+    is_stray
+      == (is_moved(analysis.passages(:theirs), shot)
+        and is_by_titles(analysis.comparison.theirs, analysis.passages(:theirs), shot))
   }
 
   (cut, all) = (analysis.cut(:theirs), analysis.passages(:theirs))
@@ -164,6 +163,20 @@ fn stray_titles(analysis: Analysis) -> List<Bool> {
   }
 
   is_stray
+}
+
+spec fn is_moved(all: [Passage], shot: Int) -> Bool {
+  every passage in all {
+    if passage.shots.has(shot) { passage.kind == :moved }
+  }
+}
+
+spec fn is_by_titles(cut: Cut, all: [Passage], shot: Int) -> Bool {
+  any passage in all {
+    passage.kind == :titles
+      and passage.counterpart(cut) is some(original)
+      and original.from - 2 <= shot < original.to + 2
+  }
 }
 
 fn last_episode_with(analysis: Analysis, is_stray: [Bool], passage: Passage) -> Int? {

@@ -1,7 +1,7 @@
 import random
 
 import ../clock
-import ../lists { list_of, scene }
+import ../lists { list_of, numbered, scene }
 import ../sample/plot
 import ../sample/studio
 import ../shot_list
@@ -112,4 +112,13 @@ test "in the invented series, you catch up in the first episode that leaves noth
 
   analysis = Analysis(shot_list.read(series.original_list()), shot_list.read(series.recut_list()))
   expect entries(analysis).map(it => it.caught_up) == expected
+}
+
+fn advice(theirs: Str, mine: Str) -> List<Int> {
+  analysis = Analysis(shot_list.read(numbered(theirs)), shot_list.read(numbered(mine)))
+  entries(analysis).map(it => it.caught_up else 0)
+}
+
+test "you wait for a scene that moved, though their edition recaps it" {
+  expect advice("1-100 | 41-60 101-200", "1-40 61-100 | 101-150 41-60 151-200") == [2, 2]
 }
