@@ -35,3 +35,13 @@ test "titles are told from a recap by how often they come round" {
   expect outline([first], mine, :mine)
     == "8 unique, 30 shared, 8 titles, 8 recap, 8 titles, 9 unique, 8 titles, 9 unique"
 }
+
+test "footage is the titles just if it's in most episodes, and in at least four" {
+  count = each(2..=11)
+  showings = each(2..=count)
+  stock = scene(20, 10)
+  mine = List.filled_by(count, i => (if i < showings { stock } else { [] }) + scene(i + 1, 20))
+  kind = if 2 * showings > count and showings >= 4 { "titles" } else { "recap" }
+  expect outline([stock], mine, :mine).split(',').list().count(it => it.ends_with(kind))
+    == showings - 1
+}

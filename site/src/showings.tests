@@ -73,3 +73,13 @@ test "a scene that moved isn't a preview of its flashback, which stands somewher
     == ["Episode 1 at 15:41", "You asked about a recap of Ep 1 · 3:33."]
   expect answer(tab, 1, "3:30")[1..] == ["This scene was moved. It comes later in your edition."]
 }
+
+test "a flashback that comes round in only a few episodes isn't the titles" {
+  tab = open_numbered(
+    "1-50 | 51-100 | 101-125 21-30 126-150 | 151-175 21-30 176-200 | 201-225 21-30 226-250 | 251-300 | 301-350 | 351-400",
+    "1-400",
+  )
+  expect answer(tab, 3, "2:20") == ["Episode 1 at 2:02", "You asked about a recap of Ep 1 · 2:02."]
+  expect repeats(tab, "Their recaps") == List.filled(3, "10 shots: Recap of Ep 1")
+  expect counts(tab) == "400 30 0 400 0 0"
+}
