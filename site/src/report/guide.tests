@@ -122,3 +122,13 @@ fn advice(theirs: Str, mine: Str) -> List<Int> {
 test "you wait for a scene that moved, though their edition recaps it" {
   expect advice("1-100 | 41-60 101-200", "1-40 61-100 | 101-150 41-60 151-200") == [2, 2]
 }
+
+test "or though one of their episodes flashes back to it again and again" {
+  theirs = "1-100 | 101-120 21-30 121-140 21-30 141-160 21-30 161-200"
+  expect advice(theirs, "1-20 31-100 | 101-200 21-30") == [2, 2]
+}
+
+test "or though it follows their titles, and so does its recap" {
+  theirs = "501-516 1-100 | 501-516 1-10 101-200 | 501-516 201-300 | 501-516 301-400"
+  expect advice(theirs, "11-100 | 101-200 | 201-300 1-10 | 301-400") == [3, 3, 3, 4]
+}
