@@ -16,6 +16,8 @@ pub type Analysis {
 }
   claim passages.describes(@their_passages, @comparison.theirs)
   claim passages.describes(@my_passages, @comparison.mine)
+  claim passages.tells_titles(@their_passages, @comparison.theirs)
+  claim passages.tells_titles(@my_passages, @comparison.mine)
 
 pub fn Analysis.new(take theirs: Edition, take mine: Edition) -> Analysis {
   claim result.edition(:theirs) == theirs and result.edition(:mine) == mine

@@ -1,6 +1,6 @@
 // Gathers an edition's shots into passages, which are what the page draws and lists.
 import ./comparison { Class, Comparison, Cut, Side, Twin }
-import ./edition { Span }
+import ./edition { Episode, Span }
 import ./story_order
 
 pub type Kind =
@@ -20,6 +20,7 @@ pub data Passage { shots: Span, kind: Kind }
 
 pub fn of(comparison: Comparison, side: Side) -> List<Passage> {
   claim describes(result, comparison.cut(side))
+  claim tells_titles(result, comparison.cut(side))
 
   (cut, other) = (comparison.cut(side), comparison.cut(side.other()))
   in_order = story_order.shots_in_order(comparison, side)
@@ -58,6 +59,33 @@ pub spec fn agree(kind: Kind, class: Class) -> Bool {
     :repeated(_) => kind is :recap | :preview | :titles
     :unmatched => kind == :unique
   }
+}
+
+// A passage of titles has nothing else in it, and no other passage has any.
+pub spec fn tells_titles(passages: [Passage], cut: Cut) -> Bool {
+  every passage in passages {
+    every shot in passage.shots.from..passage.shots.to {
+      (passage.kind == :titles) == is_titles(cut, shot)
+    }
+  }
+}
+
+// The shot repeats footage that's in most of the episodes, and in at least four.
+spec fn is_titles(cut: Cut, shot: Int) -> Bool {
+  some(:repeated(twin)) = cut.classes.get(shot) else return false
+  showing = 1 + cut.edition.episodes.count(episode => brings_back(cut, episode, twin.there.from))
+  showing >= 4 and 2 * showing > cut.edition.episodes.size
+}
+
+// The episode has a repeat of this shot, which is in another.
+spec fn brings_back(cut: Cut, episode: Episode, source: Int) -> Bool {
+  not is_in(cut, episode, source) and any shot in 0..cut.classes.size {
+    is_in(cut, episode, shot) and cut.classes[shot] is :repeated(twin) and twin.there.has(source)
+  }
+}
+
+spec fn is_in(cut: Cut, episode: Episode, shot: Int) -> Bool {
+  cut.edition.cuts.get(shot) is some(start) and episode.start <= start < episode.end
 }
 
 spec fn is_of_one_class(cut: Cut, from: Int, to: Int) -> Bool {
