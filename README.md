@@ -41,6 +41,7 @@ The matcher only proposes. A small type, `Comparison`, records its proposals and
 - **A match is mutual.** The two sides point to each other and to nothing else, and their lengths agree to within 12% plus 0.25 s. A matched moment is translated to the point that's just as far through its counterpart.
 - **A moment in an unmatched shot is reported as missing,** and is never given a time. Its neighbors are the nearest matched moments before and after it, and one is left out only if nothing on that side is matched.
 - **A shot that's classed as a repeat points to an original,** which has no repeat in it. Either may be a stretch of several shots, and their lengths agree as a match's do, to within 12% plus 0.25 s. All of that stretch's shots are repeats of the same original, so a match takes all of them or none. A moment in the repeat points to the one that's just as far through the original, is translated by way of it, and is never part of the time that's counted as missing or new.
+- **A repeat is called titles or credits just if its footage is found in most of the episodes,** and in at least four. That goes shot by shot, and several showings in one episode count once. Finding the showings is only tested.
 - **What's missing adds up.** The list of what one edition lacks has a row for each unmatched passage, and their lengths add up to the unmatched time. The guide's figure for an episode is the unmatched time in that episode.
 - **The guide's advice on catching up is enough, and no more than you need.** Every matched moment in that episode of theirs, or an earlier one, is translated to the episode that it names or an earlier one. That leaves out just two things: the last quarter of a second of each shot, and shots that are said to have moved and are in their titles or credits, or within two shots of those. A scene that moved is never left out because it's recapped. The episode that it names has such a moment, and it names none only if there's no such moment so far.
 - **A typed time that can be read is accepted exactly when the edition has that episode and time.** It names a moment in that same second, or that exact moment if a fraction was typed.
@@ -52,7 +53,7 @@ These are **only tested**:
 - **Finding the matches and the recaps.** The tests mark the matcher against invented series whose true edits are known. It gets every shot of the supplied series right, but that one was picked for it. In one trial of 200 such series, it typically gave a wrong answer for 10 of about 25,000 shots, and at worst for 64. With their cuts timed to a tenth, it was 22 and 272, of which 4 and 24 were wrongly left unmatched. With each of the recut's episodes sped up by its own 0 to 4%, it was typically 11 and at worst 161, or 173 and 297 if timed to a tenth, mostly in the seven shots of credits. It hasn't been tried on a real series.
 - **The rules below for shots that one list divides,** on short lists and on the whole supplied series. There a shot is divided in each episode: beside its ends, in its titles or credits, in a recap, or in a scene that's recalled. Away from the limits below, that spoils no answer, except that a shot where two repeats meet may be taken for part of the other.
 - That a recap's original is its earlier showing, and a preview's its later one. The claims would let a repeat point either way. The tests draw titles, recaps, flashbacks, previews and credits in any mix, with each episode at its own speed, and previews from the very start of an episode. With three clips from anywhere in the next episode, a full-length series typically has 15 wrong answers. With previews of only one clip, a full-length series typically has 35 wrong answers.
-- Which repeats are titles or credits, which scenes are said to have moved, and that a passage goes on for as long as it can, which decides the number of places that you lack.
+- Which scenes are said to have moved, and that a passage goes on for as long as it can, which decides the number of places that you lack.
 - The guide's "In yours" column, and the times that are written in the lists.
 - Reading the lists and the typed time, and all that the page shows: its words, tables, ribbons and gestures.
 
@@ -77,7 +78,7 @@ In one trial of 100 invented series, with one shot in fifty divided at random in
 
 ## What lengths can't tell
 
-- A shot at the edge of a cut or a recap can fit the wrong partner by chance, so an edge may be off by a shot or two.
+- A shot at the edge of a cut or a recap can fit the wrong partner by chance, so an edge may be off by a shot or two. Beside the titles, such a shot is listed as a recap of its own.
 - A recap's clip needs about three shots in a row if it opens an episode and recalls the one before, and about six otherwise. If the cuts are timed to a tenth, it may need one or two more. A shorter clip stays unmatched, and so counts as new.
 - A repeat may play up to 12% faster or slower than its original, and then needs one shot more: four in a row in such an opening, and about seven otherwise. If the cuts are timed to a tenth, it needs about six and nine. Short credits can fall below that, so that several showings count as new, and the rest point to one of those.
 - About one time in a hundred, a few shots of a new scene that opens an episode are taken for a recap by chance.

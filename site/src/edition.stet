@@ -116,6 +116,16 @@ pub fn Edition.episode_at(self, time: Int) -> Episode {
 
 pub fn Edition.episode_of(self, shot: Int) -> Episode { @episode_at(@cuts[shot]) }
 
+pub fn Edition.shots_in(self, episode: Episode) -> Span {
+  claim if @episodes.has(episode) {
+    every shot in 0..@shot_count() {
+      result.has(shot) == (episode.start <= @cuts[shot] < episode.end)
+    }
+  }
+
+  Span { from: @shot_at(episode.start), to: @shot_at(episode.end - 1) + 1 }
+}
+
 pub fn Edition.starts_episode(self, shot: Int) -> Bool { @episode_of(shot).start == @cuts[shot] }
 
 pub fn Edition.stamp_at(self, time: Int) -> Stamp {

@@ -24,9 +24,9 @@ pub fn of(comparison: Comparison, side: Side) -> List<Passage> {
 
   (cut, other) = (comparison.cut(side), comparison.cut(side.other()))
   in_order = story_order.shots_in_order(comparison, side)
-  repeats = count_repeats(cut)
-  stretches(cut, other)
-    .map(shots => Passage { shots, kind: kind_of(cut, shots, in_order, repeats) })
+  titles = titles_in(cut)
+  stretches(cut, other, titles)
+    .map(shots => Passage { shots, kind: kind_of(cut, shots, in_order, titles) })
 }
 
 // Every shot is in exactly one passage, whose kind agrees with the shot's class. A passage is
@@ -80,8 +80,12 @@ spec fn is_titles(cut: Cut, shot: Int) -> Bool {
 // The episode has a repeat of this shot, which is in another.
 spec fn brings_back(cut: Cut, episode: Episode, source: Int) -> Bool {
   not is_in(cut, episode, source) and any shot in 0..cut.classes.size {
-    is_in(cut, episode, shot) and cut.classes[shot] is :repeated(twin) and twin.there.has(source)
+    is_in(cut, episode, shot) and is_repeat_of(cut, shot, source)
   }
+}
+
+spec fn is_repeat_of(cut: Cut, shot: Int, source: Int) -> Bool {
+  cut.classes.get(shot) is some(:repeated(twin)) and twin.there.has(source)
 }
 
 spec fn is_in(cut: Cut, episode: Episode, shot: Int) -> Bool {
@@ -127,9 +131,13 @@ pub spec fn is_in_one_episode(cut: Cut, shots: Span) -> Bool {
   }
 }
 
-fn stretches(cut: Cut, other: Cut) -> List<Span> {
+fn stretches(cut: Cut, other: Cut, titles: [Bool]) -> List<Span> {
+  proved require titles.size == cut.classes.size
   claim is_tiling(result, cut.classes.size)
   claim every span in result { is_unbroken(cut, span) and is_in_one_episode(cut, span) }
+  claim every span in result {
+    every shot in span.from..span.to { titles[shot] == titles[span.from] }
+  }
 
   var spans = List<Span>(), from = 0
   for shot in 1..cut.classes.size {
@@ -139,7 +147,7 @@ fn stretches(cut: Cut, other: Cut) -> List<Span> {
     // The spans so far cover everything before the one that's still growing.
     invariant if spans.is_empty() { from == 0 } else { is_tiling(spans, from) }
 
-    if not plays_on(cut, other, shot) {
+    if not plays_on(cut, other, shot) or titles[shot] != titles[from] {
       spans.push(Span { from, to: shot })
       from = shot
     }
@@ -161,23 +169,74 @@ fn plays_on(cut: Cut, other: Cut, shot: Int) -> Bool {
   }
 }
 
-// How many times each shot is repeated.
+// For each shot, whether it's in a repeat of the titles or the credits.
+fn titles_in(cut: Cut) -> List<Bool> {
+  claim result.size == cut.classes.size
+  claim every shot, answer in result { answer == is_titles(cut, shot) }
+
+  repeats = count_repeats(cut)
+  fewest = max(3, cut.edition.episodes.size / 2)
+  cut.classes.map(class => class is :repeated(twin) and repeats[twin.there.from] >= fewest)
+}
+
+// How many other episodes repeat each shot.
 fn count_repeats(cut: Cut) -> List<Int> {
+  claim result.size == cut.classes.size
+  claim every source, count in result {
+    count == cut.edition.episodes.count(episode => brings_back(cut, episode, source))
+  }
+
   var counts = List.filled(cut.classes.size, 0)
-  for shot, class in cut.classes {
-    if class is :repeated(twin) and shot == twin.here.from {
-      for source in twin.there.from..twin.there.to { counts[source] += 1 }
+  for i, episode in cut.edition.episodes {
+    invariant counts.size == cut.classes.size and every source, count in counts {
+      count == cut.edition.episodes[..i].count(earlier => brings_back(cut, earlier, source))
+    }
+
+    sources = brought_back(cut, episode)
+    spec before = counts
+    for source in sources {
+      invariant counts.size == before.size and every other, count in counts {
+        count == before[other] + if sources.has(other) and not _rest.has(other) { 1 } else { 0 }
+      }
+
+      counts[source] += 1
     }
   }
 
   counts
 }
 
-fn kind_of(cut: Cut, shots: Span, in_order: [Bool], repeats: [Int]) -> Kind {
+fn brought_back(cut: Cut, episode: Episode) -> Set<Int> {
+  proved require cut.edition.episodes.has(episode)
+  claim every source: Int { result.has(source) == brings_back(cut, episode, source) }
+
+  shots = cut.edition.shots_in(episode)
+  var sources = Set<Int>()
+  for shot in shots.from..shots.to {
+    invariant every source: Int {
+      sources.has(source) == any earlier in shots.from..shot { is_repeat_of(cut, earlier, source) }
+    }
+
+    :repeated(twin) = cut.classes[shot] else continue
+    spec before = sources
+    for source in twin.there.from..twin.there.to {
+      invariant every other: Int {
+        sources.has(other) == (before.has(other) or twin.there.from <= other < source)
+      }
+
+      sources.add(source)
+    }
+  }
+
+  sources.retain(source => not shots.has(source))
+  sources
+}
+
+fn kind_of(cut: Cut, shots: Span, in_order: [Bool], titles: [Bool]) -> Kind {
   middle = shots.middle()
   match cut.classes[middle] {
     :matched(_) => if in_order[middle] { :shared } else { :moved }
-    :repeated(twin) if repeats[twin.there.from] >= max(3, cut.edition.episodes.size / 2) => :titles
+    :repeated(_) if titles[middle] => :titles
     :repeated(twin) => if twin.there.from < middle { :recap } else { :preview }
     :unmatched => :unique
   }

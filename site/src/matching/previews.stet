@@ -7,7 +7,7 @@ import ../clock
 import ../comparison { Comparison, Cut, Side }
 import ../edition { Edition, Span }
 import ./clips { Clip }
-import ./repeats { edge, shots_in }
+import ./repeats { edge }
 import ./rhythm { Area, Rhythm }
 import ./scan
 
@@ -103,7 +103,7 @@ fn lead_of(edition: Edition, shots: Rhythm, fresh: Rhythm, story: Rhythm, clip: 
   if lead.size() == 0 { return :nothing }
   if fresh.total(lead) >= F64(lead_in) { return :whole_lead_in }
 
-  previous = shots_in(edition, edition.episode_of(clip.area.there.middle()))
+  previous = edition.shots_in(edition.episode_of(clip.area.there.middle()))
   is_doubtful = lead.to < clip.area.here.from
     or story.count_in(lead) == 0
     or ends_with_recaps(fresh, shots, Area { here: lead, there: previous }, clip.stretch)
@@ -190,7 +190,7 @@ fn is_in_opening(edition: Edition, shots: Span) -> Bool {
 
 // The shots that come before these in their episode.
 fn shots_before(edition: Edition, shots: Span) -> Span {
-  Span { ..shots_in(edition, edition.episode_of(shots.from)), to: shots.from }
+  Span { ..edition.shots_in(edition.episode_of(shots.from)), to: shots.from }
 }
 
 // Keeps the guesses that hold, in a comparison that was made as if they all did.

@@ -77,7 +77,7 @@ fn mark_cliffhangers(edit comparison: Comparison, side: Side, all: Rhythm) {
   shots = unmatched(cut, all)
   var found = List<Clip>()
   for i in 1..cut.edition.episodes.size {
-    story = shots.trimmed(shots_in(cut.edition, cut.edition.episodes[i - 1]))
+    story = shots.trimmed(cut.edition.shots_in(cut.edition.episodes[i - 1]))
     ending = Span { ..story, from: max(story.from, story.to - most_ending_shots) }
     area = Area { here: opening_of(cut.edition, cut.edition.episodes[i]), there: ending }
     clip = best_clip(shots, shots, area) else continue
@@ -99,7 +99,7 @@ pub fn mark_short(edit comparison: Comparison, side: Side) {
   var found = List<Clip>()
   for i in 1..cut.edition.episodes.size {
     (previous, episode) = (cut.edition.episodes[i - 1], cut.edition.episodes[i])
-    area = Area { here: opening_of(cut.edition, episode), there: shots_in(cut.edition, previous) }
+    area = Area { here: opening_of(cut.edition, episode), there: cut.edition.shots_in(previous) }
     find_clips(leftovers, originals, area, edit found)
   }
 
@@ -133,12 +133,8 @@ pub fn recap_margin(is_whole: Bool) -> F64 {
 }
 
 fn opening_of(edition: Edition, episode: Episode) -> Span {
-  shots = shots_in(edition, Episode { ..episode, end: min(episode.end, episode.start + edge) })
+  shots = edition.shots_in(Episode { ..episode, end: min(episode.end, episode.start + edge) })
   Span { ..shots, to: min(shots.to, shots.from + most_opening_shots) }
-}
-
-pub fn shots_in(edition: Edition, episode: Episode) -> Span {
-  Span { from: edition.shot_at(episode.start), to: edition.shot_at(episode.end - 1) + 1 }
 }
 
 // The unmatched shots that a divided shot has cut off from the repeat beside them.
