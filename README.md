@@ -9,14 +9,9 @@ It's written in Stet, whose pages are experimental. It has been tried only in Ch
     stet prove
     stet release        # writes the site to site/dist
 
-## Open questions
+## An open question
 
-In each of these, the page falls short of the spec's words, and mending it needs a rule that's the owner's to choose.
-
-1. **Should part of a shot count as that shot?** A shot that's shortened, or split between two episodes with titles or a recap between its halves, is wholly missing from one edition and new in the other. So a recap's first and last shots are new if it starts or stops inside them. Matching the part would mean guessing which end was kept.
-2. **Should a divided shot at the edge of a cut be matched?** It's now reported as missing, with any shot or two between it and the cut. A rule for it would go by one length alone, and so sometimes report cut footage as found.
-3. **Should a lone shot be believed?** Where each edition has a different scene in the same place, about one time in fifty a shot or two in the middle is matched by chance, and a missing moment is given a time. Asking for more evidence would lose some of the shots that survive a heavy trim.
-4. **Should anything short that opens an episode be taken for a recap?** Clips of one or two shots now count as new. Taking them all for recaps would hide a short scene that's really new.
+**If both editions open an episode alike, is an early clip a preview's or a cliffhanger?** Lengths can't always tell. The page takes it for a preview's after new footage, and for a cliffhanger straight after titles or recaps. So a cliffhanger that follows a cold open in both editions, and touches a preview, is answered the wrong way round.
 
 ## Using it
 
@@ -43,7 +38,7 @@ The matcher only proposes. A small type, `Comparison`, records its proposals and
 - **A shot that's classed as a repeat points to an original,** which has no repeat in it. Either may be a stretch of several shots, and their lengths agree as a match's do, to within 12% plus 0.25 s. All of that stretch's shots are repeats of the same original, so a match takes all of them or none. A moment in the repeat points to the one that's just as far through the original, is translated by way of it, and is never part of the time that's counted as missing or new.
 - **A repeat is called titles or credits just if its footage is found in most of the episodes,** and in at least four. That goes shot by shot, and several showings in one episode count once. Finding the showings is only tested.
 - **What's missing adds up.** The list of what one edition lacks has a row for each unmatched passage, and their lengths add up to the unmatched time. The guide's figure for an episode is the unmatched time in that episode.
-- **The guide's advice on catching up is enough, and no more than you need.** Every matched moment in that episode of theirs, or an earlier one, is translated to the episode that it names or an earlier one. That leaves out just two things: the last quarter of a second of each shot, and shots that are said to have moved and are in their titles or credits, or within two shots of those. A scene that moved is never left out because it's recapped. The episode that it names has such a moment, and it names none only if there's no such moment so far.
+- **The guide's advice on catching up is enough, and no more than you need.** Every matched moment in that episode of theirs, or an earlier one, is translated to the episode that it names or an earlier one. That leaves out just two things: the last quarter of a second of each shot, and shots that are said to have moved and are in their titles or credits, or within two shots of those. So a scene that moved is waited for, even if it's recapped. The episode that it names has such a moment, and it names none only if there's no such moment so far.
 - **A typed time that can be read is accepted exactly when the edition has that episode and time.** It names a moment in that same second, or that exact moment if a fraction was typed.
 
 The proofs start from the lengths and the time once they've been read, and stop at the values that the page is handed. They'd all hold for a matcher that found nothing. They say nothing of a call that panics, and that a moment lies inside its edition is **checked at run time**.
@@ -52,7 +47,7 @@ These are **only tested**:
 
 - **Finding the matches and the recaps.** The tests mark the matcher against invented series whose true edits are known. It gets every shot of the supplied series right, but that one was picked for it. In one trial of 200 such series, it typically gave a wrong answer for 10 of about 25,000 shots, and at worst for 64. With their cuts timed to a tenth, it was 22 and 272, of which 4 and 24 were wrongly left unmatched. With each of the recut's episodes sped up by its own 0 to 4%, it was typically 11 and at worst 161, or 173 and 297 if timed to a tenth, mostly in the seven shots of credits. It hasn't been tried on a real series.
 - **The rules below for shots that one list divides,** on short lists and on the whole supplied series. There a shot is divided in each episode: beside its ends, in its titles or credits, in a recap, or in a scene that's recalled. Away from the limits below, that spoils no answer, except that a shot where two repeats meet may be taken for part of the other.
-- That a recap's original is its earlier showing, and a preview's its later one. The claims would let a repeat point either way. The tests draw titles, recaps, flashbacks, previews and credits in any mix, with each episode at its own speed, and previews from the very start of an episode. With three clips from anywhere in the next episode, a full-length series typically has 15 wrong answers. With previews of only one clip, a full-length series typically has 35 wrong answers.
+- That a recap's original is its earlier showing, and a preview's its later one. The claims would let a repeat point either way. The tests draw titles, recaps, flashbacks, previews and credits in any mix, with each episode at its own speed, and previews from the very start of an episode. With three clips from anywhere in the next episode, a full-length series typically has 15 wrong answers. With only one clip, it typically has 35.
 - Which scenes are said to have moved, and that a passage goes on for as long as it can, which decides the number of places that you lack.
 - The guide's "In yours" column, and the times that are written in the lists.
 - Reading the lists and the typed time, and all that the page shows: its words, tables, ribbons and gestures.
@@ -79,14 +74,17 @@ In one trial of 100 invented series, with one shot in fifty divided at random in
 ## What lengths can't tell
 
 - A shot at the edge of a cut or a recap can fit the wrong partner by chance, so an edge may be off by a shot or two. Beside the titles, such a shot is listed as a recap of its own.
-- A recap's clip needs about three shots in a row if it opens an episode and recalls the one before, and about six otherwise. If the cuts are timed to a tenth, it may need one or two more. A shorter clip stays unmatched, and so counts as new.
+- A recap's clip needs about three shots in a row if it opens an episode and recalls the one before, and about six otherwise. If the cuts are timed to a tenth, it may need one or two more. A shorter clip, such as one of one or two shots, stays unmatched, and so counts as new.
 - A repeat may play up to 12% faster or slower than its original, and then needs one shot more: four in a row in such an opening, and about seven otherwise. If the cuts are timed to a tenth, it needs about six and nine. Short credits can fall below that, so that several showings count as new, and the rest point to one of those.
 - About one time in a hundred, a few shots of a new scene that opens an episode are taken for a recap by chance.
-- A shot that was shortened by more than a quarter of a second is unmatched in both editions. So is one that's split between two episodes, if titles or a recap come between its halves.
+- A shot that was shortened by more than a quarter of a second is unmatched in both editions. So is one that's split between two episodes, if titles or a recap come between its halves. A recap's first and last shots are likewise new, if it starts or stops inside them.
+- A lone shot is believed. Where each edition has a different scene in the same place, about one time in fifty a shot or two in the middle is matched by chance, and a missing moment is given a time.
 - Where the cuts are timed to a tenth, a scene of a dozen shots that stands alone can be rounded past recognition, though that happened in only 16 of 2,300,000 drawn recuts.
 - An ending that touches a preview, and is shown again as a flashback in the next episode, looks like one of the preview's clips. It's taken for one if the other edition lacks it, or has the same preview and flashback.
-- A preview's clip that opens the next episode's story, after nothing but titles and recaps, looks just like a cliffhanger. It's taken for one, so the preview has the original. So is an early clip if the other edition lacks it or the shot before it, or if the only shot or two before it happen to last as long as those before its first showing.
-- If both editions have the same opening, a cliffhanger that touches a preview looks like one of its early clips. It's taken for one if it comes straight after something new to that edition, such as a cold open, or a recap's clip of a shot or two that isn't recognized. The other way round, an early clip is taken for a recap if both have it and it comes straight after the titles or a recap, or if the preview's only other clip is a cliffhanger, or is from within eight shots of it.
+- A preview's clip that opens the next episode's story, after nothing but titles and recaps, looks just like a cliffhanger. It's taken for one, so the preview is its original. The same goes for an early clip if the other edition lacks it or the shot just before it, or if the story's first shot or two happen to fit those before the clip in the preview.
+- If the other edition also shows an early clip twice, it says less:
+  - A cliffhanger that touches a preview is taken for one of its clips, if it comes straight after a cold open that both editions have, or after recap clips of a shot or two that aren't recognized.
+  - A preview's early clip is taken for a recap if it comes straight after the titles or a recap, or after shots that happen to look like one. So is one whose only companion is a cliffhanger, or a clip from within eight shots of it.
 - Shots that are all the same length match nothing.
 
 Where the brief is silent, the page decides these:
