@@ -132,8 +132,8 @@ test "a scene keeps its first shots, though they look like others at another spe
   expect wrong_in_recut(each(8473, 13_600, 14_586, 34_083, 59_344, 79_959, 81_925, 94_432)) == []
 }
 
-// Of the first 2,300,000 draws, 56 meet one of the limits in README.md. So chance would spoil two
-// of ten about once in 35 million runs, and a failure here is real.
+// Of the first 1,000,000 draws, 29 meet one of the limits in README.md. So chance would spoil two
+// of ten about once in 26 million runs, and a failure here is real.
 test "no two of any ten such recuts have a wrong answer" (batch: u32) {
   seeds = List.filled_by(10, i => 10 * Int(batch) + i)
   expect seeds.filter(seed => not wrong_in_recut(seed).is_empty()).size < 2
