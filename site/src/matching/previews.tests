@@ -103,3 +103,9 @@ test "a flashback to an ending stays one, though it comes just after the story o
   expect outline("1-300", "1-100 151-158 201-208 | 101-103 93-100 104-300")
     == "100 shared, 16 preview, 3 shared, 8 recap, 197 shared"
 }
+
+test "so it does if both editions have it, and only one has the preview that it touches" {
+  flashback = "| 101-110 93-100 111-300"
+  expect outline("1-100 {flashback}", "1-100 151-158 201-208 {flashback}")
+    == "100 shared, 16 preview, 10 shared, 8 recap, 190 shared"
+}

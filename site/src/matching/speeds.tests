@@ -16,6 +16,11 @@ test "a recap may be as much faster or slower as an edition may, and no more" {
   expect outline("1-200", "1-100 | 41-60×{factor} 101-200") == "100 shared, 20 {kind}, 100 shared"
 }
 
+test "its last shot is part of it, though rounding leaves that a fifth of a second out" {
+  expect outline("1-200", "1-100 | 41-59×0.95 60×0.978 101-200")
+    == "100 shared, 20 recap, 100 shared"
+}
+
 test "each showing of the titles may have its own speed" {
   plan = "501-510 1-50 | 501-510×0.95 51-100 | 501-510×1.1 101-150 | 501-510×0.95 151-200"
   expect outline("1-200", plan)
