@@ -71,6 +71,17 @@ These rules have limits:
 
 In one trial of 100 invented series, with one shot in fifty divided at random in both lists, typically 61 of about 25,000 shots were wrongly left unmatched, and at worst 126.
 
+## Shots that are only partly there
+
+A recut shortens shots, and ends episodes and clips in mid-shot. These rules apply last, in order and in either edition, to the shots that are still unmatched. Lengths are compared at the speed of the footage around them, to a quarter of a second. A *gap* lies between the same two matches in both editions, less any repeats at its ends.
+
+1. **A split shot.** If a gap is one shot in one list, and the other's first and last shots there are in different episodes and add up to it, each is matched to its part. If an episode stops inside a shot, and the next recaps up to it and shows it whole, the earlier piece is a preview of its start.
+2. **A clip's ends.** Where just one or two unmatched shots stand together in an episode, one that touches a recap's or preview's clip joins it, if it's shorter than the original's shot there. It repeats the part nearest the clip. If it fits two clips, the earlier takes it. Titles and credits take none.
+3. **Shortened shots.** If a gap has as many shots in each list, eight at most, and one edition's are never the longer, they're matched in order. A shorter shot is the start of its partner.
+4. **A cut's edges.** Otherwise, if one list has at most eight shots in a gap, those at each end that agree with the other's, whole or divided in two or three, are set aside. All are matched if what remains of that list is nothing, fits rule 3, or is one or two shots against more. Of two, the first must fit as the start of the other's first, and the second as the end of its last. A lone one may be either, preferably the start.
+
+A shot that's partly shared counts once, as matched. A moment in its shared part is translated, and one in its *remainder* is missing. A remainder that touches an unmatched shot belongs to that place, and any other is a *trim*. The heading counts places and trims, and each edition's trims have a list of their own. Trims are part of the time that you lack, and don't alter the reported speed.
+
 ## What lengths can't tell
 
 - A shot at the edge of a cut or a recap can fit the wrong partner by chance, so an edge may be off by a shot or two. Beside the titles, such a shot is listed as a recap of its own.
