@@ -20,7 +20,7 @@ pub type Analysis {
   claim passages.tells_titles(@my_passages, @comparison.mine)
 
 pub fn Analysis.new(take theirs: Edition, take mine: Edition) -> Analysis {
-  claim result.edition(:theirs) == theirs and result.edition(:mine) == mine
+  claim result.cut(:theirs).listed == theirs and result.cut(:mine).listed == mine
 
   comparison = matcher.compare(theirs, mine)
   Analysis {
@@ -75,7 +75,7 @@ pub fn Analysis.scene_name(self, side: Side, shot: Int) -> Text? {
   middle = @middle_of(side, Span.single(shot)).time
   original = cut.edition.shot_at(lookup.original_of(cut, middle) else middle)
   if cut.edition.scene_name(original) is some(name) { return name }
-  :matched(twin) = cut.classes[original] else return none
+  :matched(twin) = cut.class_of(cut.listed_shot(original)) else return none
   @edition(side.other()).scene_name(twin.there.from)
 }
 

@@ -1,6 +1,6 @@
 // The class of every shot in both editions. The matcher only proposes classes. They're recorded
 // here, where anything that would break a rule is refused.
-import ./edition { Edition, Span }
+import ./edition { Edition, Span, is_division_of }
 
 // How far two lists can disagree about the same footage. Each may have rounded both of its ends to
 // a tenth of a second, which comes to over 0.2 s when one edition is sped up.
@@ -31,23 +31,30 @@ pub type Class =
   | repeated(Twin)  // `there` is the original, in its own edition.
   | unmatched
 
+// Where only part of a shot is shared or repeated, `edition` divides it into *pieces*, just as a
+// list might have. Each piece is then numbered and classed like any other shot. So whatever counts
+// shots for a viewer goes by `listed`, which is the edition as it was given.
 pub type Cut {
+  pub readonly listed: Edition,
   pub readonly edition: Edition,
   pub readonly classes: List<Class>,
   pub readonly is_source: List<Bool>,  // Whether a repeat has ever pointed to each shot.
 }
+  claim is_division_of(@edition, @listed)
   // Every shot has exactly one class.
   claim @classes.size == @edition.shot_count() and @is_source.size == @classes.size
   claim every class in @classes {
     if class is :matched(twin) { twin.there.from < twin.there.to }
   }
   // A repeat's shots all point to the same original, which has no repeat in it, and lasts as long,
-  // give or take a slight change of speed.
+  // give or take a slight change of speed. A listed shot is never just partly a repeat.
   claim every shot, class in @classes {
     if class is :repeated(twin) {
       twin.here.has(shot)
         and is_inside(twin.here, @classes.size)
         and is_inside(twin.there, @classes.size)
+        and @listed.cuts.has(@edition.cuts[twin.here.from])
+        and @listed.cuts.has(@edition.cuts[twin.here.to])
         and could_be_same(@edition.length_of(twin.here), @edition.length_of(twin.there))
         and (every piece in twin.here.from..twin.here.to { @classes[piece] == class })
         and every source in twin.there.from..twin.there.to {
@@ -86,23 +93,73 @@ pub fn could_be_same(a: Int, b: Int) -> Bool {
 
 // Starts with every shot unmatched.
 pub fn Comparison.new(take theirs: Edition, take mine: Edition) -> Comparison {
+  claim result.theirs.listed == theirs and result.mine.listed == mine
   claim result.theirs.edition == theirs and result.mine.edition == mine
   claim is_untouched(result.theirs) and is_untouched(result.mine)
 
-  Comparison { theirs: Cut(theirs), mine: Cut(mine) }
+  Comparison { theirs: Cut(theirs, theirs), mine: Cut(mine, mine) }
+}
+
+// Starts again with every shot unmatched, and divided at any of these times that are inside it.
+pub fn Comparison.in_pieces(self, their_times: [Int], my_times: [Int]) -> Comparison {
+  claim result.theirs.listed == @theirs.listed and result.mine.listed == @mine.listed
+  claim is_untouched(result.theirs) and is_untouched(result.mine)
+
+  Comparison {
+    theirs: Cut(@theirs.listed, @theirs.listed.divided_at(their_times)),
+    mine: Cut(@mine.listed, @mine.listed.divided_at(my_times)),
+  }
 }
 
 spec fn is_untouched(cut: Cut) -> Bool {
   every shot, class in cut.classes { class == :unmatched and not cut.is_source[shot] }
 }
 
-fn Cut.new(take edition: Edition) -> Cut {
+fn Cut.new(take listed: Edition, take edition: Edition) -> Cut {
+  proved require is_division_of(edition, listed)
+
   count = edition.shot_count()
   Cut {
+    listed,
     edition,
     classes: List.filled(count, Class.unmatched),
     is_source: List.filled(count, false),
   }
+}
+
+pub fn Cut.pieces_of(self, listed_shot: Int) -> Span {
+  @edition.shots_during(@listed.period_of(Span.single(listed_shot)))
+}
+
+pub fn Cut.listed_shot(self, piece: Int) -> Int { @listed.shot_at(@edition.cuts[piece]) }
+
+// A listed shot is matched if any of it is, and then this is the class of its first such piece.
+pub fn Cut.class_of(self, listed_shot: Int) -> Class {
+  require 0 <= listed_shot < @listed.shot_count()
+  claim (result is :matched(_)) == has_a_match(self, listed_shot)
+  claim (result == :unmatched) == is_all_unmatched(self, listed_shot)
+
+  pieces = @pieces_of(listed_shot)
+  @classes[pieces.from..pieces.to].first_where(class => class is :matched(_))
+    else @classes[pieces.from]
+}
+
+pub spec fn has_a_match(cut: Cut, listed_shot: Int) -> Bool {
+  any piece, class in cut.classes {
+    is_piece_of(cut, piece, listed_shot) and class is :matched(_)
+  }
+}
+
+pub spec fn is_all_unmatched(cut: Cut, listed_shot: Int) -> Bool {
+  every piece, class in cut.classes {
+    if is_piece_of(cut, piece, listed_shot) { class == :unmatched }
+  }
+}
+
+spec fn is_piece_of(cut: Cut, piece: Int, listed_shot: Int) -> Bool {
+  0 <= piece < cut.classes.size
+    and 0 <= listed_shot < cut.listed.shot_count()
+    and cut.listed.cuts[listed_shot] <= cut.edition.cuts[piece] < cut.listed.cuts[listed_shot + 1]
 }
 
 pub fn Comparison.cut(self, side: Side) -> read Cut {
@@ -139,9 +196,11 @@ pub fn Comparison.pair(edit self, theirs: Span, mine: Span) -> ignorable Bool {
 
 // These shots now have this class, and the other shots and the edition are as they were.
 spec fn is_reclassed(before: Cut, after: Cut, shots: Span, class: Class) -> Bool {
-  after.edition == before.edition and every shot, now in after.classes {
-    now == if shots.has(shot) { class } else { before.classes[shot] }
-  }
+  after.listed == before.listed
+    and after.edition == before.edition
+    and every shot, now in after.classes {
+      now == if shots.has(shot) { class } else { before.classes[shot] }
+    }
 }
 
 // None of the shots is matched, and any repeat among them is there in full.
@@ -195,11 +254,13 @@ pub fn Cut.with_repeats(take self, repeats: [(Span, Span)]) -> Cut {
   self
 }
 
-// The shots are unmatched and aren't anything's original. The source is somewhere else, has no
-// repeat in it, and lasts about as long.
+// The shots are whole and unmatched, and aren't anything's original. The source is somewhere else,
+// has no repeat in it, and lasts about as long.
 spec fn is_sound_repeat(cut: Cut, shots: Span, source: Span) -> Bool {
   is_inside(shots, cut.classes.size)
     and is_inside(source, cut.classes.size)
+    and cut.listed.cuts.has(cut.edition.cuts[shots.from])
+    and cut.listed.cuts.has(cut.edition.cuts[shots.to])
     and (every shot in shots.from..shots.to {
       cut.classes[shot] == :unmatched and not cut.is_source[shot] and not source.has(shot)
     })
@@ -210,6 +271,8 @@ spec fn is_sound_repeat(cut: Cut, shots: Span, source: Span) -> Bool {
 fn Cut.repeat(edit self, shots: Span, source: Span) -> Bool {
   is_sound = is_inside(shots, @classes.size)
     and is_inside(source, @classes.size)
+    and @listed.has_cut(@edition.cuts[shots.from])
+    and @listed.has_cut(@edition.cuts[shots.to])
     and (shots.to <= source.from or source.to <= shots.from)
     and @classes[shots.from..shots.to].all(class => class == :unmatched)
     and not @is_source[shots.from..shots.to].has(true)

@@ -59,3 +59,9 @@ test "a repeat of several shots is paired as a whole, or not at all" {
   expect not comparison.pair(Span.single(2), Span.single(1))
   expect comparison.pair(pieces, Span { from: 0, to: 2 })
 }
+
+test "a piece of a shot can be an original, but not a repeat" {
+  var comparison = Comparison(shot_list.read("9 4"), shot_list.read("1")).in_pieces([5000], [])
+  expect not comparison.repeat(:theirs, Span.single(1), Span.single(2))
+  expect comparison.repeat(:theirs, Span.single(2), Span.single(1))
+}

@@ -17,6 +17,11 @@ pub fn Span.middle(self) -> Int { (@from + @to) / 2 }
 
 pub fn Span.has(self, shot: Int) -> Bool { @from <= shot < @to }
 
+// The time from `start` up to, but not including, `end`.
+pub data Period { start: Int, end: Int }
+
+pub fn Period.length(self) -> Int { @end - @start }
+
 pub data Stamp { episode: Int, offset: Int }
 
 pub fn Stamp.text(self) -> Text { "Ep {@episode} · {clock.text(@offset)}" }
@@ -92,6 +97,29 @@ fn add_cuts(edit cuts: List<Int>, lengths: [Length]) {
   for length in lengths { cuts.push(cuts[cuts.size - 1] + length) }
 }
 
+// The same edition, as if its list had also cut at each of these times.
+pub fn Edition.divided_at(self, times: [Int]) -> Edition {
+  claim is_division_of(result, self)
+
+  var cuts: List<Int> = [0]
+  for time in (@cuts + times).sorted() {
+    if cuts[cuts.size - 1] < time <= @length() { cuts.push(time) }
+  }
+
+  scenes = @scenes.map(scene => {
+    from = cuts.partition_point(cut => cut < @cuts[scene.shots.from])
+    to = cuts.partition_point(cut => cut < @cuts[scene.shots.to])
+    Scene { ..scene, shots: Span { from, to } }
+  })
+
+  Edition { cuts, episodes: @episodes, scenes }
+}
+
+// It has the same episodes as `whole`, and all of its cuts.
+pub spec fn is_division_of(divided: Edition, whole: Edition) -> Bool {
+  divided.episodes == whole.episodes and every cut in whole.cuts { divided.cuts.has(cut) }
+}
+
 pub fn Edition.shot_count(self) -> Int { @cuts.size - 1 }
 
 pub fn Edition.length(self) -> Int { @cuts[@cuts.size - 1] }
@@ -99,6 +127,21 @@ pub fn Edition.length(self) -> Int { @cuts[@cuts.size - 1] }
 pub fn Edition.shot_length(self, shot: Int) -> Int { @cuts[shot + 1] - @cuts[shot] }
 
 pub fn Edition.length_of(self, shots: Span) -> Int { @cuts[shots.to] - @cuts[shots.from] }
+
+pub fn Edition.period_of(self, shots: Span) -> Period {
+  Period { start: @cuts[shots.from], end: @cuts[shots.to] }
+}
+
+// The shots that have any of this time.
+pub fn Edition.shots_during(self, period: Period) -> Span {
+  Span { from: @shot_at(period.start), to: @shot_at(period.end - 1) + 1 }
+}
+
+pub fn Edition.has_cut(self, time: Int) -> Bool {
+  claim result == @cuts.has(time)
+
+  @cuts.get(@cuts.partition_point(cut => cut < time)) == time
+}
 
 pub fn Edition.shot_at(self, time: Int) -> Int {
   require 0 <= time < @length()

@@ -25,3 +25,11 @@ test "only a named scene's shots have its name" {
   expect edition.scene_name(3) == "The ferry"
   expect edition.scene_name(2) is none and edition.scene_name(4) is none
 }
+
+test "dividing an edition adds just the cuts that are inside its shots, and keeps its scenes" {
+  edition = two_episodes().divided_at([9000, 1000, 4000, 9000, 0, -5, 12_500, 20_000])
+  expect edition.cuts == [0, 1000, 4000, 6500, 7500, 9000, 10_500, 12_500]
+  expect edition.episodes == two_episodes().episodes
+  expect [3, 4, 5, 6].map(shot => edition.scene_name(shot) else "")
+    == ["", "The ferry", "The ferry", ""]
+}

@@ -2,15 +2,21 @@
 // this keeps as many shots in order as it can, and says that the rest did.
 import ./comparison { Comparison, Side }
 
-// For each shot, whether it's matched and has kept its place in the story.
+// For each shot, whether it's matched and has kept its place in the story. The pieces of one of
+// your shots count only once, and stay or move together.
 pub fn shots_in_order(comparison: Comparison, side: Side) -> List<Bool> {
-  places = comparison.mine.classes.map(class => if class is :matched(twin) {
+  cut = comparison.mine
+  places = List.filled_by(cut.listed.shot_count(), shot => if cut.class_of(shot) is :matched(twin) {
     twin.there.from
   } else {
     none
   })
 
-  mine = longest_rise(places)
+  kept = longest_rise(places)
+  mine = List.filled_by(
+    cut.classes.size,
+    piece => cut.classes[piece] is :matched(_) and kept[cut.listed_shot(piece)],
+  )
   if side == :mine { return mine }
   comparison.theirs.classes.map(class => class is :matched(twin) and mine[twin.there.from])
 }

@@ -1,3 +1,6 @@
+import ./edition { Span }
+import ./shot_list
+
 expect longest_rise([]).is_empty()
 expect longest_rise([5, none, 1, 2, 2, 6]) == [false, false, true, true, true, true]
 
@@ -23,4 +26,14 @@ test "the numbers that are picked rise, and no more could be" (numbers: List<u8>
   }
 
   expect rise.is_sorted() and rise.size == slow_longest_rise(numbers)
+}
+
+test "one shot has moved past two, however many pieces it's in" {
+  var comparison =
+    Comparison(shot_list.read("2 3 9"), shot_list.read("9 2 3")).in_pieces([], [3000, 6000])
+  comparison.pair(Span.single(2), Span { from: 0, to: 3 })
+  comparison.pair(Span.single(0), Span.single(3))
+  comparison.pair(Span.single(1), Span.single(4))
+  expect shots_in_order(comparison, :mine) == [false, false, false, true, true]
+  expect shots_in_order(comparison, :theirs) == [true, true, false]
 }

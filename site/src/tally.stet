@@ -1,39 +1,45 @@
-// Adds up an edition's shots by their class.
-import ./comparison { Cut }
+// Adds up an edition's shots by their class. A shot that's partly shared counts once, as matched,
+// though the time that its remainder takes is unmatched.
+import ./comparison { Cut, has_a_match, is_all_unmatched }
 
 pub data Amount { shots: Int = 0, time: Int = 0 }
 
 pub data Tally { matched: Amount, repeated: Amount, unmatched: Amount }
 
 pub fn of(cut: Cut) -> Tally {
+  spec shots = range_list(0, cut.listed.shot_count())
+
   // Every shot, and every millisecond, is counted exactly once.
   claim result.matched.shots + result.repeated.shots + result.unmatched.shots
-    == cut.edition.shot_count()
-  claim result.matched.time + result.repeated.time + result.unmatched.time == cut.edition.length()
-  claim result.matched.shots == cut.classes.count(class => class is :matched(_))
+    == cut.listed.shot_count()
+  claim result.matched.time + result.repeated.time + result.unmatched.time == cut.listed.length()
+  claim result.matched.shots == shots.count(shot => has_a_match(cut, shot))
   claim result.matched.time == range_list(0, cut.classes.size).sum(shot => matched_time(cut, shot))
 
   // Only unmatched shots are material that the other edition lacks, so a recap never is.
-  claim result.unmatched.shots == cut.classes.count(class => class == :unmatched)
+  claim result.unmatched.shots == shots.count(shot => is_all_unmatched(cut, shot))
   claim result.unmatched.time
     == range_list(0, cut.classes.size).sum(shot => unmatched_time(cut, shot))
 
   var matched = Amount {}, repeated = Amount {}, unmatched = Amount {}
-  for shot, class in cut.classes {
-    length = cut.edition.shot_length(shot)
+  for shot in 0..cut.listed.shot_count() {
+    match cut.class_of(shot) {
+      :matched(_) => matched.shots += 1
+      :repeated(_) => repeated.shots += 1
+      :unmatched => unmatched.shots += 1
+    }
+  }
+
+  for piece, class in cut.classes {
+    length = cut.edition.shot_length(piece)
     match class {
-      :matched(_) => matched.add(length)
-      :repeated(_) => repeated.add(length)
-      :unmatched => unmatched.add(length)
+      :matched(_) => matched.time += length
+      :repeated(_) => repeated.time += length
+      :unmatched => unmatched.time += length
     }
   }
 
   Tally { matched, repeated, unmatched }
-}
-
-fn Amount.add(edit self, length: Int) {
-  @shots += 1
-  @time += length
 }
 
 spec fn matched_time(cut: Cut, shot: Int) -> Int {

@@ -7,7 +7,7 @@ import ./previews { Survey }
 import ./repeats
 
 pub fn compare(take theirs: Edition, take mine: Edition) -> Comparison {
-  claim result.theirs.edition == theirs and result.mine.edition == mine
+  claim result.theirs.listed == theirs and result.mine.listed == mine
 
   blank = Comparison(theirs, mine)
   (their_survey, my_survey) = (previews.survey(blank.theirs), previews.survey(blank.mine))
@@ -21,7 +21,7 @@ pub fn compare(take theirs: Edition, take mine: Edition) -> Comparison {
     return trial
   }
 
-  compare_with(Comparison(trial.theirs.edition, trial.mine.edition), their_rest, my_rest)
+  compare_with(Comparison(trial.theirs.listed, trial.mine.listed), their_rest, my_rest)
 }
 
 // Repeats are set aside first, so that a scene is paired with the scene and not with a recap of it.

@@ -20,13 +20,12 @@ data Mixup { clip: Span, scene: Span, there: Span, is_strung: Bool }
 // Each edition's `teased` scenes are those that it seems to preview early.
 pub fn corrected(comparison: Comparison, their_teased: [Span], my_teased: [Span]) -> Comparison? {
   claim if result is some(again) {
-    again.theirs.edition == comparison.theirs.edition
-      and again.mine.edition == comparison.mine.edition
+    again.theirs.listed == comparison.theirs.listed and again.mine.listed == comparison.mine.listed
   }
 
   (theirs, mine) = (mixups(comparison, :theirs, my_teased), mixups(comparison, :mine, their_teased))
   if theirs.is_empty() and mine.is_empty() { return none }
-  var again = Comparison(comparison.theirs.edition, comparison.mine.edition)
+  var again = Comparison(comparison.theirs.listed, comparison.mine.listed)
   mark_again(edit again, :theirs, comparison.theirs, theirs.filter(it => it.prevails_over(mine)))
   mark_again(edit again, :mine, comparison.mine, mine.filter(it => it.prevails_over(theirs)))
   again

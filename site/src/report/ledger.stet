@@ -49,7 +49,7 @@ view Classes(side: Side, totals: Tally) {
     ("Repeated", Tone.recap, totals.repeated),
     ("Unmatched", wording.tone(side, :unique), totals.unmatched),
   ]
-  live shot_count = library.analysis.edition(side).shot_count()
+  live shot_count = library.analysis.cut(side).listed.shot_count()
 
   <div class="classes {side.name}">
     <h3>"{side.title} " <small>{@shot_count.with_noun("shot", "shots")}</small></h3>
