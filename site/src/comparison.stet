@@ -231,6 +231,26 @@ pub fn Cut.stretch_at(self, shot: Int) -> Span {
   }
 }
 
+// Each match once, in order.
+pub fn Cut.matches(self) -> List<Twin> {
+  var twins = List<Twin>()
+  for shot, class in @classes {
+    if class is :matched(twin) and shot == twin.here.from { twins.push(twin) }
+  }
+
+  twins
+}
+
+// Each repeat that begins in these shots once, in order.
+pub fn Cut.repeats_in(self, shots: Span) -> List<Twin> {
+  var twins = List<Twin>()
+  for shot in shots.from..shots.to {
+    if @classes[shot] is :repeated(twin) and shot == twin.here.from { twins.push(twin) }
+  }
+
+  twins
+}
+
 // Records that some unmatched shots show `source` again. Returns false if they can't.
 pub fn Comparison.repeat(edit self, side: Side, shots: Span, source: Span) -> ignorable Bool {
   spec before = old @cut(side)

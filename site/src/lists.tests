@@ -23,20 +23,29 @@ pub fn list_of(episodes: [List<Int>]) -> Text {
 }
 
 // A list of numbered shots, which last the same in every list. "1-100" is those shots in order,
-// "41-60×0.95" has each length multiplied by 0.95, and "|" begins the next episode.
+// "41-60×0.95" has each length multiplied by 0.95, "18=3.00" is one shot of 3 s that was made from
+// shot 18, and "|" begins the next episode.
 pub fn numbered(plan: Str) -> Text {
-  var x = 1
-  lengths = List.filled_by(1000, _ => {
-    x = x * 48_271 % 2_147_483_647
-    (12 + x % 200) * 40
-  })
-
+  lengths = numbered_lengths(1000)
   list_of(plan.split('|').list().map(episode => episode.words().list().flat_map(word => {
     (range, factor) = word.cut_text("×")
     (first, last) = range.cut('-')
-    shots = lengths[scaled(first, 1) - 1..scaled(last else first, 1)]
+    shots = if range.cut('=').1 is some(seconds) {
+      [scaled(seconds, 1000)].list()
+    } else {
+      lengths[scaled(first, 1) - 1..scaled(last else first, 1)].list()
+    }
+
     stretched(shots, scaled(factor else "1", 1000))
   })))
+}
+
+pub fn numbered_lengths(count: Int) -> List<Int> {
+  var x = 1
+  List.filled_by(count, _ => {
+    x = x * 48_271 % 2_147_483_647
+    (12 + x % 200) * 40
+  })
 }
 
 fn scaled(number: Str, scale: Int) -> Int {
@@ -44,7 +53,7 @@ fn scaled(number: Str, scale: Int) -> Int {
     else panic("it's finite")
 }
 
-expect numbered("1-2 | 3 4×0.5") == "Episode 1\n3.320 8.240\nEpisode 2\n3.920 0.980\n"
+expect numbered("1-2 | 3=2.5 4×0.5") == "Episode 1\n3.320 8.240\nEpisode 2\n2.500 0.980\n"
 
 // What someone rounded when they timed a list: each length, or the time of each cut.
 pub type Rounded = lengths | cuts

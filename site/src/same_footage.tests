@@ -48,9 +48,10 @@ test "a shot that was cut is missing, however short it is" {
   expect cells(tab)[..2] == ["1 shot", "Ep 1 · 0:55–{end}"]
 }
 
-test "a shot that was shortened by more than a quarter of a second is unmatched" {
-  (whole, shortened) = each(("9.0", "8.74"), ("60.0", "59.7"))
-  expect counts(open_with("{a} {whole} {b}", "{a} {shortened} {b}")) == "20 0 1 20 0 1"
+test "a shot that was shortened by more than a quarter of a second is matched only in part" {
+  (whole, shortened, time) = each(("9.0", "8.74", "1:04.5"), ("60.0", "59.7", "1:55.5"))
+  tab = open_with("{a} {whole} {b}", "{a} {shortened} {b}")
+  expect counts(tab) == "21 0 0 21 0 0" and answer(tab, 1, time)[0] == "This moment is missing"
 }
 
 test "divided shots that are side by side are matched" {

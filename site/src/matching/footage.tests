@@ -38,7 +38,7 @@ pub fn mistakes_in(comparison: Comparison, theirs: [Shot], mine: [Shot]) -> List
   var wrong = List<Mistake>()
   for side in Side.all {
     (here, there) = if side == :theirs { (theirs, mine) } else { (mine, theirs) }
-    (edition, other) = (comparison.cut(side).edition, comparison.cut(side.other()).edition)
+    (edition, other) = (comparison.cut(side).listed, comparison.cut(side.other()).listed)
     shared = Set.of(there.map(shot => shot.footage))
     for i, shot in here {
       answer = lookup.translate(comparison, side, (edition.cuts[i] + edition.cuts[i + 1]) / 2)
@@ -53,7 +53,7 @@ pub fn mistakes_in(comparison: Comparison, theirs: [Shot], mine: [Shot]) -> List
       }
 
       if is_original_right and is_outcome_right { continue }
-      wrong.push(Mistake { side, place: i, shot, class: comparison.cut(side).classes[i] })
+      wrong.push(Mistake { side, place: i, shot, class: comparison.cut(side).class_of(i) })
     }
   }
 

@@ -3,10 +3,17 @@ import ../comparison { Comparison, Side }
 import ../edition { Edition }
 import ./originals
 import ./pairs
+import ./parts
 import ./previews { Survey }
 import ./repeats
 
 pub fn compare(take theirs: Edition, take mine: Edition) -> Comparison {
+  claim result.theirs.listed == theirs and result.mine.listed == mine
+
+  parts.added_to(compare_whole_shots(theirs, mine))
+}
+
+pub fn compare_whole_shots(take theirs: Edition, take mine: Edition) -> Comparison {
   claim result.theirs.listed == theirs and result.mine.listed == mine
 
   blank = Comparison(theirs, mine)

@@ -11,7 +11,7 @@ fn compared(theirs: [List<Int>], mine: [List<Int>]) -> Comparison {
 
 // Counts the shots in each stretch of one class, as in "20m 5u 3r".
 fn outline(cut: Cut) -> Text {
-  letters = cut.classes.map(class => match class {
+  letters = List.filled_by(cut.listed.shot_count(), shot => match cut.class_of(shot) {
     :matched(_) => "m"
     :repeated(_) => "r"
     :unmatched => "u"
@@ -196,7 +196,7 @@ test "a scene that moved stays moved, though its end is recalled where it used t
 
 test "any two lists can be compared" (theirs: List<u8>, mine: List<u8>) {
   comparison = compared(short_episodes(theirs), short_episodes(mine))
-  expect comparison.theirs.classes.size == theirs.size + 1
+  expect comparison.theirs.listed.shot_count() == theirs.size + 1
 }
 
 fn short_episodes(numbers: [u8]) -> List<List<Int>> {
@@ -205,13 +205,14 @@ fn short_episodes(numbers: [u8]) -> List<List<Int>> {
 }
 
 // Counts the shots whose class isn't what the studio knows it to be.
-fn mistakes(cut: Cut, shots: [Shot], other_shots: [Shot]) -> Int {
+fn mistakes(cut: Cut, other: Cut, shots: [Shot], other_shots: [Shot]) -> Int {
   other_footage = Set.of(other_shots.map(shot => shot.footage))
   List
-    .filled_by(shots.size, i => match cut.classes[i] {
-      :matched(twin) =>
-        not shots[i].is_repeat and other_shots[twin.there.from].footage == shots[i].footage
-      :repeated(twin) => shots[i].is_repeat and shots[twin.there.from].footage == shots[i].footage
+    .filled_by(shots.size, i => match cut.class_of(i) {
+      :matched(twin) => not shots[i].is_repeat
+        and other_shots[other.listed_shot(twin.there.from)].footage == shots[i].footage
+      :repeated(twin) =>
+        shots[i].is_repeat and shots[cut.listed_shot(twin.there.from)].footage == shots[i].footage
       :unmatched => not shots[i].is_repeat and not other_footage.has(shots[i].footage)
     })
     .count(is_right => not is_right)
@@ -220,7 +221,10 @@ fn mistakes(cut: Cut, shots: [Shot], other_shots: [Shot]) -> Int {
 fn mistakes_in(series: Series) -> (Int, Int) {
   comparison = compare(shot_list.read(series.original_list()), shot_list.read(series.recut_list()))
   (original, recut) = (series.original.flatten(), series.recut.flatten())
-  (mistakes(comparison.theirs, original, recut), mistakes(comparison.mine, recut, original))
+  (
+    mistakes(comparison.theirs, comparison.mine, original, recut),
+    mistakes(comparison.mine, comparison.theirs, recut, original),
+  )
 }
 
 test "every shot of the supplied series is classed rightly" {

@@ -3,7 +3,7 @@
 // One list can't tell a glimpse of what's to come from a scene that's recalled later. But if the
 // wrong showing was taken for the original, it seems to have moved, while a repeat of it stands
 // just where the other edition has the scene.
-import ../comparison { Comparison, Cut, Side, Twin }
+import ../comparison { Comparison, Cut, Side }
 import ../edition { Span }
 import ../passages { Passage }
 import ./repeats
@@ -41,24 +41,15 @@ fn Mixup.prevails_over(self, others: [Mixup]) -> Bool {
 fn mark_again(edit again: Comparison, side: Side, before: Cut, found: [Mixup]) {
   // For each piece of a clip, the same footage in its scene.
   var scenes = Map<Span, Span>()
-  for twin in found.flat_map(mixup => repeats_in(before, mixup.scene)) {
+  for twin in found.flat_map(mixup => before.repeats_in(mixup.scene)) {
     _ = scenes.get_or_insert(twin.there, twin.here)
   }
 
   for clip, scene in scenes { again.repeat(side, clip, scene) }
-  for twin in repeats_in(before, Span { from: 0, to: before.classes.size }) {
+  for twin in before.repeats_in(Span { from: 0, to: before.classes.size }) {
     original = scenes.get(twin.there) else twin.there
     if twin.here != original { again.repeat(side, twin.here, original) }
   }
-}
-
-fn repeats_in(cut: Cut, shots: Span) -> List<Twin> {
-  var twins = List<Twin>()
-  for shot in shots.from..shots.to {
-    if cut.classes[shot] is :repeated(twin) and shot == twin.here.from { twins.push(twin) }
-  }
-
-  twins
 }
 
 // `teased` is in the other edition.

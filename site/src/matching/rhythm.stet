@@ -65,7 +65,7 @@ pub fn Rhythm.all(self) -> Span { Span { from: 0, to: @lengths.size } }
 
 pub fn Rhythm.has(self, shot: Int) -> Bool { @lengths.get(shot) is some(length) and length > 0.0 }
 
-fn Rhythm.has_all(self, shots: Span) -> Bool {
+pub fn Rhythm.has_all(self, shots: Span) -> Bool {
   @lengths.slice(shots.from, shots.to) is some(lengths) and not lengths.has(0.0)
 }
 

@@ -1,0 +1,122 @@
+// Shares out the shots that lie between the same two matches in both editions. In every Area, Twin
+// and Part in this file, `here` is in your edition and `there` is in your friends'.
+import ../comparison { Comparison, Side, Twin }
+import ../edition { Span }
+import ./parts { Part }
+import ./rhythm { Area, Rhythm, most_in_stretch }
+
+// So many matches are enough to give the speed of the footage beside a gap.
+const most_measured = 24
+
+// Footage lasts `stretch` times as long in their edition, in this episode of yours and of theirs.
+data Pace { episodes: (Int, Int), stretch: F64 }
+
+pub type Gap { area: Area, before: Pace, after: Pace }
+
+// The gaps that have shots in both editions.
+pub fn all_in(comparison: Comparison) -> List<Gap> {
+  matches = comparison.mine.matches()
+  var gaps = List<Gap>()
+  for place in 1..matches.size {
+    area = area_of(matches[place - 1]).between(area_of(matches[place]))
+    if area.here.size() <= 0 or area.there.size() <= 0 { continue }
+    if comparison.theirs.classes[area.there.from..area.there.to].any(it => it is :matched(_)) {
+      continue
+    }
+
+    gaps.push(Gap {
+      area,
+      before: pace_near(comparison, matches, place - 1, -1),
+      after: pace_near(comparison, matches, place, 1),
+    })
+  }
+
+  gaps
+}
+
+fn area_of(twin: Twin) -> Area { Area { here: twin.here, there: twin.there } }
+
+fn episodes_of(comparison: Comparison, area: Area) -> (Int, Int) {
+  (
+    comparison.mine.edition.episode_of(area.here.from).number,
+    comparison.theirs.edition.episode_of(area.there.from).number,
+  )
+}
+
+fn part_of(comparison: Comparison, area: Area) -> Part {
+  Part {
+    here: comparison.mine.edition.period_of(area.here),
+    there: comparison.theirs.edition.period_of(area.there),
+  }
+}
+
+// Each episode may have its own speed, so this measures only the matches that are in the same ones.
+// If those run out in this direction, it goes on in the other.
+fn pace_near(comparison: Comparison, matches: [Twin], place: Int, direction: Int) -> Pace {
+  episodes = episodes_of(comparison, area_of(matches[place]))
+  var measured = [part_of(comparison, area_of(matches[place]))].list()
+  for step in [direction, -direction] {
+    var next = place + step
+    while measured.size < most_measured and matches.get(next) is some(twin) {
+      if episodes_of(comparison, area_of(twin)) != episodes { break }
+      measured.push(part_of(comparison, area_of(twin)))
+      next += step
+    }
+  }
+
+  (here, there) = (measured.sum(it => it.here.length()), measured.sum(it => it.there.length()))
+  Pace { episodes, stretch: F64(there) / F64(here) }
+}
+
+// The speed for shots that are taken from the gap's start if `direction` is 1, or from its end if
+// it's -1. That's the nearer match's, unless they're in the other's episodes instead.
+fn Gap.stretch_for(self, comparison: Comparison, shots: Area, direction: Int) -> F64 {
+  (near, far) = if direction > 0 { (@before, @after) } else { (@after, @before) }
+  episodes = episodes_of(comparison, shots)
+  if episodes == far.episodes and episodes != near.episodes { far.stretch } else { near.stretch }
+}
+
+// Drops the shots at its ends that are no longer free.
+pub fn Gap.trimmed(self, here: Rhythm, there: Rhythm) -> Gap {
+  Gap { ..self, area: Area { here: here.trimmed(@area.here), there: there.trimmed(@area.there) } }
+}
+
+// Two shots that are taken for one, and which edition's is the shorter if they don't agree.
+data Pairing { part: Part, shorter: Side? }
+
+fn Gap.pairing(self, comparison: Comparison, shots: Area, direction: Int) -> Pairing {
+  (whole, stretch) = (part_of(comparison, shots), @stretch_for(comparison, shots, direction))
+  shorter = if whole.excess(stretch) > 0.0 { Side.mine } else { Side.theirs }
+  Pairing {
+    part: whole.shared(stretch, direction),
+    shorter: if whole.agrees(stretch) { none } else { shorter },
+  }
+}
+
+pub fn Gap.parts(self, comparison: Comparison, here: Rhythm, there: Rhythm) -> List<Part> {
+  @shortened(comparison, here, there, @area) else []
+}
+
+// Rule 3: there are as many shots in each list, and one edition's are never the longer.
+fn Gap.shortened(
+  self,
+  comparison: Comparison,
+  here: Rhythm,
+  there: Rhythm,
+  area: Area,
+) -> List<Part>? {
+  count = area.here.size()
+  if count != area.there.size() or count > most_in_stretch { return none }
+  if not here.has_all(area.here) or not there.has_all(area.there) { return none }
+  pairings = List.filled_by(count, step => {
+    shots = Area {
+      here: Span.single(area.here.from + step),
+      there: Span.single(area.there.from + step),
+    }
+
+    @pairing(comparison, shots, 1)
+  })
+
+  is_mixed = Side.all.all(side => pairings.any(it => it.shorter == side))
+  if is_mixed { none } else { pairings.map(it => it.part) }
+}

@@ -1,0 +1,96 @@
+// Matches the shots that are only partly there, among those that the rest of the matcher has left.
+// Its rules are numbered in README.md.
+import ../comparison { Comparison, Cut, Side, slack }
+import ../edition { Period, Span }
+import ./gaps
+import ./rhythm { Rhythm }
+
+// The same footage in two places, which may begin or end inside a shot.
+pub data Part { here: Period, there: Period }
+
+// How much longer it is there than it would be if it lasted `stretch` times as long.
+pub fn Part.excess(self, stretch: F64) -> F64 {
+  F64(@there.length()) - F64(@here.length()) * stretch
+}
+
+pub fn Part.agrees(self, stretch: F64) -> Bool { @excess(stretch).abs() <= F64(slack) }
+
+// Cuts the longer down to the shorter, and keeps its start if `direction` is 1, or its end if
+// it's -1.
+pub fn Part.shared(self, stretch: F64, direction: Int) -> Part {
+  if @agrees(stretch) { return self }
+  if @excess(stretch) > 0.0 {
+    Part { ..self, there: cut_down(@there, F64(@here.length()) * stretch, direction) }
+  } else {
+    Part { ..self, here: cut_down(@here, F64(@there.length()) / stretch, direction) }
+  }
+}
+
+fn cut_down(period: Period, length: F64, direction: Int) -> Period {
+  kept = length.round().to_int_clamped(1, period.length())
+  if direction > 0 {
+    Period { ..period, end: period.start + kept }
+  } else {
+    Period { ..period, start: period.end - kept }
+  }
+}
+
+// What the rules have found so far in one edition, and the shots that are still unmatched.
+pub data Draft { free: Rhythm, repeats: List<Part> = [] }
+
+fn Draft.new(cut: Cut) -> Draft { Draft { free: Rhythm(cut, class => class == :unmatched) } }
+
+pub fn added_to(take whole: Comparison) -> Comparison {
+  claim result.theirs.listed == whole.theirs.listed and result.mine.listed == whole.mine.listed
+
+  (theirs, mine) = (Draft(whole.theirs), Draft(whole.mine))
+  matches = gaps.all_in(whole)
+    .flat_map(gap => gap.trimmed(mine.free, theirs.free).parts(whole, mine.free, theirs.free))
+  if matches.is_empty() and theirs.repeats.is_empty() and mine.repeats.is_empty() { return whole }
+  recorded(
+    whole,
+    matches_in(whole) + matches,
+    repeats_in(whole.theirs) + theirs.repeats,
+    repeats_in(whole.mine) + mine.repeats,
+  )
+}
+
+fn matches_in(comparison: Comparison) -> List<Part> {
+  comparison.mine.matches().map(twin => Part {
+    here: comparison.mine.edition.period_of(twin.here),
+    there: comparison.theirs.edition.period_of(twin.there),
+  })
+}
+
+fn repeats_in(cut: Cut) -> List<Part> {
+  cut.repeats_in(Span { from: 0, to: cut.classes.size }).map(twin => Part {
+    here: cut.edition.period_of(twin.here),
+    there: cut.edition.period_of(twin.there),
+  })
+}
+
+// Divides the shots wherever a part begins or ends, and proposes each part. In a match, `here` is
+// in your edition.
+fn recorded(whole: Comparison, matches: [Part], theirs: [Part], mine: [Part]) -> Comparison {
+  var divided = whole.in_pieces(
+    ends_of(matches.map(it => it.there) + theirs.map(it => it.there)),
+    ends_of(matches.map(it => it.here) + mine.map(it => it.there)),
+  )
+  for side in Side.all {
+    for part in if side == :theirs { theirs } else { mine } {
+      shots = divided.cut(side).edition.shots_during(part.here)
+      divided.repeat(side, shots, divided.cut(side).edition.shots_during(part.there))
+    }
+  }
+
+  for part in matches {
+    there = divided.theirs.edition.shots_during(part.there)
+    divided.pair(there, divided.mine.edition.shots_during(part.here))
+  }
+
+  divided
+}
+
+fn ends_of(periods: [Period]) -> List<Int> {
+  periods.map(it => it.start) + periods.map(it => it.end)
+}
