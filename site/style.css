@@ -42,6 +42,8 @@ main {
 .tone-recap { --tone: #f2bd55 }
 .tone-titles { --tone: #8a93a6 }
 .tone-extra { --tone: #a5e075 }
+.tone-lacking_trim { --tone: #f5b0bb }
+.tone-extra_trim { --tone: #d3ecbd }
 
 .eyebrow {
   color: var(--muted-foreground);

@@ -18,6 +18,8 @@ pub type Analysis {
   claim passages.describes(@my_passages, @comparison.mine)
   claim passages.tells_titles(@their_passages, @comparison.theirs)
   claim passages.tells_titles(@my_passages, @comparison.mine)
+  claim passages.tells_trims(@their_passages, @comparison.theirs)
+  claim passages.tells_trims(@my_passages, @comparison.mine)
 
 pub fn Analysis.new(take theirs: Edition, take mine: Edition) -> Analysis {
   claim result.cut(:theirs).listed == theirs and result.cut(:mine).listed == mine

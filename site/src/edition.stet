@@ -137,6 +137,12 @@ pub fn Edition.shots_during(self, period: Period) -> Span {
   Span { from: @shot_at(period.start), to: @shot_at(period.end - 1) + 1 }
 }
 
+// How many shots are wholly inside this time.
+pub fn Edition.count_within(self, period: Period) -> Int {
+  first = @cuts.partition_point(cut => cut < period.start)
+  max(0, @cuts.partition_point(cut => cut <= period.end) - 1 - first)
+}
+
 pub fn Edition.has_cut(self, time: Int) -> Bool {
   claim result == @cuts.has(time)
 

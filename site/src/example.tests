@@ -7,7 +7,7 @@ import json
 import test_tabs { BrowserTab, css, open_blank_tab }
 
 import ./analysis { Analysis }
-import ./lists { scene, stretched }
+import ./lists { numbered, scene, stretched }
 import ./shot_list
 
 // Twelve shots that add up to a minute.
@@ -53,6 +53,10 @@ pub fn open_with(theirs: Str, mine: Str) -> BrowserTab {
   )
   tab.visit("/")
   tab
+}
+
+pub fn open_numbered(theirs: Str, mine: Str) -> BrowserTab {
+  open_with(numbered(theirs), numbered(mine))
 }
 
 pub fn open_example() -> BrowserTab { open_with(their_list(), my_list()) }

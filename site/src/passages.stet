@@ -10,17 +10,20 @@ pub type Kind =
   | preview
   | titles  // It comes round in most episodes, as titles and credits do.
   | unique
+  | trim  // Only this edition has it, and it's just the remainder of a shot that's partly shared.
 
 pub fn Kind.is_matched(self) -> Bool { self is :shared | :moved }
 
 pub fn Kind.is_repeat(self) -> Bool { self is :recap | :preview | :titles }
+
+pub fn Kind.is_unmatched(self) -> Bool { self is :unique | :trim }
 
 // Shots of one kind that play on without a break, in one episode.
 pub data Passage { shots: Span, kind: Kind }
 
 pub fn of(comparison: Comparison, side: Side) -> List<Passage> {
   claim describes(result, comparison.cut(side))
-  claim tells_titles(result, comparison.cut(side))
+  claim tells_titles(result, comparison.cut(side)) and tells_trims(result, comparison.cut(side))
 
   (cut, other) = (comparison.cut(side), comparison.cut(side.other()))
   in_order = story_order.shots_in_order(comparison, side)
@@ -57,7 +60,7 @@ pub spec fn agree(kind: Kind, class: Class) -> Bool {
   match class {
     :matched(_) => kind is :shared | :moved
     :repeated(_) => kind is :recap | :preview | :titles
-    :unmatched => kind == :unique
+    :unmatched => kind is :unique | :trim
   }
 }
 
@@ -67,6 +70,22 @@ pub spec fn tells_titles(passages: [Passage], cut: Cut) -> Bool {
     every shot in passage.shots.from..passage.shots.to {
       (passage.kind == :titles) == is_titles(cut, shot)
     }
+  }
+}
+
+// An unmatched passage is a trim just if it doesn't have the whole of any listed shot.
+pub spec fn tells_trims(passages: [Passage], cut: Cut) -> Bool {
+  every passage in passages {
+    if passage.kind is :unique | :trim {
+      (passage.kind == :unique) == has_a_whole_shot(cut, passage.shots)
+    }
+  }
+}
+
+spec fn has_a_whole_shot(cut: Cut, pieces: Span) -> Bool {
+  0 <= pieces.from < pieces.to <= cut.classes.size and any shot in 0..cut.listed.shot_count() {
+    cut.edition.cuts[pieces.from] <= cut.listed.cuts[shot]
+      and cut.listed.cuts[shot + 1] <= cut.edition.cuts[pieces.to]
   }
 }
 
@@ -238,7 +257,11 @@ fn kind_of(cut: Cut, shots: Span, in_order: [Bool], titles: [Bool]) -> Kind {
     :matched(_) => if in_order[middle] { :shared } else { :moved }
     :repeated(_) if titles[middle] => :titles
     :repeated(twin) => if twin.there.from < middle { :recap } else { :preview }
-    :unmatched => :unique
+    :unmatched => if cut.listed.count_within(cut.edition.period_of(shots)) > 0 {
+      :unique
+    } else {
+      :trim
+    }
   }
 }
 

@@ -1,14 +1,9 @@
 // What the page says of footage that an edition shows more than once.
 import test_tabs { BrowserTab }
 
-import ./example { answer, cells, counts, lack, lacks_nothing, open_with }
-import ./lists { numbered }
+import ./example { answer, cells, counts, lack, lacks_nothing, open_numbered }
 
 with test_tabs
-
-fn open_numbered(theirs: Str, mine: Str) -> BrowserTab {
-  open_with(numbered(theirs), numbered(mine))
-}
 
 // The rows of a list of recaps, as in "8 shots: Preview of Ep 2".
 fn repeats(tab: BrowserTab, list: Str) -> List<Text> {

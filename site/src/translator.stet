@@ -107,7 +107,7 @@ view Answer() {
           "This scene was moved. It comes {direction} in {wording.name(@side.other())}."
         </p>
       }
-      :unique => {
+      :unique | :trim => {
         length = library.analysis.edition(@side).length_of(@passage.shots)
         <p class="note">
           "Only {wording.name(@side)} has {library.analysis.when(@side, @passage.shots)} ({clock.duration(length)})."

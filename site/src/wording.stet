@@ -3,13 +3,15 @@ import ./comparison { Side }
 import ./passages { Kind }
 
 // Each has a class in style.css, such as "tone-lacking". Later ones are drawn over earlier ones.
-pub table Tone | label: Str           | verb: Str {
-  shared       | "In both"            | "shared"
-  titles       | "Titles and credits" | "repeated"
-  recap        | "Recap or preview"   | "repeated"
-  moved        | "Moved"              | "moved"
-  extra        | "Only in yours"      | "added"
-  lacking      | "Missing from yours" | "cut"
+pub table Tone | label: Str            | verb: Str {
+  shared       | "In both"             | "shared"
+  titles       | "Titles and credits"  | "repeated"
+  recap        | "Recap or preview"    | "repeated"
+  extra_trim   | "Trims only in yours" | "added"
+  lacking_trim | "Trimmed from yours"  | "trimmed"
+  moved        | "Moved"               | "moved"
+  extra        | "Only in yours"       | "added"
+  lacking      | "Missing from yours"  | "cut"
 }
 
 pub table tone(side: Side, kind: Kind) -> Tone {
@@ -19,6 +21,8 @@ pub table tone(side: Side, kind: Kind) -> Tone {
   _       | :titles            => :titles
   :theirs | :unique            => :lacking
   :mine   | :unique            => :extra
+  :theirs | :trim              => :lacking_trim
+  :mine   | :trim              => :extra_trim
 }
 
 // An edition's name in the middle of a sentence.

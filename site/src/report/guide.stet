@@ -132,7 +132,7 @@ fn time_lacking(analysis: Analysis, passage: Passage) -> Int {
     == tally.unmatched_in(analysis.comparison.theirs, passage.shots.from, passage.shots.to)
 
   proof tally.all_or_nothing(analysis.comparison.theirs, passage.shots.from, passage.shots.to)
-  if passage.kind == :unique { analysis.edition(:theirs).length_of(passage.shots) } else { 0 }
+  if passage.kind.is_unmatched() { analysis.edition(:theirs).length_of(passage.shots) } else { 0 }
 }
 
 // For each of their shots, whether it's in titles or credits that you have at some other point in

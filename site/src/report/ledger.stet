@@ -2,6 +2,7 @@
 import ../clock
 import ../comparison { Side }
 import ../library
+import ../passages { Passage }
 import ../tally { Tally }
 import ../wording { Tone }
 
@@ -9,19 +10,19 @@ live theirs = tally.of(library.analysis.cut(:theirs))
 live mine = tally.of(library.analysis.cut(:mine))
 
 pub view Ledger() {
-  live gaps = library.analysis.passages(:theirs).count(passage => passage.kind == :unique)
+  live gaps = counted(library.analysis.passages(:theirs))
 
   <div class="ledger">
     <hgroup>
       <h2>
         if @theirs.matched.shots == 0 {
           "These lists have no rhythm in common."
-        } else if @gaps == 0 {
+        } else if @gaps.is_empty() {
           "Your edition lacks nothing."
         } else {
           "Your edition lacks "
           <em class="tone-lacking">{clock.duration(@theirs.unmatched.time)}</em>
-          ", in {@gaps.with_noun("place", "places")}."
+          ", in {@gaps.join(" and ")}."
         }
       </h2>
       <p class="muted">
@@ -35,6 +36,15 @@ pub view Ledger() {
     <Classes side={:theirs} totals={@theirs}/>
     <Classes side={:mine} totals={@mine}/>
   </div>
+}
+
+// Counts the places and the trims, as in "1 place", and leaves out a count of zero.
+fn counted(all: [Passage]) -> List<Text> {
+  (places, trims) = (all.count(it => it.kind == :unique), all.count(it => it.kind == :trim))
+  var counts = List<Text>()
+  if places > 0 { counts.push(places.with_noun("place", "places")) }
+  if trims > 0 { counts.push(trims.with_noun("trim", "trims")) }
+  counts
 }
 
 fn speed(their_time: Int, my_time: Int) -> Text {

@@ -8,13 +8,15 @@ import ./ledger { Ledger }
 import ./rows
 import ./tables { Changes, Guide }
 
-table Topic    | label: Str {
-  lacking      | "Missing from yours"
-  moved        | "Moved"
-  extra        | "Only in yours"
-  my_recaps    | "Your recaps"
-  their_recaps | "Their recaps"
-  guide        | "Episode guide"
+table Topic     | label: Str {
+  lacking       | "Missing from yours"
+  lacking_trims | "Trimmed from yours"
+  moved         | "Moved"
+  extra         | "Only in yours"
+  extra_trims   | "Trims only in yours"
+  my_recaps     | "Your recaps"
+  their_recaps  | "Their recaps"
+  guide         | "Episode guide"
 }
 
 pub view Report() {
@@ -37,12 +39,12 @@ pub view Report() {
 
 view TopicTable(topic: Topic) {
   match topic {
-    :lacking => <Changes
+    :lacking | :lacking_trims => <OnlyIn
       label={topic.label}
-      list={rows.only_in(library.analysis, :theirs)}
       side={:theirs}
+      shows_trims={topic == :lacking_trims}
       elsewhere="The gap in yours"
-      empty="Your edition has everything that theirs has."
+      everything="Your edition has everything that theirs has"
     />
     :moved => <Changes
       label={topic.label}
@@ -51,12 +53,12 @@ view TopicTable(topic: Topic) {
       elsewhere="In yours"
       empty="No scene was moved."
     />
-    :extra => <Changes
+    :extra | :extra_trims => <OnlyIn
       label={topic.label}
-      list={rows.only_in(library.analysis, :mine)}
       side={:mine}
+      shows_trims={topic == :extra_trims}
       elsewhere="The gap in theirs"
-      empty="Their edition has everything that yours has."
+      everything="Their edition has everything that yours has"
     />
     :guide => <Guide entries={guide.entries(library.analysis)}/>
     :my_recaps | :their_recaps => {
@@ -70,4 +72,24 @@ view TopicTable(topic: Topic) {
       />
     }
   }
+}
+
+// Trims are listed apart, so that they don't bury the real cuts.
+view OnlyIn(label: Str, side: Side, shows_trims: Bool, elsewhere: Str, everything: Str) {
+  live lack = rows.only_in(library.analysis, side)
+  live empty = if shows_trims {
+    "No trims were found."
+  } else if @lack.trims.is_empty() {
+    "{everything}."
+  } else {
+    "{everything}, apart from {@lack.trims.size.with_noun("trim", "trims")} in the next list."
+  }
+
+  <Changes
+    label={label}
+    list={if shows_trims { @lack.trims } else { @lack.places }}
+    side={side}
+    elsewhere={elsewhere}
+    empty={@empty}
+  />
 }

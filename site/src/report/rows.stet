@@ -23,22 +23,36 @@ pub Change is fields.Fields
 
 pub fn Change.spot(self) -> Spot { Spot { side: @side, time: @middle } }
 
+pub data Lack { places: List<Change>, trims: List<Change> }
+
 // What one edition has and the other lacks, and where the other skips it.
-pub fn only_in(analysis: Analysis, side: Side) -> List<Change> {
+pub fn only_in(analysis: Analysis, side: Side) -> Lack {
   spec cut = analysis.comparison.cut(side)
-  spec gaps = analysis.passages(side).filter(passage => passage.kind == :unique)
+  spec places = analysis.passages(side).filter(passage => passage.kind == :unique)
+  spec trims = analysis.passages(side).filter(passage => passage.kind == :trim)
 
   // There's a row for each unmatched passage, and together they're all that's unmatched.
-  claim result.map(row => row.length) == gaps.map(gap => cut.edition.length_of(gap.shots))
-  claim result.sum(row => row.length) == tally.unmatched_in(cut, 0, cut.classes.size)
+  claim result.places.map(row => row.length) == places.map(it => cut.edition.length_of(it.shots))
+  claim result.trims.map(row => row.length) == trims.map(it => cut.edition.length_of(it.shots))
+  claim result.places.sum(row => row.length) + result.trims.sum(row => row.length)
+    == tally.unmatched_in(cut, 0, cut.classes.size)
 
   proof gaps_add_up(cut, analysis.passages(side), analysis.passages(side).size)
-  changes(analysis, side, kind => kind == :unique, passage => gap_in_other(analysis, side, passage))
+  Lack {
+    places: changes(
+      analysis,
+      side,
+      kind => kind == :unique,
+      it => gap_in_other(analysis, side, it),
+    ),
+    trims: changes(analysis, side, kind => kind == :trim, it => gap_in_other(analysis, side, it)),
+  }
 }
 
 proof fn gaps_add_up(cut: Cut, all: [Passage], count: Int) {
   require passages.describes(all, cut) and 0 <= count <= all.size
   claim all[..count].filter(it => it.kind == :unique).sum(it => cut.edition.length_of(it.shots))
+      + all[..count].filter(it => it.kind == :trim).sum(it => cut.edition.length_of(it.shots))
     == tally.unmatched_in(cut, 0, if count == 0 { 0 } else { all[count - 1].shots.to })
 
   if count == 0 { return }
@@ -106,11 +120,21 @@ fn changes(
     order: passage.shots.from.zero_pad(6),
     middle: analysis.middle_of(side, passage.shots).time,
     scene: analysis.scene_name(side, passage.shots.middle())
-      else passage.shots.size().with_noun("shot", "shots"),
+      else size_of(analysis.cut(side), passage),
     when: analysis.when(side, passage.shots),
     length: analysis.edition(side).length_of(passage.shots),
     elsewhere: elsewhere(passage),
   })
+}
+
+// A shot that's partly shared counts as matched, so a remainder adds nothing to a place's shots.
+fn size_of(cut: Cut, passage: Passage) -> Text {
+  period = cut.edition.period_of(passage.shots)
+  match passage.kind {
+    :trim => "Part of a shot"
+    :unique => cut.listed.count_within(period).with_noun("shot", "shots")
+    else => cut.listed.shots_during(period).size().with_noun("shot", "shots")
+  }
 }
 
 pub fn as_csv(list: [Change], when_title: Str, elsewhere_title: Str) -> Text {

@@ -1,0 +1,107 @@
+// What the page says of shots that are only partly there.
+import test_tabs { BrowserTab, css }
+
+import ./example { answer, cells, counts, lack, lacks_nothing, open_numbered, open_with }
+import ./lists { list_of, numbered_lengths }
+
+with test_tabs
+
+const missing = "This moment is missing"
+
+fn headline(tab: BrowserTab, episode: Int, time: Str) -> Text { answer(tab, episode, time)[0] }
+
+fn speed(tab: BrowserTab) -> Text { tab.texts(css(".ledger hgroup p"))[0].cut_text(" Recaps").0 }
+
+fn listed(tab: BrowserTab, list: Str) -> List<Text> {
+  tab.click(list)
+  cells(tab)
+}
+
+const shortened = "1-17 18=3.00 19-100"
+
+test "a shortened shot is shared as far as it goes, and the rest is a trim" {
+  tab = open_numbered("1-100", shortened)
+  expect answer(tab, 1, "1:21") == ["Episode 1 at 1:21"]
+  expect answer(tab, 1, "1:25")
+    == [missing, "Only your friends' edition has Ep 1 · 1:22–1:28 (5 s)."]
+  expect tab.texts(css(".survivor > *")) == [
+    "Just before the gap", "Ep 1 · 1:22", "Ep 1 · 1:22 in theirs",
+    "Just after the gap", "Ep 1 · 1:22", "Ep 1 · 1:28 in theirs",
+  ]
+  expect lack(tab) == "Your edition lacks 5 s, in 1 trim."
+  expect tab.texts(css(".classes h3 small")) == ["100 shots", "100 shots"]
+  expect tab.texts(css(".classes.theirs dd")) == ["100", "7 min 54 s", "0", "0 s", "0", "5 s"]
+  expect counts(tab) == "100 0 0 100 0 0"
+  expect tab.is_visible(
+    "Your edition has everything that theirs has, apart from 1 trim in the next list."
+  )
+  expect listed(tab, "Trimmed from yours")
+    == ["Part of a shot", "Ep 1 · 1:22–1:28", "5 s", "After Ep 1 · 1:22"]
+  tab.click("Trims only in yours")
+  expect tab.is_visible("No trims were found.")
+}
+
+test "if theirs is the shorter, the trim is footage that only I have" {
+  tab = open_numbered(shortened, "1-100")
+  expect lack(tab) == lacks_nothing and counts(tab) == "100 0 0 100 0 0"
+  tab.click("Swap the editions")
+  expect answer(tab, 1, "1:25") == [missing, "Only your edition has Ep 1 · 1:22–1:28 (5 s)."]
+  expect listed(tab, "Trims only in yours")
+    == ["Part of a shot", "Ep 1 · 1:22–1:28", "5 s", "After Ep 1 · 1:22"]
+}
+
+test "trims are measured at the edition's speed, and don't alter it" {
+  tab = open_numbered("1-100", "1-20×0.96 21=4.00×0.96 22×0.96 23=2.00×0.96 24-100×0.96")
+  expect ["1:35", "1:50", "1:39", "1:53"].map(time => headline(tab, 1, time))
+    == ["Episode 1 at 1:31", "Episode 1 at 1:42", missing, missing]
+  expect lack(tab) == "Your edition lacks 9 s, in 2 trims."
+  expect speed(tab) == "It plays 4.2% faster than your friends'."
+}
+
+test "a shorter shot and a longer one, side by side, are other footage" {
+  tab = open_numbered("1-100", "1-20 21=4.00 22=9.00 23-100")
+  expect lack(tab) == "Your edition lacks 15 s, in 1 place." and counts(tab) == "98 0 2 98 0 2"
+}
+
+test "trims can be sorted, downloaded and asked about" {
+  tab = open_numbered("1-100", "1-17 18=3.00 19-20 21=7.06 22-100")
+  tab.click("Trimmed from yours")
+  tab.click("Length")
+  expect cells(tab).chunks(4).list().map(row => row[2]) == ["under 1 s", "5 s"]
+  tab.click("Download this list")
+  expect tab.downloads()[0].name == "Trimmed from yours.csv"
+  expect tab.downloads()[0].text().lines()[1..] == [
+    "Part of a shot,Ep 1 · 1:22–1:28,5.2,After Ep 1 · 1:22",
+    "Part of a shot,Ep 1 · 1:40–1:41,0.3,After Ep 1 · 1:35",
+  ]
+  tab.click(css("tbody tr:first-child .row-link"))
+  expect tab.texts(css(".headline")) == [missing]
+}
+
+test "a trim takes its scene's name from either list" {
+  (before, after) = ("6.0 6.9 7.4 8.5 3.9 8.4 1.2 4.7", "8.2 1.9 4.8 3.0 5.4 5.6 1.1 2.7")
+  tab = open_with("{before} 9 {after}", "{before}\n# The pier\n4 {after}")
+  expect listed(tab, "Trimmed from yours")[0] == "The pier"
+}
+
+test "a recap of a shortened shot is answered as the shot is, and adds nothing to what I lack" {
+  tab = open_numbered("1-100 | 11-30 101-200", "1-17 18=3.00 19-200")
+  expect answer(tab, 2, "0:40") == ["Episode 1 at 1:21", "You asked about a recap of Ep 1 · 1:21."]
+  expect answer(tab, 2, "0:44")[..2] == [missing, "You asked about a recap of Ep 1 · 1:25."]
+  expect lack(tab) == "Your edition lacks 5 s, in 1 trim."
+  expect listed(tab, "Episode guide").chunks(4).list().map(row => row[3]) == ["5 s", "Nothing"]
+  expect listed(tab, "Their recaps")[0] == "20 shots"
+}
+
+test "hundreds of trims don't bury a real cut" {
+  theirs = numbered_lengths(13_000)
+  mine = List.filled_by(13_000, i => {
+    if (i + 1) % 30 == 0 and theirs[i] > 2000 { theirs[i] - 1000 } else { theirs[i] }
+  })
+
+  tab = open_with(list_of([theirs]), list_of([mine[..5020] + mine[5060..]]))
+  expect lack(tab) == "Your edition lacks 8 min 48 s, in 1 place and 350 trims."
+  expect cells(tab).size == 4 and cells(tab)[0] == "40 shots" and cells(tab)[2] == "2 min 58 s"
+  expect speed(tab) == "The two play at the same speed."
+  expect counts(tab) == "12,960 0 40 12,960 0 0"
+}
