@@ -105,3 +105,30 @@ test "hundreds of trims don't bury a real cut" {
   expect speed(tab) == "The two play at the same speed."
   expect counts(tab) == "12,960 0 40 12,960 0 0"
 }
+
+test "the remainders at a cut's edges belong to that place" {
+  tab = open_numbered("1-100", "1-46 47=3.00 59=2.00 60-100")
+  expect lack(tab) == "Your edition lacks 54 s, in 1 place."
+  expect cells(tab) == ["11 shots", "Ep 1 · 3:47–4:40", "54 s", "After Ep 1 · 3:47"]
+  expect ["3:45", "3:49", "4:38", "4:41"].map(time => headline(tab, 1, time))
+    == ["Episode 1 at 3:45", missing, missing, "Episode 1 at 3:47"]
+  expect counts(tab) == "89 0 11 89 0 0" and listed(tab, "Trimmed from yours") == []
+}
+
+test "a divided shot is matched beside a shortened one" {
+  tab = open_numbered("1-100", "1-20 21=4.00 21=3.36 22=5.00 23-100")
+  expect ["1:39", "1:44", "1:47"].map(time => headline(tab, 1, time))
+    == ["Episode 1 at 1:39", "Episode 1 at 1:44", missing]
+  expect lack(tab) == "Your edition lacks 3 s, in 1 trim." and counts(tab) == "100 0 0 101 0 0"
+}
+
+test "and beside a cut" {
+  tab = open_numbered("1-100", "1-20 21=4.00 21=3.36 41-100")
+  expect lack(tab) == "Your edition lacks 1 min 35 s, in 1 place."
+  expect counts(tab) == "81 0 19 82 0 0"
+}
+
+test "a remainder that ends an episode is a trim, though the next episode opens with a cut" {
+  tab = open_numbered("1-50 | 51-100", "1-49 50=1.00 61-100")
+  expect lack(tab) == "Your edition lacks 47 s, in 1 place and 1 trim."
+}

@@ -2,8 +2,8 @@
 // and Part in this file, `here` is in your edition and `there` is in your friends'.
 import ../comparison { Comparison, Side, Twin }
 import ../edition { Span }
-import ./parts { Part }
-import ./rhythm { Area, Rhythm, most_in_stretch }
+import ./parts { Draft, Part }
+import ./rhythm { Area, most_in_stretch, most_pieces }
 
 // So many matches are enough to give the speed of the footage beside a gap.
 const most_measured = 24
@@ -70,22 +70,25 @@ fn pace_near(comparison: Comparison, matches: [Twin], place: Int, direction: Int
 
 // The speed for shots that are taken from the gap's start if `direction` is 1, or from its end if
 // it's -1. That's the nearer match's, unless they're in the other's episodes instead.
-fn Gap.stretch_for(self, comparison: Comparison, shots: Area, direction: Int) -> F64 {
+fn Gap.stretch_for(self, draft: Draft, shots: Area, direction: Int) -> F64 {
   (near, far) = if direction > 0 { (@before, @after) } else { (@after, @before) }
-  episodes = episodes_of(comparison, shots)
+  episodes = episodes_of(draft.whole, shots)
   if episodes == far.episodes and episodes != near.episodes { far.stretch } else { near.stretch }
 }
 
 // Drops the shots at its ends that are no longer free.
-pub fn Gap.trimmed(self, here: Rhythm, there: Rhythm) -> Gap {
-  Gap { ..self, area: Area { here: here.trimmed(@area.here), there: there.trimmed(@area.there) } }
+pub fn Gap.trimmed(self, draft: Draft) -> Gap {
+  Gap {
+    ..self,
+    area: Area { here: draft.mine.trimmed(@area.here), there: draft.theirs.trimmed(@area.there) },
+  }
 }
 
 // Two shots that are taken for one, and which edition's is the shorter if they don't agree.
 data Pairing { part: Part, shorter: Side? }
 
-fn Gap.pairing(self, comparison: Comparison, shots: Area, direction: Int) -> Pairing {
-  (whole, stretch) = (part_of(comparison, shots), @stretch_for(comparison, shots, direction))
+fn Gap.pairing(self, draft: Draft, shots: Area, direction: Int) -> Pairing {
+  (whole, stretch) = (part_of(draft.whole, shots), @stretch_for(draft, shots, direction))
   shorter = if whole.excess(stretch) > 0.0 { Side.mine } else { Side.theirs }
   Pairing {
     part: whole.shared(stretch, direction),
@@ -93,30 +96,76 @@ fn Gap.pairing(self, comparison: Comparison, shots: Area, direction: Int) -> Pai
   }
 }
 
-pub fn Gap.parts(self, comparison: Comparison, here: Rhythm, there: Rhythm) -> List<Part> {
-  @shortened(comparison, here, there, @area) else []
+pub fn Gap.parts(self, draft: Draft) -> List<Part> {
+  if min(@area.here.size(), @area.there.size()) > most_in_stretch { return [] }
+  @shortened(draft, @area) else @edges(draft) else []
 }
 
 // Rule 3: there are as many shots in each list, and one edition's are never the longer.
-fn Gap.shortened(
-  self,
-  comparison: Comparison,
-  here: Rhythm,
-  there: Rhythm,
-  area: Area,
-) -> List<Part>? {
+fn Gap.shortened(self, draft: Draft, area: Area) -> List<Part>? {
   count = area.here.size()
-  if count != area.there.size() or count > most_in_stretch { return none }
-  if not here.has_all(area.here) or not there.has_all(area.there) { return none }
+  if count != area.there.size() or not draft.is_free(area) { return none }
   pairings = List.filled_by(count, step => {
     shots = Area {
       here: Span.single(area.here.from + step),
       there: Span.single(area.there.from + step),
     }
 
-    @pairing(comparison, shots, 1)
+    @pairing(draft, shots, 1)
   })
 
   is_mixed = Side.all.all(side => pairings.any(it => it.shorter == side))
   if is_mixed { none } else { pairings.map(it => it.part) }
+}
+
+// Rule 4: once the shots that agree at each end are set aside, what remains of a list that has few
+// shots in the gap fits the other's.
+fn Gap.edges(self, draft: Draft) -> List<Part>? {
+  var rest = @area, found = List<Part>()
+  for direction in [1, -1] {
+    while @agreeing(draft, rest, direction) is some(shots) {
+      found.push(part_of(draft.whole, shots))
+      rest = rest.without(shots, direction)
+    }
+  }
+
+  if @shortened(draft, rest) is some(parts) { return found + parts }
+  side = if rest.here.size() < rest.there.size() { Side.mine } else { Side.theirs }
+  (few, more) = (count_on(side, rest), count_on(side.other(), rest))
+  if count_on(side, @area) > most_in_stretch or few == more { return none }
+  if few == 0 { return found }
+
+  first = @edge(draft, rest.end(1, 1, 1), side, 1)
+  last = @edge(draft, rest.end(-1, 1, 1), side, -1)
+  match few {
+    1 => found + [try (first else last)]
+    2 => found + [try first, try last]
+    else => none
+  }
+}
+
+fn count_on(side: Side, area: Area) -> Int {
+  if side == :mine { area.here.size() } else { area.there.size() }
+}
+
+// The shots at one end that agree, whole or divided in two or three.
+fn Gap.agreeing(self, draft: Draft, rest: Area, direction: Int) -> Area? {
+  for pieces in 1..=most_pieces {
+    for (here_count, there_count) in [(pieces, 1), (1, pieces)] {
+      if here_count > rest.here.size() or there_count > rest.there.size() { continue }
+      shots = rest.end(direction, here_count, there_count)
+      if shots.fits(draft.mine, draft.theirs, @stretch_for(draft, shots, direction), :rough) {
+        return shots
+      }
+    }
+  }
+
+  none
+}
+
+// This edition's shot as the start of the other's if `direction` is 1, or as its end if it's -1.
+fn Gap.edge(self, draft: Draft, shots: Area, side: Side, direction: Int) -> Part? {
+  if not draft.is_free(shots) { return none }
+  pairing = @pairing(draft, shots, direction)
+  if pairing.shorter == side.other() { none } else { pairing.part }
 }

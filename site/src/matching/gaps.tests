@@ -39,3 +39,48 @@ test "there's no gap at the end of a list, or beside a scene that moved" {
   expect added("1-100", "1=2.00 2-99 100=2.00") == ""
   expect added("1-100", "1-20 21=4.00 61-100 22-60") == ""
 }
+
+test "at a cut's edges, two shots are the start of the first and the end of the last" {
+  expect added("1-100", "1-20 21=4.00 25=2.50 26-100") == "21 = 21[0.00-4.00], 22 = 25[3.46-5.96]"
+}
+
+test "neither is matched unless both fit, and nor are three" {
+  edges = each("21=9.00 25=2.00", "21=4.00 25=7.00", "21=4.50 23=1.00 25=2.50")
+  expect added("1-100", "1-20 {edges} 26-100") == ""
+}
+
+test "a lone shot is the start if it fits, and otherwise the end" {
+  expect added("1-100", "1-18 19=1.00 22-100") == "19 = 19[0.00-1.00]"
+  expect added("1-100", "1-18 21=3.00 22-100") == "19 = 21[4.36-7.36]"
+  expect added("1-100", "1-18 21=9.00 22-100") == ""
+}
+
+test "divided shots are set aside first, whichever list divides them" {
+  expect added("1-100", "1-20 21=4.00 21=3.36 41-100") == "21-22 = 21"
+  expect added("1-100", "1-20 40=1.00 40=1.18 40=2.50 41-100") == "21-23 = 40"
+  expect added("1-20 21=4.00 21=3.36 22-100", "1-21 41-100") == "21 = 21-22"
+  expect added("1-100", "1-20 21=4.00 21=3.36 22=5.00 40=1.00 41-100")
+    == "21-22 = 21, 23 = 22[0.00-5.00], 24 = 40[3.68-4.68]"
+}
+
+test "what remains may be shortened shots, in either list" {
+  expect added("1-100", "1-20 21=4.00 21=3.36 22=5.00 23-100") == "21-22 = 21, 23 = 22[0.00-5.00]"
+  expect added("1-20 21-21 22=5.00 23-100", "1-20 21=4.00 21=3.36 22-100")
+    == "21-22 = 21, 23[0.00-5.00] = 22"
+}
+
+test "nothing is set aside if what remains doesn't fit, or if it takes four pieces" {
+  expect added("1-100", "1-20 21=4.00 21=3.36 22=9.00 41-100") == ""
+  expect added("1-100", "1-20 21=1.00 21=2.10 21=1.76 21=2.50 41-100") == ""
+}
+
+test "the list that's all matched may have eight shots in the gap, but not nine" {
+  divided = "21=1.00 21=3.00 21=3.36 22=2.00 22=0.50 22=5.38 23=3.70"
+  expect added("1-100", "1-20 {divided} 23=3.98 41-100") == "21-23 = 21, 24-26 = 22, 27-28 = 23"
+  expect added("1-100", "1-20 {divided} 23=1.00 23=2.98 41-100") == ""
+}
+
+test "a cut may have a repeat in its middle, and its edges may play at different speeds" {
+  expect added("1-100 | 41-60 101-200", "1-97 98=3.00 | 106=1.80 107-200×0.9")
+    == "98 = 98[0.00-3.00], 99 = 126[4.08-6.08]"
+}

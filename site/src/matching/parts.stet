@@ -3,7 +3,8 @@
 import ../comparison { Comparison, Cut, Side, slack }
 import ../edition { Period, Span }
 import ./gaps
-import ./rhythm { Rhythm }
+import ./pairs { unmatched }
+import ./rhythm { Area, Rhythm }
 
 // The same footage in two places, which may begin or end inside a shot.
 pub data Part { here: Period, there: Period }
@@ -35,24 +36,21 @@ fn cut_down(period: Period, length: F64, direction: Int) -> Period {
   }
 }
 
-// What the rules have found so far in one edition, and the shots that are still unmatched.
-pub data Draft { free: Rhythm, repeats: List<Part> = [] }
+// The comparison of whole shots, and the shots of each edition that no rule has taken yet.
+pub data Draft { whole: read Comparison, theirs: Rhythm, mine: Rhythm }
 
-fn Draft.new(cut: Cut) -> Draft { Draft { free: Rhythm(cut, class => class == :unmatched) } }
+// Here and in a match, `here` is in your edition.
+pub fn Draft.is_free(self, area: Area) -> Bool {
+  @mine.has_all(area.here) and @theirs.has_all(area.there)
+}
 
 pub fn added_to(take whole: Comparison) -> Comparison {
   claim result.theirs.listed == whole.theirs.listed and result.mine.listed == whole.mine.listed
 
-  (theirs, mine) = (Draft(whole.theirs), Draft(whole.mine))
-  matches = gaps.all_in(whole)
-    .flat_map(gap => gap.trimmed(mine.free, theirs.free).parts(whole, mine.free, theirs.free))
-  if matches.is_empty() and theirs.repeats.is_empty() and mine.repeats.is_empty() { return whole }
-  recorded(
-    whole,
-    matches_in(whole) + matches,
-    repeats_in(whole.theirs) + theirs.repeats,
-    repeats_in(whole.mine) + mine.repeats,
-  )
+  draft = Draft { whole, theirs: unmatched(whole.theirs), mine: unmatched(whole.mine) }
+  matches = gaps.all_in(whole).flat_map(gap => gap.trimmed(draft).parts(draft))
+  if matches.is_empty() { return whole }
+  recorded(whole, matches_in(whole) + matches, repeats_in(whole.theirs), repeats_in(whole.mine))
 }
 
 fn matches_in(comparison: Comparison) -> List<Part> {
@@ -69,8 +67,7 @@ fn repeats_in(cut: Cut) -> List<Part> {
   })
 }
 
-// Divides the shots wherever a part begins or ends, and proposes each part. In a match, `here` is
-// in your edition.
+// Divides the shots wherever a part begins or ends, and proposes each part.
 fn recorded(whole: Comparison, matches: [Part], theirs: [Part], mine: [Part]) -> Comparison {
   var divided = whole.in_pieces(
     ends_of(matches.map(it => it.there) + theirs.map(it => it.there)),

@@ -125,6 +125,17 @@ fn beside(shots: Span, direction: Int, count: Int) -> Span {
   Span { from, to: from + count }
 }
 
+// So many shots of each list, from the area's start if `direction` is 1, or from its end if
+// it's -1.
+pub fn Area.end(self, direction: Int, here_count: Int, there_count: Int) -> Area {
+  @beside(-direction, 0, 0).beside(direction, here_count, there_count)
+}
+
+// What's left once that end is taken off.
+pub fn Area.without(self, end: Area, direction: Int) -> Area {
+  end.beside(direction, @here.size() - end.here.size(), @there.size() - end.there.size())
+}
+
 // Both areas, and whatever lies between them.
 pub fn Area.joined(self, other: Area) -> Area {
   Area { here: joined(@here, other.here), there: joined(@there, other.there) }
