@@ -132,3 +132,18 @@ test "a remainder that ends an episode is a trim, though the next episode opens 
   tab = open_numbered("1-50 | 51-100", "1-49 50=1.00 61-100")
   expect lack(tab) == "Your edition lacks 47 s, in 1 place and 1 trim."
 }
+
+test "a shot that my episodes split isn't missing, and I catch up only after its second part" {
+  tab = open_numbered("1-98 | 99-200", "1-97 98=3.00 | 41-60 98=5.40 99-200")
+  expect ["7:45", "7:49"].map(time => headline(tab, 1, time))
+    == ["Episode 1 at 7:45", "Episode 2 at 1:36"]
+  expect lack(tab) == lacks_nothing and counts(tab) == "200 0 0 201 20 0"
+  expect listed(tab, "Episode guide")[2] == "Episode 2"
+}
+
+test "one that their episodes split is still one shot of mine" {
+  tab = open_numbered("1-97 98=3.00 | 41-60 98=5.40 99-200", "1-98 | 99-200")
+  expect headline(tab, 2, "1:36") == "Episode 1 at 7:49"
+  expect lack(tab) == lacks_nothing and counts(tab) == "201 20 0 200 0 0"
+  expect listed(tab, "Episode guide")[2] == "Episode 1"
+}

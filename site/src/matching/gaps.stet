@@ -1,7 +1,7 @@
 // Shares out the shots that lie between the same two matches in both editions. In every Area, Twin
 // and Part in this file, `here` is in your edition and `there` is in your friends'.
 import ../comparison { Comparison, Side, Twin }
-import ../edition { Span }
+import ../edition { Period, Span }
 import ./parts { Draft, Part }
 import ./rhythm { Area, most_in_stretch, most_pieces }
 
@@ -94,6 +94,43 @@ fn Gap.pairing(self, draft: Draft, shots: Area, direction: Int) -> Pairing {
     part: whole.shared(stretch, direction),
     shorter: if whole.agrees(stretch) { none } else { shorter },
   }
+}
+
+// Rule 1: the gap is one shot in one list, and the other's first and last are in different episodes
+// and add up to it. Those shots are then no longer free.
+pub fn Gap.split(self, edit draft: Draft) -> List<Part> {
+  if min(@area.here.size(), @area.there.size()) != 1 { return [] }
+  ends = [1, -1].map(direction => @area.end(direction, 1, 1))
+  if episodes_of(draft.whole, ends[0]) == episodes_of(draft.whole, ends[1]) { return [] }
+
+  (first, last) = (part_of(draft.whole, ends[0]), part_of(draft.whole, ends[1]))
+  (early, late) = (@stretch_for(draft, ends[0], 1), @stretch_for(draft, ends[1], -1))
+  halves = if @area.there.size() == 1 {
+    shared_out(first, early, last, late)
+  } else {
+    shared_out(first.flipped(), 1.0 / early, last.flipped(), 1.0 / late).map(it => it.flipped())
+  }
+
+  if halves.is_empty() { return [] }
+  for shots in ends {
+    draft.mine.leave_out(shots.here)
+    draft.theirs.leave_out(shots.there)
+  }
+
+  halves
+}
+
+// Divides the shot that both parts have `there` between them, if they add up to it.
+fn shared_out(first: Part, first_stretch: F64, last: Part, last_stretch: F64) -> List<Part> {
+  shot = first.there
+  (head, tail) = (F64(first.here.length()) * first_stretch, F64(last.here.length()) * last_stretch)
+  if shot.length() < 2 or not rhythm.fits(head + tail, F64(shot.length()), 1.0) { return [] }
+  cut = shot.start
+    + (F64(shot.length()) * head / (head + tail)).round().to_int_clamped(1, shot.length() - 1)
+  [
+    Part { ..first, there: Period { ..shot, end: cut } },
+    Part { ..last, there: Period { ..shot, start: cut } },
+  ]
 }
 
 pub fn Gap.parts(self, draft: Draft) -> List<Part> {

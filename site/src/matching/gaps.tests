@@ -84,3 +84,21 @@ test "a cut may have a repeat in its middle, and its edges may play at different
   expect added("1-100 | 41-60 101-200", "1-97 98=3.00 | 106=1.80 107-200×0.9")
     == "98 = 98[0.00-3.00], 99 = 126[4.08-6.08]"
 }
+
+// Shot 98 lasts 8.40 s.
+test "a shot that's split between episodes is matched to its parts, whatever comes between them" {
+  expect added("1-200", "1-97 98=3.00 | 41-60 98=5.40 99-200")
+    == "98 = 98[0.00-3.00], 119 = 98[3.00-8.40]"
+  expect added("1-200", "1-97 98=3.00 501-510 | 98=5.40 99-200")
+    == "98 = 98[0.00-3.00], 109 = 98[3.00-8.40]"
+}
+
+test "each part may play at its own speed" {
+  expect added("1-200", "1-97 98=3.00 | 41-60 98=4.86 99-200×0.9")
+    == "98 = 98[0.00-3.00], 119 = 98[3.00-8.40]"
+}
+
+test "it isn't split if its parts are in one episode, or don't add up" {
+  expect added("1-200", "1-97 98=3.00 501-510 98=5.40 99-200") == ""
+  expect added("1-200", "1-97 98=3.00 511-520 | 98={each("5.10", "5.70")} 99-200") == ""
+}

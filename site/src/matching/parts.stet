@@ -9,6 +9,8 @@ import ./rhythm { Area, Rhythm }
 // The same footage in two places, which may begin or end inside a shot.
 pub data Part { here: Period, there: Period }
 
+pub fn Part.flipped(self) -> Part { Part { here: @there, there: @here } }
+
 // How much longer it is there than it would be if it lasted `stretch` times as long.
 pub fn Part.excess(self, stretch: F64) -> F64 {
   F64(@there.length()) - F64(@here.length()) * stretch
@@ -47,8 +49,11 @@ pub fn Draft.is_free(self, area: Area) -> Bool {
 pub fn added_to(take whole: Comparison) -> Comparison {
   claim result.theirs.listed == whole.theirs.listed and result.mine.listed == whole.mine.listed
 
-  draft = Draft { whole, theirs: unmatched(whole.theirs), mine: unmatched(whole.mine) }
-  matches = gaps.all_in(whole).flat_map(gap => gap.trimmed(draft).parts(draft))
+  var draft = Draft { whole, theirs: unmatched(whole.theirs), mine: unmatched(whole.mine) }
+  var matches = List<Part>()
+  all_gaps = gaps.all_in(whole)
+  for gap in all_gaps { matches += gap.trimmed(draft).split(edit draft) }
+  for gap in all_gaps { matches += gap.trimmed(draft).parts(draft) }
   if matches.is_empty() { return whole }
   recorded(whole, matches_in(whole) + matches, repeats_in(whole.theirs), repeats_in(whole.mine))
 }
