@@ -147,3 +147,31 @@ test "one that their episodes split is still one shot of mine" {
   expect lack(tab) == lacks_nothing and counts(tab) == "201 20 0 200 0 0"
   expect listed(tab, "Episode guide")[2] == "Episode 1"
 }
+
+test "a piece of a shot that my next episode shows whole is a preview of it" {
+  tab = open_numbered("1-200", "1-97 98=3.00 | 88-200")
+  tab.click("Swap the editions")
+  expect answer(tab, 1, "7:45")
+    == ["Episode 1 at 7:45", "You asked about a preview of Ep 2 · 0:49."]
+  expect counts(tab) == "200 0 0 200 11 0"
+}
+
+fn clips(last: Str) -> Text {
+  "1-100 | 21=3.00 22-32 33=2.00 59=4.00 60-67 68={last} 101-200"
+}
+
+test "a recap's clips may begin and end inside shots" {
+  tab = open_numbered("1-200", clips("1.50"))
+  tab.click("Swap the editions")
+  for (time, original) in [("0:01", "1:39"), ("0:57", "2:35"), ("1:00", "4:40")] {
+    expect answer(tab, 2, time)
+      == ["Episode 1 at {original}", "You asked about a recap of Ep 1 · {original}."]
+  }
+
+  expect counts(tab) == "200 0 0 200 23 0"
+  expect listed(tab, "Your recaps").chunks(4).list().map(row => row[0]) == ["13 shots", "10 shots"]
+}
+
+test "but a shot that's longer than the original's isn't part of one" {
+  expect counts(open_numbered("1-200", clips("9.00"))) == "200 0 0 200 22 1"
+}

@@ -102,10 +102,17 @@ test "a shot that's divided in their scene, and not in its recap, isn't missing"
 test "a stretch in a recap is new if it's too long, or doesn't last as long as the original's" {
   (original, recalled, expected) = each(
     ("9.0 7.0", "4.0 5.0 3.0 2.5", "22 20 4 22 0 0"),
-    ("9.0", "4.0 5.3", "21 20 2 21 0 0"),
+    ("9.0", "4.0 3.0 2.3", "21 20 3 21 0 0"),
     ("20.0 24.1", c, "22 20 10 22 0 0"),
-    ("", "0.2", "20 20 1 20 0 0"),
+    ("", "9.2", "20 20 1 20 0 0"),
   )
+  scene = "{a} {original} {b}"
+  expect counts(open_with(episodes([scene, "{a} {recalled} {b}"]), scene)) == expected
+}
+
+test "unless it's one or two shots that are shorter than the original's, which join its clips" {
+  (original, recalled, expected) =
+    each(("9.0", "4.0 5.3", "21 22 0 21 0 0"), ("", "0.2", "20 21 0 20 0 0"))
   scene = "{a} {original} {b}"
   expect counts(open_with(episodes([scene, "{a} {recalled} {b}"]), scene)) == expected
 }

@@ -31,8 +31,8 @@ test "a shortened shot is measured at the speed of its own episode" {
 }
 
 test "a repeat at the end of a gap isn't part of it, but one in its middle is" {
-  expect added("1-200", "1-100 | 41-60 101=4.00 102-200") == "121 = 101[0.00-4.00]"
-  expect added("1-200", "1-99 100=4.00 | 41-60 101=4.00 102-200") == ""
+  expect added("1-200", "1-100 | 41-57 101=4.00 102-200") == "118 = 101[0.00-4.00]"
+  expect added("1-200", "1-99 100=4.00 | 41-57 101=4.00 102-200") == ""
 }
 
 test "there's no gap at the end of a list, or beside a scene that moved" {

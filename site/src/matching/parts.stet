@@ -2,6 +2,7 @@
 // Its rules are numbered in README.md.
 import ../comparison { Comparison, Cut, Side, slack }
 import ../edition { Period, Span }
+import ./clip_ends
 import ./gaps
 import ./pairs { unmatched }
 import ./rhythm { Area, Rhythm }
@@ -53,9 +54,17 @@ pub fn added_to(take whole: Comparison) -> Comparison {
   var matches = List<Part>()
   all_gaps = gaps.all_in(whole)
   for gap in all_gaps { matches += gap.trimmed(draft).split(edit draft) }
+  theirs = clip_ends.found_in(whole, :theirs, edit draft.theirs)
+  mine = clip_ends.found_in(whole, :mine, edit draft.mine)
   for gap in all_gaps { matches += gap.trimmed(draft).parts(draft) }
-  if matches.is_empty() { return whole }
-  recorded(whole, matches_in(whole) + matches, repeats_in(whole.theirs), repeats_in(whole.mine))
+
+  if matches.is_empty() and theirs.is_empty() and mine.is_empty() { return whole }
+  recorded(
+    whole,
+    matches_in(whole) + matches,
+    repeats_in(whole.theirs) + theirs,
+    repeats_in(whole.mine) + mine,
+  )
 }
 
 fn matches_in(comparison: Comparison) -> List<Part> {

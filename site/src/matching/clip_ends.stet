@@ -1,0 +1,144 @@
+// Finds the repeats that show only part of a shot, beside the clips of recaps and previews. In
+// every Part in this file, `here` is the repeat and `there` is its original.
+import ../comparison { Comparison, Cut, Side }
+import ../edition { Span }
+import ../passages { Passage }
+import ./parts { Part }
+import ./repeats
+import ./rhythm { Rhythm }
+
+// A longer stretch of unmatched shots is taken for new footage.
+const most_loose_shots = 2
+
+// The shot just beyond one end of a clip, and the one beyond the same end of its original, which
+// lasts `stretch` times as long. `direction` is 1 at the clip's end, and -1 at its start.
+data End { shot: Int, source: Int, direction: Int, stretch: F64 }
+
+type Finder {
+  cut: read Cut,
+  passages: List<Passage>,
+
+  // The originals of the titles and the credits.
+  stock: Set<Int>,
+  found: Map<Int, Part> = Map(),
+  sources: Set<Int> = Set(),
+}
+
+// The shots that it finds are no longer `free`.
+pub fn found_in(comparison: Comparison, side: Side, edit free: Rhythm) -> List<Part> {
+  (cut, all) = (comparison.cut(side), passages.of(comparison, side))
+  var finder = Finder { cut, passages: all, stock: stock_in(cut, all) }
+  ends = all.filter(it => it.kind is :recap | :preview).flat_map(clip => ends_of(cut, clip))
+
+  // Rule 1: the original's next shot is only a piece of the one that follows the recap.
+  for end in ends {
+    if free.has(end.source) and finder.is_broken_off(end) {
+      finder.add(edit free, End {
+        ..end,
+        shot: end.source,
+        source: end.shot,
+        stretch: 1.0 / end.stretch,
+      })
+    }
+  }
+
+  // Rule 2. The ends are in order, so the earlier of two clips has first choice.
+  for end in ends {
+    if 0 < count_loose(cut, free, end) <= most_loose_shots { finder.add(edit free, end) }
+  }
+
+  finder.found.values()
+}
+
+fn stock_in(cut: Cut, all: [Passage]) -> Set<Int> {
+  var stock = Set<Int>()
+  for passage in all {
+    if passage.kind == :titles and passage.counterpart(cut) is some(original) {
+      for shot in original.from..original.to { stock.add(shot) }
+    }
+  }
+
+  stock
+}
+
+// A clip's ends, if its episode has a shot beyond them, and the edition has one beyond its
+// original.
+fn ends_of(cut: Cut, clip: Passage) -> List<End> {
+  original = clip.counterpart(cut) else panic("it isn't unmatched")
+  episode = episode_around(cut, clip.shots.from)
+  [(clip.shots.from - 1, original.from - 1, -1), (clip.shots.to, original.to, 1)]
+    .filter(((shot, source, _)) => episode.has(shot) and 0 <= source < cut.classes.size)
+    .map(((shot, source, direction)) => End {
+      shot,
+      source,
+      direction,
+      stretch: repeats.stretches_at_end(cut, shot - direction, direction)[0],
+    })
+}
+
+fn episode_around(cut: Cut, shot: Int) -> Span {
+  cut.edition.shots_in(cut.edition.episode_of(shot))
+}
+
+// How many free shots stand together beyond a clip's end, counting to just over the limit.
+fn count_loose(cut: Cut, free: Rhythm, end: End) -> Int {
+  episode = episode_around(cut, end.shot)
+  var count = 0, shot = end.shot
+  while count <= most_loose_shots and episode.has(shot) and free.has(shot) {
+    count += 1
+    shot += end.direction
+  }
+
+  count
+}
+
+// Whether the episode before stops at the end's source, and this one's story begins at its shot.
+fn Finder.is_broken_off(self, end: End) -> Bool {
+  (previous, episode) = (episode_around(@cut, end.source), episode_around(@cut, end.shot))
+  if end.direction < 0 or previous.to != episode.from or end.source == previous.from {
+    return false
+  }
+
+  for shot in end.source + 1..previous.to {
+    if not @is_closing(previous, shot) { return false }
+  }
+
+  for shot in episode.from..end.shot {
+    if passages.containing(@passages, shot).kind == :shared and not @stock.has(shot) {
+      return false
+    }
+  }
+
+  true
+}
+
+// Whether a shot may come after an episode's story: it's in a repeat or at the loose end of one, or
+// is the first showing of the credits.
+fn Finder.is_closing(self, episode: Span, shot: Int) -> Bool {
+  match @cut.classes[shot] {
+    :repeated(_) => true
+    :matched(_) => @stock.has(shot)
+    :unmatched => @cut.is_source[shot]
+      or [shot - 1, shot + 1].any(it => episode.has(it) and @cut.classes[it] is :repeated(_))
+  }
+}
+
+// Takes the shot for the part of its source that's nearest the clip, if it's the shorter. As in any
+// repeat, it can't be an original itself, and its original can't be a repeat.
+fn Finder.add(edit self, edit free: Rhythm, end: End) {
+  if @cut.is_source[end.shot] or @sources.has(end.shot) or end.shot == end.source { return }
+  if @cut.classes[end.source] is :repeated(_) or @found.has(end.source) or @stock.has(end.source) {
+    return
+  }
+
+  part = Part {
+    here: @cut.edition.period_of(Span.single(end.shot)),
+    there: @cut.edition.period_of(Span.single(end.source)),
+  }
+
+  if part.excess(end.stretch) < 0.0 { return }
+
+  @found[end.shot] = part.shared(end.stretch, end.direction)
+  @sources.add(end.source)
+  free.leave_out(Span.single(end.shot))
+}
