@@ -61,6 +61,16 @@ pub fn Analysis.middle_of(self, side: Side, shots: Span) -> Spot {
   Spot { side, time: (edition.cuts[shots.from] + edition.cuts[shots.to]) / 2 }
 }
 
+// A trim has no counterpart, so it's placed by the nearest moment of its own shot that does. Any
+// other moment is returned as it is.
+pub fn Analysis.beside_trim(self, spot: Spot) -> Spot {
+  passage = @passage_at(spot)
+  if passage.kind != :trim { return spot }
+  period = @edition(spot.side).period_of(passage.shots)
+  opens_shot = @cut(spot.side).listed.has_cut(period.start)
+  Spot { ..spot, time: if opens_shot { period.end } else { period.start - 1 } }
+}
+
 // Writes when some shots play, such as "Ep 7 · 21:03–23:40".
 pub fn Analysis.when(self, side: Side, shots: Span) -> Text {
   edition = @edition(side)

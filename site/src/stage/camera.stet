@@ -41,10 +41,8 @@ pub fn narrowest_span(analysis: Analysis) -> F64 { min(F64(closest_span), widest
 pub fn centered(analysis: Analysis, lead: Side, center: F64, wanted_span: F64) -> Frame {
   span = wanted_span.clamp(narrowest_span(analysis), widest_span(analysis))
   leading = kept_in_view(analysis, lead, Lane { center, span })
-  following = Lane {
-    center: F64(level_with(analysis, spot_near(analysis, lead, leading.center), span)),
-    span,
-  }
+  middle = analysis.beside_trim(spot_near(analysis, lead, leading.center))
+  following = Lane { center: F64(level_with(analysis, middle, span)), span }
 
   frame_of(lead, leading, kept_in_view(analysis, lead.other(), following))
 }

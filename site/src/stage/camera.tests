@@ -1,4 +1,6 @@
 import ../example { analyzed }
+import ../lists { numbered }
+import ../shot_list
 
 fn is_about(a: F64, b: F64) -> Bool { (a - b).abs() < 2.0 }
 
@@ -48,4 +50,13 @@ test "showing a moment brings its whole answer on screen" {
   expect frame.shows(spot)
   if answer.repeat_of is some(time) { expect frame.shows(Spot { ..spot, time }) }
   if answer.outcome is :found(time) { expect frame.shows(Spot { side: spot.side.other(), time }) }
+}
+
+// Their shots 21 to 40 are my last, from 376.92 s. Their trim is 44.24 s into those.
+test "your edition waits where a shot's shared part ends while its trim goes by, even if it moved" {
+  analysis = Analysis(
+    shot_list.read(numbered("1-100")),
+    shot_list.read(numbered("1-20 41-100 21-27 28=4.12 29-40")),
+  )
+  expect is_about(centered(analysis, :theirs, 140_000.0, 30_000.0).mine.center, 421_160.0)
 }

@@ -65,12 +65,13 @@ pub data Callout { key id: Int, left: F64, tone: Tone, title: Text, detail: Text
 
 const callout_pixels = 170.0
 
-// The longest scenes are named first, and one that would overlap another is left out.
+// The longest scenes are named first and trims last, and one that would overlap another is left
+// out.
 pub fn callouts(analysis: Analysis, side: Side, lane: Lane, pixels: F64) -> List<Callout> {
   edition = analysis.edition(side)
   changes = shapes.visible_passages(analysis, side, lane)
-    .filter(it => it.kind == :unique or (it.kind == :moved and side == :mine))
-    .sorted_by(it => -edition.length_of(it.shots))
+    .filter(it => it.kind.is_unmatched() or (it.kind == :moved and side == :mine))
+    .sorted_by(it => (it.kind == :trim, -edition.length_of(it.shots)))
   room = min(callout_pixels / pixels * 100.0, 100.0)
   var placed = List<Callout>()
   for passage in changes {

@@ -5,10 +5,11 @@ path { fill: var(--tone); vector-effect: non-scaling-stroke }
 .ribbons path { fill-opacity: 0.2; stroke: var(--tone); stroke-opacity: 0.35; stroke-width: 0.6 }
 .ribbons .tone-moved { fill-opacity: 0.55; stroke-opacity: 0.9 }
 .wedges path { fill-opacity: 0.5; stroke: var(--tone); stroke-opacity: 0.8; stroke-width: 0.6 }
+.wedges :is(.tone-lacking_trim, .tone-extra_trim) { stroke: none }
 .threads { fill: none; stroke: #bfeef5; stroke-opacity: 0.2 }
 .arcs { fill: none; stroke: var(--tone); stroke-opacity: 0.6 }
 
-/* The outline keeps a short cut in sight, however far out the view is. */
+/* The outline keeps a short cut in sight, however far out the view is. Trims have none, or they'd hide the cuts. */
 .blocks :is(.tone-lacking, .tone-extra, .tone-moved) { stroke: var(--tone); stroke-width: 0.75 }
 .blocks .tone-shared { fill-opacity: 0.72 }
 .detailed .blocks path { fill-opacity: 0.5; stroke: none }

@@ -107,18 +107,24 @@ pub fn wedges(analysis: Analysis, frame: Frame, layout: Layout) -> List<Layer> {
   var layers = List<Layer>()
   for side in Side.all {
     for passage in visible_passages(analysis, side, frame.lane(side)) {
-      if passage.kind != :unique { continue }
+      if not passage.kind.is_unmatched() { continue }
       base = extent_of(analysis.edition(side), frame.lane(side), passage.shots)
-      tip = x_of(
-        frame.lane(side.other()),
-        camera.seam(analysis, analysis.middle_of(side, passage.shots)),
-      )
+      tip = x_of(frame.lane(side.other()), place_in_other(analysis, side, passage))
       path = ribbon(base, layout.y(side), Extent { left: tip, right: tip }, layout.y(side.other()))
-      add(edit layers, wording.tone(side, :unique), path)
+      add(edit layers, wording.tone(side, passage.kind), path)
     }
   }
 
   layers
+}
+
+fn place_in_other(analysis: Analysis, side: Side, unmatched: Passage) -> Int {
+  spot = analysis.beside_trim(analysis.middle_of(side, unmatched.shots))
+  if analysis.translate(spot).outcome is :found(there) {
+    there
+  } else {
+    camera.seam(analysis, spot)
+  }
 }
 
 // An edition from afar, as a block for each passage.
@@ -137,15 +143,19 @@ pub fn blocks(analysis: Analysis, side: Side, lane: Lane, layout: Layout) -> Lis
 }
 
 // An edition from close up, as a bar for each shot. A longer shot is taller too, so that the two
-// strips' rhythms can be compared by eye.
+// strips' rhythms can be compared by eye. One that's partly shared changes color where that ends.
 pub fn bars(analysis: Analysis, side: Side, lane: Lane, layout: Layout) -> List<Layer> {
-  (edition, visible) = (analysis.edition(side), visible_shots(analysis, side, lane))
+  cut = analysis.cut(side)
+  visible = cut.listed.shots_during(cut.edition.period_of(visible_shots(analysis, side, lane)))
   var layers = List<Layer>()
   for passage in visible_passages(analysis, side, lane) {
-    for shot in max(passage.shots.from, visible.from)..min(passage.shots.to, visible.to) {
-      height = layout.strip * (F64(edition.shot_length(shot)) / 16_000.0).sqrt().clamp(0.15, 1.0)
-      path =
-        block(extent_of(edition, lane, Span.single(shot)), layout.y(side), layout.y(side, height))
+    bounds = extent_of(cut.edition, lane, passage.shots)
+    shots = cut.listed.shots_during(cut.edition.period_of(passage.shots))
+    for shot in max(shots.from, visible.from)..min(shots.to, visible.to) {
+      height = layout.strip * (F64(cut.listed.shot_length(shot)) / 16_000.0).sqrt().clamp(0.15, 1.0)
+      whole = extent_of(cut.listed, lane, Span.single(shot))
+      extent = Extent { left: max(whole.left, bounds.left), right: min(whole.right, bounds.right) }
+      path = block(extent, layout.y(side), layout.y(side, height))
       add(edit layers, wording.tone(side, passage.kind), path)
     }
   }

@@ -1,6 +1,6 @@
 import test_tabs { BrowserTab, css, open_tab, wait }
 
-import ../example { ask, open_example }
+import ../example { ask, open_example, open_numbered, open_with }
 
 with test_tabs
 
@@ -189,4 +189,29 @@ test "labels stand at the times that they name" {
   tab = open_example()
   expect lefts(tab, ".mine .episode") == ["4", "27", "62"]
   expect lefts(tab, ".theirs .tick")[6..9] == ["44", "56", "62"]
+}
+
+// Second t is drawn at 8t + 20 on the top strip, and at 8t + 80 on the bottom one. Their long shot
+// is from 55.7 to 75.8 s, and mine stops at 60.8 s.
+test "a ribbon covers just the shared part of a shot, and its trim tapers to where that ends" {
+  (before, after) =
+    ("6.0 6.9 7.4 8.5 3.9 8.4 1.2 4.7 2.5 6.2", "8.2 1.9 4.8 3.0 5.4 5.6 1.1 2.7 3.2 8.3")
+  tab = open_with("{before} 20.1 {after}", "{before} 5.1 {after}")
+  expect path(tab, ".ribbons .tone-shared")
+    .contains("L566.40 244.0C566.40 170.0 506.40 170.0 506.40 96.0ZM626.40 96.0")
+  expect path(tab, ".wedges .tone-lacking_trim")
+    == "M506.40 96.0C506.40 170.0 566.39 170.0 566.39 244.0L566.39 244.0C566.39 170.0 626.40 170.0 626.40 96.0Z"
+  expect path(tab, ".theirs .bars .tone-shared").contains("M465.60 96.0V56.0H506.40V96.0Z")
+  expect path(tab, ".theirs .bars .tone-lacking_trim") == "M506.40 96.0V56.0H626.40V96.0Z"
+  expect tab.texts(css(".callout small")) == ["trimmed · 15 s"]
+}
+
+test "a shot is still one bar, though a recap shows only part of it" {
+  tab = open_numbered("1-60", "1-40 | 21=3.00 22-32 41-60")
+  expect path(tab, ".mine .bars .tone-shared").bytes.count(byte => byte == 'M') == 60
+}
+
+test "a cut keeps its label, though a longer trim is beside it" {
+  tab = open_numbered("1-17 18=30.00 19-100", "1-17 18=3.00 19-22 25-100")
+  expect tab.texts(css(".callout small")) == ["cut · 12 s"]
 }
