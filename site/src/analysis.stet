@@ -91,6 +91,34 @@ pub fn Analysis.scene_name(self, side: Side, shot: Int) -> Text? {
   @edition(side.other()).scene_name(twin.there.from)
 }
 
+// The moved passages, joined wherever only a trim in either edition divides them.
+pub fn Analysis.moved_scenes(self, side: Side) -> List<Passage> {
+  var scenes = List<Passage>()
+  for passage in @passages(side) {
+    if passage.kind != :moved { continue }
+    if scenes.last() is some(last) and @runs_on(side, last, passage) {
+      scenes[scenes.size - 1].shots.to = passage.shots.to
+    } else {
+      scenes.push(passage)
+    }
+  }
+
+  scenes
+}
+
+fn Analysis.runs_on(self, side: Side, first: Passage, next: Passage) -> Bool {
+  (some(first_there), some(next_there)) = (first.counterpart(@cut(side)), next.counterpart(@cut(side)))
+    else return false
+  @is_trim_at_most(side, Span { from: first.shots.to, to: next.shots.from })
+    and @is_trim_at_most(side.other(), Span { from: first_there.to, to: next_there.from })
+}
+
+// Whether nothing but a trim comes between two passages of one episode.
+fn Analysis.is_trim_at_most(self, side: Side, between: Span) -> Bool {
+  if between.size() < 0 or @edition(side).starts_episode(between.to) { return false }
+  between.size() == 0 or @passage_at(@middle_of(side, between)) == Passage { shots: between, kind: :trim }
+}
+
 // Whether a moved passage comes later in the other edition's story than in this one's.
 pub fn Analysis.is_delayed(self, side: Side, moved: Passage) -> Bool {
   before = @passages(side).last_where(it => it.kind == :shared and it.shots.to <= moved.shots.from)

@@ -175,3 +175,18 @@ test "a recap's clips may begin and end inside shots" {
 test "but a shot that's longer than the original's isn't part of one" {
   expect counts(open_numbered("1-200", clips("9.00"))) == "200 0 0 200 22 1"
 }
+
+test "a scene that moved is listed and labeled once, though each edition has a trim in it" {
+  tab = open_numbered("1-100", "1-20 41-100 21-24 25=7.00 26-29 30=0.50 31-40")
+  expect lack(tab) == "Your edition lacks 6 s, in 1 trim."
+  expect listed(tab, "Moved")
+    == ["20 shots", "Ep 1 · 1:33–3:16", "1 min 42 s", "Later, at Ep 1 · 6:16–7:54"]
+  expect tab.texts(css(".mine .callout small")) == ["moved · 1 min 38 s"]
+  tab.click("20 shots")
+  expect tab.texts(css(".headline"))[0].starts_with("Episode 1 at")
+}
+
+test "but a cut or the end of an episode still divides it" {
+  tab = open_numbered("1-100", "1-20 41-100 21-29 {each("31-40", "30=0.50 | 31-40")}")
+  expect listed(tab, "Moved").chunks(4).list().size == 2
+}

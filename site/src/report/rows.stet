@@ -38,15 +38,12 @@ pub fn only_in(analysis: Analysis, side: Side) -> Lack {
     == tally.unmatched_in(cut, 0, cut.classes.size)
 
   proof gaps_add_up(cut, analysis.passages(side), analysis.passages(side).size)
-  Lack {
-    places: changes(
-      analysis,
-      side,
-      kind => kind == :unique,
-      it => gap_in_other(analysis, side, it),
-    ),
-    trims: changes(analysis, side, kind => kind == :trim, it => gap_in_other(analysis, side, it)),
-  }
+  Lack { places: gaps(analysis, side, :unique), trims: gaps(analysis, side, :trim) }
+}
+
+fn gaps(analysis: Analysis, side: Side, kind: Kind) -> List<Change> {
+  listed = analysis.passages(side).filter(passage => passage.kind == kind)
+  changes(analysis, side, listed, passage => gap_in_other(analysis, side, passage))
 }
 
 proof fn gaps_add_up(cut: Cut, all: [Passage], count: Int) {
@@ -75,22 +72,17 @@ fn gap_in_other(analysis: Analysis, side: Side, passage: Passage) -> Text {
 }
 
 pub fn moved(analysis: Analysis) -> List<Change> {
-  changes(
-    analysis,
-    :theirs,
-    kind => kind == :moved,
-    passage => {
-      direction = if analysis.is_delayed(:theirs, passage) { "Later" } else { "Earlier" }
-      "{direction}, at {when_shown_elsewhere(analysis, :theirs, :mine, passage)}"
-    },
-  )
+  changes(analysis, :theirs, analysis.moved_scenes(:theirs), passage => {
+    direction = if analysis.is_delayed(:theirs, passage) { "Later" } else { "Earlier" }
+    "{direction}, at {when_shown_elsewhere(analysis, :theirs, :mine, passage)}"
+  })
 }
 
 pub fn recaps(analysis: Analysis, side: Side) -> List<Change> {
   changes(
     analysis,
     side,
-    kind => kind is :recap | :preview,
+    analysis.passages(side).filter(passage => passage.kind is :recap | :preview),
     passage => {
       "{if passage.kind == :recap { "Recap" } else { "Preview" }} of {when_shown_elsewhere(analysis, side, side, passage)}"
     },
@@ -112,19 +104,25 @@ fn when_shown_elsewhere(
 fn changes(
   analysis: Analysis,
   side: Side,
-  includes: fn(Kind) -> Bool,
+  listed: [Passage],
   elsewhere: fn(Passage) -> Text,
 ) -> List<Change> {
-  analysis.passages(side).filter(passage => includes(passage.kind)).map(passage => Change {
+  listed.map(passage => Change {
     side,
     order: passage.shots.from.zero_pad(6),
-    middle: analysis.middle_of(side, passage.shots).time,
+    middle: middle_of(analysis, side, passage).time,
     scene: analysis.scene_name(side, passage.shots.middle())
       else size_of(analysis.cut(side), passage),
     when: analysis.when(side, passage.shots),
     length: analysis.edition(side).length_of(passage.shots),
     elsewhere: elsewhere(passage),
   })
+}
+
+// A scene that moved may have a trim in its very middle.
+fn middle_of(analysis: Analysis, side: Side, passage: Passage) -> Spot {
+  middle = analysis.middle_of(side, passage.shots)
+  if passage.kind == :moved { analysis.beside_trim(middle) } else { middle }
 }
 
 // A shot that's partly shared counts as matched, so a remainder adds nothing to a place's shots.

@@ -69,9 +69,9 @@ const callout_pixels = 170.0
 // out.
 pub fn callouts(analysis: Analysis, side: Side, lane: Lane, pixels: F64) -> List<Callout> {
   edition = analysis.edition(side)
-  changes = shapes.visible_passages(analysis, side, lane)
-    .filter(it => it.kind.is_unmatched() or (it.kind == :moved and side == :mine))
-    .sorted_by(it => (it.kind == :trim, -edition.length_of(it.shots)))
+  var changes = shapes.visible_passages(analysis, side, lane).filter(it => it.kind.is_unmatched())
+  if side == :mine { changes += analysis.moved_scenes(side) }
+  changes.sort_by(it => (it.kind == :trim, -edition.length_of(it.shots), it.shots.from))
   room = min(callout_pixels / pixels * 100.0, 100.0)
   var placed = List<Callout>()
   for passage in changes {
