@@ -107,8 +107,8 @@ pub fn Analysis.moved_scenes(self, side: Side) -> List<Passage> {
 }
 
 fn Analysis.runs_on(self, side: Side, first: Passage, next: Passage) -> Bool {
-  (some(first_there), some(next_there)) = (first.counterpart(@cut(side)), next.counterpart(@cut(side)))
-    else return false
+  (some(first_there), some(next_there)) =
+    (first.counterpart(@cut(side)), next.counterpart(@cut(side))) else return false
   @is_trim_at_most(side, Span { from: first.shots.to, to: next.shots.from })
     and @is_trim_at_most(side.other(), Span { from: first_there.to, to: next_there.from })
 }
@@ -116,7 +116,8 @@ fn Analysis.runs_on(self, side: Side, first: Passage, next: Passage) -> Bool {
 // Whether nothing but a trim comes between two passages of one episode.
 fn Analysis.is_trim_at_most(self, side: Side, between: Span) -> Bool {
   if between.size() < 0 or @edition(side).starts_episode(between.to) { return false }
-  between.size() == 0 or @passage_at(@middle_of(side, between)) == Passage { shots: between, kind: :trim }
+  between.size() == 0
+    or @passage_at(@middle_of(side, between)) == Passage { shots: between, kind: :trim }
 }
 
 // Whether a moved passage comes later in the other edition's story than in this one's.

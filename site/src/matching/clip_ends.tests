@@ -22,6 +22,11 @@ test "a longer one stays unmatched, and so do three that stand together" {
   expect added("1-200", "1-100 | 60-67 68=1.50 501-502 101-200") == ""
 }
 
+test "one that's shorter by under a quarter of a second repeats all of the original's" {
+  expect added("1-200", "1-100 | 60-67 68=6.60 101-200") == "109 < 68"
+  expect added("1-200", "1-100 | 60-67 68=7.00 101-200") == ""
+}
+
 test "only the shots in the clip's own episode count, or can join it" {
   expect added("1-200", "1-100 501-510 | 21=3.00 22-32 101-200") == "111 < 21[4.36-7.36]"
   expect added("1-200", "1-100 21=3.00 | 22-32 101-200") == ""
