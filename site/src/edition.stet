@@ -102,7 +102,18 @@ pub fn Edition.divided_at(self, times: [Int]) -> Edition {
   claim is_division_of(result, self)
 
   var cuts: List<Int> = [0]
-  for time in (@cuts + times).sorted() {
+  all = (@cuts + times).sorted()
+  for i, time in all {
+    invariant cuts.size >= 1 and cuts[0] == 0 and cuts[cuts.size - 1] <= @length()
+    invariant every later in 0..cuts.size {
+      every earlier in 0..later { cuts[earlier] < cuts[later] }
+    }
+
+    invariant cuts.size == 1 or (i > 0 and cuts[cuts.size - 1] <= all[i - 1])
+    invariant every done in all[..i] {
+      if 0 <= done <= @length() { cuts.has(done) }
+    }
+
     if cuts[cuts.size - 1] < time <= @length() { cuts.push(time) }
   }
 

@@ -145,3 +145,44 @@ fn survivor_after(near: Cut, far: Cut, shot: Int) -> Link? {
 
   none
 }
+
+// A matched moment is translated back to itself, or to just before it by what rounding loses: a
+// millisecond of each edition.
+pub proof fn comes_back(comparison: Comparison, side: Side, time: Int) {
+  spec near = comparison.cut(side)
+  spec far = comparison.cut(side.other())
+
+  require 0 <= time < near.edition.length()
+
+  claim if near.classes[near.edition.shot_at(time)] is :matched(twin)
+      and translate(comparison, side, time) returns answer
+      and answer.outcome is :found(there)
+      and translate(comparison, side.other(), there) returns reply {
+    reply is Answer { repeat_of: none, outcome: :found(back) }
+      and is_rounding(
+        time - back,
+        near.edition.length_of(twin.here),
+        far.edition.length_of(twin.there),
+      )
+  }
+
+  :matched(twin) = near.classes[near.edition.shot_at(time)] else return
+  there = just_as_far(near, far, twin, time)
+  prove is_in(far, twin.there, there)
+  prove far.classes[far.edition.shot_at(there)] == :matched(twin.flipped())
+  rounds_back(near, far, twin, time)
+}
+
+spec fn is_rounding(lost: Int, length: Int, other_length: Int) -> Bool {
+  lost >= 0 and (lost - 1) * other_length < length
+}
+
+proof fn rounds_back(near: Cut, far: Cut, twin: Twin, time: Int) {
+  require 0 <= twin.here.from < twin.here.to <= near.classes.size and is_in(near, twin.here, time)
+  require 0 <= twin.there.from < twin.there.to <= far.classes.size
+  claim is_rounding(
+    time - just_as_far(far, near, twin.flipped(), just_as_far(near, far, twin, time)),
+    near.edition.length_of(twin.here),
+    far.edition.length_of(twin.there),
+  )
+}

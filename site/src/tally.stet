@@ -31,6 +31,8 @@ pub fn of(cut: Cut) -> Tally {
   }
 
   for piece, class in cut.classes {
+    invariant matched.time + repeated.time + unmatched.time == cut.edition.cuts[piece]
+
     length = cut.edition.shot_length(piece)
     match class {
       :matched(_) => matched.time += length

@@ -16,7 +16,9 @@ data End { shot: Int, source: Int, direction: Int, stretch: F64 }
 
 type Finder {
   cut: read Cut,
-  passages: List<Passage>,
+
+  // For each shot, whether it's part of the story that both editions tell in the same order.
+  story: List<Bool>,
 
   // The originals of the titles and the credits.
   stock: Set<Int>,
@@ -27,7 +29,8 @@ type Finder {
 // The shots that it finds are no longer `free`.
 pub fn found_in(comparison: Comparison, side: Side, edit free: Rhythm) -> List<Part> {
   (cut, all) = (comparison.cut(side), passages.of(comparison, side))
-  var finder = Finder { cut, passages: all, stock: stock_in(cut, all) }
+  stock = stock_in(cut, all)
+  var finder = Finder { cut, story: story_in(all, stock), stock }
   ends = all.filter(it => it.kind is :recap | :preview).flat_map(clip => ends_of(cut, clip))
 
   // Rule 1: the original's next shot is only a piece of the one that follows the recap.
@@ -59,6 +62,15 @@ fn stock_in(cut: Cut, all: [Passage]) -> Set<Int> {
   }
 
   stock
+}
+
+fn story_in(all: [Passage], stock: Set<Int>) -> List<Bool> {
+  all.flat_map(
+    passage => List.filled_by(
+      passage.shots.size(),
+      i => passage.kind == :shared and not stock.has(passage.shots.from + i),
+    )
+  )
 }
 
 // A clip's ends, if its episode has a shot beyond them, and the edition has one beyond its
@@ -103,13 +115,7 @@ fn Finder.is_broken_off(self, end: End) -> Bool {
     if not @is_closing(previous, shot) { return false }
   }
 
-  for shot in episode.from..end.shot {
-    if passages.containing(@passages, shot).kind == :shared and not @stock.has(shot) {
-      return false
-    }
-  }
-
-  true
+  not @story[episode.from..end.shot].has(true)
 }
 
 // Whether a shot may come after an episode's story: it's in a repeat or at the loose end of one, or

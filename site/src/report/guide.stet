@@ -90,19 +90,24 @@ spec fn is_true_of(
 }
 
 // Once you finish this episode, you've seen every matched moment in these shots of theirs. That
-// leaves out stray titles, and a shot's last quarter of a second, since the lists can disagree by
-// as much.
+// leaves out stray titles, and a listed shot's last quarter of a second, since the lists can
+// disagree by as much.
 spec fn is_enough(comparison: Comparison, is_stray: [Bool], shots: Span, caught_up: Int?) -> Bool {
   cuts = comparison.theirs.edition.cuts
   every shot, class in comparison.theirs.classes {
     if shots.has(shot) and class is :matched(_) and not is_stray[shot] {
-      caught_up is some(number) and every time in cuts[shot]..cuts[shot + 1] - 250 {
+      caught_up is some(number) and every time in cuts[shot]..sure_end(comparison.theirs, shot) {
         every episode in comparison.mine.edition.episodes {
           if is_shown_in(comparison, shot, time, episode) { episode.number <= number }
         }
       }
     }
   }
+}
+
+spec fn sure_end(cut: Cut, shot: Int) -> Int {
+  end = cut.edition.cuts.get(shot + 1) else return 0
+  if cut.listed.cuts.has(end) { end - 250 } else { end }
 }
 
 // This episode of yours has a moment from one of these shots of theirs, so you can't stop sooner.
@@ -190,11 +195,11 @@ fn last_episode_with(analysis: Analysis, is_stray: [Bool], passage: Passage) -> 
   if not passage.kind.is_matched() { return none }
   last = try is_stray[passage.shots.from..passage.shots.to].find_last_where(it => not it)
   shots = Span { ..passage.shots, to: passage.shots.from + last + 1 }
-  end = last_moment(analysis.edition(:theirs), shots)
+  end = last_moment(analysis.cut(:theirs), shots)
   episode = analysis.edition(:mine).episode_at(my_time(analysis, end))
   prove is_shown_in(comparison, shots.to - 1, end, episode)
   prove every shot in shots.from..shots.to {
-    every time in cuts[shot]..cuts[shot + 1] - 250 {
+    every time in cuts[shot]..sure_end(comparison.theirs, shot) {
       every other in comparison.mine.edition.episodes {
         if is_shown_in(comparison, shot, time, other) { other.number <= episode.number }
       }
@@ -234,7 +239,7 @@ fn span_in_mine(analysis: Analysis, episode: [Passage]) -> Text {
     moved.sum(it => theirs.length_of(it.shots)) > shared.sum(it => theirs.length_of(it.shots))
   bulk = if has_moved { moved } else { shared }
   times = bulk
-    .flat_map(it => [first_moment(theirs, it.shots), last_moment(theirs, it.shots)])
+    .flat_map(it => [first_moment(theirs, it.shots), last_moment(analysis.cut(:theirs), it.shots)])
     .map(time => my_time(analysis, time))
   (some(first), some(last)) = (times.min(), times.max()) else return "—"
   analysis.when(:mine, Span { from: mine.shot_at(first), to: mine.shot_at(last) + 1 })
@@ -246,8 +251,12 @@ fn first_moment(edition: Edition, shots: Span) -> Int {
   edition.cuts[shots.from] + min(slack, edition.shot_length(shots.from) / 2)
 }
 
-fn last_moment(edition: Edition, shots: Span) -> Int {
-  edition.cuts[shots.to] - 1 - min(slack, edition.shot_length(shots.to - 1) / 2)
+// Only a list's own cuts are in doubt, so a piece that stops inside its shot counts to its very
+// end.
+fn last_moment(cut: Cut, shots: Span) -> Int {
+  end = cut.edition.cuts[shots.to]
+  if not cut.listed.has_cut(end) { return end - 1 }
+  end - 1 - min(slack, cut.edition.shot_length(shots.to - 1) / 2)
 }
 
 fn my_time(analysis: Analysis, their_time: Int) -> Int {
