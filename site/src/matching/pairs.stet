@@ -70,7 +70,7 @@ pub fn mark_leftovers(edit comparison: Comparison, runs: [Run]) {
   }
 }
 
-pub fn unmatched(cut: Cut) -> Rhythm { Rhythm(cut, class => class == :unmatched) }
+fn unmatched(cut: Cut) -> Rhythm { Rhythm(cut, class => class == :unmatched) }
 
 // Leaves out the ends that another run may have a better right to. The first few shots may be a
 // short recap of how another run ends, and a last shot that fits only loosely is often chance,

@@ -4,7 +4,6 @@ import ../comparison { Comparison, Cut, Side, slack }
 import ../edition { Period, Span }
 import ./clip_ends
 import ./gaps
-import ./pairs { unmatched }
 import ./rhythm { Area, Rhythm }
 
 // The same footage in two places, which may begin or end inside a shot.
@@ -50,7 +49,12 @@ pub fn Draft.is_free(self, area: Area) -> Bool {
 pub fn added_to(take whole: Comparison) -> Comparison {
   claim result.theirs.listed == whole.theirs.listed and result.mine.listed == whole.mine.listed
 
-  var draft = Draft { whole, theirs: unmatched(whole.theirs), mine: unmatched(whole.mine) }
+  var draft = Draft {
+    whole,
+    theirs: Rhythm.unweighed(whole.theirs),
+    mine: Rhythm.unweighed(whole.mine),
+  }
+
   var matches = List<Part>()
   all_gaps = gaps.all_in(whole)
   for gap in all_gaps { matches += gap.trimmed(draft).split(edit draft) }
@@ -59,12 +63,7 @@ pub fn added_to(take whole: Comparison) -> Comparison {
   for gap in all_gaps { matches += gap.trimmed(draft).parts(draft) }
 
   if matches.is_empty() and theirs.is_empty() and mine.is_empty() { return whole }
-  recorded(
-    whole,
-    matches_in(whole) + matches,
-    repeats_in(whole.theirs) + theirs,
-    repeats_in(whole.mine) + mine,
-  )
+  recorded(whole, matches, theirs, mine)
 }
 
 fn matches_in(comparison: Comparison) -> List<Part> {
@@ -81,20 +80,23 @@ fn repeats_in(cut: Cut) -> List<Part> {
   })
 }
 
-// Divides the shots wherever a part begins or ends, and proposes each part.
+// Divides the shots wherever a part begins or ends, and proposes all that was found before, and
+// each part.
 fn recorded(whole: Comparison, matches: [Part], theirs: [Part], mine: [Part]) -> Comparison {
   var divided = whole.in_pieces(
     ends_of(matches.map(it => it.there) + theirs.map(it => it.there)),
     ends_of(matches.map(it => it.here) + mine.map(it => it.there)),
   )
   for side in Side.all {
-    for part in if side == :theirs { theirs } else { mine } {
+    var repeats = repeats_in(whole.cut(side))
+    repeats.extend(if side == :theirs { theirs } else { mine })
+    for part in repeats {
       shots = divided.cut(side).edition.shots_during(part.here)
       divided.repeat(side, shots, divided.cut(side).edition.shots_during(part.there))
     }
   }
 
-  for part in matches {
+  for part in matches_in(whole) + matches {
     there = divided.theirs.edition.shots_during(part.there)
     divided.pair(there, divided.mine.edition.shots_during(part.here))
   }

@@ -41,6 +41,14 @@ pub fn Rhythm.new(cut: Cut, includes: fn(Class) -> Bool) -> Rhythm {
   Rhythm { lengths: lengths_in(cut, includes), bits: lengths.map(length => rarity(length, sorted)) }
 }
 
+// The unmatched shots, for rules that weigh no evidence. This is much quicker than weighing them.
+pub fn Rhythm.unweighed(cut: Cut) -> Rhythm {
+  Rhythm {
+    lengths: lengths_in(cut, class => class == :unmatched),
+    bits: List.filled(cut.classes.size, 0.0),
+  }
+}
+
 // The same edition with other shots in the search. This is much quicker than weighing it again.
 pub fn Rhythm.only(self, cut: Cut, includes: fn(Class) -> Bool) -> Rhythm {
   Rhythm { lengths: lengths_in(cut, includes), bits: @bits }
