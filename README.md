@@ -9,15 +9,19 @@ It's written in Stet, whose pages are experimental. It has been tried only in Ch
     stet prove
     stet release        # writes the site to site/dist
 
-## An open question
+## Open questions
 
 **If both editions open an episode alike, is an early clip a preview's or a cliffhanger?** Lengths can't always tell. The page takes it for a preview's after new footage, and for a cliffhanger straight after titles or recaps. So a cliffhanger that follows a cold open in both editions, and touches a preview, is answered the wrong way round.
+
+**Does a remainder touch an unmatched shot in another episode?** The page says no, since a place lies in one episode. So a remainder that ends an episode is a trim, even if the next opens with a cut.
+
+**Should the guide wait for a shot that their episode breaks off in, and their next shows whole?** That piece is a preview, and the guide waits for no preview. So your friends may have seen a few seconds that come at the start of your next episode.
 
 ## Using it
 
 - **Translate.** Choose your friend's episode and type a time, such as `23:14`, or `23` for minute 23. The round button asks from your edition instead.
 - **Explore.** Drag either strip and both scroll. Pinch, or hold Ctrl and turn the wheel, to zoom from the whole series down to single shots. Click a moment to translate it. On the keyboard, use the left and right arrows, `+`, `-`, `0` and Enter.
-- **See what you lack.** The lists under the ribbons give each missing stretch to the second, and the episode guide says how far to watch to catch up.
+- **See what you lack.** The lists under the ribbons give each missing stretch to the second, with trims listed apart, and the episode guide says how far to watch to catch up.
 - **Use your own lists.** Paste them, or open text files. They're kept in your browser as you type, and every tab edits the same ones. Until you match them again, you can discard your changes.
 
 A list gives each shot's length in seconds, to a tenth or finer, and may have up to 100,000 shots. You may round the lengths, or round the times of the cuts and subtract. Spaces, lines, commas or semicolons separate them. `4,2` is refused, since it could be one length or two. Naming scenes is optional.
@@ -28,27 +32,28 @@ A list gives each shot's length in seconds, to a tenth or finer, and may have up
 
 ## The rules that it keeps
 
-The matcher only proposes. A small type, `Comparison`, records its proposals and refuses any that would break a rule. These are **proved** for any two editions, whatever is proposed:
+The matcher only proposes. A small type, `Comparison`, records its proposals and refuses any that would break a rule. Where only part of a shot is shared or repeated, it divides the shot into pieces, and below, what's said of a shot in a match or a passage goes for each piece. These are **proved** for any two editions, whatever is proposed:
 
-- **The editions stay as they were given,** each on its own side. Recording a match or a repeat changes the class of just those shots, and a proposal is accepted exactly when it's sound.
-- **Every shot is classed exactly once,** as matched, repeated or unmatched. The three totals add up to the edition's shots, and to its running time. Each shot is in exactly one of the passages that the page draws and lists, and that passage agrees with its class.
+- **The editions stay as they were given,** each on its own side. Dividing shots keeps every cut and episode. Recording a match or a repeat changes the class of just those shots, and a proposal is accepted exactly when it's sound.
+- **Every shot is classed exactly once,** as matched, repeated or unmatched. A listed shot counts as matched just if some of it is, and is never just partly a repeat. The three totals add up to the list's shots, and to its running time, with a remainder's time as unmatched. Each shot or piece is in exactly one of the passages that the page draws and lists, and that passage agrees with its class.
 - **A passage is unbroken, and lies in one episode.** The passage that's found for a moment has that moment. Its counterpart, where its ribbon or loop ends, is all that its shots point to and nothing else.
-- **A match is mutual.** The two sides point to each other and to nothing else, and their lengths agree to within 12% plus 0.25 s. A matched moment is translated to the point that's just as far through its counterpart.
-- **A moment in an unmatched shot is reported as missing,** and is never given a time. Its neighbors are the nearest matched moments before and after it, and one is left out only if nothing on that side is matched.
+- **A match is mutual.** The two sides point to each other and to nothing else, and their lengths agree to within 12% plus 0.25 s. A matched moment is translated to the point that's just as far through its counterpart, and back to itself, to within a millisecond of each edition.
+- **A moment in an unmatched shot or a remainder is reported as missing,** and is never given a time. Its neighbors are the nearest matched moments before and after it, and one is left out only if nothing on that side is matched.
 - **A shot that's classed as a repeat points to an original,** which has no repeat in it. Either may be a stretch of several shots, and their lengths agree as a match's do, to within 12% plus 0.25 s. All of that stretch's shots are repeats of the same original, so a match takes all of them or none. A moment in the repeat points to the one that's just as far through the original, is translated by way of it, and is never part of the time that's counted as missing or new.
 - **A repeat is called titles or credits just if its footage is found in most of the episodes,** and in at least four. That goes shot by shot, and several showings in one episode count once. Finding the showings is only tested.
-- **What's missing adds up.** The list of what one edition lacks has a row for each unmatched passage, and their lengths add up to the unmatched time. The guide's figure for an episode is the unmatched time in that episode.
-- **The guide's advice on catching up is enough, and no more than you need.** Every matched moment in that episode of theirs, or an earlier one, is translated to the episode that it names or an earlier one. That leaves out just two things: the last quarter of a second of each shot, and shots that are said to have moved and are in their titles or credits, or within two shots of those. So a scene that moved is waited for, even if it's recapped. The episode that it names has such a moment, and it names none only if there's no such moment so far.
+- **What's missing adds up.** The two lists of what one edition lacks have a row for each unmatched passage, and their lengths add up to the unmatched time. A passage is a trim just if it has no whole shot in it. The guide's figure for an episode is the unmatched time in that episode.
+- **The guide's advice on catching up is enough, and no more than you need.** Every matched moment in that episode of theirs, or an earlier one, is translated to the episode that it names or an earlier one. That leaves out just two things: the last quarter of a second before each of their list's cuts, and shots that are said to have moved and are in their titles or credits, or within two shots of those. So it waits for a split shot's second part, and for a scene that moved, even if that's recapped. The episode that it names has such a moment, and it names none only if there's no such moment so far.
 - **A typed time that can be read is accepted exactly when the edition has that episode and time.** It names a moment in that same second, or that exact moment if a fraction was typed.
 
 The proofs start from the lengths and the time once they've been read, and stop at the values that the page is handed. They'd all hold for a matcher that found nothing. They say nothing of a call that panics, and that a moment lies inside its edition is **checked at run time**.
 
 These are **only tested**:
 
-- **Finding the matches and the recaps.** The tests mark the matcher against invented series whose true edits are known. It gets every shot of the supplied series right, but that one was picked for it. In one trial of 200 such series, it typically gave a wrong answer for 10 of about 25,000 shots, and at worst for 64. With their cuts timed to a tenth, it was 22 and 272, of which 4 and 24 were wrongly left unmatched. With each of the recut's episodes sped up by its own 0 to 4%, it was typically 11 and at worst 161, or 173 and 297 if timed to a tenth, mostly in the seven shots of credits. It hasn't been tried on a real series.
+- **Finding the matches and the recaps.** The tests mark the matcher against invented series whose true edits are known. It gets every shot of the supplied series right, but that one was picked for it. In one trial of 200 such series, it typically gave a wrong answer for 9 of about 25,000 shots, and at worst for 64. With their cuts timed to a tenth, it was 22 and 272, of which 4 and 24 were wrongly left unmatched. With each of the recut's episodes sped up by its own 0 to 4%, it was typically 11 and at worst 161, or 173 and 297 if timed to a tenth, mostly in the seven shots of credits. It hasn't been tried on a real series.
 - **The rules below for shots that one list divides,** on short lists and on the whole supplied series. There a shot is divided in each episode: beside its ends, in its titles or credits, in a recap, or in a scene that's recalled. Away from the limits below, that spoils no answer, except that a shot where two repeats meet may be taken for part of the other.
+- **The four rules below for shots that are only partly there,** and that they change no answer that whole shots gave. The tests draw recuts with shortened shots, ragged cuts, split shots and ragged recaps, with each episode at its own speed. Every answer is right where the whole shots were, and a cut's two edges don't add up to one of its end shots. But a third of those recuts, which have six such edits each, meet a chance fit or a rounding error first. With 3% of the supplied recut's shots shortened, at least 95% of those are listed as trims, and the time that you lack is within 2% of the truth.
 - That a recap's original is its earlier showing, and a preview's its later one. The claims would let a repeat point either way. The tests draw titles, recaps, flashbacks, previews and credits in any mix, with each episode at its own speed, and previews from the very start of an episode. With three clips from anywhere in the next episode, a full-length series typically has 15 wrong answers. With only one clip, it typically has 35.
-- Which scenes are said to have moved, and that a passage goes on for as long as it can, which decides the number of places that you lack.
+- Which scenes are said to have moved, and that a passage goes on for as long as it can, which decides the number of places that you lack, and that a remainder joins the place that it touches.
 - The guide's "In yours" column, and the times that are written in the lists.
 - Reading the lists and the typed time, and all that the page shows: its words, tables, ribbons and gestures.
 
@@ -61,15 +66,15 @@ Two lists needn't put their cuts in the same places.
 - **Between two recognized parts of a recap, a preview or the titles,** the first rule holds too, against what lies between those parts in the original, at the repeat's speed. The stretch's shots are repeats, and a moment in it points to the one that's just as far through the original's stretch.
 - **At either end of a repeat,** up to eight more shots are part of it if they're the original's next shots, with some divided in two or three, to within 0.12 s each, or 0.25 s for a whole shot at another speed. They have to reach all the way to a matched shot, another repeat or the end of an episode, or the original's have to reach one of the last two.
 
-These rules have limits:
+These rules have limits, though the next section's take up some of what they leave:
 
 - They go by length alone. Different footage that happens to fit one is taken for the same, and a cut of under a quarter of a second is lost if it's inside such a stretch. A cut between two matched shots is missing, however short it is.
 - A longer stretch stays unmatched, apart from any shots in it that are recognized by their rhythm. So does one with a repeat in its middle.
-- A divided shot at the edge of a cut stays unmatched, along with any shot or two between it and the cut. So does one beside anything else that only one edition has, such as the first showing of its credits.
+- A divided shot at the edge of a cut is left to rule 4 below, along with any shot or two between it and the cut. So is one beside anything else that only one edition has, such as the first showing of its credits.
 - A repeat's first or last shot stays unmatched if both showings divide it, in different places.
 - A divided shot doesn't count toward the shots that a recap's clip needs, though those on its two sides are added together. So it can hide a preview's clip, or credits, of up to about eight shots. The preview may then be taken for the original, and later credits may point to the hidden ones.
 
-In one trial of 100 invented series, with one shot in fifty divided at random in both lists, typically 61 of about 25,000 shots were wrongly left unmatched, and at worst 126.
+In one trial of 100 invented series, with one shot in fifty divided at random in both lists, typically 32 of about 25,000 shots were wrongly left unmatched, and at worst 109.
 
 ## Shots that are only partly there
 
@@ -80,15 +85,25 @@ A recut shortens shots, and ends episodes and clips in mid-shot. These rules app
 3. **Shortened shots.** If a gap has as many shots in each list, eight at most, and one edition's are never the longer, they're matched in order. A shorter shot is the start of its partner.
 4. **A cut's edges.** Otherwise, if one list has at most eight shots in a gap, those at each end that agree with the other's, whole or divided in two or three, are set aside. All are matched if what remains of that list is nothing, fits rule 3, or is one or two shots against more. Of two, the first must fit as the start of the other's first, and the second as the end of its last. A lone one may be either, preferably the start.
 
-A shot that's partly shared counts once, as matched. A moment in its shared part is translated, and one in its *remainder* is missing. A remainder that touches an unmatched shot belongs to that place, and any other is a *trim*. The heading counts places and trims, and each edition's trims have a list of their own. Trims are part of the time that you lack, and don't alter the reported speed.
+A shot that's partly shared counts once, as matched. A moment in its shared part is translated, and one in its *remainder* is missing. A remainder that touches an unmatched shot belongs to that place, and any other is a *trim*. The heading counts places and trims, and each edition's trims have a list of their own. Trims are part of the time that you lack, and don't alter the reported speed. A scene that moved is one row, whatever trims it has.
+
+These rules have limits:
+
+- **Lengths can't tell which end was trimmed.** If a shot lost its start, the time that you lack is right, but the wrong seconds are reported missing, and the rest are translated late by as much.
+- **Nor can they tell a shortened shot from a different one.** A shot that was replaced is taken for the same, and so are one or two new shots where a scene was cut, if they fit its edges. A missing moment is then given a time.
+- The rules go in order, whatever a later one would find. A shortened shot that opens the story is taken for part of the recap before it, if it's short enough, and the other edition's shot is then missing. A shortened or new shot that ends an episode is taken for a preview, if the next recaps up to it and goes on with a longer one. Two edges of a cut that add up to its first or last shot are taken for that one, divided.
+- Part of a shot may have been matched by chance to some whole one, before these rules apply. That stays, and the shot's other part may then be left unmatched.
+- There's no gap at either end of a list, or at the edge of a moved scene, so a shortened shot there stays unmatched. The same goes for a split shot with something matched between its parts, such as the first showing of credits that both editions have. A repeat in the middle of a gap counts among its shots, and is never matched.
+- A shot of a recap stays new if it's longer than the original's, however slightly, as when the recap shows all of a shot that the scene shortens. One that's shorter by up to a quarter of a second repeats all of it.
+- A clip takes no shot whose original would be a repeat, titles or credits, nor one that's an original itself. Footage that's in fewer than four episodes isn't known for titles or credits.
+- A piece that ends an episode is a preview only if nothing but repeats and credits follow it, and the next episode's story doesn't begin before its recap.
 
 ## What lengths can't tell
 
 - A shot at the edge of a cut or a recap can fit the wrong partner by chance, so an edge may be off by a shot or two. Beside the titles, such a shot is listed as a recap of its own.
-- A recap's clip needs about three shots in a row if it opens an episode and recalls the one before, and about six otherwise. If the cuts are timed to a tenth, it may need one or two more. A shorter clip, such as one of one or two shots, stays unmatched, and so counts as new.
+- A recap's clip needs about three shots in a row if it opens an episode and recalls the one before, and about six otherwise. If the cuts are timed to a tenth, it may need one or two more. A shorter clip, such as one of one or two shots, stays unmatched, and so counts as new, unless it's taken for the end of another clip or the edge of a cut.
 - A repeat may play up to 12% faster or slower than its original, and then needs one shot more: four in a row in such an opening, and about seven otherwise. If the cuts are timed to a tenth, it needs about six and nine. Short credits can fall below that, so that several showings count as new, and the rest point to one of those.
 - About one time in a hundred, a few shots of a new scene that opens an episode are taken for a recap by chance.
-- A shot that was shortened by more than a quarter of a second is unmatched in both editions. So is one that's split between two episodes, if titles or a recap come between its halves. A recap's first and last shots are likewise new, if it starts or stops inside them.
 - A lone shot is believed. Where each edition has a different scene in the same place, about one time in fifty a shot or two in the middle is matched by chance, and a missing moment is given a time.
 - Where the cuts are timed to a tenth, a scene of a dozen shots that stands alone can be rounded past recognition, though that happened in only 16 of 2,300,000 drawn recuts.
 - An ending that touches a preview, and is shown again as a flashback in the next episode, looks like one of the preview's clips. It's taken for one if the other edition lacks it, or has the same preview and flashback.
@@ -115,7 +130,7 @@ It's all in site/src.
 | | |
 |-|-|
 | edition, comparison, lookup, passages, tally, analysis, question | The rules, with their claims. Those on the guide and the lists are in report/guide and report/rows |
-| matching/ | Finds runs by the ratios between shot lengths, which a change of speed leaves alone, and keeps those that are too unlikely to be chance. Then it joins them across divided shots, and checks each early preview, and each repeat's original, against the other edition |
+| matching/ | Finds runs by the ratios between shot lengths, which a change of speed leaves alone, and keeps those that are too unlikely to be chance. Then it joins them across divided shots, and checks each early preview, and each repeat's original, against the other edition. Last, parts, gaps and clip_ends find the shots that are only partly there |
 | sample/ | Shoots and cuts the invented series |
 | library, marker | The open series, and the moment that's being asked about |
 | translator, editor, stage/, report/ | The page |
