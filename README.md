@@ -41,7 +41,7 @@ The matcher only proposes. A small type, `Comparison`, records its proposals and
 - **A moment in an unmatched shot or a remainder is reported as missing,** and is never given a time. Its neighbors are the nearest matched moments before and after it, and one is left out only if nothing on that side is matched.
 - **A shot that's classed as a repeat points to an original,** which has no repeat in it. Either may be a stretch of several shots, and their lengths agree as a match's do, to within 12% plus 0.25 s. All of that stretch's shots are repeats of the same original, so a match takes all of them or none. A moment in the repeat points to the one that's just as far through the original, is translated by way of it, and is never part of the time that's counted as missing or new.
 - **A repeat is called titles or credits just if its footage is found in most of the episodes,** and in at least four. That goes shot by shot, and several showings in one episode count once. Finding the showings is only tested.
-- **What's missing adds up.** The two lists of what one edition lacks have a row for each unmatched passage, and their lengths add up to the unmatched time. A passage is a trim just if it has no whole shot in it. The guide's figure for an episode is the unmatched time in that episode.
+- **What's missing adds up.** The two lists of what one edition lacks have a row for each unmatched passage, and their lengths add up to the unmatched time. One of those passages is a trim just if it has no whole shot in it. The guide's figure for an episode is the unmatched time in that episode.
 - **The guide's advice on catching up is enough, and no more than you need.** Every matched moment in that episode of theirs, or an earlier one, is translated to the episode that it names or an earlier one. That leaves out just two things: the last quarter of a second before each of their list's cuts, and shots that are said to have moved and are in their titles or credits, or within two shots of those. So it waits for a split shot's second part, and for a scene that moved, even if that's recapped. The episode that it names has such a moment, and it names none only if there's no such moment so far.
 - **A typed time that can be read is accepted exactly when the edition has that episode and time.** It names a moment in that same second, or that exact moment if a fraction was typed.
 
