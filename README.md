@@ -9,14 +9,6 @@ It's written in Stet, whose pages are experimental. It has been tried only in Ch
     stet prove
     stet release        # writes the site to site/dist
 
-## Open questions
-
-**If both editions open an episode alike, is an early clip a preview's or a cliffhanger?** Lengths can't always tell. The page takes it for a preview's after new footage, and for a cliffhanger straight after titles or recaps. So a cliffhanger that follows a cold open in both editions, and touches a preview, is answered the wrong way round.
-
-**Does a remainder touch an unmatched shot in another episode?** The page says no, since a place lies in one episode. So a remainder that ends an episode is a trim, even if the next opens with a cut.
-
-**Should the guide wait for a shot that their episode breaks off in, and their next shows whole?** That piece is a preview, and the guide waits for no preview. So your friends may have seen a few seconds that come at the start of your next episode.
-
 ## Using it
 
 - **Translate.** Choose your friend's episode and type a time, such as `23:14`, or `23` for minute 23. The round button asks from your edition instead.
@@ -91,6 +83,8 @@ These rules have limits:
 
 - **Lengths can't tell which end was trimmed.** If a shot lost its start, the time that you lack is right, but the wrong seconds are reported missing, and the rest are translated late by as much.
 - **Nor can they tell a shortened shot from a different one.** A shot that was replaced is taken for the same, and so are one or two new shots where a scene was cut, if they fit its edges. A missing moment is then given a time.
+- A place lies in one episode. So a remainder that ends an episode is a trim, even if the next opens with a cut.
+- If their episode breaks off in a shot that their next shows whole, that piece is a preview, and the guide waits for no preview. So your friends may have seen a few seconds that come at the start of your next episode.
 - The rules go in order, whatever a later one would find. A shortened shot that opens the story is taken for part of the recap before it, if it's short enough, and the other edition's shot is then missing. A shortened or new shot that ends an episode is taken for a preview, if the next recaps up to it and goes on with a longer one. Two edges of a cut that add up to its first or last shot are taken for that one, divided.
 - Part of a shot may have been matched by chance to some whole one, before these rules apply. That stays, and the shot's other part may then be left unmatched.
 - There's no gap at either end of a list, or at the edge of a moved scene, so a shortened shot there stays unmatched. The same goes for a split shot with something matched between its parts, such as the first showing of credits that both editions have. A repeat in the middle of a gap counts among its shots, and is never matched.
@@ -108,8 +102,8 @@ These rules have limits:
 - Where the cuts are timed to a tenth, a scene of a dozen shots that stands alone can be rounded past recognition, though that happened in only 16 of 2,300,000 drawn recuts.
 - An ending that touches a preview, and is shown again as a flashback in the next episode, looks like one of the preview's clips. It's taken for one if the other edition lacks it, or has the same preview and flashback.
 - A preview's clip that opens the next episode's story, after nothing but titles and recaps, looks just like a cliffhanger. It's taken for one, so the preview is its original. The same goes for an early clip if the other edition lacks it or the shot just before it, or if the story's first shot or two happen to fit those before the clip in the preview.
-- If the other edition also shows an early clip twice, it says less:
-  - A cliffhanger that touches a preview is taken for one of its clips, if it comes straight after a cold open that both editions have, or after recap clips of a shot or two that aren't recognized.
+- If both editions open an episode alike, lengths can't always tell whether an early clip is a preview's or a cliffhanger. The page takes it for a preview's after new footage, and for a cliffhanger straight after titles or recaps:
+  - A cliffhanger that touches a preview is taken for one of its clips, and so answered the wrong way round, if it comes straight after a cold open that both editions have, or after recap clips of a shot or two that aren't recognized.
   - A preview's early clip is taken for a recap if it comes straight after the titles or a recap, or after shots that happen to look like one. So is one whose only companion is a cliffhanger, or a clip from within eight shots of it.
 - Shots that are all the same length match nothing.
 
