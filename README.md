@@ -12,6 +12,7 @@ It's written in Stet, whose pages are experimental. It has been tried only in Ch
 ## Using it
 
 - **Translate.** Choose your friend's episode and type a time, such as `23:14`, or `23` for minute 23. The round button asks from your edition instead.
+- **Translate a stretch.** Type two times, such as `23:14–25:40`, to learn where to start and stop watching, and how long that takes.
 - **Explore.** Drag either strip and both scroll. Pinch, or hold Ctrl and turn the wheel, to zoom from the whole series down to single shots. Click a moment to translate it. On the keyboard, use the left and right arrows, `+`, `-`, `0` and Enter.
 - **See what you lack.** The lists under the ribbons give each missing stretch to the second, with trims listed apart, and the episode guide says how far to watch to catch up.
 - **Use your own lists.** Paste them, or open text files. They're kept in your browser as you type, and every tab edits the same ones. Until you match them again, you can discard your changes.
@@ -21,6 +22,20 @@ A list gives each shot's length in seconds, to a tenth or finer, and may have up
     Episode 1
     # The ferry
     4.2 1.75 3.04 12.5
+
+## From one time to another
+
+Join two times in the chosen episode by a hyphen, an en dash or `to`, with or without spaces. Each is read as a single time is, so `23-25` runs from minute 23 to minute 25, and the second has to be later. `23:14-` is answered as `23:14` is. Three times can't be read, wherever they fall.
+
+The answer has a *part* for each place to watch in the other edition, and a part lies in one episode. The ribbons mark the stretch and its parts, and "Copy for the chat" gives them too. Clicking a moment, a row or the round button goes back to a single time, and the round button takes the stretch's start.
+
+Where a stretch doesn't play straight through in both editions, the page decides these:
+
+- The parts come in the order in which the stretch shows them, so a scene that moved is a part of its own, and is marked.
+- Whatever the other edition lacks is reported as missing, with its neighbors. It doesn't divide a part.
+- Whatever the other edition puts in between is skipped, such as its own recap, titles or an added scene. But a part plays on through a trim, which is only the rest of a shot.
+- A recap, a preview or the titles is answered by its original, as a single time is, in a part that's marked. Footage that the stretch shows twice is given once.
+- The time that it takes is that of all the parts together.
 
 ## The rules that it keeps
 
