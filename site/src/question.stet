@@ -1,8 +1,35 @@
-// Reads the episode and time that someone has typed.
+// Reads the episode and the time, or two times, that someone has typed.
 import ./clock
 import ./edition { Edition, Stamp }
 
 pub data Problem { message: Text }
+
+const unreadable = Problem { message: "Type a time such as 23:14 or 1:02:30, or just the minute." }
+
+// One moment, or the stretch from it up to `end`.
+pub data Times { start: Int, end: Int? }
+
+pub fn times_in(edition: Edition, episode: Int, typed: Str) -> Times {
+  joined = typed.replace("–", "-").replace("to", "-")
+  if joined.split('-').list().count(part => read_offset(part.trim()) is not none) > 2 {
+    fail unreadable
+  }
+
+  (first, second) = joined.cut('-')
+  between(edition, episode, first, second else "")
+}
+
+// The second time is blank if there's only one, or while it's still to be typed.
+fn between(edition: Edition, episode: Int, first: Str, second: Str) -> Times {
+  start = time_in(edition, episode, first)
+  if second.is_blank() { return Times { start, end: none } }
+  end = time_in(edition, episode, second)
+  if end <= start {
+    fail Problem { message: "The second time must be later than the first." }
+  }
+
+  Times { start, end }
+}
 
 pub fn time_in(edition: Edition, episode: Int, typed: Str) -> Int {
   // It's accepted exactly when it can be read, and the edition has that episode and time.
@@ -18,8 +45,7 @@ pub fn time_in(edition: Edition, episode: Int, typed: Str) -> Int {
       and if typed.has('.') { edition.stamp_at(result).offset == asked }
   }
 
-  offset = read_offset(typed.trim())
-    else fail Problem { message: "Type a time such as 23:14 or 1:02:30, or just the minute." }
+  offset = read_offset(typed.trim()) else fail unreadable
   time = edition.time_of(Stamp { episode, offset }) catch e {
     message = match e {
       :no_such_episode => "This edition has no episode {episode}."
