@@ -22,6 +22,13 @@ pub data Period { start: Int, end: Int }
 
 pub fn Period.length(self) -> Int { @end - @start }
 
+pub fn Period.has(self, time: Int) -> Bool { @start <= time < @end }
+
+// The time that's in both. If there's none, its length is zero or less.
+pub fn Period.within(self, bounds: Period) -> Period {
+  Period { start: max(@start, bounds.start), end: min(@end, bounds.end) }
+}
+
 pub data Stamp { episode: Int, offset: Int }
 
 pub fn Stamp.text(self) -> Text { "Ep {@episode} · {clock.text(@offset)}" }
@@ -184,6 +191,18 @@ pub fn Edition.shots_in(self, episode: Episode) -> Span {
   }
 
   Span { from: @shot_at(episode.start), to: @shot_at(episode.end - 1) + 1 }
+}
+
+// Divides a period wherever an episode ends.
+pub fn Edition.by_episode(self, period: Period) -> List<Period> {
+  var periods = List<Period>(), start = period.start
+  while start < period.end {
+    end = min(period.end, @episode_at(start).end)
+    periods.push(Period { start, end })
+    start = end
+  }
+
+  periods
 }
 
 pub fn Edition.starts_episode(self, shot: Int) -> Bool { @episode_of(shot).start == @cuts[shot] }

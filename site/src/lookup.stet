@@ -1,6 +1,6 @@
 // Translates a moment in one edition to the other.
 import ./comparison { Comparison, Cut, Side, Twin, matches_are_mutual }
-import ./edition { Edition, Span }
+import ./edition { Edition, Period, Span }
 
 // One moment's time in the edition that was asked about, and in the other.
 pub data Link { here: Int, there: Int }
@@ -40,13 +40,17 @@ pub fn translate(comparison: Comparison, side: Side, time: Int) -> Answer {
   outcome = match cut.classes[original] {
     :matched(twin) =>
       Outcome.found(carry(original_time, cut.edition, twin.here, other.edition, twin.there))
-    else => Outcome.missing(Neighbors {
-      before: survivor_before(cut, other, original),
-      after: survivor_after(cut, other, original),
-    })
+    else => Outcome.missing(neighbors(comparison, side, original))
   }
 
   Answer { repeat_of, outcome }
+}
+
+pub fn neighbors(comparison: Comparison, side: Side, shot: Int) -> Neighbors {
+  require 0 <= shot < comparison.cut(side).classes.size
+
+  (cut, other) = (comparison.cut(side), comparison.cut(side.other()))
+  Neighbors { before: survivor_before(cut, other, shot), after: survivor_after(cut, other, shot) }
 }
 
 // The moment that this one shows again, if it's in a repeat.
@@ -55,6 +59,28 @@ pub fn original_of(cut: Cut, time: Int) -> Int? {
 
   :repeated(twin) = cut.classes[cut.edition.shot_at(time)] else return none
   carry(time, cut.edition, twin.here, cut.edition, twin.there)
+}
+
+// Where some of a passage points to in `far`, which is the other edition for a match, and its own
+// for a repeat.
+pub fn counterpart(near: Cut, far: Cut, period: Period) -> Period {
+  (first, last) = (twin_at(near, period.start), twin_at(near, period.end - 1))
+  start = carry(period.start, near.edition, first.here, far.edition, first.there)
+  if period.end == near.edition.cuts[last.here.to] {
+    return Period { start, end: far.edition.cuts[last.there.to] }
+  }
+
+  // Two milliseconds can be carried to the same one, which then has to be included.
+  final = carry(period.end - 1, near.edition, last.here, far.edition, last.there)
+  end = carry(period.end, near.edition, last.here, far.edition, last.there)
+  Period { start, end: max(end, final + 1) }
+}
+
+fn twin_at(cut: Cut, time: Int) -> Twin {
+  match cut.classes[cut.edition.shot_at(time)] {
+    :matched(twin) | :repeated(twin) => twin
+    :unmatched => panic("an unmatched moment points nowhere")
+  }
 }
 
 pub spec fn just_as_far(near: Cut, far: Cut, twin: Twin, time: Int) -> Int {
