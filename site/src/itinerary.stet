@@ -5,7 +5,8 @@ import ./edition { Period }
 import ./lookup { Neighbors }
 import ./passages { Kind }
 
-// Some of one passage of the near edition.
+// Some of one passage of the near edition. If the stretch only repeats it, it has the repeat's
+// kind, and so do its leg and its parts.
 data Clip { period: Period, kind: Kind }
 
 // Some footage that both editions have, and where it is in each.
@@ -17,6 +18,9 @@ pub data Part { there: Period, kind: Kind }
 // Some footage that only the near edition has.
 pub data Gap { here: Period, around: Neighbors }
 
+// A recap, a preview or titles in the stretch, and the footage that it shows again.
+pub data Repeat { here: Period, original: Period, kind: Kind }
+
 // Each list is in the order in which the stretch shows its footage.
 pub data Itinerary {
   side: Side,
@@ -24,6 +28,7 @@ pub data Itinerary {
   legs: List<Leg>,
   parts: List<Part>,
   gaps: List<Gap>,
+  repeats: List<Repeat>,
 }
 
 // How long it takes to watch in the other edition.
@@ -34,18 +39,59 @@ pub fn of(analysis: Analysis, side: Side, stretch: Period) -> Itinerary {
 
   (near, far) = (analysis.cut(side), analysis.cut(side.other()))
   var legs = List<Leg>(), gaps = List<Gap>()
-  for clip in clips_in(analysis, side, stretch) {
+  for clip in footage_of(analysis, side, stretch) {
     (here, shot) = (clip.period, near.edition.shot_at(clip.period.start))
-    match near.classes[shot] {
-      :matched(_) =>
-        legs.push(Leg { here, there: lookup.counterpart(near, far, here), kind: clip.kind })
-      :unmatched =>
-        gaps.push(Gap { here, around: lookup.neighbors(analysis.comparison, side, shot) })
-      :repeated(_) => {}
+    if near.classes[shot] == :unmatched {
+      gaps.push(Gap { here, around: lookup.neighbors(analysis.comparison, side, shot) })
+    } else {
+      legs.push(Leg { here, there: lookup.counterpart(near, far, here), kind: clip.kind })
     }
   }
 
-  Itinerary { side, stretch, parts: parts_for(analysis, side.other(), legs), legs, gaps }
+  repeats = clips_in(analysis, side, stretch)
+    .filter(clip => clip.kind.is_repeat())
+    .map(clip => Repeat {
+      here: clip.period,
+      original: lookup.counterpart(near, near, clip.period),
+      kind: clip.kind,
+    })
+
+  Itinerary { side, stretch, parts: parts_for(analysis, side.other(), legs), legs, gaps, repeats }
+}
+
+// All that the stretch shows, once each, with its repeats replaced by their originals.
+fn footage_of(analysis: Analysis, side: Side, stretch: Period) -> List<Clip> {
+  near = analysis.cut(side)
+  var footage = List<Clip>(), counted: List<Period> = [stretch]
+  for clip in clips_in(analysis, side, stretch) {
+    if not clip.kind.is_repeat() {
+      footage.push(clip)
+      continue
+    }
+
+    for period in without(lookup.counterpart(near, near, clip.period), counted) {
+      footage += clips_in(analysis, side, period).map(source => Clip { ..source, kind: clip.kind })
+      counted.push(period)
+    }
+  }
+
+  footage
+}
+
+// What's left of a period when the others are taken out, in order.
+fn without(period: Period, others: [Period]) -> List<Period> {
+  var rest: List<Period> = [period]
+  for other in others {
+    if other.within(period).length() <= 0 { continue }
+    rest = rest
+      .flat_map(it => [
+        Period { ..it, end: min(it.end, other.start) },
+        Period { ..it, start: max(it.start, other.end) },
+      ])
+      .filter(it => it.length() > 0)
+  }
+
+  rest
 }
 
 // Divides a period wherever a passage ends.

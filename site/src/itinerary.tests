@@ -1,5 +1,9 @@
+import random
+
 import ./example { analyzed }
 import ./lists { numbered }
+import ./sample/plot
+import ./sample/studio
 import ./shot_list
 
 fn compared(theirs: Str, mine: Str) -> Analysis {
@@ -68,4 +72,108 @@ test "a trim is missing from one edition, and played through in the other" {
     == ["shared 240000-254000", "missing 247360-253360"]
   expect planned(trimmed, :mine, 240_000, 254_000) == ["shared 240000-260000"]
   expect planned(trimmed, :mine, 240_000, 247_360) == ["shared 240000-247360"]
+}
+
+test "a recap is answered by its original, whether that's shared or missing" {
+  expect planned(analyzed(), :mine, 144_000, 201_600)
+    == ["recap 150000-180000", "shared 300000-330000"]
+  expect planned(analyzed(), :theirs, 250_000, 270_000) == ["missing 70000-90000"]
+  expect of(analyzed(), :theirs, Period { start: 250_000, end: 330_000 }).repeats == [
+    Repeat {
+      here: Period { start: 250_000, end: 300_000 },
+      original: Period { start: 70_000, end: 120_000 },
+      kind: :recap,
+    },
+  ]
+}
+
+// Shots 21 to 30 are from 93.88 to 151.52 s, and their first flashback is from 289.6 s.
+test "footage that a stretch shows twice is given once, whether it's shared or missing" {
+  theirs = "1-60 21-30 61-80 21-30 81-100"
+  (whole, cut) = (compared(theirs, "1-100"), compared(theirs, "1-20 31-100"))
+  expect planned(whole, :theirs, 60_000, 357_240) == ["shared 60000-299600"]
+  expect planned(whole, :theirs, 120_000, 357_240)
+    == ["shared 120000-289600", "recap 93880-120000", "shared 289600-299600"]
+  expect planned(whole, :theirs, 289_600, 512_720) == ["recap 93880-151520", "shared 289600-397440"]
+  expect planned(cut, :theirs, 60_000, 357_240) == ["shared 60000-241960", "missing 93880-151520"]
+}
+
+// Episodes that open with titles, and then have runs of the story from anywhere, each at its own
+// speed and some with a shortened shot. So there are cuts, moves, repeats and trims.
+fn draw(edit rng: random.Rng) -> Text {
+  episodes = List.filled_by(rng.between(1, 5), _ => {
+    runs = List.filled_by(rng.between(1, 4), _ => {
+      first = rng.between(1, 120)
+      (middle, last, speed) =
+        (first + rng.between(5, 15), first + rng.between(20, 30), "0.9{rng.between(5, 9)}")
+      kept = if rng.below(3) == 0 { "0.5" } else { speed }
+      "{first}-{middle - 1}×{speed} {middle}×{kept} {middle + 1}-{last}×{speed}"
+    })
+
+    "201-208 {runs.join(" ")}"
+  })
+
+  episodes.join(" | ")
+}
+
+// Checks a stretch against the single answers for moments a tenth of a second apart.
+fn check(analysis: Analysis, side: Side, stretch: Period) {
+  (plan, far) = (of(analysis, side, stretch), analysis.edition(side.other()))
+  var found = List<Int>(), missing = List<Int>()
+  times = List.filled_by(stretch.length().ceil_div(100), i => stretch.start + 100 * i)
+  for time in times + [stretch.end - 1] {
+    answer = analysis.translate(Spot { side, time })
+    original = answer.repeat_of else time
+    expect plan.repeats.any(it => it.here.has(time) and it.original.has(original))
+      == (answer.repeat_of is not none)
+    match answer.outcome {
+      :found(there) => {
+        expect plan.parts.any(part => part.there.has(there))
+        found.push(there)
+      }
+      :missing(around) => {
+        expect plan.gaps.filter(gap => gap.here.has(original)).map(gap => gap.around) == [around]
+        missing.push(original)
+      }
+    }
+  }
+
+  // Nothing else is given, apart from trims, and nothing is given twice.
+  (found, missing) = (found.sorted(), missing.sorted())
+  for part in plan.parts {
+    expect part.there.start < part.there.end <= far.episode_at(part.there.start).end
+    expect plan.parts.count(other => other.there.within(part.there).length() > 2) <= 1
+    for time in part.there.start + 150..part.there.end - 150 by 100 {
+      expect is_near(found, time)
+        or analysis.passage_at(Spot { side: side.other(), time }).kind == :trim
+    }
+  }
+
+  for gap in plan.gaps {
+    for time in gap.here.start + 150..gap.here.end - 150 by 100 { expect is_near(missing, time) }
+  }
+}
+
+fn is_near(sorted: [Int], time: Int) -> Bool {
+  sorted.get(sorted.partition_point(it => it < time - 150)) is some(next) and next <= time + 150
+}
+
+test "a stretch is answered as its moments are, one by one" (seed: u32, side: Side) {
+  var rng = random.new(seed)
+  analysis = compared(draw(edit rng), draw(edit rng))
+  episodes = analysis.edition(side).episodes
+  episode = episodes[rng.below(episodes.size)]
+  start = episode.start + rng.below(episode.end - episode.start)
+  check(analysis, side, Period { start, end: start + 1 + rng.below(episode.end - start) })
+  check(analysis, side, Period { start: episode.start, end: episode.end })
+}
+
+test "so is each whole episode of the invented series" {
+  series = studio.produce(plot.seed)
+  analysis = Analysis(shot_list.read(series.original_list()), shot_list.read(series.recut_list()))
+  for side in Side.all {
+    for episode in analysis.edition(side).episodes {
+      check(analysis, side, Period { start: episode.start, end: episode.end })
+    }
+  }
 }
