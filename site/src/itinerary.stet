@@ -34,6 +34,11 @@ pub data Itinerary {
 // How long it takes to watch in the other edition.
 pub fn Itinerary.length(self) -> Int { @parts.sum(part => part.there.length()) }
 
+// The originals of the repeats of one kind.
+pub fn Itinerary.originals(self, kind: Kind) -> List<Period> {
+  @repeats.filter(repeat => repeat.kind == kind).map(repeat => repeat.original)
+}
+
 pub fn of(analysis: Analysis, side: Side, stretch: Period) -> Itinerary {
   require 0 <= stretch.start < stretch.end <= analysis.edition(side).length()
 

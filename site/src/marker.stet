@@ -1,6 +1,8 @@
-// The moment that's being asked about, and the fields that it's typed in.
+// The moment or the stretch that's being asked about, and the fields that it's typed in.
 import ./analysis { Spot }
 import ./clock
+import ./edition { Period }
+import ./itinerary
 import ./library
 import ./question
 import ./stage/viewport
@@ -9,11 +11,15 @@ pub var spot = as_typed(library.analysis.opening_spot())
 pub var episode = library.analysis.stamp(@spot).episode
 pub var typed_time = clock.text(library.analysis.stamp(@spot).offset)
 
+// Where the stretch that starts at `spot` ends, if two times were typed.
+var end: Int? = none
+
 // Why the fields don't name a moment. While there's a problem, `spot` is the last one that they
 // did.
 pub var problem: Text? = none
 
 pub live answer = library.analysis.translate(@spot)
+pub live plan = @end.map(time => itinerary.of(library.analysis, @spot.side, Period { start: @spot.time, end: time }))
 
 // Rounds to the moment that the fields will name, unless that's in another passage.
 pub fn as_typed(exact: Spot) -> Spot {
@@ -43,16 +49,16 @@ pub fn visit(new_spot: Spot) {
   Window.scroll_to("translator")
 }
 
-// Moves the marker, and leaves the stage where it is.
+// Moves the marker to a single moment, and leaves the stage where it is.
 pub fn place(new_spot: Spot) {
   stamp = library.analysis.stamp(new_spot)
-  (@spot, @episode, @typed_time, @problem) =
-    (new_spot, stamp.episode, clock.text(stamp.offset), none)
+  (@spot, @end, @episode, @typed_time, @problem) =
+    (new_spot, none, stamp.episode, clock.text(stamp.offset), none)
 }
 
 pub fn enter(new_episode: Int, new_time: Str) {
   (@episode, @typed_time) = (new_episode, new_time)
-  @spot.time = question.time_in(
+  times = question.times_in(
     library.analysis.edition(@spot.side),
     new_episode,
     new_time,
@@ -61,7 +67,7 @@ pub fn enter(new_episode: Int, new_time: Str) {
     return
   }
 
-  @problem = none
+  (@spot.time, @end, @problem) = (times.start, times.end, none)
   viewport.show(@spot)
 }
 

@@ -69,6 +69,15 @@
 button.survivor:hover { border-color: #58bccb }
 .survivor small { color: var(--muted-foreground); font-size: 0.75rem }
 
+.parts { display: flex; flex-wrap: wrap; gap: 0 1.75rem; margin: 0; padding: 0; list-style: none }
+.parts li { display: flex; flex-wrap: wrap; align-items: baseline; gap: 0 0.4rem; margin: 0 }
+.parts small { color: var(--muted-foreground) }
+.several .headline { font-size: 1.35rem; line-height: 1.35 }
+
+.gap { display: flex; flex-basis: 100%; flex-wrap: wrap; align-items: center; gap: 0.25rem 1rem }
+.gap .note { flex: 1 1 14rem; color: var(--tone) }
+.gap .survivors { flex: 0 1 22rem; grid-template-columns: 1fr 1fr }
+
 @media (max-width: 52rem) {
   .translator { grid-template-columns: minmax(0, 1fr) }
   .swap { justify-self: center; margin: -0.8rem 0; rotate: 90deg }

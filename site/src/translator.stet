@@ -1,10 +1,12 @@
-// The form that takes an episode and a time, and its answer.
+// The form that takes an episode and a time or a stretch, and its answer.
 import icons { Icon }
 
 import ./analysis { Spot }
 import ./chat
 import ./clock
 import ./comparison { Side }
+import ./edition { Period }
+import ./itinerary { Itinerary }
 import ./library
 import ./lookup { Link, Neighbors }
 import ./marker
@@ -26,6 +28,8 @@ pub view Translator() {
       if marker.problem is some(problem) {
         <p class="eyebrow">"In {wording.name(marker.spot.side.other())}"</p>
         <p class="problem">{problem}</p>
+      } else if marker.plan is some(plan) {
+        <StretchAnswer plan={plan}/>
       } else {
         <Answer/>
       }
@@ -51,7 +55,7 @@ view Question() {
         "Time"
         <input
           autocomplete="off"
-          placeholder="23:14"
+          placeholder="23:14–25:40"
           aria-invalid={marker.problem is not none}
           value={marker.typed_time}
           on.input={marker.enter(marker.episode, value)}
@@ -107,12 +111,10 @@ view Answer() {
           "This scene was moved. It comes {direction} in {wording.name(@side.other())}."
         </p>
       }
-      :unique | :trim => {
-        length = library.analysis.edition(@side).length_of(@passage.shots)
-        <p class="note">
-          "Only {wording.name(@side)} has {library.analysis.when(@side, @passage.shots)} ({clock.duration(length)})."
-        </p>
-      }
+      :unique | :trim => <OnlyHere
+        side={@side}
+        period={library.analysis.edition(@side).period_of(@passage.shots)}
+      />
       else => {}
     }
     <div class="share"><chat.CopyButton/></div>
@@ -121,18 +123,66 @@ view Answer() {
 }
 
 view RepeatNote(original: Spot) {
-  live opening = match library.analysis.passage_at(marker.spot).kind {
-    :preview => "You asked about a preview of "
-    :titles => "You asked about titles or credits, also shown at "
-    else => "You asked about a recap of "
-  }
-
   <p class="note repeat">
-    {@opening}
+    "You asked about {wording.repeat_of(library.analysis.passage_at(marker.spot).kind)} "
     <button class="link" on.click={marker.go_to(original)}>
       {library.analysis.stamp(original).text()}
     </button>
     "."
+  </p>
+}
+
+view StretchAnswer(plan: Itinerary) {
+  live side = plan.side
+
+  <div class="verdict">
+    <p class="eyebrow">"In {wording.name(@side.other())}"</p>
+    if plan.parts.is_empty() {
+      <p class="headline tone-{wording.tone(@side, :unique).name}">"This stretch is missing"</p>
+    } else {
+      <ol class="parts" class.several={plan.parts.size > 1}>
+        for i, part in plan.parts key i {
+          <li class="tone-{wording.tone(@side, part.kind).name}">
+            <p class="headline">
+              "Episode {library.analysis.episode_and_times(@side.other(), part.there)}"
+            </p>
+            if wording.remark(part.kind) is some(remark) { <small>{remark}</small> }
+          </li>
+        }
+      </ol>
+      <p class="note">{wording.takes(plan)}</p>
+    }
+    for kind in Kind.all {
+      <Originals side={@side} kind={kind} originals={plan.originals(kind)}/>
+    }
+    <div class="share"><chat.CopyButton/></div>
+  </div>
+  for i, gap in plan.gaps key i {
+    <div class="gap tone-{wording.tone(@side, :unique).name}">
+      <OnlyHere side={@side} period={gap.here}/>
+      <Survivors around={gap.around}/>
+    </div>
+  }
+}
+
+view Originals(side: Side, kind: Kind, originals: List<Period>) {
+  if not originals.is_empty() {
+    <p class="note repeat">
+      "It includes {wording.repeat_of(kind)} "
+      for i, original in originals key i {
+        if i > 0 { ", " }
+        <button class="link" on.click={marker.go_to(Spot { side, time: original.start })}>
+          {library.analysis.period_text(side, original)}
+        </button>
+      }
+      "."
+    </p>
+  }
+}
+
+view OnlyHere(side: Side, period: Period) {
+  <p class="note">
+    "Only {wording.name(side)} has {library.analysis.period_text(side, period)} ({clock.duration(period.length())})."
   </p>
 }
 

@@ -1,5 +1,7 @@
 // The page's names and colors for things.
+import ./clock
 import ./comparison { Side }
+import ./itinerary { Itinerary }
 import ./passages { Kind }
 
 // Each has a class in style.css, such as "tone-lacking". Later ones are drawn over earlier ones.
@@ -29,4 +31,24 @@ pub table tone(side: Side, kind: Kind) -> Tone {
 pub table name(side: Side) -> Str {
   :theirs => "your friends' edition"
   :mine   => "your edition"
+}
+
+// Why a part of a stretch is where it is, if that needs saying.
+pub table remark(kind: Kind) -> Str? {
+  :moved   => "moved"
+  :recap   => "recapped"
+  :preview => "previewed"
+  :titles  => "titles or credits"
+  else     => none
+}
+
+// What a repeat is, in words that lead up to its original.
+pub table repeat_of(kind: Kind) -> Str {
+  :preview => "a preview of"
+  :titles  => "titles or credits, also shown at"
+  else     => "a recap of"
+}
+
+pub fn takes(plan: Itinerary) -> Text {
+  "It takes {clock.duration(plan.length())}{if plan.parts.size > 1 { " in all" } else { "" }}."
 }
