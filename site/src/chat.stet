@@ -5,8 +5,12 @@ import widgets/toasts
 import ./analysis { Spot }
 import ./clock
 import ./comparison { Side }
+import ./edition { Period }
+import ./itinerary { Itinerary }
 import ./library
 import ./marker
+import ./passages { Kind }
+import ./wording
 
 // The sentence is addressed to the friends, so their edition is "your" one.
 fn owner(side: Side) -> Str {
@@ -29,10 +33,43 @@ fn sentence() -> Text {
   "{library.title}: {phrase(marker.spot)} {ending}."
 }
 
+fn period_phrase(side: Side, period: Period) -> Text {
+  "{owner(side)} episode {library.analysis.episode_and_times(side, period)}"
+}
+
+fn stretch_sentences(plan: Itinerary) -> Text {
+  (side, other) = (plan.side, plan.side.other())
+  parts = plan.parts.map(part => {
+    place = period_phrase(other, part.there)
+    if wording.remark(part.kind) is some(remark) { "{place} ({remark})" } else { place }
+  })
+
+  ending = if parts.is_empty() {
+    "isn't in {owner(other)} edition."
+  } else {
+    "is {parts.join(", then ")}. {wording.takes(plan)}"
+  }
+
+  var text = "{library.title}: {period_phrase(side, plan.stretch)} {ending}"
+  for kind in Kind.all {
+    originals = plan.originals(kind).map(it => library.analysis.period_text(side, it))
+    if originals.is_empty() { continue }
+    text.add(" It includes {wording.repeat_of(kind)} {owner(side)} {originals.join(", ")}.")
+  }
+
+  for gap in plan.gaps {
+    if gap.here == plan.stretch { continue }
+    (place, length) = (period_phrase(side, gap.here), clock.duration(gap.here.length()))
+    text.add(" Missing from {owner(other)} edition: {place} ({length}).")
+  }
+
+  text
+}
+
 action copy_sentence() {
   skip if running
 
-  text = sentence()
+  text = if marker.plan is some(plan) { stretch_sentences(plan) } else { sentence() }
   if await Clipboard.write(text) {
     toasts.show("Copied “{text}”", kind: :success)
   } else {

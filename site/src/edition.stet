@@ -22,6 +22,8 @@ pub data Period { start: Int, end: Int }
 
 pub fn Period.length(self) -> Int { @end - @start }
 
+pub fn Period.middle(self) -> Int { (@start + @end) / 2 }
+
 pub fn Period.has(self, time: Int) -> Bool { @start <= time < @end }
 
 // The time that's in both. If there's none, its length is zero or less.

@@ -34,6 +34,14 @@ pub data Itinerary {
 // How long it takes to watch in the other edition.
 pub fn Itinerary.length(self) -> Int { @parts.sum(part => part.there.length()) }
 
+pub fn Itinerary.middle(self) -> Spot { Spot { side: @side, time: @stretch.middle() } }
+
+// What it covers of one edition: the stretch and its repeats' originals, or else its parts.
+pub fn Itinerary.periods_in(self, side: Side) -> List<Period> {
+  if side != @side { return @parts.map(part => part.there) }
+  [@stretch] + @repeats.map(repeat => repeat.original)
+}
+
 // The originals of the repeats of one kind.
 pub fn Itinerary.originals(self, kind: Kind) -> List<Period> {
   @repeats.filter(repeat => repeat.kind == kind).map(repeat => repeat.original)

@@ -19,7 +19,11 @@ var end: Int? = none
 pub var problem: Text? = none
 
 pub live answer = library.analysis.translate(@spot)
-pub live plan = @end.map(time => itinerary.of(library.analysis, @spot.side, Period { start: @spot.time, end: time }))
+
+pub live plan = @end.map(time => itinerary.of(library.analysis, @spot.side, Period {
+  start: @spot.time,
+  end: time,
+}))
 
 // Rounds to the moment that the fields will name, unless that's in another passage.
 pub fn as_typed(exact: Spot) -> Spot {
@@ -58,17 +62,13 @@ pub fn place(new_spot: Spot) {
 
 pub fn enter(new_episode: Int, new_time: Str) {
   (@episode, @typed_time) = (new_episode, new_time)
-  times = question.times_in(
-    library.analysis.edition(@spot.side),
-    new_episode,
-    new_time,
-  ) catch e {
+  times = question.times_in(library.analysis.edition(@spot.side), new_episode, new_time) catch e {
     @problem = e.message
     return
   }
 
   (@spot.time, @end, @problem) = (times.start, times.end, none)
-  viewport.show(@spot)
+  if @plan is some(plan) { viewport.show_stretch(plan) } else { viewport.show(@spot) }
 }
 
 // Asks from the other edition, at the same moment or as near to it as that edition gets.

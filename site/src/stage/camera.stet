@@ -2,6 +2,8 @@
 import ../analysis { Analysis, Spot }
 import ../clock
 import ../comparison { Side }
+import ../edition { Period }
+import ../itinerary { Itinerary }
 import ../passages { Passage }
 
 const closest_span = 20 * clock.second
@@ -110,7 +112,20 @@ pub fn showing(analysis: Analysis, spot: Spot, least_span: F64) -> Frame {
   var wanted = List<Spot>()
   if answer.repeat_of is some(time) { wanted.push(Spot { ..spot, time }) }
   if answer.outcome is :found(time) { wanted.push(Spot { side: spot.side.other(), time }) }
+  widened(analysis, spot, wanted, least_span)
+}
 
+// Does the same for a stretch, with all of its originals and parts.
+pub fn showing_stretch(analysis: Analysis, plan: Itinerary, least_span: F64) -> Frame {
+  wanted = Side.all.flat_map(side => ends_of(side, plan.periods_in(side)))
+  widened(analysis, plan.middle(), wanted, least_span)
+}
+
+fn ends_of(side: Side, periods: [Period]) -> List<Spot> {
+  periods.flat_map(it => [Spot { side, time: it.start }, Spot { side, time: it.end }])
+}
+
+fn widened(analysis: Analysis, spot: Spot, wanted: [Spot], least_span: F64) -> Frame {
   var frame = centered(analysis, spot.side, F64(spot.time), least_span)
   while frame.span() < widest_span(analysis) and not wanted.all(it => frame.shows(it)) {
     frame = centered(analysis, spot.side, F64(spot.time), frame.span() * 1.25)

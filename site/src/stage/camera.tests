@@ -1,4 +1,5 @@
 import ../example { analyzed }
+import ../itinerary
 import ../lists { numbered }
 import ../shot_list
 
@@ -59,4 +60,29 @@ test "your edition waits where a shot's shared part ends while its trim goes by,
     shot_list.read(numbered("1-20 41-100 21-27 28=4.12 29-40")),
   )
   expect is_about(centered(analysis, :theirs, 140_000.0, 30_000.0).mine.center, 421_160.0)
+}
+
+test "showing a stretch brings all of it on screen, with its originals and its parts" (
+  side: Side,
+  a: u16,
+  b: u16,
+) {
+  (analysis, start) = (analyzed(), 7 * Int(min(a, b)))
+  plan = itinerary.of(analysis, side, Period { start, end: 7 * Int(max(a, b)) + 1 })
+  frame = showing_stretch(analysis, plan, 20_000.0)
+  for time in plan.stretch.start..plan.stretch.end by 500 {
+    answer = analysis.translate(Spot { side, time })
+    expect frame.shows(Spot { side, time })
+      and frame.shows(Spot { side, time: answer.repeat_of else time })
+    if answer.outcome is :found(there) {
+      expect frame.shows(Spot { side: side.other(), time: there })
+    }
+  }
+}
+
+test "showing a stretch zooms out no further than it has to" {
+  plan = itinerary.of(analyzed(), :theirs, Period { start: 310_000, end: 350_000 })
+  expect 40_000.0 < showing_stretch(analyzed(), plan, 20_000.0).span() < 52_000.0
+  expect showing_stretch(analyzed(), plan, 90_000.0).theirs
+    == Lane { center: 330_000.0, span: 90_000.0 }
 }

@@ -20,6 +20,9 @@ path { fill: var(--tone); vector-effect: non-scaling-stroke }
 .trace { fill: none; stroke: white; stroke-width: 2 }
 .trace.neighbor { stroke-width: 1.25; stroke-dasharray: 3 3 }
 
+.legs { fill: white; fill-opacity: 0.22; stroke: white; stroke-opacity: 0.7 }
+.band { fill: white; fill-opacity: 0.18; stroke: white; stroke-width: 2 }
+
 .pin { position: absolute; width: 2px; translate: -1px; background: white; box-shadow: 0 0 0 1px #0008 }
 
 .pin::after {

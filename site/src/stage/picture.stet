@@ -1,6 +1,7 @@
 // What the stage shows.
 import ../analysis { Spot }
 import ../comparison { Side }
+import ../itinerary { Itinerary }
 import ../library
 import ../marker
 import ./camera { Frame, Lane }
@@ -20,12 +21,18 @@ pub view Picture(frame: Frame, pixels: F64) {
       for side in Side.all {
         <Strip side={side} lane={frame.lane(side)} pixels={pixels}/>
       }
-      if marker.problem is none { <MarkerLines frame={frame}/> }
+      if marker.problem is none {
+        if marker.plan is some(plan) {
+          <StretchMarks frame={frame} plan={plan}/>
+        } else {
+          <MarkerLines frame={frame}/>
+        }
+      }
     </svg>
     for side in Side.all {
       <Labels side={side} lane={frame.lane(side)} pixels={pixels}/>
     }
-    if marker.problem is none { <MarkerPins frame={frame}/> }
+    if marker.problem is none and marker.plan is none { <MarkerPins frame={frame}/> }
   </div>
 }
 
@@ -106,6 +113,19 @@ view MarkerLines(frame: Frame) {
       }
     }
   }
+}
+
+view StretchMarks(frame: Frame, plan: Itinerary) {
+  <g class="stretch">
+    <path class="legs" d={shapes.stretch_ribbons(plan, frame, layout)}/>
+    <path class="trace" d={shapes.stretch_arcs(plan, frame.lane(plan.side), layout)}/>
+    for side in Side.all {
+      <path
+        class="band {side.name}"
+        d={shapes.stretch_blocks(plan, side, frame.lane(side), layout)}
+      />
+    }
+  </g>
 }
 
 view MarkerPins(frame: Frame) {

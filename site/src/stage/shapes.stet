@@ -2,7 +2,8 @@
 // wide on any screen. Down, its units are pixels.
 import ../analysis { Analysis }
 import ../comparison { Side }
-import ../edition { Edition, Span }
+import ../edition { Edition, Period, Span }
+import ../itinerary { Itinerary }
 import ../passages { Passage }
 import ../wording { Tone }
 import ./camera { Frame, Lane }
@@ -28,7 +29,11 @@ pub fn Extent.middle(self) -> F64 { (@left + @right) / 2.0 }
 pub fn x_of(lane: Lane, time: Int) -> F64 { lane.position(time) * width }
 
 pub fn extent_of(edition: Edition, lane: Lane, shots: Span) -> Extent {
-  Extent { left: x_of(lane, edition.cuts[shots.from]), right: x_of(lane, edition.cuts[shots.to]) }
+  extent_during(lane, edition.period_of(shots))
+}
+
+fn extent_during(lane: Lane, period: Period) -> Extent {
+  Extent { left: x_of(lane, period.start), right: x_of(lane, period.end) }
 }
 
 // The shots that are at least partly on screen.
@@ -189,6 +194,39 @@ pub fn recap_arcs(analysis: Analysis, side: Side, lane: Lane, layout: Layout) ->
   }
 
   path
+}
+
+// Outlines what a stretch covers of one strip.
+pub fn stretch_blocks(plan: Itinerary, side: Side, lane: Lane, layout: Layout) -> Text {
+  plan.periods_in(side)
+    .map(period => extent_during(lane, period))
+    .filter(extent => extent.is_visible())
+    .map(extent => block(extent, layout.y(side), layout.y(side, layout.strip)))
+    .join("")
+}
+
+// Joins the footage of a stretch to its counterpart, wherever it has one.
+pub fn stretch_ribbons(plan: Itinerary, frame: Frame, layout: Layout) -> Text {
+  (near, far) = (plan.side, plan.side.other())
+  var path = ""
+  for leg in plan.legs {
+    (from, to) =
+      (extent_during(frame.lane(near), leg.here), extent_during(frame.lane(far), leg.there))
+    if from.is_visible() or to.is_visible() {
+      path.add(ribbon(from, layout.y(near), to, layout.y(far)))
+    }
+  }
+
+  path
+}
+
+// Loops from each repeat in a stretch to its original.
+pub fn stretch_arcs(plan: Itinerary, lane: Lane, layout: Layout) -> Text {
+  plan.repeats
+    .map(
+      it => arc(layout, plan.side, x_of(lane, it.here.middle()), x_of(lane, it.original.middle()))
+    )
+    .join("")
 }
 
 // Outlines the part of a picture of `whole` that `part` shows.

@@ -27,9 +27,11 @@ var pointers = gestures.Pointers.new()
 var lead = Side.theirs
 var hovered: (Side, F64)? = none
 
+live marked = marker.plan?.middle() else marker.spot
+
 // Zooming keeps the marker in view if it's there, and otherwise stays with what's in the middle.
-live focus = if viewport.target.shows(marker.spot) {
-  marker.spot
+live focus = if viewport.target.shows(@marked) {
+  @marked
 } else {
   camera.spot_near(library.analysis, @lead, viewport.target.lane(@lead).center)
 }

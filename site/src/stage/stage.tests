@@ -215,3 +215,39 @@ test "a cut keeps its label, though a longer trim is beside it" {
   tab = open_numbered("1-17 18=30.00 19-100", "1-17 18=3.00 19-22 25-100")
   expect tab.texts(css(".callout small")) == ["cut · 12 s"]
 }
+
+test "a stretch is marked on both strips, and joined wherever it's shared" {
+  tab = open_example()
+  ask(tab, 1, "0:30.0-2:30.0")
+  expect path(tab, ".band.theirs") == "M80.00 96.0V56.0H320.00V96.0Z"
+  expect path(tab, ".band.mine") == "M96.80 244.0V284.0H212.00V244.0Z"
+  expect path(tab, ".legs")
+    == "M80.00 96.0C80.00 170.0 96.80 170.0 96.80 244.0L154.40 244.0C154.40 170.0 140.00 170.0 140.00 96.0Z"
+      + "M260.00 96.0C260.00 170.0 154.40 170.0 154.40 244.0L212.00 244.0C212.00 170.0 320.00 170.0 320.00 96.0Z"
+  expect tab.count(css(".pin")) == 0
+
+  // This is in their recap of Pier, which mine lacks.
+  ask(tab, 2, "0:10.0-0:30.0")
+  expect path(tab, ".band.theirs") == "M520.00 96.0V56.0H560.00V96.0ZM160.00 96.0V56.0H200.00V96.0Z"
+  expect path(tab, ".trace") == "M540.00 56.0C540.00 25.0 180.00 25.0 180.00 56.0"
+  expect path(tab, ".band.mine") == "" and path(tab, ".legs") == ""
+  ask(tab, 2, "0:10-what")
+  expect tab.count(css(".stretch")) == 0
+}
+
+test "a typed stretch is brought on screen, and a click goes back to a single time" {
+  set_time_limit(120s)
+  tab = zoomed_in()
+  ask(tab, 2, "1:10-3:50")
+  wait(2s)
+  stage = tab.bounding_box("Ribbons")
+  for side in ["theirs", "mine"] {
+    band = tab.bounding_box(css(".band.{side}"))
+    expect stage.x < band.x and band.x + band.width < stage.x + stage.width
+    expect band.width > stage.width / 2.0
+  }
+
+  click_at(tab, 50.0, 80.0)
+  expect tab.count(css(".stretch")) == 0 and pins(tab, "theirs") == ["50"]
+  expect not tab.value("Time").has('-') and tab.count(css(".parts")) == 0
+}

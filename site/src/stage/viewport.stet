@@ -4,6 +4,7 @@ import extra/gestures { Motion }
 import ../analysis { Spot }
 import ../clock
 import ../comparison { Side }
+import ../itinerary { Itinerary }
 import ../library
 import ./camera { Frame }
 
@@ -60,6 +61,10 @@ pub fn start_over() {
 
 pub fn show(spot: Spot) {
   @target = camera.showing(library.analysis, spot, @chosen_span)
+}
+
+pub fn show_stretch(plan: Itinerary) {
+  @target = camera.showing_stretch(library.analysis, plan, @chosen_span)
 }
 
 pub fn zoom_to(span: F64, spot: Spot) {
