@@ -91,8 +91,12 @@ test "a stretch that's refused says why, and leaves no stale answer" {
 test "what a stretch lacks is reported with its neighbors, which can be visited" {
   tab = open_example()
   expect answer(tab, 1, "0:30-2:30") == ["Episode 1 at 0:29–1:26", "It takes 58 s."]
-  expect tab.texts(css(".gap .note, .gap strong"))
-    == ["Only your friends' edition has Ep 1 · 1:00–2:00 (1 min).", "Ep 1 · 0:57", "Ep 1 · 0:57"]
+  expect tab.texts(css(".gap p, .gap strong")) == [
+    "Missing",
+    "Only your friends' edition has Ep 1 · 1:00–2:00 (1 min).",
+    "Ep 1 · 0:57",
+    "Ep 1 · 0:57",
+  ]
   expect answer(tab, 1, "1:10-1:40") == ["This stretch is missing"]
   expect tab.texts(css(".gap .note")) == ["Only your friends' edition has Ep 1 · 1:10–1:40 (30 s)."]
   tab.click(css(".survivor:last-child"))
@@ -119,4 +123,14 @@ test "a recap in a stretch points back to its original" {
   expect tab.texts(css(".parts small")) == ["recapped"]
   tab.click("Ep 1 · 1:21–1:55")
   expect tab.value("Time") == "1:21" and tab.texts(css(".headline")) == ["Episode 1 at 2:25"]
+}
+
+test "the field stays put while a long answer grows beside it" {
+  set_time_limit(120s)
+  tab = open_numbered("1-200", "1-20 31-50 61-80 | 91-110 121-140 | 151-170 181-200")
+  ask(tab, 1, "0:10")
+  field = tab.bounding_box("Time")
+  ask(tab, 1, "0:10-15:00")
+  expect tab.count(css(".gap")) == 6 and tab.bounding_box("Time") == field
+  expect tab.bounding_box(css(".answer")).height < 450.0
 }

@@ -74,9 +74,18 @@ button.survivor:hover { border-color: #58bccb }
 .parts small { color: var(--muted-foreground) }
 .several .headline { font-size: 1.35rem; line-height: 1.35 }
 
-.gap { display: flex; flex-basis: 100%; flex-wrap: wrap; align-items: center; gap: 0.25rem 1rem }
-.gap .note { flex: 1 1 14rem; color: var(--tone) }
+/* A stretch's answer can be taller. The field stays put as it grows, and a long list of gaps scrolls. */
+.translator:has(.parts, .gaps) .question { align-self: start; min-height: 11rem }
+.gaps { display: grid; flex-basis: 100%; gap: 0.5rem; max-height: 15rem; overflow-y: auto }
+
+.gap { display: flex; flex-wrap: wrap; align-items: center; gap: 0.25rem 1rem }
+.gap > :first-child { flex: 1 1 14rem }
+.gap .eyebrow { color: var(--tone) }
 .gap .survivors { flex: 0 1 22rem; grid-template-columns: 1fr 1fr }
+
+@media (width > 52rem) {
+  .translator:has(.parts, .gaps) .swap { align-self: start; margin-top: 4.5rem }
+}
 
 @media (max-width: 52rem) {
   .translator { grid-template-columns: minmax(0, 1fr) }

@@ -157,10 +157,17 @@ view StretchAnswer(plan: Itinerary) {
     }
     <div class="share"><chat.CopyButton/></div>
   </div>
-  for i, gap in plan.gaps key i {
-    <div class="gap tone-{wording.tone(@side, :unique).name}">
-      <OnlyHere side={@side} period={gap.here}/>
-      <Survivors around={gap.around}/>
+  if not plan.gaps.is_empty() {
+    <div class="gaps tone-{wording.tone(@side, :unique).name}">
+      for i, gap in plan.gaps key i {
+        <div class="gap">
+          <div>
+            if not plan.parts.is_empty() { <p class="eyebrow">"Missing"</p> }
+            <OnlyHere side={@side} period={gap.here}/>
+          </div>
+          <Survivors around={gap.around}/>
+        </div>
+      }
     </div>
   }
 }
