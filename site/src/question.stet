@@ -10,6 +10,22 @@ const unreadable = Problem { message: "Type a time such as 23:14 or 1:02:30, or 
 pub data Times { start: Int, end: Int? }
 
 pub fn times_in(edition: Edition, episode: Int, typed: Str) -> Times {
+  // Text with nothing to join two times is answered just as one time is.
+  claim if not typed.has('-') and not typed.contains("–") and not typed.contains("to") {
+    if time_in(edition, episode, typed) returns start {
+      succeeds and result == Times { start, end: none }
+    } else {
+      fails
+    }
+  }
+
+  // A stretch runs forward, and lies in the chosen episode.
+  claim if succeeds and result.end is some(end) {
+    0 <= result.start < end < edition.length()
+      and edition.stamp_at(result.start).episode == episode
+      and edition.stamp_at(end).episode == episode
+  }
+
   joined = typed.replace("–", "-").replace("to", "-")
   if joined.split('-').list().count(part => read_offset(part.trim()) is not none) > 2 {
     fail unreadable
@@ -21,6 +37,17 @@ pub fn times_in(edition: Edition, episode: Int, typed: Str) -> Times {
 
 // The second time is blank if there's only one, or while it's still to be typed.
 fn between(edition: Edition, episode: Int, first: Str, second: Str) -> Times {
+  // Two times are accepted exactly when each would be alone, and the second is later.
+  claim if not second.is_blank() {
+    if time_in(edition, episode, first) returns start
+        and time_in(edition, episode, second) returns end
+        and start < end {
+      succeeds and result == Times { start, end }
+    } else {
+      fails
+    }
+  }
+
   start = time_in(edition, episode, first)
   if second.is_blank() { return Times { start, end: none } }
   end = time_in(edition, episode, second)
