@@ -197,14 +197,28 @@ pub fn Edition.shots_in(self, episode: Episode) -> Span {
 
 // Divides a period wherever an episode ends.
 pub fn Edition.by_episode(self, period: Period) -> List<Period> {
+  claim every piece in result { is_in_an_episode(self, piece) }
+  claim every time in period.start..period.end {
+    any piece in result { piece.has(time) }
+  }
+
   var periods = List<Period>(), start = period.start
   while start < period.end {
+    invariant every piece in periods { is_in_an_episode(self, piece) }
+    invariant every time in period.start..start {
+      any piece in periods { piece.has(time) }
+    }
+
     end = min(period.end, @episode_at(start).end)
     periods.push(Period { start, end })
     start = end
   }
 
   periods
+}
+
+pub spec fn is_in_an_episode(edition: Edition, period: Period) -> Bool {
+  any episode in edition.episodes { episode.start <= period.start < period.end <= episode.end }
 }
 
 pub fn Edition.starts_episode(self, shot: Int) -> Bool { @episode_of(shot).start == @cuts[shot] }

@@ -1,8 +1,8 @@
 // Translates a stretch of one edition, which is the near one, to the parts to watch in the other.
 import ./analysis { Analysis, Spot }
-import ./comparison { Side }
-import ./edition { Period }
-import ./lookup { Neighbors }
+import ./comparison { Cut, Side }
+import ./edition { Period, is_in_an_episode }
+import ./lookup { Neighbors, plays_through }
 import ./passages { Kind }
 
 // Some of one passage of the near edition. If the stretch only repeats it, it has the repeat's
@@ -50,9 +50,30 @@ pub fn Itinerary.originals(self, kind: Kind) -> List<Period> {
 pub fn of(analysis: Analysis, side: Side, stretch: Period) -> Itinerary {
   require 0 <= stretch.start < stretch.end <= analysis.edition(side).length()
 
+  // Each moment is answered as it is alone: in one of the parts, or as missing in one of the gaps.
+  claim every time in stretch.start..stretch.end {
+    if lookup.translate(analysis.comparison, side, time) returns answer {
+      match answer.outcome {
+        :found(there) => is_watched(result.parts, there)
+        :missing(_) => any gap in result.gaps { gap.here.has(answer.repeat_of else time) }
+      }
+    }
+  }
+
+  claim every part in result.parts { is_in_an_episode(analysis.edition(side.other()), part.there) }
+  claim every gap in result.gaps {
+    is_missing(analysis.cut(side), analysis.cut(side.other()), gap)
+  }
+
   (near, far) = (analysis.cut(side), analysis.cut(side.other()))
   var legs = List<Leg>(), gaps = List<Gap>()
-  for clip in footage_of(analysis, side, stretch) {
+  footage = footage_of(analysis, side, stretch)
+  for i, clip in footage {
+    invariant every gap in gaps { is_missing(near, far, gap) }
+    invariant every time: Int {
+      if is_among(footage[..i], time) { is_answered(near, far, legs, gaps, time) }
+    }
+
     (here, shot) = (clip.period, near.edition.shot_at(clip.period.start))
     if near.classes[shot] == :unmatched {
       gaps.push(Gap { here, around: lookup.neighbors(analysis.comparison, side, shot) })
@@ -72,29 +93,142 @@ pub fn of(analysis: Analysis, side: Side, stretch: Period) -> Itinerary {
   Itinerary { side, stretch, parts: parts_for(analysis, side.other(), legs), legs, gaps, repeats }
 }
 
+// Nothing in the gap is shared or repeated, and all of it has the neighbors that are given.
+spec fn is_missing(near: Cut, far: Cut, gap: Gap) -> Bool {
+  0 <= gap.here.start < gap.here.end <= near.edition.length()
+    and every time in gap.here.start..gap.here.end {
+      near.classes[near.edition.shot_at(time)] == :unmatched
+        and lookup.are_neighbors(near, far, near.edition.shot_at(time), gap.around)
+    }
+}
+
+spec fn is_answered(near: Cut, far: Cut, legs: [Leg], gaps: [Gap], time: Int) -> Bool {
+  0 <= time < near.edition.length() and match near.classes[near.edition.shot_at(time)] {
+    :matched(twin) => any leg in legs {
+      leg.there.start <= lookup.just_as_far(near, far, twin, time) < leg.there.end
+    }
+    :unmatched => any gap in gaps { gap.here.has(time) }
+    :repeated(_) => true
+  }
+}
+
+spec fn is_among(clips: [Clip], time: Int) -> Bool {
+  any clip in clips { clip.period.has(time) }
+}
+
+spec fn is_in_any(periods: [Period], time: Int) -> Bool {
+  any period in periods { period.has(time) }
+}
+
+// The moment itself, or its original if it's in a repeat, is in one of the clips or the periods.
+spec fn is_counted(cut: Cut, clips: [Clip], periods: [Period], time: Int) -> Bool {
+  0 <= time < cut.edition.length() and match lookup.original_of(cut, time) {
+    some(original) => is_among(clips, original) or is_in_any(periods, original)
+    none => is_among(clips, time)
+  }
+}
+
 // All that the stretch shows, once each, with its repeats replaced by their originals.
 fn footage_of(analysis: Analysis, side: Side, stretch: Period) -> List<Clip> {
+  claim every clip in result { plays_through(analysis.cut(side), clip.period) }
+  claim every time in stretch.start..stretch.end {
+    is_counted(analysis.cut(side), result, [], time)
+  }
+
   near = analysis.cut(side)
   var footage = List<Clip>(), counted: List<Period> = [stretch]
-  for clip in clips_in(analysis, side, stretch) {
-    if not clip.kind.is_repeat() {
-      footage.push(clip)
-      continue
+  clips = clips_in(analysis, side, stretch)
+  for i, clip in clips {
+    invariant every done in footage { plays_through(near, done.period) }
+    invariant every time: Int {
+      if is_in_any(counted, time) { stretch.has(time) or is_among(footage, time) }
     }
 
-    for period in without(lookup.counterpart(near, near, clip.period), counted) {
-      footage += clips_in(analysis, side, period).map(source => Clip { ..source, kind: clip.kind })
-      counted.push(period)
+    invariant every time: Int {
+      if is_among(clips[..i], time) { is_counted(near, footage, counted, time) }
+    }
+
+    spec before = footage
+    spec counted_before = counted
+    if clip.kind.is_repeat() {
+      original = lookup.counterpart(near, near, clip.period)
+      add_original(edit footage, edit counted, analysis, side, Clip { ..clip, period: original })
+      prove every time in clip.period.start..clip.period.end {
+        lookup.original_of(near, time) is some(source) and original.has(source)
+      }
+    } else {
+      footage.push(clip)
+      prove every time in clip.period.start..clip.period.end {
+        lookup.original_of(near, time) is none
+      }
+    }
+
+    prove every time in clip.period.start..clip.period.end {
+      is_counted(near, footage, counted, time)
+    }
+
+    prove every time: Int {
+      if is_counted(near, before, counted_before, time) { is_counted(near, footage, counted, time) }
+    }
+  }
+
+  prove every time in stretch.start..stretch.end { is_counted(near, footage, counted, time) }
+  prove every time in stretch.start..stretch.end {
+    if lookup.original_of(near, time) is some(source) {
+      0 <= source < near.edition.length() and lookup.original_of(near, source) is none
     }
   }
 
   footage
 }
 
+// Adds whatever of a repeat's original hasn't been counted yet.
+fn add_original(
+  edit footage: List<Clip>,
+  edit counted: List<Period>,
+  analysis: Analysis,
+  side: Side,
+  original: Clip,
+) {
+  proved require every clip in footage { plays_through(analysis.cut(side), clip.period) }
+  claim every clip in footage { plays_through(analysis.cut(side), clip.period) }
+  claim every time: Int {
+    if is_among(old footage, time) { is_among(footage, time) }
+  }
+
+  claim every time: Int {
+    if is_in_any(old counted, time) or original.period.has(time) { is_in_any(counted, time) }
+  }
+
+  claim every time: Int {
+    if is_in_any(counted, time) { is_in_any(old counted, time) or is_among(footage, time) }
+  }
+
+  fresh = without(original.period, counted)
+  for i, period in fresh {
+    invariant every clip in footage { plays_through(analysis.cut(side), clip.period) }
+    invariant every time: Int {
+      if is_among(old footage, time) or is_in_any(fresh[..i], time) { is_among(footage, time) }
+    }
+
+    footage += clips_in(analysis, side, period).map(clip => Clip { ..clip, kind: original.kind })
+  }
+
+  counted += fresh
+}
+
 // What's left of a period when the others are taken out, in order.
 fn without(period: Period, others: [Period]) -> List<Period> {
+  claim every time in period.start..period.end {
+    is_in_any(result, time) or is_in_any(others, time)
+  }
+
   var rest: List<Period> = [period]
   for other in others {
+    invariant every time in period.start..period.end {
+      is_in_any(rest, time) or is_in_any(others, time)
+    }
+
     if other.within(period).length() <= 0 { continue }
     rest = rest
       .flat_map(it => [
@@ -109,8 +243,14 @@ fn without(period: Period, others: [Period]) -> List<Period> {
 
 // Divides a period wherever a passage ends.
 fn clips_in(analysis: Analysis, side: Side, period: Period) -> List<Clip> {
+  claim every clip in result { is_sound(analysis.cut(side), clip) }
+  claim every time in period.start..period.end { is_among(result, time) }
+
   var clips = List<Clip>(), start = period.start
   while start < period.end {
+    invariant every clip in clips { is_sound(analysis.cut(side), clip) }
+    invariant every time in period.start..start { is_among(clips, time) }
+
     passage = analysis.passage_at(Spot { side, time: start })
     end = min(period.end, analysis.edition(side).cuts[passage.shots.to])
     clips.push(Clip { period: Period { start, end }, kind: passage.kind })
@@ -120,21 +260,58 @@ fn clips_in(analysis: Analysis, side: Side, period: Period) -> List<Clip> {
   clips
 }
 
+spec fn is_sound(cut: Cut, clip: Clip) -> Bool {
+  plays_through(cut, clip.period)
+    and passages.agree(clip.kind, cut.classes[cut.edition.shot_at(clip.period.start)])
+}
+
 fn parts_for(analysis: Analysis, far: Side, legs: [Leg]) -> List<Part> {
+  claim every part in result { is_in_an_episode(analysis.edition(far), part.there) }
+  claim every leg in legs {
+    every time in leg.there.start..leg.there.end { is_watched(result, time) }
+  }
+
   var parts = List<Part>()
-  for leg in legs {
-    for there in analysis.edition(far).by_episode(leg.there) {
-      if parts.last() is some(last)
-          and last.kind == leg.kind
-          and plays_on(analysis, far, last.there, there) {
-        parts[parts.size - 1].there.end = max(last.there.end, there.end)
-      } else {
-        parts.push(Part { there, kind: leg.kind })
+  for i, leg in legs {
+    invariant every part in parts { is_in_an_episode(analysis.edition(far), part.there) }
+    invariant every done in legs[..i] {
+      every time in done.there.start..done.there.end { is_watched(parts, time) }
+    }
+
+    spec before = parts
+    pieces = analysis.edition(far).by_episode(leg.there)
+    for j, there in pieces {
+      invariant every part in parts { is_in_an_episode(analysis.edition(far), part.there) }
+      invariant every time: Int {
+        if is_watched(before, time) or is_in_any(pieces[..j], time) { is_watched(parts, time) }
       }
+
+      add_part(edit parts, analysis, far, Part { there, kind: leg.kind })
     }
   }
 
   parts
+}
+
+spec fn is_watched(parts: [Part], time: Int) -> Bool {
+  any part in parts { part.there.has(time) }
+}
+
+fn add_part(edit parts: List<Part>, analysis: Analysis, far: Side, next: Part) {
+  proved require is_in_an_episode(analysis.edition(far), next.there)
+  proved require every part in parts { is_in_an_episode(analysis.edition(far), part.there) }
+  claim every part in parts { is_in_an_episode(analysis.edition(far), part.there) }
+  claim every time: Int {
+    if is_watched(old parts, time) or next.there.has(time) { is_watched(parts, time) }
+  }
+
+  if parts.last() is some(last)
+      and last.kind == next.kind
+      and plays_on(analysis, far, last.there, next.there) {
+    parts[parts.size - 1].there.end = max(last.there.end, next.there.end)
+  } else {
+    parts.push(next)
+  }
 }
 
 // Whether `next` carries on from `last` in the same episode, after a trim at most. Nobody would

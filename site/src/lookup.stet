@@ -1,6 +1,7 @@
 // Translates a moment in one edition to the other.
 import ./comparison { Comparison, Cut, Side, Twin, matches_are_mutual }
 import ./edition { Edition, Period, Span }
+import ./passages { is_unbroken, twin_of }
 
 // One moment's time in the edition that was asked about, and in the other.
 pub data Link { here: Int, there: Int }
@@ -48,6 +49,7 @@ pub fn translate(comparison: Comparison, side: Side, time: Int) -> Answer {
 
 pub fn neighbors(comparison: Comparison, side: Side, shot: Int) -> Neighbors {
   require 0 <= shot < comparison.cut(side).classes.size
+  claim are_neighbors(comparison.cut(side), comparison.cut(side.other()), shot, result)
 
   (cut, other) = (comparison.cut(side), comparison.cut(side.other()))
   Neighbors { before: survivor_before(cut, other, shot), after: survivor_after(cut, other, shot) }
@@ -64,6 +66,26 @@ pub fn original_of(cut: Cut, time: Int) -> Int? {
 // Where some of a passage points to in `far`, which is the other edition for a match, and its own
 // for a repeat.
 pub fn counterpart(near: Cut, far: Cut, period: Period) -> Period {
+  claim if points_into(near, far, period) {
+    every time in period.start..period.end {
+      twin_of(near, near.edition.shot_at(time)) is some(twin)
+        and result.start <= just_as_far(near, far, twin, time) < result.end
+    }
+  }
+
+  prove if points_into(near, far, period) {
+    every time in period.start..period.end {
+      is_in_order(near, far, period.start, time) and is_in_order(near, far, time, period.end - 1)
+    }
+  } by {
+    prove every time in period.start..period.end {
+      is_in_order(near, far, period.start, time) and is_in_order(near, far, time, period.end - 1)
+    } by {
+      keeps_order(near, far, period, period.start, time)
+      keeps_order(near, far, period, time, period.end - 1)
+    }
+  }
+
   (first, last) = (twin_at(near, period.start), twin_at(near, period.end - 1))
   start = carry(period.start, near.edition, first.here, far.edition, first.there)
   if period.end == near.edition.cuts[last.here.to] {
@@ -74,6 +96,36 @@ pub fn counterpart(near: Cut, far: Cut, period: Period) -> Period {
   final = carry(period.end - 1, near.edition, last.here, far.edition, last.there)
   end = carry(period.end, near.edition, last.here, far.edition, last.there)
   Period { start, end: max(end, final + 1) }
+}
+
+// The period's shots are of one class, and what they point to runs on.
+pub spec fn plays_through(cut: Cut, period: Period) -> Bool {
+  0 <= period.start < period.end <= cut.edition.length() and is_unbroken(cut, Span {
+    from: cut.edition.shot_at(period.start),
+    to: cut.edition.shot_at(period.end - 1) + 1,
+  })
+}
+
+spec fn points_into(near: Cut, far: Cut, period: Period) -> Bool {
+  plays_through(near, period) and match near.classes[near.edition.shot_at(period.start)] {
+    :matched(_) => matches_are_mutual(near, far)
+    :repeated(_) => far == near
+    :unmatched => false
+  }
+}
+
+spec fn is_in_order(near: Cut, far: Cut, earlier: Int, later: Int) -> Bool {
+  twin_of(near, near.edition.shot_at(earlier)) is some(a)
+    and twin_of(near, near.edition.shot_at(later)) is some(b)
+    and just_as_far(near, far, a, earlier) <= just_as_far(near, far, b, later)
+}
+
+proof fn keeps_order(near: Cut, far: Cut, period: Period, earlier: Int, later: Int) {
+  require points_into(near, far, period) and period.start <= earlier <= later < period.end
+  claim is_in_order(near, far, earlier, later)
+
+  (first, last) = (near.edition.shot_at(earlier), near.edition.shot_at(later))
+  passages.runs_in_order(near, Span { from: first, to: last + 1 }, first)
 }
 
 fn twin_at(cut: Cut, time: Int) -> Twin {
@@ -95,10 +147,13 @@ pub spec fn just_as_far(near: Cut, far: Cut, twin: Twin, time: Int) -> Int {
 spec fn is_true_of(near: Cut, far: Cut, shot: Int, outcome: Outcome) -> Bool {
   match outcome {
     :found(time) => near.classes[shot] is :matched(twin) and is_in(far, twin.there, time)
-    :missing(around) => near.classes[shot] == :unmatched
-      and is_nearest_before(near, far, shot, around.before)
-      and is_nearest_after(near, far, shot, around.after)
+    :missing(around) => near.classes[shot] == :unmatched and are_neighbors(near, far, shot, around)
   }
+}
+
+pub spec fn are_neighbors(near: Cut, far: Cut, shot: Int, around: Neighbors) -> Bool {
+  is_nearest_before(near, far, shot, around.before)
+    and is_nearest_after(near, far, shot, around.after)
 }
 
 spec fn is_nearest_before(near: Cut, far: Cut, shot: Int, neighbor: Link?) -> Bool {
