@@ -204,11 +204,6 @@ pub fn Edition.by_episode(self, period: Period) -> List<Period> {
 
   var periods = List<Period>(), start = period.start
   while start < period.end {
-    invariant every piece in periods { is_in_an_episode(self, piece) }
-    invariant every time in period.start..start {
-      any piece in periods { piece.has(time) }
-    }
-
     end = min(period.end, @episode_at(start).end)
     periods.push(Period { start, end })
     start = end

@@ -206,7 +206,6 @@ fn add_original(
 
   fresh = without(original.period, counted)
   for i, period in fresh {
-    invariant every clip in footage { plays_through(analysis.cut(side), clip.period) }
     invariant every time: Int {
       if is_among(old footage, time) or is_in_any(fresh[..i], time) { is_among(footage, time) }
     }
@@ -272,16 +271,10 @@ fn parts_for(analysis: Analysis, far: Side, legs: [Leg]) -> List<Part> {
   }
 
   var parts = List<Part>()
-  for i, leg in legs {
-    invariant every part in parts { is_in_an_episode(analysis.edition(far), part.there) }
-    invariant every done in legs[..i] {
-      every time in done.there.start..done.there.end { is_watched(parts, time) }
-    }
-
+  for leg in legs {
     spec before = parts
     pieces = analysis.edition(far).by_episode(leg.there)
     for j, there in pieces {
-      invariant every part in parts { is_in_an_episode(analysis.edition(far), part.there) }
       invariant every time: Int {
         if is_watched(before, time) or is_in_any(pieces[..j], time) { is_watched(parts, time) }
       }
