@@ -25,7 +25,7 @@ A list gives each shot's length in seconds, to a tenth or finer, and may have up
 
 ## From one time to another
 
-Join two times in the chosen episode by a hyphen, an en dash or `to`, with or without spaces. Each is read as a single time is, so `23-25` runs from minute 23 to minute 25, and the second has to be later. `23:14-` is answered as `23:14` is. Three times can't be read, wherever they fall.
+Join two times in the chosen episode by a hyphen, an en dash or `to`, with or without spaces. Each is read as a single time is, so `23-25` runs from minute 23 to minute 25, and the second has to be later. `23:14-` is answered as `23:14` is. Three times are refused as unreadable.
 
 The answer has a *part* for each place to watch in the other edition, and a part lies in one episode. The ribbons mark the stretch and its parts, and "Copy for the chat" gives them too. Clicking a moment, a row or the round button goes back to a single time, and the round button takes the stretch's start.
 
@@ -36,6 +36,8 @@ Where a stretch doesn't play straight through in both editions, the page decides
 - Whatever the other edition puts in between is skipped, such as its own recap, titles or an added scene. But a part plays on through a trim, which is only the rest of a shot.
 - A recap, a preview or the titles is answered by its original, as a single time is, in a part that's marked. Footage that the stretch shows twice is given once.
 - The time that it takes is that of all the parts together.
+
+Since a typed time means the middle of that second, a stretch that ends where a cut or a recap does may take in half a second of what follows.
 
 ## The rules that it keeps
 
@@ -50,7 +52,9 @@ The matcher only proposes. A small type, `Comparison`, records its proposals and
 - **A repeat is called titles or credits just if its footage is found in most of the episodes,** and in at least four. That goes shot by shot, and several showings in one episode count once. Finding the showings is only tested.
 - **What's missing adds up.** The two lists of what one edition lacks have a row for each unmatched passage, and their lengths add up to the unmatched time. One of those passages is a trim just if it has no whole shot in it. The guide's figure for an episode is the unmatched time in that episode.
 - **The guide's advice on catching up is enough, and no more than you need.** Every matched moment in that episode of theirs, or an earlier one, is translated to the episode that it names or an earlier one. That leaves out just two things: the last quarter of a second before each of their list's cuts, and shots that are said to have moved and are in their titles or credits, or within two shots of those. So it waits for a split shot's second part, and for a scene that moved, even if that's recapped. The episode that it names has such a moment, and it names none only if there's no such moment so far.
-- **A typed time that can be read is accepted exactly when the edition has that episode and time.** It names a moment in that same second, or that exact moment if a fraction was typed.
+- **A typed time that can be read is accepted exactly when the edition has that episode and time.** It names a moment in that same second, or that exact moment if a fraction was typed. Text with no hyphen, en dash or `to` is read as just that one time.
+- **Two times are accepted exactly when each would be alone, and the second is later.** They name the moments that they would alone, in the chosen episode. Dividing the text into the two is only tested.
+- **A stretch's answer leaves out none of it.** Each of its moments that's given a time when it's asked alone has that time in one of the parts, and each part lies in one episode. Any other moment, or its original, is in something that's reported as missing. All of that is unmatched, and has its nearest matched neighbors.
 
 The proofs start from the lengths and the time once they've been read, and stop at the values that the page is handed. They'd all hold for a matcher that found nothing. They say nothing of a call that panics, and that a moment lies inside its edition is **checked at run time**.
 
@@ -61,6 +65,8 @@ These are **only tested**:
 - **The four rules below for shots that are only partly there,** and that they change no answer that whole shots gave. The tests draw recuts with shortened shots, ragged cuts, split shots and ragged recaps, with each episode at its own speed. Every answer is right where the whole shots were, and a cut's two edges don't add up to one of its end shots. But a third of those recuts, which have six such edits each, meet a chance fit or a rounding error first. With 3% of the supplied recut's shots shortened, at least 95% of those are listed as trims, and the time that you lack is within 2% of the truth.
 - That a recap's original is its earlier showing, and a preview's its later one. The claims would let a repeat point either way. The tests draw titles, recaps, flashbacks, previews and credits in any mix, with each episode at its own speed, and previews from the very start of an episode. With three clips from anywhere in the next episode, a full-length series typically has 15 wrong answers. With only one clip, it typically has 35.
 - Which scenes are said to have moved, and that a passage goes on for as long as it can, which decides the number of places that you lack, and that a remainder joins the place that it touches.
+- That a stretch's parts hold nothing but its footage and trims, that nothing else is reported as missing, and that nothing is given twice. The tests compare drawn stretches, and every episode of the supplied series, with the answers for their moments one by one. The parts' order, their marks and the time that they take are tested on examples.
+- That the way two times are joined never changes the answer, and which message a refusal gives.
 - The guide's "In yours" column, and the times that are written in the lists.
 - Reading the lists and the typed time, and all that the page shows: its words, tables, ribbons and gestures.
 
@@ -138,10 +144,10 @@ It's all in site/src.
 
 | | |
 |-|-|
-| edition, comparison, lookup, passages, tally, analysis, question | The rules, with their claims. Those on the guide and the lists are in report/guide and report/rows |
+| edition, comparison, lookup, itinerary, passages, tally, analysis, question | The rules, with their claims. Those on the guide and the lists are in report/guide and report/rows |
 | matching/ | Finds runs by the ratios between shot lengths, which a change of speed leaves alone, and keeps those that are too unlikely to be chance. Then it joins them across divided shots, and checks each early preview, and each repeat's original, against the other edition. Last, parts, gaps and clip_ends find the shots that are only partly there |
 | sample/ | Shoots and cuts the invented series |
-| library, marker | The open series, and the moment that's being asked about |
+| library, marker | The open series, and the moment or stretch that's being asked about |
 | translator, editor, stage/, report/ | The page |
 
 The page uses Stet's look, data_table, gestures, zoomable's buttons, uploads, icons, dialog, tabs, toasts and tooltips. It leaves these:
