@@ -1,5 +1,5 @@
 // Asking the page about a stretch, from one time to another.
-import test_tabs { BrowserTab, css }
+import test_tabs { BrowserTab, css, open_tab }
 
 import ./example { answer, ask, open_example, open_numbered }
 
@@ -133,4 +133,29 @@ test "the field stays put while a long answer grows beside it" {
   ask(tab, 1, "0:10-15:00")
   expect tab.count(css(".gap")) == 6 and tab.bounding_box("Time") == field
   expect tab.bounding_box(css(".answer")).height < 450.0
+}
+
+test "titles and a preview in a stretch each say what they are" {
+  tab = open_numbered(
+    "301-310 1-40 | 301-310 41-80 161-168 221-228 | 301-310 101-290 | 301-310 401-440",
+    "301-310 1-80 101-290 401-440",
+  )
+  ask(tab, 2, "0:00-5:00")
+  expect tab.texts(css(".parts small")) == ["titles or credits", "previewed", "previewed"]
+  notes = tab.texts(css(".repeat"))
+  expect notes.size == 2 and notes[0].starts_with("It includes a preview of Ep 3")
+  expect notes[1].starts_with("It includes titles or credits, also shown at Ep 1 · 0:00")
+}
+
+test "opening a shorter series forgets the stretch" {
+  set_time_limit(120s)
+  tab = open_tab("/")
+  tab.set_frame_rate(5)
+  ask(tab, 7, "23:14–25:40")
+  tab.click("Use your own lists")
+  tab.type("Your friends' edition", "4 2")
+  tab.type("Your edition", "3")
+  tab.click("Match them")
+  expect tab.value("Time") == "0:03" and tab.count(css(".stretch")) == 0
+  expect tab.texts(css(".headline")) == ["This moment is missing"]
 }
