@@ -41,22 +41,29 @@ Since a typed time means the middle of that second, a stretch that ends where a 
 
 ## The rules that it keeps
 
-The matcher only proposes. A small type, `Comparison`, records its proposals and refuses any that would break a rule. Where only part of a shot is shared or repeated, it divides the shot into pieces, and below, what's said of a shot in a match or a passage goes for each piece. These are **proved** for any two editions, whatever is proposed:
+The matcher only proposes matches and repeats. A small type, `Comparison`, records them, and refuses any that would break a rule. **The proofs show that the answers agree with what was recorded, and not that the matcher was right.** They'd all hold if it found nothing, or took different footage of a similar length for the same. A shot that it wrongly takes for a repeat is answered by the wrong scene, and is left out of the time that you lack.
 
-- **The editions stay as they were given,** each on its own side. Dividing shots keeps every cut and episode. Recording a match or a repeat changes the class of just those shots, and a proposal is accepted exactly when it's sound.
-- **Every shot is classed exactly once,** as matched, repeated or unmatched. A listed shot counts as matched just if some of it is, and is never just partly a repeat. The three totals add up to the list's shots, and to its running time, with a remainder's time as unmatched. Each shot or piece is in exactly one of the passages that the page draws and lists, and that passage agrees with its class.
-- **A passage is unbroken, and lies in one episode.** The passage that's found for a moment has that moment. Its counterpart, where its ribbon or loop ends, is all that its shots point to and nothing else.
+A *repeat* is a recap, a preview, a flashback, titles or credits. A *passage* is a run of shots that the page draws or lists as one. A shot that's only partly shared is divided into pieces, and its unshared piece is a *remainder*. What's said below of a shot in a match or a passage goes for each piece.
+
+These are **proved** for any two editions, whatever is proposed:
+
+- **The editions stay as they were given,** each on its own side. Dividing shots keeps every cut and episode. Recording a match or a repeat changes the class of just those shots.
+- **Every shot is classed exactly once,** as matched, repeated or unmatched. A shot counts as matched if any of it is, and is never just partly a repeat. The three totals add up to the list's shots, and to its running time. A remainder's time counts as unmatched.
+- **Every shot is in exactly one passage,** which agrees with its class. A passage is unbroken, and lies in one episode. The footage that it points to is just what its shots point to.
 - **A match is mutual.** The two sides point to each other and to nothing else, and their lengths agree to within 12% plus 0.25 s. A matched moment is translated to the point that's just as far through its counterpart, and back to itself, to within a millisecond of each edition.
 - **A moment in an unmatched shot or a remainder is reported as missing,** and is never given a time. Its neighbors are the nearest matched moments before and after it, and one is left out only if nothing on that side is matched.
-- **A shot that's classed as a repeat points to an original,** which has no repeat in it. Either may be a stretch of several shots, and their lengths agree as a match's do, to within 12% plus 0.25 s. All of that stretch's shots are repeats of the same original, so a match takes all of them or none. A moment in the repeat points to the one that's just as far through the original, is translated by way of it, and is never part of the time that's counted as missing or new.
-- **A repeat is called titles or credits just if its footage is found in most of the episodes,** and in at least four. That goes shot by shot, and several showings in one episode count once. Finding the showings is only tested.
-- **What's missing adds up.** The two lists of what one edition lacks have a row for each unmatched passage, and their lengths add up to the unmatched time. One of those passages is a trim just if it has no whole shot in it. The guide's figure for an episode is the unmatched time in that episode.
-- **The guide's advice on catching up is enough, and no more than you need.** Every matched moment in that episode of theirs, or an earlier one, is translated to the episode that it names or an earlier one. That leaves out just two things: the last quarter of a second before each of their list's cuts, and shots that are said to have moved and are in their titles or credits, or within two shots of those. So it waits for a split shot's second part, and for a scene that moved, even if that's recapped. The episode that it names has such a moment, and it names none only if there's no such moment so far.
+- **A repeat points to an original, and never adds to the time that's counted as missing or new.** The original has no repeat in it, and their lengths agree as a match's do. A moment in the repeat is translated by way of the moment that's just as far through the original.
+- **A repeat is called titles or credits just if its footage is found in most of the episodes,** and in at least four. That goes shot by shot, and several showings in one episode count once.
+- **What's missing adds up.** Each unmatched passage has a row in one of the lists of what an edition lacks, and the rows' lengths add up to the unmatched time. A row is a trim just if it has no whole shot in it. The guide's figure for an episode is the unmatched time in that episode.
+- **The guide's advice on catching up covers what's matched, and asks no more.** Once you finish the episode that it names, you've seen every matched moment of theirs so far, even in a scene that moved. That episode has one of those moments, and none is named only if there are none. It doesn't wait for:
+  - a preview, or any other repeat;
+  - the last quarter of a second before each cut in their list;
+  - their titles or credits, or the two shots on either side, where those are said to have moved.
 - **A typed time that can be read is accepted exactly when the edition has that episode and time.** It names a moment in that same second, or that exact moment if a fraction was typed. Text with no hyphen, en dash or `to` is read as just that one time.
 - **Two times are accepted exactly when each would be alone, and the second is later.** They name the moments that they would alone, in the chosen episode. Dividing the text into the two is only tested.
-- **A stretch's answer leaves out none of it.** Each of its moments that's given a time when it's asked alone has that time in one of the parts, and each part lies in one episode. Any other moment, or its original, is in something that's reported as missing. All of that is unmatched, and has its nearest matched neighbors.
+- **A stretch's answer leaves out none of it.** Take any moment from the first time up to the second. If it's given a time when it's asked alone, that time is in one of the parts. Otherwise it, or its original, is reported as missing. Each part lies in one episode. Whatever is reported as missing is unmatched, and has its nearest matched neighbors.
 
-The proofs start from the lengths and the time once they've been read, and stop at the values that the page is handed. They'd all hold for a matcher that found nothing. They say nothing of a call that panics, and that a moment lies inside its edition is **checked at run time**.
+The proofs start from the lengths and the time once they've been read, and stop at the values that the page is handed. They say nothing of a call that panics, and that a moment lies inside its edition is **checked at run time**.
 
 These are **only tested**:
 
