@@ -75,6 +75,12 @@ pub fn counts(tab: BrowserTab) -> Text { tab.texts(css(".classes .count")).join(
 
 pub fn cells(tab: BrowserTab) -> List<Text> { tab.texts(css("tbody td")) }
 
+// For each of their episodes, which of mine the guide says to finish.
+pub fn catching_up(tab: BrowserTab) -> List<Text> {
+  tab.click("Episode guide")
+  cells(tab).chunks(4).list().map(row => row[2])
+}
+
 pub fn answer(tab: BrowserTab, episode: Int, time: Str) -> List<Text> {
   ask(tab, episode, time)
   tab.texts(css(".verdict p"))[1..].list()

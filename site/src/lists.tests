@@ -24,11 +24,20 @@ pub fn list_of(episodes: [List<Int>]) -> Text {
 
 // A list of numbered shots, which last the same in every list. "1-100" is those shots in order,
 // "41-60×0.95" has each length multiplied by 0.95, "18=3.00" is one shot of 3 s that was made from
-// shot 18, and "|" begins the next episode.
+// shot 18, and "|" begins the next episode. "[30×2]" is thirty shots of 2 s, and "fast" is a scene
+// of sixty that last from 0.4 to 0.8 s.
 pub fn numbered(plan: Str) -> Text {
   lengths = numbered_lengths(1000)
   list_of(plan.split('|').list().map(episode => episode.words().list().flat_map(word => {
+    if word == "fast" {
+      return lengths[..60].map(it => 400 + 40 * ((it / 40 - 12) % 11))
+    }
+
     (range, factor) = word.cut_text("×")
+    if range.strip_prefix("[") is some(count) and factor?.strip_suffix("]") is some(seconds) {
+      return List.filled(scaled(count, 1), scaled(seconds, 1000))
+    }
+
     (first, last) = range.cut('-')
     shots = if range.cut('=').1 is some(seconds) {
       [scaled(seconds, 1000)].list()
@@ -54,6 +63,7 @@ fn scaled(number: Str, scale: Int) -> Int {
 }
 
 expect numbered("1-2 | 3=2.5 4×0.5") == "Episode 1\n3.320 8.240\nEpisode 2\n2.500 0.980\n"
+expect numbered("[2×1.5] fast").starts_with("Episode 1\n1.500 1.500 0.600 0.680 0.760 ")
 
 // What someone rounded when they timed a list: each length, or the time of each cut.
 pub type Rounded = lengths | cuts
