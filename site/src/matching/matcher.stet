@@ -35,17 +35,17 @@ pub fn compare_whole_shots(take theirs: Edition, take mine: Edition) -> Comparis
 fn compare_with(take comparison: Comparison, theirs: Survey, mine: Survey) -> Comparison {
   repeats.mark_long(edit comparison, :theirs, theirs)
   repeats.mark_long(edit comparison, :mine, mine)
-  mark_the_rest(edit comparison)
+  mark_the_rest(edit comparison, theirs, mine)
 
   // Only now can it be seen whether the right showings were set aside.
   var again = originals.corrected(comparison, theirs.scenes_on_trial(), mine.scenes_on_trial())
     else return comparison
-  mark_the_rest(edit again)
+  mark_the_rest(edit again, theirs, mine)
   again
 }
 
-fn mark_the_rest(edit comparison: Comparison) {
-  runs = pairs.mark(edit comparison)
+fn mark_the_rest(edit comparison: Comparison, theirs: Survey, mine: Survey) {
+  runs = pairs.mark(edit comparison, theirs.shots, mine.shots)
   for side in Side.all { repeats.mark_short(edit comparison, side) }
   pairs.mark_leftovers(edit comparison, runs)
 }

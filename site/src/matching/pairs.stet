@@ -1,6 +1,6 @@
 // Pairs the shots that both editions have. In every Run and Area in this file, `here` is in your
 // edition and `there` is in your friends'.
-import ../comparison { Class, Comparison, Cut }
+import ../comparison { Class, Comparison }
 import ../edition { Span }
 import ./repeats
 import ./rhythm { Area, Fit, Rhythm, Run }
@@ -14,8 +14,9 @@ const gap_reach = 120
 const gap_margin = 4.0
 
 // Returns the runs that it paired.
-pub fn mark(edit comparison: Comparison) -> List<Run> {
-  (here, there) = (unmatched(comparison.mine), unmatched(comparison.theirs))
+pub fn mark(edit comparison: Comparison, theirs: Rhythm, mine: Rhythm) -> List<Run> {
+  here = repeats.unmatched(comparison.mine, mine)
+  there = repeats.unmatched(comparison.theirs, theirs)
   candidates = scan.shared_runs(here, there)
 
   // Where two runs want the same shot, the more convincing one gets it.
@@ -53,7 +54,7 @@ pub fn mark(edit comparison: Comparison) -> List<Run> {
 
 // Pairs the divided shots beside each run that only show as a stretch once all else is classed.
 pub fn mark_leftovers(edit comparison: Comparison, runs: [Run]) {
-  (here, there) = (unmatched(comparison.mine), unmatched(comparison.theirs))
+  (here, there) = (Rhythm.unweighed(comparison.mine), Rhythm.unweighed(comparison.theirs))
   for run in runs {
     for direction in [-1, 1] {
       gap = if direction < 0 { gap_before(comparison, run) } else { gap_after(comparison, run) }
@@ -69,8 +70,6 @@ pub fn mark_leftovers(edit comparison: Comparison, runs: [Run]) {
     }
   }
 }
-
-fn unmatched(cut: Cut) -> Rhythm { Rhythm(cut, class => class == :unmatched) }
 
 // Leaves out the ends that another run may have a better right to. The first few shots may be a
 // short recap of how another run ends, and a last shot that fits only loosely is often chance,

@@ -29,8 +29,9 @@ type Lead = nothing | maybe_recaps | some_story | whole_lead_in
 // A clip that comes back in the next episode.
 data Candidate { clip: Clip, scene: Span, lead: Lead }
 
-// An edition's long repeats, each pointing to its first showing, and which may be previews.
-pub data Survey { found: List<Clip>, guesses: List<Guess> }
+// An edition's shots, its long repeats, each pointing to its first showing, and which may be
+// previews.
+pub data Survey { shots: Rhythm, found: List<Clip>, guesses: List<Guess> }
 
 pub fn survey(cut: Cut) -> Survey {
   shots = Rhythm(cut, _ => true)
@@ -46,7 +47,7 @@ pub fn survey(cut: Cut) -> Survey {
     }
   }
 
-  Survey { found, guesses }
+  Survey { shots, found, guesses }
 }
 
 // A clip may have several guesses, which come together.

@@ -32,7 +32,7 @@ const least_gain = 3.0
 // Marks the repeats that are long enough to be recognized anywhere, and then the cliffhangers. The
 // original is the earliest showing, unless that's a preview. So previews are set aside first.
 pub fn mark_long(edit comparison: Comparison, side: Side, survey: Survey) {
-  all = Rhythm(comparison.cut(side), _ => true)
+  all = survey.shots
   for clip in survey.previews() {
     for piece in clip.pieces() { comparison.repeat(side, piece.there, piece.here) }
   }
@@ -47,7 +47,7 @@ pub fn mark_long(edit comparison: Comparison, side: Side, survey: Survey) {
   mark_cliffhangers(edit comparison, side, all)
 }
 
-fn unmatched(cut: Cut, all: Rhythm) -> Rhythm { all.only(cut, class => class == :unmatched) }
+pub fn unmatched(cut: Cut, all: Rhythm) -> Rhythm { all.only(cut, class => class == :unmatched) }
 
 fn not_repeated(cut: Cut, all: Rhythm) -> Rhythm {
   all.only(cut, class => class is not :repeated(_))
