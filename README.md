@@ -68,6 +68,7 @@ The proofs start from the lengths and the time once they've been read, and stop 
 These are **only tested**:
 
 - **Finding the matches and the recaps.** The tests mark the matcher against invented series whose true edits are known. It gets every shot of the supplied series right, but that one was picked for it. In one trial of 200 such series, it typically gave a wrong answer for 9 of about 25,000 shots, and at worst for 64. With their cuts timed to a tenth, it was 22 and 272, of which 4 and 24 were wrongly left unmatched. With each of the recut's episodes sped up by its own 0 to 4%, it was typically 11 and at worst 161, or 173 and 297 if timed to a tenth, mostly in the seven shots of credits. It hasn't been tried on a real series.
+- **The rules below for scenes that are evenly cut.** The tests draw five kinds of them, of 3 to 80 shots, which are cut, kept, recapped or moved, and every answer is right. In a trial of 200 invented series, these rules cost one a few right answers, or seven if they were timed to a tenth.
 - **The rules below for shots that one list divides,** on short lists and on the whole supplied series. There a shot is divided in each episode: beside its ends, in its titles or credits, in a recap, or in a scene that's recalled. Away from the limits below, that spoils no answer, except that a shot where two repeats meet may be taken for part of the other.
 - **The four rules below for shots that are only partly there,** and that they change no answer that whole shots gave. The tests draw recuts with shortened shots, ragged cuts, split shots and ragged recaps, with each episode at its own speed. Every answer is right where the whole shots were, and a cut's two edges don't add up to one of its end shots. But a third of those recuts, which have six such edits each, meet a chance fit or a rounding error first. With 3% of the supplied recut's shots shortened, at least 95% of those are listed as trims, and the time that you lack is within 2% of the truth.
 - That a recap's original is its earlier showing, and a preview's its later one. The claims would let a repeat point either way. The tests draw titles, recaps, flashbacks, previews and credits in any mix, with each episode at its own speed, and previews from the very start of an episode. With three clips from anywhere in the next episode, a full-length series typically has 15 wrong answers. With only one clip, it typically has 35.
@@ -120,6 +121,24 @@ These rules have limits:
 - A clip takes no shot whose original would be a repeat, titles or credits, nor one that's an original itself. Footage that's in fewer than four episodes isn't known for titles or credits.
 - A piece that ends an episode is a preview only if nothing but repeats and credits follow it, and the next episode's story doesn't begin before its recap.
 
+## Scenes that are evenly cut
+
+The shots of a montage or a fast action scene fit one another, and those of any scene with the same tempo. So an even rhythm never by itself makes footage a repeat or a match. Roughly, these are too even:
+
+- three shots in a row within a tenth of a second of one another, six within a third, or eight within half a second;
+- eight in a row that have only two lengths between them, or twelve that have only three or four, as when a scene is cut to a beat.
+
+Twelve in a row within a second and a half are nearly even, and count for less than other shots. In a series whose shots typically last under about 3 s, all these margins shrink with its pace, though twice as many shots are still too even at the full margin.
+
+An even scene is matched where both editions have it in the same place. Either it runs on from a match, or it's within 120 shots of the same one in both, with nothing matched in between. Repeats may come between, and so may a cut on each side. It also belongs to a recap or a moved scene that's recognized by its other shots.
+
+These rules have limits:
+
+- **An even scene that's moved or repeated all alone stays unmatched,** and so counts as missing or new. The same goes for titles or credits that are evenly cut, and for a short clip that's mostly even.
+- Two different scenes with the same beat are taken for one, if they're in the same place. If they're only alike in tempo, several shots at each end may be.
+- If one edition shortens a montage whose shots are all one length, the time that you lack is right, but lengths can't tell which of them went.
+- A fast scene that's neither even nor nearly so is treated as any other. So about one time in fifty, a few shots of one that opens an episode are taken for a recap of another.
+
 ## What lengths can't tell
 
 - A shot at the edge of a cut or a recap can fit the wrong partner by chance, so an edge may be off by a shot or two. Beside the titles, such a shot is listed as a recap of its own.
@@ -133,7 +152,7 @@ These rules have limits:
 - If both editions open an episode alike, lengths can't always tell whether an early clip is a preview's or a cliffhanger. The page takes it for a preview's after new footage, and for a cliffhanger straight after titles or recaps:
   - A cliffhanger that touches a preview is taken for one of its clips, and so answered the wrong way round, if it comes straight after a cold open that both editions have, or after recap clips of a shot or two that aren't recognized.
   - A preview's early clip is taken for a recap if it comes straight after the titles or a recap, or after shots that happen to look like one. So is one whose only companion is a cliffhanger, or a clip from within eight shots of it.
-- Shots that are all the same length match nothing.
+- A list whose shots are all evenly cut matches nothing.
 
 Where the brief is silent, the page decides these:
 
@@ -152,7 +171,7 @@ It's all in site/src.
 | | |
 |-|-|
 | edition, comparison, lookup, itinerary, passages, tally, analysis, question | The rules, with their claims. Those on the guide and the lists are in report/guide and report/rows |
-| matching/ | Finds runs by the ratios between shot lengths, which a change of speed leaves alone, and keeps those that are too unlikely to be chance. Then it joins them across divided shots, and checks each early preview, and each repeat's original, against the other edition. Last, parts, gaps and clip_ends find the shots that are only partly there |
+| matching/ | Finds runs by the ratios between shot lengths, which a change of speed leaves alone, and keeps those that are too unlikely to be chance, without counting on shots that are evenly cut. Then it joins them across divided shots, and checks each early preview, and each repeat's original, against the other edition. Last, parts, gaps and clip_ends find the shots that are only partly there |
 | sample/ | Shoots and cuts the invented series |
 | library, marker | The open series, and the moment or stretch that's being asked about |
 | translator, editor, stage/, report/ | The page |

@@ -13,7 +13,7 @@ pub data Clip { area: Area, stretch: F64, parts: List<Run>, seams: List<Area>, e
 const odd_seam_cost = 5.0
 
 // Adds the parts that come before and after a run, inside `bounds`. Each has to add `least_gain`
-// bits.
+// bits, unless it's an even scene that's cut off by plainly divided shots.
 pub fn around(here: Rhythm, there: Rhythm, bounds: Area, run: Run, least_gain: F64) -> Clip {
   var clip = Clip {
     area: run.area(),
@@ -23,6 +23,8 @@ pub fn around(here: Rhythm, there: Rhythm, bounds: Area, run: Run, least_gain: F
     evidence: run.evidence,
   }
 
+  // An even run has nothing to vouch for it, so it can only be added to another.
+  if run.evidence < least_gain and run.is_mostly_even(here, there) { return clip }
   for direction in [-1, 1] {
     while next_part(here, there, bounds, clip.area, clip.stretch, direction, least_gain)
         is some(next) {
@@ -63,11 +65,14 @@ fn next_part(
         and rhythm.fits(here.lengths[i], there.lengths[j], stretch)
       if not is_likely { continue }
       part = rhythm.follow(here, there, room, (i, j), stretch)
-      if part.evidence < least_gain { continue }
+      if part.evidence < least_gain and not part.is_even_scene(here, there, room) { continue }
       seam = rhythm.same_footage(here, there, clip.between(part.area()), stretch) else continue
       is_plain = fringes(here, there, clip, stretch, direction).has(seam)
       gain = if is_plain { part.evidence } else { part.evidence - odd_seam_cost }
-      if gain > (best?.gain else least_gain) { best = Continuation { seam, part, gain } }
+      is_enough = gain > least_gain or (is_plain and part.is_even_scene(here, there, room))
+      if is_enough and not (best is some(leader) and leader.gain >= gain) {
+        best = Continuation { seam, part, gain }
+      }
     }
   }
 

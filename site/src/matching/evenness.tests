@@ -118,7 +118,7 @@ test "divided shots don't cut a montage off from its place, or from its recap" {
 test "a few shots are enough to recognize a recap or a moved scene that's mostly a montage" {
   expect outline("1-50 [30×2] 51-200", "1-50 [30×2] 51-100 | 48-50 [30×2] 51-53 101-200")
     == "130 shared, 36 recap, 100 shared"
-  expect outline("1-50 [30×2] 51-200", "1-46 55-200 47-50 [30×2] 51-54") == "192 shared, 38 moved"
+  expect outline("1-50 [30×2] 51-200", "1-47 54-200 48-50 [30×2] 51-53") == "194 shared, 36 moved"
 }
 
 test "two montages aren't the same because the shots before them are alike" {

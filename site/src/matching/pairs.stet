@@ -17,7 +17,7 @@ const gap_margin = 4.0
 pub fn mark(edit comparison: Comparison, theirs: Rhythm, mine: Rhythm) -> List<Run> {
   here = repeats.unmatched(comparison.mine, mine)
   there = repeats.unmatched(comparison.theirs, theirs)
-  candidates = scan.shared_runs(here, there)
+  candidates = scan.shared_runs(here, there).map(run => run.without_even_ends(here, there))
 
   // Where two runs want the same shot, the more convincing one gets it.
   var free_here = copy here, free_there = copy there
@@ -208,12 +208,34 @@ fn fill(edit comparison: Comparison, here: Rhythm, there: Rhythm, gap: Area, str
   if pair_stretch(edit comparison, here, there, gap, stretch) { return none }
 
   found = rhythm.search(here, there, gap, stretch)
-  run = try found.runs.max_by(it => it.evidence)
-  if run.evidence < rhythm.evidence_needed(found.tries, margin: gap_margin) { return none }
+  needed = rhythm.evidence_needed(found.tries, margin: gap_margin)
+  convincing = found.runs.filter(it => it.evidence >= needed).max_by(it => it.evidence)
+  run = try [convincing, even_scene(here, there, gap, found.runs)]
+    .filter_map(it => it)
+    .max_by(it => it.count)
   pair_run(edit comparison, run)
 
   // One that's too fast to be paired would be found again and again.
   if is_paired(comparison, run, run.count / 2) { run } else { none }
+}
+
+// An even scene has nothing to be known by but its place. If it would fit at several points, the
+// best is as far into the gap in both editions.
+fn even_scene(here: Rhythm, there: Rhythm, gap: Area, runs: [Run]) -> Run? {
+  runs
+    .filter(run => run.is_even_scene(here, there, gap) and is_in_place(here, there, gap, run))
+    .max_by(run => {
+      is_level = gap.around(run.area()).any(side => side.fits(here, there, run.stretch, :rough))
+      (run.count, is_level)
+    })
+}
+
+// The gap has a margin before the run and one after it, in each edition. A cut on each side fills
+// two of the four. If more have footage, each edition has a scene of its own here.
+fn is_in_place(here: Rhythm, there: Rhythm, gap: Area, run: Run) -> Bool {
+  margins = gap.around(run.area())
+    .flat_map(side => [here.count_varied(side.here), there.count_varied(side.there)])
+  margins.count(shots => shots > rhythm.most_pieces) <= 2
 }
 
 // Pairs a gap's shots as a whole, if they're the same footage with other cuts.

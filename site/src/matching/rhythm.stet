@@ -4,6 +4,7 @@
 // run has to have more bits the more places were searched for it.
 import ../comparison { Class, Cut, slack }
 import ../edition { Span }
+import ./evenness
 
 // How well two lengths agree, in milliseconds, and the bits that such a fit loses. Most true
 // matches agree to about a frame, and only a few, in lists that are timed to a tenth, need all the
@@ -33,12 +34,22 @@ pub type Rhythm {
 
   // What a close fit to each shot is worth. A common length is worth little.
   bits: List<F64>,
+  is_even: List<Bool>,
 }
 
 pub fn Rhythm.new(cut: Cut, includes: fn(Class) -> Bool) -> Rhythm {
   lengths = List.filled_by(cut.classes.size, shot => cut.edition.shot_length(shot))
   sorted = lengths.sorted()
-  Rhythm { lengths: lengths_in(cut, includes), bits: lengths.map(length => rarity(length, sorted)) }
+  pace = evenness.pace_of(sorted)
+  spreads = evenness.spreads(lengths, pace)
+  Rhythm {
+    lengths: lengths_in(cut, includes),
+    bits: List.filled_by(
+      lengths.size,
+      shot => min(rarity(lengths[shot], sorted), rarity_within(spreads[shot])),
+    ),
+    is_even: evenness.even_shots(lengths, pace),
+  }
 }
 
 // The unmatched shots, for rules that weigh no evidence. This is much quicker than weighing them.
@@ -46,12 +57,13 @@ pub fn Rhythm.unweighed(cut: Cut) -> Rhythm {
   Rhythm {
     lengths: lengths_in(cut, class => class == :unmatched),
     bits: List.filled(cut.classes.size, 0.0),
+    is_even: List.filled(cut.classes.size, false),
   }
 }
 
 // The same edition with other shots in the search. This is much quicker than weighing it again.
 pub fn Rhythm.only(self, cut: Cut, includes: fn(Class) -> Bool) -> Rhythm {
-  Rhythm { lengths: lengths_in(cut, includes), bits: @bits }
+  Rhythm { lengths: lengths_in(cut, includes), bits: @bits, is_even: @is_even }
 }
 
 fn lengths_in(cut: Cut, includes: fn(Class) -> Bool) -> List<F64> {
@@ -67,6 +79,11 @@ fn rarity(length: Int, sorted: [Int]) -> F64 {
   alike = sorted.partition_point(it => it <= length + Fit.close.within)
     - sorted.partition_point(it => it < length - Fit.close.within)
   min(most_bits, (0.8 * F64(sorted.size + 60) / F64(alike)).log2())
+}
+
+// A length that's rare in the list is still common in a scene whose lengths are all near it.
+fn rarity_within(spread: Int?) -> F64 {
+  (0.8 * (1.0 + F64(spread else return most_bits) / F64(2 * Fit.close.within))).log2()
 }
 
 pub fn Rhythm.all(self) -> Span { Span { from: 0, to: @lengths.size } }
@@ -86,6 +103,26 @@ pub fn Rhythm.trimmed(self, take shots: Span) -> Span {
 
 pub fn Rhythm.count_in(self, shots: Span) -> Int {
   @lengths[shots.from..shots.to].count(length => length > 0.0)
+}
+
+// How many of these shots are in the search, and aren't even.
+pub fn Rhythm.count_varied(self, shots: Span) -> Int {
+  var count = 0
+  for shot in shots.from..shots.to {
+    if @has(shot) and not @is_even[shot] { count += 1 }
+  }
+
+  count
+}
+
+// These shots, and the even ones that run on from them inside `bounds`.
+fn Rhythm.with_even_ends(self, take shots: Span, bounds: Span) -> Span {
+  while shots.from > bounds.from and @has(shots.from - 1) and @is_even[shots.from - 1] {
+    shots.from -= 1
+  }
+
+  while shots.to < bounds.to and @has(shots.to) and @is_even[shots.to] { shots.to += 1 }
+  shots
 }
 
 // How many shots in a row beside these are in the search, counting no further than a stretch could
@@ -151,6 +188,20 @@ pub fn Area.joined(self, other: Area) -> Area {
 
 fn joined(a: Span, b: Span) -> Span { Span { from: min(a.from, b.from), to: max(a.to, b.to) } }
 
+// What lies before a part of the area, and what lies after it.
+pub fn Area.around(self, part: Area) -> List<Area> {
+  [
+    Area {
+      here: Span { ..@here, to: part.here.from },
+      there: Span { ..@there, to: part.there.from },
+    },
+    Area {
+      here: Span { ..@here, from: part.here.to },
+      there: Span { ..@there, from: part.there.to },
+    },
+  ]
+}
+
 pub fn Area.between(self, other: Area) -> Area {
   (first, last) = if @here.from < other.here.from { (self, other) } else { (other, self) }
   Area {
@@ -213,12 +264,7 @@ fn Run.error(self, here: Rhythm, there: Rhythm, step: Int) -> F64 {
 
 // Whether the lists are timed so coarsely that a poor fit is nothing unusual.
 pub fn Run.is_coarse(self, here: Rhythm, there: Rhythm) -> Bool {
-  var poor = 0
-  for step in 0..@count {
-    if @fit(here, there, step) != :close { poor += 1 }
-  }
-
-  poor > 1 + @count / 10
+  @count_steps(step => @fit(here, there, step) != :close) > 1 + @count / 10
 }
 
 // The speed that the run's shots show. In lists that are finely timed, a shot that fits only
@@ -237,18 +283,62 @@ pub fn Run.measured_stretch(self, here: Rhythm, there: Rhythm) -> F64 {
 
 // A cut that's rounded the other way makes one shot too long, and a later one as much too short.
 // That is one disagreement, so the second shot loses little for it.
+//
+// A few shots of any scene may be even by chance. But where most of a run's are, it has to be
+// recognized by the others.
 fn Run.weigh(self, here: Rhythm, there: Rhythm) -> F64 {
-  var evidence = 0.0, drift = 0.0
+  var evidence = 0.0, varied = 0.0, drift = 0.0
   for step in 0..@count {
     error = @error(here, there, step)
-    evidence += there.bits[@there + step]
-    if fit_of(error) == :close { continue }
-    is_made_up = fit_of(drift + error) == :close
-    evidence -= if is_made_up { made_up_penalty } else { fit_of(error).penalty }
-    drift = if is_made_up { 0.0 } else { error }
+    var bits = there.bits[@there + step]
+    if fit_of(error) != :close {
+      is_made_up = fit_of(drift + error) == :close
+      bits -= if is_made_up { made_up_penalty } else { fit_of(error).penalty }
+      drift = if is_made_up { 0.0 } else { error }
+    }
+
+    evidence += bits
+    if not @is_even(here, there, step) { varied += bits }
   }
 
-  evidence
+  if @is_mostly_even(here, there) { varied } else { max(evidence, varied) }
+}
+
+fn Run.is_even(self, here: Rhythm, there: Rhythm, step: Int) -> Bool {
+  here.is_even[@here + step] or there.is_even[@there + step]
+}
+
+fn Run.count_steps(self, includes: fn(Int) -> Bool) -> Int {
+  var count = 0
+  for step in 0..@count {
+    if includes(step) { count += 1 }
+  }
+
+  count
+}
+
+pub fn Run.is_mostly_even(self, here: Rhythm, there: Rhythm) -> Bool {
+  2 * @count_steps(step => @is_even(here, there, step)) > @count
+}
+
+// Whether this could be one even scene in both lists. Any two fit here and there, so it has to fit
+// well, and to be most of what one of the lists has of it inside `bounds`.
+pub fn Run.is_even_scene(self, here: Rhythm, there: Rhythm, bounds: Area) -> Bool {
+  if @count < 2 or not @is_mostly_even(here, there) { return false }
+  if 10 * @count_steps(step => @is_rough(here, there, step)) > @count { return false }
+  whole = min(
+    here.with_even_ends(@area().here, bounds.here).size(),
+    there.with_even_ends(@area().there, bounds.there).size(),
+  )
+  4 * @count >= 3 * whole
+}
+
+// Drops the even shots at either end, which would fit just as well a shot or two along.
+pub fn Run.without_even_ends(self, here: Rhythm, there: Rhythm) -> Run {
+  var from = 0, to = @count
+  while from < to and @is_even(here, there, from) { from += 1 }
+  while from < to and @is_even(here, there, to - 1) { to -= 1 }
+  @part(from, to)
 }
 
 // Every run in a small area, and how many pairs of shots were tried to find them.
