@@ -1,7 +1,7 @@
 // What the page says of footage that an edition shows more than once.
 import test_tabs { BrowserTab }
 
-import ./example { answer, cells, counts, lack, lacks_nothing, open_numbered }
+import ./example { answer, catching_up, cells, counts, lack, lacks_nothing, open_numbered }
 
 with test_tabs
 
@@ -77,4 +77,32 @@ test "a flashback that comes round in only a few episodes isn't the titles" {
   expect answer(tab, 3, "2:20") == ["Episode 1 at 2:02", "You asked about a recap of Ep 1 · 2:02."]
   expect repeats(tab, "Their recaps") == List.filled(3, "10 shots: Recap of Ep 1")
   expect counts(tab) == "400 30 0 400 0 0"
+}
+
+const plain = "1-100 | 101-200"
+const teased = "1-100 111-112 121-122 141-150 171-172 181-182 | 101-200"
+
+test "a preview's clip isn't taken for the scene, though shorter clips stand on both sides of it" {
+  tab = open_numbered(plain, teased)
+  expect answer(tab, 2, "3:30") == ["Episode 2 at 3:30"]
+  tab.click("Moved")
+  expect tab.is_visible("No scene was moved.")
+  tab.click("Your recaps")
+  expect cells(tab) == ["10 shots", "Ep 1 · 8:15–9:18", "1 min 3 s", "Preview of Ep 2 · 3:09–4:12"]
+}
+
+test "so the guide doesn't wait for it" {
+  expect catching_up(open_numbered(teased, plain)) == ["Episode 1", "Episode 2"]
+}
+
+test "nor is it taken for the scene between cards of its own" {
+  tab = open_numbered(plain, "1-100 801-803 141-150 804-806 | 101-200")
+  expect answer(tab, 2, "3:00-4:30") == ["Episode 2 at 3:00–4:30", "It takes 1 min 30 s."]
+}
+
+test "nor is a glimpse of the finale, in an opening that only one edition has" {
+  story = "1-100 | 101-200 | 201-300"
+  tab = open_numbered("801-810 241-260 811-820 {story}", story)
+  expect lack(tab) == "Your edition lacks 1 min 48 s, in 2 places."
+  expect catching_up(tab) == ["Episode 1", "Episode 2", "Episode 3"]
 }
