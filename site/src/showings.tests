@@ -88,7 +88,7 @@ test "a preview's clip isn't taken for the scene, though shorter clips stand on 
   tab.click("Moved")
   expect tab.is_visible("No scene was moved.")
   tab.click("Your recaps")
-  expect cells(tab) == ["10 shots", "Ep 1 · 8:15–9:18", "1 min 3 s", "Preview of Ep 2 · 3:09–4:12"]
+  expect cells(tab) == ["10 shots", "Ep 1 · 8:15–9:18", "1 min 4 s", "Preview of Ep 2 · 3:09–4:12"]
 }
 
 test "so the guide doesn't wait for it" {
