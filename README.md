@@ -71,7 +71,7 @@ These are **only tested**:
 - **The rules below for scenes that are evenly cut.** The tests draw five kinds of them, of 3 to 80 shots, which are cut, kept, recapped or moved, and every answer is right. In a trial of 200 invented series, these rules cost one a few right answers, or seven if they were timed to a tenth.
 - **The rules below for shots that one list divides,** on short lists and on the whole supplied series. There a shot is divided in each episode: beside its ends, in its titles or credits, in a recap, or in a scene that's recalled. Away from the limits below, that spoils no answer, except that a shot where two repeats meet may be taken for part of the other.
 - **The four rules below for shots that are only partly there,** and that they change no answer that whole shots gave. The tests draw recuts with shortened shots, ragged cuts, split shots and ragged recaps, with each episode at its own speed. Every answer is right where the whole shots were, and a cut's two edges don't add up to one of its end shots. But a third of those recuts, which have six such edits each, meet a chance fit or a rounding error first. With 3% of the supplied recut's shots shortened, at least 95% of those are listed as trims, and the time that you lack is within 2% of the truth.
-- That a recap's original is its earlier showing, and a preview's its later one. The claims would let a repeat point either way. The tests draw titles, recaps, flashbacks, previews and credits in any mix, with each episode at its own speed, and previews from the very start of an episode. With three clips from anywhere in the next episode, a full-length series typically has 15 wrong answers. With only one clip, it typically has 35.
+- That a recap's original is its earlier showing, and a preview's its later one. The claims would let a repeat point either way. The tests draw titles, recaps, flashbacks, previews and credits in any mix, with each episode at its own speed, previews from the very start of an episode, and previews among unmatched shots. With three clips from anywhere in the next episode, a full-length series typically has 15 wrong answers. With only one clip, it typically has 35.
 - Which scenes are said to have moved, and that a passage goes on for as long as it can, which decides the number of places that you lack, and that a remainder joins the place that it touches.
 - That a stretch's parts hold nothing but its footage and trims, that nothing else is reported as missing, and that nothing is given twice. The tests compare drawn stretches, and every episode of the supplied series, with the answers for their moments one by one. The parts' order, their marks and the time that they take are tested on examples.
 - That the way two times are joined never changes the answer, and which message a refusal gives.
@@ -148,6 +148,7 @@ These rules have limits:
 - A lone shot is believed. Where each edition has a different scene in the same place, about one time in fifty a shot or two in the middle is matched by chance, and a missing moment is given a time.
 - Where the cuts are timed to a tenth, a scene of a dozen shots that stands alone can be rounded past recognition, though that happened in only 16 of 2,300,000 drawn recuts.
 - An ending that touches a preview, and is shown again as a flashback in the next episode, looks like one of the preview's clips. It's taken for one if the other edition lacks it, or has the same preview and flashback.
+- A scene in an episode's first or last four minutes looks just like a preview, if the other edition cuts it and both have it later as a flashback. It's taken for one, so the flashback is its original, and the scene is answered by that.
 - A preview's clip that opens the next episode's story, after nothing but titles and recaps, looks just like a cliffhanger. It's taken for one, so the preview is its original. The same goes for an early clip if the other edition lacks it or the shot just before it, or if the story's first shot or two happen to fit those before the clip in the preview.
 - If both editions open an episode alike, lengths can't always tell whether an early clip is a preview's or a cliffhanger. The page takes it for a preview's after new footage, and for a cliffhanger straight after titles or recaps:
   - A cliffhanger that touches a preview is taken for one of its clips, and so answered the wrong way round, if it comes straight after a cold open that both editions have, or after recap clips of a shot or two that aren't recognized.
@@ -158,7 +159,7 @@ Where the brief is silent, the page decides these:
 
 - Titles, credits and flashbacks are repeats too, so they count only once.
 - A preview points forward to its scene. It's recognized when an episode's last four minutes string together two or more clips from different places in the next. If one comes before that has had two minutes of new footage, or both are in its first four, the other edition has to have the shot just before the earlier one, and run straight on from it into the clip. Titles and recaps may come between the two. Otherwise the first showing is taken for the original.
-- The other edition can overrule that. If the showing that was taken for the original seems to have moved all by itself, and another stands where the other edition has the scene, then that one is the original. This finds a preview of one clip, a cold open, and titles that borrow from the story. It can't if the other edition cuts or moves the scene, or has the same early showing and doesn't recognize it either. Nor does it apply to an episode's first eight shots of story.
+- The other edition can overrule that. If the showing that was taken for the original seems to have moved all by itself, and another stands where the other edition has the scene, then that one is the original. This finds a preview of one clip, a cold open, and titles that borrow from the story. An earlier showing in an episode's first or last four minutes is the preview whatever is unmatched beside it, and even if it's longer than the story that it jumps. The other edition can't overrule if it cuts or moves the scene, or has the same early showing and doesn't recognize it either. Nor does it apply to an episode's first eight shots of story.
 - If an edition keeps only a recap of a scene, that recap is matched to the scene in the other edition.
 - When scenes change order, as many shots as possible are said to have stayed in place.
 - The guide's "In yours" leaves out an episode's moved scenes, unless most of the episode moved. Then it gives those.

@@ -84,14 +84,18 @@ fn mixup_at(cut: Cut, all: [Passage], place: Int, teased: [Span]) -> Mixup? {
     return Mixup { clip: clip.shots, scene: scene.shots, there, is_strung: true }
   }
 
-  if clip.kind != :moved { return none }
-
-  // The other edition may have cut the scene, and kept only its recap or its preview. Then the rest
-  // of the scene is missing beside the clip, though at an episode's edge so may the credits be.
+  // An early showing at an episode's edge is a glimpse, whatever is beside it. Otherwise the other
+  // edition may have cut the scene, and kept only its recap or its preview. Then the rest of the
+  // scene is missing beside the clip, though at an episode's edge so may the credits be.
+  is_at_edge = is_at_an_edge(cut, clip.shots)
+  is_glimpse = is_at_edge and clip_place < place
   gaps = beside.count(it => it.kind == :unique and it.shots.size() > ragged_edge)
-  if gaps == 2 or (gaps == 1 and not is_at_an_edge(cut, clip.shots)) { return none }
+  if not is_glimpse and gaps > (if is_at_edge { 1 } else { 0 }) { return none }
   if opens_episode(cut, scene.shots) { return none }
-  if not is_in_order(cut, all, place, there) { return none }
+
+  is_in_place = (clip.kind == :moved and is_in_order(cut, all, place, there, _ => true))
+    or (is_glimpse and follows_its_lead_up(cut, all, place, there))
+  if not is_in_place { return none }
   Mixup {
     clip: clip.shots,
     scene: scene.shots,
@@ -119,10 +123,35 @@ fn opens_episode(cut: Cut, shots: Span) -> Bool {
   cut.classes[first..shots.from].count(class => class is not :repeated(_)) <= rhythm.most_in_stretch
 }
 
+// Glimpses that outweigh the shots that they jump seem to be in place, and those shots to have
+// moved. This is whether such shots lead up to the passage at `place`, and would keep to the
+// story's order along with it if it weren't for the glimpses.
+fn follows_its_lead_up(cut: Cut, all: [Passage], place: Int, there: Span) -> Bool {
+  lead_up = all[..place].last_where(it => it.kind.is_matched()) else return false
+  lead_up_there = counterpart(cut, lead_up)
+  both = Span { ..there, from: lead_up_there.from }
+  lead_up.kind == :moved
+    and lead_up_there.to <= there.from
+    and is_in_order(cut, all, place, both, it => not could_be_glimpse(cut, it.shots))
+}
+
+fn could_be_glimpse(cut: Cut, shots: Span) -> Bool {
+  is_at_an_edge(cut, shots)
+    and cut.is_source[shots.from..shots.to].count(it => not it) <= 2 * ragged_edge
+}
+
 // Whether these shots of the other edition would keep to the story's order, if they were matched to
-// the passage at `place`.
-fn is_in_order(cut: Cut, all: [Passage], place: Int, there: Span) -> Bool {
-  before = all[..place].last_where(it => it.kind == :shared).map(it => counterpart(cut, it).to)
+// the passage at `place`. It goes by the earlier passages that are `trusted`.
+fn is_in_order(
+  cut: Cut,
+  all: [Passage],
+  place: Int,
+  there: Span,
+  trusted: fn(Passage) -> Bool,
+) -> Bool {
+  before = all[..place]
+    .last_where(it => it.kind == :shared and trusted(it))
+    .map(it => counterpart(cut, it).to)
   after = all[place..].first_where(it => it.kind == :shared).map(it => counterpart(cut, it).from)
   (before else there.from) <= there.from and there.to <= (after else there.to)
 }
