@@ -1,6 +1,6 @@
 import test_tabs { BrowserTab, css, open_tab }
 
-import ../example { open_example, open_with, their_list }
+import ../example { open_example, open_numbered, open_with, their_list }
 import ../lists { list_of, scene }
 import ../sample/plot
 
@@ -111,4 +111,30 @@ test "the guide follows divided shots across the end of an episode" {
   tab = open_with(theirs, mine)
   tab.click("Episode guide")
   expect cells(tab).join(", ") == expected
+}
+
+test "a gap that follows their credits is placed where the story skips" {
+  tab = open_numbered(
+    "1-100 901-912 | 101-200 901-912",
+    "1-40 901-912 | 41-80 901-912 | 81-100 121-200 901-912",
+  )
+  expect cells(tab)[3..] == ["After Ep 3 · 1:31"]
+}
+
+test "so is one that follows a moved scene, in either edition's list and in its download" {
+  (whole, recut) = ("1-100 | 101-200 | 201-300", "1-50 | 71-100 | 101-200 | 201-300 51-60")
+  is_swapped = each(false, true)
+  tab = if is_swapped { open_numbered(recut, whole) } else { open_numbered(whole, recut) }
+  if is_swapped { tab.click("Only in yours") }
+  expect cells(tab)[3..] == ["After Ep 1 · 4:04"]
+  tab.click("Download this list")
+  expect tab.downloads()[0].text().ends_with(",After Ep 1 · 4:04\r\n")
+
+  // The answer still gives the nearest neighbors, wherever they went.
+  tab.click("10 shots")
+  expect tab.texts(css(".survivor strong")) == ["Ep 4 · 7:58", "Ep 2 · 0:00"]
+}
+
+test "a cut inside a moved scene stays there" {
+  expect cells(open_numbered("1-300", "1-40 101-300 41-60 71-100"))[3..] == ["After Ep 1 · 20:22"]
 }
