@@ -75,7 +75,7 @@ These are **only tested**:
 - Which scenes are said to have moved, and that a passage goes on for as long as it can, which decides the number of places that you lack, and that a remainder joins the place that it touches.
 - That a stretch's parts hold nothing but its footage and trims, that nothing else is reported as missing, and that nothing is given twice. The tests compare drawn stretches, and every episode of the supplied series, with the answers for their moments one by one. The parts' order, their marks and the time that they take are tested on examples.
 - That the way two times are joined never changes the answer, and which message a refusal gives.
-- The guide's "In yours" column, and the times that are written in the lists.
+- The guide's "In yours" column, and the times that are written in the lists. Where a gap is placed is tested on drawn cuts among moved scenes.
 - Reading the lists and the typed time, and all that the page shows: its words, tables, ribbons and gestures.
 
 ## Shots that one list divides
@@ -162,6 +162,7 @@ Where the brief is silent, the page decides these:
 - The other edition can overrule that. If the showing that was taken for the original seems to have moved all by itself, and another stands where the other edition has the scene, then that one is the original. This finds a preview of one clip, a cold open, and titles that borrow from the story. An earlier showing in an episode's first or last four minutes is the preview whatever is unmatched beside it, and even if it's longer than the story that it jumps. The other edition can't overrule if it cuts or moves the scene, or has the same early showing and doesn't recognize it either. Nor does it apply to an episode's first eight shots of story.
 - If an edition keeps only a recap of a scene, that recap is matched to the scene in the other edition.
 - When scenes change order, as many shots as possible are said to have stayed in place.
+- The lists place a gap after its earlier neighbor, if the other edition has nothing matched between that and the later one. Otherwise it's after the nearest earlier footage that's matched and didn't move, or else before the nearest later.
 - The guide's "In yours" leaves out an episode's moved scenes, unless most of the episode moved. Then it gives those.
 - A typed time means the middle of that second, so an answer is right to about a second.
 

@@ -22,7 +22,7 @@ test "each list says what changed, and where" {
   tab.click("Moved")
   expect cells(tab) == ["Storm", "Ep 1 · 3:00–4:00", "1 min", "Later, at Ep 3 · 0:57–1:55"]
   tab.click("Only in yours")
-  expect cells(tab) == ["Dream", "Ep 3 · 1:55–2:52", "58 s", "After Ep 1 · 3:59"]
+  expect cells(tab) == ["Dream", "Ep 3 · 1:55–2:52", "58 s", "After Ep 2 · 3:59"]
   tab.click("Your recaps")
   expect cells(tab) == ["Market", "Ep 2 · 0:00–0:57", "58 s", "Recap of Ep 1 · 0:57–1:55"]
   tab.click("Their recaps")

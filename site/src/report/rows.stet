@@ -43,7 +43,8 @@ pub fn only_in(analysis: Analysis, side: Side) -> Lack {
 
 fn gaps(analysis: Analysis, side: Side, kind: Kind) -> List<Change> {
   listed = analysis.passages(side).filter(passage => passage.kind == kind)
-  changes(analysis, side, listed, passage => gap_in_other(analysis, side, passage))
+  unmoved = analysis.passages(side).filter(passage => passage.kind == :shared)
+  changes(analysis, side, listed, passage => gap_in_other(analysis, side, unmoved, passage))
 }
 
 proof fn gaps_add_up(cut: Cut, all: [Passage], count: Int) {
@@ -57,18 +58,34 @@ proof fn gaps_add_up(cut: Cut, all: [Passage], count: Int) {
   tally.all_or_nothing(cut, all[count - 1].shots.from, all[count - 1].shots.to)
 }
 
-fn gap_in_other(analysis: Analysis, side: Side, passage: Passage) -> Text {
+// A gap is between its neighbors if the other edition has those together. Otherwise one of them has
+// gone elsewhere, as credits do, and the gap is placed by the footage that hasn't.
+fn gap_in_other(analysis: Analysis, side: Side, unmoved: [Passage], passage: Passage) -> Text {
   :missing(around) = analysis.translate(analysis.middle_of(side, passage.shots)).outcome
     else panic("an unmatched shot is missing")
-  if around.before is some(link) {
-    return "After {analysis.stamp(Spot { side: side.other(), time: link.there }).text()}"
+  (cut, other) = (analysis.cut(side), analysis.cut(side.other()))
+  if around.before is some(before)
+      and around.after is some(after)
+      and are_together(other, before.there, after.there) {
+    return "After {other.edition.stamp_at(before.there).text()}"
   }
 
-  if around.after is some(link) {
-    return "Before {analysis.stamp(Spot { side: side.other(), time: link.there }).text()}"
+  earlier = unmoved.partition_point(it => it.shots.from < passage.shots.from)
+  if unmoved[..earlier].last()?.counterpart(cut) is some(there) {
+    return "After {other.edition.stamp_at(other.edition.cuts[there.to] - 1).text()}"
+  }
+
+  if unmoved[earlier..].first()?.counterpart(cut) is some(there) {
+    return "Before {other.edition.stamp_at(other.edition.cuts[there.from]).text()}"
   }
 
   "Nothing is shared"
+}
+
+// Whether the second moment follows the first, with nothing matched between their shots.
+fn are_together(cut: Cut, first: Int, second: Int) -> Bool {
+  (from, to) = (cut.edition.shot_at(first) + 1, cut.edition.shot_at(second))
+  from <= to and not cut.classes[from..to].any(class => class is :matched(_))
 }
 
 pub fn moved(analysis: Analysis) -> List<Change> {
