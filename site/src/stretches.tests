@@ -159,3 +159,31 @@ test "opening a shorter series forgets the stretch" {
   expect tab.value("Time") == "0:03" and tab.count(css(".stretch")) == 0
   expect tab.texts(css(".headline")) == ["This moment is missing"]
 }
+
+fn gaps(tab: BrowserTab) -> List<Text> { tab.texts(css(".gap .note")) }
+
+const the_cut = "Only your friends' edition has Ep 1 · 1:33–3:16 (1 min 42 s)."
+
+test "a cut's own times are missing, with its neighbors" {
+  tab = open_cut()
+  expect answer(tab, 1, "1:33-3:16") == ["This stretch is missing"] and gaps(tab) == [the_cut]
+  expect tab.texts(css(".gap strong")) == ["Ep 1 · 1:33", "Ep 1 · 1:33"]
+  tab.click("Copy for the chat")
+  expect tab.copied() == "Your series: your episode 1 at 1:33–3:16 isn't in my edition."
+}
+
+test "so they are in the invented series" {
+  expect answer(open_tab("/"), 7, "24:24-27:35") == ["This stretch is missing"]
+}
+
+test "a second more on each side isn't left out, and nor is what a fraction takes in" {
+  tab = open_cut()
+  expect answer(tab, 1, "1:32-3:17")[0] == "Episode 1 at 1:32–1:35" and gaps(tab) == [the_cut]
+  expect answer(tab, 1, "1:33.5-3:16.5")[0] == "Episode 1 at 1:33–1:34" and gaps(tab) == [the_cut]
+}
+
+test "a stretch that ends where an episode or a cut does takes in nothing of what follows" {
+  tab = open_numbered("1-100", each("1-50 | 51-100", "1-50 61-100"))
+  expect answer(tab, 1, "3:00-4:04") == ["Episode 1 at 3:00–4:04", "It takes 1 min 4 s."]
+  expect gaps(tab) == []
+}
