@@ -100,7 +100,7 @@ test "footage that a stretch shows twice is given once, whether it's shared or m
 
 // Episodes that open with titles, and then have runs of the story from anywhere, each at its own
 // speed and some with a shortened shot. So there are cuts, moves, repeats and trims.
-fn draw(edit rng: random.Rng) -> Text {
+pub fn draw(edit rng: random.Rng) -> Text {
   episodes = List.filled_by(rng.between(1, 5), _ => {
     runs = List.filled_by(rng.between(1, 4), _ => {
       first = rng.between(1, 120)
