@@ -37,7 +37,7 @@ Where a stretch doesn't play straight through in both editions, the page decides
 - A recap, a preview or the titles is answered by its original, as a single time is, in a part that's marked. Footage that the stretch shows twice is given once.
 - The time that it takes is that of all the parts together.
 
-Since a typed time means the middle of that second, a stretch that ends where a cut or a recap does may take in half a second of what follows.
+A typed time means the middle of that second, so a stretch can overshoot what was meant. If an *edge* falls in its first or last half second, whatever lies beyond that edge is left out of the parts, gaps and repeats, and of the chat, unless nothing would be left. An edge is where a cut, a trim, a moved scene, a repeat or an episode begins or ends, in either edition, and a repeat has its original's edges too. So the times that a list gives for a cut are answered as missing. A time that's typed with a fraction stays exact.
 
 ## The rules that it keeps
 
@@ -61,7 +61,8 @@ These are **proved** for any two editions, whatever is proposed:
   - their titles or credits, or the two shots on either side, where those are said to have moved.
 - **A typed time that can be read is accepted exactly when the edition has that episode and time.** It names a moment in that same second, or that exact moment if a fraction was typed. Text with no hyphen, en dash or `to` is read as just that one time.
 - **Two times are accepted exactly when each would be alone, and the second is later.** They name the moments that they would alone, in the chosen episode. Dividing the text into the two is only tested.
-- **A stretch's answer leaves out none of it.** Take any moment from the first time up to the second. If it's given a time when it's asked alone, that time is in one of the parts. Otherwise it, or its original, is reported as missing. Each part lies in one episode. Whatever is reported as missing is unmatched, and has its nearest matched neighbors.
+- **A stretch loses at most half a second at each end, and only beyond an edge.** An end that's typed with a fraction loses nothing. Otherwise no edge is left in that half second, and a stretch that overshoots a cut by no more keeps nothing but the cut. Every end of a passage is an edge. Finding the other edges, and no false ones, is only tested.
+- **A stretch's answer leaves out none of the rest.** Take any moment that's left in it. If it's given a time when it's asked alone, that time is in one of the parts. Otherwise it, or its original, is reported as missing. Each part lies in one episode. Whatever is reported as missing is unmatched, and has its nearest matched neighbors.
 
 The proofs start from the lengths and the time once they've been read, and stop at the values that the page is handed. They say nothing of a call that panics, and that a moment lies inside its edition is **checked at run time**.
 
@@ -74,6 +75,7 @@ These are **only tested**:
 - That a recap's original is its earlier showing, and a preview's its later one. The claims would let a repeat point either way. The tests draw titles, recaps, flashbacks, previews and credits in any mix, with each episode at its own speed, previews from the very start of an episode, and previews among unmatched shots. With three clips from anywhere in the next episode, a full-length series typically has 15 wrong answers. With only one clip, it typically has 35.
 - Which scenes are said to have moved, and that a passage goes on for as long as it can, which decides the number of places that you lack, and that a remainder joins the place that it touches.
 - That a stretch's parts hold nothing but its footage and trims, that nothing else is reported as missing, and that nothing is given twice. The tests compare drawn stretches, and every episode of the supplied series, with the answers for their moments one by one. The parts' order, their marks and the time that they take are tested on examples.
+- That a missing row's two times, as the lists write them, are answered as missing whenever they're accepted. The tests type those of the supplied series and of drawn ones.
 - That the way two times are joined never changes the answer, and which message a refusal gives.
 - The guide's "In yours" column, and the times that are written in the lists. Where a gap is placed is tested on drawn cuts among moved scenes.
 - Reading the lists and the typed time, and all that the page shows: its words, tables, ribbons and gestures.
@@ -172,7 +174,7 @@ It's all in site/src.
 
 | | |
 |-|-|
-| edition, comparison, lookup, itinerary, passages, tally, analysis, question | The rules, with their claims. Those on the guide and the lists are in report/guide and report/rows |
+| edition, comparison, lookup, edges, itinerary, passages, tally, analysis, question | The rules, with their claims. Those on the guide and the lists are in report/guide and report/rows |
 | matching/ | Finds runs by the ratios between shot lengths, which a change of speed leaves alone, and keeps those that are too unlikely to be chance, without counting on shots that are evenly cut. Then it joins them across divided shots, and checks each early preview, and each repeat's original, against the other edition. Last, parts, gaps and clip_ends find the shots that are only partly there |
 | sample/ | Shoots and cuts the invented series |
 | library, marker | The open series, and the moment or stretch that's being asked about |

@@ -6,7 +6,7 @@ import ./sample/plot
 import ./sample/studio
 import ./shot_list
 
-fn compared(theirs: Str, mine: Str) -> Analysis {
+pub fn compared(theirs: Str, mine: Str) -> Analysis {
   Analysis(shot_list.read(numbered(theirs)), shot_list.read(numbered(mine)))
 }
 

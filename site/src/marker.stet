@@ -1,6 +1,7 @@
 // The moment or the stretch that's being asked about, and the fields that it's typed in.
 import ./analysis { Spot }
 import ./clock
+import ./edges
 import ./edition { Period }
 import ./itinerary
 import ./library
@@ -11,8 +12,8 @@ pub var spot = as_typed(library.analysis.opening_spot())
 pub var episode = library.analysis.stamp(@spot).episode
 pub var typed_time = clock.text(library.analysis.stamp(@spot).offset)
 
-// Where the stretch that starts at `spot` ends, if two times were typed.
-var end: Int? = none
+// The stretch that was meant, if two times were typed. `spot` is the first of them.
+var stretch: Period? = none
 
 // Why the fields don't name a moment. While there's a problem, `spot` is the last one that they
 // did.
@@ -20,10 +21,7 @@ pub var problem: Text? = none
 
 pub live answer = library.analysis.translate(@spot)
 
-pub live plan = @end.map(time => itinerary.of(library.analysis, @spot.side, Period {
-  start: @spot.time,
-  end: time,
-}))
+pub live plan = @stretch.map(period => itinerary.of(library.analysis, @spot.side, period))
 
 // Rounds to the moment that the fields will name, unless that's in another passage.
 pub fn as_typed(exact: Spot) -> Spot {
@@ -56,7 +54,7 @@ pub fn visit(new_spot: Spot) {
 // Moves the marker to a single moment, and leaves the stage where it is.
 pub fn place(new_spot: Spot) {
   stamp = library.analysis.stamp(new_spot)
-  (@spot, @end, @episode, @typed_time, @problem) =
+  (@spot, @stretch, @episode, @typed_time, @problem) =
     (new_spot, none, stamp.episode, clock.text(stamp.offset), none)
 }
 
@@ -67,7 +65,9 @@ pub fn enter(new_episode: Int, new_time: Str) {
     return
   }
 
-  (@spot.time, @end, @problem) = (times.start, times.end, none)
+  (@spot.time, @problem) = (times.start, none)
+  typed = times.end.map(end => Period { start: times.start, end })
+  @stretch = typed.map(it => edges.drawn_in(library.analysis, @spot.side, it, times.leeway))
   if @plan is some(plan) { viewport.show_stretch(plan) } else { viewport.show(@spot) }
 }
 

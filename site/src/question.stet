@@ -7,7 +7,10 @@ pub data Problem { message: Text }
 const unreadable = Problem { message: "Type a time such as 23:14 or 1:02:30, or just the minute." }
 
 // One moment, or the stretch from it up to `end`.
-pub data Times { start: Int, end: Int? }
+pub data Times { start: Int, end: Int?, leeway: Leeway = Leeway {} }
+
+// How much of each end of a stretch may not have been meant.
+pub data Leeway { start: Int = 0, end: Int = 0 }
 
 pub fn times_in(edition: Edition, episode: Int, typed: Str) -> Times {
   // Text with nothing to join two times is answered just as one time is.
@@ -42,10 +45,16 @@ fn between(edition: Edition, episode: Int, first: Str, second: Str) -> Times {
     if time_in(edition, episode, first) returns start
         and time_in(edition, episode, second) returns end
         and start < end {
-      succeeds and result == Times { start, end }
+      succeeds and result.start == start and result.end == end
     } else {
       fails
     }
+  }
+
+  // Half a second is in doubt at each end, unless it was typed with a fraction.
+  claim if succeeds and result.end is not none {
+    result.leeway.start == (if first.has('.') { 0 } else { 500 })
+      and result.leeway.end == (if second.has('.') { 0 } else { 500 })
   }
 
   start = time_in(edition, episode, first)
@@ -55,7 +64,11 @@ fn between(edition: Edition, episode: Int, first: Str, second: Str) -> Times {
     fail Problem { message: "The second time must be later than the first." }
   }
 
-  Times { start, end }
+  Times { start, end, leeway: Leeway { start: leeway_of(first), end: leeway_of(second) } }
+}
+
+fn leeway_of(typed: Str) -> Int {
+  if typed.has('.') { 0 } else { clock.second / 2 }
 }
 
 pub fn time_in(edition: Edition, episode: Int, typed: Str) -> Int {

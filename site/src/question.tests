@@ -30,14 +30,14 @@ test "a refusal says what's wrong" {
 const joiners: List<Text> = ["-", "–", "to", " - ", " – ", " to ", "- ", "  to"]
 
 test "each of two times is read as a single one is, however they're joined" {
-  (first, second, start, end) = each(
-    ("23", "25", 1_380_500, 1_500_500),
-    ("23:14", "25:40.25", 1_394_500, 1_540_250),
-    ("0:04.2", "0:04", 4200, 4500),
-    ("59:59", "1:00:00", 3_599_500, 3_600_200),
+  (first, second, start, end, leeway) = each(
+    ("23", "25", 1_380_500, 1_500_500, Leeway { start: 500, end: 500 }),
+    ("23:14", "25:40.25", 1_394_500, 1_540_250, Leeway { start: 500, end: 0 }),
+    ("0:04.2", "0:04", 4200, 4500, Leeway { start: 0, end: 500 }),
+    ("59:59", "1:00:00", 3_599_500, 3_600_200, Leeway { start: 500, end: 500 }),
   )
   for joiner in joiners {
-    expect times_in(example(), 3, "{first}{joiner}{second}") == Times { start, end }
+    expect times_in(example(), 3, "{first}{joiner}{second}") == Times { start, end, leeway }
   }
 }
 
