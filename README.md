@@ -19,6 +19,8 @@ It's written in Stet, whose pages are experimental. It has been tried only in Ch
 
 A list gives each shot's length in seconds, to a tenth or finer, and may have up to 100,000 shots. You may round the lengths, or round the times of the cuts and subtract. Spaces, lines, commas or semicolons separate them. `4,2` is refused, since it could be one length or two. Naming scenes is optional.
 
+If every length in a list is a whole number of seconds, as a player's clock gives them, the answers may be far off. The page says so under that list, and above the answers once it's matched, but answers as for any other.
+
     Episode 1
     # The ferry
     4.2 1.75 3.04 12.5
@@ -59,6 +61,7 @@ These are **proved** for any two editions, whatever is proposed:
   - a preview, or any other repeat;
   - the last quarter of a second before each cut in their list;
   - their titles or credits, or the two shots on either side, where those are said to have moved.
+- **A list is found to be in whole seconds just if every length in it is.** Showing the warning is only tested.
 - **A typed time that can be read is accepted exactly when the edition has that episode and time.** It names a moment in that same second, or that exact moment if a fraction was typed. Text with no hyphen, en dash or `to` is read as just that one time.
 - **Two times are accepted exactly when each would be alone, and the second is later.** They name the moments that they would alone, in the chosen episode. Dividing the text into the two is only tested.
 - **A stretch loses at most half a second at each end, and only beyond an edge.** An end that's typed with a fraction loses nothing. Otherwise no edge is left in that half second, and a stretch that overshoots a cut by no more keeps nothing but the cut. Every end of a passage is an edge. Finding the other edges, and no false ones, is only tested.

@@ -65,4 +65,6 @@ main {
 .masthead h1 { font-size: 1.75rem; font-weight: 500 }
 .masthead cite { color: var(--foreground) }
 
+.timing { --gap: 0.5rem }
+
 .colophon { max-width: 46rem; margin-top: 1.5rem; color: var(--muted-foreground); font-size: 0.875rem }

@@ -1,11 +1,13 @@
 import widgets/toasts
 import widgets/tooltips
 
+import ./comparison { Side }
 import ./editor
 import ./library
 import ./report/report { Report }
 import ./stage/stage { Stage }
 import ./translator { Translator }
+import ./wording
 
 view Page() {
   <main class="dark">
@@ -20,6 +22,7 @@ view Page() {
       </hgroup>
       <editor.SeriesButtons/>
     </header>
+    <TimingWarnings/>
     <Translator/>
     <Stage/>
     <Report/>
@@ -29,4 +32,16 @@ view Page() {
     <toasts.ToastList/>
     <tooltips.Tooltips/>
   </main>
+}
+
+view TimingWarnings() {
+  live coarse = Side.all.filter(side => library.analysis.cut(side).listed.is_in_whole_seconds())
+
+  if not @coarse.is_empty() {
+    <div class="timing stack">
+      for side in @coarse {
+        <p class="alert warning" role="status">{wording.timed_in_whole_seconds(side)}</p>
+      }
+    </div>
+  }
 }

@@ -152,6 +152,17 @@ pub fn Edition.period_of(self, shots: Span) -> Period {
   Period { start: @cuts[shots.from], end: @cuts[shots.to] }
 }
 
+// Such a list is too coarse to be matched well, since many unrelated shots last just as long.
+pub fn Edition.is_in_whole_seconds(self) -> Bool {
+  claim result == every shot in 0..@shot_count() { (@cuts[shot + 1] - @cuts[shot]) % 1000 == 0 }
+
+  for shot in 0..@shot_count() {
+    if @shot_length(shot) % clock.second != 0 { return false }
+  }
+
+  true
+}
+
 // The shots that have any of this time.
 pub fn Edition.shots_during(self, period: Period) -> Span {
   Span { from: @shot_at(period.start), to: @shot_at(period.end - 1) + 1 }

@@ -8,6 +8,7 @@ import ./comparison { Side }
 import ./library
 import ./marker
 import ./shot_list
+import ./wording
 
 const example =
   "Episode 1\n# The ferry\n4.2 1.75 3.04 12.5 2.08\n6.33 0.92 5.1 …\n\nEpisode 2\n3.6 2.25 8.04 …"
@@ -88,13 +89,17 @@ view Editor() {
   </dialog.Dialog>
 }
 
-data Check { is_valid: Bool, message: Text }
+data Check { is_valid: Bool, message: Text, is_in_whole_seconds: Bool = false }
 
 fn check(text: Str) -> Check {
   edition = shot_list.read(text) catch e { return Check { is_valid: false, message: e.message() } }
   episodes = edition.episodes.size.with_noun("episode", "episodes")
   shots = edition.shot_count().with_noun("shot", "shots")
-  Check { is_valid: true, message: "{episodes}, {shots}, {clock.duration(edition.length())}" }
+  Check {
+    is_valid: true,
+    message: "{episodes}, {shots}, {clock.duration(edition.length())}",
+    is_in_whole_seconds: edition.is_in_whole_seconds(),
+  }
 }
 
 view ListField(side: Side, is_required: Bool) {
@@ -130,12 +135,14 @@ view ListField(side: Side, is_required: Bool) {
       ></textarea>
     </label>
     <div class="under">
-      <p
-        role="status"
-        class={if @is_wrong or @file_problem is not none { "danger" } else { "muted" }}
-      >
-        {@file_problem else @checked.message}
-      </p>
+      <div role="status">
+        <p class={if @is_wrong or @file_problem is not none { "danger" } else { "muted" }}>
+          {@file_problem else @checked.message}
+        </p>
+        if @checked.is_in_whole_seconds {
+          <p class="warning">{wording.timed_in_whole_seconds(side)}</p>
+        }
+      </div>
       <uploads.FileButton class="small" multiple={false} on.files={open_file(value)}>
         "Open a file"
       </uploads.FileButton>

@@ -52,3 +52,7 @@ pub table repeat_of(kind: Kind) -> Str {
 pub fn takes(plan: Itinerary) -> Text {
   "It takes {clock.duration(plan.length())}{if plan.parts.size > 1 { " in all" } else { "" }}."
 }
+
+pub fn timed_in_whole_seconds(side: Side) -> Text {
+  "{side.title} is timed in whole seconds, so the answers may be far off. It needs timing to a tenth of a second."
+}
