@@ -135,7 +135,7 @@ The shots of a montage or a fast action scene fit one another, and those of any 
 
 Twelve in a row within a second and a half are nearly even, and count for less than other shots. In a series whose shots typically last under about 3 s, all these margins shrink with its pace, though twice as many shots are still too even at the full margin.
 
-An even scene is matched where both editions have it in the same place. Either it runs on from a match, or it's within 120 shots of the same one in both, with nothing matched in between. Repeats may come between, and so may a cut on each side. It also belongs to a recap or a moved scene that's recognized by its other shots.
+An even scene is matched where both editions have it in the same place. Either it runs on from a match, or it's within 500 shots of the same one in both, with nothing matched in between. Repeats may come between, and so may a cut on each side. It also belongs to a recap or a moved scene that's recognized by its other shots.
 
 These rules have limits:
 

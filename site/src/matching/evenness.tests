@@ -125,3 +125,15 @@ test "two montages aren't the same because the shots before them are alike" {
   expect outline("1-50 [30×2] 51-200", "1-50 [30×2] 51-100 | 50 [30×2] 101-200")
     == "130 shared, 31 unique, 100 shared"
 }
+
+test "a montage is in its place between two long cuts, and so is all of a long one" {
+  expect outline("1-100 [30×2] 501-600", "1-300 [30×2] 301-600")
+    == "100 shared, 200 unique, 30 shared, 200 unique, 100 shared"
+  expect outline("1-40 [300×2] 61-100", "1-50 [300×2] 51-100")
+    == "40 shared, 10 unique, 300 shared, 10 unique, 40 shared"
+}
+
+test "a montage isn't matched to a shot or two of the scene that replaces it" {
+  expect outline("1-50 801-810 [2×2] 811-820 51-100", "1-50 [30×2] 51-100")
+    == "50 shared, 30 unique, 50 shared"
+}

@@ -13,6 +13,9 @@ const head_size = 8
 const gap_reach = 120
 const gap_margin = 4.0
 
+// Few gaps have even shots, so those can be searched for as long as an episode.
+const even_reach = 500
+
 // Returns the runs that it paired.
 pub fn mark(edit comparison: Comparison, theirs: Rhythm, mine: Rhythm) -> List<Run> {
   here = repeats.unmatched(comparison.mine, mine)
@@ -39,7 +42,7 @@ pub fn mark(edit comparison: Comparison, theirs: Rhythm, mine: Rhythm) -> List<R
   var next = 0
   while runs.get(next) is some(run) {
     before = fill_before(edit comparison, here, there, run)
-    after = fill(edit comparison, here, there, gap_after(comparison, run), run.stretch)
+    after = fill(edit comparison, here, there, run, 1)
     runs.extend([before, after].filter_map(found => found))
     next += 1
   }
@@ -57,7 +60,7 @@ pub fn mark_leftovers(edit comparison: Comparison, runs: [Run]) {
   (here, there) = (Rhythm.unweighed(comparison.mine), Rhythm.unweighed(comparison.theirs))
   for run in runs {
     for direction in [-1, 1] {
-      gap = if direction < 0 { gap_before(comparison, run) } else { gap_after(comparison, run) }
+      gap = gap_beside(comparison, run, direction, gap_reach)
       if pair_stretch(edit comparison, here, there, gap, run.stretch) { continue }
 
       // A repeat ends a stretch, even if there's more of the gap beyond it.
@@ -165,54 +168,62 @@ fn can_pair(comparison: Comparison, run: Run, step: Int, fit: Fit, takes_repeats
   rhythm.fits(my_length, their_length, run.stretch, fit: fit)
 }
 
-fn gap_before(comparison: Comparison, run: Run) -> Area {
-  Area {
-    here: open_before(comparison.mine.classes, run.here),
-    there: open_before(comparison.theirs.classes, run.there),
+fn gap_beside(comparison: Comparison, run: Run, direction: Int, reach: Int) -> Area {
+  (mine, theirs) = (comparison.mine.classes, comparison.theirs.classes)
+  if direction < 0 {
+    return Area {
+      here: open_before(mine, run.here, reach),
+      there: open_before(theirs, run.there, reach),
+    }
   }
-}
 
-fn gap_after(comparison: Comparison, run: Run) -> Area {
   Area {
-    here: open_from(comparison.mine.classes, run.here + run.count),
-    there: open_from(comparison.theirs.classes, run.there + run.count),
+    here: open_from(mine, run.here + run.count, reach),
+    there: open_from(theirs, run.there + run.count, reach),
   }
 }
 
 // The shots before `to`, back as far as a matched one.
-fn open_before(classes: [Class], to: Int) -> Span {
+fn open_before(classes: [Class], to: Int, reach: Int) -> Span {
   var from = to
-  while from > max(0, to - gap_reach) and classes[from - 1] is not :matched(_) { from -= 1 }
+  while from > max(0, to - reach) and classes[from - 1] is not :matched(_) { from -= 1 }
   Span { from, to }
 }
 
 // The shots from `from`, up as far as a matched one.
-fn open_from(classes: [Class], from: Int) -> Span {
+fn open_from(classes: [Class], from: Int, reach: Int) -> Span {
   var to = from
-  while to < min(classes.size, from + gap_reach) and classes[to] is not :matched(_) { to += 1 }
+  while to < min(classes.size, from + reach) and classes[to] is not :matched(_) { to += 1 }
   Span { from, to }
 }
 
 // If a cliffhanger leads into the run, the ending that it recalls may play at another speed.
 fn fill_before(edit comparison: Comparison, here: Rhythm, there: Rhythm, run: Run) -> Run? {
-  found = fill(edit comparison, here, there, gap_before(comparison, run), run.stretch)
+  found = fill(edit comparison, here, there, run, -1)
   change = repeats.stretches_at_end(comparison.theirs, run.there - 1, 1)[0]
     / repeats.stretches_at_end(comparison.mine, run.here - 1, 1)[0]
   if found is not none or change == 1.0 or not scan.is_slight(run.stretch * change) { return found }
-  fill(edit comparison, here, there, gap_before(comparison, run), run.stretch * change)
+  fill(edit comparison, here, there, Run { ..run, stretch: run.stretch * change }, -1)
 }
 
 // A gap beside a known run is a small place to search, so a shot or two can be evidence enough.
 // Returns the run that it found there, which has gaps of its own.
-fn fill(edit comparison: Comparison, here: Rhythm, there: Rhythm, gap: Area, stretch: F64) -> Run? {
-  if pair_stretch(edit comparison, here, there, gap, stretch) { return none }
+fn fill(
+  edit comparison: Comparison,
+  here: Rhythm,
+  there: Rhythm,
+  known: Run,
+  direction: Int,
+) -> Run? {
+  gap = gap_beside(comparison, known, direction, gap_reach)
+  if pair_stretch(edit comparison, here, there, gap, known.stretch) { return none }
 
-  found = rhythm.search(here, there, gap, stretch)
+  found = rhythm.search(here, there, gap, known.stretch)
   needed = rhythm.evidence_needed(found.tries, margin: gap_margin)
   convincing = found.runs.filter(it => it.evidence >= needed).max_by(it => it.evidence)
-  run = try [convincing, even_scene(here, there, gap, found.runs)]
-    .filter_map(it => it)
-    .max_by(it => it.count)
+  even =
+    even_scene(here, there, gap_beside(comparison, known, direction, even_reach), known.stretch)
+  run = try [convincing, even].filter_map(it => it).max_by(it => it.count)
   pair_run(edit comparison, run)
 
   // One that's too fast to be paired would be found again and again.
@@ -221,8 +232,9 @@ fn fill(edit comparison: Comparison, here: Rhythm, there: Rhythm, gap: Area, str
 
 // An even scene has nothing to be known by but its place. If it would fit at several points, the
 // best is as far into the gap in both editions.
-fn even_scene(here: Rhythm, there: Rhythm, gap: Area, runs: [Run]) -> Run? {
-  runs
+fn even_scene(here: Rhythm, there: Rhythm, gap: Area, stretch: F64) -> Run? {
+  if not here.has_even(gap.here) and not there.has_even(gap.there) { return none }
+  rhythm.search(here, there, gap, stretch).runs
     .filter(run => run.is_even_scene(here, there, gap) and is_in_place(here, there, gap, run))
     .max_by(run => {
       is_level = gap.around(run.area()).any(side => side.fits(here, there, run.stretch, :rough))

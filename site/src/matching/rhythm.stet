@@ -105,6 +105,8 @@ pub fn Rhythm.count_in(self, shots: Span) -> Int {
   @lengths[shots.from..shots.to].count(length => length > 0.0)
 }
 
+pub fn Rhythm.has_even(self, shots: Span) -> Bool { @count_varied(shots) < @count_in(shots) }
+
 // How many of these shots are in the search, and aren't even.
 pub fn Rhythm.count_varied(self, shots: Span) -> Int {
   var count = 0
@@ -115,14 +117,12 @@ pub fn Rhythm.count_varied(self, shots: Span) -> Int {
   count
 }
 
-// These shots, and the even ones that run on from them inside `bounds`.
-fn Rhythm.with_even_ends(self, take shots: Span, bounds: Span) -> Span {
-  while shots.from > bounds.from and @has(shots.from - 1) and @is_even[shots.from - 1] {
-    shots.from -= 1
-  }
-
-  while shots.to < bounds.to and @has(shots.to) and @is_even[shots.to] { shots.to += 1 }
-  shots
+// Whether these are even shots, and at least three quarters of those that run on inside `bounds`.
+fn Rhythm.is_most_of_a_scene(self, shots: Span, bounds: Span) -> Bool {
+  var (from, to) = (shots.from, shots.to)
+  while from > bounds.from and @has(from - 1) and @is_even[from - 1] { from -= 1 }
+  while to < bounds.to and @has(to) and @is_even[to] { to += 1 }
+  @has_even(shots) and 4 * shots.size() >= 3 * (to - from)
 }
 
 // How many shots in a row beside these are in the search, counting no further than a stretch could
@@ -324,13 +324,10 @@ pub fn Run.is_mostly_even(self, here: Rhythm, there: Rhythm) -> Bool {
 // Whether this could be one even scene in both lists. Any two fit here and there, so it has to fit
 // well, and to be most of what one of the lists has of it inside `bounds`.
 pub fn Run.is_even_scene(self, here: Rhythm, there: Rhythm, bounds: Area) -> Bool {
-  if @count < 2 or not @is_mostly_even(here, there) { return false }
+  if @count < 3 or not @is_mostly_even(here, there) { return false }
   if 10 * @count_steps(step => @is_rough(here, there, step)) > @count { return false }
-  whole = min(
-    here.with_even_ends(@area().here, bounds.here).size(),
-    there.with_even_ends(@area().there, bounds.there).size(),
-  )
-  4 * @count >= 3 * whole
+  here.is_most_of_a_scene(@area().here, bounds.here)
+    or there.is_most_of_a_scene(@area().there, bounds.there)
 }
 
 // Drops the even shots at either end, which would fit just as well a shot or two along.
