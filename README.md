@@ -19,6 +19,8 @@ It's written in Stet, whose pages are experimental. It has been tried only in Ch
 
 A list gives each shot's length in seconds, to a tenth or finer, and may have up to 100,000 shots. You may round the lengths, or round the times of the cuts and subtract. Spaces, lines, commas or semicolons separate them. `4,2` is refused, since it could be one length or two. Naming scenes is optional.
 
+Opening a file replaces that list, even if the file is empty, and until you've matched some lists there's no way back. A file has to be in UTF-8, so one that's saved as UTF-16, or as Windows-1252 with an accent in it, is refused as not being text. A length of `0.0` is refused too, though rounding the cuts can give one for a flash.
+
 If every length in a list is a whole number of seconds, as a player's clock gives them, the answers may be far off. The page says so under that list, and above the answers once it's matched, but answers as for any other.
 
     Episode 1
@@ -27,16 +29,16 @@ If every length in a list is a whole number of seconds, as a player's clock give
 
 ## From one time to another
 
-Join two times in the chosen episode by a hyphen, an en dash or `to`, with or without spaces. Each is read as a single time is, so `23-25` runs from minute 23 to minute 25, and the second has to be later. `23:14-` is answered as `23:14` is. Three times are refused as unreadable.
+Join two times in the chosen episode by a hyphen, an en dash or `to`, with or without spaces. Each is read as a single time is, so `23-25` runs from minute 23 to minute 25, and the second has to be later. `23:14-` is answered as `23:14` is. Three times are refused as unreadable, and so are two that are joined by `To`, an em dash or no-break spaces, as text from a chat may be.
 
-The answer has a *part* for each place to watch in the other edition, and a part lies in one episode. The ribbons mark the stretch and its parts, and "Copy for the chat" gives them too. Clicking a moment, a row or the round button goes back to a single time, and the round button takes the stretch's start.
+The answer has a *part* for each place to watch in the other edition, and a part lies in one episode. The ribbons mark the stretch and its parts, and "Copy for the chat" gives them too. The chat leaves out a gap's neighbors, as it does for a single time. Clicking a moment, a row or the round button goes back to a single time, and the round button takes the stretch's start.
 
 Where a stretch doesn't play straight through in both editions, the page decides these:
 
 - The parts come in the order in which the stretch shows them, so a scene that moved is a part of its own, and is marked.
 - Whatever the other edition lacks is reported as missing, with its neighbors. It doesn't divide a part.
-- Whatever the other edition puts in between is skipped, such as its own recap, titles or an added scene. But a part plays on through a trim, which is only the rest of a shot.
-- A recap, a preview or the titles is answered by its original, as a single time is, in a part that's marked. Footage that the stretch shows twice is given once.
+- Whatever the other edition puts in between is skipped, such as its own recap, titles or an added scene. But a part plays on through a trim, which is only the rest of a shot. It does that however long the trim is, and doesn't say so.
+- A recap, a preview or the titles is answered by its original, as a single time is, in a part that's marked. So is a flashback. That can send you to another episode, even if the other edition has the same flashback or titles in the same place. Footage that the stretch shows twice is given once.
 - The time that it takes is that of all the parts together.
 
 A typed time means the middle of that second, so a stretch can overshoot what was meant. If an *edge* falls in its first or last half second, whatever lies beyond that edge is left out of the parts, gaps and repeats, and of the chat, unless nothing would be left. An edge is where a cut, a trim, a moved scene, a repeat or an episode begins or ends, in either edition, and a repeat has its original's edges too. So the times that a list gives for a cut are answered as missing. A time that's typed with a fraction stays exact.
@@ -64,7 +66,7 @@ These are **proved** for any two editions, whatever is proposed:
 - **A list is found to be in whole seconds just if every length in it is.** Showing the warning is only tested.
 - **A typed time that can be read is accepted exactly when the edition has that episode and time.** It names a moment in that same second, or that exact moment if a fraction was typed. Text with no hyphen, en dash or `to` is read as just that one time.
 - **Two times are accepted exactly when each would be alone, and the second is later.** They name the moments that they would alone, in the chosen episode. Dividing the text into the two is only tested.
-- **A stretch loses at most half a second at each end, and only beyond an edge.** An end that's typed with a fraction loses nothing. Otherwise no edge is left in that half second, and a stretch that overshoots a cut by no more keeps nothing but the cut. Every end of a passage is an edge. Finding the other edges, and no false ones, is only tested.
+- **A stretch loses at most half a second at each end, and only beyond an edge.** An end that's typed with a fraction loses nothing. Otherwise no edge is left in that half second, so two times that are in a cut's first and last seconds keep nothing but the cut. Every end of a passage is an edge. Finding the other edges, and no false ones, is only tested.
 - **A stretch's answer leaves out none of the rest.** Take any moment that's left in it. If it's given a time when it's asked alone, that time is in one of the parts. Otherwise it, or its original, is reported as missing. Each part lies in one episode. Whatever is reported as missing is unmatched, and has its nearest matched neighbors.
 
 The proofs start from the lengths and the time once they've been read, and stop at the values that the page is handed. They say nothing of a call that panics, and that a moment lies inside its edition is **checked at run time**.
@@ -72,7 +74,7 @@ The proofs start from the lengths and the time once they've been read, and stop 
 These are **only tested**:
 
 - **Finding the matches and the recaps.** The tests mark the matcher against invented series whose true edits are known. It gets every shot of the supplied series right, but that one was picked for it. In one trial of 200 such series, it typically gave a wrong answer for 9 of about 25,000 shots, and at worst for 64. With their cuts timed to a tenth, it was 22 and 272, of which 4 and 24 were wrongly left unmatched. With each of the recut's episodes sped up by its own 0 to 4%, it was typically 11 and at worst 161, or 173 and 297 if timed to a tenth, mostly in the seven shots of credits. It hasn't been tried on a real series.
-- **The rules below for scenes that are evenly cut.** The tests draw five kinds of them, of 3 to 80 shots, which are cut, kept, recapped or moved, and every answer is right. In a trial of 200 invented series, these rules cost one a few right answers, or seven if they were timed to a tenth.
+- **The rules below for scenes that are evenly cut.** The tests draw five kinds of them, of 3 to 80 shots, which are cut, kept, recapped or moved, and every answer is right. In a trial of 200 invented series, these rules added wrong answers to one, or to seven when they were timed to a tenth, where a short clip happened to be even.
 - **The rules below for shots that one list divides,** on short lists and on the whole supplied series. There a shot is divided in each episode: beside its ends, in its titles or credits, in a recap, or in a scene that's recalled. Away from the limits below, that spoils no answer, except that a shot where two repeats meet may be taken for part of the other.
 - **The four rules below for shots that are only partly there,** and that they change no answer that whole shots gave. The tests draw recuts with shortened shots, ragged cuts, split shots and ragged recaps, with each episode at its own speed. Every answer is right where the whole shots were, and a cut's two edges don't add up to one of its end shots. But a third of those recuts, which have six such edits each, meet a chance fit or a rounding error first. With 3% of the supplied recut's shots shortened, at least 95% of those are listed as trims, and the time that you lack is within 2% of the truth.
 - That a recap's original is its earlier showing, and a preview's its later one. The claims would let a repeat point either way. The tests draw titles, recaps, flashbacks, previews and credits in any mix, with each episode at its own speed, previews from the very start of an episode, and previews among unmatched shots. With three clips from anywhere in the next episode, a full-length series typically has 15 wrong answers. With only one clip, it typically has 35.
@@ -148,6 +150,9 @@ These rules have limits:
 
 - A shot at the edge of a cut or a recap can fit the wrong partner by chance, so an edge may be off by a shot or two. Beside the titles, such a shot is listed as a recap of its own.
 - A recap's clip needs about three shots in a row if it opens an episode and recalls the one before, and about six otherwise. If the cuts are timed to a tenth, it may need one or two more. A shorter clip, such as one of one or two shots, stays unmatched, and so counts as new, unless it's taken for the end of another clip or the edge of a cut.
+- A scene that moved needs about seven shots in a full-length series, or ten if the cuts are timed to a tenth. A shorter one is reported as missing.
+- A long take is no surer than any other shot of an unusual length. So one with a cut on both sides may be reported as missing, and credits that are one long shot count as missing in each episode.
+- An episode that plays over 12% faster or slower than in the other edition is reported as missing, with no hint of why.
 - A repeat may play up to 12% faster or slower than its original, and then needs one shot more: four in a row in such an opening, and about seven otherwise. If the cuts are timed to a tenth, it needs about six and nine. Short credits can fall below that, so that several showings count as new, and the rest point to one of those.
 - About one time in a hundred, a few shots of a new scene that opens an episode are taken for a recap by chance.
 - A lone shot is believed. Where each edition has a different scene in the same place, about one time in fifty a shot or two in the middle is matched by chance, and a missing moment is given a time.
@@ -164,7 +169,7 @@ Where the brief is silent, the page decides these:
 
 - Titles, credits and flashbacks are repeats too, so they count only once.
 - A preview points forward to its scene. It's recognized when an episode's last four minutes string together two or more clips from different places in the next. If one comes before that has had two minutes of new footage, or both are in its first four, the other edition has to have the shot just before the earlier one, and run straight on from it into the clip. Titles and recaps may come between the two. Otherwise the first showing is taken for the original.
-- The other edition can overrule that. If the showing that was taken for the original seems to have moved all by itself, and another stands where the other edition has the scene, then that one is the original. This finds a preview of one clip, a cold open, and titles that borrow from the story. An earlier showing in an episode's first or last four minutes is the preview whatever is unmatched beside it, and even if it's longer than the story that it jumps. The other edition can't overrule if it cuts or moves the scene, or has the same early showing and doesn't recognize it either. Nor does it apply to an episode's first eight shots of story.
+- The other edition can overrule that. If the showing that was taken for the original seems to have moved all by itself, and another stands where the other edition has the scene, then that one is the original. This finds a preview of one clip, a cold open, and titles that borrow from the story. An earlier showing in an episode's first or last four minutes is the preview whatever is unmatched beside it, and even if it's longer than the story that it jumps. The other edition can't overrule if it cuts or moves the scene, or has the same early showing and doesn't recognize it either. Nor does it apply to an episode's first eight shots of story, or to a cold open whose scene runs over an episode's end. The guide then waits for the episode that has the scene.
 - If an edition keeps only a recap of a scene, that recap is matched to the scene in the other edition.
 - When scenes change order, as many shots as possible are said to have stayed in place.
 - The lists place a gap after its earlier neighbor, if the other edition has nothing matched between that and the later one. Otherwise it's after the nearest earlier footage that's matched and didn't move, or else before the nearest later.
