@@ -45,3 +45,11 @@ test "nor is it matched to another, somewhere else in the other edition" {
   expect answer(tab, 1, "4:10")[0] == "This moment is missing"
   expect catching_up(tab)[0] == "Episode 1"
 }
+
+test "a montage that moves all alone is missing from one place, and new in the other" {
+  tab = open_numbered("1-90 [30×2] 91-200", "1-150 [30×2] 151-200")
+  expect counts(tab) == "200 0 30 200 0 30"
+  expect lack(tab) == "Your edition lacks 1 min, in 1 place."
+  tab.click("Only in yours")
+  expect cells(tab)[..3] == ["30 shots", "Ep 1 · 12:12–13:12", "1 min"]
+}

@@ -106,3 +106,12 @@ test "nor is a glimpse of the finale, in an opening that only one edition has" {
   expect lack(tab) == "Your edition lacks 1 min 48 s, in 2 places."
   expect catching_up(tab) == ["Episode 1", "Episode 2", "Episode 3"]
 }
+
+test "nor is a preview that the episode goes on after" {
+  tab = open_numbered("1-80 141-150 81-100 | 101-200", plain)
+  expect answer(tab, 1, "6:40")
+    == ["Episode 2 at 3:22", "You asked about a preview of Ep 2 · 3:22."]
+  tab.click("Copy for the chat")
+  expect tab.copied() == "Your series: your episode 1 at 6:40 repeats my episode 2 at 3:22."
+  expect lack(tab) == lacks_nothing and catching_up(tab) == ["Episode 1", "Episode 2"]
+}

@@ -1,7 +1,7 @@
 // Asking the page about a stretch, from one time to another.
 import test_tabs { BrowserTab, css, open_tab }
 
-import ./example { answer, ask, open_example, open_numbered }
+import ./example { answer, ask, lack, lacks_nothing, open_example, open_numbered }
 
 with test_tabs
 
@@ -186,4 +186,41 @@ test "a stretch that ends where an episode or a cut does takes in nothing of wha
   tab = open_numbered("1-100", each("1-50 | 51-100", "1-50 61-100"))
   expect answer(tab, 1, "3:00-4:04") == ["Episode 1 at 3:00–4:04", "It takes 1 min 4 s."]
   expect gaps(tab) == []
+}
+
+test "times may run past the hour" {
+  tab = open_numbered("1-1000", "1-800 821-1000")
+  expect answer(tab, 1, "70") == ["Episode 1 at 1:08:12"]
+  expect answer(tab, 1, "58-1:10:00") == ["Episode 1 at 58:00–1:08:12", "It takes 10 min 12 s."]
+  expect gaps(tab) == ["Only your friends' edition has Ep 1 · 59:52–1:01:41 (1 min 48 s)."]
+}
+
+test "two times that are joined as a chat might join them are unreadable" {
+  tab = open_numbered("1-1000", "1-800 821-1000")
+  for joiner in [" To ", "—", "\u{a0}to\u{a0}"] {
+    ask(tab, 1, "4:00-5:30")
+    ask(tab, 1, "4:00{joiner}5:30")
+    expect tab.texts(css(".problem"))
+      == ["Type a time such as 23:14 or 1:02:30, or just the minute."]
+  }
+}
+
+test "a flashback is answered by its original, though both editions have it in the same place" {
+  both = "1-60 | 61-80 21-30 81-120"
+  tab = open_numbered(both, both)
+  expect answer(tab, 2, "1-4") == [
+    "Episode 2 at 1:00–1:37",
+    "Episode 1 at 1:33–2:31",
+    "Episode 2 at 2:35–4:00",
+    "It takes 3 min in all.",
+    "It includes a recap of Ep 1 · 1:33–2:31.",
+  ]
+  expect tab.texts(css(".parts small")) == ["recapped"]
+  expect tab.texts(css(".parts li:nth-child(2) small")) == ["recapped"]
+}
+
+test "a part plays on through a trim, however long it is" {
+  tab = open_numbered("1-50 51=5.00 52-100", "1-50 51=180.00 52-100")
+  expect answer(tab, 1, "4:00-4:20") == ["Episode 1 at 4:00–7:15", "It takes 3 min 15 s."]
+  expect gaps(tab) == [] and lack(tab) == lacks_nothing
 }

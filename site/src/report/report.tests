@@ -1,6 +1,6 @@
 import test_tabs { BrowserTab, css, open_tab }
 
-import ../example { open_example, open_numbered, open_with, their_list }
+import ../example { answer, lack, open_example, open_numbered, open_with, their_list }
 import ../lists { list_of, scene }
 import ../sample/plot
 
@@ -137,4 +137,44 @@ test "so is one that follows a moved scene, in either edition's list and in its 
 
 test "a cut inside a moved scene stays there" {
   expect cells(open_numbered("1-300", "1-40 101-300 41-60 71-100"))[3..] == ["After Ep 1 · 20:22"]
+}
+
+test "episodes keep their own numbers, and a scene's name may have a comma in it" {
+  ferry = "6.0 6.9 7.4 8.5 3.9 8.4 1.2 4.7 2.5 6.2"
+  rain = "7.1 2.3 7.7 2.1 5.9 2.0 1.0 8.0 3.6 4.4"
+  letter = "8.2 1.9 4.8 3.0 5.4 5.6 1.1 2.7 3.2 8.3"
+  tab = open_with(
+    "Episode 3\n# The ferry\n{ferry}\n# Rain, at last\n{rain}\n# The letter\n{letter}",
+    "Episode 7\n{ferry}\nEpisode 9\n{letter}",
+  )
+  expect answer(tab, 3, "2:00") == ["Episode 9 at 0:20", "The letter"]
+  expect lack(tab) == "Your edition lacks 44 s, in 1 place."
+  tab.click("Download this list")
+  expect tab.downloads()[0].text().lines()[1..]
+    == [`"Rain, at last",Ep 3 · 0:55–1:39,44.1,After Ep 7 · 0:55`]
+  tab.click("Episode guide")
+  expect cells(tab) == ["Episode 3", "Ep 7 · 0:00 to Ep 9 · 0:44", "Episode 9", "44 s"]
+}
+
+test "an edition that's only slower says so, and has nothing else to try or to list" {
+  tab = open_numbered("1-100", "1-100×1.04")
+  expect answer(tab, 1, "5:00") == ["Episode 1 at 5:12"]
+  expect tab.texts(css(".ledger hgroup p"))[0]
+    .starts_with("It plays 3.8% slower than your friends'.")
+  expect tab.texts(css(".examples button")) == ["a shared scene"]
+  tab.click("Your recaps")
+  expect tab.is_visible("No recaps were found.")
+}
+
+test "a scene that comes earlier in my edition is listed and downloaded as that" {
+  tab = open_numbered("1-100", "1-20 61-80 21-60 81-100")
+  tab.click("Moved")
+  expect cells(tab)
+    == ["20 shots", "Ep 1 · 4:49–6:27", "1 min 38 s", "Earlier, at Ep 1 · 1:33–3:11"]
+  tab.click("Download this list")
+  file = tab.downloads()[0]
+  expect file.name == "Moved.csv"
+  expect file.text().ends_with(
+    "Scene,In theirs,Seconds,In yours\r\n20 shots,Ep 1 · 4:49–6:27,97.8,\"Earlier, at Ep 1 · 1:33–3:11\"\r\n"
+  )
 }
