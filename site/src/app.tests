@@ -1,8 +1,8 @@
 import test_tabs { css, open_blank_tab, open_tab }
 
-import ./example { open_example, open_with }
 import ./sample/plot
 import ./sample/studio { Shot }
+import ./tests/helpers/page { open_example, open_with }
 
 with test_tabs
 

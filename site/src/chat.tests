@@ -1,6 +1,6 @@
 import test_tabs { BrowserTab }
 
-import ./example { ask, open_example, open_numbered }
+import ./tests/helpers/page { ask, open_example, open_numbered }
 
 with test_tabs
 

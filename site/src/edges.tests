@@ -1,20 +1,19 @@
 import random
 import test_tabs { BrowserTab, css, open_tab }
 
-import ./example { ask, cells, open_numbered }
 import ./itinerary { compared, draw }
+import ./tests/helpers/page { ask, cells, open_numbered, rows_of }
 
 // The episode and the two times of each row in a list.
-fn rows_in(tab: BrowserTab, list: Str) -> List<(Int, Text)> {
-  tab.click(list)
-  cells(tab).chunks(4).list().map(row => {
+fn times_in_rows(tab: BrowserTab, list: Str) -> List<(Int, Text)> {
+  rows_of(tab, list).map(row => {
     [_, episode, _, times] = row[1].words().list() else panic("it's in one episode")
     (episode.to_int() else panic("it's a number"), Text(times))
   })
 }
 
 fn check_missing_rows(tab: BrowserTab, lists: [Text]) {
-  for (episode, times) in lists.flat_map(list => rows_in(tab, list)) {
+  for (episode, times) in lists.flat_map(list => times_in_rows(tab, list)) {
     said = answer_to(tab, episode, times)
     expect said == ["This stretch is missing"] or tab.count(css(".problem")) == 1
   }

@@ -1,7 +1,8 @@
 import random
 import test_tabs { BrowserTab, css, open_tab, role }
 
-import ./example { my_list, open_with, their_list }
+import ./tests/helpers/example { my_list, their_list }
+import ./tests/helpers/page { open_with }
 
 with test_tabs
 

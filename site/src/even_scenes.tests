@@ -1,6 +1,8 @@
 // What the page says of scenes that are evenly cut, such as a montage or a fast action scene.
 import test_tabs
-import ./example { answer, catching_up, cells, counts, lack, lacks_nothing, open_numbered }
+import ./tests/helpers/page {
+  answer, catching_up, cells, counts, lack, lacks_nothing, open_numbered,
+}
 
 with test_tabs
 

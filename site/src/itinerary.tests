@@ -1,7 +1,7 @@
 import random
 
-import ./example { analyzed }
-import ./lists { numbered }
+import ./tests/helpers/example { analyzed }
+import ./tests/helpers/lists { numbered }
 import ./sample/plot
 import ./sample/studio
 import ./shot_list

@@ -1,8 +1,10 @@
 // What the page says of shots that are only partly there.
 import test_tabs { BrowserTab, css }
 
-import ./example { answer, cells, counts, lack, lacks_nothing, open_numbered, open_with }
-import ./lists { list_of, numbered_lengths }
+import ./tests/helpers/lists { list_of, numbered_lengths }
+import ./tests/helpers/page {
+  answer, cells, counts, lack, lacks_nothing, open_numbered, open_with, rows_of, table_rows,
+}
 
 with test_tabs
 
@@ -11,11 +13,6 @@ const missing = "This moment is missing"
 fn headline(tab: BrowserTab, episode: Int, time: Str) -> Text { answer(tab, episode, time)[0] }
 
 fn speed(tab: BrowserTab) -> Text { tab.texts(css(".ledger hgroup p"))[0].cut_text(" Recaps").0 }
-
-fn listed(tab: BrowserTab, list: Str) -> List<Text> {
-  tab.click(list)
-  cells(tab)
-}
 
 const shortened = "1-17 18=3.00 19-100"
 
@@ -35,8 +32,8 @@ test "a shortened shot is shared as far as it goes, and the rest is a trim" {
   expect tab.is_visible(
     "Your edition has everything that theirs has, apart from 1 trim in the next list."
   )
-  expect listed(tab, "Trimmed from yours")
-    == ["Part of a shot", "Ep 1 · 1:22–1:28", "5 s", "After Ep 1 · 1:22"]
+  expect rows_of(tab, "Trimmed from yours")
+    == [["Part of a shot", "Ep 1 · 1:22–1:28", "5 s", "After Ep 1 · 1:22"]]
   tab.click("Trims only in yours")
   expect tab.is_visible("No trims were found.")
 }
@@ -46,8 +43,8 @@ test "if theirs is the shorter, the trim is footage that only I have" {
   expect lack(tab) == lacks_nothing and counts(tab) == "100 0 0 100 0 0"
   tab.click("Swap the editions")
   expect answer(tab, 1, "1:25") == [missing, "Only your edition has Ep 1 · 1:22–1:28 (5 s)."]
-  expect listed(tab, "Trims only in yours")
-    == ["Part of a shot", "Ep 1 · 1:22–1:28", "5 s", "After Ep 1 · 1:22"]
+  expect rows_of(tab, "Trims only in yours")
+    == [["Part of a shot", "Ep 1 · 1:22–1:28", "5 s", "After Ep 1 · 1:22"]]
 }
 
 test "trims are measured at the edition's speed, and don't alter it" {
@@ -67,7 +64,7 @@ test "trims can be sorted, downloaded and asked about" {
   tab = open_numbered("1-100", "1-17 18=3.00 19-20 21=7.06 22-100")
   tab.click("Trimmed from yours")
   tab.click("Length")
-  expect cells(tab).chunks(4).list().map(row => row[2]) == ["under 1 s", "5 s"]
+  expect table_rows(tab).map(row => row[2]) == ["under 1 s", "5 s"]
   tab.click("Download this list")
   expect tab.downloads()[0].name == "Trimmed from yours.csv"
   expect tab.downloads()[0].text().lines()[1..] == [
@@ -81,7 +78,7 @@ test "trims can be sorted, downloaded and asked about" {
 test "a trim takes its scene's name from either list" {
   (before, after) = ("6.0 6.9 7.4 8.5 3.9 8.4 1.2 4.7", "8.2 1.9 4.8 3.0 5.4 5.6 1.1 2.7")
   tab = open_with("{before} 9 {after}", "{before}\n# The pier\n4 {after}")
-  expect listed(tab, "Trimmed from yours")[0] == "The pier"
+  expect rows_of(tab, "Trimmed from yours")[0][0] == "The pier"
 }
 
 test "a recap of a shortened shot is answered as the shot is, and adds nothing to what I lack" {
@@ -89,8 +86,8 @@ test "a recap of a shortened shot is answered as the shot is, and adds nothing t
   expect answer(tab, 2, "0:40") == ["Episode 1 at 1:21", "You asked about a recap of Ep 1 · 1:21."]
   expect answer(tab, 2, "0:44")[..2] == [missing, "You asked about a recap of Ep 1 · 1:25."]
   expect lack(tab) == "Your edition lacks 5 s, in 1 trim."
-  expect listed(tab, "Episode guide").chunks(4).list().map(row => row[3]) == ["5 s", "Nothing"]
-  expect listed(tab, "Their recaps")[0] == "20 shots"
+  expect rows_of(tab, "Episode guide").map(row => row[3]) == ["5 s", "Nothing"]
+  expect rows_of(tab, "Their recaps")[0][0] == "20 shots"
 }
 
 test "hundreds of trims don't bury a real cut" {
@@ -112,7 +109,7 @@ test "the remainders at a cut's edges belong to that place" {
   expect cells(tab) == ["11 shots", "Ep 1 · 3:47–4:40", "54 s", "After Ep 1 · 3:47"]
   expect ["3:45", "3:49", "4:38", "4:41"].map(time => headline(tab, 1, time))
     == ["Episode 1 at 3:45", missing, missing, "Episode 1 at 3:47"]
-  expect counts(tab) == "89 0 11 89 0 0" and listed(tab, "Trimmed from yours") == []
+  expect counts(tab) == "89 0 11 89 0 0" and rows_of(tab, "Trimmed from yours") == []
 }
 
 test "a divided shot is matched beside a shortened one" {
@@ -138,14 +135,14 @@ test "a shot that my episodes split isn't missing, and I catch up only after its
   expect ["7:45", "7:49"].map(time => headline(tab, 1, time))
     == ["Episode 1 at 7:45", "Episode 2 at 1:36"]
   expect lack(tab) == lacks_nothing and counts(tab) == "200 0 0 201 20 0"
-  expect listed(tab, "Episode guide")[2] == "Episode 2"
+  expect rows_of(tab, "Episode guide")[0][2] == "Episode 2"
 }
 
 test "one that their episodes split is still one shot of mine" {
   tab = open_numbered("1-97 98=3.00 | 41-60 98=5.40 99-200", "1-98 | 99-200")
   expect headline(tab, 2, "1:36") == "Episode 1 at 7:49"
   expect lack(tab) == lacks_nothing and counts(tab) == "201 20 0 200 0 0"
-  expect listed(tab, "Episode guide")[2] == "Episode 1"
+  expect rows_of(tab, "Episode guide")[0][2] == "Episode 1"
 }
 
 test "a piece of a shot that my next episode shows whole is a preview of it" {
@@ -169,7 +166,7 @@ test "a recap's clips may begin and end inside shots" {
   }
 
   expect counts(tab) == "200 0 0 200 23 0"
-  expect listed(tab, "Your recaps").chunks(4).list().map(row => row[0]) == ["13 shots", "10 shots"]
+  expect rows_of(tab, "Your recaps").map(row => row[0]) == ["13 shots", "10 shots"]
 }
 
 test "but a shot that's longer than the original's isn't part of one" {
@@ -179,8 +176,8 @@ test "but a shot that's longer than the original's isn't part of one" {
 test "a scene that moved is listed and labeled once, though each edition has a trim in it" {
   tab = open_numbered("1-100", "1-20 41-100 21-24 25=7.00 26-29 30=0.50 31-40")
   expect lack(tab) == "Your edition lacks 6 s, in 1 trim."
-  expect listed(tab, "Moved")
-    == ["20 shots", "Ep 1 · 1:33–3:16", "1 min 42 s", "Later, at Ep 1 · 6:16–7:54"]
+  expect rows_of(tab, "Moved")
+    == [["20 shots", "Ep 1 · 1:33–3:16", "1 min 42 s", "Later, at Ep 1 · 6:16–7:54"]]
   expect tab.texts(css(".mine .callout small")) == ["moved · 1 min 38 s"]
   tab.click("20 shots")
   expect tab.texts(css(".headline"))[0].starts_with("Episode 1 at")
@@ -188,5 +185,5 @@ test "a scene that moved is listed and labeled once, though each edition has a t
 
 test "but a cut or the end of an episode still divides it" {
   tab = open_numbered("1-100", "1-20 41-100 21-29 {each("31-40", "30=0.50 | 31-40")}")
-  expect listed(tab, "Moved").chunks(4).list().size == 2
+  expect rows_of(tab, "Moved").size == 2
 }

@@ -1,14 +1,15 @@
 // What the page says of footage that an edition shows more than once.
 import test_tabs { BrowserTab }
 
-import ./example { answer, catching_up, cells, counts, lack, lacks_nothing, open_numbered }
+import ./tests/helpers/page {
+  answer, catching_up, cells, counts, lack, lacks_nothing, open_numbered, rows_of,
+}
 
 with test_tabs
 
 // The rows of a list of recaps, as in "8 shots: Preview of Ep 2".
 fn repeats(tab: BrowserTab, list: Str) -> List<Text> {
-  tab.click(list)
-  cells(tab).chunks(4).list().map(row => "{row[0]}: {row[3].cut_text(" ·").0}")
+  rows_of(tab, list).map(row => "{row[0]}: {row[3].cut_text(" ·").0}")
 }
 
 const preview = "8 shots: Preview of Ep 2"

@@ -2,8 +2,8 @@
 import random
 import test_tabs { BrowserTab, css, open_tab }
 
-import ./example { open_with }
-import ./lists { list_of, numbered, numbered_lengths }
+import ./tests/helpers/lists { list_of, numbered, numbered_lengths }
+import ./tests/helpers/page { open_with }
 
 with test_tabs
 

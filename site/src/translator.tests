@@ -1,7 +1,7 @@
 import test_tabs { BrowserTab, css }
 
-import ./example { ask, open_example, open_with }
-import ./lists { list_of, scene }
+import ./tests/helpers/lists { list_of, scene }
+import ./tests/helpers/page { ask, open_example, open_with }
 
 with test_tabs
 

@@ -1,7 +1,7 @@
 // Draws evenly cut scenes of every kind, puts them in a story, and marks every answer.
 import random { Rng }
 
-import ../lists { Rounded }
+import ../tests/helpers/lists { Rounded }
 import ../sample/studio { Shot }
 import ./footage { Listing, Mistake, again, shoot, wrong_answers }
 import ./previews { outline }

@@ -2,7 +2,7 @@
 import random { Rng }
 
 import ../comparison { Class, Comparison, Side }
-import ../lists { Rounded, list_of, stretched, to_tenths }
+import ../tests/helpers/lists { Rounded, list_of, stretched, to_tenths }
 import ../lookup
 import ../sample/studio { Shot }
 import ../shot_list

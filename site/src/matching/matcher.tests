@@ -1,5 +1,5 @@
 import ../comparison { Cut }
-import ../lists { list_of, scene, stretched, to_tenths }
+import ../tests/helpers/lists { list_of, scene, stretched, to_tenths }
 import ../sample/plot
 import ../sample/studio { Series, Shot }
 import ../shot_list

@@ -1,4 +1,4 @@
-import ../lists { numbered }
+import ../tests/helpers/lists { numbered }
 import ../shot_list
 import ./matcher
 

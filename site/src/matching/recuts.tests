@@ -5,7 +5,7 @@ import random { Rng }
 import ../analysis { Analysis, Spot }
 import ../comparison { Side }
 import ../edition { Period }
-import ../lists { list_of, stretched, to_tenths }
+import ../tests/helpers/lists { list_of, stretched, to_tenths }
 import ../lookup
 import ../report/guide
 import ../report/rows { Lack }

@@ -1,4 +1,4 @@
-import ../lists { list_of, scene }
+import ../tests/helpers/lists { list_of, scene }
 import ../shot_list
 import ./previews
 

@@ -1,5 +1,5 @@
 import ../comparison { Comparison }
-import ../lists { list_of, scene, stretched }
+import ../tests/helpers/lists { list_of, scene, stretched }
 import ../shot_list
 
 fn rhythm_of(lengths: List<Int>) -> Rhythm {

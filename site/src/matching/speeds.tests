@@ -1,6 +1,6 @@
 // Repeats that play at another speed than their originals.
 import ../comparison { Comparison }
-import ../lists { list_of, scene, stretched }
+import ../tests/helpers/lists { list_of, scene, stretched }
 import ../shot_list
 import ./matcher
 import ./previews { outline }

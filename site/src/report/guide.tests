@@ -1,7 +1,7 @@
 import random
 
 import ../clock
-import ../lists { list_of, numbered, scene }
+import ../tests/helpers/lists { list_of, numbered, scene }
 import ../sample/plot
 import ../sample/studio
 import ../shot_list

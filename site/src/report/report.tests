@@ -1,12 +1,11 @@
-import test_tabs { BrowserTab, css, open_tab }
+import test_tabs { css, open_tab }
 
-import ../example { answer, lack, open_example, open_numbered, open_with, their_list }
-import ../lists { list_of, scene }
+import ../tests/helpers/example { their_list }
+import ../tests/helpers/lists { list_of, scene }
 import ../sample/plot
+import ../tests/helpers/page { answer, cells, lack, open_example, open_numbered, open_with }
 
 with test_tabs
-
-fn cells(tab: BrowserTab) -> List<Text> { tab.texts(css("tbody td")) }
 
 test "the totals count each shot once, and the recap of a cut scene isn't counted as missing" {
   tab = open_example()

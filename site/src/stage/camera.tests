@@ -1,6 +1,6 @@
-import ../example { analyzed }
+import ../tests/helpers/example { analyzed }
 import ../itinerary
-import ../lists { numbered }
+import ../tests/helpers/lists { numbered }
 import ../shot_list
 
 fn is_about(a: F64, b: F64) -> Bool { (a - b).abs() < 2.0 }

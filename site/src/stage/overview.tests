@@ -1,6 +1,6 @@
 import test_tabs { css, role, wait }
 
-import ../example { ask, open_example }
+import ../tests/helpers/page { ask, open_example }
 
 with test_tabs
 

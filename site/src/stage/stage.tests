@@ -1,6 +1,6 @@
 import test_tabs { BrowserTab, css, open_tab, wait }
 
-import ../example { ask, open_example, open_numbered, open_with }
+import ../tests/helpers/page { ask, open_example, open_numbered, open_with }
 
 with test_tabs
 

@@ -3,12 +3,9 @@
 //
 //     theirs  Ep 1: Ferry, Pier, Market, Storm     Ep 2: a recap of Pier, Letter, Wedding, Goat
 //     mine    Ep 1: Ferry, Market     Ep 2: a recap of Market, Letter, Wedding     Ep 3: Goat, Storm, Dream
-import json
-import test_tabs { BrowserTab, css, open_blank_tab }
-
-import ./analysis { Analysis }
-import ./lists { numbered, scene, stretched }
-import ./shot_list
+import ../../analysis { Analysis }
+import ./lists { scene, stretched }
+import ../../shot_list
 
 // Twelve shots that add up to a minute.
 fn minute(number: Int) -> List<Int> {
@@ -40,50 +37,6 @@ pub fn my_list() -> Text {
 
 pub fn analyzed() -> Analysis {
   Analysis(shot_list.read(their_list()), shot_list.read(my_list()))
-}
-
-// Opens the page with these lists already saved. Few frames a second keep the tests quick.
-pub fn open_with(theirs: Str, mine: Str) -> BrowserTab {
-  tab = open_blank_tab()
-  tab.set_frame_rate(5)
-  tab.store(
-    :local,
-    "lists",
-    json.fill(`{"lists": {"theirs": ?, "mine": ?}, "is_open": true}`, theirs, mine),
-  )
-  tab.visit("/")
-  tab
-}
-
-pub fn open_numbered(theirs: Str, mine: Str) -> BrowserTab {
-  open_with(numbered(theirs), numbered(mine))
-}
-
-pub fn open_example() -> BrowserTab { open_with(their_list(), my_list()) }
-
-pub fn ask(tab: BrowserTab, episode: Int, time: Str) {
-  tab.type("Episode", "{episode}")
-  tab.type("Time", time)
-}
-
-pub const lacks_nothing = "Your edition lacks nothing."
-
-pub fn lack(tab: BrowserTab) -> Text { tab.texts(css(".ledger h2"))[0] }
-
-// How many shots are matched, repeated and unmatched, in theirs and then in mine.
-pub fn counts(tab: BrowserTab) -> Text { tab.texts(css(".classes .count")).join(" ") }
-
-pub fn cells(tab: BrowserTab) -> List<Text> { tab.texts(css("tbody td")) }
-
-// For each of their episodes, which of mine the guide says to finish.
-pub fn catching_up(tab: BrowserTab) -> List<Text> {
-  tab.click("Episode guide")
-  cells(tab).chunks(4).list().map(row => row[2])
-}
-
-pub fn answer(tab: BrowserTab, episode: Int, time: Str) -> List<Text> {
-  ask(tab, episode, time)
-  tab.texts(css(".verdict p"))[1..].list()
 }
 
 test "the example is matched as its plan says" {

@@ -1,4 +1,4 @@
-// Helpers for tests that need lists of shots.
+// Makes up shots' lengths, and writes them as the lists that a person would paste.
 import random
 
 // A scene's shot lengths, in milliseconds. Scenes with different numbers are unrelated.
