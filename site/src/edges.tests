@@ -1,7 +1,8 @@
 import random
 import test_tabs { BrowserTab, css, open_tab }
 
-import ./itinerary { compared, draw }
+import ./tests/helpers/editions { analyzed_numbered }
+import ./tests/helpers/lists { draw_plan }
 import ./tests/helpers/page { ask, cells, open_numbered, rows_of }
 
 // The episode and the two times of each row in a list.
@@ -28,7 +29,12 @@ test "whenever a missing row's two times are accepted, the stretch is missing" w
   set_time_limit(120s)
   seed = each(0..8)
   var rng = random.new(seed)
-  tab = if seed == 0 { open_tab("/") } else { open_numbered(draw(edit rng), draw(edit rng)) }
+  tab = if seed == 0 {
+    open_tab("/")
+  } else {
+    open_numbered(draw_plan(edit rng), draw_plan(edit rng))
+  }
+
   tab.set_frame_rate(5)
   check_missing_rows(tab, ["Missing from yours", "Trimmed from yours"])
   tab.type("Time", "0")
@@ -54,7 +60,7 @@ test "each kind of edge draws in the end that it's near, unless that's exact" {
     ("1-100", "1-50 | 51-100"),
     ("1-49 [1×4] [1×5] 52-100", "1-49 [1×2.88] | [1×3] [1×3.12] 52-100"),
   )
-  analysis = compared(theirs, mine)
+  analysis = analyzed_numbered(theirs, mine)
   expect kept(analysis, 180_500, 244_500) == (180_500, 244_360)
   expect kept(analysis, 244_000, 246_500) == (244_360, 246_500)
   expect kept(analysis, 180_500, 244_500, leeway: Leeway { start: 500 }) == (180_500, 244_500)
@@ -69,14 +75,14 @@ test "each kind of edge draws in the end that it's near, unless that's exact" {
 }
 
 test "a recap has the edges of its original" {
-  analysis = compared("1-100 | 41-60 101-200", each("1-50 61-200", "1-50 | 51-200"))
+  analysis = analyzed_numbered("1-100 | 41-60 101-200", each("1-50 61-200", "1-50 | 51-200"))
   edge = analysis.edition(:theirs).cuts[110]
   expect kept(analysis, edge - 10_000, edge + 300) == (edge - 10_000, edge)
   expect kept(analysis, edge - 300, edge + 10_000) == (edge, edge + 10_000)
 }
 
 test "the end of a shot is no edge" {
-  expect kept(compared("1-100", "1-100×0.96"), 93_500, 244_500) == (93_500, 244_500)
+  expect kept(analyzed_numbered("1-100", "1-100×0.96"), 93_500, 244_500) == (93_500, 244_500)
 }
 
 // The episode ends at 1:34.2, so its last second's middle is less than a second after 1:33's.

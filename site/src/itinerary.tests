@@ -1,14 +1,10 @@
 import random
 
-import ./tests/helpers/example { analyzed }
-import ./tests/helpers/lists { numbered }
 import ./sample/plot
 import ./sample/studio
-import ./shot_list
-
-pub fn compared(theirs: Str, mine: Str) -> Analysis {
-  Analysis(shot_list.read(numbered(theirs)), shot_list.read(numbered(mine)))
-}
+import ./tests/helpers/editions { analyzed_numbered, analyzed_series }
+import ./tests/helpers/example { analyzed_example }
+import ./tests/helpers/lists { draw_plan }
 
 // Gives the parts, and then the gaps, in milliseconds.
 fn planned(analysis: Analysis, side: Side, start: Int, end: Int) -> List<Text> {
@@ -18,48 +14,48 @@ fn planned(analysis: Analysis, side: Side, start: Int, end: Int) -> List<Text> {
 }
 
 test "a shared stretch runs between its two ends' answers, at the other edition's speed" {
-  expect planned(analyzed(), :theirs, 130_000, 170_000) == ["shared 67200-105600"]
-  expect planned(analyzed(), :mine, 67_200, 105_600) == ["shared 130000-170000"]
-  expect planned(analyzed(), :theirs, 130_000, 130_001) == ["shared 67200-67201"]
+  expect planned(analyzed_example(), :theirs, 130_000, 170_000) == ["shared 67200-105600"]
+  expect planned(analyzed_example(), :mine, 67_200, 105_600) == ["shared 130000-170000"]
+  expect planned(analyzed_example(), :theirs, 130_000, 130_001) == ["shared 67200-67201"]
 }
 
 test "a cut is missing, with its neighbors, and doesn't divide the part" {
-  expect planned(analyzed(), :theirs, 30_000, 150_000)
+  expect planned(analyzed_example(), :theirs, 30_000, 150_000)
     == ["shared 28800-86400", "missing 60000-120000"]
-  plan = of(analyzed(), :theirs, Period { start: 30_000, end: 150_000 })
+  plan = of(analyzed_example(), :theirs, Period { start: 30_000, end: 150_000 })
   expect (plan.gaps[0].around.before?.there, plan.gaps[0].around.after?.there) == (57_599, 57_600)
   expect plan.length() == 57_600
 }
 
 test "a stretch may start in a cut, end in one or lie in one" {
-  expect planned(analyzed(), :theirs, 90_000, 150_000)
+  expect planned(analyzed_example(), :theirs, 90_000, 150_000)
     == ["shared 57600-86400", "missing 90000-120000"]
-  expect planned(analyzed(), :theirs, 30_000, 90_000)
+  expect planned(analyzed_example(), :theirs, 30_000, 90_000)
     == ["shared 28800-57600", "missing 60000-90000"]
-  expect planned(analyzed(), :theirs, 60_000, 120_000) == ["missing 60000-120000"]
-  expect planned(analyzed(), :theirs, 0, 60_000) == ["shared 0-57600"]
+  expect planned(analyzed_example(), :theirs, 60_000, 120_000) == ["missing 60000-120000"]
+  expect planned(analyzed_example(), :theirs, 0, 60_000) == ["shared 0-57600"]
 }
 
 test "a scene that only the other edition has is skipped" {
-  expect planned(analyzed(), :mine, 28_800, 86_400)
+  expect planned(analyzed_example(), :mine, 28_800, 86_400)
     == ["shared 30000-60000", "shared 120000-150000"]
 }
 
 test "a moved scene is a part of its own, where the stretch has it" {
-  expect planned(analyzed(), :theirs, 150_000, 210_000)
+  expect planned(analyzed_example(), :theirs, 150_000, 210_000)
     == ["shared 86400-115200", "moved 345600-374400"]
-  expect planned(analyzed(), :mine, 316_800, 374_400)
+  expect planned(analyzed_example(), :mine, 316_800, 374_400)
     == ["shared 450000-480000", "moved 180000-210000"]
 }
 
 // Shots 1 to 50 last 244.36 s, and shot 51 lasts 1 + 4 s here.
 test "a part ends with its episode, even in mid-shot, and the next one's recap is skipped" {
-  recapped = compared("1-100", "1-50 | 31-40 51-100")
+  recapped = analyzed_numbered("1-100", "1-50 | 31-40 51-100")
   resumed = recapped.edition(:mine).cuts[60]
   expect planned(recapped, :theirs, 240_000, 250_000)
     == ["shared 240000-244360", "shared {resumed}-{resumed + 5640}"]
   expect planned(
-    compared("1-50 51=5.00 52-100", "1-50 51=1.00 | 51=4.00 52-100"),
+    analyzed_numbered("1-50 51=5.00 52-100", "1-50 51=1.00 | 51=4.00 52-100"),
     :theirs,
     240_000,
     250_000,
@@ -67,7 +63,7 @@ test "a part ends with its episode, even in mid-shot, and the next one's recap i
 }
 
 test "a trim is missing from one edition, and played through in the other" {
-  trimmed = compared("1-50 51=9.00 52-100", "1-50 51=3.00 52-100")
+  trimmed = analyzed_numbered("1-50 51=9.00 52-100", "1-50 51=3.00 52-100")
   expect planned(trimmed, :theirs, 240_000, 260_000)
     == ["shared 240000-254000", "missing 247360-253360"]
   expect planned(trimmed, :mine, 240_000, 254_000) == ["shared 240000-260000"]
@@ -75,10 +71,10 @@ test "a trim is missing from one edition, and played through in the other" {
 }
 
 test "a recap is answered by its original, whether that's shared or missing" {
-  expect planned(analyzed(), :mine, 144_000, 201_600)
+  expect planned(analyzed_example(), :mine, 144_000, 201_600)
     == ["recap 150000-180000", "shared 300000-330000"]
-  expect planned(analyzed(), :theirs, 250_000, 270_000) == ["missing 70000-90000"]
-  expect of(analyzed(), :theirs, Period { start: 250_000, end: 330_000 }).repeats == [
+  expect planned(analyzed_example(), :theirs, 250_000, 270_000) == ["missing 70000-90000"]
+  expect of(analyzed_example(), :theirs, Period { start: 250_000, end: 330_000 }).repeats == [
     Repeat {
       here: Period { start: 250_000, end: 300_000 },
       original: Period { start: 70_000, end: 120_000 },
@@ -90,30 +86,12 @@ test "a recap is answered by its original, whether that's shared or missing" {
 // Shots 21 to 30 are from 93.88 to 151.52 s, and their first flashback is from 289.6 s.
 test "footage that a stretch shows twice is given once, whether it's shared or missing" {
   theirs = "1-60 21-30 61-80 21-30 81-100"
-  (whole, cut) = (compared(theirs, "1-100"), compared(theirs, "1-20 31-100"))
+  (whole, cut) = (analyzed_numbered(theirs, "1-100"), analyzed_numbered(theirs, "1-20 31-100"))
   expect planned(whole, :theirs, 60_000, 357_240) == ["shared 60000-299600"]
   expect planned(whole, :theirs, 120_000, 357_240)
     == ["shared 120000-289600", "recap 93880-120000", "shared 289600-299600"]
   expect planned(whole, :theirs, 289_600, 512_720) == ["recap 93880-151520", "shared 289600-397440"]
   expect planned(cut, :theirs, 60_000, 357_240) == ["shared 60000-241960", "missing 93880-151520"]
-}
-
-// Episodes that open with titles, and then have runs of the story from anywhere, each at its own
-// speed and some with a shortened shot. So there are cuts, moves, repeats and trims.
-pub fn draw(edit rng: random.Rng) -> Text {
-  episodes = List.filled_by(rng.between(1, 5), _ => {
-    runs = List.filled_by(rng.between(1, 4), _ => {
-      first = rng.between(1, 120)
-      (middle, last, speed) =
-        (first + rng.between(5, 15), first + rng.between(20, 30), "0.9{rng.between(5, 9)}")
-      kept = if rng.below(3) == 0 { "0.5" } else { speed }
-      "{first}-{middle - 1}×{speed} {middle}×{kept} {middle + 1}-{last}×{speed}"
-    })
-
-    "201-208 {runs.join(" ")}"
-  })
-
-  episodes.join(" | ")
 }
 
 // Checks a stretch against the single answers for moments a tenth of a second apart.
@@ -160,7 +138,7 @@ fn is_near(sorted: [Int], time: Int) -> Bool {
 
 test "a stretch is answered as its moments are, one by one" (seed: u32, side: Side) {
   var rng = random.new(seed)
-  analysis = compared(draw(edit rng), draw(edit rng))
+  analysis = analyzed_numbered(draw_plan(edit rng), draw_plan(edit rng))
   episodes = analysis.edition(side).episodes
   episode = episodes[rng.below(episodes.size)]
   start = episode.start + rng.below(episode.end - episode.start)
@@ -170,7 +148,7 @@ test "a stretch is answered as its moments are, one by one" (seed: u32, side: Si
 
 test "so is each whole episode of the invented series" {
   series = studio.produce(plot.seed)
-  analysis = Analysis(shot_list.read(series.original_list()), shot_list.read(series.recut_list()))
+  analysis = analyzed_series(series)
   for side in Side.all {
     for episode in analysis.edition(side).episodes {
       check(analysis, side, Period { start: episode.start, end: episode.end })

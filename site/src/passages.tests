@@ -1,9 +1,8 @@
-import ./tests/helpers/lists { list_of, scene }
-import ./matching/matcher
-import ./shot_list
+import ./tests/helpers/editions { compared }
+import ./tests/helpers/lists { scene }
 
 fn outline(theirs: [List<Int>], mine: [List<Int>], side: Side) -> Text {
-  comparison = matcher.compare(shot_list.read(list_of(theirs)), shot_list.read(list_of(mine)))
+  comparison = compared(theirs, mine)
   of(comparison, side).map(passage => "{passage.shots.size()} {passage.kind.name}").join(", ")
 }
 

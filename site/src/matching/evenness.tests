@@ -1,8 +1,8 @@
 // Draws evenly cut scenes of every kind, puts them in a story, and marks every answer.
 import random { Rng }
 
-import ../tests/helpers/lists { Rounded }
 import ../sample/studio { Shot }
+import ../tests/helpers/lists { Rounded }
 import ./footage { Listing, Mistake, again, shoot, wrong_answers }
 import ./previews { outline }
 

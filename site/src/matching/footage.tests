@@ -2,10 +2,11 @@
 import random { Rng }
 
 import ../comparison { Class, Comparison, Side }
-import ../tests/helpers/lists { Rounded, list_of, stretched, to_tenths }
 import ../lookup
 import ../sample/studio { Shot }
 import ../shot_list
+import ../tests/helpers/editions { compared }
+import ../tests/helpers/lists { Rounded, list_of, stretched, to_tenths }
 import ./matcher
 
 // An edition, and how it was timed. One that isn't rounded is timed to the millisecond.
@@ -177,9 +178,9 @@ test "a stretch between the same matches is the same footage if it's short and l
   their_stretch = new_stretch(edit rng, scenes[0], length, their_count)
   my_stretch = new_stretch(edit rng, scenes[0], length + excess, my_count)
   thousandths = rng.between(900, 1110)
-  comparison = matcher.compare(
-    shot_list.read(list_of([scenes[0] + their_stretch + scenes[1]])),
-    shot_list.read(list_of([stretched(scenes[0] + my_stretch + scenes[1], thousandths)])),
+  comparison = compared(
+    [scenes[0] + their_stretch + scenes[1]],
+    [stretched(scenes[0] + my_stretch + scenes[1], thousandths)],
   )
   is_all_matched = Side.all.all(side => not comparison.cut(side).classes.has(:unmatched))
   if excess.abs() > 250 { expect not is_all_matched }

@@ -1,5 +1,4 @@
-import ../tests/helpers/lists { numbered }
-import ../shot_list
+import ../tests/helpers/editions { numbered_edition }
 import ./matcher
 
 fn seconds(time: Int) -> Text { (F64(time) / 1000.0).to_fixed(2) }
@@ -16,7 +15,7 @@ fn name(cut: Cut, pieces: Span) -> Text {
 // What the rules add to the second list, whichever edition that is, by each shot's place in its
 // list. "18 = 18[0.00-3.00]" is a match to the first 3 s of the other's shot, and "<" is a repeat.
 pub fn added(other: Str, plan: Str) -> Text {
-  (there, here) = (shot_list.read(numbered(other)), shot_list.read(numbered(plan)))
+  (there, here) = (numbered_edition(other), numbered_edition(plan))
   side = each(Side.all)
   whole = if side == :mine {
     matcher.compare_whole_shots(there, here)

@@ -1,11 +1,10 @@
-import ../tests/helpers/lists { numbered }
 import ../passages
-import ../shot_list
+import ../tests/helpers/editions { numbered_edition }
 import ./matcher
 
 // Counts the shots in each stretch of one kind in the second list, whichever edition that is.
 pub fn outline(other: Str, plan: Str) -> Text {
-  (there, here) = (shot_list.read(numbered(other)), shot_list.read(numbered(plan)))
+  (there, here) = (numbered_edition(other), numbered_edition(plan))
   side = each(Side.all)
   comparison = if side == :mine {
     matcher.compare(there, here)

@@ -5,7 +5,6 @@ import random { Rng }
 import ../analysis { Analysis, Spot }
 import ../comparison { Side }
 import ../edition { Period }
-import ../tests/helpers/lists { list_of, stretched, to_tenths }
 import ../lookup
 import ../report/guide
 import ../report/rows { Lack }
@@ -13,6 +12,8 @@ import ../sample/plot
 import ../sample/studio { Series }
 import ../shot_list
 import ../tally
+import ../tests/helpers/editions { analyzed, analyzed_series, edition_of, editions_of }
+import ../tests/helpers/lists { list_of, stretched, to_tenths }
 import ./footage { shoot }
 import ./matcher
 
@@ -77,8 +78,8 @@ fn draw(edit rng: Rng) -> Recut {
 }
 
 // Each of the recut's episodes has its own speed, and an odd seed times its cuts to a tenth.
-fn analyzed(edit rng: Rng, recut: Recut, side: Side, seed: Int) -> Analysis {
-  whole = shot_list.read(list_of([recut.story.map(it => it.length())]))
+fn analyzed_recut(edit rng: Rng, recut: Recut, side: Side, seed: Int) -> Analysis {
+  whole = edition_of([recut.story.map(it => it.length())])
   partial = shot_list.read(list_of(recut.episodes.map(shots => {
     lengths = stretched(shots.map(it => it.story.length()), rng.between(940, 1000))
     if seed % 2 == 1 { to_tenths(lengths, :cuts) } else { lengths }
@@ -103,7 +104,7 @@ fn is_misled(analysis: Analysis, recut: Recut, side: Side) -> Bool {
 fn wrong_in_recut(seed: Int) -> List<Text>? {
   var rng = random.new(seed), wrong = List<Text>(), seen = 0
   (recut, side) = (draw(edit rng), Side.all[seed / 2 % 2])
-  analysis = analyzed(edit rng, recut, side, seed)
+  analysis = analyzed_recut(edit rng, recut, side, seed)
   if is_misled(analysis, recut, side) { return none }
   for i, shot in recut.episodes.flatten() {
     cuts = analysis.cut(side).listed.cuts
@@ -171,7 +172,7 @@ fn changed(changes: [Change]) -> List<List<Int>> {
 
 fn analyzed_after(theirs: [Change], mine: [Change]) -> Analysis {
   sped_up = changed(mine).map(shots => stretched(shots, 960).map(length => max(1, length)))
-  Analysis(shot_list.read(list_of(changed(theirs))), shot_list.read(list_of(sped_up)))
+  analyzed(changed(theirs), sped_up)
 }
 
 test "the rules for parts change no answer that whole shots gave" (
@@ -221,16 +222,11 @@ test "what's listed as lacking is just the moments that are reported missing" (
 
 test "the rules for parts leave the invented series as it was" {
   series = studio.produce(plot.seed)
-  (theirs, mine) = (shot_list.read(series.original_list()), shot_list.read(series.recut_list()))
+  (theirs, mine) = editions_of(series)
   expect matcher.compare(theirs, mine) == matcher.compare_whole_shots(theirs, mine)
 }
 
-fn lack_in(series: Series) -> Lack {
-  rows.only_in(
-    Analysis(shot_list.read(series.original_list()), shot_list.read(series.recut_list())),
-    :theirs,
-  )
-}
+fn lack_in(series: Series) -> Lack { rows.only_in(analyzed_series(series), :theirs) }
 
 test "with 3% of its recut's shots shortened, nearly all of that is listed as trims" {
   set_time_limit(120s)

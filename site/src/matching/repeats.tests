@@ -1,9 +1,10 @@
-import ../tests/helpers/lists { list_of, scene }
 import ../shot_list
+import ../tests/helpers/editions { edition_of }
+import ../tests/helpers/lists { scene }
 import ./previews
 
 fn marked(episodes: [List<Int>]) -> Comparison {
-  var comparison = Comparison(shot_list.read("1"), shot_list.read(list_of(episodes)))
+  var comparison = Comparison(shot_list.read("1"), edition_of(episodes))
   var survey = previews.survey(comparison.mine)
   survey.guesses.retain(guess => guess.needs == :nothing)
   mark_long(edit comparison, :mine, survey)

@@ -1,9 +1,9 @@
 import ../comparison { Comparison }
-import ../tests/helpers/lists { list_of, scene, stretched }
-import ../shot_list
+import ../tests/helpers/editions { edition_of }
+import ../tests/helpers/lists { scene, stretched }
 
 fn rhythm_of(lengths: List<Int>) -> Rhythm {
-  edition = shot_list.read(list_of([lengths]))
+  edition = edition_of([lengths])
   Rhythm(Comparison(edition, edition).mine, _ => true)
 }
 

@@ -5,9 +5,8 @@ import random { Rng }
 import ../comparison { Side }
 import ../sample/plot
 import ../sample/studio { Series, Shot }
-import ../shot_list
+import ../tests/helpers/editions { compared_series }
 import ./footage { Listing, Mistake, mistakes_in, pieces_of, wrong_answers }
-import ./matcher
 
 // `stock` is the titles and the credits. A `clip` is in a recap or a preview, and the story that it
 // shows is `recalled`.
@@ -159,8 +158,7 @@ fn with_short_recaps(take series: Series) -> Series {
 // beside it. That one can fit both by chance, and is neither missing nor new.
 fn marked(series: Series) -> List<Mistake> {
   (theirs, mine) = (series.original.flatten(), series.recut.flatten())
-  comparison =
-    matcher.compare(shot_list.read(series.original_list()), shot_list.read(series.recut_list()))
+  comparison = compared_series(series)
   mistakes_in(comparison, theirs, mine).filter(mistake => {
     shots = if mistake.side == :theirs { theirs } else { mine }
     not (mistake.class is :repeated(_) and is_between_repeats(shots, mistake.place))

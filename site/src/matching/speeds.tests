@@ -1,8 +1,6 @@
 // Repeats that play at another speed than their originals.
-import ../comparison { Comparison }
-import ../tests/helpers/lists { list_of, scene, stretched }
-import ../shot_list
-import ./matcher
+import ../tests/helpers/editions { compared }
+import ../tests/helpers/lists { scene, stretched }
 import ./previews { outline }
 
 test "a recap may be as much faster or slower as an edition may, and no more" {
@@ -34,10 +32,6 @@ test "the ending is the original of a cliffhanger, though it's a fragment that f
 
 test "an ending isn't matched by way of its recap, if that takes it past the speed that's allowed" {
   expect outline("1-200×0.81", "1-100 | 86-200×0.9") == "100 unique, 115 shared"
-}
-
-fn compared(theirs: [List<Int>], mine: [List<Int>]) -> Comparison {
-  matcher.compare(shot_list.read(list_of(theirs)), shot_list.read(list_of(mine)))
 }
 
 fn count_repeated(theirs: [List<Int>], mine: [List<Int>]) -> Int {

@@ -1,10 +1,11 @@
 import random
 
 import ../clock
-import ../tests/helpers/lists { list_of, numbered, scene }
 import ../sample/plot
 import ../sample/studio
 import ../shot_list
+import ../tests/helpers/editions { analyzed, analyzed_numbered, analyzed_series }
+import ../tests/helpers/lists { list_of, scene }
 
 fn broken_at(shots: [Int], place: Int) -> Text {
   list_of([scene(1, 20) + shots[..place], shots[place..] + scene(2, 20)])
@@ -22,10 +23,8 @@ test "you catch up in the episode that has their last moment, wherever each edit
 }
 
 test "there's nothing to catch up on until an episode has something that you have" {
-  analysis = Analysis(
-    shot_list.read(list_of([scene(1, 10), scene(2, 20), scene(3, 10)])),
-    shot_list.read(list_of([scene(4, 10), scene(2, 20), scene(5, 10)])),
-  )
+  analysis =
+    analyzed([scene(1, 10), scene(2, 20), scene(3, 10)], [scene(4, 10), scene(2, 20), scene(5, 10)])
   expect entries(analysis).map(it => it.caught_up) == [none, 2, 2]
   expect entries(analysis).map(it => it.lacking) == [scene(1, 10).sum(), 0, scene(3, 10).sum()]
   expect entries(analysis).map(it => it.span == "—") == [true, false, true]
@@ -33,19 +32,13 @@ test "there's nothing to catch up on until an episode has something that you hav
 
 test "you needn't wait for your last episode, because only that one has their credits" {
   (story, credits) = (List.filled_by(4, i => scene(i + 1, 50)), scene(9, 12))
-  analysis = Analysis(
-    shot_list.read(list_of(story.map(episode => episode + credits))),
-    shot_list.read(list_of(story[..3] + [story[3] + credits])),
-  )
+  analysis = analyzed(story.map(episode => episode + credits), story[..3] + [story[3] + credits])
   expect entries(analysis).map(it => it.caught_up) == [1, 2, 3, 4]
 }
 
 test "nor for your titles, because the shot after them is like the one after theirs" {
   (titles, first, second) = (scene(9, 12), [5000] + scene(1, 50), [5000] + scene(2, 50))
-  analysis = Analysis(
-    shot_list.read(list_of([titles + first, titles + second, titles, titles])),
-    shot_list.read(list_of([first, titles + second])),
-  )
+  analysis = analyzed([titles + first, titles + second, titles, titles], [first, titles + second])
   expect entries(analysis).map(it => it.caught_up) == [1, 2, 2, 2]
 }
 
@@ -63,17 +56,14 @@ test "you catch up by the story, whichever of your episodes have the titles and 
       + if has_credits { credits } else { [] }
   })
 
-  analysis = Analysis(shot_list.read(list_of(theirs)), shot_list.read(list_of(mine)))
+  analysis = analyzed(theirs, mine)
   expect entries(analysis).map(it => it.caught_up else 0)
     == List.filled_by(4, i => (4 * (i + 1)).ceil_div(size))
 }
 
 test "an episode that you have in another order is placed, like any other" {
   (first, second, third) = (scene(1, 40), List.filled_by(20, i => 1000 + 400 * i), scene(3, 40))
-  analysis = Analysis(
-    shot_list.read(list_of([first, second, third])),
-    shot_list.read(list_of([first, third, second])),
-  )
+  analysis = analyzed([first, second, third], [first, third, second])
   expect entries(analysis)[1].span == "Ep 3 · 0:00–1:36"
 }
 
@@ -81,10 +71,7 @@ test "each episode is placed where you have it, in any order, and if you lack it
   var rng = random.new(each(0..100))
   episodes = List.filled_by(5, i => scene(i + 1, rng.between(20, 60)))
   order = rng.sample([0, 1, 2, 3, 4], rng.between(3, 5))
-  analysis = Analysis(
-    shot_list.read(list_of(episodes)),
-    shot_list.read(list_of(order.map(i => episodes[i]))),
-  )
+  analysis = analyzed(episodes, order.map(i => episodes[i]))
   expected = List.filled_by(5, i => {
     place = order.find(i) else return "—"
     "Ep {place + 1} · 0:00–{clock.text(episodes[i].sum())}"
@@ -110,12 +97,12 @@ test "in the invented series, you catch up in the first episode that leaves noth
     some(needed)
   })
 
-  analysis = Analysis(shot_list.read(series.original_list()), shot_list.read(series.recut_list()))
+  analysis = analyzed_series(series)
   expect entries(analysis).map(it => it.caught_up) == expected
 }
 
 fn advice(theirs: Str, mine: Str) -> List<Int> {
-  analysis = Analysis(shot_list.read(numbered(theirs)), shot_list.read(numbered(mine)))
+  analysis = analyzed_numbered(theirs, mine)
   entries(analysis).map(it => it.caught_up else 0)
 }
 

@@ -1,8 +1,8 @@
 import test_tabs { css, open_tab }
 
+import ../sample/plot
 import ../tests/helpers/example { their_list }
 import ../tests/helpers/lists { list_of, scene }
-import ../sample/plot
 import ../tests/helpers/page { answer, cells, lack, open_example, open_numbered, open_with }
 
 with test_tabs

@@ -1,10 +1,9 @@
 import ../clock
-import ../shot_list
+import ../tests/helpers/editions { editions_of }
 
 test "the series has sixteen long episodes, recut into forty short ones" {
   series = produce(1)
-  original = shot_list.read(series.original_list())
-  recut = shot_list.read(series.recut_list())
+  (original, recut) = editions_of(series)
   expect original.episodes.size == 16 and recut.episodes.size == 40
   expect original.episodes.all(it => 45 * clock.minute < it.end - it.start < 75 * clock.minute)
   expect recut.episodes.all(it => 15 * clock.minute < it.end - it.start < 30 * clock.minute)

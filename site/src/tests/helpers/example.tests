@@ -4,8 +4,8 @@
 //     theirs  Ep 1: Ferry, Pier, Market, Storm     Ep 2: a recap of Pier, Letter, Wedding, Goat
 //     mine    Ep 1: Ferry, Market     Ep 2: a recap of Market, Letter, Wedding     Ep 3: Goat, Storm, Dream
 import ../../analysis { Analysis }
-import ./lists { scene, stretched }
 import ../../shot_list
+import ./lists { scene, stretched }
 
 // Twelve shots that add up to a minute.
 fn minute(number: Int) -> List<Int> {
@@ -35,13 +35,16 @@ pub fn my_list() -> Text {
     + episode(3, [("", 7), ("", 4), ("Dream", 8)], 960)
 }
 
-pub fn analyzed() -> Analysis {
+pub fn analyzed_example() -> Analysis {
   Analysis(shot_list.read(their_list()), shot_list.read(my_list()))
 }
 
 test "the example is matched as its plan says" {
-  expect analyzed().passages(:theirs).map(it => "{it.shots.size()} {it.kind.name}").join(", ")
+  expect analyzed_example()
+      .passages(:theirs)
+      .map(it => "{it.shots.size()} {it.kind.name}")
+      .join(", ")
     == "12 shared, 12 unique, 12 shared, 12 moved, 12 recap, 24 shared, 12 shared"
-  expect analyzed().passages(:mine).map(it => "{it.shots.size()} {it.kind.name}").join(", ")
+  expect analyzed_example().passages(:mine).map(it => "{it.shots.size()} {it.kind.name}").join(", ")
     == "12 shared, 12 shared, 12 recap, 24 shared, 12 shared, 12 moved, 12 unique"
 }

@@ -65,6 +65,25 @@ fn scaled(number: Str, scale: Int) -> Int {
 expect numbered("1-2 | 3=2.5 4×0.5") == "Episode 1\n3.320 8.240\nEpisode 2\n2.500 0.980\n"
 expect numbered("[2×1.5] fast").starts_with("Episode 1\n1.500 1.500 0.600 0.680 0.760 ")
 
+// A plan for `numbered`. Its episodes open with titles, and then have runs of the story from
+// anywhere, each at its own speed and some with a shortened shot. So there are dropped and
+// moved scenes, repeats and trims.
+pub fn draw_plan(edit rng: random.Rng) -> Text {
+  episodes = List.filled_by(rng.between(1, 5), _ => {
+    runs = List.filled_by(rng.between(1, 4), _ => {
+      first = rng.between(1, 120)
+      (middle, last, speed) =
+        (first + rng.between(5, 15), first + rng.between(20, 30), "0.9{rng.between(5, 9)}")
+      kept = if rng.below(3) == 0 { "0.5" } else { speed }
+      "{first}-{middle - 1}×{speed} {middle}×{kept} {middle + 1}-{last}×{speed}"
+    })
+
+    "201-208 {runs.join(" ")}"
+  })
+
+  episodes.join(" | ")
+}
+
 // What someone rounded when they timed a list: each length, or the time of each cut.
 pub type Rounded = lengths | cuts
 
