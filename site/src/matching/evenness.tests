@@ -3,8 +3,8 @@ import random { Rng }
 
 import ../sample/studio { Shot }
 import ../tests/helpers/lists { Rounded }
+import ../tests/helpers/outlines { kind_outline }
 import ./footage { Listing, Mistake, again, shoot, wrong_answers }
-import ./previews { outline }
 
 type Style =
   | metronome  // Every shot is the same length.
@@ -105,35 +105,37 @@ test "one in a recap or a moved scene goes with the shots beside it" {
 }
 
 test "a montage that one edition shortens lacks just what was dropped, however long it is" {
-  expect outline("1-20 [40×2] 21-100", "1-20 [60×2] 21-100") == "20 shared, 20 unique, 120 shared"
+  expect kind_outline("1-20 [40×2] 21-100", "1-20 [60×2] 21-100")
+    == "20 shared, 20 unique, 120 shared"
 }
 
 test "divided shots don't cut a montage off from its place, or from its recap" {
   divided = "[10×2] [1×0.8] [1×1.2] [9×2] [1×0.8] [1×1.2] [9×2]"
-  expect outline("1-50 [30×2] 51-100", "1-50 {divided} 51-100") == "132 shared"
-  expect outline("1-50 [30×2] 51-200", "1-50 [30×2] 51-100 | 41-50 {divided} 101-200")
+  expect kind_outline("1-50 [30×2] 51-100", "1-50 {divided} 51-100") == "132 shared"
+  expect kind_outline("1-50 [30×2] 51-200", "1-50 [30×2] 51-100 | 41-50 {divided} 101-200")
     == "130 shared, 42 recap, 100 shared"
 }
 
 test "a few shots are enough to recognize a recap or a moved scene that's mostly a montage" {
-  expect outline("1-50 [30×2] 51-200", "1-50 [30×2] 51-100 | 48-50 [30×2] 51-53 101-200")
+  expect kind_outline("1-50 [30×2] 51-200", "1-50 [30×2] 51-100 | 48-50 [30×2] 51-53 101-200")
     == "130 shared, 36 recap, 100 shared"
-  expect outline("1-50 [30×2] 51-200", "1-47 54-200 48-50 [30×2] 51-53") == "194 shared, 36 moved"
+  expect kind_outline("1-50 [30×2] 51-200", "1-47 54-200 48-50 [30×2] 51-53")
+    == "194 shared, 36 moved"
 }
 
 test "two montages aren't the same because the shots before them are alike" {
-  expect outline("1-50 [30×2] 51-200", "1-50 [30×2] 51-100 | 50 [30×2] 101-200")
+  expect kind_outline("1-50 [30×2] 51-200", "1-50 [30×2] 51-100 | 50 [30×2] 101-200")
     == "130 shared, 31 unique, 100 shared"
 }
 
 test "a montage is in its place between two long cuts, and so is all of a long one" {
-  expect outline("1-100 [30×2] 501-600", "1-300 [30×2] 301-600")
+  expect kind_outline("1-100 [30×2] 501-600", "1-300 [30×2] 301-600")
     == "100 shared, 200 unique, 30 shared, 200 unique, 100 shared"
-  expect outline("1-40 [300×2] 61-100", "1-50 [300×2] 51-100")
+  expect kind_outline("1-40 [300×2] 61-100", "1-50 [300×2] 51-100")
     == "40 shared, 10 unique, 300 shared, 10 unique, 40 shared"
 }
 
 test "a montage isn't matched to a shot or two of the scene that replaces it" {
-  expect outline("1-50 801-810 [2×2] 811-820 51-100", "1-50 [30×2] 51-100")
+  expect kind_outline("1-50 801-810 [2×2] 811-820 51-100", "1-50 [30×2] 51-100")
     == "50 shared, 30 unique, 50 shared"
 }

@@ -1,8 +1,8 @@
 import random { Rng }
 
 import ../sample/studio { Shot }
+import ../tests/helpers/outlines { kind_outline }
 import ./footage { Listing, Mistake, again, shoot, wrong_answers }
-import ./previews { outline }
 
 // The scene is 301-312. One edition shows it after 50 shots and after 150, and the other only once.
 test "a later showing is the original just if it stands where the other edition has the scene" {
@@ -13,7 +13,7 @@ test "a later showing is the original just if it stands where the other edition 
     "50 shared, 12 moved, 100 shared, 12 recap, 150 shared"
   }
 
-  expect outline(
+  expect kind_outline(
     "1-{place} 301-312 {place + 1}-300",
     "1-50 301-312 51-100 | 101-150 301-312 151-300",
   ) == expected
@@ -56,19 +56,20 @@ test "footage that's shown early points to its scene, whatever is unmatched besi
 }
 
 test "in the middle of an episode, the same shots are a scene that was cut and is recalled later" {
-  expect outline("1-300", "1-60 801-803 241-250 804-806 61-120 | 121-300")
+  expect kind_outline("1-300", "1-60 801-803 241-250 804-806 61-120 | 121-300")
     == "60 shared, 3 unique, 10 moved, 3 unique, 180 shared, 10 recap, 50 shared"
 }
 
 test "so they are if the later showing opens its episode, or isn't where the other edition has it" {
-  expect outline("1-200", "1-100 801-803 104-113 804-806 | 101-200").contains("10 recap")
-  expect outline("1-140 151-200 141-150", "1-100 801-803 141-150 804-806 | 101-200")
+  expect kind_outline("1-200", "1-100 801-803 104-113 804-806 | 101-200").contains("10 recap")
+  expect kind_outline("1-140 151-200 141-150", "1-100 801-803 141-150 804-806 | 101-200")
     == "100 shared, 3 unique, 10 moved, 3 unique, 40 shared, 10 recap, 50 shared"
 }
 
 test "a preview stays one, though it has more shots than the story that comes before its scene" {
   opening = each("", "801-803")
   clips = each("111-125 804-806 128-145", "128-145 804-806 111-125")
-  expect outline("1-200", "1-100 {opening} 111-130 | 101-200").ends_with("20 preview, 100 shared")
-  expect outline("1-200", "1-100 {opening} {clips} | 101-200").ends_with("preview, 100 shared")
+  expect kind_outline("1-200", "1-100 {opening} 111-130 | 101-200")
+    .ends_with("20 preview, 100 shared")
+  expect kind_outline("1-200", "1-100 {opening} {clips} | 101-200").ends_with("preview, 100 shared")
 }

@@ -1,7 +1,7 @@
 // Repeats that play at another speed than their originals.
 import ../tests/helpers/editions { compared }
 import ../tests/helpers/lists { scene, stretched }
-import ./previews { outline }
+import ../tests/helpers/outlines { kind_outline }
 
 test "a recap may be as much faster or slower as an edition may, and no more" {
   (factor, kind) = each(
@@ -11,27 +11,28 @@ test "a recap may be as much faster or slower as an edition may, and no more" {
     ("1.12", "recap"),
     ("1.13", "unique"),
   )
-  expect outline("1-200", "1-100 | 41-60×{factor} 101-200") == "100 shared, 20 {kind}, 100 shared"
+  expect kind_outline("1-200", "1-100 | 41-60×{factor} 101-200")
+    == "100 shared, 20 {kind}, 100 shared"
 }
 
 test "its last shot is part of it, though rounding leaves that a fifth of a second out" {
-  expect outline("1-200", "1-100 | 41-59×0.95 60×0.978 101-200")
+  expect kind_outline("1-200", "1-100 | 41-59×0.95 60×0.978 101-200")
     == "100 shared, 20 recap, 100 shared"
 }
 
 test "each showing of the titles may have its own speed" {
   plan = "501-510 1-50 | 501-510×0.95 51-100 | 501-510×1.1 101-150 | 501-510×0.95 151-200"
-  expect outline("1-200", plan)
+  expect kind_outline("1-200", plan)
     == "10 unique, 50 shared, 10 titles, 50 shared, 10 titles, 50 shared, 10 titles, 50 shared"
 }
 
 test "the ending is the original of a cliffhanger, though it's a fragment that follows a moved scene" {
   recut = "1-96 250-280 97-100 | 275-280×0.95 97-249×0.95 281-300×0.95"
-  expect outline("1-300", recut) == "96 shared, 31 moved, 4 shared, 10 recap, 169 shared"
+  expect kind_outline("1-300", recut) == "96 shared, 31 moved, 4 shared, 10 recap, 169 shared"
 }
 
 test "an ending isn't matched by way of its recap, if that takes it past the speed that's allowed" {
-  expect outline("1-200×0.81", "1-100 | 86-200×0.9") == "100 unique, 115 shared"
+  expect kind_outline("1-200×0.81", "1-100 | 86-200×0.9") == "100 unique, 115 shared"
 }
 
 fn count_repeated(theirs: [List<Int>], mine: [List<Int>]) -> Int {

@@ -6,6 +6,7 @@
 import ../../analysis { Analysis }
 import ../../shot_list
 import ./lists { scene, stretched }
+import ./outlines { passage_outline }
 
 // Twelve shots that add up to a minute.
 fn minute(number: Int) -> List<Int> {
@@ -40,11 +41,8 @@ pub fn analyzed_example() -> Analysis {
 }
 
 test "the example is matched as its plan says" {
-  expect analyzed_example()
-      .passages(:theirs)
-      .map(it => "{it.shots.size()} {it.kind.name}")
-      .join(", ")
+  expect passage_outline(analyzed_example().passages(:theirs))
     == "12 shared, 12 unique, 12 shared, 12 moved, 12 recap, 24 shared, 12 shared"
-  expect analyzed_example().passages(:mine).map(it => "{it.shots.size()} {it.kind.name}").join(", ")
+  expect passage_outline(analyzed_example().passages(:mine))
     == "12 shared, 12 shared, 12 recap, 24 shared, 12 shared, 12 moved, 12 unique"
 }
