@@ -3,7 +3,8 @@ import random { Rng }
 
 import ../comparison { Side }
 import ../sample/studio { Shot }
-import ./footage { Listing, Mistake, again, shoot, wrong_answers }
+import ../tests/helpers/footage { Listing, again, shoot }
+import ../tests/helpers/marking { Mistake, wrong_answers }
 
 const episode_count = 3
 const scene_count = 14

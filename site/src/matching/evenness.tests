@@ -2,9 +2,10 @@
 import random { Rng }
 
 import ../sample/studio { Shot }
+import ../tests/helpers/footage { Listing, again, shoot }
 import ../tests/helpers/lists { Rounded }
+import ../tests/helpers/marking { Mistake, wrong_answers }
 import ../tests/helpers/outlines { kind_outline }
-import ./footage { Listing, Mistake, again, shoot, wrong_answers }
 
 type Style =
   | metronome  // Every shot is the same length.

@@ -208,7 +208,7 @@ fn short_episodes(numbers: [u8]) -> List<List<Int>> {
 }
 
 // Counts the shots whose class isn't what the studio knows it to be.
-fn mistakes(cut: Cut, other: Cut, shots: [Shot], other_shots: [Shot]) -> Int {
+fn count_misclassed(cut: Cut, other: Cut, shots: [Shot], other_shots: [Shot]) -> Int {
   other_footage = Set.of(other_shots.map(shot => shot.footage))
   List
     .filled_by(shots.size, i => match cut.class_of(i) {
@@ -221,17 +221,18 @@ fn mistakes(cut: Cut, other: Cut, shots: [Shot], other_shots: [Shot]) -> Int {
     .count(is_right => not is_right)
 }
 
-fn mistakes_in(series: Series) -> (Int, Int) {
+// How many shots are classed wrongly in the original, and in the recut.
+fn misclassed_in(series: Series) -> (Int, Int) {
   comparison = compared_series(series)
   (original, recut) = (series.original.flatten(), series.recut.flatten())
   (
-    mistakes(comparison.theirs, comparison.mine, original, recut),
-    mistakes(comparison.mine, comparison.theirs, recut, original),
+    count_misclassed(comparison.theirs, comparison.mine, original, recut),
+    count_misclassed(comparison.mine, comparison.theirs, recut, original),
   )
 }
 
 test "every shot of the supplied series is classed rightly" {
-  expect mistakes_in(studio.produce(plot.seed)) == (0, 0)
+  expect misclassed_in(studio.produce(plot.seed)) == (0, 0)
 }
 
 // A shot at the very edge of a run can fit the wrong partner by chance, and lengths alone can't
@@ -239,7 +240,7 @@ test "every shot of the supplied series is classed rightly" {
 test "in other series, fewer than one shot in a thousand is classed wrongly" {
   set_time_limit(120s)
   series = studio.produce(each(1..=4))
-  (theirs, mine) = mistakes_in(series)
+  (theirs, mine) = misclassed_in(series)
   expect (theirs + mine) * 1000 < series.original.flatten().size + series.recut.flatten().size
 }
 

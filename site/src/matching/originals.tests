@@ -1,8 +1,9 @@
 import random { Rng }
 
 import ../sample/studio { Shot }
+import ../tests/helpers/footage { Listing, again, shoot }
+import ../tests/helpers/marking { Mistake, wrong_answers }
 import ../tests/helpers/outlines { kind_outline }
-import ./footage { Listing, Mistake, again, shoot, wrong_answers }
 
 // The scene is 301-312. One edition shows it after 50 shots and after 150, and the other only once.
 test "a later showing is the original just if it stands where the other edition has the scene" {

@@ -13,8 +13,8 @@ import ../sample/studio { Series }
 import ../shot_list
 import ../tally
 import ../tests/helpers/editions { analyzed, analyzed_series, edition_of, editions_of }
+import ../tests/helpers/footage { shoot }
 import ../tests/helpers/lists { list_of, stretched, to_tenths }
-import ./footage { shoot }
 import ./matcher
 
 // A shot shows some time from the story. Only the recut has repeats.
@@ -101,7 +101,7 @@ fn is_misled(analysis: Analysis, recut: Recut, side: Side) -> Bool {
 
 // Names the moments with a wrong answer, of the middle of each of the recut's shots and of each
 // stretch that it lacks.
-fn wrong_in_recut(seed: Int) -> List<Text>? {
+fn wrong_with_partial_shots(seed: Int) -> List<Text>? {
   var rng = random.new(seed), wrong = List<Text>(), seen = 0
   (recut, side) = (draw(edit rng), Side.all[seed / 2 % 2])
   analysis = analyzed_recut(edit rng, recut, side, seed)
@@ -128,7 +128,7 @@ fn wrong_in_recut(seed: Int) -> List<Text>? {
 
 test "every part of a shot is answered rightly, if the whole shots around it were" {
   set_time_limit(120s)
-  marked = List.filled_by(600, seed => wrong_in_recut(seed)).filter_map(wrong => wrong)
+  marked = List.filled_by(600, seed => wrong_with_partial_shots(seed)).filter_map(wrong => wrong)
   expect marked.flatten() == [] and marked.size > 360
 }
 

@@ -6,7 +6,8 @@ import ../comparison { Side }
 import ../sample/plot
 import ../sample/studio { Series, Shot }
 import ../tests/helpers/editions { compared_series }
-import ./footage { Listing, Mistake, mistakes_in, pieces_of, wrong_answers }
+import ../tests/helpers/footage { Listing, pieces_of }
+import ../tests/helpers/marking { Mistake, wrong_answers, wrong_answers_in }
 
 // `stock` is the titles and the credits. A `clip` is in a recap or a preview, and the story that it
 // shows is `recalled`.
@@ -111,7 +112,12 @@ fn neighbors_in(series: Series) -> Map<Int, List<Shot>> {
 
 // Whether part of a shot would last as long as what its neighbor is next to somewhere else. Lengths
 // can't tell those apart.
-fn is_look_alike(neighbors: Map<Int, List<Shot>>, shots: [Shot], i: Int, pieces: [Int]) -> Bool {
+fn could_pass_for_another(
+  neighbors: Map<Int, List<Shot>>,
+  shots: [Shot],
+  i: Int,
+  pieces: [Int],
+) -> Bool {
   ends = [pieces[0], pieces[pieces.size - 1]].flat_map(it => [it, shots[i].frames - it])
   rivals =
     [i - 1, i + 1].filter_map(it => shots.get(it)).flat_map(it => neighbors.get(it.footage) else [])
@@ -132,7 +138,7 @@ fn divided(take series: Series, side: Side, place: Place, seed: Int) -> Series {
       shot = copy shots[i]
       if shot.frames < 36 or excluded.has(shot.footage) { continue }
       pieces = pieces_of(edit rng, shot.frames, rng.between(2, 3), least: 12, step: 1)
-      if is_look_alike(neighbors, shots, i, pieces) { continue }
+      if could_pass_for_another(neighbors, shots, i, pieces) { continue }
       shots = shots[..i] + pieces.map(frames => Shot { ..shot, frames }) + shots[i + 1..]
 
       // No rule covers the edge of a repeat that both showings divide.
@@ -159,7 +165,7 @@ fn with_short_recaps(take series: Series) -> Series {
 fn marked(series: Series) -> List<Mistake> {
   (theirs, mine) = (series.original.flatten(), series.recut.flatten())
   comparison = compared_series(series)
-  mistakes_in(comparison, theirs, mine).filter(mistake => {
+  wrong_answers_in(comparison, theirs, mine).filter(mistake => {
     shots = if mistake.side == :theirs { theirs } else { mine }
     not (mistake.class is :repeated(_) and is_between_repeats(shots, mistake.place))
   })

@@ -1,7 +1,7 @@
 import random
 
-import ../matching/footage { Listing, shoot }
 import ../shot_list
+import ../tests/helpers/footage { Listing, shoot }
 
 // What comes between two stretches of the story that stay in place.
 type Edit = cut | moved | moved_with_a_cut
