@@ -2,8 +2,8 @@
 // seem to.
 import test_tabs
 
-import ./tests/helpers/lists { list_of, to_tenths }
-import ./tests/helpers/page { answer, cells, counts, lack, lacks_nothing, open_with }
+import ../helpers/lists { list_of, to_tenths }
+import ../helpers/page { answer, cells, counts, lack, lacks_nothing, open_with }
 
 with test_tabs
 

@@ -1,7 +1,7 @@
 // Repeats that play at another speed than their originals.
-import ../tests/helpers/editions { compared }
-import ../tests/helpers/lists { scene, stretched }
-import ../tests/helpers/outlines { kind_outline }
+import ../helpers/editions { compared }
+import ../helpers/lists { scene, stretched }
+import ../helpers/outlines { kind_outline }
 
 test "a recap may be as much faster or slower as an edition may, and no more" {
   (factor, kind) = each(

@@ -1,10 +1,10 @@
 // Draws recuts whose lists are timed to a tenth of a second, and marks every answer.
 import random
 
-import ../sample/studio { Shot }
-import ../tests/helpers/footage { Listing, again, shoot }
-import ../tests/helpers/lists { Rounded }
-import ../tests/helpers/marking { Mistake, wrong_answers }
+import ../../sample/studio { Shot }
+import ../helpers/footage { Listing, again, shoot }
+import ../helpers/lists { Rounded }
+import ../helpers/marking { Mistake, wrong_answers }
 
 fn play(scenes: [List<Shot>], numbers: [Int]) -> List<Shot> { numbers.flat_map(it => scenes[it]) }
 

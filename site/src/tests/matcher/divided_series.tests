@@ -2,12 +2,12 @@
 // put together, and marks the answer for every shot of both editions.
 import random { Rng }
 
-import ../comparison { Side }
-import ../sample/plot
-import ../sample/studio { Series, Shot }
-import ../tests/helpers/editions { compared_series }
-import ../tests/helpers/footage { Listing, pieces_of }
-import ../tests/helpers/marking { Mistake, wrong_answers, wrong_answers_in }
+import ../../comparison { Side }
+import ../../sample/plot
+import ../../sample/studio { Series, Shot }
+import ../helpers/editions { compared_series }
+import ../helpers/footage { Listing, pieces_of }
+import ../helpers/marking { Mistake, wrong_answers, wrong_answers_in }
 
 // `stock` is the titles and the credits. A `clip` is in a recap or a preview, and the story that it
 // shows is `recalled`.

@@ -1,7 +1,7 @@
 // What the page says of footage that an edition shows more than once.
 import test_tabs { BrowserTab }
 
-import ./tests/helpers/page {
+import ../helpers/page {
   answer, catching_up, cells, counts, lack, lacks_nothing, open_numbered, rows_of,
 }
 

@@ -1,8 +1,8 @@
 // What the page says of shots that are only partly there.
 import test_tabs { BrowserTab, css }
 
-import ./tests/helpers/lists { list_of, numbered_lengths }
-import ./tests/helpers/page {
+import ../helpers/lists { list_of, numbered_lengths }
+import ../helpers/page {
   answer, cells, counts, lack, lacks_nothing, open_numbered, open_with, rows_of, table_rows,
 }
 

@@ -1,7 +1,7 @@
 // Asking the page about a stretch, from one time to another.
 import test_tabs { BrowserTab, css, open_tab }
 
-import ./tests/helpers/page { answer, ask, lack, lacks_nothing, open_example, open_numbered }
+import ../helpers/page { answer, ask, lack, lacks_nothing, open_example, open_numbered }
 
 with test_tabs
 

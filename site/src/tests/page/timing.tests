@@ -2,8 +2,8 @@
 import random
 import test_tabs { BrowserTab, css, open_tab }
 
-import ./tests/helpers/lists { list_of, numbered, numbered_lengths }
-import ./tests/helpers/page { open_with }
+import ../helpers/lists { list_of, numbered, numbered_lengths }
+import ../helpers/page { open_with }
 
 with test_tabs
 

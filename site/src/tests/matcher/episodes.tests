@@ -1,10 +1,10 @@
 // Draws the things that broadcasters put around a story, in any mix, and marks every answer.
 import random { Rng }
 
-import ../comparison { Side }
-import ../sample/studio { Shot }
-import ../tests/helpers/footage { Listing, again, shoot }
-import ../tests/helpers/marking { Mistake, wrong_answers }
+import ../../comparison { Side }
+import ../../sample/studio { Shot }
+import ../helpers/footage { Listing, again, shoot }
+import ../helpers/marking { Mistake, wrong_answers }
 
 const episode_count = 3
 const scene_count = 14

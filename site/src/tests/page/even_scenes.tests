@@ -1,8 +1,6 @@
 // What the page says of scenes that are evenly cut, such as a montage or a fast action scene.
 import test_tabs
-import ./tests/helpers/page {
-  answer, catching_up, cells, counts, lack, lacks_nothing, open_numbered,
-}
+import ../helpers/page { answer, catching_up, cells, counts, lack, lacks_nothing, open_numbered }
 
 with test_tabs
 
