@@ -7,7 +7,7 @@ import ./passages { Kind }
 
 // Some of one passage of the near edition. If the stretch only repeats it, it has the repeat's
 // kind, and so do its leg and its parts.
-data Clip { period: Period, kind: Kind }
+data Excerpt { period: Period, kind: Kind }
 
 // Some footage that both editions have, and where it is in each.
 pub data Leg { here: Period, there: Period, kind: Kind }
@@ -68,26 +68,26 @@ pub fn of(analysis: Analysis, side: Side, stretch: Period) -> Itinerary {
   (near, far) = (analysis.cut(side), analysis.cut(side.other()))
   var legs = List<Leg>(), gaps = List<Gap>()
   footage = footage_of(analysis, side, stretch)
-  for i, clip in footage {
+  for i, excerpt in footage {
     invariant every gap in gaps { is_missing(near, far, gap) }
     invariant every time: Int {
       if is_among(footage[..i], time) { is_answered(near, far, legs, gaps, time) }
     }
 
-    (here, shot) = (clip.period, near.edition.shot_at(clip.period.start))
+    (here, shot) = (excerpt.period, near.edition.shot_at(excerpt.period.start))
     if near.classes[shot] == :unmatched {
       gaps.push(Gap { here, around: lookup.neighbors(analysis.comparison, side, shot) })
     } else {
-      legs.push(Leg { here, there: lookup.counterpart(near, far, here), kind: clip.kind })
+      legs.push(Leg { here, there: lookup.counterpart(near, far, here), kind: excerpt.kind })
     }
   }
 
-  repeats = clips_in(analysis, side, stretch)
-    .filter(clip => clip.kind.is_repeat())
-    .map(clip => Repeat {
-      here: clip.period,
-      original: lookup.counterpart(near, near, clip.period),
-      kind: clip.kind,
+  repeats = excerpts_in(analysis, side, stretch)
+    .filter(excerpt => excerpt.kind.is_repeat())
+    .map(excerpt => Repeat {
+      here: excerpt.period,
+      original: lookup.counterpart(near, near, excerpt.period),
+      kind: excerpt.kind,
     })
 
   Itinerary { side, stretch, parts: parts_for(analysis, side.other(), legs), legs, gaps, repeats }
@@ -112,58 +112,62 @@ spec fn is_answered(near: Cut, far: Cut, legs: [Leg], gaps: [Gap], time: Int) ->
   }
 }
 
-spec fn is_among(clips: [Clip], time: Int) -> Bool {
-  any clip in clips { clip.period.has(time) }
+spec fn is_among(excerpts: [Excerpt], time: Int) -> Bool {
+  any excerpt in excerpts { excerpt.period.has(time) }
 }
 
 spec fn is_in_any(periods: [Period], time: Int) -> Bool {
   any period in periods { period.has(time) }
 }
 
-// The moment itself, or its original if it's in a repeat, is in one of the clips or the periods.
-spec fn is_counted(cut: Cut, clips: [Clip], periods: [Period], time: Int) -> Bool {
+// The moment itself, or its original if it's in a repeat, is in one of the excerpts or the periods.
+spec fn is_counted(cut: Cut, excerpts: [Excerpt], periods: [Period], time: Int) -> Bool {
   0 <= time < cut.edition.length() and match lookup.original_of(cut, time) {
-    some(original) => is_among(clips, original) or is_in_any(periods, original)
-    none => is_among(clips, time)
+    some(original) => is_among(excerpts, original) or is_in_any(periods, original)
+    none => is_among(excerpts, time)
   }
 }
 
 // All that the stretch shows, once each, with its repeats replaced by their originals.
-fn footage_of(analysis: Analysis, side: Side, stretch: Period) -> List<Clip> {
-  claim every clip in result { plays_through(analysis.cut(side), clip.period) }
+fn footage_of(analysis: Analysis, side: Side, stretch: Period) -> List<Excerpt> {
+  claim every excerpt in result { plays_through(analysis.cut(side), excerpt.period) }
   claim every time in stretch.start..stretch.end {
     is_counted(analysis.cut(side), result, [], time)
   }
 
   near = analysis.cut(side)
-  var footage = List<Clip>(), counted: List<Period> = [stretch]
-  clips = clips_in(analysis, side, stretch)
-  for i, clip in clips {
+  var footage = List<Excerpt>(), counted: List<Period> = [stretch]
+  excerpts = excerpts_in(analysis, side, stretch)
+  for i, excerpt in excerpts {
     invariant every done in footage { plays_through(near, done.period) }
     invariant every time: Int {
       if is_in_any(counted, time) { stretch.has(time) or is_among(footage, time) }
     }
 
     invariant every time: Int {
-      if is_among(clips[..i], time) { is_counted(near, footage, counted, time) }
+      if is_among(excerpts[..i], time) { is_counted(near, footage, counted, time) }
     }
 
     spec before = footage
     spec counted_before = counted
-    if clip.kind.is_repeat() {
-      original = lookup.counterpart(near, near, clip.period)
-      add_original(edit footage, edit counted, analysis, side, Clip { ..clip, period: original })
-      prove every time in clip.period.start..clip.period.end {
+    if excerpt.kind.is_repeat() {
+      original = lookup.counterpart(near, near, excerpt.period)
+      add_original(edit footage, edit counted, analysis, side, Excerpt {
+        ..excerpt,
+        period: original,
+      })
+
+      prove every time in excerpt.period.start..excerpt.period.end {
         lookup.original_of(near, time) is some(source) and original.has(source)
       }
     } else {
-      footage.push(clip)
-      prove every time in clip.period.start..clip.period.end {
+      footage.push(excerpt)
+      prove every time in excerpt.period.start..excerpt.period.end {
         lookup.original_of(near, time) is none
       }
     }
 
-    prove every time in clip.period.start..clip.period.end {
+    prove every time in excerpt.period.start..excerpt.period.end {
       is_counted(near, footage, counted, time)
     }
 
@@ -184,14 +188,14 @@ fn footage_of(analysis: Analysis, side: Side, stretch: Period) -> List<Clip> {
 
 // Adds whatever of a repeat's original hasn't been counted yet.
 fn add_original(
-  edit footage: List<Clip>,
+  edit footage: List<Excerpt>,
   edit counted: List<Period>,
   analysis: Analysis,
   side: Side,
-  original: Clip,
+  original: Excerpt,
 ) {
-  proved require every clip in footage { plays_through(analysis.cut(side), clip.period) }
-  claim every clip in footage { plays_through(analysis.cut(side), clip.period) }
+  proved require every excerpt in footage { plays_through(analysis.cut(side), excerpt.period) }
+  claim every excerpt in footage { plays_through(analysis.cut(side), excerpt.period) }
   claim every time: Int {
     if is_among(old footage, time) { is_among(footage, time) }
   }
@@ -210,7 +214,8 @@ fn add_original(
       if is_among(old footage, time) or is_in_any(fresh[..i], time) { is_among(footage, time) }
     }
 
-    footage += clips_in(analysis, side, period).map(clip => Clip { ..clip, kind: original.kind })
+    footage += excerpts_in(analysis, side, period)
+      .map(excerpt => Excerpt { ..excerpt, kind: original.kind })
   }
 
   counted += fresh
@@ -241,27 +246,27 @@ fn without(period: Period, others: [Period]) -> List<Period> {
 }
 
 // Divides a period wherever a passage ends.
-fn clips_in(analysis: Analysis, side: Side, period: Period) -> List<Clip> {
-  claim every clip in result { is_sound(analysis.cut(side), clip) }
+fn excerpts_in(analysis: Analysis, side: Side, period: Period) -> List<Excerpt> {
+  claim every excerpt in result { is_sound(analysis.cut(side), excerpt) }
   claim every time in period.start..period.end { is_among(result, time) }
 
-  var clips = List<Clip>(), start = period.start
+  var excerpts = List<Excerpt>(), start = period.start
   while start < period.end {
-    invariant every clip in clips { is_sound(analysis.cut(side), clip) }
-    invariant every time in period.start..start { is_among(clips, time) }
+    invariant every excerpt in excerpts { is_sound(analysis.cut(side), excerpt) }
+    invariant every time in period.start..start { is_among(excerpts, time) }
 
     passage = analysis.passage_at(Spot { side, time: start })
     end = min(period.end, analysis.edition(side).cuts[passage.shots.to])
-    clips.push(Clip { period: Period { start, end }, kind: passage.kind })
+    excerpts.push(Excerpt { period: Period { start, end }, kind: passage.kind })
     start = end
   }
 
-  clips
+  excerpts
 }
 
-spec fn is_sound(cut: Cut, clip: Clip) -> Bool {
-  plays_through(cut, clip.period)
-    and passages.agree(clip.kind, cut.classes[cut.edition.shot_at(clip.period.start)])
+spec fn is_sound(cut: Cut, excerpt: Excerpt) -> Bool {
+  plays_through(cut, excerpt.period)
+    and passages.agree(excerpt.kind, cut.classes[cut.edition.shot_at(excerpt.period.start)])
 }
 
 fn parts_for(analysis: Analysis, far: Side, legs: [Leg]) -> List<Part> {

@@ -1,9 +1,9 @@
 // Finds the repeats that show only part of a shot, beside the clips of recaps and previews. In
-// every Part in this file, `here` is the repeat and `there` is its original.
+// every Overlap in this file, `here` is the repeat and `there` is its original.
 import ../comparison { Comparison, Cut, Side }
 import ../edition { Span }
 import ../passages { Passage }
-import ./parts { Part }
+import ./partial { Overlap }
 import ./repeats
 import ./rhythm { Rhythm }
 
@@ -22,12 +22,12 @@ type Finder {
 
   // The originals of the titles and the credits.
   stock: Set<Int>,
-  found: Map<Int, Part> = Map(),
+  found: Map<Int, Overlap> = Map(),
   sources: Set<Int> = Set(),
 }
 
 // The shots that it finds are no longer `free`.
-pub fn found_in(comparison: Comparison, side: Side, edit free: Rhythm) -> List<Part> {
+pub fn found_in(comparison: Comparison, side: Side, edit free: Rhythm) -> List<Overlap> {
   (cut, all) = (comparison.cut(side), passages.of(comparison, side))
   stock = stock_in(cut, all)
   var finder = Finder { cut, story: story_in(all, stock), stock }
@@ -137,14 +137,14 @@ fn Finder.add(edit self, edit free: Rhythm, end: End) {
     return
   }
 
-  part = Part {
+  overlap = Overlap {
     here: @cut.edition.period_of(Span.single(end.shot)),
     there: @cut.edition.period_of(Span.single(end.source)),
   }
 
-  if part.excess(end.stretch) < 0.0 { return }
+  if overlap.excess(end.stretch) < 0.0 { return }
 
-  @found[end.shot] = part.shared(end.stretch, end.direction)
+  @found[end.shot] = overlap.shared(end.stretch, end.direction)
   @sources.add(end.source)
   free.leave_out(Span.single(end.shot))
 }

@@ -6,19 +6,19 @@ import ./rhythm { Area, Fit, Rhythm, Run, most_in_stretch, most_pieces }
 
 // Runs that follow one another in both showings. Between each two is a *seam*: a stretch that lasts
 // as long in both, but has other cuts.
-pub data Clip { area: Area, stretch: F64, parts: List<Run>, seams: List<Area>, evidence: F64 }
+pub data Clip { area: Area, stretch: F64, runs: List<Run>, seams: List<Area>, evidence: F64 }
 
 // The bits that a seam costs unless it's plainly a few divided shots, since chance often makes
 // others.
 const odd_seam_cost = 5.0
 
-// Adds the parts that come before and after a run, inside `bounds`. Each has to add `least_gain`
+// Adds the runs that come before and after a run, inside `bounds`. Each has to add `least_gain`
 // bits, unless it's an even scene that's cut off by plainly divided shots.
 pub fn around(here: Rhythm, there: Rhythm, bounds: Area, run: Run, least_gain: F64) -> Clip {
   var clip = Clip {
     area: run.area(),
     stretch: run.stretch,
-    parts: [run],
+    runs: [run],
     seams: [],
     evidence: run.evidence,
   }
@@ -26,10 +26,10 @@ pub fn around(here: Rhythm, there: Rhythm, bounds: Area, run: Run, least_gain: F
   // An even run has nothing to vouch for it, so it can only be added to another.
   if run.evidence < least_gain and run.is_mostly_even(here, there) { return clip }
   for direction in [-1, 1] {
-    while next_part(here, there, bounds, clip.area, clip.stretch, direction, least_gain)
+    while next_run(here, there, bounds, clip.area, clip.stretch, direction, least_gain)
         is some(next) {
-      clip.area = clip.area.joined(next.part.area())
-      clip.parts.push(next.part)
+      clip.area = clip.area.joined(next.run.area())
+      clip.runs.push(next.run)
       clip.seams.push(next.seam)
       clip.evidence += next.gain
     }
@@ -38,9 +38,9 @@ pub fn around(here: Rhythm, there: Rhythm, bounds: Area, run: Run, least_gain: F
   clip
 }
 
-data Continuation { seam: Area, part: Run, gain: F64 }
+data Continuation { seam: Area, run: Run, gain: F64 }
 
-fn next_part(
+fn next_run(
   here: Rhythm,
   there: Rhythm,
   bounds: Area,
@@ -64,14 +64,14 @@ fn next_part(
       is_likely = (here_skipped * stretch - there_skipped).abs() <= F64(2 * slack)
         and rhythm.fits(here.lengths[i], there.lengths[j], stretch)
       if not is_likely { continue }
-      part = rhythm.follow(here, there, room, (i, j), stretch)
-      if part.evidence < least_gain and not part.is_even_scene(here, there, room) { continue }
-      seam = rhythm.same_footage(here, there, clip.between(part.area()), stretch) else continue
+      run = rhythm.follow(here, there, room, (i, j), stretch)
+      if run.evidence < least_gain and not run.is_even_scene(here, there, room) { continue }
+      seam = rhythm.same_footage(here, there, clip.between(run.area()), stretch) else continue
       is_plain = fringes(here, there, clip, stretch, direction).has(seam)
-      gain = if is_plain { part.evidence } else { part.evidence - odd_seam_cost }
-      is_enough = gain > least_gain or (is_plain and part.is_even_scene(here, there, room))
+      gain = if is_plain { run.evidence } else { run.evidence - odd_seam_cost }
+      is_enough = gain > least_gain or (is_plain and run.is_even_scene(here, there, room))
       if is_enough and not (best is some(leader) and leader.gain >= gain) {
-        best = Continuation { seam, part, gain }
+        best = Continuation { seam, run, gain }
       }
     }
   }
@@ -130,8 +130,8 @@ fn fit_for(step: Area, stretch: F64) -> Fit {
 }
 
 // The footage that the showings share, piece by piece. A seam comes first, since it may take in a
-// shot of the part beside it.
+// shot of the run beside it.
 pub fn Clip.pieces(self) -> List<Area> {
   @seams
-    + @parts.flat_map(part => List.filled_by(part.count, step => part.part(step, step + 1).area()))
+    + @runs.flat_map(run => List.filled_by(run.count, step => run.slice(step, step + 1).area()))
 }

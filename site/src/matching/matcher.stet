@@ -3,14 +3,14 @@ import ../comparison { Comparison, Side }
 import ../edition { Edition }
 import ./originals
 import ./pairs
-import ./parts
+import ./partial
 import ./previews { Survey }
 import ./repeats
 
 pub fn compare(take theirs: Edition, take mine: Edition) -> Comparison {
   claim result.theirs.listed == theirs and result.mine.listed == mine
 
-  parts.added_to(compare_whole_shots(theirs, mine))
+  partial.added_to(compare_whole_shots(theirs, mine))
 }
 
 pub fn compare_whole_shots(take theirs: Edition, take mine: Edition) -> Comparison {

@@ -10,10 +10,10 @@ import ./scan
 const head_size = 8
 
 // How many shots beside a run to search for the fragments that a heavy trim leaves.
-const gap_reach = 120
-const gap_margin = 4.0
+const pocket_reach = 120
+const pocket_margin = 4.0
 
-// Few gaps have even shots, so those can be searched for as long as an episode.
+// Few pockets have even shots, so those can be searched for as long as an episode.
 const even_reach = 500
 
 // Returns the runs that it paired.
@@ -31,10 +31,10 @@ pub fn mark(edit comparison: Comparison, theirs: Rhythm, mine: Rhythm) -> List<R
     free_there.leave_out(run.area().there)
   }
 
-  var runs = candidates.filter_map(run => paired_part(comparison, core_of(here, there, run)))
+  var runs = candidates.filter_map(run => paired_slice(comparison, core_of(here, there, run)))
   extend_all(edit comparison, edit runs, :loose)
 
-  // In a coarse run a rough fit is only rounding. Left in a gap, it could hide a very short cut.
+  // In a coarse run a rough fit is only rounding. Left in a pocket, it could hide a very short cut.
   var coarse = runs.filter(run => run.is_coarse(here, there))
   extend_all(edit comparison, edit coarse, :rough)
   runs = coarse + runs.filter(run => not run.is_coarse(here, there))
@@ -60,10 +60,10 @@ pub fn mark_leftovers(edit comparison: Comparison, runs: [Run]) {
   (here, there) = (Rhythm.unweighed(comparison.mine), Rhythm.unweighed(comparison.theirs))
   for run in runs {
     for direction in [-1, 1] {
-      gap = gap_beside(comparison, run, direction, gap_reach)
-      if pair_stretch(edit comparison, here, there, gap, run.stretch) { continue }
+      pocket = pocket_beside(comparison, run, direction, pocket_reach)
+      if pair_stretch(edit comparison, here, there, pocket, run.stretch) { continue }
 
-      // A repeat ends a stretch, even if there's more of the gap beyond it.
+      // A repeat ends a stretch, even if there's more of the pocket beyond it.
       nearest = run.area().beside(
         direction,
         here.count_beside(run.area().here, direction),
@@ -81,7 +81,7 @@ fn core_of(here: Rhythm, there: Rhythm, run: Run) -> Run {
   head = min(head_size, run.count / 2)
   last = run.count - 1
   is_sure = run.fit(here, there, last) == :close or run.is_coarse(here, there)
-  run.part(head, if is_sure { run.count } else { last })
+  run.slice(head, if is_sure { run.count } else { last })
 }
 
 // Whether better runs cover most of this one, and leave only a few shots free. It's then likely to
@@ -98,12 +98,12 @@ fn pair_run(edit comparison: Comparison, run: Run) {
 }
 
 // What's left of a run around its middle, once others have taken their shots.
-fn paired_part(comparison: Comparison, run: Run) -> Run? {
+fn paired_slice(comparison: Comparison, run: Run) -> Run? {
   var from = run.count / 2, to = from
   while is_paired(comparison, run, to) { to += 1 }
   if to == from { return none }
   while is_paired(comparison, run, from - 1) { from -= 1 }
-  run.part(from, to)
+  run.slice(from, to)
 }
 
 fn is_paired(comparison: Comparison, run: Run, step: Int) -> Bool {
@@ -120,7 +120,7 @@ fn extend_all(
 ) {
   for edit run in runs {
     while pair_next(edit comparison, run, -1, fit, takes_repeats) is some(count) {
-      run = run.part(-count, run.count)
+      run = run.slice(-count, run.count)
     }
   }
 
@@ -168,7 +168,7 @@ fn can_pair(comparison: Comparison, run: Run, step: Int, fit: Fit, takes_repeats
   rhythm.fits(my_length, their_length, run.stretch, fit: fit)
 }
 
-fn gap_beside(comparison: Comparison, run: Run, direction: Int, reach: Int) -> Area {
+fn pocket_beside(comparison: Comparison, run: Run, direction: Int, reach: Int) -> Area {
   (mine, theirs) = (comparison.mine.classes, comparison.theirs.classes)
   if direction < 0 {
     return Area {
@@ -206,8 +206,8 @@ fn fill_before(edit comparison: Comparison, here: Rhythm, there: Rhythm, run: Ru
   fill(edit comparison, here, there, Run { ..run, stretch: run.stretch * change }, -1)
 }
 
-// A gap beside a known run is a small place to search, so a shot or two can be evidence enough.
-// Returns the run that it found there, which has gaps of its own.
+// A pocket beside a known run is a small place to search, so a shot or two can be evidence enough.
+// Returns the run that it found there, which has pockets of its own.
 fn fill(
   edit comparison: Comparison,
   here: Rhythm,
@@ -215,14 +215,14 @@ fn fill(
   known: Run,
   direction: Int,
 ) -> Run? {
-  gap = gap_beside(comparison, known, direction, gap_reach)
-  if pair_stretch(edit comparison, here, there, gap, known.stretch) { return none }
+  pocket = pocket_beside(comparison, known, direction, pocket_reach)
+  if pair_stretch(edit comparison, here, there, pocket, known.stretch) { return none }
 
-  found = rhythm.search(here, there, gap, known.stretch)
-  needed = rhythm.evidence_needed(found.tries, margin: gap_margin)
+  found = rhythm.search(here, there, pocket, known.stretch)
+  needed = rhythm.evidence_needed(found.tries, margin: pocket_margin)
   convincing = found.runs.filter(it => it.evidence >= needed).max_by(it => it.evidence)
   even =
-    even_scene(here, there, gap_beside(comparison, known, direction, even_reach), known.stretch)
+    even_scene(here, there, pocket_beside(comparison, known, direction, even_reach), known.stretch)
   run = try [convincing, even].filter_map(it => it).max_by(it => it.count)
   pair_run(edit comparison, run)
 
@@ -231,36 +231,36 @@ fn fill(
 }
 
 // An even scene has nothing to be known by but its place. If it would fit at several points, the
-// best is as far into the gap in both editions.
-fn even_scene(here: Rhythm, there: Rhythm, gap: Area, stretch: F64) -> Run? {
-  if not here.has_even(gap.here) and not there.has_even(gap.there) { return none }
-  rhythm.search(here, there, gap, stretch).runs
-    .filter(run => run.is_even_scene(here, there, gap) and is_in_place(here, there, gap, run))
+// best is as far into the pocket in both editions.
+fn even_scene(here: Rhythm, there: Rhythm, pocket: Area, stretch: F64) -> Run? {
+  if not here.has_even(pocket.here) and not there.has_even(pocket.there) { return none }
+  rhythm.search(here, there, pocket, stretch).runs
+    .filter(run => run.is_even_scene(here, there, pocket) and is_in_place(here, there, pocket, run))
     .max_by(run => {
-      is_level = gap.around(run.area()).any(side => side.fits(here, there, run.stretch, :rough))
+      is_level = pocket.around(run.area()).any(side => side.fits(here, there, run.stretch, :rough))
       (run.count, is_level)
     })
 }
 
-// The gap has a margin before the run and one after it, in each edition. A cut on each side fills
-// two of the four. If more have footage, each edition has a scene of its own here.
-fn is_in_place(here: Rhythm, there: Rhythm, gap: Area, run: Run) -> Bool {
-  margins = gap.around(run.area())
+// The pocket has a margin before the run and one after it, in each edition. A cut on each side
+// fills two of the four. If more have footage, each edition has a scene of its own here.
+fn is_in_place(here: Rhythm, there: Rhythm, pocket: Area, run: Run) -> Bool {
+  margins = pocket.around(run.area())
     .flat_map(side => [here.count_varied(side.here), there.count_varied(side.there)])
   margins.count(shots => shots > rhythm.most_pieces) <= 2
 }
 
-// Pairs a gap's shots as a whole, if they're the same footage with other cuts.
+// Pairs a pocket's shots as a whole, if they're the same footage with other cuts.
 fn pair_stretch(
   edit comparison: Comparison,
   here: Rhythm,
   there: Rhythm,
-  gap: Area,
+  pocket: Area,
   stretch: F64,
 ) -> ignorable Bool {
   // A recap or the titles may come beside the footage, in either edition.
-  footage = Area { here: here.trimmed(gap.here), there: there.trimmed(gap.there) }
-  most_shots = if is_enclosed(comparison, gap) {
+  footage = Area { here: here.trimmed(pocket.here), there: there.trimmed(pocket.there) }
+  most_shots = if is_enclosed(comparison, pocket) {
     rhythm.most_in_stretch
   } else {
     rhythm.most_pieces
@@ -270,9 +270,9 @@ fn pair_stretch(
     and comparison.pair(footage.there, footage.here)
 }
 
-// Whether the gap lies between the same two matches in both editions.
-fn is_enclosed(comparison: Comparison, gap: Area) -> Bool {
-  comparison.mine.classes.get(gap.here.from - 1) is some(:matched(before))
-    and comparison.mine.classes.get(gap.here.to) is some(:matched(after))
-    and gap.there == Span { from: before.there.to, to: after.there.from }
+// Whether the pocket lies between the same two matches in both editions.
+fn is_enclosed(comparison: Comparison, pocket: Area) -> Bool {
+  comparison.mine.classes.get(pocket.here.from - 1) is some(:matched(before))
+    and comparison.mine.classes.get(pocket.here.to) is some(:matched(after))
+    and pocket.there == Span { from: before.there.to, to: after.there.from }
 }

@@ -178,8 +178,8 @@ fn are_from_different_places(a: Area, b: Area) -> Bool {
 // needn't touch exactly.
 fn do_touch(shots: Rhythm, first: Clip, second: Clip) -> Bool {
   if second.area.there.from < first.area.there.from { return do_touch(shots, second, first) }
-  gap = second.area.there.from - first.area.there.to
-  if gap <= 1 or gap > rhythm.most_in_stretch { return -2 <= gap <= 1 }
+  between = second.area.there.from - first.area.there.to
+  if between <= 1 or between > rhythm.most_in_stretch { return -2 <= between <= 1 }
   before_second = clips.fringes(shots, shots, second.area, second.stretch, -1)
   clips.fringes(shots, shots, first.area, first.stretch, 1)
     .any(after => before_second.any(before => after.there.to == before.there.from))

@@ -149,7 +149,7 @@ pub fn Run.area(self) -> Area {
 }
 
 // The shots between two steps from the run's start, which may reach beyond its ends.
-pub fn Run.part(self, from: Int, to: Int) -> Run {
+pub fn Run.slice(self, from: Int, to: Int) -> Run {
   Run { ..self, here: @here + from, there: @there + from, count: to - from }
 }
 
@@ -245,7 +245,7 @@ pub fn follow(here: Rhythm, there: Rhythm, area: Area, shots: (Int, Int), stretc
   while whole.is_rough(here, there, from) { from += 1 }
   while whole.is_rough(here, there, to - 1) { to -= 1 }
 
-  run = whole.part(from, max(from, to))
+  run = whole.slice(from, max(from, to))
   Run { ..run, evidence: run.weigh(here, there) }
 }
 
@@ -335,7 +335,7 @@ pub fn Run.without_even_ends(self, here: Rhythm, there: Rhythm) -> Run {
   var from = 0, to = @count
   while from < to and @is_even(here, there, from) { from += 1 }
   while from < to and @is_even(here, there, to - 1) { to -= 1 }
-  @part(from, to)
+  @slice(from, to)
 }
 
 // Every run in a small area, and how many pairs of shots were tried to find them.

@@ -74,7 +74,7 @@ fn runs_in(here: Rhythm, there: Rhythm, area: Area) -> List<Run> {
 fn as_repeat(here: Rhythm, there: Rhythm, run: Run) -> Run? {
   if run.count < fewest_in_run { return none }
   ends = min(2, run.count / 4)
-  middle = run.part(ends, run.count - ends).area()
+  middle = run.slice(ends, run.count - ends).area()
   (near, far) = (here.total(middle.here), there.total(middle.there))
   if (far - near).abs() - (far - near * run.stretch).abs() <= F64(Fit.close.within) { return none }
 

@@ -35,5 +35,5 @@ test "an even rhythm is no evidence" {
 
 test "a repeated run points back" {
   shots = rhythm_of(scene(1, 30) + scene(2, 20) + scene(1, 30)[10..18] + scene(3, 10))
-  expect places(repeated_clips(shots).flat_map(clip => clip.parts)) == [(50, 10, 8)]
+  expect places(repeated_clips(shots).flat_map(clip => clip.runs)) == [(50, 10, 8)]
 }

@@ -2,7 +2,7 @@
 import ../../comparison { Cut, Side }
 import ../../edition { Edition, Span }
 import ../../matching/matcher
-import ../../matching/parts
+import ../../matching/partial
 import ../../passages { Passage }
 import ./editions { numbered_edition }
 
@@ -40,7 +40,7 @@ pub fn partial_outline(other: Str, plan: Str) -> Text {
   side = each(Side.all)
   (theirs, mine) = editions_with(side, plan, other)
   whole = matcher.compare_whole_shots(theirs, mine)
-  divided = parts.added_to(whole)
+  divided = partial.added_to(whole)
   (cut, far) = (divided.cut(side), divided.cut(side.other()))
   var found = List<Text>()
   for piece, class in cut.classes {

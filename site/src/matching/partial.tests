@@ -175,7 +175,7 @@ fn analyzed_after(theirs: [Change], mine: [Change]) -> Analysis {
   analyzed(changed(theirs), sped_up)
 }
 
-test "the rules for parts change no answer that whole shots gave" (
+test "the rules for partial shots change no answer that whole shots gave" (
   theirs: List<Change>,
   mine: List<Change>,
 ) {
@@ -220,7 +220,7 @@ test "what's listed as lacking is just the moments that are reported missing" (
   }
 }
 
-test "the rules for parts leave the invented series as it was" {
+test "the rules for partial shots leave the invented series as it was" {
   series = studio.produce(plot.seed)
   (theirs, mine) = editions_of(series)
   expect matcher.compare(theirs, mine) == matcher.compare_whole_shots(theirs, mine)

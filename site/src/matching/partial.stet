@@ -3,29 +3,29 @@
 import ../comparison { Comparison, Cut, Side, slack }
 import ../edition { Period, Span }
 import ./clip_ends
-import ./gaps
+import ./pockets
 import ./rhythm { Area, Rhythm }
 
 // The same footage in two places, which may begin or end inside a shot.
-pub data Part { here: Period, there: Period }
+pub data Overlap { here: Period, there: Period }
 
-pub fn Part.flipped(self) -> Part { Part { here: @there, there: @here } }
+pub fn Overlap.flipped(self) -> Overlap { Overlap { here: @there, there: @here } }
 
 // How much longer it is there than it would be if it lasted `stretch` times as long.
-pub fn Part.excess(self, stretch: F64) -> F64 {
+pub fn Overlap.excess(self, stretch: F64) -> F64 {
   F64(@there.length()) - F64(@here.length()) * stretch
 }
 
-pub fn Part.agrees(self, stretch: F64) -> Bool { @excess(stretch).abs() <= F64(slack) }
+pub fn Overlap.agrees(self, stretch: F64) -> Bool { @excess(stretch).abs() <= F64(slack) }
 
 // Cuts the longer down to the shorter, and keeps its start if `direction` is 1, or its end if
 // it's -1.
-pub fn Part.shared(self, stretch: F64, direction: Int) -> Part {
+pub fn Overlap.shared(self, stretch: F64, direction: Int) -> Overlap {
   if @agrees(stretch) { return self }
   if @excess(stretch) > 0.0 {
-    Part { ..self, there: cut_down(@there, F64(@here.length()) * stretch, direction) }
+    Overlap { ..self, there: cut_down(@there, F64(@here.length()) * stretch, direction) }
   } else {
-    Part { ..self, here: cut_down(@here, F64(@there.length()) / stretch, direction) }
+    Overlap { ..self, here: cut_down(@here, F64(@there.length()) / stretch, direction) }
   }
 }
 
@@ -55,34 +55,39 @@ pub fn added_to(take whole: Comparison) -> Comparison {
     mine: Rhythm.unweighed(whole.mine),
   }
 
-  var matches = List<Part>()
-  all_gaps = gaps.all_in(whole)
-  for gap in all_gaps { matches += gap.trimmed(draft).split(edit draft) }
+  var matches = List<Overlap>()
+  all_pockets = pockets.all_in(whole)
+  for pocket in all_pockets { matches += pocket.trimmed(draft).split(edit draft) }
   theirs = clip_ends.found_in(whole, :theirs, edit draft.theirs)
   mine = clip_ends.found_in(whole, :mine, edit draft.mine)
-  for gap in all_gaps { matches += gap.trimmed(draft).parts(draft) }
+  for pocket in all_pockets { matches += pocket.trimmed(draft).overlaps(draft) }
 
   if matches.is_empty() and theirs.is_empty() and mine.is_empty() { return whole }
   recorded(whole, matches, theirs, mine)
 }
 
-fn matches_in(comparison: Comparison) -> List<Part> {
-  comparison.mine.matches().map(twin => Part {
+fn matches_in(comparison: Comparison) -> List<Overlap> {
+  comparison.mine.matches().map(twin => Overlap {
     here: comparison.mine.edition.period_of(twin.here),
     there: comparison.theirs.edition.period_of(twin.there),
   })
 }
 
-fn repeats_in(cut: Cut) -> List<Part> {
-  cut.repeats_in(Span { from: 0, to: cut.classes.size }).map(twin => Part {
+fn repeats_in(cut: Cut) -> List<Overlap> {
+  cut.repeats_in(Span { from: 0, to: cut.classes.size }).map(twin => Overlap {
     here: cut.edition.period_of(twin.here),
     there: cut.edition.period_of(twin.there),
   })
 }
 
-// Divides the shots wherever a part begins or ends, and proposes all that was found before, and
-// each part.
-fn recorded(whole: Comparison, matches: [Part], theirs: [Part], mine: [Part]) -> Comparison {
+// Divides the shots wherever an overlap begins or ends, and proposes all that was found before, and
+// each overlap.
+fn recorded(
+  whole: Comparison,
+  matches: [Overlap],
+  theirs: [Overlap],
+  mine: [Overlap],
+) -> Comparison {
   var divided = whole.in_pieces(
     ends_of(matches.map(it => it.there) + theirs.map(it => it.there)),
     ends_of(matches.map(it => it.here) + mine.map(it => it.there)),
@@ -90,15 +95,15 @@ fn recorded(whole: Comparison, matches: [Part], theirs: [Part], mine: [Part]) ->
   for side in Side.all {
     var repeats = repeats_in(whole.cut(side))
     repeats.extend(if side == :theirs { theirs } else { mine })
-    for part in repeats {
-      shots = divided.cut(side).edition.shots_during(part.here)
-      divided.repeat(side, shots, divided.cut(side).edition.shots_during(part.there))
+    for overlap in repeats {
+      shots = divided.cut(side).edition.shots_during(overlap.here)
+      divided.repeat(side, shots, divided.cut(side).edition.shots_during(overlap.there))
     }
   }
 
-  for part in matches_in(whole) + matches {
-    there = divided.theirs.edition.shots_during(part.there)
-    divided.pair(there, divided.mine.edition.shots_during(part.here))
+  for overlap in matches_in(whole) + matches {
+    there = divided.theirs.edition.shots_during(overlap.there)
+    divided.pair(there, divided.mine.edition.shots_during(overlap.here))
   }
 
   divided

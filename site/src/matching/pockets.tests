@@ -32,12 +32,12 @@ test "a shortened shot is measured at the speed of its own episode" {
     == "100 = 100[0.00-3.00], 101 = 101[0.00-3.00]"
 }
 
-test "a repeat at the end of a gap isn't part of it, but one in its middle is" {
+test "a repeat at the end of a pocket isn't part of it, but one in its middle is" {
   expect partial_outline("1-200", "1-100 | 41-57 101=4.00 102-200") == "118 = 101[0.00-4.00]"
   expect partial_outline("1-200", "1-99 100=4.00 | 41-57 101=4.00 102-200") == ""
 }
 
-test "there's no gap at the end of a list, or beside a scene that moved" {
+test "there's no pocket at the end of a list, or beside a scene that moved" {
   expect partial_outline("1-100", "1=2.00 2-99 100=2.00") == ""
   expect partial_outline("1-100", "1-20 21=4.00 61-100 22-60") == ""
 }
@@ -78,7 +78,7 @@ test "nothing is set aside if what remains doesn't fit, or if it takes four piec
   expect partial_outline("1-100", "1-20 21=1.00 21=2.10 21=1.76 21=2.50 41-100") == ""
 }
 
-test "the list that's all matched may have eight shots in the gap, but not nine" {
+test "the list that's all matched may have eight shots in the pocket, but not nine" {
   divided = "21=1.00 21=3.00 21=3.36 22=2.00 22=0.50 22=5.38 23=3.70"
   expect partial_outline("1-100", "1-20 {divided} 23=3.98 41-100")
     == "21-23 = 21, 24-26 = 22, 27-28 = 23"

@@ -1,22 +1,23 @@
-// Shares out the shots that lie between the same two matches in both editions. In every Area, Twin
-// and Part in this file, `here` is in your edition and `there` is in your friends'.
+// Shares out the shots of a *pocket*, which lie between the same two matches in both editions. In
+// every Area, Twin and Overlap in this file, `here` is in your edition and `there` is in your
+// friends'.
 import ../comparison { Comparison, Side, Twin }
 import ../edition { Period, Span }
-import ./parts { Draft, Part }
+import ./partial { Draft, Overlap }
 import ./rhythm { Area, most_in_stretch, most_pieces }
 
-// So many matches are enough to give the speed of the footage beside a gap.
+// So many matches are enough to give the speed of the footage beside a pocket.
 const most_measured = 24
 
 // Footage lasts `stretch` times as long in their edition, in this episode of yours and of theirs.
 data Pace { episodes: (Int, Int), stretch: F64 }
 
-pub type Gap { area: Area, before: Pace, after: Pace }
+pub type Pocket { area: Area, before: Pace, after: Pace }
 
-// The gaps that have shots in both editions.
-pub fn all_in(comparison: Comparison) -> List<Gap> {
+// The pockets that have shots in both editions.
+pub fn all_in(comparison: Comparison) -> List<Pocket> {
   matches = comparison.mine.matches()
-  var gaps = List<Gap>()
+  var pockets = List<Pocket>()
   for place in 1..matches.size {
     area = area_of(matches[place - 1]).between(area_of(matches[place]))
     if area.here.size() <= 0 or area.there.size() <= 0 { continue }
@@ -24,14 +25,14 @@ pub fn all_in(comparison: Comparison) -> List<Gap> {
       continue
     }
 
-    gaps.push(Gap {
+    pockets.push(Pocket {
       area,
       before: pace_near(comparison, matches, place - 1, -1),
       after: pace_near(comparison, matches, place, 1),
     })
   }
 
-  gaps
+  pockets
 }
 
 fn area_of(twin: Twin) -> Area { Area { here: twin.here, there: twin.there } }
@@ -43,8 +44,8 @@ fn episodes_of(comparison: Comparison, area: Area) -> (Int, Int) {
   )
 }
 
-fn part_of(comparison: Comparison, area: Area) -> Part {
-  Part {
+fn overlap_of(comparison: Comparison, area: Area) -> Overlap {
+  Overlap {
     here: comparison.mine.edition.period_of(area.here),
     there: comparison.theirs.edition.period_of(area.there),
   }
@@ -54,12 +55,12 @@ fn part_of(comparison: Comparison, area: Area) -> Part {
 // If those run out in this direction, it goes on in the other.
 fn pace_near(comparison: Comparison, matches: [Twin], place: Int, direction: Int) -> Pace {
   episodes = episodes_of(comparison, area_of(matches[place]))
-  var measured = [part_of(comparison, area_of(matches[place]))].list()
+  var measured = [overlap_of(comparison, area_of(matches[place]))].list()
   for step in [direction, -direction] {
     var next = place + step
     while measured.size < most_measured and matches.get(next) is some(twin) {
       if episodes_of(comparison, area_of(twin)) != episodes { break }
-      measured.push(part_of(comparison, area_of(twin)))
+      measured.push(overlap_of(comparison, area_of(twin)))
       next += step
     }
   }
@@ -68,42 +69,42 @@ fn pace_near(comparison: Comparison, matches: [Twin], place: Int, direction: Int
   Pace { episodes, stretch: F64(there) / F64(here) }
 }
 
-// The speed for shots that are taken from the gap's start if `direction` is 1, or from its end if
-// it's -1. That's the nearer match's, unless they're in the other's episodes instead.
-fn Gap.stretch_for(self, draft: Draft, shots: Area, direction: Int) -> F64 {
+// The speed for shots that are taken from the pocket's start if `direction` is 1, or from its end
+// if it's -1. That's the nearer match's, unless they're in the other's episodes instead.
+fn Pocket.stretch_for(self, draft: Draft, shots: Area, direction: Int) -> F64 {
   (near, far) = if direction > 0 { (@before, @after) } else { (@after, @before) }
   episodes = episodes_of(draft.whole, shots)
   if episodes == far.episodes and episodes != near.episodes { far.stretch } else { near.stretch }
 }
 
 // Drops the shots at its ends that are no longer free.
-pub fn Gap.trimmed(self, draft: Draft) -> Gap {
-  Gap {
+pub fn Pocket.trimmed(self, draft: Draft) -> Pocket {
+  Pocket {
     ..self,
     area: Area { here: draft.mine.trimmed(@area.here), there: draft.theirs.trimmed(@area.there) },
   }
 }
 
 // Two shots that are taken for one, and which edition's is the shorter if they don't agree.
-data Pairing { part: Part, shorter: Side? }
+data Pairing { overlap: Overlap, shorter: Side? }
 
-fn Gap.pairing(self, draft: Draft, shots: Area, direction: Int) -> Pairing {
-  (whole, stretch) = (part_of(draft.whole, shots), @stretch_for(draft, shots, direction))
+fn Pocket.pairing(self, draft: Draft, shots: Area, direction: Int) -> Pairing {
+  (whole, stretch) = (overlap_of(draft.whole, shots), @stretch_for(draft, shots, direction))
   shorter = if whole.excess(stretch) > 0.0 { Side.mine } else { Side.theirs }
   Pairing {
-    part: whole.shared(stretch, direction),
+    overlap: whole.shared(stretch, direction),
     shorter: if whole.agrees(stretch) { none } else { shorter },
   }
 }
 
-// Rule 1: the gap is one shot in one list, and the other's first and last are in different episodes
-// and add up to it. Those shots are then no longer free.
-pub fn Gap.split(self, edit draft: Draft) -> List<Part> {
+// Rule 1: the pocket is one shot in one list, and the other's first and last are in different
+// episodes and add up to it. Those shots are then no longer free.
+pub fn Pocket.split(self, edit draft: Draft) -> List<Overlap> {
   if min(@area.here.size(), @area.there.size()) != 1 { return [] }
   ends = [1, -1].map(direction => @area.end(direction, 1, 1))
   if episodes_of(draft.whole, ends[0]) == episodes_of(draft.whole, ends[1]) { return [] }
 
-  (first, last) = (part_of(draft.whole, ends[0]), part_of(draft.whole, ends[1]))
+  (first, last) = (overlap_of(draft.whole, ends[0]), overlap_of(draft.whole, ends[1]))
   (early, late) = (@stretch_for(draft, ends[0], 1), @stretch_for(draft, ends[1], -1))
   halves = if @area.there.size() == 1 {
     shared_out(first, early, last, late)
@@ -120,26 +121,31 @@ pub fn Gap.split(self, edit draft: Draft) -> List<Part> {
   halves
 }
 
-// Divides the shot that both parts have `there` between them, if they add up to it.
-fn shared_out(first: Part, first_stretch: F64, last: Part, last_stretch: F64) -> List<Part> {
+// Divides the shot that both overlaps have `there` between them, if they add up to it.
+fn shared_out(
+  first: Overlap,
+  first_stretch: F64,
+  last: Overlap,
+  last_stretch: F64,
+) -> List<Overlap> {
   shot = first.there
   (head, tail) = (F64(first.here.length()) * first_stretch, F64(last.here.length()) * last_stretch)
   if shot.length() < 2 or not rhythm.fits(head + tail, F64(shot.length()), 1.0) { return [] }
   cut = shot.start
     + (F64(shot.length()) * head / (head + tail)).round().to_int_clamped(1, shot.length() - 1)
   [
-    Part { ..first, there: Period { ..shot, end: cut } },
-    Part { ..last, there: Period { ..shot, start: cut } },
+    Overlap { ..first, there: Period { ..shot, end: cut } },
+    Overlap { ..last, there: Period { ..shot, start: cut } },
   ]
 }
 
-pub fn Gap.parts(self, draft: Draft) -> List<Part> {
+pub fn Pocket.overlaps(self, draft: Draft) -> List<Overlap> {
   if min(@area.here.size(), @area.there.size()) > most_in_stretch { return [] }
   @shortened(draft, @area) else @edges(draft) else []
 }
 
 // Rule 3: there are as many shots in each list, and one edition's are never the longer.
-fn Gap.shortened(self, draft: Draft, area: Area) -> List<Part>? {
+fn Pocket.shortened(self, draft: Draft, area: Area) -> List<Overlap>? {
   count = area.here.size()
   if count != area.there.size() or not draft.is_free(area) { return none }
   pairings = List.filled_by(count, step => {
@@ -152,21 +158,21 @@ fn Gap.shortened(self, draft: Draft, area: Area) -> List<Part>? {
   })
 
   is_mixed = Side.all.all(side => pairings.any(it => it.shorter == side))
-  if is_mixed { none } else { pairings.map(it => it.part) }
+  if is_mixed { none } else { pairings.map(it => it.overlap) }
 }
 
 // Rule 4: once the shots that agree at each end are set aside, what remains of a list that has few
-// shots in the gap fits the other's.
-fn Gap.edges(self, draft: Draft) -> List<Part>? {
-  var rest = @area, found = List<Part>()
+// shots in the pocket fits the other's.
+fn Pocket.edges(self, draft: Draft) -> List<Overlap>? {
+  var rest = @area, found = List<Overlap>()
   for direction in [1, -1] {
     while @agreeing(draft, rest, direction) is some(shots) {
-      found.push(part_of(draft.whole, shots))
+      found.push(overlap_of(draft.whole, shots))
       rest = rest.without(shots, direction)
     }
   }
 
-  if @shortened(draft, rest) is some(parts) { return found + parts }
+  if @shortened(draft, rest) is some(overlaps) { return found + overlaps }
   side = if rest.here.size() < rest.there.size() { Side.mine } else { Side.theirs }
   (few, more) = (count_on(side, rest), count_on(side.other(), rest))
   if count_on(side, @area) > most_in_stretch or few == more { return none }
@@ -186,7 +192,7 @@ fn count_on(side: Side, area: Area) -> Int {
 }
 
 // The shots at one end that agree, whole or divided in two or three.
-fn Gap.agreeing(self, draft: Draft, rest: Area, direction: Int) -> Area? {
+fn Pocket.agreeing(self, draft: Draft, rest: Area, direction: Int) -> Area? {
   for pieces in 1..=most_pieces {
     for (here_count, there_count) in [(pieces, 1), (1, pieces)] {
       if here_count > rest.here.size() or there_count > rest.there.size() { continue }
@@ -201,8 +207,8 @@ fn Gap.agreeing(self, draft: Draft, rest: Area, direction: Int) -> Area? {
 }
 
 // This edition's shot as the start of the other's if `direction` is 1, or as its end if it's -1.
-fn Gap.edge(self, draft: Draft, shots: Area, side: Side, direction: Int) -> Part? {
+fn Pocket.edge(self, draft: Draft, shots: Area, side: Side, direction: Int) -> Overlap? {
   if not draft.is_free(shots) { return none }
   pairing = @pairing(draft, shots, direction)
-  if pairing.shorter == side.other() { none } else { pairing.part }
+  if pairing.shorter == side.other() { none } else { pairing.overlap }
 }
