@@ -219,12 +219,12 @@ fn is_open(cut: Cut, shots: Span) -> Bool {
 
   is_inside(shots, cut.classes.size)
     and cut.classes[shots.from..shots.to].all(class => class is not :matched(_))
-    and cut.stretch_at(shots.from).from == shots.from
-    and cut.stretch_at(shots.to - 1).to == shots.to
+    and cut.classed_with(shots.from).from == shots.from
+    and cut.classed_with(shots.to - 1).to == shots.to
 }
 
 // The shots that were classed together with this one, as a divided shot's pieces are.
-pub fn Cut.stretch_at(self, shot: Int) -> Span {
+pub fn Cut.classed_with(self, shot: Int) -> Span {
   match @classes.get(shot) {
     some(:matched(twin)) | some(:repeated(twin)) => twin.here
     else => Span.single(shot)

@@ -28,7 +28,7 @@ pub fn of(comparison: Comparison, side: Side) -> List<Passage> {
   (cut, other) = (comparison.cut(side), comparison.cut(side.other()))
   in_order = story_order.shots_in_order(comparison, side)
   titles = titles_in(cut)
-  stretches(cut, other, titles)
+  unbroken_spans(cut, other, titles)
     .map(shots => Passage { shots, kind: kind_of(cut, shots, in_order, titles) })
 }
 
@@ -150,7 +150,7 @@ pub spec fn is_in_one_episode(cut: Cut, shots: Span) -> Bool {
   }
 }
 
-fn stretches(cut: Cut, other: Cut, titles: [Bool]) -> List<Span> {
+fn unbroken_spans(cut: Cut, other: Cut, titles: [Bool]) -> List<Span> {
   proved require titles.size == cut.classes.size
   claim is_tiling(result, cut.classes.size)
   claim every span in result { is_unbroken(cut, span) and is_in_one_episode(cut, span) }

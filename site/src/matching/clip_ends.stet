@@ -7,12 +7,12 @@ import ./partial { Overlap }
 import ./repeats
 import ./rhythm { Rhythm }
 
-// A longer stretch of unmatched shots is taken for new footage.
+// More unmatched shots in a row are taken for new footage.
 const most_loose_shots = 2
 
 // The shot just beyond one end of a clip, and the one beyond the same end of its original, which
-// lasts `stretch` times as long. `direction` is 1 at the clip's end, and -1 at its start.
-data End { shot: Int, source: Int, direction: Int, stretch: F64 }
+// the clip plays `speed` times as fast as. `direction` is 1 at the clip's end, and -1 at its start.
+data End { shot: Int, source: Int, direction: Int, speed: F64 }
 
 type Finder {
   cut: read Cut,
@@ -40,7 +40,7 @@ pub fn found_in(comparison: Comparison, side: Side, edit free: Rhythm) -> List<O
         ..end,
         shot: end.source,
         source: end.shot,
-        stretch: 1.0 / end.stretch,
+        speed: 1.0 / end.speed,
       })
     }
   }
@@ -84,7 +84,7 @@ fn ends_of(cut: Cut, clip: Passage) -> List<End> {
       shot,
       source,
       direction,
-      stretch: repeats.stretches_at_end(cut, shot - direction, direction)[0],
+      speed: repeats.speeds_at_end(cut, shot - direction, direction)[0],
     })
 }
 
@@ -142,9 +142,9 @@ fn Finder.add(edit self, edit free: Rhythm, end: End) {
     there: @cut.edition.period_of(Span.single(end.source)),
   }
 
-  if overlap.excess(end.stretch) < 0.0 { return }
+  if overlap.excess(end.speed) < 0.0 { return }
 
-  @found[end.shot] = overlap.shared(end.stretch, end.direction)
+  @found[end.shot] = overlap.shared(end.speed, end.direction)
   @sources.add(end.source)
   free.leave_out(Span.single(end.shot))
 }

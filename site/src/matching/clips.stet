@@ -1,12 +1,12 @@
 // Follows a repeat across the shots that its two showings divide differently. `here` is in the one
-// showing and `there` is in the other, where it lasts `stretch` times as long.
+// showing and `there` is in the other. `here` plays `speed` times as fast.
 import ../comparison { slack }
 import ../edition { Span }
-import ./rhythm { Area, Fit, Rhythm, Run, most_in_stretch, most_pieces }
+import ./rhythm { Area, Fit, Rhythm, Run, most_in_pocket, most_pieces }
 
-// Runs that follow one another in both showings. Between each two is a *seam*: a stretch that lasts
-// as long in both, but has other cuts.
-pub data Clip { area: Area, stretch: F64, runs: List<Run>, seams: List<Area>, evidence: F64 }
+// Runs that follow one another in both showings. Between each two is a *seam*: a few shots that
+// last as long in both, but have other cuts.
+pub data Clip { area: Area, speed: F64, runs: List<Run>, seams: List<Area>, evidence: F64 }
 
 // The bits that a seam costs unless it's plainly a few divided shots, since chance often makes
 // others.
@@ -17,7 +17,7 @@ const odd_seam_cost = 5.0
 pub fn around(here: Rhythm, there: Rhythm, bounds: Area, run: Run, least_gain: F64) -> Clip {
   var clip = Clip {
     area: run.area(),
-    stretch: run.stretch,
+    speed: run.speed,
     runs: [run],
     seams: [],
     evidence: run.evidence,
@@ -26,7 +26,7 @@ pub fn around(here: Rhythm, there: Rhythm, bounds: Area, run: Run, least_gain: F
   // An even run has nothing to vouch for it, so it can only be added to another.
   if run.evidence < least_gain and run.is_mostly_even(here, there) { return clip }
   for direction in [-1, 1] {
-    while next_run(here, there, bounds, clip.area, clip.stretch, direction, least_gain)
+    while next_run(here, there, bounds, clip.area, clip.speed, direction, least_gain)
         is some(next) {
       clip.area = clip.area.joined(next.run.area())
       clip.runs.push(next.run)
@@ -45,29 +45,29 @@ fn next_run(
   there: Rhythm,
   bounds: Area,
   clip: Area,
-  stretch: F64,
+  speed: F64,
   direction: Int,
   least_gain: F64,
 ) -> Continuation? {
   room = room_beside(bounds, clip, direction)
   nearest = clip.beside(direction, 1, 1)
   var best: Continuation? = none, i = nearest.here.from, here_skipped = 0.0
-  for _ in 0..min(most_in_stretch, room.here.size() - 1) {
+  for _ in 0..min(most_in_pocket, room.here.size() - 1) {
     here_skipped += here.lengths[i]
     i += direction
     var j = nearest.there.from, there_skipped = 0.0
-    for _ in 0..min(most_in_stretch, room.there.size() - 1) {
+    for _ in 0..min(most_in_pocket, room.there.size() - 1) {
       there_skipped += there.lengths[j]
       j += direction
 
       // This is only a quick first look, so it leaves room for a shot that was paired by chance.
-      is_likely = (here_skipped * stretch - there_skipped).abs() <= F64(2 * slack)
-        and rhythm.fits(here.lengths[i], there.lengths[j], stretch)
+      is_likely = (here_skipped * speed - there_skipped).abs() <= F64(2 * slack)
+        and rhythm.fits(here.lengths[i], there.lengths[j], speed)
       if not is_likely { continue }
-      run = rhythm.follow(here, there, room, (i, j), stretch)
+      run = rhythm.follow(here, there, room, (i, j), speed)
       if run.evidence < least_gain and not run.is_even_scene(here, there, room) { continue }
-      seam = rhythm.same_footage(here, there, clip.between(run.area()), stretch) else continue
-      is_plain = fringes(here, there, clip, stretch, direction).has(seam)
+      seam = rhythm.same_footage(here, there, clip.between(run.area()), speed) else continue
+      is_plain = fringes(here, there, clip, speed, direction).has(seam)
       gain = if is_plain { run.evidence } else { run.evidence - odd_seam_cost }
       is_enough = gain > least_gain or (is_plain and run.is_even_scene(here, there, room))
       if is_enough and not (best is some(leader) and leader.gain >= gain) {
@@ -94,16 +94,10 @@ fn room_beside(bounds: Area, clip: Area, direction: Int) -> Area {
   }
 }
 
-// The stretches beside a clip that could be more of it, because their shots pair off or one is
-// divided in two or three. The first is empty. Chance makes these often, so none is evidence by
-// itself.
-pub fn fringes(
-  here: Rhythm,
-  there: Rhythm,
-  clip: Area,
-  stretch: F64,
-  direction: Int,
-) -> List<Area> {
+// The shots beside a clip that could be more of it, because they pair off or one is
+// divided in two or three. The first such *fringe* is empty. Chance makes these often, so none is
+// evidence by itself.
+pub fn fringes(here: Rhythm, there: Rhythm, clip: Area, speed: F64, direction: Int) -> List<Area> {
   var found: List<Area> = [clip.beside(direction, 0, 0)], next = 0
   while found.get(next) is some(fringe) {
     steps = List.filled_by(
@@ -111,10 +105,10 @@ pub fn fringes(
       i => [fringe.beside(direction, 1, i + 1), fringe.beside(direction, i + 1, 1)].list(),
     )
     longer = steps.flatten()
-      .filter(step => step.fits(here, there, stretch, fit_for(step, stretch)))
+      .filter(step => step.fits(here, there, speed, fit_for(step, speed)))
       .map(step => fringe.joined(step))
     for area in longer {
-      if area.size() <= most_in_stretch and not found.has(area) { found.push(area) }
+      if area.size() <= most_in_pocket and not found.has(area) { found.push(area) }
     }
 
     next += 1
@@ -125,8 +119,8 @@ pub fn fringes(
 
 // At one speed, two showings of a shot are rounded to within a tenth. At two, they can be further
 // apart.
-fn fit_for(step: Area, stretch: F64) -> Fit {
-  if step.size() == 1 and stretch != 1.0 { :rough } else { :loose }
+fn fit_for(step: Area, speed: F64) -> Fit {
+  if step.size() == 1 and speed != 1.0 { :rough } else { :loose }
 }
 
 // The footage that the showings share, piece by piece. A seam comes first, since it may take in a

@@ -2,12 +2,12 @@ import ../comparison { Cut }
 import ../sample/plot
 import ../sample/studio { Series, Shot }
 import ../tests/helpers/editions { compared, compared_series }
-import ../tests/helpers/lists { scene, stretched, to_tenths }
+import ../tests/helpers/lists { scaled, scene, to_tenths }
 import ../tests/helpers/outlines { class_outline }
 
 // My edition plays about 4% fast, as film does on European television.
 fn compared_sped_up(theirs: [List<Int>], mine: [List<Int>]) -> Comparison {
-  compared(theirs, mine.map(lengths => stretched(lengths, 959)))
+  compared(theirs, mine.map(lengths => scaled(lengths, 959)))
 }
 
 test "a cut scene and an added one are left unmatched" {
@@ -31,7 +31,7 @@ test "a cut that only one list noticed loses nothing" {
   expect class_outline(comparison.theirs) == "41m" and class_outline(comparison.mine) == "42m"
 }
 
-test "a stretch is the same footage, though its first shots nearly fit by chance" {
+test "a pocket is the same footage, though its first shots nearly fit by chance" {
   (before, after) = (scene(1, 20), scene(2, 20))
   comparison =
     compared_sped_up([before + [4000, 9000] + after], [before + [4100, 4300, 4400] + after])
@@ -65,9 +65,9 @@ test "nor do they, between scenes that one edition doesn't have side by side" {
 
 test "a very short cut isn't lost among the errors of lists that are timed to a tenth" {
   for seed in 1..=60 {
-    story = stretched(scene(seed, 60), 1013)
+    story = scaled(scene(seed, 60), 1013)
     theirs = to_tenths(story[..30] + [200] + story[30..], :cuts)
-    mine = to_tenths(stretched(story, 959), :cuts)
+    mine = to_tenths(scaled(story, 959), :cuts)
     comparison = compared([theirs], [mine])
     expect class_outline(comparison.theirs) == "30m 1u 30m"
   }
@@ -75,7 +75,7 @@ test "a very short cut isn't lost among the errors of lists that are timed to a 
 
 test "each episode may have its own speed" {
   (first, second) = (scene(1, 40), scene(2, 40))
-  comparison = compared_sped_up([first + second], [first, stretched(second, 1090)])
+  comparison = compared_sped_up([first + second], [first, scaled(second, 1090)])
   expect class_outline(comparison.theirs) == "80m"
 }
 
@@ -245,9 +245,9 @@ test "in other series, fewer than one shot in a thousand is classed wrongly" {
 }
 
 test "lengths that are rounded to a tenth of a second are enough" {
-  story = stretched(scene(1, 400), 1013)
+  story = scaled(scene(1, 400), 1013)
   theirs = story.map(length => (length + 50) / 100 * 100)
-  mine = stretched(story[..150] + story[200..], 959).map(length => (length + 50) / 100 * 100)
+  mine = scaled(story[..150] + story[200..], 959).map(length => (length + 50) / 100 * 100)
   comparison = compared([theirs], [mine])
   expect class_outline(comparison.theirs) == "150m 50u 200m"
 }

@@ -120,7 +120,7 @@ fn is_at_an_edge(cut: Cut, shots: Span) -> Bool {
 // What comes before an episode's story is a recap, wherever the other edition has it.
 fn opens_episode(cut: Cut, shots: Span) -> Bool {
   first = cut.edition.shot_at(cut.edition.episode_of(shots.from).start)
-  cut.classes[first..shots.from].count(class => class is not :repeated(_)) <= rhythm.most_in_stretch
+  cut.classes[first..shots.from].count(class => class is not :repeated(_)) <= rhythm.most_in_pocket
 }
 
 // Glimpses that outweigh the shots that they jump seem to be in place, and those shots to have

@@ -55,21 +55,22 @@ pub fn mark(edit comparison: Comparison, theirs: Rhythm, mine: Rhythm) -> List<R
   runs
 }
 
-// Pairs the divided shots beside each run that only show as a stretch once all else is classed.
+// Pairs the divided shots beside each run that only show as the same footage once all else is
+// classed.
 pub fn mark_leftovers(edit comparison: Comparison, runs: [Run]) {
   (here, there) = (Rhythm.unweighed(comparison.mine), Rhythm.unweighed(comparison.theirs))
   for run in runs {
     for direction in [-1, 1] {
       pocket = pocket_beside(comparison, run, direction, pocket_reach)
-      if pair_stretch(edit comparison, here, there, pocket, run.stretch) { continue }
+      if pair_as_a_whole(edit comparison, here, there, pocket, run.speed) { continue }
 
-      // A repeat ends a stretch, even if there's more of the pocket beyond it.
+      // The divided shots may end at a repeat, with more of the pocket beyond it.
       nearest = run.area().beside(
         direction,
         here.count_beside(run.area().here, direction),
         there.count_beside(run.area().there, direction),
       )
-      pair_stretch(edit comparison, here, there, nearest, run.stretch)
+      pair_as_a_whole(edit comparison, here, there, nearest, run.speed)
     }
   }
 }
@@ -142,8 +143,8 @@ fn pair_next(
 ) -> Int? {
   nearest = run.area().beside(direction, 1, 1)
   count = max(
-    comparison.mine.stretch_at(nearest.here.from).size(),
-    comparison.theirs.stretch_at(nearest.there.from).size(),
+    comparison.mine.classed_with(nearest.here.from).size(),
+    comparison.theirs.classed_with(nearest.there.from).size(),
   )
   next = run.area().beside(direction, count, count)
   for here in next.here.from..next.here.to {
@@ -165,7 +166,7 @@ fn can_pair(comparison: Comparison, run: Run, step: Int, fit: Fit, takes_repeats
   if not is_free { return false }
   my_length = F64(comparison.mine.edition.shot_length(here))
   their_length = F64(comparison.theirs.edition.shot_length(there))
-  rhythm.fits(my_length, their_length, run.stretch, fit: fit)
+  rhythm.fits(my_length, their_length, run.speed, fit: fit)
 }
 
 fn pocket_beside(comparison: Comparison, run: Run, direction: Int, reach: Int) -> Area {
@@ -200,10 +201,10 @@ fn open_from(classes: [Class], from: Int, reach: Int) -> Span {
 // If a cliffhanger leads into the run, the ending that it recalls may play at another speed.
 fn fill_before(edit comparison: Comparison, here: Rhythm, there: Rhythm, run: Run) -> Run? {
   found = fill(edit comparison, here, there, run, -1)
-  change = repeats.stretches_at_end(comparison.theirs, run.there - 1, 1)[0]
-    / repeats.stretches_at_end(comparison.mine, run.here - 1, 1)[0]
-  if found is not none or change == 1.0 or not scan.is_slight(run.stretch * change) { return found }
-  fill(edit comparison, here, there, Run { ..run, stretch: run.stretch * change }, -1)
+  change = repeats.speeds_at_end(comparison.theirs, run.there - 1, 1)[0]
+    / repeats.speeds_at_end(comparison.mine, run.here - 1, 1)[0]
+  if found is not none or change == 1.0 or not scan.is_slight(run.speed * change) { return found }
+  fill(edit comparison, here, there, Run { ..run, speed: run.speed * change }, -1)
 }
 
 // A pocket beside a known run is a small place to search, so a shot or two can be evidence enough.
@@ -216,13 +217,13 @@ fn fill(
   direction: Int,
 ) -> Run? {
   pocket = pocket_beside(comparison, known, direction, pocket_reach)
-  if pair_stretch(edit comparison, here, there, pocket, known.stretch) { return none }
+  if pair_as_a_whole(edit comparison, here, there, pocket, known.speed) { return none }
 
-  found = rhythm.search(here, there, pocket, known.stretch)
+  found = rhythm.search(here, there, pocket, known.speed)
   needed = rhythm.evidence_needed(found.tries, margin: pocket_margin)
   convincing = found.runs.filter(it => it.evidence >= needed).max_by(it => it.evidence)
   even =
-    even_scene(here, there, pocket_beside(comparison, known, direction, even_reach), known.stretch)
+    even_scene(here, there, pocket_beside(comparison, known, direction, even_reach), known.speed)
   run = try [convincing, even].filter_map(it => it).max_by(it => it.count)
   pair_run(edit comparison, run)
 
@@ -232,12 +233,12 @@ fn fill(
 
 // An even scene has nothing to be known by but its place. If it would fit at several points, the
 // best is as far into the pocket in both editions.
-fn even_scene(here: Rhythm, there: Rhythm, pocket: Area, stretch: F64) -> Run? {
+fn even_scene(here: Rhythm, there: Rhythm, pocket: Area, speed: F64) -> Run? {
   if not here.has_even(pocket.here) and not there.has_even(pocket.there) { return none }
-  rhythm.search(here, there, pocket, stretch).runs
+  rhythm.search(here, there, pocket, speed).runs
     .filter(run => run.is_even_scene(here, there, pocket) and is_in_place(here, there, pocket, run))
     .max_by(run => {
-      is_level = pocket.around(run.area()).any(side => side.fits(here, there, run.stretch, :rough))
+      is_level = pocket.around(run.area()).any(side => side.fits(here, there, run.speed, :rough))
       (run.count, is_level)
     })
 }
@@ -251,22 +252,22 @@ fn is_in_place(here: Rhythm, there: Rhythm, pocket: Area, run: Run) -> Bool {
 }
 
 // Pairs a pocket's shots as a whole, if they're the same footage with other cuts.
-fn pair_stretch(
+fn pair_as_a_whole(
   edit comparison: Comparison,
   here: Rhythm,
   there: Rhythm,
   pocket: Area,
-  stretch: F64,
+  speed: F64,
 ) -> ignorable Bool {
   // A recap or the titles may come beside the footage, in either edition.
   footage = Area { here: here.trimmed(pocket.here), there: there.trimmed(pocket.there) }
   most_shots = if is_enclosed(comparison, pocket) {
-    rhythm.most_in_stretch
+    rhythm.most_in_pocket
   } else {
     rhythm.most_pieces
   }
 
-  rhythm.same_footage(here, there, footage, stretch, most_shots: most_shots) is not none
+  rhythm.same_footage(here, there, footage, speed, most_shots: most_shots) is not none
     and comparison.pair(footage.there, footage.here)
 }
 

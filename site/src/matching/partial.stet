@@ -11,21 +11,21 @@ pub data Overlap { here: Period, there: Period }
 
 pub fn Overlap.flipped(self) -> Overlap { Overlap { here: @there, there: @here } }
 
-// How much longer it is there than it would be if it lasted `stretch` times as long.
-pub fn Overlap.excess(self, stretch: F64) -> F64 {
-  F64(@there.length()) - F64(@here.length()) * stretch
+// How much longer it is there than it would be if it only played `speed` times as fast here.
+pub fn Overlap.excess(self, speed: F64) -> F64 {
+  F64(@there.length()) - F64(@here.length()) * speed
 }
 
-pub fn Overlap.agrees(self, stretch: F64) -> Bool { @excess(stretch).abs() <= F64(slack) }
+pub fn Overlap.agrees(self, speed: F64) -> Bool { @excess(speed).abs() <= F64(slack) }
 
 // Cuts the longer down to the shorter, and keeps its start if `direction` is 1, or its end if
 // it's -1.
-pub fn Overlap.shared(self, stretch: F64, direction: Int) -> Overlap {
-  if @agrees(stretch) { return self }
-  if @excess(stretch) > 0.0 {
-    Overlap { ..self, there: cut_down(@there, F64(@here.length()) * stretch, direction) }
+pub fn Overlap.shared(self, speed: F64, direction: Int) -> Overlap {
+  if @agrees(speed) { return self }
+  if @excess(speed) > 0.0 {
+    Overlap { ..self, there: cut_down(@there, F64(@here.length()) * speed, direction) }
   } else {
-    Overlap { ..self, here: cut_down(@here, F64(@there.length()) / stretch, direction) }
+    Overlap { ..self, here: cut_down(@here, F64(@there.length()) / speed, direction) }
   }
 }
 

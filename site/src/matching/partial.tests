@@ -14,7 +14,7 @@ import ../shot_list
 import ../tally
 import ../tests/helpers/editions { analyzed, analyzed_series, edition_of, editions_of }
 import ../tests/helpers/footage { shoot }
-import ../tests/helpers/lists { list_of, stretched, to_tenths }
+import ../tests/helpers/lists { list_of, scaled, to_tenths }
 import ./matcher
 
 // A shot shows some time from the story. Only the recut has repeats.
@@ -81,7 +81,7 @@ fn draw(edit rng: Rng) -> Recut {
 fn analyzed_recut(edit rng: Rng, recut: Recut, side: Side, seed: Int) -> Analysis {
   whole = edition_of([recut.story.map(it => it.length())])
   partial = shot_list.read(list_of(recut.episodes.map(shots => {
-    lengths = stretched(shots.map(it => it.story.length()), rng.between(940, 1000))
+    lengths = scaled(shots.map(it => it.story.length()), rng.between(940, 1000))
     if seed % 2 == 1 { to_tenths(lengths, :cuts) } else { lengths }
   })))
 
@@ -100,7 +100,7 @@ fn is_misled(analysis: Analysis, recut: Recut, side: Side) -> Bool {
 }
 
 // Names the moments with a wrong answer, of the middle of each of the recut's shots and of each
-// stretch that it lacks.
+// gap.
 fn wrong_with_partial_shots(seed: Int) -> List<Text>? {
   var rng = random.new(seed), wrong = List<Text>(), seen = 0
   (recut, side) = (draw(edit rng), Side.all[seed / 2 % 2])
@@ -171,7 +171,7 @@ fn changed(changes: [Change]) -> List<List<Int>> {
 }
 
 fn analyzed_after(theirs: [Change], mine: [Change]) -> Analysis {
-  sped_up = changed(mine).map(shots => stretched(shots, 960).map(length => max(1, length)))
+  sped_up = changed(mine).map(shots => scaled(shots, 960).map(length => max(1, length)))
   analyzed(changed(theirs), sped_up)
 }
 

@@ -4,15 +4,15 @@
 import ../comparison { Comparison, Side, Twin }
 import ../edition { Period, Span }
 import ./partial { Draft, Overlap }
-import ./rhythm { Area, most_in_stretch, most_pieces }
+import ./rhythm { Area, most_in_pocket, most_pieces }
 
 // So many matches are enough to give the speed of the footage beside a pocket.
 const most_measured = 24
 
-// Footage lasts `stretch` times as long in their edition, in this episode of yours and of theirs.
-data Pace { episodes: (Int, Int), stretch: F64 }
+// Your edition plays `speed` times as fast as theirs, in this episode of yours and of theirs.
+data LocalSpeed { episodes: (Int, Int), speed: F64 }
 
-pub type Pocket { area: Area, before: Pace, after: Pace }
+pub type Pocket { area: Area, before: LocalSpeed, after: LocalSpeed }
 
 // The pockets that have shots in both editions.
 pub fn all_in(comparison: Comparison) -> List<Pocket> {
@@ -27,8 +27,8 @@ pub fn all_in(comparison: Comparison) -> List<Pocket> {
 
     pockets.push(Pocket {
       area,
-      before: pace_near(comparison, matches, place - 1, -1),
-      after: pace_near(comparison, matches, place, 1),
+      before: speed_near(comparison, matches, place - 1, -1),
+      after: speed_near(comparison, matches, place, 1),
     })
   }
 
@@ -53,7 +53,7 @@ fn overlap_of(comparison: Comparison, area: Area) -> Overlap {
 
 // Each episode may have its own speed, so this measures only the matches that are in the same ones.
 // If those run out in this direction, it goes on in the other.
-fn pace_near(comparison: Comparison, matches: [Twin], place: Int, direction: Int) -> Pace {
+fn speed_near(comparison: Comparison, matches: [Twin], place: Int, direction: Int) -> LocalSpeed {
   episodes = episodes_of(comparison, area_of(matches[place]))
   var measured = [overlap_of(comparison, area_of(matches[place]))].list()
   for step in [direction, -direction] {
@@ -66,15 +66,15 @@ fn pace_near(comparison: Comparison, matches: [Twin], place: Int, direction: Int
   }
 
   (here, there) = (measured.sum(it => it.here.length()), measured.sum(it => it.there.length()))
-  Pace { episodes, stretch: F64(there) / F64(here) }
+  LocalSpeed { episodes, speed: F64(there) / F64(here) }
 }
 
 // The speed for shots that are taken from the pocket's start if `direction` is 1, or from its end
 // if it's -1. That's the nearer match's, unless they're in the other's episodes instead.
-fn Pocket.stretch_for(self, draft: Draft, shots: Area, direction: Int) -> F64 {
+fn Pocket.speed_for(self, draft: Draft, shots: Area, direction: Int) -> F64 {
   (near, far) = if direction > 0 { (@before, @after) } else { (@after, @before) }
   episodes = episodes_of(draft.whole, shots)
-  if episodes == far.episodes and episodes != near.episodes { far.stretch } else { near.stretch }
+  if episodes == far.episodes and episodes != near.episodes { far.speed } else { near.speed }
 }
 
 // Drops the shots at its ends that are no longer free.
@@ -89,11 +89,11 @@ pub fn Pocket.trimmed(self, draft: Draft) -> Pocket {
 data Pairing { overlap: Overlap, shorter: Side? }
 
 fn Pocket.pairing(self, draft: Draft, shots: Area, direction: Int) -> Pairing {
-  (whole, stretch) = (overlap_of(draft.whole, shots), @stretch_for(draft, shots, direction))
-  shorter = if whole.excess(stretch) > 0.0 { Side.mine } else { Side.theirs }
+  (whole, speed) = (overlap_of(draft.whole, shots), @speed_for(draft, shots, direction))
+  shorter = if whole.excess(speed) > 0.0 { Side.mine } else { Side.theirs }
   Pairing {
-    overlap: whole.shared(stretch, direction),
-    shorter: if whole.agrees(stretch) { none } else { shorter },
+    overlap: whole.shared(speed, direction),
+    shorter: if whole.agrees(speed) { none } else { shorter },
   }
 }
 
@@ -105,7 +105,7 @@ pub fn Pocket.split(self, edit draft: Draft) -> List<Overlap> {
   if episodes_of(draft.whole, ends[0]) == episodes_of(draft.whole, ends[1]) { return [] }
 
   (first, last) = (overlap_of(draft.whole, ends[0]), overlap_of(draft.whole, ends[1]))
-  (early, late) = (@stretch_for(draft, ends[0], 1), @stretch_for(draft, ends[1], -1))
+  (early, late) = (@speed_for(draft, ends[0], 1), @speed_for(draft, ends[1], -1))
   halves = if @area.there.size() == 1 {
     shared_out(first, early, last, late)
   } else {
@@ -122,14 +122,9 @@ pub fn Pocket.split(self, edit draft: Draft) -> List<Overlap> {
 }
 
 // Divides the shot that both overlaps have `there` between them, if they add up to it.
-fn shared_out(
-  first: Overlap,
-  first_stretch: F64,
-  last: Overlap,
-  last_stretch: F64,
-) -> List<Overlap> {
+fn shared_out(first: Overlap, first_speed: F64, last: Overlap, last_speed: F64) -> List<Overlap> {
   shot = first.there
-  (head, tail) = (F64(first.here.length()) * first_stretch, F64(last.here.length()) * last_stretch)
+  (head, tail) = (F64(first.here.length()) * first_speed, F64(last.here.length()) * last_speed)
   if shot.length() < 2 or not rhythm.fits(head + tail, F64(shot.length()), 1.0) { return [] }
   cut = shot.start
     + (F64(shot.length()) * head / (head + tail)).round().to_int_clamped(1, shot.length() - 1)
@@ -140,7 +135,7 @@ fn shared_out(
 }
 
 pub fn Pocket.overlaps(self, draft: Draft) -> List<Overlap> {
-  if min(@area.here.size(), @area.there.size()) > most_in_stretch { return [] }
+  if min(@area.here.size(), @area.there.size()) > most_in_pocket { return [] }
   @shortened(draft, @area) else @edges(draft) else []
 }
 
@@ -175,7 +170,7 @@ fn Pocket.edges(self, draft: Draft) -> List<Overlap>? {
   if @shortened(draft, rest) is some(overlaps) { return found + overlaps }
   side = if rest.here.size() < rest.there.size() { Side.mine } else { Side.theirs }
   (few, more) = (count_on(side, rest), count_on(side.other(), rest))
-  if count_on(side, @area) > most_in_stretch or few == more { return none }
+  if count_on(side, @area) > most_in_pocket or few == more { return none }
   if few == 0 { return found }
 
   first = @edge(draft, rest.end(1, 1, 1), side, 1)
@@ -197,7 +192,7 @@ fn Pocket.agreeing(self, draft: Draft, rest: Area, direction: Int) -> Area? {
     for (here_count, there_count) in [(pieces, 1), (1, pieces)] {
       if here_count > rest.here.size() or there_count > rest.there.size() { continue }
       shots = rest.end(direction, here_count, there_count)
-      if shots.fits(draft.mine, draft.theirs, @stretch_for(draft, shots, direction), :rough) {
+      if shots.fits(draft.mine, draft.theirs, @speed_for(draft, shots, direction), :rough) {
         return shots
       }
     }

@@ -91,7 +91,7 @@ fn candidates(edition: Edition, shots: Rhythm, found: [Clip]) -> List<Candidate>
 fn with_ragged_start(edition: Edition, shots: Rhythm, clip: Clip) -> Area {
   var area = clip.area
   while not edition.starts_episode(area.here.from)
-      and area.beside(-1, 1, 1).fits(shots, shots, clip.stretch, :rough) {
+      and area.beside(-1, 1, 1).fits(shots, shots, clip.speed, :rough) {
     area = area.joined(area.beside(-1, 1, 1))
   }
 
@@ -107,16 +107,16 @@ fn lead_of(edition: Edition, shots: Rhythm, fresh: Rhythm, story: Rhythm, clip: 
   previous = edition.shots_in(edition.episode_of(clip.area.there.middle()))
   is_doubtful = lead.to < clip.area.here.from
     or story.count_in(lead) == 0
-    or ends_with_recaps(fresh, shots, Area { here: lead, there: previous }, clip.stretch)
+    or ends_with_recaps(fresh, shots, Area { here: lead, there: previous }, clip.speed)
   if is_doubtful { :maybe_recaps } else { :some_story }
 }
 
 // Whether the last shots `here` are clips from `there`. One of two shots is too short to be marked
 // as a recap, but several in a row are unlikely to be chance.
-fn ends_with_recaps(fresh: Rhythm, shots: Rhythm, area: Area, stretch: F64) -> Bool {
+fn ends_with_recaps(fresh: Rhythm, shots: Rhythm, area: Area, speed: F64) -> Bool {
   var rest = area.here, evidence = 0.0
-  last_few = Span { ..rest, from: max(rest.from, rest.to - rhythm.most_in_stretch) }
-  runs = rhythm.search(fresh, shots, Area { ..area, here: last_few }, stretch).runs
+  last_few = Span { ..rest, from: max(rest.from, rest.to - rhythm.most_in_pocket) }
+  runs = rhythm.search(fresh, shots, Area { ..area, here: last_few }, speed).runs
   loop {
     run = runs
         .filter(it => it.count >= 2 and it.area().here.to == rest.to)
@@ -171,7 +171,7 @@ fn needs_of(edition: Edition, one: Candidate, other: Candidate) -> List<Need> {
 // Two clips that are side by side in both showings are one scene, which one of them has trimmed.
 fn are_from_different_places(a: Area, b: Area) -> Bool {
   (first, second) = if a.there.from < b.there.from { (a, b) } else { (b, a) }
-  (second.here.from - first.here.to).abs() > rhythm.most_in_stretch
+  (second.here.from - first.here.to).abs() > rhythm.most_in_pocket
 }
 
 // A clip may take in one shot too many by chance, or stop short at a divided shot, so the two
@@ -179,9 +179,9 @@ fn are_from_different_places(a: Area, b: Area) -> Bool {
 fn do_touch(shots: Rhythm, first: Clip, second: Clip) -> Bool {
   if second.area.there.from < first.area.there.from { return do_touch(shots, second, first) }
   between = second.area.there.from - first.area.there.to
-  if between <= 1 or between > rhythm.most_in_stretch { return -2 <= between <= 1 }
-  before_second = clips.fringes(shots, shots, second.area, second.stretch, -1)
-  clips.fringes(shots, shots, first.area, first.stretch, 1)
+  if between <= 1 or between > rhythm.most_in_pocket { return -2 <= between <= 1 }
+  before_second = clips.fringes(shots, shots, second.area, second.speed, -1)
+  clips.fringes(shots, shots, first.area, first.speed, 1)
     .any(after => before_second.any(before => after.there.to == before.there.from))
 }
 

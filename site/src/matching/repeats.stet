@@ -19,8 +19,8 @@ const most_ending_shots = 16
 // A short recap is looked for in every episode, so each search has to be well clear of chance.
 const short_recap_margin = 7.0
 
-// Chance seldom accounts for all of an unmatched stretch, so a clip that does needs less. Three
-// shots that are timed to a tenth wouldn't be enough otherwise.
+// Chance seldom accounts for all of the unmatched shots in a row, so a clip that does needs less.
+// Three shots that are timed to a tenth wouldn't be enough otherwise.
 const whole_recap_margin = 4.0
 
 // So many shots are enough to give a repeat's speed.
@@ -84,7 +84,7 @@ fn mark_cliffhangers(edit comparison: Comparison, side: Side, all: Rhythm) {
 
     // The story itself is at stake here, so a likeness that's well into it is taken for chance.
     earlier = shots.count_in(Span { ..area.here, to: clip.area.here.from })
-    if earlier <= rhythm.most_in_stretch { found.push(clip) }
+    if earlier <= rhythm.most_in_pocket { found.push(clip) }
   }
 
   if not found.is_empty() { mark_all(edit comparison, side, all, found) }
@@ -146,11 +146,11 @@ fn leftovers_of(cut: Cut, all: Rhythm) -> List<Area> {
     for direction in [-1, 1] {
       if not leftovers.has(shot + direction) { continue }
       end = Area { here: twin.here, there: twin.there }
-      for stretch in stretches_at_end(cut, shot, direction) {
-        rest = clips.fringes(leftovers, originals, end, stretch, direction)
+      for speed in speeds_at_end(cut, shot, direction) {
+        rest = clips.fringes(leftovers, originals, end, speed, direction)
             .first_where(it => ends_clip(cut, leftovers, originals, it, direction))
           else continue
-        if not rest.fits(leftovers, originals, stretch, :rough) { continue }
+        if not rest.fits(leftovers, originals, speed, :rough) { continue }
         found.push(rest)
         break
       }
@@ -163,9 +163,9 @@ fn leftovers_of(cut: Cut, all: Rhythm) -> List<Area> {
   found.sorted_by(area => (starts.has(area.there.from), -min(area.here.size(), area.there.size())))
 }
 
-// How many times as long a repeat's original lasts, over the shots that lead up to this end of it.
-// If rounding could explain the difference, 1 is likelier, and comes first.
-pub fn stretches_at_end(cut: Cut, shot: Int, direction: Int) -> List<F64> {
+// How many times as fast as its original a repeat plays, over the shots that lead up to this end of
+// it. If rounding could explain the difference, 1 is likelier, and comes first.
+pub fn speeds_at_end(cut: Cut, shot: Int, direction: Int) -> List<F64> {
   some(:repeated(end)) = cut.classes.get(shot) else return [1.0]
   var area = Area { here: end.here, there: end.there }
   while area.size() < most_measured_shots {

@@ -18,12 +18,12 @@ pub table Fit | within: Int | penalty: F64 {
 // What a shot loses instead, if its error just makes up for an earlier one's.
 const made_up_penalty = 0.7
 
-// The most pieces that a list may divide a shot into, unless it's in a stretch that's enclosed.
+// The most pieces that a list may divide a shot into, unless it's in a pocket that's enclosed.
 pub const most_pieces = 3
 
-// The most shots that each list may have in a stretch that's known only by how long it lasts, and
+// The most shots that each list may have in a pocket that's known only by how long it lasts, and
 // by what's on both sides of it.
-pub const most_in_stretch = 8
+pub const most_in_pocket = 8
 
 // No single length counts for more than this, however rare it is.
 const most_bits = 9.0
@@ -125,11 +125,11 @@ fn Rhythm.is_most_of_a_scene(self, shots: Span, bounds: Span) -> Bool {
   @has_even(shots) and 4 * shots.size() >= 3 * (to - from)
 }
 
-// How many shots in a row beside these are in the search, counting no further than a stretch could
+// How many shots in a row beside these are in the search, counting no further than a pocket could
 // go.
 pub fn Rhythm.count_beside(self, shots: Span, direction: Int) -> Int {
   var count = 0
-  while count <= most_in_stretch and @has_all(beside(shots, direction, count + 1)) { count += 1 }
+  while count <= most_in_pocket and @has_all(beside(shots, direction, count + 1)) { count += 1 }
   count
 }
 
@@ -138,8 +138,8 @@ pub fn Rhythm.leave_out(edit self, shots: Span) { @lengths[shots.from..shots.to]
 pub fn Rhythm.total(self, shots: Span) -> F64 { @lengths[shots.from..shots.to].sum() }
 
 // `count` shots that have the same rhythm, starting at `here` in one list and `there` in another.
-// Each lasts `stretch` times as long there.
-pub data Run { here: Int, there: Int, count: Int, stretch: F64, evidence: F64 }
+// They play `speed` times as fast here, so each lasts that many times as long there.
+pub data Run { here: Int, there: Int, count: Int, speed: F64, evidence: F64 }
 
 pub fn Run.area(self) -> Area {
   Area {
@@ -210,8 +210,8 @@ pub fn Area.between(self, other: Area) -> Area {
   }
 }
 
-pub fn fits(here: F64, there: F64, stretch: F64, fit: Fit = :rough) -> Bool {
-  here > 0.0 and there > 0.0 and (there - here * stretch).abs() <= F64(fit.within)
+pub fn fits(here: F64, there: F64, speed: F64, fit: Fit = :rough) -> Bool {
+  here > 0.0 and there > 0.0 and (there - here * speed).abs() <= F64(fit.within)
 }
 
 // Two lengths that differ by `error` are known to fit. This says how well.
@@ -225,21 +225,21 @@ fn fit_of(error: F64) -> Fit {
 pub fn evidence_needed(tries: Int, margin: F64 = 5.0) -> F64 { F64(max(tries, 1)).log2() + margin }
 
 // The longest run in the area that these two shots lead to. It's empty if they don't fit.
-pub fn follow(here: Rhythm, there: Rhythm, area: Area, shots: (Int, Int), stretch: F64) -> Run {
+pub fn follow(here: Rhythm, there: Rhythm, area: Area, shots: (Int, Int), speed: F64) -> Run {
   (i, j) = shots
   var count = 0, back = 0
   while i + count < area.here.to and j + count < area.there.to {
-    if not fits(here.lengths[i + count], there.lengths[j + count], stretch) { break }
+    if not fits(here.lengths[i + count], there.lengths[j + count], speed) { break }
     count += 1
   }
 
   while count > 0 and i - back > area.here.from and j - back > area.there.from {
-    if not fits(here.lengths[i - back - 1], there.lengths[j - back - 1], stretch) { break }
+    if not fits(here.lengths[i - back - 1], there.lengths[j - back - 1], speed) { break }
     back += 1
   }
 
   // Within two shots of either end, a rough fit is as likely as not to be chance.
-  whole = Run { here: i - back, there: j - back, count: back + count, stretch, evidence: 0.0 }
+  whole = Run { here: i - back, there: j - back, count: back + count, speed, evidence: 0.0 }
   var from = if whole.is_rough(here, there, 1) { 1 } else { 0 }
   var to = if whole.is_rough(here, there, whole.count - 2) { whole.count - 1 } else { whole.count }
   while whole.is_rough(here, there, from) { from += 1 }
@@ -259,7 +259,7 @@ pub fn Run.fit(self, here: Rhythm, there: Rhythm, step: Int) -> Fit {
 
 // How much longer one of the run's shots is there than it should be.
 fn Run.error(self, here: Rhythm, there: Rhythm, step: Int) -> F64 {
-  there.lengths[@there + step] - here.lengths[@here + step] * @stretch
+  there.lengths[@there + step] - here.lengths[@here + step] * @speed
 }
 
 // Whether the lists are timed so coarsely that a poor fit is nothing unusual.
@@ -269,7 +269,7 @@ pub fn Run.is_coarse(self, here: Rhythm, there: Rhythm) -> Bool {
 
 // The speed that the run's shots show. In lists that are finely timed, a shot that fits only
 // roughly was probably shortened, so it has no say.
-pub fn Run.measured_stretch(self, here: Rhythm, there: Rhythm) -> F64 {
+pub fn Run.measured_speed(self, here: Rhythm, there: Rhythm) -> F64 {
   is_coarse = @is_coarse(here, there)
   var near = 0.0, far = 0.0
   for step in 0..@count {
@@ -341,43 +341,43 @@ pub fn Run.without_even_ends(self, here: Rhythm, there: Rhythm) -> Run {
 // Every run in a small area, and how many pairs of shots were tried to find them.
 pub data Search { runs: List<Run> = [], tries: Int = 0 }
 
-pub fn search(here: Rhythm, there: Rhythm, area: Area, stretch: F64) -> Search {
+pub fn search(here: Rhythm, there: Rhythm, area: Area, speed: F64) -> Search {
   var found = Search {}
   for i in area.here.from..area.here.to {
     if here.lengths[i] == 0.0 { continue }
     for j in area.there.from..area.there.to {
       if there.lengths[j] > 0.0 { found.tries += 1 }
-      if not fits(here.lengths[i], there.lengths[j], stretch) { continue }
+      if not fits(here.lengths[i], there.lengths[j], speed) { continue }
 
       // A run is followed only from its first shots, so that each is followed once.
       is_inside = i > area.here.from and j > area.there.from
-      if is_inside and fits(here.lengths[i - 1], there.lengths[j - 1], stretch) { continue }
-      found.runs.push(follow(here, there, area, (i, j), stretch))
+      if is_inside and fits(here.lengths[i - 1], there.lengths[j - 1], speed) { continue }
+      found.runs.push(follow(here, there, area, (i, j), speed))
     }
   }
 
   found
 }
 
-// The rule for a stretch that's cut differently in the two lists: it's the same footage if it has
+// The rule for footage that's cut differently in the two lists: it's the same footage if it has
 // few shots in each, and lasts as long in both. Returns the shots that do.
 //
 // A piece of a divided shot can nearly fit another by chance, and be taken for part of the run
-// beside it. That leaves the rest a little out, so the stretch is also tried with such pairs put
+// beside it. That leaves the rest a little out, so it's also tried with such pairs put
 // back.
 pub fn same_footage(
   here: Rhythm,
   there: Rhythm,
   area: Area,
-  stretch: F64,
-  most_shots: Int = most_in_stretch,
+  speed: F64,
+  most_shots: Int = most_in_pocket,
 ) -> Area? {
   if area.here.size() <= 0 or area.there.size() <= 0 { return none }
   var wider = area
   for direction in [-1, 1] {
     while wider.size() < most_shots {
       next = wider.beside(direction, 1, 1)
-      if not next.fits(here, there, stretch, :rough) or next.fits(here, there, stretch, :close) {
+      if not next.fits(here, there, speed, :rough) or next.fits(here, there, speed, :close) {
         break
       }
 
@@ -385,12 +385,12 @@ pub fn same_footage(
     }
   }
 
-  [area, wider].first_where(it => it.size() <= most_shots and it.fits(here, there, stretch, :rough))
+  [area, wider].first_where(it => it.size() <= most_shots and it.fits(here, there, speed, :rough))
 }
 
 // Whether the area's shots are all in the search, and last as long in both lists.
-pub fn Area.fits(self, here: Rhythm, there: Rhythm, stretch: F64, fit: Fit) -> Bool {
+pub fn Area.fits(self, here: Rhythm, there: Rhythm, speed: F64, fit: Fit) -> Bool {
   here.has_all(@here)
     and there.has_all(@there)
-    and fits(here.total(@here), there.total(@there), stretch, fit: fit)
+    and fits(here.total(@here), there.total(@there), speed, fit: fit)
 }

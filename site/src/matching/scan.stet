@@ -29,7 +29,7 @@ const least_gain = 8.0
 const most_measurements = 6
 
 // A measured speed is never exact, so it may come out a little over the most that's allowed.
-const most_stretch = 1.002 + F64(most_speedup) / 100.0
+const top_speed = 1.002 + F64(most_speedup) / 100.0
 
 // A few shots are often like some others at some speed. So a repeat at another speed needs this
 // many in a row, and this many in all if it could be anywhere, however short the list is.
@@ -76,10 +76,10 @@ fn as_repeat(here: Rhythm, there: Rhythm, run: Run) -> Run? {
   ends = min(2, run.count / 4)
   middle = run.slice(ends, run.count - ends).area()
   (near, far) = (here.total(middle.here), there.total(middle.there))
-  if (far - near).abs() - (far - near * run.stretch).abs() <= F64(Fit.close.within) { return none }
+  if (far - near).abs() - (far - near * run.speed).abs() <= F64(Fit.close.within) { return none }
 
   // Half the change of speed leaves chance half the room.
-  share = (run.stretch.ln() / most_stretch.ln()).abs()
+  share = (run.speed.ln() / top_speed.ln()).abs()
   Run { ..run, evidence: run.evidence - cost_of_any_speed - max(share, 0.125).log2() }
 }
 
@@ -101,7 +101,7 @@ pub fn repeated_clips(take shots: Rhythm) -> List<Clip> {
     best = [same, other]
       .filter_map(run => run)
       .map(run => clips.around(shots, shots, everywhere, run, least_gain))
-      .filter(clip => clip.stretch == 1.0 or clip.area.size() >= fewest_anywhere)
+      .filter(clip => clip.speed == 1.0 or clip.area.size() >= fewest_anywhere)
     if best.max_by(it => it.evidence) is some(clip) and clip.evidence >= needed {
       shots.leave_out(clip.area.here)
       found.push(clip)
@@ -122,7 +122,7 @@ fn next_seed(i: Int, best: Run?) -> Int {
 // Most seeds with the right ratios are far too long or too short.
 fn is_about_as_long(shots: Rhythm, i: Int, j: Int) -> Bool {
   (a, b) = (shots.lengths[i], shots.lengths[j])
-  max(a, b) - F64(slack) <= most_stretch * min(a, b)
+  max(a, b) - F64(slack) <= top_speed * min(a, b)
 }
 
 // The two showings can't overlap, so the first has to end before the second begins.
@@ -143,34 +143,34 @@ fn repeat_at_any_speed(shots: Rhythm, i: Int, j: Int) -> Run? {
 // Many seeds fit at some speed, but few go on to a fourth shot, and this rules them out quickly.
 fn could_repeat(shots: Rhythm, i: Int, j: Int) -> Bool {
   here = shots.lengths.get(i + seed_size) else return false
-  stretch = (shots.lengths[j] + shots.lengths[j + 1] + shots.lengths[j + 2])
+  speed = (shots.lengths[j] + shots.lengths[j + 1] + shots.lengths[j + 2])
     / (shots.lengths[i] + shots.lengths[i + 1] + shots.lengths[i + 2])
-  rhythm.fits(here, shots.lengths[j + seed_size], stretch)
+  rhythm.fits(here, shots.lengths[j + seed_size], speed)
 }
 
-pub fn is_slight(stretch: F64) -> Bool { max(stretch, 1.0 / stretch) <= most_stretch }
+pub fn is_slight(speed: F64) -> Bool { max(speed, 1.0 / speed) <= top_speed }
 
 // Guesses the speed from the seed, and then measures it again over the run, until it settles.
 fn at_any_speed(here: Rhythm, there: Rhythm, area: Area, i: Int, j: Int) -> Run? {
-  var stretch = there.total(Span { from: j, to: j + seed_size })
+  var speed = there.total(Span { from: j, to: j + seed_size })
     / here.total(Span { from: i, to: i + seed_size })
-  if not seeds_fit(here, there, i, j, stretch) { return none }
+  if not seeds_fit(here, there, i, j, speed) { return none }
 
   var run: Run? = none
   for _ in 0..most_measurements {
-    if not is_slight(stretch) { return none }
-    next = rhythm.follow(here, there, area, (i, j), stretch)
+    if not is_slight(speed) { return none }
+    next = rhythm.follow(here, there, area, (i, j), speed)
     if next.count < seed_size { return none }
-    (run, stretch) = (next, next.measured_stretch(here, there))
-    if stretch == next.stretch { break }
+    (run, speed) = (next, next.measured_speed(here, there))
+    if speed == next.speed { break }
   }
 
   run
 }
 
-fn seeds_fit(here: Rhythm, there: Rhythm, i: Int, j: Int, stretch: F64) -> Bool {
+fn seeds_fit(here: Rhythm, there: Rhythm, i: Int, j: Int, speed: F64) -> Bool {
   for step in 0..seed_size {
-    if not rhythm.fits(here.lengths[i + step], there.lengths[j + step], stretch, fit: :loose) {
+    if not rhythm.fits(here.lengths[i + step], there.lengths[j + step], speed, fit: :loose) {
       return false
     }
   }

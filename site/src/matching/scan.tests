@@ -1,6 +1,6 @@
 import ../comparison { Comparison }
 import ../tests/helpers/editions { edition_of }
-import ../tests/helpers/lists { scene, stretched }
+import ../tests/helpers/lists { scaled, scene }
 
 fn rhythm_of(lengths: List<Int>) -> Rhythm {
   edition = edition_of([lengths])
@@ -14,12 +14,12 @@ fn places(runs: [Run]) -> List<(Int, Int, Int)> {
 test "shared runs are found at any slight change of speed" {
   thousandths = each(900, 959, 1000, 1110)
   there = rhythm_of(scene(1, 30) + scene(2, 20) + scene(3, 12))
-  here = rhythm_of(stretched(scene(3, 12) + scene(1, 30), thousandths))
+  here = rhythm_of(scaled(scene(3, 12) + scene(1, 30), thousandths))
   expect places(shared_runs(here, there)) == [(0, 50, 12), (12, 0, 30)]
 }
 
 test "a much faster run isn't the same footage" {
-  expect shared_runs(rhythm_of(stretched(scene(1, 40), 800)), rhythm_of(scene(1, 40))).is_empty()
+  expect shared_runs(rhythm_of(scaled(scene(1, 40), 800)), rhythm_of(scene(1, 40))).is_empty()
 }
 
 test "unrelated lists share nothing, however long they are" {

@@ -211,7 +211,7 @@ fn last_episode_with(analysis: Analysis, is_stray: [Bool], passage: Passage) -> 
   episode.number
 }
 
-// An unbroken stretch is translated in order, so no moment up to `end` is translated to after it.
+// Unbroken shots are translated in order, so no moment up to `end` is translated to after it.
 proof fn keeps_order(comparison: Comparison, shots: Span, shot: Int, end: Int) {
   spec near = comparison.theirs
   spec far = comparison.mine
@@ -245,7 +245,7 @@ fn span_in_mine(analysis: Analysis, episode: [Passage]) -> Text {
   analysis.when(:mine, Span { from: mine.shot_at(first), to: mine.shot_at(last) + 1 })
 }
 
-// An episode can end inside a stretch that's matched as a whole, so the guide goes by moments just
+// An episode can end inside shots that are matched as a whole, so the guide goes by moments just
 // inside a passage's ends.
 fn first_moment(edition: Edition, shots: Span) -> Int {
   edition.cuts[shots.from] + min(slack, edition.shot_length(shots.from) / 2)

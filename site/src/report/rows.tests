@@ -3,7 +3,7 @@ import random
 import ../shot_list
 import ../tests/helpers/footage { Listing, shoot }
 
-// What comes between two stretches of the story that stay in place.
+// What comes between two scenes that stay in place.
 type Edit = cut | moved | moved_with_a_cut
 
 // The story's scenes are numbered from 0, and the near edition has them all in order. The far one

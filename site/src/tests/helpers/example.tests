@@ -5,7 +5,7 @@
 //     mine    Ep 1: Ferry, Market     Ep 2: a recap of Market, Letter, Wedding     Ep 3: Goat, Storm, Dream
 import ../../analysis { Analysis }
 import ../../shot_list
-import ./lists { scene, stretched }
+import ./lists { scaled, scene }
 import ./outlines { passage_outline }
 
 // Twelve shots that add up to a minute.
@@ -18,7 +18,7 @@ fn minute(number: Int) -> List<Int> {
 fn episode(number: Int, scenes: [(Str, Int)], thousandths: Int) -> Text {
   var text = "Episode {number}\n"
   for (name, footage) in scenes {
-    lengths = stretched(minute(footage), thousandths).map(it => (F64(it) / 1000.0).to_fixed(3))
+    lengths = scaled(minute(footage), thousandths).map(it => (F64(it) / 1000.0).to_fixed(3))
     text.add("# {name}\n{lengths.join(" ")}\n")
   }
 

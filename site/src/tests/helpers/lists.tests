@@ -8,7 +8,7 @@ pub fn scene(number: Int, shots: Int) -> List<Int> {
 }
 
 // The same shots, played so that they last this many thousandths as long.
-pub fn stretched(lengths: [Int], thousandths: Int) -> List<Int> {
+pub fn scaled(lengths: [Int], thousandths: Int) -> List<Int> {
   lengths.map(length => length * thousandths / 1000)
 }
 
@@ -35,17 +35,17 @@ pub fn numbered(plan: Str) -> Text {
 
     (range, factor) = word.cut_text("×")
     if range.strip_prefix("[") is some(count) and factor?.strip_suffix("]") is some(seconds) {
-      return List.filled(scaled(count, 1), scaled(seconds, 1000))
+      return List.filled(read_scaled(count, 1), read_scaled(seconds, 1000))
     }
 
     (first, last) = range.cut('-')
     shots = if range.cut('=').1 is some(seconds) {
-      [scaled(seconds, 1000)].list()
+      [read_scaled(seconds, 1000)].list()
     } else {
-      lengths[scaled(first, 1) - 1..scaled(last else first, 1)].list()
+      lengths[read_scaled(first, 1) - 1..read_scaled(last else first, 1)].list()
     }
 
-    stretched(shots, scaled(factor else "1", 1000))
+    scaled(shots, read_scaled(factor else "1", 1000))
   })))
 }
 
@@ -57,7 +57,7 @@ pub fn numbered_lengths(count: Int) -> List<Int> {
   })
 }
 
-fn scaled(number: Str, scale: Int) -> Int {
+fn read_scaled(number: Str, scale: Int) -> Int {
   (F64(scale) * (number.to_float() else panic("it's a number"))).round().to_int()
     else panic("it's finite")
 }

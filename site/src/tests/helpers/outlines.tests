@@ -45,7 +45,7 @@ pub fn partial_outline(other: Str, plan: Str) -> Text {
   var found = List<Text>()
   for piece, class in cut.classes {
     if whole.cut(side).classes[cut.listed_shot(piece)] != :unmatched { continue }
-    if cut.stretch_at(piece).from != piece { continue }
+    if cut.classed_with(piece).from != piece { continue }
     match class {
       :matched(twin) => found.push("{name(cut, twin.here)} = {name(far, twin.there)}")
       :repeated(twin) => found.push("{name(cut, twin.here)} < {name(cut, twin.there)}")

@@ -9,13 +9,13 @@ import ../../lookup
 import ../../sample/studio { Shot }
 import ../helpers/editions { compared }
 import ../helpers/footage { Listing, again, is_look_alike, pieces_of, shoot }
-import ../helpers/lists { stretched }
+import ../helpers/lists { scaled }
 import ../helpers/marking { wrong_answers }
 
 fn lengths_of(shots: [Shot]) -> List<Int> { shots.map(shot => shot.frames * 40) }
 
 // In lists this short, three shots that look like three earlier ones are a repeat.
-fn new_stretch(edit rng: Rng, earlier: [Int], length: Int, count: Int) -> List<Int> {
+fn new_pocket(edit rng: Rng, earlier: [Int], length: Int, count: Int) -> List<Int> {
   loop {
     pieces = pieces_of(edit rng, length, count)
     frames = (earlier + pieces).map(it => it / 40)
@@ -24,18 +24,18 @@ fn new_stretch(edit rng: Rng, earlier: [Int], length: Int, count: Int) -> List<I
   }
 }
 
-test "a stretch between the same matches is the same footage if it's short and lasts as long" {
+test "a pocket between the same matches is the same footage if it's short and lasts as long" {
   (their_count, my_count) = (each(1..=8), each(1..=8))
   var rng = random.stream(each(0..5), 8 * their_count + my_count)
   scenes = shoot(edit rng, 2).map(scene => lengths_of(scene))
   length = 100 * rng.between(150, 600)
   excess = [-1000, -200, 0, 200, 1000][rng.below(5)]
-  their_stretch = new_stretch(edit rng, scenes[0], length, their_count)
-  my_stretch = new_stretch(edit rng, scenes[0], length + excess, my_count)
+  their_pocket = new_pocket(edit rng, scenes[0], length, their_count)
+  my_pocket = new_pocket(edit rng, scenes[0], length + excess, my_count)
   thousandths = rng.between(900, 1110)
   comparison = compared(
-    [scenes[0] + their_stretch + scenes[1]],
-    [stretched(scenes[0] + my_stretch + scenes[1], thousandths)],
+    [scenes[0] + their_pocket + scenes[1]],
+    [scaled(scenes[0] + my_pocket + scenes[1], thousandths)],
   )
   is_all_matched = Side.all.all(side => not comparison.cut(side).classes.has(:unmatched))
   if excess.abs() > 250 { expect not is_all_matched }

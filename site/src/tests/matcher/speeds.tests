@@ -1,6 +1,6 @@
 // Repeats that play at another speed than their originals.
 import ../helpers/editions { compared }
-import ../helpers/lists { scene, stretched }
+import ../helpers/lists { scaled, scene }
 import ../helpers/outlines { kind_outline }
 
 test "a recap may be as much faster or slower as an edition may, and no more" {
@@ -41,7 +41,7 @@ fn count_repeated(theirs: [List<Int>], mine: [List<Int>]) -> Int {
 
 test "a long shot at the end of a recap is part of it, at a speed that only it shows" {
   (first, second) = (scene(1, 50) + [25_000], scene(3, 50))
-  recap = stretched(first[46..], 994)
+  recap = scaled(first[46..], 994)
   expect count_repeated([first + scene(2, 50) + second], [first + scene(2, 50), recap + second])
     == 5
 }
@@ -49,7 +49,7 @@ test "a long shot at the end of a recap is part of it, at a speed that only it s
 test "in a long series, another speed takes four shots in an opening, and seven elsewhere" {
   (first, second, third) = (scene(1, 12_000), scene(2, 300), scene(3, 300))
   (thousandths, in_opening) = (each(950, 1050), each(true, false))
-  clip = stretched(if in_opening { second[100..104] } else { second[100..107] }, thousandths)
+  clip = scaled(if in_opening { second[100..104] } else { second[100..107] }, thousandths)
   last = if in_opening { clip + third } else { third[..150] + clip + third[150..] }
   expect count_repeated([first + second + third], [first, second, last]) == clip.size
 }

@@ -67,13 +67,13 @@ test "so are two that have one shot between them" {
   expect counts(tab) == "23 0 0 25 0 0"
 }
 
-test "stretches that don't last as long are different footage" {
+test "pockets that don't last as long are different footage" {
   tab = open_with("{a} 9.0 7.0 {b}", "{a} 4.0 5.0 3.0 2.5 {b}")
   expect answer(tab, 1, "1:02")[0] == "This moment is missing"
   expect lack(tab) == "Your edition lacks 16 s, in 1 place." and counts(tab) == "20 0 2 20 0 4"
 }
 
-test "so are stretches that last as long, if one has more than eight shots" {
+test "so are pockets that last as long, if one has more than eight shots" {
   tab = open_with("{a} {c} {b}", "{a} 20.0 24.1 {b}")
   expect lack(tab) == "Your edition lacks 44 s, in 1 place." and counts(tab) == "20 0 10 20 0 2"
 }
@@ -99,7 +99,7 @@ test "a shot that's divided in their scene, and not in its recap, isn't missing"
   expect counts(tab) == "32 21 0 32 0 0" and lack(tab) == lacks_nothing
 }
 
-test "a stretch in a recap is new if it's too long, or doesn't last as long as the original's" {
+test "shots inside a recap are new if they're too many, or don't last as long as the original's" {
   (original, recalled, expected) = each(
     ("9.0 7.0", "4.0 5.0 3.0 2.5", "22 20 4 22 0 0"),
     ("9.0", "4.0 3.0 2.3", "21 20 3 21 0 0"),
@@ -110,7 +110,7 @@ test "a stretch in a recap is new if it's too long, or doesn't last as long as t
   expect counts(open_with(episodes([scene, "{a} {recalled} {b}"]), scene)) == expected
 }
 
-test "unless it's one or two shots that are shorter than the original's, which join its clips" {
+test "unless they're one or two shots that are shorter than the original's, which join its clips" {
   (original, recalled, expected) =
     each(("9.0", "4.0 5.3", "21 22 0 21 0 0"), ("", "0.2", "20 21 0 20 0 0"))
   scene = "{a} {original} {b}"
