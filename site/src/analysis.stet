@@ -1,6 +1,6 @@
 // Two editions after matching, with the questions that the page asks of them.
 import ./clock
-import ./comparison { Comparison, Cut, Side }
+import ./comparison { Classed, Comparison, Side }
 import ./edition { Edition, Period, Span, Stamp }
 import ./lookup { Answer }
 import ./matching/matcher
@@ -22,7 +22,7 @@ pub type Analysis {
   claim passages.tells_trims(@my_passages, @comparison.mine)
 
 pub fn Analysis.new(take theirs: Edition, take mine: Edition) -> Analysis {
-  claim result.cut(:theirs).listed == theirs and result.cut(:mine).listed == mine
+  claim result.classed(:theirs).listed == theirs and result.classed(:mine).listed == mine
 
   comparison = matcher.compare(theirs, mine)
   Analysis {
@@ -32,12 +32,12 @@ pub fn Analysis.new(take theirs: Edition, take mine: Edition) -> Analysis {
   }
 }
 
-pub fn Analysis.cut(self, side: Side) -> read Cut { @comparison.cut(side) }
+pub fn Analysis.classed(self, side: Side) -> read Classed { @comparison.classed(side) }
 
-pub fn Analysis.edition(self, side: Side) -> read Edition { @comparison.cut(side).edition }
+pub fn Analysis.edition(self, side: Side) -> read Edition { @comparison.classed(side).edition }
 
 pub fn Analysis.passages(self, side: Side) -> [Passage] {
-  claim passages.describes(result, @comparison.cut(side))
+  claim passages.describes(result, @comparison.classed(side))
 
   if side == :theirs { @their_passages } else { @my_passages }
 }
@@ -49,7 +49,7 @@ pub fn Analysis.translate(self, spot: Spot) -> Answer {
 pub fn Analysis.stamp(self, spot: Spot) -> Stamp { @edition(spot.side).stamp_at(spot.time) }
 
 pub fn Analysis.passage_at(self, spot: Spot) -> Passage {
-  spec cuts = @comparison.cut(spot.side).edition.cuts
+  spec cuts = @comparison.classed(spot.side).edition.cuts
   claim @passages(spot.side).has(result)
   claim cuts[result.shots.from] <= spot.time < cuts[result.shots.to]
 
@@ -67,7 +67,7 @@ pub fn Analysis.beside_trim(self, spot: Spot) -> Spot {
   passage = @passage_at(spot)
   if passage.kind != :trim { return spot }
   period = @edition(spot.side).period_of(passage.shots)
-  opens_shot = @cut(spot.side).listed.has_cut(period.start)
+  opens_shot = @classed(spot.side).listed.has_cut(period.start)
   Spot { ..spot, time: if opens_shot { period.end } else { period.start - 1 } }
 }
 
@@ -92,11 +92,11 @@ pub fn Analysis.episode_and_times(self, side: Side, period: Period) -> Text {
 
 // A scene takes its name from either list, and a repeat takes its original's.
 pub fn Analysis.scene_name(self, side: Side, shot: Int) -> Text? {
-  cut = @cut(side)
+  classed = @classed(side)
   middle = @middle_of(side, Span.single(shot)).time
-  original = cut.edition.shot_at(lookup.original_of(cut, middle) else middle)
-  if cut.edition.scene_name(original) is some(name) { return name }
-  :matched(twin) = cut.class_of(cut.listed_shot(original)) else return none
+  original = classed.edition.shot_at(lookup.original_of(classed, middle) else middle)
+  if classed.edition.scene_name(original) is some(name) { return name }
+  :matched(twin) = classed.class_of(classed.listed_shot(original)) else return none
   @edition(side.other()).scene_name(twin.there.from)
 }
 
@@ -117,7 +117,7 @@ pub fn Analysis.moved_scenes(self, side: Side) -> List<Passage> {
 
 fn Analysis.runs_on(self, side: Side, first: Passage, next: Passage) -> Bool {
   (some(first_there), some(next_there)) =
-    (first.counterpart(@cut(side)), next.counterpart(@cut(side))) else return false
+    (first.counterpart(@classed(side)), next.counterpart(@classed(side))) else return false
   @is_trim_at_most(side, Span { from: first.shots.to, to: next.shots.from })
     and @is_trim_at_most(side.other(), Span { from: first_there.to, to: next_there.from })
 }
@@ -132,8 +132,8 @@ fn Analysis.is_trim_at_most(self, side: Side, between: Span) -> Bool {
 // Whether a moved passage comes later in the other edition's story than in this one's.
 pub fn Analysis.is_delayed(self, side: Side, moved: Passage) -> Bool {
   before = @passages(side).last_where(it => it.kind == :shared and it.shots.to <= moved.shots.from)
-  anchor = before?.counterpart(@cut(side)) else return true
-  moved.counterpart(@cut(side)) is some(there) and there.from >= anchor.to
+  anchor = before?.counterpart(@classed(side)) else return true
+  moved.counterpart(@classed(side)) is some(there) and there.from >= anchor.to
 }
 
 // The longest passage of a kind, which makes a good example of it.
@@ -141,9 +141,9 @@ pub fn Analysis.example(self, side: Side, kind: passages.Kind) -> Passage? {
   @passages(side).filter(it => it.kind == kind).max_by(it => @edition(side).length_of(it.shots))
 }
 
-// The page opens on a cut from the middle of the series, where there's something to see.
+// The page opens on a dropped scene from the middle of the series, where there's something to see.
 pub fn Analysis.opening_spot(self) -> Spot {
-  cuts = @their_passages.filter(passage => passage.kind == :unique)
-  passage = cuts.get(cuts.size / 2) else @their_passages[0]
+  dropped = @their_passages.filter(passage => passage.kind == :unique)
+  passage = dropped.get(dropped.size / 2) else @their_passages[0]
   @middle_of(:theirs, passage.shots)
 }

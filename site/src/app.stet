@@ -35,7 +35,7 @@ view Page() {
 }
 
 view TimingWarnings() {
-  live coarse = Side.all.filter(side => library.analysis.cut(side).listed.is_in_whole_seconds())
+  live coarse = Side.all.filter(side => library.analysis.classed(side).listed.is_in_whole_seconds())
 
   if not @coarse.is_empty() {
     <div class="timing stack">

@@ -31,10 +31,12 @@ pub type Class =
   | repeated(Twin)  // `there` is the original, in its own edition.
   | unmatched
 
+// An edition, with the class of each of its shots.
+//
 // Where only part of a shot is shared or repeated, `edition` divides it into *pieces*, just as a
 // list might have. Each piece is then numbered and classed like any other shot. So whatever counts
 // shots for a viewer goes by `listed`, which is the edition as it was given.
-pub type Cut {
+pub type Classed {
   pub readonly listed: Edition,
   pub readonly edition: Edition,
   pub readonly classes: List<Class>,
@@ -63,12 +65,12 @@ pub type Cut {
     }
   }
 
-pub type Comparison { pub readonly theirs: Cut, pub readonly mine: Cut }
+pub type Comparison { pub readonly theirs: Classed, pub readonly mine: Classed }
   claim matches_are_mutual(@theirs, @mine) and matches_are_mutual(@mine, @theirs)
 
 // A shot's counterparts are matched back to it and to nothing else, and they last as long, give or
 // take a slight change of speed.
-pub spec fn matches_are_mutual(near: Cut, far: Cut) -> Bool {
+pub spec fn matches_are_mutual(near: Classed, far: Classed) -> Bool {
   every shot, class in near.classes {
     if class is :matched(twin) {
       twin.here.has(shot)
@@ -97,7 +99,7 @@ pub fn Comparison.new(take theirs: Edition, take mine: Edition) -> Comparison {
   claim result.theirs.edition == theirs and result.mine.edition == mine
   claim is_untouched(result.theirs) and is_untouched(result.mine)
 
-  Comparison { theirs: Cut(theirs, theirs), mine: Cut(mine, mine) }
+  Comparison { theirs: Classed(theirs, theirs), mine: Classed(mine, mine) }
 }
 
 // Starts again with every shot unmatched, and divided at any of these times that are inside it.
@@ -106,20 +108,20 @@ pub fn Comparison.in_pieces(self, their_times: [Int], my_times: [Int]) -> Compar
   claim is_untouched(result.theirs) and is_untouched(result.mine)
 
   Comparison {
-    theirs: Cut(@theirs.listed, @theirs.listed.divided_at(their_times)),
-    mine: Cut(@mine.listed, @mine.listed.divided_at(my_times)),
+    theirs: Classed(@theirs.listed, @theirs.listed.divided_at(their_times)),
+    mine: Classed(@mine.listed, @mine.listed.divided_at(my_times)),
   }
 }
 
-spec fn is_untouched(cut: Cut) -> Bool {
-  every shot, class in cut.classes { class == :unmatched and not cut.is_source[shot] }
+spec fn is_untouched(classed: Classed) -> Bool {
+  every shot, class in classed.classes { class == :unmatched and not classed.is_source[shot] }
 }
 
-fn Cut.new(take listed: Edition, take edition: Edition) -> Cut {
+fn Classed.new(take listed: Edition, take edition: Edition) -> Classed {
   proved require is_division_of(edition, listed)
 
   count = edition.shot_count()
-  Cut {
+  Classed {
     listed,
     edition,
     classes: List.filled(count, Class.unmatched),
@@ -127,14 +129,14 @@ fn Cut.new(take listed: Edition, take edition: Edition) -> Cut {
   }
 }
 
-pub fn Cut.pieces_of(self, listed_shot: Int) -> Span {
+pub fn Classed.pieces_of(self, listed_shot: Int) -> Span {
   @edition.shots_during(@listed.period_of(Span.single(listed_shot)))
 }
 
-pub fn Cut.listed_shot(self, piece: Int) -> Int { @listed.shot_at(@edition.cuts[piece]) }
+pub fn Classed.listed_shot(self, piece: Int) -> Int { @listed.shot_at(@edition.cuts[piece]) }
 
 // A listed shot is matched if any of it is, and then this is the class of its first such piece.
-pub fn Cut.class_of(self, listed_shot: Int) -> Class {
+pub fn Classed.class_of(self, listed_shot: Int) -> Class {
   require 0 <= listed_shot < @listed.shot_count()
   claim (result is :matched(_)) == has_a_match(self, listed_shot)
   claim (result == :unmatched) == is_all_unmatched(self, listed_shot)
@@ -144,25 +146,27 @@ pub fn Cut.class_of(self, listed_shot: Int) -> Class {
     else @classes[pieces.from]
 }
 
-pub spec fn has_a_match(cut: Cut, listed_shot: Int) -> Bool {
-  any piece, class in cut.classes {
-    is_piece_of(cut, piece, listed_shot) and class is :matched(_)
+pub spec fn has_a_match(classed: Classed, listed_shot: Int) -> Bool {
+  any piece, class in classed.classes {
+    is_piece_of(classed, piece, listed_shot) and class is :matched(_)
   }
 }
 
-pub spec fn is_all_unmatched(cut: Cut, listed_shot: Int) -> Bool {
-  every piece, class in cut.classes {
-    if is_piece_of(cut, piece, listed_shot) { class == :unmatched }
+pub spec fn is_all_unmatched(classed: Classed, listed_shot: Int) -> Bool {
+  every piece, class in classed.classes {
+    if is_piece_of(classed, piece, listed_shot) { class == :unmatched }
   }
 }
 
-spec fn is_piece_of(cut: Cut, piece: Int, listed_shot: Int) -> Bool {
-  0 <= piece < cut.classes.size
-    and 0 <= listed_shot < cut.listed.shot_count()
-    and cut.listed.cuts[listed_shot] <= cut.edition.cuts[piece] < cut.listed.cuts[listed_shot + 1]
+spec fn is_piece_of(classed: Classed, piece: Int, listed_shot: Int) -> Bool {
+  0 <= piece < classed.classes.size
+    and 0 <= listed_shot < classed.listed.shot_count()
+    and classed.listed.cuts[listed_shot]
+      <= classed.edition.cuts[piece]
+      < classed.listed.cuts[listed_shot + 1]
 }
 
-pub fn Comparison.cut(self, side: Side) -> read Cut {
+pub fn Comparison.classed(self, side: Side) -> read Classed {
   claim if side == :mine { result == @mine } else { result == @theirs }
 
   if side == :theirs { @theirs } else { @mine }
@@ -195,7 +199,7 @@ pub fn Comparison.pair(edit self, theirs: Span, mine: Span) -> ignorable Bool {
 }
 
 // These shots now have this class, and the other shots and the edition are as they were.
-spec fn is_reclassed(before: Cut, after: Cut, shots: Span, class: Class) -> Bool {
+spec fn is_reclassed(before: Classed, after: Classed, shots: Span, class: Class) -> Bool {
   after.listed == before.listed
     and after.edition == before.edition
     and every shot, now in after.classes {
@@ -204,9 +208,9 @@ spec fn is_reclassed(before: Cut, after: Cut, shots: Span, class: Class) -> Bool
 }
 
 // None of the shots is matched, and any repeat among them is there in full.
-spec fn is_free(cut: Cut, shots: Span) -> Bool {
-  is_inside(shots, cut.classes.size) and every shot in shots.from..shots.to {
-    match cut.classes[shot] {
+spec fn is_free(classed: Classed, shots: Span) -> Bool {
+  is_inside(shots, classed.classes.size) and every shot in shots.from..shots.to {
+    match classed.classes[shot] {
       :matched(_) => false
       :repeated(twin) => shots.from <= twin.here.from and twin.here.to <= shots.to
       :unmatched => true
@@ -214,17 +218,17 @@ spec fn is_free(cut: Cut, shots: Span) -> Bool {
   }
 }
 
-fn is_open(cut: Cut, shots: Span) -> Bool {
-  claim result == is_free(cut, shots)
+fn is_open(classed: Classed, shots: Span) -> Bool {
+  claim result == is_free(classed, shots)
 
-  is_inside(shots, cut.classes.size)
-    and cut.classes[shots.from..shots.to].all(class => class is not :matched(_))
-    and cut.classed_with(shots.from).from == shots.from
-    and cut.classed_with(shots.to - 1).to == shots.to
+  is_inside(shots, classed.classes.size)
+    and classed.classes[shots.from..shots.to].all(class => class is not :matched(_))
+    and classed.classed_with(shots.from).from == shots.from
+    and classed.classed_with(shots.to - 1).to == shots.to
 }
 
 // The shots that were classed together with this one, as a divided shot's pieces are.
-pub fn Cut.classed_with(self, shot: Int) -> Span {
+pub fn Classed.classed_with(self, shot: Int) -> Span {
   match @classes.get(shot) {
     some(:matched(twin)) | some(:repeated(twin)) => twin.here
     else => Span.single(shot)
@@ -232,7 +236,7 @@ pub fn Cut.classed_with(self, shot: Int) -> Span {
 }
 
 // Each match once, in order.
-pub fn Cut.matches(self) -> List<Twin> {
+pub fn Classed.matches(self) -> List<Twin> {
   var twins = List<Twin>()
   for shot, class in @classes {
     if class is :matched(twin) and shot == twin.here.from { twins.push(twin) }
@@ -242,7 +246,7 @@ pub fn Cut.matches(self) -> List<Twin> {
 }
 
 // Each repeat that begins in these shots once, in order.
-pub fn Cut.repeats_in(self, shots: Span) -> List<Twin> {
+pub fn Classed.repeats_in(self, shots: Span) -> List<Twin> {
   var twins = List<Twin>()
   for shot in shots.from..shots.to {
     if @classes[shot] is :repeated(twin) and shot == twin.here.from { twins.push(twin) }
@@ -253,12 +257,12 @@ pub fn Cut.repeats_in(self, shots: Span) -> List<Twin> {
 
 // Records that some unmatched shots show `source` again. Returns false if they can't.
 pub fn Comparison.repeat(edit self, side: Side, shots: Span, source: Span) -> ignorable Bool {
-  spec before = old @cut(side)
+  spec before = old @classed(side)
   claim result == is_sound_repeat(before, shots, source)
-  claim @cut(side.other()) == old @cut(side.other())
+  claim @classed(side.other()) == old @classed(side.other())
   claim if result {
-    is_reclassed(before, @cut(side), shots, :repeated(Twin { here: shots, there: source }))
-      and every shot, is_source in @cut(side).is_source {
+    is_reclassed(before, @classed(side), shots, :repeated(Twin { here: shots, there: source }))
+      and every shot, is_source in @classed(side).is_source {
         is_source == (source.has(shot) or before.is_source[shot])
       }
   } else {
@@ -269,26 +273,26 @@ pub fn Comparison.repeat(edit self, side: Side, shots: Span, source: Span) -> ig
 }
 
 // How this edition would be classed if each of these shots were proposed as a repeat of its source.
-pub fn Cut.with_repeats(take self, repeats: [(Span, Span)]) -> Cut {
+pub fn Classed.with_repeats(take self, repeats: [(Span, Span)]) -> Classed {
   for (shots, source) in repeats { _ = @repeat(shots, source) }
   self
 }
 
 // The shots are whole and unmatched, and aren't anything's original. The source is somewhere else,
 // has no repeat in it, and lasts about as long.
-spec fn is_sound_repeat(cut: Cut, shots: Span, source: Span) -> Bool {
-  is_inside(shots, cut.classes.size)
-    and is_inside(source, cut.classes.size)
-    and cut.listed.cuts.has(cut.edition.cuts[shots.from])
-    and cut.listed.cuts.has(cut.edition.cuts[shots.to])
+spec fn is_sound_repeat(classed: Classed, shots: Span, source: Span) -> Bool {
+  is_inside(shots, classed.classes.size)
+    and is_inside(source, classed.classes.size)
+    and classed.listed.cuts.has(classed.edition.cuts[shots.from])
+    and classed.listed.cuts.has(classed.edition.cuts[shots.to])
     and (every shot in shots.from..shots.to {
-      cut.classes[shot] == :unmatched and not cut.is_source[shot] and not source.has(shot)
+      classed.classes[shot] == :unmatched and not classed.is_source[shot] and not source.has(shot)
     })
-    and (every shot in source.from..source.to { cut.classes[shot] is not :repeated(_) })
-    and could_be_same(cut.edition.length_of(shots), cut.edition.length_of(source))
+    and (every shot in source.from..source.to { classed.classes[shot] is not :repeated(_) })
+    and could_be_same(classed.edition.length_of(shots), classed.edition.length_of(source))
 }
 
-fn Cut.repeat(edit self, shots: Span, source: Span) -> Bool {
+fn Classed.repeat(edit self, shots: Span, source: Span) -> Bool {
   is_sound = is_inside(shots, @classes.size)
     and is_inside(source, @classes.size)
     and @listed.has_cut(@edition.cuts[shots.from])

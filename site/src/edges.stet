@@ -25,7 +25,8 @@ pub fn drawn_in(analysis: Analysis, side: Side, typed: Period, leeway: Leeway) -
     }
   }
 
-  // So a cut's own times, or any other passage's, are drawn in to nothing but that passage.
+  // So a dropped scene's own times, or any other passage's, are drawn in to nothing but that
+  // passage.
   spec cuts = analysis.edition(side).cuts
   claim every passage in analysis.passages(side) {
     (from, to) = (cuts[passage.shots.from], cuts[passage.shots.to])
@@ -50,8 +51,9 @@ pub fn drawn_in(analysis: Analysis, side: Side, typed: Period, leeway: Leeway) -
   Period { start, end: typed.end }
 }
 
-// A passage ends at each cut, trim, moved scene, repeat and episode. A repeat also has the edges of
-// its original, and the other edition's episode can end inside shots that are matched as a whole.
+// A passage ends at each dropped or moved scene, trim, repeat and episode. A repeat also has the
+// edges of its original, and the other edition's episode can end inside shots that are matched as a
+// whole.
 data Setting { passage: Passage, original: Passage, episode_there: Episode? = none }
 
 // Whether this moment is answered apart from the one before it.
@@ -69,7 +71,7 @@ fn setting_of(analysis: Analysis, spot: Spot) -> Setting {
   claim analysis.passages(spot.side).has(result.passage)
   claim cuts[result.passage.shots.from] <= spot.time < cuts[result.passage.shots.to]
 
-  (near, far) = (analysis.cut(spot.side), analysis.cut(spot.side.other()))
+  (near, far) = (analysis.classed(spot.side), analysis.classed(spot.side.other()))
   time = lookup.original_of(near, spot.time) else spot.time
   original = analysis.passage_at(Spot { ..spot, time })
   var setting = Setting { passage: analysis.passage_at(spot), original }

@@ -1,7 +1,8 @@
 // One edition of a series, with its episodes laid end to end.
 //
 // Shots are numbered from 0 across the whole edition. A *time* is in milliseconds from the start of
-// the first episode, and a Stamp is the same moment as a viewer would give it.
+// the first episode, and a Stamp is the same moment as a viewer would give it. A *cut* is where one
+// shot ends and the next begins.
 import ./clock
 
 pub type Length = Int where 1 <= it <= 24 * clock.hour

@@ -1,6 +1,6 @@
 // Translates a stretch of one edition, which is the near one, to the parts to watch in the other.
 import ./analysis { Analysis, Spot }
-import ./comparison { Cut, Side }
+import ./comparison { Classed, Side }
 import ./edition { Period, is_in_an_episode }
 import ./lookup { Neighbors, plays_through }
 import ./passages { Kind }
@@ -62,10 +62,10 @@ pub fn of(analysis: Analysis, side: Side, stretch: Period) -> Itinerary {
 
   claim every part in result.parts { is_in_an_episode(analysis.edition(side.other()), part.there) }
   claim every gap in result.gaps {
-    is_missing(analysis.cut(side), analysis.cut(side.other()), gap)
+    is_missing(analysis.classed(side), analysis.classed(side.other()), gap)
   }
 
-  (near, far) = (analysis.cut(side), analysis.cut(side.other()))
+  (near, far) = (analysis.classed(side), analysis.classed(side.other()))
   var legs = List<Leg>(), gaps = List<Gap>()
   footage = footage_of(analysis, side, stretch)
   for i, excerpt in footage {
@@ -94,7 +94,7 @@ pub fn of(analysis: Analysis, side: Side, stretch: Period) -> Itinerary {
 }
 
 // Nothing in the gap is shared or repeated, and all of it has the neighbors that are given.
-spec fn is_missing(near: Cut, far: Cut, gap: Gap) -> Bool {
+spec fn is_missing(near: Classed, far: Classed, gap: Gap) -> Bool {
   0 <= gap.here.start < gap.here.end <= near.edition.length()
     and every time in gap.here.start..gap.here.end {
       near.classes[near.edition.shot_at(time)] == :unmatched
@@ -102,7 +102,7 @@ spec fn is_missing(near: Cut, far: Cut, gap: Gap) -> Bool {
     }
 }
 
-spec fn is_answered(near: Cut, far: Cut, legs: [Leg], gaps: [Gap], time: Int) -> Bool {
+spec fn is_answered(near: Classed, far: Classed, legs: [Leg], gaps: [Gap], time: Int) -> Bool {
   0 <= time < near.edition.length() and match near.classes[near.edition.shot_at(time)] {
     :matched(twin) => any leg in legs {
       leg.there.start <= lookup.just_as_far(near, far, twin, time) < leg.there.end
@@ -121,8 +121,8 @@ spec fn is_in_any(periods: [Period], time: Int) -> Bool {
 }
 
 // The moment itself, or its original if it's in a repeat, is in one of the excerpts or the periods.
-spec fn is_counted(cut: Cut, excerpts: [Excerpt], periods: [Period], time: Int) -> Bool {
-  0 <= time < cut.edition.length() and match lookup.original_of(cut, time) {
+spec fn is_counted(classed: Classed, excerpts: [Excerpt], periods: [Period], time: Int) -> Bool {
+  0 <= time < classed.edition.length() and match lookup.original_of(classed, time) {
     some(original) => is_among(excerpts, original) or is_in_any(periods, original)
     none => is_among(excerpts, time)
   }
@@ -130,12 +130,12 @@ spec fn is_counted(cut: Cut, excerpts: [Excerpt], periods: [Period], time: Int) 
 
 // All that the stretch shows, once each, with its repeats replaced by their originals.
 fn footage_of(analysis: Analysis, side: Side, stretch: Period) -> List<Excerpt> {
-  claim every excerpt in result { plays_through(analysis.cut(side), excerpt.period) }
+  claim every excerpt in result { plays_through(analysis.classed(side), excerpt.period) }
   claim every time in stretch.start..stretch.end {
-    is_counted(analysis.cut(side), result, [], time)
+    is_counted(analysis.classed(side), result, [], time)
   }
 
-  near = analysis.cut(side)
+  near = analysis.classed(side)
   var footage = List<Excerpt>(), counted: List<Period> = [stretch]
   excerpts = excerpts_in(analysis, side, stretch)
   for i, excerpt in excerpts {
@@ -194,8 +194,8 @@ fn add_original(
   side: Side,
   original: Excerpt,
 ) {
-  proved require every excerpt in footage { plays_through(analysis.cut(side), excerpt.period) }
-  claim every excerpt in footage { plays_through(analysis.cut(side), excerpt.period) }
+  proved require every excerpt in footage { plays_through(analysis.classed(side), excerpt.period) }
+  claim every excerpt in footage { plays_through(analysis.classed(side), excerpt.period) }
   claim every time: Int {
     if is_among(old footage, time) { is_among(footage, time) }
   }
@@ -247,12 +247,12 @@ fn without(period: Period, others: [Period]) -> List<Period> {
 
 // Divides a period wherever a passage ends.
 fn excerpts_in(analysis: Analysis, side: Side, period: Period) -> List<Excerpt> {
-  claim every excerpt in result { is_sound(analysis.cut(side), excerpt) }
+  claim every excerpt in result { is_sound(analysis.classed(side), excerpt) }
   claim every time in period.start..period.end { is_among(result, time) }
 
   var excerpts = List<Excerpt>(), start = period.start
   while start < period.end {
-    invariant every excerpt in excerpts { is_sound(analysis.cut(side), excerpt) }
+    invariant every excerpt in excerpts { is_sound(analysis.classed(side), excerpt) }
     invariant every time in period.start..start { is_among(excerpts, time) }
 
     passage = analysis.passage_at(Spot { side, time: start })
@@ -264,9 +264,9 @@ fn excerpts_in(analysis: Analysis, side: Side, period: Period) -> List<Excerpt> 
   excerpts
 }
 
-spec fn is_sound(cut: Cut, excerpt: Excerpt) -> Bool {
-  plays_through(cut, excerpt.period)
-    and passages.agree(excerpt.kind, cut.classes[cut.edition.shot_at(excerpt.period.start)])
+spec fn is_sound(classed: Classed, excerpt: Excerpt) -> Bool {
+  plays_through(classed, excerpt.period)
+    and passages.agree(excerpt.kind, classed.classes[classed.edition.shot_at(excerpt.period.start)])
 }
 
 fn parts_for(analysis: Analysis, far: Side, legs: [Leg]) -> List<Part> {

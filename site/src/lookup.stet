@@ -1,5 +1,5 @@
 // Translates a moment in one edition to the other.
-import ./comparison { Comparison, Cut, Side, Twin, matches_are_mutual }
+import ./comparison { Classed, Comparison, Side, Twin, matches_are_mutual }
 import ./edition { Edition, Period, Span }
 import ./passages { is_unbroken, twin_of }
 
@@ -15,9 +15,9 @@ pub type Outcome = found(there: Int) | missing(Neighbors)
 pub data Answer { repeat_of: Int?, outcome: Outcome }
 
 pub fn translate(comparison: Comparison, side: Side, time: Int) -> Answer {
-  spec near = comparison.cut(side)
-  spec far = comparison.cut(side.other())
-  require 0 <= time < comparison.cut(side).edition.length()
+  spec near = comparison.classed(side)
+  spec far = comparison.classed(side.other())
+  require 0 <= time < comparison.classed(side).edition.length()
 
   // A repeat, and nothing else, points to the moment that's just as far through its original.
   claim match near.classes[near.edition.shot_at(time)] {
@@ -34,13 +34,13 @@ pub fn translate(comparison: Comparison, side: Side, time: Int) -> Answer {
 
   claim is_true_of(near, far, near.edition.shot_at(result.repeat_of else time), result.outcome)
 
-  (cut, other) = (comparison.cut(side), comparison.cut(side.other()))
-  repeat_of = original_of(cut, time)
+  (classed, other) = (comparison.classed(side), comparison.classed(side.other()))
+  repeat_of = original_of(classed, time)
   original_time = repeat_of else time
-  original = cut.edition.shot_at(original_time)
-  outcome = match cut.classes[original] {
+  original = classed.edition.shot_at(original_time)
+  outcome = match classed.classes[original] {
     :matched(twin) =>
-      Outcome.found(carry(original_time, cut.edition, twin.here, other.edition, twin.there))
+      Outcome.found(carry(original_time, classed.edition, twin.here, other.edition, twin.there))
     else => Outcome.missing(neighbors(comparison, side, original))
   }
 
@@ -48,24 +48,27 @@ pub fn translate(comparison: Comparison, side: Side, time: Int) -> Answer {
 }
 
 pub fn neighbors(comparison: Comparison, side: Side, shot: Int) -> Neighbors {
-  require 0 <= shot < comparison.cut(side).classes.size
-  claim are_neighbors(comparison.cut(side), comparison.cut(side.other()), shot, result)
+  require 0 <= shot < comparison.classed(side).classes.size
+  claim are_neighbors(comparison.classed(side), comparison.classed(side.other()), shot, result)
 
-  (cut, other) = (comparison.cut(side), comparison.cut(side.other()))
-  Neighbors { before: survivor_before(cut, other, shot), after: survivor_after(cut, other, shot) }
+  (classed, other) = (comparison.classed(side), comparison.classed(side.other()))
+  Neighbors {
+    before: survivor_before(classed, other, shot),
+    after: survivor_after(classed, other, shot),
+  }
 }
 
 // The moment that this one shows again, if it's in a repeat.
-pub fn original_of(cut: Cut, time: Int) -> Int? {
-  require 0 <= time < cut.edition.length()
+pub fn original_of(classed: Classed, time: Int) -> Int? {
+  require 0 <= time < classed.edition.length()
 
-  :repeated(twin) = cut.classes[cut.edition.shot_at(time)] else return none
-  carry(time, cut.edition, twin.here, cut.edition, twin.there)
+  :repeated(twin) = classed.classes[classed.edition.shot_at(time)] else return none
+  carry(time, classed.edition, twin.here, classed.edition, twin.there)
 }
 
 // Where some of a passage points to in `far`, which is the other edition for a match, and its own
 // for a repeat.
-pub fn counterpart(near: Cut, far: Cut, period: Period) -> Period {
+pub fn counterpart(near: Classed, far: Classed, period: Period) -> Period {
   claim if points_into(near, far, period) {
     every time in period.start..period.end {
       twin_of(near, near.edition.shot_at(time)) is some(twin)
@@ -99,14 +102,14 @@ pub fn counterpart(near: Cut, far: Cut, period: Period) -> Period {
 }
 
 // The period's shots are of one class, and what they point to runs on.
-pub spec fn plays_through(cut: Cut, period: Period) -> Bool {
-  0 <= period.start < period.end <= cut.edition.length() and is_unbroken(cut, Span {
-    from: cut.edition.shot_at(period.start),
-    to: cut.edition.shot_at(period.end - 1) + 1,
+pub spec fn plays_through(classed: Classed, period: Period) -> Bool {
+  0 <= period.start < period.end <= classed.edition.length() and is_unbroken(classed, Span {
+    from: classed.edition.shot_at(period.start),
+    to: classed.edition.shot_at(period.end - 1) + 1,
   })
 }
 
-spec fn points_into(near: Cut, far: Cut, period: Period) -> Bool {
+spec fn points_into(near: Classed, far: Classed, period: Period) -> Bool {
   plays_through(near, period) and match near.classes[near.edition.shot_at(period.start)] {
     :matched(_) => matches_are_mutual(near, far)
     :repeated(_) => far == near
@@ -114,13 +117,13 @@ spec fn points_into(near: Cut, far: Cut, period: Period) -> Bool {
   }
 }
 
-spec fn is_in_order(near: Cut, far: Cut, earlier: Int, later: Int) -> Bool {
+spec fn is_in_order(near: Classed, far: Classed, earlier: Int, later: Int) -> Bool {
   twin_of(near, near.edition.shot_at(earlier)) is some(a)
     and twin_of(near, near.edition.shot_at(later)) is some(b)
     and just_as_far(near, far, a, earlier) <= just_as_far(near, far, b, later)
 }
 
-proof fn keeps_order(near: Cut, far: Cut, period: Period, earlier: Int, later: Int) {
+proof fn keeps_order(near: Classed, far: Classed, period: Period, earlier: Int, later: Int) {
   require points_into(near, far, period) and period.start <= earlier <= later < period.end
   claim is_in_order(near, far, earlier, later)
 
@@ -128,14 +131,14 @@ proof fn keeps_order(near: Cut, far: Cut, period: Period, earlier: Int, later: I
   passages.runs_in_order(near, Span { from: first, to: last + 1 }, first)
 }
 
-fn twin_at(cut: Cut, time: Int) -> Twin {
-  match cut.classes[cut.edition.shot_at(time)] {
+fn twin_at(classed: Classed, time: Int) -> Twin {
+  match classed.classes[classed.edition.shot_at(time)] {
     :matched(twin) | :repeated(twin) => twin
     :unmatched => panic("an unmatched moment points nowhere")
   }
 }
 
-pub spec fn just_as_far(near: Cut, far: Cut, twin: Twin, time: Int) -> Int {
+pub spec fn just_as_far(near: Classed, far: Classed, twin: Twin, time: Int) -> Int {
   elapsed = time - near.edition.cuts[twin.here.from]
   far.edition.cuts[twin.there.from]
     + elapsed * far.edition.length_of(twin.there) / near.edition.length_of(twin.here)
@@ -144,19 +147,19 @@ pub spec fn just_as_far(near: Cut, far: Cut, twin: Twin, time: Int) -> Int {
 // A matched shot is found in its counterpart. Any other is missing, and its neighbors are the edges
 // of the nearest matched shots. A neighbor is left out only if there's no matched shot on that
 // side.
-spec fn is_true_of(near: Cut, far: Cut, shot: Int, outcome: Outcome) -> Bool {
+spec fn is_true_of(near: Classed, far: Classed, shot: Int, outcome: Outcome) -> Bool {
   match outcome {
     :found(time) => near.classes[shot] is :matched(twin) and is_in(far, twin.there, time)
     :missing(around) => near.classes[shot] == :unmatched and are_neighbors(near, far, shot, around)
   }
 }
 
-pub spec fn are_neighbors(near: Cut, far: Cut, shot: Int, around: Neighbors) -> Bool {
+pub spec fn are_neighbors(near: Classed, far: Classed, shot: Int, around: Neighbors) -> Bool {
   is_nearest_before(near, far, shot, around.before)
     and is_nearest_after(near, far, shot, around.after)
 }
 
-spec fn is_nearest_before(near: Cut, far: Cut, shot: Int, neighbor: Link?) -> Bool {
+spec fn is_nearest_before(near: Classed, far: Classed, shot: Int, neighbor: Link?) -> Bool {
   link = neighbor else return none_match(near, 0, shot)
   any survivor in 0..shot {
     near.classes[survivor] is :matched(twin)
@@ -166,7 +169,7 @@ spec fn is_nearest_before(near: Cut, far: Cut, shot: Int, neighbor: Link?) -> Bo
   }
 }
 
-spec fn is_nearest_after(near: Cut, far: Cut, shot: Int, neighbor: Link?) -> Bool {
+spec fn is_nearest_after(near: Classed, far: Classed, shot: Int, neighbor: Link?) -> Bool {
   link = neighbor else return none_match(near, shot, near.classes.size)
   any survivor in shot..near.classes.size {
     near.classes[survivor] is :matched(twin)
@@ -176,12 +179,12 @@ spec fn is_nearest_after(near: Cut, far: Cut, shot: Int, neighbor: Link?) -> Boo
   }
 }
 
-spec fn none_match(cut: Cut, from: Int, to: Int) -> Bool {
-  every shot in from..to { cut.classes[shot] is not :matched(_) }
+spec fn none_match(classed: Classed, from: Int, to: Int) -> Bool {
+  every shot in from..to { classed.classes[shot] is not :matched(_) }
 }
 
-spec fn is_in(cut: Cut, shots: Span, time: Int) -> Bool {
-  cut.edition.cuts[shots.from] <= time < cut.edition.cuts[shots.to]
+spec fn is_in(classed: Classed, shots: Span, time: Int) -> Bool {
+  classed.edition.cuts[shots.from] <= time < classed.edition.cuts[shots.to]
 }
 
 // Finds the moment that's as far through `to` as `time` is through `from`.
@@ -198,7 +201,7 @@ fn share(part: Int, whole: Int, new_whole: Int) -> Int {
   part * new_whole / whole
 }
 
-fn survivor_before(near: Cut, far: Cut, shot: Int) -> Link? {
+fn survivor_before(near: Classed, far: Classed, shot: Int) -> Link? {
   proved require 0 <= shot < near.classes.size and matches_are_mutual(near, far)
   claim is_nearest_before(near, far, shot, result)
 
@@ -214,7 +217,7 @@ fn survivor_before(near: Cut, far: Cut, shot: Int) -> Link? {
   none
 }
 
-fn survivor_after(near: Cut, far: Cut, shot: Int) -> Link? {
+fn survivor_after(near: Classed, far: Classed, shot: Int) -> Link? {
   proved require 0 <= shot < near.classes.size and matches_are_mutual(near, far)
   claim is_nearest_after(near, far, shot, result)
 
@@ -230,8 +233,8 @@ fn survivor_after(near: Cut, far: Cut, shot: Int) -> Link? {
 // A matched moment is translated back to itself, or to just before it by what rounding loses: a
 // millisecond of each edition.
 pub proof fn comes_back(comparison: Comparison, side: Side, time: Int) {
-  spec near = comparison.cut(side)
-  spec far = comparison.cut(side.other())
+  spec near = comparison.classed(side)
+  spec far = comparison.classed(side.other())
 
   require 0 <= time < near.edition.length()
 
@@ -258,7 +261,7 @@ spec fn is_rounding(lost: Int, length: Int, other_length: Int) -> Bool {
   lost >= 0 and (lost - 1) * other_length < length
 }
 
-proof fn rounds_back(near: Cut, far: Cut, twin: Twin, time: Int) {
+proof fn rounds_back(near: Classed, far: Classed, twin: Twin, time: Int) {
   require 0 <= twin.here.from < twin.here.to <= near.classes.size and is_in(near, twin.here, time)
   require 0 <= twin.there.from < twin.there.to <= far.classes.size
   claim is_rounding(

@@ -5,18 +5,18 @@ import ./comparison { Comparison, Side }
 // For each shot, whether it's matched and has kept its place in the story. The pieces of one of
 // your shots count only once, and stay or move together.
 pub fn shots_in_order(comparison: Comparison, side: Side) -> List<Bool> {
-  cut = comparison.mine
+  classed = comparison.mine
   var places = List<Int?>(), listed_shots = List<Int>()
-  for piece, class in cut.classes {
-    if cut.edition.cuts[piece] == cut.listed.cuts[places.size] { places.push(none) }
+  for piece, class in classed.classes {
+    if classed.edition.cuts[piece] == classed.listed.cuts[places.size] { places.push(none) }
     listed_shots.push(places.size - 1)
     if class is :matched(twin) { places[places.size - 1] = twin.there.from }
   }
 
   kept = longest_rise(places)
   mine = List.filled_by(
-    cut.classes.size,
-    piece => cut.classes[piece] is :matched(_) and kept[listed_shots[piece]],
+    classed.classes.size,
+    piece => classed.classes[piece] is :matched(_) and kept[listed_shots[piece]],
   )
   if side == :mine { return mine }
   comparison.theirs.classes.map(class => class is :matched(twin) and mine[twin.there.from])

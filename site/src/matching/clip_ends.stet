@@ -1,6 +1,6 @@
 // Finds the repeats that show only part of a shot, beside the clips of recaps and previews. In
 // every Overlap in this file, `here` is the repeat and `there` is its original.
-import ../comparison { Comparison, Cut, Side }
+import ../comparison { Classed, Comparison, Side }
 import ../edition { Span }
 import ../passages { Passage }
 import ./partial { Overlap }
@@ -15,7 +15,7 @@ const most_loose_shots = 2
 data End { shot: Int, source: Int, direction: Int, speed: F64 }
 
 type Finder {
-  cut: read Cut,
+  classed: read Classed,
 
   // For each shot, whether it's part of the story that both editions tell in the same order.
   story: List<Bool>,
@@ -28,10 +28,10 @@ type Finder {
 
 // The shots that it finds are no longer `free`.
 pub fn found_in(comparison: Comparison, side: Side, edit free: Rhythm) -> List<Overlap> {
-  (cut, all) = (comparison.cut(side), passages.of(comparison, side))
-  stock = stock_in(cut, all)
-  var finder = Finder { cut, story: story_in(all, stock), stock }
-  ends = all.filter(it => it.kind is :recap | :preview).flat_map(clip => ends_of(cut, clip))
+  (classed, all) = (comparison.classed(side), passages.of(comparison, side))
+  stock = stock_in(classed, all)
+  var finder = Finder { classed, story: story_in(all, stock), stock }
+  ends = all.filter(it => it.kind is :recap | :preview).flat_map(clip => ends_of(classed, clip))
 
   // Rule 1: the original's next shot is only a piece of the one that follows the recap.
   for end in ends {
@@ -47,16 +47,16 @@ pub fn found_in(comparison: Comparison, side: Side, edit free: Rhythm) -> List<O
 
   // Rule 2. The ends are in order, so the earlier of two clips has first choice.
   for end in ends {
-    if 0 < count_loose(cut, free, end) <= most_loose_shots { finder.add(edit free, end) }
+    if 0 < count_loose(classed, free, end) <= most_loose_shots { finder.add(edit free, end) }
   }
 
   finder.found.values()
 }
 
-fn stock_in(cut: Cut, all: [Passage]) -> Set<Int> {
+fn stock_in(classed: Classed, all: [Passage]) -> Set<Int> {
   var stock = Set<Int>()
   for passage in all {
-    if passage.kind == :titles and passage.counterpart(cut) is some(original) {
+    if passage.kind == :titles and passage.counterpart(classed) is some(original) {
       for shot in original.from..original.to { stock.add(shot) }
     }
   }
@@ -75,26 +75,26 @@ fn story_in(all: [Passage], stock: Set<Int>) -> List<Bool> {
 
 // A clip's ends, if its episode has a shot beyond them, and the edition has one beyond its
 // original.
-fn ends_of(cut: Cut, clip: Passage) -> List<End> {
-  original = clip.counterpart(cut) else panic("it isn't unmatched")
-  episode = episode_around(cut, clip.shots.from)
+fn ends_of(classed: Classed, clip: Passage) -> List<End> {
+  original = clip.counterpart(classed) else panic("it isn't unmatched")
+  episode = episode_around(classed, clip.shots.from)
   [(clip.shots.from - 1, original.from - 1, -1), (clip.shots.to, original.to, 1)]
-    .filter(((shot, source, _)) => episode.has(shot) and 0 <= source < cut.classes.size)
+    .filter(((shot, source, _)) => episode.has(shot) and 0 <= source < classed.classes.size)
     .map(((shot, source, direction)) => End {
       shot,
       source,
       direction,
-      speed: repeats.speeds_at_end(cut, shot - direction, direction)[0],
+      speed: repeats.speeds_at_end(classed, shot - direction, direction)[0],
     })
 }
 
-fn episode_around(cut: Cut, shot: Int) -> Span {
-  cut.edition.shots_in(cut.edition.episode_of(shot))
+fn episode_around(classed: Classed, shot: Int) -> Span {
+  classed.edition.shots_in(classed.edition.episode_of(shot))
 }
 
 // How many free shots stand together beyond a clip's end, counting to just over the limit.
-fn count_loose(cut: Cut, free: Rhythm, end: End) -> Int {
-  episode = episode_around(cut, end.shot)
+fn count_loose(classed: Classed, free: Rhythm, end: End) -> Int {
+  episode = episode_around(classed, end.shot)
   var count = 0, shot = end.shot
   while count <= most_loose_shots and episode.has(shot) and free.has(shot) {
     count += 1
@@ -106,7 +106,7 @@ fn count_loose(cut: Cut, free: Rhythm, end: End) -> Int {
 
 // Whether the episode before stops at the end's source, and this one's story begins at its shot.
 fn Finder.is_broken_off(self, end: End) -> Bool {
-  (previous, episode) = (episode_around(@cut, end.source), episode_around(@cut, end.shot))
+  (previous, episode) = (episode_around(@classed, end.source), episode_around(@classed, end.shot))
   if end.direction < 0 or previous.to != episode.from or end.source == previous.from {
     return false
   }
@@ -121,25 +121,27 @@ fn Finder.is_broken_off(self, end: End) -> Bool {
 // Whether a shot may come after an episode's story: it's in a repeat or at the loose end of one, or
 // is the first showing of the credits.
 fn Finder.is_closing(self, episode: Span, shot: Int) -> Bool {
-  match @cut.classes[shot] {
+  match @classed.classes[shot] {
     :repeated(_) => true
     :matched(_) => @stock.has(shot)
-    :unmatched => @cut.is_source[shot]
-      or [shot - 1, shot + 1].any(it => episode.has(it) and @cut.classes[it] is :repeated(_))
+    :unmatched => @classed.is_source[shot]
+      or [shot - 1, shot + 1].any(it => episode.has(it) and @classed.classes[it] is :repeated(_))
   }
 }
 
 // Takes the shot for the part of its source that's nearest the clip, if it's the shorter. As in any
 // repeat, it can't be an original itself, and its original can't be a repeat.
 fn Finder.add(edit self, edit free: Rhythm, end: End) {
-  if @cut.is_source[end.shot] or @sources.has(end.shot) or end.shot == end.source { return }
-  if @cut.classes[end.source] is :repeated(_) or @found.has(end.source) or @stock.has(end.source) {
+  if @classed.is_source[end.shot] or @sources.has(end.shot) or end.shot == end.source { return }
+  if @classed.classes[end.source] is :repeated(_)
+      or @found.has(end.source)
+      or @stock.has(end.source) {
     return
   }
 
   overlap = Overlap {
-    here: @cut.edition.period_of(Span.single(end.shot)),
-    there: @cut.edition.period_of(Span.single(end.source)),
+    here: @classed.edition.period_of(Span.single(end.shot)),
+    there: @classed.edition.period_of(Span.single(end.source)),
   }
 
   if overlap.excess(end.speed) < 0.0 { return }

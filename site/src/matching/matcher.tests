@@ -1,4 +1,4 @@
-import ../comparison { Cut }
+import ../comparison { Classed }
 import ../sample/plot
 import ../sample/studio { Series, Shot }
 import ../tests/helpers/editions { compared, compared_series }
@@ -208,14 +208,14 @@ fn short_episodes(numbers: [u8]) -> List<List<Int>> {
 }
 
 // Counts the shots whose class isn't what the studio knows it to be.
-fn count_misclassed(cut: Cut, other: Cut, shots: [Shot], other_shots: [Shot]) -> Int {
+fn count_misclassed(classed: Classed, other: Classed, shots: [Shot], other_shots: [Shot]) -> Int {
   other_footage = Set.of(other_shots.map(shot => shot.footage))
   List
-    .filled_by(shots.size, i => match cut.class_of(i) {
+    .filled_by(shots.size, i => match classed.class_of(i) {
       :matched(twin) => not shots[i].is_repeat
         and other_shots[other.listed_shot(twin.there.from)].footage == shots[i].footage
-      :repeated(twin) =>
-        shots[i].is_repeat and shots[cut.listed_shot(twin.there.from)].footage == shots[i].footage
+      :repeated(twin) => shots[i].is_repeat
+        and shots[classed.listed_shot(twin.there.from)].footage == shots[i].footage
       :unmatched => not shots[i].is_repeat and not other_footage.has(shots[i].footage)
     })
     .count(is_right => not is_right)

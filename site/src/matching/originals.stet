@@ -3,7 +3,7 @@
 // One list can't tell a glimpse of what's to come from a scene that's recalled later. But if the
 // wrong showing was taken for the original, it seems to have moved, while a repeat of it stands
 // just where the other edition has the scene.
-import ../comparison { Comparison, Cut, Side }
+import ../comparison { Classed, Comparison, Side }
 import ../edition { Span }
 import ../passages { Passage }
 import ./repeats
@@ -38,7 +38,7 @@ fn Mixup.prevails_over(self, others: [Mixup]) -> Bool {
   if @clip.from < @scene.from { @is_strung } else { not rival.is_strung }
 }
 
-fn mark_again(edit again: Comparison, side: Side, before: Cut, found: [Mixup]) {
+fn mark_again(edit again: Comparison, side: Side, before: Classed, found: [Mixup]) {
   // For each piece of a clip, the same footage in its scene.
   var scenes = Map<Span, Span>()
   for twin in found.flat_map(mixup => before.repeats_in(mixup.scene)) {
@@ -56,15 +56,15 @@ fn mark_again(edit again: Comparison, side: Side, before: Cut, found: [Mixup]) {
 fn mixups(comparison: Comparison, side: Side, teased: [Span]) -> List<Mixup> {
   all = passages.of(comparison, side)
   List
-    .filled_by(all.size, place => mixup_at(comparison.cut(side), all, place, teased))
+    .filled_by(all.size, place => mixup_at(comparison.classed(side), all, place, teased))
     .filter_map(it => it)
 }
 
 // Checks whether the passage at `place` was taken for a repeat, but is the scene itself.
-fn mixup_at(cut: Cut, all: [Passage], place: Int, teased: [Span]) -> Mixup? {
+fn mixup_at(classed: Classed, all: [Passage], place: Int, teased: [Span]) -> Mixup? {
   scene = all[place]
   if not scene.kind.is_repeat() { return none }
-  source = counterpart(cut, scene)
+  source = counterpart(classed, scene)
   clip_place = all.partition_point(it => it.shots.to <= source.middle())
   clip = all[clip_place]
   if not clip.kind.is_matched() { return none }
@@ -77,24 +77,24 @@ fn mixup_at(cut: Cut, all: [Passage], place: Int, teased: [Span]) -> Mixup? {
   // A recut may keep the other edition's preview, though it ends its episodes elsewhere. An early
   // clip doesn't seem to have moved then, since it outweighs the few shots that it jumps.
   beside = [clip_place - 1, clip_place + 1].filter_map(i => all.get(i))
-  there = counterpart(cut, clip)
+  there = counterpart(classed, clip)
   if scene.kind == :recap
-      and shows_any(cut, clip, teased)
-      and beside.any(it => shows_any(cut, it, teased)) {
+      and shows_any(classed, clip, teased)
+      and beside.any(it => shows_any(classed, it, teased)) {
     return Mixup { clip: clip.shots, scene: scene.shots, there, is_strung: true }
   }
 
-  // An early showing at an episode's edge is a glimpse, whatever is beside it. Otherwise the other
-  // edition may have cut the scene, and kept only its recap or its preview. Then the rest of the
-  // scene is missing beside the clip, though at an episode's edge so may the credits be.
-  is_at_edge = is_at_an_edge(cut, clip.shots)
-  is_glimpse = is_at_edge and clip_place < place
+  // An early showing in a bookend is a glimpse, whatever is beside it. Otherwise the other
+  // edition may have dropped the scene, and kept only its recap or its preview. Then the rest of
+  // the scene is missing beside the clip, though in a bookend so may the credits be.
+  is_in_bookend = is_in_a_bookend(classed, clip.shots)
+  is_glimpse = is_in_bookend and clip_place < place
   gaps = beside.count(it => it.kind == :unique and it.shots.size() > ragged_edge)
-  if not is_glimpse and gaps > (if is_at_edge { 1 } else { 0 }) { return none }
-  if opens_episode(cut, scene.shots) { return none }
+  if not is_glimpse and gaps > (if is_in_bookend { 1 } else { 0 }) { return none }
+  if opens_episode(classed, scene.shots) { return none }
 
-  is_in_place = (clip.kind == :moved and is_in_order(cut, all, place, there, _ => true))
-    or (is_glimpse and follows_its_lead_up(cut, all, place, there))
+  is_in_place = (clip.kind == :moved and is_in_order(classed, all, place, there, _ => true))
+    or (is_glimpse and follows_its_lead_up(classed, all, place, there))
   if not is_in_place { return none }
   Mixup {
     clip: clip.shots,
@@ -104,46 +104,48 @@ fn mixup_at(cut: Cut, all: [Passage], place: Int, teased: [Span]) -> Mixup? {
   }
 }
 
-fn counterpart(cut: Cut, passage: Passage) -> Span {
-  passage.counterpart(cut) else panic("it isn't unmatched")
+fn counterpart(classed: Classed, passage: Passage) -> Span {
+  passage.counterpart(classed) else panic("it isn't unmatched")
 }
 
-fn shows_any(cut: Cut, passage: Passage, scenes: [Span]) -> Bool {
-  passage.kind.is_matched() and scenes.any(it => it.has(counterpart(cut, passage).middle()))
+fn shows_any(classed: Classed, passage: Passage, scenes: [Span]) -> Bool {
+  passage.kind.is_matched() and scenes.any(it => it.has(counterpart(classed, passage).middle()))
 }
 
-fn is_at_an_edge(cut: Cut, shots: Span) -> Bool {
-  (episode, cuts) = (cut.edition.episode_of(shots.from), cut.edition.cuts)
-  cuts[shots.from] < episode.start + repeats.edge or cuts[shots.to] > episode.end - repeats.edge
+fn is_in_a_bookend(classed: Classed, shots: Span) -> Bool {
+  (episode, cuts) = (classed.edition.episode_of(shots.from), classed.edition.cuts)
+  cuts[shots.from] < episode.start + repeats.bookend_length
+    or cuts[shots.to] > episode.end - repeats.bookend_length
 }
 
 // What comes before an episode's story is a recap, wherever the other edition has it.
-fn opens_episode(cut: Cut, shots: Span) -> Bool {
-  first = cut.edition.shot_at(cut.edition.episode_of(shots.from).start)
-  cut.classes[first..shots.from].count(class => class is not :repeated(_)) <= rhythm.most_in_pocket
+fn opens_episode(classed: Classed, shots: Span) -> Bool {
+  first = classed.edition.shot_at(classed.edition.episode_of(shots.from).start)
+  classed.classes[first..shots.from].count(class => class is not :repeated(_))
+    <= rhythm.most_in_pocket
 }
 
 // Glimpses that outweigh the shots that they jump seem to be in place, and those shots to have
 // moved. This is whether such shots lead up to the passage at `place`, and would keep to the
 // story's order along with it if it weren't for the glimpses.
-fn follows_its_lead_up(cut: Cut, all: [Passage], place: Int, there: Span) -> Bool {
+fn follows_its_lead_up(classed: Classed, all: [Passage], place: Int, there: Span) -> Bool {
   lead_up = all[..place].last_where(it => it.kind.is_matched()) else return false
-  lead_up_there = counterpart(cut, lead_up)
+  lead_up_there = counterpart(classed, lead_up)
   both = Span { ..there, from: lead_up_there.from }
   lead_up.kind == :moved
     and lead_up_there.to <= there.from
-    and is_in_order(cut, all, place, both, it => not could_be_glimpse(cut, it.shots))
+    and is_in_order(classed, all, place, both, it => not could_be_glimpse(classed, it.shots))
 }
 
-fn could_be_glimpse(cut: Cut, shots: Span) -> Bool {
-  is_at_an_edge(cut, shots)
-    and cut.is_source[shots.from..shots.to].count(it => not it) <= 2 * ragged_edge
+fn could_be_glimpse(classed: Classed, shots: Span) -> Bool {
+  is_in_a_bookend(classed, shots)
+    and classed.is_source[shots.from..shots.to].count(it => not it) <= 2 * ragged_edge
 }
 
 // Whether these shots of the other edition would keep to the story's order, if they were matched to
 // the passage at `place`. It goes by the earlier passages that are `trusted`.
 fn is_in_order(
-  cut: Cut,
+  classed: Classed,
   all: [Passage],
   place: Int,
   there: Span,
@@ -151,7 +153,8 @@ fn is_in_order(
 ) -> Bool {
   before = all[..place]
     .last_where(it => it.kind == :shared and trusted(it))
-    .map(it => counterpart(cut, it).to)
-  after = all[place..].first_where(it => it.kind == :shared).map(it => counterpart(cut, it).from)
+    .map(it => counterpart(classed, it).to)
+  after =
+    all[place..].first_where(it => it.kind == :shared).map(it => counterpart(classed, it).from)
   (before else there.from) <= there.from and there.to <= (after else there.to)
 }

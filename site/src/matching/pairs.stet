@@ -34,7 +34,8 @@ pub fn mark(edit comparison: Comparison, theirs: Rhythm, mine: Rhythm) -> List<R
   var runs = candidates.filter_map(run => paired_slice(comparison, core_of(here, there, run)))
   extend_all(edit comparison, edit runs, :loose)
 
-  // In a coarse run a rough fit is only rounding. Left in a pocket, it could hide a very short cut.
+  // In a coarse run a rough fit is only rounding. Left in a pocket, it could hide a very short shot
+  // that was dropped.
   var coarse = runs.filter(run => run.is_coarse(here, there))
   extend_all(edit comparison, edit coarse, :rough)
   runs = coarse + runs.filter(run => not run.is_coarse(here, there))
@@ -243,8 +244,8 @@ fn even_scene(here: Rhythm, there: Rhythm, pocket: Area, speed: F64) -> Run? {
     })
 }
 
-// The pocket has a margin before the run and one after it, in each edition. A cut on each side
-// fills two of the four. If more have footage, each edition has a scene of its own here.
+// The pocket has a margin before the run and one after it, in each edition. A dropped scene on each
+// side fills two of the four. If more have footage, each edition has a scene of its own here.
 fn is_in_place(here: Rhythm, there: Rhythm, pocket: Area, run: Run) -> Bool {
   margins = pocket.around(run.area())
     .flat_map(side => [here.count_varied(side.here), there.count_varied(side.there)])

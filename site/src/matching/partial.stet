@@ -1,6 +1,6 @@
 // Matches the shots that are only partly there, among those that the rest of the matcher has left.
 // Its rules are numbered in README.md.
-import ../comparison { Comparison, Cut, Side, slack }
+import ../comparison { Classed, Comparison, Side, slack }
 import ../edition { Period, Span }
 import ./clip_ends
 import ./pockets
@@ -73,10 +73,10 @@ fn matches_in(comparison: Comparison) -> List<Overlap> {
   })
 }
 
-fn repeats_in(cut: Cut) -> List<Overlap> {
-  cut.repeats_in(Span { from: 0, to: cut.classes.size }).map(twin => Overlap {
-    here: cut.edition.period_of(twin.here),
-    there: cut.edition.period_of(twin.there),
+fn repeats_in(classed: Classed) -> List<Overlap> {
+  classed.repeats_in(Span { from: 0, to: classed.classes.size }).map(twin => Overlap {
+    here: classed.edition.period_of(twin.here),
+    there: classed.edition.period_of(twin.there),
   })
 }
 
@@ -93,11 +93,11 @@ fn recorded(
     ends_of(matches.map(it => it.here) + mine.map(it => it.there)),
   )
   for side in Side.all {
-    var repeats = repeats_in(whole.cut(side))
+    var repeats = repeats_in(whole.classed(side))
     repeats.extend(if side == :theirs { theirs } else { mine })
     for overlap in repeats {
-      shots = divided.cut(side).edition.shots_during(overlap.here)
-      divided.repeat(side, shots, divided.cut(side).edition.shots_during(overlap.there))
+      shots = divided.classed(side).edition.shots_during(overlap.here)
+      divided.repeat(side, shots, divided.classed(side).edition.shots_during(overlap.there))
     }
   }
 

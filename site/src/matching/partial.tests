@@ -91,9 +91,10 @@ fn analyzed_recut(edit rng: Rng, recut: Recut, side: Side, seed: Int) -> Analysi
 // Whether the rules for whole shots have already gone wrong. Part of a shot often fits some other
 // by chance, and rounding can hide a whole one at the end of a clip.
 fn is_misled(analysis: Analysis, recut: Recut, side: Side) -> Bool {
-  whole = matcher.compare_whole_shots(analysis.cut(:theirs).listed, analysis.cut(:mine).listed)
+  whole =
+    matcher.compare_whole_shots(analysis.classed(:theirs).listed, analysis.classed(:mine).listed)
   for i, shot in recut.episodes.flatten() {
-    if recut.story.has(shot.story) == (whole.cut(side).classes[i] == :unmatched) { return true }
+    if recut.story.has(shot.story) == (whole.classed(side).classes[i] == :unmatched) { return true }
   }
 
   false
@@ -107,7 +108,7 @@ fn wrong_with_partial_shots(seed: Int) -> List<Text>? {
   analysis = analyzed_recut(edit rng, recut, side, seed)
   if is_misled(analysis, recut, side) { return none }
   for i, shot in recut.episodes.flatten() {
-    cuts = analysis.cut(side).listed.cuts
+    cuts = analysis.classed(side).listed.cuts
     answer = analysis.translate(Spot { side, time: (cuts[i] + cuts[i + 1]) / 2 })
     is_right = (answer.repeat_of is not none) == shot.is_repeat
       and answer.outcome is :found(time)
@@ -180,10 +181,11 @@ test "the rules for partial shots change no answer that whole shots gave" (
   mine: List<Change>,
 ) {
   analysis = analyzed_after(theirs, mine)
-  whole = matcher.compare_whole_shots(analysis.cut(:theirs).listed, analysis.cut(:mine).listed)
+  whole =
+    matcher.compare_whole_shots(analysis.classed(:theirs).listed, analysis.classed(:mine).listed)
   for side in Side.all {
-    for shot, class in whole.cut(side).classes {
-      time = whole.cut(side).edition.cuts[shot + 1] - 1
+    for shot, class in whole.classed(side).classes {
+      time = whole.classed(side).edition.cuts[shot + 1] - 1
       (before, now) = (lookup.translate(whole, side, time), analysis.translate(Spot { side, time }))
       if class is :matched(_) { expect now == before }
       if class is :repeated(_) { expect now.repeat_of == before.repeat_of }
@@ -208,7 +210,7 @@ test "what's listed as lacking is just the moments that are reported missing" (
 
     lack = rows.only_in(analysis, side)
     expect (lack.places + lack.trims).sum(row => row.length) == missing
-    expect tally.of(analysis.cut(side)).unmatched.time == missing
+    expect tally.of(analysis.classed(side)).unmatched.time == missing
     if side == :theirs {
       expect guide.entries(analysis).sum(entry => entry.lacking) == missing
     }

@@ -4,10 +4,10 @@
 // A clip that comes back early in that episode may be a cliffhanger instead, and one list can't
 // tell. So it's tried as a preview, and stays one if the other edition bears that out.
 import ../clock
-import ../comparison { Comparison, Cut, Side }
+import ../comparison { Classed, Comparison, Side }
 import ../edition { Edition, Span }
 import ./clips { Clip }
-import ./repeats { edge }
+import ./repeats { bookend_length }
 import ./rhythm { Area, Rhythm }
 import ./scan
 
@@ -33,15 +33,15 @@ data Candidate { clip: Clip, scene: Span, lead: Lead }
 // previews.
 pub data Survey { shots: Rhythm, found: List<Clip>, guesses: List<Guess> }
 
-pub fn survey(cut: Cut) -> Survey {
-  shots = Rhythm(cut, _ => true)
+pub fn survey(classed: Classed) -> Survey {
+  shots = Rhythm(classed, _ => true)
   found = scan.repeated_clips(shots)
-  likely = candidates(cut.edition, shots, found)
+  likely = candidates(classed.edition, shots, found)
   var guesses = List<Guess>()
   for one in likely {
     for other in likely {
       if not do_touch(shots, one.clip, other.clip) { continue }
-      for needs in needs_of(cut.edition, one, other) {
+      for needs in needs_of(classed.edition, one, other) {
         guesses.push(Guess { clip: one.clip, needs })
       }
     }
@@ -132,7 +132,7 @@ fn ends_with_recaps(fresh: Rhythm, shots: Rhythm, area: Area, speed: F64) -> Boo
 fn could_be_preview(edition: Edition, clip: Area) -> Bool {
   (first, next) = (edition.episode_of(clip.there.from), edition.episode_of(clip.here.from))
   first.end == next.start
-    and edition.cuts[clip.there.from] >= first.end - edge
+    and edition.cuts[clip.there.from] >= first.end - bookend_length
     and edition.cuts[clip.here.to] < next.end - clock.minute / 2
 }
 
@@ -142,7 +142,7 @@ fn credits_in(edition: Edition, found: [Clip]) -> Set<Int> {
   for clip in found {
     (here, there) = (clip.area.here, clip.area.there)
     (first, later) = (edition.episode_of(there.from), edition.episode_of(here.from))
-    if later.start <= first.end or edition.cuts[here.from] < later.end - edge { continue }
+    if later.start <= first.end or edition.cuts[here.from] < later.end - bookend_length { continue }
     for shot in there.from..there.to { shots.add(shot) }
   }
 
@@ -186,7 +186,7 @@ fn do_touch(shots: Rhythm, first: Clip, second: Clip) -> Bool {
 }
 
 fn is_in_opening(edition: Edition, shots: Span) -> Bool {
-  edition.cuts[shots.from] < edition.episode_of(shots.from).start + edge
+  edition.cuts[shots.from] < edition.episode_of(shots.from).start + bookend_length
 }
 
 // The shots that come before these in their episode.
@@ -196,27 +196,29 @@ fn shots_before(edition: Edition, shots: Span) -> Span {
 
 // Keeps the guesses that hold, in a comparison that was made as if they all did.
 pub fn Survey.borne_out(self, trial: Comparison, side: Side) -> Survey {
-  (cut, other) = (trial.cut(side), trial.cut(side.other()))
+  (classed, other) = (trial.classed(side), trial.classed(side.other()))
   guesses = @guesses.filter(guess => match guess.needs {
     :nothing => true
-    :lead_up(scene) => has_lead_up(cut, other, scene)
-    :sole_lead_up(scene) => has_lead_up(cut, other, scene) and is_shown_once(cut, other, scene)
+    :lead_up(scene) => has_lead_up(classed, other, scene)
+    :sole_lead_up(scene) =>
+      has_lead_up(classed, other, scene) and is_shown_once(classed, other, scene)
   })
 
   Survey { ..self, guesses }
 }
 
 // Titles or a recap may come between the scene and its lead-up, in either edition.
-fn has_lead_up(cut: Cut, other: Cut, scene: Span) -> Bool {
-  before = shots_before(cut.edition, scene)
-  some(:matched(last)) =
-    cut.classes[before.from..before.to].last_where(it => it is not :repeated(_)) else return false
-  :matched(first) = cut.classes[scene.from] else return false
+fn has_lead_up(classed: Classed, other: Classed, scene: Span) -> Bool {
+  before = shots_before(classed.edition, scene)
+  some(:matched(last)) = classed.classes[before.from..before.to].last_where(
+    it => it is not :repeated(_)
+  ) else return false
+  :matched(first) = classed.classes[scene.from] else return false
   last == first
     or (last.there.to <= first.there.from
       and other.classes[last.there.to..first.there.from].all(it => it is :repeated(_)))
 }
 
-fn is_shown_once(cut: Cut, other: Cut, scene: Span) -> Bool {
-  cut.classes[scene.middle()] is :matched(twin) and not other.is_source[twin.there.from]
+fn is_shown_once(classed: Classed, other: Classed, scene: Span) -> Bool {
+  classed.classes[scene.middle()] is :matched(twin) and not other.is_source[twin.there.from]
 }

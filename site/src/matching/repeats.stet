@@ -1,14 +1,14 @@
 // Finds the shots that an edition shows more than once: recaps, previews, titles and credits.
 import ../clock
-import ../comparison { Comparison, Cut, Side }
+import ../comparison { Classed, Comparison, Side }
 import ../edition { Edition, Episode, Span }
 import ./clips { Clip }
 import ./previews { Survey }
 import ./rhythm { Area, Fit, Rhythm }
 import ./scan
 
-// Recaps are in an episode's opening minutes, and previews in its closing ones.
-pub const edge = 4 * clock.minute
+// An episode's *bookends* are its first and last minutes, which is where recaps and previews are.
+pub const bookend_length = 4 * clock.minute
 
 // Each of an opening's shots is tried against a whole episode, so their number has to be limited.
 const most_opening_shots = 150
@@ -41,28 +41,36 @@ pub fn mark_long(edit comparison: Comparison, side: Side, survey: Survey) {
   if survey.guesses.is_empty() {
     mark_all(edit comparison, side, all, survey.found)
   } else {
-    mark_all(edit comparison, side, all, scan.repeated_clips(unmatched(comparison.cut(side), all)))
+    mark_all(
+      edit comparison,
+      side,
+      all,
+      scan.repeated_clips(unmatched(comparison.classed(side), all)),
+    )
   }
 
   mark_cliffhangers(edit comparison, side, all)
 }
 
-pub fn unmatched(cut: Cut, all: Rhythm) -> Rhythm { all.only(cut, class => class == :unmatched) }
+pub fn unmatched(classed: Classed, all: Rhythm) -> Rhythm {
+  all.only(classed, class => class == :unmatched)
+}
 
-fn not_repeated(cut: Cut, all: Rhythm) -> Rhythm {
-  all.only(cut, class => class is not :repeated(_))
+fn not_repeated(classed: Classed, all: Rhythm) -> Rhythm {
+  all.only(classed, class => class is not :repeated(_))
 }
 
 // Marks the clips, and the shots that a divided shot has cut off from them.
 fn mark_all(edit comparison: Comparison, side: Side, all: Rhythm, found: [Clip]) {
   pieces = found.flat_map(clip => clip.pieces())
-  rest = leftovers_of(comparison.cut(side).with_repeats(pieces.map(it => (it.here, it.there))), all)
+  rest =
+    leftovers_of(comparison.classed(side).with_repeats(pieces.map(it => (it.here, it.there))), all)
 
   // A later showing may have taken a leftover for its original. So those go first, and the later
   // showing is then a leftover itself.
   mark(edit comparison, side, rest + pieces)
   if not rest.is_empty() {
-    mark(edit comparison, side, leftovers_of(comparison.cut(side), all))
+    mark(edit comparison, side, leftovers_of(comparison.classed(side), all))
   }
 }
 
@@ -73,13 +81,13 @@ fn mark(edit comparison: Comparison, side: Side, pieces: [Area]) {
 // Marks short recaps of how the episode before ended. They lead straight into the story, so if they
 // were left until later, they could be paired in place of the ending that they recall.
 fn mark_cliffhangers(edit comparison: Comparison, side: Side, all: Rhythm) {
-  cut = comparison.cut(side)
-  shots = unmatched(cut, all)
+  classed = comparison.classed(side)
+  shots = unmatched(classed, all)
   var found = List<Clip>()
-  for i in 1..cut.edition.episodes.size {
-    story = shots.trimmed(cut.edition.shots_in(cut.edition.episodes[i - 1]))
+  for i in 1..classed.edition.episodes.size {
+    story = shots.trimmed(classed.edition.shots_in(classed.edition.episodes[i - 1]))
     ending = Span { ..story, from: max(story.from, story.to - most_ending_shots) }
-    area = Area { here: opening_of(cut.edition, cut.edition.episodes[i]), there: ending }
+    area = Area { here: opening_of(classed.edition, classed.edition.episodes[i]), there: ending }
     clip = best_clip(shots, shots, area) else continue
 
     // The story itself is at stake here, so a likeness that's well into it is taken for chance.
@@ -93,13 +101,17 @@ fn mark_cliffhangers(edit comparison: Comparison, side: Side, all: Rhythm) {
 // Marks recaps of only a few shots. It tries just the unmatched shots in each episode's opening,
 // against the episode before, and so needs much less evidence.
 pub fn mark_short(edit comparison: Comparison, side: Side) {
-  cut = comparison.cut(side)
-  all = Rhythm(cut, _ => true)
-  (leftovers, originals) = (unmatched(cut, all), not_repeated(cut, all))
+  classed = comparison.classed(side)
+  all = Rhythm(classed, _ => true)
+  (leftovers, originals) = (unmatched(classed, all), not_repeated(classed, all))
   var found = List<Clip>()
-  for i in 1..cut.edition.episodes.size {
-    (previous, episode) = (cut.edition.episodes[i - 1], cut.edition.episodes[i])
-    area = Area { here: opening_of(cut.edition, episode), there: cut.edition.shots_in(previous) }
+  for i in 1..classed.edition.episodes.size {
+    (previous, episode) = (classed.edition.episodes[i - 1], classed.edition.episodes[i])
+    area = Area {
+      here: opening_of(classed.edition, episode),
+      there: classed.edition.shots_in(previous),
+    }
+
     find_clips(leftovers, originals, area, edit found)
   }
 
@@ -133,22 +145,23 @@ pub fn recap_margin(is_whole: Bool) -> F64 {
 }
 
 fn opening_of(edition: Edition, episode: Episode) -> Span {
-  shots = edition.shots_in(Episode { ..episode, end: min(episode.end, episode.start + edge) })
+  shots =
+    edition.shots_in(Episode { ..episode, end: min(episode.end, episode.start + bookend_length) })
   Span { ..shots, to: min(shots.to, shots.from + most_opening_shots) }
 }
 
 // The unmatched shots that a divided shot has cut off from the repeat beside them.
-fn leftovers_of(cut: Cut, all: Rhythm) -> List<Area> {
-  (leftovers, originals) = (unmatched(cut, all), not_repeated(cut, all))
+fn leftovers_of(classed: Classed, all: Rhythm) -> List<Area> {
+  (leftovers, originals) = (unmatched(classed, all), not_repeated(classed, all))
   var found = List<Area>()
-  for shot, class in cut.classes {
+  for shot, class in classed.classes {
     :repeated(twin) = class else continue
     for direction in [-1, 1] {
       if not leftovers.has(shot + direction) { continue }
       end = Area { here: twin.here, there: twin.there }
-      for speed in speeds_at_end(cut, shot, direction) {
+      for speed in speeds_at_end(classed, shot, direction) {
         rest = clips.fringes(leftovers, originals, end, speed, direction)
-            .first_where(it => ends_clip(cut, leftovers, originals, it, direction))
+            .first_where(it => ends_clip(classed, leftovers, originals, it, direction))
           else continue
         if not rest.fits(leftovers, originals, speed, :rough) { continue }
         found.push(rest)
@@ -165,17 +178,17 @@ fn leftovers_of(cut: Cut, all: Rhythm) -> List<Area> {
 
 // How many times as fast as its original a repeat plays, over the shots that lead up to this end of
 // it. If rounding could explain the difference, 1 is likelier, and comes first.
-pub fn speeds_at_end(cut: Cut, shot: Int, direction: Int) -> List<F64> {
-  some(:repeated(end)) = cut.classes.get(shot) else return [1.0]
+pub fn speeds_at_end(classed: Classed, shot: Int, direction: Int) -> List<F64> {
+  some(:repeated(end)) = classed.classes.get(shot) else return [1.0]
   var area = Area { here: end.here, there: end.there }
   while area.size() < most_measured_shots {
     next = area.beside(-direction, 1, 1)
-    some(:repeated(twin)) = cut.classes.get(next.here.from) else break
+    some(:repeated(twin)) = classed.classes.get(next.here.from) else break
     if not twin.there.has(next.there.from) { break }
     area = area.joined(Area { here: twin.here, there: twin.there })
   }
 
-  (here, there) = (cut.edition.length_of(area.here), cut.edition.length_of(area.there))
+  (here, there) = (classed.edition.length_of(area.here), classed.edition.length_of(area.there))
   (difference, measured) = ((here - there).abs(), F64(there) / F64(here))
   if difference <= Fit.close.within { return [1.0] }
   if difference <= Fit.rough.within { [1.0, measured] } else { [measured] }
@@ -183,12 +196,18 @@ pub fn speeds_at_end(cut: Cut, shot: Int, direction: Int) -> List<F64> {
 
 // A fringe is believed if it reaches a place where a clip would have to end: in either showing, the
 // end of an episode, or a shot that can't be part of it.
-fn ends_clip(cut: Cut, leftovers: Rhythm, originals: Rhythm, fringe: Area, direction: Int) -> Bool {
+fn ends_clip(
+  classed: Classed,
+  leftovers: Rhythm,
+  originals: Rhythm,
+  fringe: Area,
+  direction: Int,
+) -> Bool {
   beyond = fringe.beside(direction, 1, 1)
   end = fringe.beside(direction, 0, 0)
   fringe.size() > 0
     and (not leftovers.has(beyond.here.from)
       or not originals.has(beyond.there.from)
-      or cut.edition.starts_episode(end.here.from)
-      or cut.edition.starts_episode(end.there.from))
+      or classed.edition.starts_episode(end.here.from)
+      or classed.edition.starts_episode(end.there.from))
 }

@@ -2,7 +2,7 @@
 //
 // Evidence is counted in bits: n bits means that chance would do as well once in 2^n tries. So a
 // run has to have more bits the more places were searched for it.
-import ../comparison { Class, Cut, slack }
+import ../comparison { Class, Classed, slack }
 import ../edition { Span }
 import ./evenness
 
@@ -37,13 +37,13 @@ pub type Rhythm {
   is_even: List<Bool>,
 }
 
-pub fn Rhythm.new(cut: Cut, includes: fn(Class) -> Bool) -> Rhythm {
-  lengths = List.filled_by(cut.classes.size, shot => cut.edition.shot_length(shot))
+pub fn Rhythm.new(classed: Classed, includes: fn(Class) -> Bool) -> Rhythm {
+  lengths = List.filled_by(classed.classes.size, shot => classed.edition.shot_length(shot))
   sorted = lengths.sorted()
   pace = evenness.pace_of(sorted)
   spreads = evenness.spreads(lengths, pace)
   Rhythm {
-    lengths: lengths_in(cut, includes),
+    lengths: lengths_in(classed, includes),
     bits: List.filled_by(
       lengths.size,
       shot => min(rarity(lengths[shot], sorted), rarity_within(spreads[shot])),
@@ -53,22 +53,22 @@ pub fn Rhythm.new(cut: Cut, includes: fn(Class) -> Bool) -> Rhythm {
 }
 
 // The unmatched shots, for rules that weigh no evidence. This is much quicker than weighing them.
-pub fn Rhythm.unweighed(cut: Cut) -> Rhythm {
+pub fn Rhythm.unweighed(classed: Classed) -> Rhythm {
   Rhythm {
-    lengths: lengths_in(cut, class => class == :unmatched),
-    bits: List.filled(cut.classes.size, 0.0),
-    is_even: List.filled(cut.classes.size, false),
+    lengths: lengths_in(classed, class => class == :unmatched),
+    bits: List.filled(classed.classes.size, 0.0),
+    is_even: List.filled(classed.classes.size, false),
   }
 }
 
 // The same edition with other shots in the search. This is much quicker than weighing it again.
-pub fn Rhythm.only(self, cut: Cut, includes: fn(Class) -> Bool) -> Rhythm {
-  Rhythm { lengths: lengths_in(cut, includes), bits: @bits, is_even: @is_even }
+pub fn Rhythm.only(self, classed: Classed, includes: fn(Class) -> Bool) -> Rhythm {
+  Rhythm { lengths: lengths_in(classed, includes), bits: @bits, is_even: @is_even }
 }
 
-fn lengths_in(cut: Cut, includes: fn(Class) -> Bool) -> List<F64> {
-  List.filled_by(cut.classes.size, shot => if includes(cut.classes[shot]) {
-    F64(cut.edition.shot_length(shot))
+fn lengths_in(classed: Classed, includes: fn(Class) -> Bool) -> List<F64> {
+  List.filled_by(classed.classes.size, shot => if includes(classed.classes[shot]) {
+    F64(classed.edition.shot_length(shot))
   } else {
     0.0
   })

@@ -2,7 +2,7 @@
 import fields
 
 import ../analysis { Analysis, Spot }
-import ../comparison { Comparison, Cut, slack }
+import ../comparison { Classed, Comparison, slack }
 import ../edition { Edition, Episode, Span }
 import ../lookup
 import ../passages { Passage }
@@ -105,9 +105,9 @@ spec fn is_enough(comparison: Comparison, is_stray: [Bool], shots: Span, caught_
   }
 }
 
-spec fn sure_end(cut: Cut, shot: Int) -> Int {
-  end = cut.edition.cuts.get(shot + 1) else return 0
-  if cut.listed.cuts.has(end) { end - 250 } else { end }
+spec fn sure_end(classed: Classed, shot: Int) -> Int {
+  end = classed.edition.cuts.get(shot + 1) else return 0
+  if classed.listed.cuts.has(end) { end - 250 } else { end }
 }
 
 // This episode of yours has a moment from one of these shots of theirs, so you can't stop sooner.
@@ -155,10 +155,10 @@ fn stray_titles(analysis: Analysis) -> List<Bool> {
         and is_by_titles(analysis.comparison.theirs, analysis.passages(:theirs), shot))
   }
 
-  (cut, all) = (analysis.cut(:theirs), analysis.passages(:theirs))
-  var is_stray = List.filled(cut.classes.size, false)
+  (classed, all) = (analysis.classed(:theirs), analysis.passages(:theirs))
+  var is_stray = List.filled(classed.classes.size, false)
   for passage in all {
-    if passage.kind == :titles and passage.counterpart(cut) is some(original) {
+    if passage.kind == :titles and passage.counterpart(classed) is some(original) {
       is_stray[max(0, original.from - 2)..min(is_stray.size, original.to + 2)].fill(true)
     }
   }
@@ -176,10 +176,10 @@ spec fn is_moved(all: [Passage], shot: Int) -> Bool {
   }
 }
 
-spec fn is_by_titles(cut: Cut, all: [Passage], shot: Int) -> Bool {
+spec fn is_by_titles(classed: Classed, all: [Passage], shot: Int) -> Bool {
   any passage in all {
     passage.kind == :titles
-      and passage.counterpart(cut) is some(original)
+      and passage.counterpart(classed) is some(original)
       and original.from - 2 <= shot < original.to + 2
   }
 }
@@ -195,7 +195,7 @@ fn last_episode_with(analysis: Analysis, is_stray: [Bool], passage: Passage) -> 
   if not passage.kind.is_matched() { return none }
   last = try is_stray[passage.shots.from..passage.shots.to].find_last_where(it => not it)
   shots = Span { ..passage.shots, to: passage.shots.from + last + 1 }
-  end = last_moment(analysis.cut(:theirs), shots)
+  end = last_moment(analysis.classed(:theirs), shots)
   episode = analysis.edition(:mine).episode_at(my_time(analysis, end))
   prove is_shown_in(comparison, shots.to - 1, end, episode)
   prove every shot in shots.from..shots.to {
@@ -239,7 +239,10 @@ fn span_in_mine(analysis: Analysis, episode: [Passage]) -> Text {
     moved.sum(it => theirs.length_of(it.shots)) > shared.sum(it => theirs.length_of(it.shots))
   bulk = if has_moved { moved } else { shared }
   times = bulk
-    .flat_map(it => [first_moment(theirs, it.shots), last_moment(analysis.cut(:theirs), it.shots)])
+    .flat_map(it => [
+      first_moment(theirs, it.shots),
+      last_moment(analysis.classed(:theirs), it.shots),
+    ])
     .map(time => my_time(analysis, time))
   (some(first), some(last)) = (times.min(), times.max()) else return "—"
   analysis.when(:mine, Span { from: mine.shot_at(first), to: mine.shot_at(last) + 1 })
@@ -253,10 +256,10 @@ fn first_moment(edition: Edition, shots: Span) -> Int {
 
 // Only a list's own cuts are in doubt, so a piece that stops inside its shot counts to its very
 // end.
-fn last_moment(cut: Cut, shots: Span) -> Int {
-  end = cut.edition.cuts[shots.to]
-  if not cut.listed.has_cut(end) { return end - 1 }
-  end - 1 - min(slack, cut.edition.shot_length(shots.to - 1) / 2)
+fn last_moment(classed: Classed, shots: Span) -> Int {
+  end = classed.edition.cuts[shots.to]
+  if not classed.listed.has_cut(end) { return end - 1 }
+  end - 1 - min(slack, classed.edition.shot_length(shots.to - 1) / 2)
 }
 
 fn my_time(analysis: Analysis, their_time: Int) -> Int {

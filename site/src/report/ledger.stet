@@ -6,8 +6,8 @@ import ../passages { Passage }
 import ../tally { Tally }
 import ../wording { Tone }
 
-live theirs = tally.of(library.analysis.cut(:theirs))
-live mine = tally.of(library.analysis.cut(:mine))
+live theirs = tally.of(library.analysis.classed(:theirs))
+live mine = tally.of(library.analysis.classed(:mine))
 
 pub view Ledger() {
   live gaps = counted(library.analysis.passages(:theirs))
@@ -59,7 +59,7 @@ view Classes(side: Side, totals: Tally) {
     ("Repeated", Tone.recap, totals.repeated),
     ("Unmatched", wording.tone(side, :unique), totals.unmatched),
   ]
-  live shot_count = library.analysis.cut(side).listed.shot_count()
+  live shot_count = library.analysis.classed(side).listed.shot_count()
 
   <div class="classes {side.name}">
     <h3>"{side.title} " <small>{@shot_count.with_noun("shot", "shots")}</small></h3>

@@ -74,7 +74,7 @@ view TopicTable(topic: Topic) {
   }
 }
 
-// Trims are listed apart, so that they don't bury the real cuts.
+// Trims are listed apart, so that they don't bury the dropped scenes.
 view OnlyIn(label: Str, side: Side, shows_trims: Bool, elsewhere: Str, everything: Str) {
   live lack = rows.only_in(library.analysis, side)
   live empty = if shows_trims {

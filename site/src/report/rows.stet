@@ -4,7 +4,7 @@ import fields
 
 import ../analysis { Analysis, Spot }
 import ../clock
-import ../comparison { Cut, Side }
+import ../comparison { Classed, Side }
 import ../passages { Kind, Passage }
 import ../tally
 
@@ -27,17 +27,18 @@ pub data Lack { places: List<Change>, trims: List<Change> }
 
 // What one edition has and the other lacks, and where the other skips it.
 pub fn only_in(analysis: Analysis, side: Side) -> Lack {
-  spec cut = analysis.comparison.cut(side)
+  spec classed = analysis.comparison.classed(side)
   spec places = analysis.passages(side).filter(passage => passage.kind == :unique)
   spec trims = analysis.passages(side).filter(passage => passage.kind == :trim)
 
   // There's a row for each unmatched passage, and together they're all that's unmatched.
-  claim result.places.map(row => row.length) == places.map(it => cut.edition.length_of(it.shots))
-  claim result.trims.map(row => row.length) == trims.map(it => cut.edition.length_of(it.shots))
+  claim result.places.map(row => row.length)
+    == places.map(it => classed.edition.length_of(it.shots))
+  claim result.trims.map(row => row.length) == trims.map(it => classed.edition.length_of(it.shots))
   claim result.places.sum(row => row.length) + result.trims.sum(row => row.length)
-    == tally.unmatched_in(cut, 0, cut.classes.size)
+    == tally.unmatched_in(classed, 0, classed.classes.size)
 
-  proof gaps_add_up(cut, analysis.passages(side), analysis.passages(side).size)
+  proof gaps_add_up(classed, analysis.passages(side), analysis.passages(side).size)
   Lack { places: gaps(analysis, side, :unique), trims: gaps(analysis, side, :trim) }
 }
 
@@ -47,15 +48,15 @@ fn gaps(analysis: Analysis, side: Side, kind: Kind) -> List<Change> {
   changes(analysis, side, listed, passage => gap_in_other(analysis, side, unmoved, passage))
 }
 
-proof fn gaps_add_up(cut: Cut, all: [Passage], count: Int) {
-  require passages.describes(all, cut) and 0 <= count <= all.size
-  claim all[..count].filter(it => it.kind == :unique).sum(it => cut.edition.length_of(it.shots))
-      + all[..count].filter(it => it.kind == :trim).sum(it => cut.edition.length_of(it.shots))
-    == tally.unmatched_in(cut, 0, if count == 0 { 0 } else { all[count - 1].shots.to })
+proof fn gaps_add_up(classed: Classed, all: [Passage], count: Int) {
+  require passages.describes(all, classed) and 0 <= count <= all.size
+  claim all[..count].filter(it => it.kind == :unique).sum(it => classed.edition.length_of(it.shots))
+      + all[..count].filter(it => it.kind == :trim).sum(it => classed.edition.length_of(it.shots))
+    == tally.unmatched_in(classed, 0, if count == 0 { 0 } else { all[count - 1].shots.to })
 
   if count == 0 { return }
-  gaps_add_up(cut, all, count - 1)
-  tally.all_or_nothing(cut, all[count - 1].shots.from, all[count - 1].shots.to)
+  gaps_add_up(classed, all, count - 1)
+  tally.all_or_nothing(classed, all[count - 1].shots.from, all[count - 1].shots.to)
 }
 
 // A gap is between its neighbors if the other edition has those together. Otherwise one of them has
@@ -63,7 +64,7 @@ proof fn gaps_add_up(cut: Cut, all: [Passage], count: Int) {
 fn gap_in_other(analysis: Analysis, side: Side, unmoved: [Passage], passage: Passage) -> Text {
   :missing(around) = analysis.translate(analysis.middle_of(side, passage.shots)).outcome
     else panic("an unmatched shot is missing")
-  (cut, other) = (analysis.cut(side), analysis.cut(side.other()))
+  (classed, other) = (analysis.classed(side), analysis.classed(side.other()))
   if around.before is some(before)
       and around.after is some(after)
       and are_together(other, before.there, after.there) {
@@ -71,11 +72,11 @@ fn gap_in_other(analysis: Analysis, side: Side, unmoved: [Passage], passage: Pas
   }
 
   earlier = unmoved.partition_point(it => it.shots.from < passage.shots.from)
-  if unmoved[..earlier].last()?.counterpart(cut) is some(there) {
+  if unmoved[..earlier].last()?.counterpart(classed) is some(there) {
     return "After {other.edition.stamp_at(other.edition.cuts[there.to] - 1).text()}"
   }
 
-  if unmoved[earlier..].first()?.counterpart(cut) is some(there) {
+  if unmoved[earlier..].first()?.counterpart(classed) is some(there) {
     return "Before {other.edition.stamp_at(other.edition.cuts[there.from]).text()}"
   }
 
@@ -83,9 +84,9 @@ fn gap_in_other(analysis: Analysis, side: Side, unmoved: [Passage], passage: Pas
 }
 
 // Whether the second moment follows the first, with nothing matched between their shots.
-fn are_together(cut: Cut, first: Int, second: Int) -> Bool {
-  (from, to) = (cut.edition.shot_at(first) + 1, cut.edition.shot_at(second))
-  from <= to and not cut.classes[from..to].any(class => class is :matched(_))
+fn are_together(classed: Classed, first: Int, second: Int) -> Bool {
+  (from, to) = (classed.edition.shot_at(first) + 1, classed.edition.shot_at(second))
+  from <= to and not classed.classes[from..to].any(class => class is :matched(_))
 }
 
 pub fn moved(analysis: Analysis) -> List<Change> {
@@ -114,7 +115,7 @@ fn when_shown_elsewhere(
 ) -> Text {
   analysis.when(
     other_side,
-    passage.counterpart(analysis.cut(side)) else panic("it isn't unmatched"),
+    passage.counterpart(analysis.classed(side)) else panic("it isn't unmatched"),
   )
 }
 
@@ -129,7 +130,7 @@ fn changes(
     order: passage.shots.from.zero_pad(6),
     middle: middle_of(analysis, side, passage).time,
     scene: analysis.scene_name(side, passage.shots.middle())
-      else size_of(analysis.cut(side), passage),
+      else size_of(analysis.classed(side), passage),
     when: analysis.when(side, passage.shots),
     length: analysis.edition(side).length_of(passage.shots),
     elsewhere: elsewhere(passage),
@@ -143,12 +144,12 @@ fn middle_of(analysis: Analysis, side: Side, passage: Passage) -> Spot {
 }
 
 // A shot that's partly shared counts as matched, so a remainder adds nothing to a place's shots.
-fn size_of(cut: Cut, passage: Passage) -> Text {
-  period = cut.edition.period_of(passage.shots)
+fn size_of(classed: Classed, passage: Passage) -> Text {
+  period = classed.edition.period_of(passage.shots)
   match passage.kind {
     :trim => "Part of a shot"
-    :unique => cut.listed.count_within(period).with_noun("shot", "shots")
-    else => cut.listed.shots_during(period).size().with_noun("shot", "shots")
+    :unique => classed.listed.count_within(period).with_noun("shot", "shots")
+    else => classed.listed.shots_during(period).size().with_noun("shot", "shots")
   }
 }
 

@@ -71,19 +71,19 @@ fn level_with(analysis: Analysis, spot: Spot, span: F64) -> Int {
 
 // Where a moment would go in the other edition, between the shared passages on either side of it.
 pub fn seam(analysis: Analysis, spot: Spot) -> Int {
-  (cut, other) = (analysis.cut(spot.side), analysis.edition(spot.side.other()))
-  shot = cut.edition.shot_at(spot.time)
+  (classed, other) = (analysis.classed(spot.side), analysis.edition(spot.side.other()))
+  shot = classed.edition.shot_at(spot.time)
   all = analysis.passages(spot.side)
   position = all.partition_point(passage => passage.shots.to <= shot)
-  var (from, to, other_from, other_to) = (0, cut.edition.length(), 0, other.length())
+  var (from, to, other_from, other_to) = (0, classed.edition.length(), 0, other.length())
   if all[..position].last_where(is_shared) is some(before)
-      and before.counterpart(cut) is some(there) {
-    (from, other_from) = (cut.edition.cuts[before.shots.to], other.cuts[there.to])
+      and before.counterpart(classed) is some(there) {
+    (from, other_from) = (classed.edition.cuts[before.shots.to], other.cuts[there.to])
   }
 
   if all[position + 1..].first_where(is_shared) is some(after)
-      and after.counterpart(cut) is some(there) {
-    (to, other_to) = (cut.edition.cuts[after.shots.from], other.cuts[there.from])
+      and after.counterpart(classed) is some(there) {
+    (to, other_to) = (classed.edition.cuts[after.shots.from], other.cuts[there.from])
   }
 
   progress = F64(spot.time - from) / F64(to - from)

@@ -56,7 +56,7 @@ view Strip(side: Side, lane: Lane, pixels: F64) {
 // This goes by the edition's average shot, so that the look depends on the zoom and not on the
 // scene.
 fn pixels_per_shot(side: Side, lane: Lane, pixels: F64) -> F64 {
-  edition = library.analysis.cut(side).listed
+  edition = library.analysis.classed(side).listed
   F64(edition.length()) / F64(edition.shot_count()) / lane.span * pixels
 }
 

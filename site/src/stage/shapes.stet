@@ -93,7 +93,7 @@ pub fn ribbons(analysis: Analysis, frame: Frame, layout: Layout) -> List<Layer> 
   var layers = List<Layer>()
   for passage in analysis.passages(:mine) {
     if not passage.kind.is_matched() { continue }
-    there = passage.counterpart(analysis.cut(:mine)) else continue
+    there = passage.counterpart(analysis.classed(:mine)) else continue
     top = extent_of(analysis.edition(:theirs), frame.theirs, there)
     bottom = extent_of(analysis.edition(:mine), frame.mine, passage.shots)
     if not top.is_visible() and not bottom.is_visible() { continue }
@@ -150,15 +150,17 @@ pub fn blocks(analysis: Analysis, side: Side, lane: Lane, layout: Layout) -> Lis
 // An edition from close up, as a bar for each shot. A longer shot is taller too, so that the two
 // strips' rhythms can be compared by eye. One that's partly shared changes color where that ends.
 pub fn bars(analysis: Analysis, side: Side, lane: Lane, layout: Layout) -> List<Layer> {
-  cut = analysis.cut(side)
-  visible = cut.listed.shots_during(cut.edition.period_of(visible_shots(analysis, side, lane)))
+  classed = analysis.classed(side)
+  visible =
+    classed.listed.shots_during(classed.edition.period_of(visible_shots(analysis, side, lane)))
   var layers = List<Layer>()
   for passage in visible_passages(analysis, side, lane) {
-    bounds = extent_of(cut.edition, lane, passage.shots)
-    shots = cut.listed.shots_during(cut.edition.period_of(passage.shots))
+    bounds = extent_of(classed.edition, lane, passage.shots)
+    shots = classed.listed.shots_during(classed.edition.period_of(passage.shots))
     for shot in max(shots.from, visible.from)..min(shots.to, visible.to) {
-      height = layout.strip * (F64(cut.listed.shot_length(shot)) / 16_000.0).sqrt().clamp(0.15, 1.0)
-      whole = extent_of(cut.listed, lane, Span.single(shot))
+      height =
+        layout.strip * (F64(classed.listed.shot_length(shot)) / 16_000.0).sqrt().clamp(0.15, 1.0)
+      whole = extent_of(classed.listed, lane, Span.single(shot))
       extent = Extent { left: max(whole.left, bounds.left), right: min(whole.right, bounds.right) }
       path = block(extent, layout.y(side), layout.y(side, height))
       add(edit layers, wording.tone(side, passage.kind), path)
@@ -170,7 +172,7 @@ pub fn bars(analysis: Analysis, side: Side, lane: Lane, layout: Layout) -> List<
 
 // Joins each matched cut on your friends' strip to the same cut on yours.
 pub fn threads(analysis: Analysis, frame: Frame, layout: Layout) -> Text {
-  (theirs, visible) = (analysis.cut(:theirs), visible_shots(analysis, :theirs, frame.theirs))
+  (theirs, visible) = (analysis.classed(:theirs), visible_shots(analysis, :theirs, frame.theirs))
   var path = ""
   for shot in visible.from..visible.to {
     :matched(twin) = theirs.classes[shot] else continue
@@ -188,7 +190,7 @@ pub fn recap_arcs(analysis: Analysis, side: Side, lane: Lane, layout: Layout) ->
   var path = ""
   for passage in visible_passages(analysis, side, lane) {
     if passage.kind is not :recap | :preview { continue }
-    original = passage.counterpart(analysis.cut(side)) else continue
+    original = passage.counterpart(analysis.classed(side)) else continue
     (from, to) = (extent_of(edition, lane, passage.shots), extent_of(edition, lane, original))
     path.add(arc(layout, side, from.middle(), to.middle()))
   }

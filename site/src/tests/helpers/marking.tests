@@ -18,7 +18,7 @@ pub fn wrong_answers_in(comparison: Comparison, theirs: [Shot], mine: [Shot]) ->
   var wrong = List<Mistake>()
   for side in Side.all {
     (here, there) = if side == :theirs { (theirs, mine) } else { (mine, theirs) }
-    (edition, other) = (comparison.cut(side).listed, comparison.cut(side.other()).listed)
+    (edition, other) = (comparison.classed(side).listed, comparison.classed(side.other()).listed)
     shared = Set.of(there.map(shot => shot.footage))
     for i, shot in here {
       answer = lookup.translate(comparison, side, (edition.cuts[i] + edition.cuts[i + 1]) / 2)
@@ -33,7 +33,7 @@ pub fn wrong_answers_in(comparison: Comparison, theirs: [Shot], mine: [Shot]) ->
       }
 
       if is_original_right and is_outcome_right { continue }
-      wrong.push(Mistake { side, place: i, shot, class: comparison.cut(side).class_of(i) })
+      wrong.push(Mistake { side, place: i, shot, class: comparison.classed(side).class_of(i) })
     }
   }
 

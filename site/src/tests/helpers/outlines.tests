@@ -1,5 +1,5 @@
 // Writes what the matcher found as one short line, for a test to compare with what it expects.
-import ../../comparison { Cut, Side }
+import ../../comparison { Classed, Side }
 import ../../edition { Edition, Span }
 import ../../matching/matcher
 import ../../matching/partial
@@ -7,8 +7,8 @@ import ../../passages { Passage }
 import ./editions { numbered_edition }
 
 // Counts the listed shots that are matched, repeated or unmatched in a row, as in "20m 5u 3r".
-pub fn class_outline(cut: Cut) -> Text {
-  letters = List.filled_by(cut.listed.shot_count(), shot => match cut.class_of(shot) {
+pub fn class_outline(classed: Classed) -> Text {
+  letters = List.filled_by(classed.listed.shot_count(), shot => match classed.class_of(shot) {
     :matched(_) => "m"
     :repeated(_) => "r"
     :unmatched => "u"
@@ -41,14 +41,14 @@ pub fn partial_outline(other: Str, plan: Str) -> Text {
   (theirs, mine) = editions_with(side, plan, other)
   whole = matcher.compare_whole_shots(theirs, mine)
   divided = partial.added_to(whole)
-  (cut, far) = (divided.cut(side), divided.cut(side.other()))
+  (classed, far) = (divided.classed(side), divided.classed(side.other()))
   var found = List<Text>()
-  for piece, class in cut.classes {
-    if whole.cut(side).classes[cut.listed_shot(piece)] != :unmatched { continue }
-    if cut.classed_with(piece).from != piece { continue }
+  for piece, class in classed.classes {
+    if whole.classed(side).classes[classed.listed_shot(piece)] != :unmatched { continue }
+    if classed.classed_with(piece).from != piece { continue }
     match class {
-      :matched(twin) => found.push("{name(cut, twin.here)} = {name(far, twin.there)}")
-      :repeated(twin) => found.push("{name(cut, twin.here)} < {name(cut, twin.there)}")
+      :matched(twin) => found.push("{name(classed, twin.here)} = {name(far, twin.there)}")
+      :repeated(twin) => found.push("{name(classed, twin.here)} < {name(classed, twin.there)}")
       :unmatched => {}
     }
   }
@@ -57,11 +57,11 @@ pub fn partial_outline(other: Str, plan: Str) -> Text {
 }
 
 // Names a listed shot from 1, and if it's only a part of that, the seconds that it covers.
-fn name(cut: Cut, pieces: Span) -> Text {
-  (first, last) = (cut.listed_shot(pieces.from), cut.listed_shot(pieces.to - 1))
+fn name(classed: Classed, pieces: Span) -> Text {
+  (first, last) = (classed.listed_shot(pieces.from), classed.listed_shot(pieces.to - 1))
   if first != last { return "{first + 1}-{last + 1}" }
-  if cut.pieces_of(first) == pieces { return "{first + 1}" }
-  (period, start) = (cut.edition.period_of(pieces), cut.listed.cuts[first])
+  if classed.pieces_of(first) == pieces { return "{first + 1}" }
+  (period, start) = (classed.edition.period_of(pieces), classed.listed.cuts[first])
   "{first + 1}[{seconds(period.start - start)}-{seconds(period.end - start)}]"
 }
 

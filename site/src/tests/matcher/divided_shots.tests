@@ -37,7 +37,7 @@ test "a pocket between the same matches is the same footage if it's short and la
     [scenes[0] + their_pocket + scenes[1]],
     [scaled(scenes[0] + my_pocket + scenes[1], thousandths)],
   )
-  is_all_matched = Side.all.all(side => not comparison.cut(side).classes.has(:unmatched))
+  is_all_matched = Side.all.all(side => not comparison.classed(side).classes.has(:unmatched))
   if excess.abs() > 250 { expect not is_all_matched }
   if excess.abs() > 250 { return }
 
