@@ -1,6 +1,7 @@
 // The class of every shot in both editions. The matcher only proposes classes. They're recorded
 // here, where anything that would break a rule is refused.
 import ./edition { Edition, Span, is_division_of }
+import ./span_pair { SpanPair }
 
 // How far two lists can disagree about the same footage. Each may have rounded both of its ends to
 // a tenth of a second, which comes to over 0.2 s when one edition is sped up.
@@ -21,14 +22,11 @@ pub fn Side.other(self) -> Side {
   if self == :theirs { :mine } else { :theirs }
 }
 
-// The same footage in two places. It's one shot in each, unless a list missed or added a cut.
-pub data Twin { here: Span, there: Span }
-
-pub fn Twin.flipped(self) -> Twin { Twin { here: @there, there: @here } }
-
+// `here` is the shot and `there` is the same footage elsewhere. That's one shot in each, unless a
+// list missed or added a cut.
 pub type Class =
-  | matched(Twin)   // `there` is in the other edition.
-  | repeated(Twin)  // `there` is the original, in its own edition.
+  | matched(SpanPair)   // `there` is in the other edition.
+  | repeated(SpanPair)  // `there` is the original, in its own edition.
   | unmatched
 
 // An edition, with the class of each of its shots.
@@ -179,8 +177,8 @@ pub fn Comparison.pair(edit self, theirs: Span, mine: Span) -> ignorable Bool {
       and is_free(old @mine, mine)
       and could_be_same(@theirs.edition.length_of(theirs), @mine.edition.length_of(mine)))
   claim if result {
-    is_reclassed(old @theirs, @theirs, theirs, :matched(Twin { here: theirs, there: mine }))
-      and is_reclassed(old @mine, @mine, mine, :matched(Twin { here: mine, there: theirs }))
+    is_reclassed(old @theirs, @theirs, theirs, :matched(SpanPair { here: theirs, there: mine }))
+      and is_reclassed(old @mine, @mine, mine, :matched(SpanPair { here: mine, there: theirs }))
       and @theirs.is_source == old @theirs.is_source
       and @mine.is_source == old @mine.is_source
   } else {
@@ -192,7 +190,7 @@ pub fn Comparison.pair(edit self, theirs: Span, mine: Span) -> ignorable Bool {
     return false
   }
 
-  twin = Twin { here: theirs, there: mine }
+  twin = SpanPair { here: theirs, there: mine }
   @theirs.classes[theirs.from..theirs.to].fill(:matched(twin))
   @mine.classes[mine.from..mine.to].fill(:matched(twin.flipped()))
   true
@@ -236,8 +234,8 @@ pub fn Classed.classed_with(self, shot: Int) -> Span {
 }
 
 // Each match once, in order.
-pub fn Classed.matches(self) -> List<Twin> {
-  var twins = List<Twin>()
+pub fn Classed.matches(self) -> List<SpanPair> {
+  var twins = List<SpanPair>()
   for shot, class in @classes {
     if class is :matched(twin) and shot == twin.here.from { twins.push(twin) }
   }
@@ -246,8 +244,8 @@ pub fn Classed.matches(self) -> List<Twin> {
 }
 
 // Each repeat that begins in these shots once, in order.
-pub fn Classed.repeats_in(self, shots: Span) -> List<Twin> {
-  var twins = List<Twin>()
+pub fn Classed.repeats_in(self, shots: Span) -> List<SpanPair> {
+  var twins = List<SpanPair>()
   for shot in shots.from..shots.to {
     if @classes[shot] is :repeated(twin) and shot == twin.here.from { twins.push(twin) }
   }
@@ -261,7 +259,7 @@ pub fn Comparison.repeat(edit self, side: Side, shots: Span, source: Span) -> ig
   claim result == is_sound_repeat(before, shots, source)
   claim @classed(side.other()) == old @classed(side.other())
   claim if result {
-    is_reclassed(before, @classed(side), shots, :repeated(Twin { here: shots, there: source }))
+    is_reclassed(before, @classed(side), shots, :repeated(SpanPair { here: shots, there: source }))
       and every shot, is_source in @classed(side).is_source {
         is_source == (source.has(shot) or before.is_source[shot])
       }
@@ -272,9 +270,9 @@ pub fn Comparison.repeat(edit self, side: Side, shots: Span, source: Span) -> ig
   if side == :theirs { @theirs.repeat(shots, source) } else { @mine.repeat(shots, source) }
 }
 
-// How this edition would be classed if each of these shots were proposed as a repeat of its source.
-pub fn Classed.with_repeats(take self, repeats: [(Span, Span)]) -> Classed {
-  for (shots, source) in repeats { _ = @repeat(shots, source) }
+// How this edition would be classed if each of these were proposed as a repeat.
+pub fn Classed.with_repeats(take self, repeats: [SpanPair]) -> Classed {
+  for twin in repeats { _ = @repeat(twin.here, twin.there) }
   self
 }
 
@@ -304,7 +302,7 @@ fn Classed.repeat(edit self, shots: Span, source: Span) -> Bool {
     and could_be_same(@edition.length_of(shots), @edition.length_of(source))
   if not is_sound { return false }
 
-  @classes[shots.from..shots.to].fill(:repeated(Twin { here: shots, there: source }))
+  @classes[shots.from..shots.to].fill(:repeated(SpanPair { here: shots, there: source }))
   @is_source[source.from..source.to].fill(true)
   true
 }

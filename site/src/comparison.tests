@@ -11,7 +11,7 @@ test "a repeat needs an original of about its length that isn't a repeat" {
   expect comparison.repeat(:theirs, Span.single(2), Span.single(0))
   expect not comparison.repeat(:theirs, Span.single(3), Span.single(2))
   expect not comparison.repeat(:theirs, Span.single(0), Span.single(3))
-  twin = Twin { here: Span.single(2), there: Span.single(0) }
+  twin = SpanPair { here: Span.single(2), there: Span.single(0) }
   expect comparison.theirs.classes == [:unmatched, :unmatched, :repeated(twin), :unmatched]
 }
 
@@ -22,7 +22,7 @@ test "a repeat and its original may be cut differently, but can't overlap" {
   expect not comparison.repeat(:theirs, Span.single(5), original)
   expect comparison.repeat(:theirs, Span { from: 3, to: 5 }, original)
   expect comparison.theirs.classes[4]
-    == :repeated(Twin { here: Span { from: 3, to: 5 }, there: original })
+    == :repeated(SpanPair { here: Span { from: 3, to: 5 }, there: original })
 }
 
 test "a repeat may be 12% and a quarter of a second longer or shorter than its original" {
@@ -46,7 +46,7 @@ test "a shot can be paired with its two halves" {
   var comparison = unpaired()
   halves = Span { from: 1, to: 3 }
   expect comparison.pair(Span.single(1), halves)
-  expect comparison.mine.classes[2] == :matched(Twin { here: halves, there: Span.single(1) })
+  expect comparison.mine.classes[2] == :matched(SpanPair { here: halves, there: Span.single(1) })
 }
 
 expect could_be_same(10_000, 11_450) and not could_be_same(11_451, 10_000)

@@ -1,7 +1,8 @@
 // Translates a moment in one edition to the other.
-import ./comparison { Classed, Comparison, Side, Twin, matches_are_mutual }
+import ./comparison { Classed, Comparison, Side, matches_are_mutual }
 import ./edition { Edition, Period, Span }
 import ./passages { is_unbroken, twin_of }
+import ./span_pair { SpanPair }
 
 // One moment's time in the edition that was asked about, and in the other.
 pub data Link { here: Int, there: Int }
@@ -131,14 +132,14 @@ proof fn keeps_order(near: Classed, far: Classed, period: Period, earlier: Int, 
   passages.runs_in_order(near, Span { from: first, to: last + 1 }, first)
 }
 
-fn twin_at(classed: Classed, time: Int) -> Twin {
+fn twin_at(classed: Classed, time: Int) -> SpanPair {
   match classed.classes[classed.edition.shot_at(time)] {
     :matched(twin) | :repeated(twin) => twin
     :unmatched => panic("an unmatched moment points nowhere")
   }
 }
 
-pub spec fn just_as_far(near: Classed, far: Classed, twin: Twin, time: Int) -> Int {
+pub spec fn just_as_far(near: Classed, far: Classed, twin: SpanPair, time: Int) -> Int {
   elapsed = time - near.edition.cuts[twin.here.from]
   far.edition.cuts[twin.there.from]
     + elapsed * far.edition.length_of(twin.there) / near.edition.length_of(twin.here)
@@ -261,7 +262,7 @@ spec fn is_rounding(lost: Int, length: Int, other_length: Int) -> Bool {
   lost >= 0 and (lost - 1) * other_length < length
 }
 
-proof fn rounds_back(near: Classed, far: Classed, twin: Twin, time: Int) {
+proof fn rounds_back(near: Classed, far: Classed, twin: SpanPair, time: Int) {
   require 0 <= twin.here.from < twin.here.to <= near.classes.size and is_in(near, twin.here, time)
   require 0 <= twin.there.from < twin.there.to <= far.classes.size
   claim is_rounding(

@@ -1,6 +1,7 @@
 // Gathers an edition's shots into passages, which are what the page draws and lists.
-import ./comparison { Class, Classed, Comparison, Side, Twin }
+import ./comparison { Class, Classed, Comparison, Side }
 import ./edition { Episode, Span }
+import ./span_pair { SpanPair }
 import ./story_order
 
 pub type Kind =
@@ -142,7 +143,7 @@ pub proof fn runs_in_order(classed: Classed, shots: Span, shot: Int) {
   }
 }
 
-pub spec fn twin_of(classed: Classed, shot: Int) -> Twin? {
+pub spec fn twin_of(classed: Classed, shot: Int) -> SpanPair? {
   match classed.classes.get(shot) {
     some(:matched(twin)) | some(:repeated(twin)) => twin
     else => none

@@ -3,6 +3,7 @@
 import ../comparison { Classed, Comparison, Side }
 import ../edition { Span }
 import ../passages { Passage }
+import ../span_pair { Direction }
 import ./partial { Overlap }
 import ./repeats
 import ./rhythm { Rhythm }
@@ -10,9 +11,9 @@ import ./rhythm { Rhythm }
 // More unmatched shots in a row are taken for new footage.
 const most_loose_shots = 2
 
-// The shot just beyond one end of a clip, and the one beyond the same end of its original, which
-// the clip plays `speed` times as fast as. `direction` is 1 at the clip's end, and -1 at its start.
-data End { shot: Int, source: Int, direction: Int, speed: F64 }
+// The shot just beyond one end of a clip, and the one beyond the same end of its original. The clip
+// plays `speed` times as fast as that.
+data End { shot: Int, source: Int, direction: Direction, speed: F64 }
 
 type Finder {
   classed: read Classed,
@@ -78,13 +79,16 @@ fn story_in(all: [Passage], stock: Set<Int>) -> List<Bool> {
 fn ends_of(classed: Classed, clip: Passage) -> List<End> {
   original = clip.counterpart(classed) else panic("it isn't unmatched")
   episode = episode_around(classed, clip.shots.from)
-  [(clip.shots.from - 1, original.from - 1, -1), (clip.shots.to, original.to, 1)]
+  [
+    (clip.shots.from - 1, original.from - 1, Direction.earlier),
+    (clip.shots.to, original.to, Direction.later),
+  ]
     .filter(((shot, source, _)) => episode.has(shot) and 0 <= source < classed.classes.size)
     .map(((shot, source, direction)) => End {
       shot,
       source,
       direction,
-      speed: repeats.speeds_at_end(classed, shot - direction, direction)[0],
+      speed: repeats.speeds_at_end(classed, shot - direction.step, direction)[0],
     })
 }
 
@@ -98,7 +102,7 @@ fn count_loose(classed: Classed, free: Rhythm, end: End) -> Int {
   var count = 0, shot = end.shot
   while count <= most_loose_shots and episode.has(shot) and free.has(shot) {
     count += 1
-    shot += end.direction
+    shot += end.direction.step
   }
 
   count
@@ -107,7 +111,7 @@ fn count_loose(classed: Classed, free: Rhythm, end: End) -> Int {
 // Whether the episode before stops at the end's source, and this one's story begins at its shot.
 fn Finder.is_broken_off(self, end: End) -> Bool {
   (previous, episode) = (episode_around(@classed, end.source), episode_around(@classed, end.shot))
-  if end.direction < 0 or previous.to != episode.from or end.source == previous.from {
+  if end.direction == :earlier or previous.to != episode.from or end.source == previous.from {
     return false
   }
 
@@ -146,7 +150,7 @@ fn Finder.add(edit self, edit free: Rhythm, end: End) {
 
   if overlap.excess(end.speed) < 0.0 { return }
 
-  @found[end.shot] = overlap.shared(end.speed, end.direction)
+  @found[end.shot] = overlap.shared(end.speed, end.direction.opposite())
   @sources.add(end.source)
   free.leave_out(Span.single(end.shot))
 }

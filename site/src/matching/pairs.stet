@@ -1,9 +1,10 @@
-// Pairs the shots that both editions have. In every Run and Area in this file, `here` is in your
-// edition and `there` is in your friends'.
+// Pairs the shots that both editions have. In every Run and SpanPair in this file, `here` is in
+// your edition and `there` is in your friends'.
 import ../comparison { Class, Comparison }
 import ../edition { Span }
+import ../span_pair { Direction, SpanPair }
 import ./repeats
-import ./rhythm { Area, Fit, Rhythm, Run }
+import ./rhythm { Fit, Rhythm, Run }
 import ./scan
 
 // Any recap that's longer than this has already been set aside.
@@ -27,8 +28,8 @@ pub fn mark(edit comparison: Comparison, theirs: Rhythm, mine: Rhythm) -> List<R
   for run in candidates.sorted_by(run => -run.evidence) {
     if is_outdone(run, free_here, free_there) { continue }
     pair_run(edit comparison, core_of(here, there, run))
-    free_here.leave_out(run.area().here)
-    free_there.leave_out(run.area().there)
+    free_here.leave_out(run.spans().here)
+    free_there.leave_out(run.spans().there)
   }
 
   var runs = candidates.filter_map(run => paired_slice(comparison, core_of(here, there, run)))
@@ -43,7 +44,7 @@ pub fn mark(edit comparison: Comparison, theirs: Rhythm, mine: Rhythm) -> List<R
   var next = 0
   while runs.get(next) is some(run) {
     before = fill_before(edit comparison, here, there, run)
-    after = fill(edit comparison, here, there, run, 1)
+    after = fill(edit comparison, here, there, run, :later)
     runs.extend([before, after].filter_map(found => found))
     next += 1
   }
@@ -61,15 +62,15 @@ pub fn mark(edit comparison: Comparison, theirs: Rhythm, mine: Rhythm) -> List<R
 pub fn mark_leftovers(edit comparison: Comparison, runs: [Run]) {
   (here, there) = (Rhythm.unweighed(comparison.mine), Rhythm.unweighed(comparison.theirs))
   for run in runs {
-    for direction in [-1, 1] {
+    for direction in Direction.all {
       pocket = pocket_beside(comparison, run, direction, pocket_reach)
       if pair_as_a_whole(edit comparison, here, there, pocket, run.speed) { continue }
 
       // The divided shots may end at a repeat, with more of the pocket beyond it.
-      nearest = run.area().beside(
+      nearest = run.spans().beside(
         direction,
-        here.count_beside(run.area().here, direction),
-        there.count_beside(run.area().there, direction),
+        here.count_beside(run.spans().here, direction),
+        there.count_beside(run.spans().there, direction),
       )
       pair_as_a_whole(edit comparison, here, there, nearest, run.speed)
     }
@@ -89,7 +90,7 @@ fn core_of(here: Rhythm, there: Rhythm, run: Run) -> Run {
 // Whether better runs cover most of this one, and leave only a few shots free. It's then likely to
 // be a short recap, and those shots to be divided in the scene itself.
 fn is_outdone(run: Run, here: Rhythm, there: Rhythm) -> Bool {
-  free = min(here.count_in(run.area().here), there.count_in(run.area().there))
+  free = min(here.count_in(run.spans().here), there.count_in(run.spans().there))
   free <= head_size and 2 * free < run.count
 }
 
@@ -121,13 +122,13 @@ fn extend_all(
   takes_repeats: Bool = false,
 ) {
   for edit run in runs {
-    while pair_next(edit comparison, run, -1, fit, takes_repeats) is some(count) {
+    while pair_next(edit comparison, run, :earlier, fit, takes_repeats) is some(count) {
       run = run.slice(-count, run.count)
     }
   }
 
   for edit run in runs {
-    while pair_next(edit comparison, run, 1, fit, takes_repeats) is some(count) {
+    while pair_next(edit comparison, run, :later, fit, takes_repeats) is some(count) {
       run.count += count
     }
   }
@@ -138,16 +139,16 @@ fn extend_all(
 fn pair_next(
   edit comparison: Comparison,
   run: Run,
-  direction: Int,
+  direction: Direction,
   fit: Fit,
   takes_repeats: Bool,
 ) -> Int? {
-  nearest = run.area().beside(direction, 1, 1)
+  nearest = run.spans().beside(direction, 1, 1)
   count = max(
     comparison.mine.classed_with(nearest.here.from).size(),
     comparison.theirs.classed_with(nearest.there.from).size(),
   )
-  next = run.area().beside(direction, count, count)
+  next = run.spans().beside(direction, count, count)
   for here in next.here.from..next.here.to {
     if not can_pair(comparison, run, here - run.here, fit, takes_repeats) { return none }
   }
@@ -170,16 +171,16 @@ fn can_pair(comparison: Comparison, run: Run, step: Int, fit: Fit, takes_repeats
   rhythm.fits(my_length, their_length, run.speed, fit: fit)
 }
 
-fn pocket_beside(comparison: Comparison, run: Run, direction: Int, reach: Int) -> Area {
+fn pocket_beside(comparison: Comparison, run: Run, direction: Direction, reach: Int) -> SpanPair {
   (mine, theirs) = (comparison.mine.classes, comparison.theirs.classes)
-  if direction < 0 {
-    return Area {
+  if direction == :earlier {
+    return SpanPair {
       here: open_before(mine, run.here, reach),
       there: open_before(theirs, run.there, reach),
     }
   }
 
-  Area {
+  SpanPair {
     here: open_from(mine, run.here + run.count, reach),
     there: open_from(theirs, run.there + run.count, reach),
   }
@@ -201,11 +202,11 @@ fn open_from(classes: [Class], from: Int, reach: Int) -> Span {
 
 // If a cliffhanger leads into the run, the ending that it recalls may play at another speed.
 fn fill_before(edit comparison: Comparison, here: Rhythm, there: Rhythm, run: Run) -> Run? {
-  found = fill(edit comparison, here, there, run, -1)
-  change = repeats.speeds_at_end(comparison.theirs, run.there - 1, 1)[0]
-    / repeats.speeds_at_end(comparison.mine, run.here - 1, 1)[0]
+  found = fill(edit comparison, here, there, run, :earlier)
+  change = repeats.speeds_at_end(comparison.theirs, run.there - 1, :later)[0]
+    / repeats.speeds_at_end(comparison.mine, run.here - 1, :later)[0]
   if found is not none or change == 1.0 or not scan.is_slight(run.speed * change) { return found }
-  fill(edit comparison, here, there, Run { ..run, speed: run.speed * change }, -1)
+  fill(edit comparison, here, there, Run { ..run, speed: run.speed * change }, :earlier)
 }
 
 // A pocket beside a known run is a small place to search, so a shot or two can be evidence enough.
@@ -215,7 +216,7 @@ fn fill(
   here: Rhythm,
   there: Rhythm,
   known: Run,
-  direction: Int,
+  direction: Direction,
 ) -> Run? {
   pocket = pocket_beside(comparison, known, direction, pocket_reach)
   if pair_as_a_whole(edit comparison, here, there, pocket, known.speed) { return none }
@@ -234,20 +235,21 @@ fn fill(
 
 // An even scene has nothing to be known by but its place. If it would fit at several points, the
 // best is as far into the pocket in both editions.
-fn even_scene(here: Rhythm, there: Rhythm, pocket: Area, speed: F64) -> Run? {
+fn even_scene(here: Rhythm, there: Rhythm, pocket: SpanPair, speed: F64) -> Run? {
   if not here.has_even(pocket.here) and not there.has_even(pocket.there) { return none }
   rhythm.search(here, there, pocket, speed).runs
     .filter(run => run.is_even_scene(here, there, pocket) and is_in_place(here, there, pocket, run))
     .max_by(run => {
-      is_level = pocket.around(run.area()).any(side => side.fits(here, there, run.speed, :rough))
+      is_level = pocket.around(run.spans())
+        .any(side => rhythm.fits_as_a_whole(here, there, side, run.speed, :rough))
       (run.count, is_level)
     })
 }
 
 // The pocket has a margin before the run and one after it, in each edition. A dropped scene on each
 // side fills two of the four. If more have footage, each edition has a scene of its own here.
-fn is_in_place(here: Rhythm, there: Rhythm, pocket: Area, run: Run) -> Bool {
-  margins = pocket.around(run.area())
+fn is_in_place(here: Rhythm, there: Rhythm, pocket: SpanPair, run: Run) -> Bool {
+  margins = pocket.around(run.spans())
     .flat_map(side => [here.count_varied(side.here), there.count_varied(side.there)])
   margins.count(shots => shots > rhythm.most_pieces) <= 2
 }
@@ -257,11 +259,11 @@ fn pair_as_a_whole(
   edit comparison: Comparison,
   here: Rhythm,
   there: Rhythm,
-  pocket: Area,
+  pocket: SpanPair,
   speed: F64,
 ) -> ignorable Bool {
   // A recap or the titles may come beside the footage, in either edition.
-  footage = Area { here: here.trimmed(pocket.here), there: there.trimmed(pocket.there) }
+  footage = SpanPair { here: here.trimmed(pocket.here), there: there.trimmed(pocket.there) }
   most_shots = if is_enclosed(comparison, pocket) {
     rhythm.most_in_pocket
   } else {
@@ -273,7 +275,7 @@ fn pair_as_a_whole(
 }
 
 // Whether the pocket lies between the same two matches in both editions.
-fn is_enclosed(comparison: Comparison, pocket: Area) -> Bool {
+fn is_enclosed(comparison: Comparison, pocket: SpanPair) -> Bool {
   comparison.mine.classes.get(pocket.here.from - 1) is some(:matched(before))
     and comparison.mine.classes.get(pocket.here.to) is some(:matched(after))
     and pocket.there == Span { from: before.there.to, to: after.there.from }

@@ -2,9 +2,10 @@
 // Its rules are numbered in README.md.
 import ../comparison { Classed, Comparison, Side, slack }
 import ../edition { Period, Span }
+import ../span_pair { Direction, SpanPair }
 import ./clip_ends
 import ./pockets
-import ./rhythm { Area, Rhythm }
+import ./rhythm { Rhythm }
 
 // The same footage in two places, which may begin or end inside a shot.
 pub data Overlap { here: Period, there: Period }
@@ -18,20 +19,19 @@ pub fn Overlap.excess(self, speed: F64) -> F64 {
 
 pub fn Overlap.agrees(self, speed: F64) -> Bool { @excess(speed).abs() <= F64(slack) }
 
-// Cuts the longer down to the shorter, and keeps its start if `direction` is 1, or its end if
-// it's -1.
-pub fn Overlap.shared(self, speed: F64, direction: Int) -> Overlap {
+// Trims the longer to the shorter, and keeps this end of it.
+pub fn Overlap.shared(self, speed: F64, end: Direction) -> Overlap {
   if @agrees(speed) { return self }
   if @excess(speed) > 0.0 {
-    Overlap { ..self, there: cut_down(@there, F64(@here.length()) * speed, direction) }
+    Overlap { ..self, there: trimmed_to(@there, F64(@here.length()) * speed, end) }
   } else {
-    Overlap { ..self, here: cut_down(@here, F64(@there.length()) / speed, direction) }
+    Overlap { ..self, here: trimmed_to(@here, F64(@there.length()) / speed, end) }
   }
 }
 
-fn cut_down(period: Period, length: F64, direction: Int) -> Period {
+fn trimmed_to(period: Period, length: F64, end: Direction) -> Period {
   kept = length.round().to_int_clamped(1, period.length())
-  if direction > 0 {
+  if end == :earlier {
     Period { ..period, end: period.start + kept }
   } else {
     Period { ..period, start: period.end - kept }
@@ -42,8 +42,8 @@ fn cut_down(period: Period, length: F64, direction: Int) -> Period {
 pub data Draft { whole: read Comparison, theirs: Rhythm, mine: Rhythm }
 
 // Here and in a match, `here` is in your edition.
-pub fn Draft.is_free(self, area: Area) -> Bool {
-  @mine.has_all(area.here) and @theirs.has_all(area.there)
+pub fn Draft.is_free(self, spans: SpanPair) -> Bool {
+  @mine.has_all(spans.here) and @theirs.has_all(spans.there)
 }
 
 pub fn added_to(take whole: Comparison) -> Comparison {

@@ -1,10 +1,11 @@
 // Shares out the shots of a *pocket*, which lie between the same two matches in both editions. In
-// every Area, Twin and Overlap in this file, `here` is in your edition and `there` is in your
+// every SpanPair and Overlap in this file, `here` is in your edition and `there` is in your
 // friends'.
-import ../comparison { Comparison, Side, Twin }
+import ../comparison { Comparison, Side }
 import ../edition { Period, Span }
+import ../span_pair { Direction, SpanPair }
 import ./partial { Draft, Overlap }
-import ./rhythm { Area, most_in_pocket, most_pieces }
+import ./rhythm { most_in_pocket, most_pieces }
 
 // So many matches are enough to give the speed of the footage beside a pocket.
 const most_measured = 24
@@ -12,55 +13,58 @@ const most_measured = 24
 // Your edition plays `speed` times as fast as theirs, in this episode of yours and of theirs.
 data LocalSpeed { episodes: (Int, Int), speed: F64 }
 
-pub type Pocket { area: Area, before: LocalSpeed, after: LocalSpeed }
+pub type Pocket { spans: SpanPair, before: LocalSpeed, after: LocalSpeed }
 
 // The pockets that have shots in both editions.
 pub fn all_in(comparison: Comparison) -> List<Pocket> {
   matches = comparison.mine.matches()
   var pockets = List<Pocket>()
   for place in 1..matches.size {
-    area = area_of(matches[place - 1]).between(area_of(matches[place]))
-    if area.here.size() <= 0 or area.there.size() <= 0 { continue }
-    if comparison.theirs.classes[area.there.from..area.there.to].any(it => it is :matched(_)) {
+    spans = matches[place - 1].between(matches[place])
+    if spans.here.size() <= 0 or spans.there.size() <= 0 { continue }
+    if comparison.theirs.classes[spans.there.from..spans.there.to].any(it => it is :matched(_)) {
       continue
     }
 
     pockets.push(Pocket {
-      area,
-      before: speed_near(comparison, matches, place - 1, -1),
-      after: speed_near(comparison, matches, place, 1),
+      spans,
+      before: speed_near(comparison, matches, place - 1, :earlier),
+      after: speed_near(comparison, matches, place, :later),
     })
   }
 
   pockets
 }
 
-fn area_of(twin: Twin) -> Area { Area { here: twin.here, there: twin.there } }
-
-fn episodes_of(comparison: Comparison, area: Area) -> (Int, Int) {
+fn episodes_of(comparison: Comparison, spans: SpanPair) -> (Int, Int) {
   (
-    comparison.mine.edition.episode_of(area.here.from).number,
-    comparison.theirs.edition.episode_of(area.there.from).number,
+    comparison.mine.edition.episode_of(spans.here.from).number,
+    comparison.theirs.edition.episode_of(spans.there.from).number,
   )
 }
 
-fn overlap_of(comparison: Comparison, area: Area) -> Overlap {
+fn overlap_of(comparison: Comparison, spans: SpanPair) -> Overlap {
   Overlap {
-    here: comparison.mine.edition.period_of(area.here),
-    there: comparison.theirs.edition.period_of(area.there),
+    here: comparison.mine.edition.period_of(spans.here),
+    there: comparison.theirs.edition.period_of(spans.there),
   }
 }
 
 // Each episode may have its own speed, so this measures only the matches that are in the same ones.
 // If those run out in this direction, it goes on in the other.
-fn speed_near(comparison: Comparison, matches: [Twin], place: Int, direction: Int) -> LocalSpeed {
-  episodes = episodes_of(comparison, area_of(matches[place]))
-  var measured = [overlap_of(comparison, area_of(matches[place]))].list()
-  for step in [direction, -direction] {
+fn speed_near(
+  comparison: Comparison,
+  matches: [SpanPair],
+  place: Int,
+  direction: Direction,
+) -> LocalSpeed {
+  episodes = episodes_of(comparison, matches[place])
+  var measured = [overlap_of(comparison, matches[place])].list()
+  for step in [direction.step, -direction.step] {
     var next = place + step
     while measured.size < most_measured and matches.get(next) is some(twin) {
-      if episodes_of(comparison, area_of(twin)) != episodes { break }
-      measured.push(overlap_of(comparison, area_of(twin)))
+      if episodes_of(comparison, twin) != episodes { break }
+      measured.push(overlap_of(comparison, twin))
       next += step
     }
   }
@@ -69,10 +73,10 @@ fn speed_near(comparison: Comparison, matches: [Twin], place: Int, direction: In
   LocalSpeed { episodes, speed: F64(there) / F64(here) }
 }
 
-// The speed for shots that are taken from the pocket's start if `direction` is 1, or from its end
-// if it's -1. That's the nearer match's, unless they're in the other's episodes instead.
-fn Pocket.speed_for(self, draft: Draft, shots: Area, direction: Int) -> F64 {
-  (near, far) = if direction > 0 { (@before, @after) } else { (@after, @before) }
+// The speed for shots that are taken from one end of the pocket. That's the nearer match's, unless
+// they're in the other's episodes instead.
+fn Pocket.speed_for(self, draft: Draft, shots: SpanPair, direction: Direction) -> F64 {
+  (near, far) = if direction == :earlier { (@before, @after) } else { (@after, @before) }
   episodes = episodes_of(draft.whole, shots)
   if episodes == far.episodes and episodes != near.episodes { far.speed } else { near.speed }
 }
@@ -81,14 +85,17 @@ fn Pocket.speed_for(self, draft: Draft, shots: Area, direction: Int) -> F64 {
 pub fn Pocket.trimmed(self, draft: Draft) -> Pocket {
   Pocket {
     ..self,
-    area: Area { here: draft.mine.trimmed(@area.here), there: draft.theirs.trimmed(@area.there) },
+    spans: SpanPair {
+      here: draft.mine.trimmed(@spans.here),
+      there: draft.theirs.trimmed(@spans.there),
+    },
   }
 }
 
 // Two shots that are taken for one, and which edition's is the shorter if they don't agree.
 data Pairing { overlap: Overlap, shorter: Side? }
 
-fn Pocket.pairing(self, draft: Draft, shots: Area, direction: Int) -> Pairing {
+fn Pocket.pairing(self, draft: Draft, shots: SpanPair, direction: Direction) -> Pairing {
   (whole, speed) = (overlap_of(draft.whole, shots), @speed_for(draft, shots, direction))
   shorter = if whole.excess(speed) > 0.0 { Side.mine } else { Side.theirs }
   Pairing {
@@ -100,13 +107,13 @@ fn Pocket.pairing(self, draft: Draft, shots: Area, direction: Int) -> Pairing {
 // Rule 1: the pocket is one shot in one list, and the other's first and last are in different
 // episodes and add up to it. Those shots are then no longer free.
 pub fn Pocket.split(self, edit draft: Draft) -> List<Overlap> {
-  if min(@area.here.size(), @area.there.size()) != 1 { return [] }
-  ends = [1, -1].map(direction => @area.end(direction, 1, 1))
+  if min(@spans.here.size(), @spans.there.size()) != 1 { return [] }
+  ends = Direction.all.map(direction => @spans.end(direction, 1, 1))
   if episodes_of(draft.whole, ends[0]) == episodes_of(draft.whole, ends[1]) { return [] }
 
   (first, last) = (overlap_of(draft.whole, ends[0]), overlap_of(draft.whole, ends[1]))
-  (early, late) = (@speed_for(draft, ends[0], 1), @speed_for(draft, ends[1], -1))
-  halves = if @area.there.size() == 1 {
+  (early, late) = (@speed_for(draft, ends[0], :earlier), @speed_for(draft, ends[1], :later))
+  halves = if @spans.there.size() == 1 {
     shared_out(first, early, last, late)
   } else {
     shared_out(first.flipped(), 1.0 / early, last.flipped(), 1.0 / late).map(it => it.flipped())
@@ -135,21 +142,21 @@ fn shared_out(first: Overlap, first_speed: F64, last: Overlap, last_speed: F64) 
 }
 
 pub fn Pocket.overlaps(self, draft: Draft) -> List<Overlap> {
-  if min(@area.here.size(), @area.there.size()) > most_in_pocket { return [] }
-  @shortened(draft, @area) else @edges(draft) else []
+  if min(@spans.here.size(), @spans.there.size()) > most_in_pocket { return [] }
+  @shortened(draft, @spans) else @edges(draft) else []
 }
 
 // Rule 3: there are as many shots in each list, and one edition's are never the longer.
-fn Pocket.shortened(self, draft: Draft, area: Area) -> List<Overlap>? {
-  count = area.here.size()
-  if count != area.there.size() or not draft.is_free(area) { return none }
+fn Pocket.shortened(self, draft: Draft, spans: SpanPair) -> List<Overlap>? {
+  count = spans.here.size()
+  if count != spans.there.size() or not draft.is_free(spans) { return none }
   pairings = List.filled_by(count, step => {
-    shots = Area {
-      here: Span.single(area.here.from + step),
-      there: Span.single(area.there.from + step),
+    shots = SpanPair {
+      here: Span.single(spans.here.from + step),
+      there: Span.single(spans.there.from + step),
     }
 
-    @pairing(draft, shots, 1)
+    @pairing(draft, shots, :earlier)
   })
 
   is_mixed = Side.all.all(side => pairings.any(it => it.shorter == side))
@@ -159,8 +166,8 @@ fn Pocket.shortened(self, draft: Draft, area: Area) -> List<Overlap>? {
 // Rule 4: once the shots that agree at each end are set aside, what remains of a list that has few
 // shots in the pocket fits the other's.
 fn Pocket.edges(self, draft: Draft) -> List<Overlap>? {
-  var rest = @area, found = List<Overlap>()
-  for direction in [1, -1] {
+  var rest = @spans, found = List<Overlap>()
+  for direction in Direction.all {
     while @agreeing(draft, rest, direction) is some(shots) {
       found.push(overlap_of(draft.whole, shots))
       rest = rest.without(shots, direction)
@@ -170,11 +177,11 @@ fn Pocket.edges(self, draft: Draft) -> List<Overlap>? {
   if @shortened(draft, rest) is some(overlaps) { return found + overlaps }
   side = if rest.here.size() < rest.there.size() { Side.mine } else { Side.theirs }
   (few, more) = (count_on(side, rest), count_on(side.other(), rest))
-  if count_on(side, @area) > most_in_pocket or few == more { return none }
+  if count_on(side, @spans) > most_in_pocket or few == more { return none }
   if few == 0 { return found }
 
-  first = @edge(draft, rest.end(1, 1, 1), side, 1)
-  last = @edge(draft, rest.end(-1, 1, 1), side, -1)
+  first = @edge(draft, rest.end(:earlier, 1, 1), side, :earlier)
+  last = @edge(draft, rest.end(:later, 1, 1), side, :later)
   match few {
     1 => found + [try (first else last)]
     2 => found + [try first, try last]
@@ -182,17 +189,23 @@ fn Pocket.edges(self, draft: Draft) -> List<Overlap>? {
   }
 }
 
-fn count_on(side: Side, area: Area) -> Int {
-  if side == :mine { area.here.size() } else { area.there.size() }
+fn count_on(side: Side, spans: SpanPair) -> Int {
+  if side == :mine { spans.here.size() } else { spans.there.size() }
 }
 
 // The shots at one end that agree, whole or divided in two or three.
-fn Pocket.agreeing(self, draft: Draft, rest: Area, direction: Int) -> Area? {
+fn Pocket.agreeing(self, draft: Draft, rest: SpanPair, direction: Direction) -> SpanPair? {
   for pieces in 1..=most_pieces {
     for (here_count, there_count) in [(pieces, 1), (1, pieces)] {
       if here_count > rest.here.size() or there_count > rest.there.size() { continue }
       shots = rest.end(direction, here_count, there_count)
-      if shots.fits(draft.mine, draft.theirs, @speed_for(draft, shots, direction), :rough) {
+      if rhythm.fits_as_a_whole(
+        draft.mine,
+        draft.theirs,
+        shots,
+        @speed_for(draft, shots, direction),
+        :rough,
+      ) {
         return shots
       }
     }
@@ -201,8 +214,8 @@ fn Pocket.agreeing(self, draft: Draft, rest: Area, direction: Int) -> Area? {
   none
 }
 
-// This edition's shot as the start of the other's if `direction` is 1, or as its end if it's -1.
-fn Pocket.edge(self, draft: Draft, shots: Area, side: Side, direction: Int) -> Overlap? {
+// This edition's shot as one end of the other's.
+fn Pocket.edge(self, draft: Draft, shots: SpanPair, side: Side, direction: Direction) -> Overlap? {
   if not draft.is_free(shots) { return none }
   pairing = @pairing(draft, shots, direction)
   if pairing.shorter == side.other() { none } else { pairing.overlap }

@@ -6,9 +6,10 @@
 import ../clock
 import ../comparison { Classed, Comparison, Side }
 import ../edition { Edition, Span }
+import ../span_pair { SpanPair }
 import ./clips { Clip }
 import ./repeats { bookend_length }
-import ./rhythm { Area, Rhythm }
+import ./rhythm { Rhythm }
 import ./scan
 
 // A recap comes before there's been this much new footage, which may be clips that were too short
@@ -52,74 +53,74 @@ pub fn survey(classed: Classed) -> Survey {
 
 // A clip may have several guesses, which come together.
 pub fn Survey.previews(self) -> List<Clip> {
-  @guesses.chunks_by(guess => guess.clip.area).map(same => same[0].clip)
+  @guesses.chunks_by(guess => guess.clip.spans).map(same => same[0].clip)
 }
 
 // The scenes of the previews that the other edition may have too.
 pub fn Survey.scenes_on_trial(self) -> List<Span> {
-  @guesses.filter(guess => guess.needs is :lead_up(_)).map(guess => guess.clip.area.here)
+  @guesses.filter(guess => guess.needs is :lead_up(_)).map(guess => guess.clip.spans.here)
 }
 
 fn candidates(edition: Edition, shots: Rhythm, found: [Clip]) -> List<Candidate> {
   var fresh = copy shots
-  for clip in found { fresh.leave_out(clip.area.here) }
+  for clip in found { fresh.leave_out(clip.spans.here) }
 
   // The titles are fresh the first time, which needn't be in the first episode.
   var story = copy fresh
   for clip in found {
-    (here, there) = (clip.area.here, clip.area.there)
+    (here, there) = (clip.spans.here, clip.spans.there)
     if is_in_opening(edition, here) and is_in_opening(edition, there) { story.leave_out(there) }
   }
 
   credits = credits_in(edition, found)
   found
     .filter(
-      clip => could_be_preview(edition, clip.area) and not credits.has(clip.area.there.middle())
+      clip => could_be_preview(edition, clip.spans) and not credits.has(clip.spans.there.middle())
     )
     .map(clip => {
       whole = with_ragged_start(edition, shots, clip)
       Candidate {
         clip,
         scene: whole.here,
-        lead: lead_of(edition, shots, fresh, story, Clip { ..clip, area: whole }),
+        lead: lead_of(edition, shots, fresh, story, Clip { ..clip, spans: whole }),
       }
     })
 }
 
 // A clip may have lost its first shots, to a rough fit or to the clip before it. They mustn't be
 // taken for a lead-up to it.
-fn with_ragged_start(edition: Edition, shots: Rhythm, clip: Clip) -> Area {
-  var area = clip.area
-  while not edition.starts_episode(area.here.from)
-      and area.beside(-1, 1, 1).fits(shots, shots, clip.speed, :rough) {
-    area = area.joined(area.beside(-1, 1, 1))
+fn with_ragged_start(edition: Edition, shots: Rhythm, clip: Clip) -> SpanPair {
+  var spans = clip.spans
+  while not edition.starts_episode(spans.here.from)
+      and rhythm.fits_as_a_whole(shots, shots, spans.beside(:earlier, 1, 1), clip.speed, :rough) {
+    spans = spans.joined(spans.beside(:earlier, 1, 1))
   }
 
-  area
+  spans
 }
 
 // `fresh` has the shots that are shown for the first time, and `story` those that aren't titles.
 fn lead_of(edition: Edition, shots: Rhythm, fresh: Rhythm, story: Rhythm, clip: Clip) -> Lead {
-  lead = fresh.trimmed(shots_before(edition, clip.area.here))
+  lead = fresh.trimmed(shots_before(edition, clip.spans.here))
   if lead.size() == 0 { return :nothing }
   if fresh.total(lead) >= F64(lead_in) { return :whole_lead_in }
 
-  previous = edition.shots_in(edition.episode_of(clip.area.there.middle()))
-  is_doubtful = lead.to < clip.area.here.from
+  previous = edition.shots_in(edition.episode_of(clip.spans.there.middle()))
+  is_doubtful = lead.to < clip.spans.here.from
     or story.count_in(lead) == 0
-    or ends_with_recaps(fresh, shots, Area { here: lead, there: previous }, clip.speed)
+    or ends_with_recaps(fresh, shots, SpanPair { here: lead, there: previous }, clip.speed)
   if is_doubtful { :maybe_recaps } else { :some_story }
 }
 
 // Whether the last shots `here` are clips from `there`. One of two shots is too short to be marked
 // as a recap, but several in a row are unlikely to be chance.
-fn ends_with_recaps(fresh: Rhythm, shots: Rhythm, area: Area, speed: F64) -> Bool {
+fn ends_with_recaps(fresh: Rhythm, shots: Rhythm, area: SpanPair, speed: F64) -> Bool {
   var rest = area.here, evidence = 0.0
   last_few = Span { ..rest, from: max(rest.from, rest.to - rhythm.most_in_pocket) }
-  runs = rhythm.search(fresh, shots, Area { ..area, here: last_few }, speed).runs
+  runs = rhythm.search(fresh, shots, SpanPair { ..area, here: last_few }, speed).runs
   loop {
     run = runs
-        .filter(it => it.count >= 2 and it.area().here.to == rest.to)
+        .filter(it => it.count >= 2 and it.spans().here.to == rest.to)
         .max_by(it => it.evidence)
       else return false
     rest = fresh.trimmed(Span { ..rest, to: run.here })
@@ -129,7 +130,7 @@ fn ends_with_recaps(fresh: Rhythm, shots: Rhythm, area: Area, speed: F64) -> Boo
 }
 
 // Credits also come back in the next episode, but at its very end.
-fn could_be_preview(edition: Edition, clip: Area) -> Bool {
+fn could_be_preview(edition: Edition, clip: SpanPair) -> Bool {
   (first, next) = (edition.episode_of(clip.there.from), edition.episode_of(clip.here.from))
   first.end == next.start
     and edition.cuts[clip.there.from] >= first.end - bookend_length
@@ -140,7 +141,7 @@ fn could_be_preview(edition: Edition, clip: Area) -> Bool {
 fn credits_in(edition: Edition, found: [Clip]) -> Set<Int> {
   var shots = Set<Int>()
   for clip in found {
-    (here, there) = (clip.area.here, clip.area.there)
+    (here, there) = (clip.spans.here, clip.spans.there)
     (first, later) = (edition.episode_of(there.from), edition.episode_of(here.from))
     if later.start <= first.end or edition.cuts[here.from] < later.end - bookend_length { continue }
     for shot in there.from..there.to { shots.add(shot) }
@@ -151,7 +152,7 @@ fn credits_in(edition: Edition, found: [Clip]) -> Set<Int> {
 
 // The ways in which a clip can be a preview's, given another that it touches.
 fn needs_of(edition: Edition, one: Candidate, other: Candidate) -> List<Need> {
-  is_strung = are_from_different_places(one.clip.area, other.clip.area)
+  is_strung = are_from_different_places(one.clip.spans, other.clip.spans)
   (own, others) = (one.scene, other.scene)
   (first, last) = if own.from < others.from { (own, others) } else { (others, own) }
   lead = if first == own { one.lead } else { other.lead }
@@ -169,7 +170,7 @@ fn needs_of(edition: Edition, one: Candidate, other: Candidate) -> List<Need> {
 }
 
 // Two clips that are side by side in both showings are one scene, which one of them has trimmed.
-fn are_from_different_places(a: Area, b: Area) -> Bool {
+fn are_from_different_places(a: SpanPair, b: SpanPair) -> Bool {
   (first, second) = if a.there.from < b.there.from { (a, b) } else { (b, a) }
   (second.here.from - first.here.to).abs() > rhythm.most_in_pocket
 }
@@ -177,11 +178,11 @@ fn are_from_different_places(a: Area, b: Area) -> Bool {
 // A clip may take in one shot too many by chance, or stop short at a divided shot, so the two
 // needn't touch exactly.
 fn do_touch(shots: Rhythm, first: Clip, second: Clip) -> Bool {
-  if second.area.there.from < first.area.there.from { return do_touch(shots, second, first) }
-  between = second.area.there.from - first.area.there.to
+  if second.spans.there.from < first.spans.there.from { return do_touch(shots, second, first) }
+  between = second.spans.there.from - first.spans.there.to
   if between <= 1 or between > rhythm.most_in_pocket { return -2 <= between <= 1 }
-  before_second = clips.fringes(shots, shots, second.area, second.speed, -1)
-  clips.fringes(shots, shots, first.area, first.speed, 1)
+  before_second = clips.fringes(shots, shots, second.spans, second.speed, :earlier)
+  clips.fringes(shots, shots, first.spans, first.speed, :later)
     .any(after => before_second.any(before => after.there.to == before.there.from))
 }
 

@@ -2,9 +2,10 @@
 import ../clock
 import ../comparison { Classed, Comparison, Side }
 import ../edition { Edition, Episode, Span }
+import ../span_pair { Direction, SpanPair }
 import ./clips { Clip }
 import ./previews { Survey }
-import ./rhythm { Area, Fit, Rhythm }
+import ./rhythm { Fit, Rhythm }
 import ./scan
 
 // An episode's *bookends* are its first and last minutes, which is where recaps and previews are.
@@ -63,8 +64,7 @@ fn not_repeated(classed: Classed, all: Rhythm) -> Rhythm {
 // Marks the clips, and the shots that a divided shot has cut off from them.
 fn mark_all(edit comparison: Comparison, side: Side, all: Rhythm, found: [Clip]) {
   pieces = found.flat_map(clip => clip.pieces())
-  rest =
-    leftovers_of(comparison.classed(side).with_repeats(pieces.map(it => (it.here, it.there))), all)
+  rest = leftovers_of(comparison.classed(side).with_repeats(pieces), all)
 
   // A later showing may have taken a leftover for its original. So those go first, and the later
   // showing is then a leftover itself.
@@ -74,7 +74,7 @@ fn mark_all(edit comparison: Comparison, side: Side, all: Rhythm, found: [Clip])
   }
 }
 
-fn mark(edit comparison: Comparison, side: Side, pieces: [Area]) {
+fn mark(edit comparison: Comparison, side: Side, pieces: [SpanPair]) {
   for piece in pieces { comparison.repeat(side, piece.here, piece.there) }
 }
 
@@ -87,11 +87,15 @@ fn mark_cliffhangers(edit comparison: Comparison, side: Side, all: Rhythm) {
   for i in 1..classed.edition.episodes.size {
     story = shots.trimmed(classed.edition.shots_in(classed.edition.episodes[i - 1]))
     ending = Span { ..story, from: max(story.from, story.to - most_ending_shots) }
-    area = Area { here: opening_of(classed.edition, classed.edition.episodes[i]), there: ending }
+    area = SpanPair {
+      here: opening_of(classed.edition, classed.edition.episodes[i]),
+      there: ending,
+    }
+
     clip = best_clip(shots, shots, area) else continue
 
     // The story itself is at stake here, so a likeness that's well into it is taken for chance.
-    earlier = shots.count_in(Span { ..area.here, to: clip.area.here.from })
+    earlier = shots.count_in(Span { ..area.here, to: clip.spans.here.from })
     if earlier <= rhythm.most_in_pocket { found.push(clip) }
   }
 
@@ -107,7 +111,7 @@ pub fn mark_short(edit comparison: Comparison, side: Side) {
   var found = List<Clip>()
   for i in 1..classed.edition.episodes.size {
     (previous, episode) = (classed.edition.episodes[i - 1], classed.edition.episodes[i])
-    area = Area {
+    area = SpanPair {
       here: opening_of(classed.edition, episode),
       there: classed.edition.shots_in(previous),
     }
@@ -118,23 +122,23 @@ pub fn mark_short(edit comparison: Comparison, side: Side) {
   mark_all(edit comparison, side, all, found)
 }
 
-fn find_clips(leftovers: Rhythm, originals: Rhythm, area: Area, edit found: List<Clip>) {
+fn find_clips(leftovers: Rhythm, originals: Rhythm, area: SpanPair, edit found: List<Clip>) {
   clip = best_clip(leftovers, originals, area) else return
   found.push(clip)
   (before, after) =
-    (Span { ..area.here, to: clip.area.here.from }, Span { ..area.here, from: clip.area.here.to })
-  find_clips(leftovers, originals, Area { ..area, here: before }, edit found)
-  find_clips(leftovers, originals, Area { ..area, here: after }, edit found)
+    (Span { ..area.here, to: clip.spans.here.from }, Span { ..area.here, from: clip.spans.here.to })
+  find_clips(leftovers, originals, SpanPair { ..area, here: before }, edit found)
+  find_clips(leftovers, originals, SpanPair { ..area, here: after }, edit found)
 }
 
-fn best_clip(leftovers: Rhythm, originals: Rhythm, area: Area) -> Clip? {
+fn best_clip(leftovers: Rhythm, originals: Rhythm, area: SpanPair) -> Clip? {
   search = rhythm.search(leftovers, originals, area, 1.0)
   runs = search.runs.filter(run => run.count >= 2)
     + scan.repeats_at_any_speed(leftovers, originals, area)
   clip = try runs
     .map(run => clips.around(leftovers, originals, area, run, least_gain))
     .max_by(it => it.evidence)
-  shots = clip.area.here
+  shots = clip.spans.here
   is_whole = shots.size() >= 3 and not leftovers.has(shots.from - 1) and not leftovers.has(shots.to)
   needed = rhythm.evidence_needed(search.tries, margin: recap_margin(is_whole))
   if clip.evidence >= needed { clip } else { none }
@@ -151,19 +155,18 @@ fn opening_of(edition: Edition, episode: Episode) -> Span {
 }
 
 // The unmatched shots that a divided shot has cut off from the repeat beside them.
-fn leftovers_of(classed: Classed, all: Rhythm) -> List<Area> {
+fn leftovers_of(classed: Classed, all: Rhythm) -> List<SpanPair> {
   (leftovers, originals) = (unmatched(classed, all), not_repeated(classed, all))
-  var found = List<Area>()
+  var found = List<SpanPair>()
   for shot, class in classed.classes {
     :repeated(twin) = class else continue
-    for direction in [-1, 1] {
-      if not leftovers.has(shot + direction) { continue }
-      end = Area { here: twin.here, there: twin.there }
+    for direction in Direction.all {
+      if not leftovers.has(shot + direction.step) { continue }
       for speed in speeds_at_end(classed, shot, direction) {
-        rest = clips.fringes(leftovers, originals, end, speed, direction)
+        rest = clips.fringes(leftovers, originals, twin, speed, direction)
             .first_where(it => ends_clip(classed, leftovers, originals, it, direction))
           else continue
-        if not rest.fits(leftovers, originals, speed, :rough) { continue }
+        if not rhythm.fits_as_a_whole(leftovers, originals, rest, speed, :rough) { continue }
         found.push(rest)
         break
       }
@@ -172,23 +175,23 @@ fn leftovers_of(classed: Classed, all: Rhythm) -> List<Area> {
 
   // Two repeats may want the same shots, so the one that shares more cuts with its original comes
   // first. One that points to another leftover comes last, since that may be a repeat too.
-  starts = Set.of(found.map(area => area.here.from))
-  found.sorted_by(area => (starts.has(area.there.from), -min(area.here.size(), area.there.size())))
+  starts = Set.of(found.map(rest => rest.here.from))
+  found.sorted_by(rest => (starts.has(rest.there.from), -min(rest.here.size(), rest.there.size())))
 }
 
 // How many times as fast as its original a repeat plays, over the shots that lead up to this end of
 // it. If rounding could explain the difference, 1 is likelier, and comes first.
-pub fn speeds_at_end(classed: Classed, shot: Int, direction: Int) -> List<F64> {
+pub fn speeds_at_end(classed: Classed, shot: Int, direction: Direction) -> List<F64> {
   some(:repeated(end)) = classed.classes.get(shot) else return [1.0]
-  var area = Area { here: end.here, there: end.there }
-  while area.size() < most_measured_shots {
-    next = area.beside(-direction, 1, 1)
+  var spans = copy end
+  while spans.size() < most_measured_shots {
+    next = spans.beside(direction.opposite(), 1, 1)
     some(:repeated(twin)) = classed.classes.get(next.here.from) else break
     if not twin.there.has(next.there.from) { break }
-    area = area.joined(Area { here: twin.here, there: twin.there })
+    spans = spans.joined(twin)
   }
 
-  (here, there) = (classed.edition.length_of(area.here), classed.edition.length_of(area.there))
+  (here, there) = (classed.edition.length_of(spans.here), classed.edition.length_of(spans.there))
   (difference, measured) = ((here - there).abs(), F64(there) / F64(here))
   if difference <= Fit.close.within { return [1.0] }
   if difference <= Fit.rough.within { [1.0, measured] } else { [measured] }
@@ -200,8 +203,8 @@ fn ends_clip(
   classed: Classed,
   leftovers: Rhythm,
   originals: Rhythm,
-  fringe: Area,
-  direction: Int,
+  fringe: SpanPair,
+  direction: Direction,
 ) -> Bool {
   beyond = fringe.beside(direction, 1, 1)
   end = fringe.beside(direction, 0, 0)

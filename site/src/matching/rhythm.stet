@@ -4,6 +4,7 @@
 // run has to have more bits the more places were searched for it.
 import ../comparison { Class, Classed, slack }
 import ../edition { Span }
+import ../span_pair { Direction, SpanPair }
 import ./evenness
 
 // How well two lengths agree, in milliseconds, and the bits that such a fit loses. Most true
@@ -127,9 +128,12 @@ fn Rhythm.is_most_of_a_scene(self, shots: Span, bounds: Span) -> Bool {
 
 // How many shots in a row beside these are in the search, counting no further than a pocket could
 // go.
-pub fn Rhythm.count_beside(self, shots: Span, direction: Int) -> Int {
+pub fn Rhythm.count_beside(self, shots: Span, direction: Direction) -> Int {
   var count = 0
-  while count <= most_in_pocket and @has_all(beside(shots, direction, count + 1)) { count += 1 }
+  while count <= most_in_pocket and @has_all(span_pair.shots_beside(shots, direction, count + 1)) {
+    count += 1
+  }
+
   count
 }
 
@@ -141,8 +145,8 @@ pub fn Rhythm.total(self, shots: Span) -> F64 { @lengths[shots.from..shots.to].s
 // They play `speed` times as fast here, so each lasts that many times as long there.
 pub data Run { here: Int, there: Int, count: Int, speed: F64, evidence: F64 }
 
-pub fn Run.area(self) -> Area {
-  Area {
+pub fn Run.spans(self) -> SpanPair {
+  SpanPair {
     here: Span { from: @here, to: @here + @count },
     there: Span { from: @there, to: @there + @count },
   }
@@ -151,63 +155,6 @@ pub fn Run.area(self) -> Area {
 // The shots between two steps from the run's start, which may reach beyond its ends.
 pub fn Run.slice(self, from: Int, to: Int) -> Run {
   Run { ..self, here: @here + from, there: @there + from, count: to - from }
-}
-
-// A part of each list.
-pub data Area { here: Span, there: Span }
-
-// The number of shots in whichever list has more.
-pub fn Area.size(self) -> Int { max(@here.size(), @there.size()) }
-
-// So many shots of each list, just after the area if `direction` is 1, or just before it if
-// it's -1.
-pub fn Area.beside(self, direction: Int, here_count: Int, there_count: Int) -> Area {
-  Area { here: beside(@here, direction, here_count), there: beside(@there, direction, there_count) }
-}
-
-fn beside(shots: Span, direction: Int, count: Int) -> Span {
-  from = if direction > 0 { shots.to } else { shots.from - count }
-  Span { from, to: from + count }
-}
-
-// So many shots of each list, from the area's start if `direction` is 1, or from its end if
-// it's -1.
-pub fn Area.end(self, direction: Int, here_count: Int, there_count: Int) -> Area {
-  @beside(-direction, 0, 0).beside(direction, here_count, there_count)
-}
-
-// What's left once that end is taken off.
-pub fn Area.without(self, end: Area, direction: Int) -> Area {
-  end.beside(direction, @here.size() - end.here.size(), @there.size() - end.there.size())
-}
-
-// Both areas, and whatever lies between them.
-pub fn Area.joined(self, other: Area) -> Area {
-  Area { here: joined(@here, other.here), there: joined(@there, other.there) }
-}
-
-fn joined(a: Span, b: Span) -> Span { Span { from: min(a.from, b.from), to: max(a.to, b.to) } }
-
-// What lies before a part of the area, and what lies after it.
-pub fn Area.around(self, part: Area) -> List<Area> {
-  [
-    Area {
-      here: Span { ..@here, to: part.here.from },
-      there: Span { ..@there, to: part.there.from },
-    },
-    Area {
-      here: Span { ..@here, from: part.here.to },
-      there: Span { ..@there, from: part.there.to },
-    },
-  ]
-}
-
-pub fn Area.between(self, other: Area) -> Area {
-  (first, last) = if @here.from < other.here.from { (self, other) } else { (other, self) }
-  Area {
-    here: Span { from: first.here.to, to: last.here.from },
-    there: Span { from: first.there.to, to: last.there.from },
-  }
 }
 
 pub fn fits(here: F64, there: F64, speed: F64, fit: Fit = :rough) -> Bool {
@@ -225,7 +172,7 @@ fn fit_of(error: F64) -> Fit {
 pub fn evidence_needed(tries: Int, margin: F64 = 5.0) -> F64 { F64(max(tries, 1)).log2() + margin }
 
 // The longest run in the area that these two shots lead to. It's empty if they don't fit.
-pub fn follow(here: Rhythm, there: Rhythm, area: Area, shots: (Int, Int), speed: F64) -> Run {
+pub fn follow(here: Rhythm, there: Rhythm, area: SpanPair, shots: (Int, Int), speed: F64) -> Run {
   (i, j) = shots
   var count = 0, back = 0
   while i + count < area.here.to and j + count < area.there.to {
@@ -323,11 +270,11 @@ pub fn Run.is_mostly_even(self, here: Rhythm, there: Rhythm) -> Bool {
 
 // Whether this could be one even scene in both lists. Any two fit here and there, so it has to fit
 // well, and to be most of what one of the lists has of it inside `bounds`.
-pub fn Run.is_even_scene(self, here: Rhythm, there: Rhythm, bounds: Area) -> Bool {
+pub fn Run.is_even_scene(self, here: Rhythm, there: Rhythm, bounds: SpanPair) -> Bool {
   if @count < 3 or not @is_mostly_even(here, there) { return false }
   if 10 * @count_steps(step => @is_rough(here, there, step)) > @count { return false }
-  here.is_most_of_a_scene(@area().here, bounds.here)
-    or there.is_most_of_a_scene(@area().there, bounds.there)
+  here.is_most_of_a_scene(@spans().here, bounds.here)
+    or there.is_most_of_a_scene(@spans().there, bounds.there)
 }
 
 // Drops the even shots at either end, which would fit just as well a shot or two along.
@@ -341,7 +288,7 @@ pub fn Run.without_even_ends(self, here: Rhythm, there: Rhythm) -> Run {
 // Every run in a small area, and how many pairs of shots were tried to find them.
 pub data Search { runs: List<Run> = [], tries: Int = 0 }
 
-pub fn search(here: Rhythm, there: Rhythm, area: Area, speed: F64) -> Search {
+pub fn search(here: Rhythm, there: Rhythm, area: SpanPair, speed: F64) -> Search {
   var found = Search {}
   for i in area.here.from..area.here.to {
     if here.lengths[i] == 0.0 { continue }
@@ -368,16 +315,17 @@ pub fn search(here: Rhythm, there: Rhythm, area: Area, speed: F64) -> Search {
 pub fn same_footage(
   here: Rhythm,
   there: Rhythm,
-  area: Area,
+  shots: SpanPair,
   speed: F64,
   most_shots: Int = most_in_pocket,
-) -> Area? {
-  if area.here.size() <= 0 or area.there.size() <= 0 { return none }
-  var wider = area
-  for direction in [-1, 1] {
+) -> SpanPair? {
+  if shots.here.size() <= 0 or shots.there.size() <= 0 { return none }
+  var wider = shots
+  for direction in Direction.all {
     while wider.size() < most_shots {
       next = wider.beside(direction, 1, 1)
-      if not next.fits(here, there, speed, :rough) or next.fits(here, there, speed, :close) {
+      if not fits_as_a_whole(here, there, next, speed, :rough)
+          or fits_as_a_whole(here, there, next, speed, :close) {
         break
       }
 
@@ -385,12 +333,14 @@ pub fn same_footage(
     }
   }
 
-  [area, wider].first_where(it => it.size() <= most_shots and it.fits(here, there, speed, :rough))
+  [shots, wider].first_where(
+    it => it.size() <= most_shots and fits_as_a_whole(here, there, it, speed, :rough)
+  )
 }
 
-// Whether the area's shots are all in the search, and last as long in both lists.
-pub fn Area.fits(self, here: Rhythm, there: Rhythm, speed: F64, fit: Fit) -> Bool {
-  here.has_all(@here)
-    and there.has_all(@there)
-    and fits(here.total(@here), there.total(@there), speed, fit: fit)
+// Whether the shots are all in the search, and last as long in both lists.
+pub fn fits_as_a_whole(here: Rhythm, there: Rhythm, shots: SpanPair, speed: F64, fit: Fit) -> Bool {
+  here.has_all(shots.here)
+    and there.has_all(shots.there)
+    and fits(here.total(shots.here), there.total(shots.there), speed, fit: fit)
 }

@@ -4,8 +4,9 @@
 // so an index of those ratios finds the few places where a run might be.
 import ../comparison { most_speedup, slack }
 import ../edition { Span }
+import ../span_pair { SpanPair }
 import ./clips { Clip }
-import ./rhythm { Area, Fit, Rhythm, Run }
+import ./rhythm { Fit, Rhythm, Run }
 
 const seed_size = 3
 
@@ -42,18 +43,18 @@ const most_chance_shots = 24
 // Returns runs in the order of `here`, at any slight change of speed.
 pub fn shared_runs(here: Rhythm, there: Rhythm) -> List<Run> {
   needed = rhythm.evidence_needed(here.lengths.size * there.lengths.size) + cost_of_any_speed
-  runs_in(here, there, Area { here: here.all(), there: there.all() })
+  runs_in(here, there, SpanPair { here: here.all(), there: there.all() })
     .filter(run => run.evidence >= needed)
 }
 
 // The runs in a small area that could be repeats at another speed.
-pub fn repeats_at_any_speed(here: Rhythm, there: Rhythm, area: Area) -> List<Run> {
+pub fn repeats_at_any_speed(here: Rhythm, there: Rhythm, area: SpanPair) -> List<Run> {
   if here.count_in(area.here) < fewest_in_run { return [] }
   runs_in(here, there, area).filter_map(run => as_repeat(here, there, run))
 }
 
 // The longest run that each seed leads to, however little evidence it has.
-fn runs_in(here: Rhythm, there: Rhythm, area: Area) -> List<Run> {
+fn runs_in(here: Rhythm, there: Rhythm, area: SpanPair) -> List<Run> {
   index = Index(there, area.there)
   var runs = List<Run>(), i = area.here.from
   while i + seed_size <= area.here.to {
@@ -74,7 +75,7 @@ fn runs_in(here: Rhythm, there: Rhythm, area: Area) -> List<Run> {
 fn as_repeat(here: Rhythm, there: Rhythm, run: Run) -> Run? {
   if run.count < fewest_in_run { return none }
   ends = min(2, run.count / 4)
-  middle = run.slice(ends, run.count - ends).area()
+  middle = run.slice(ends, run.count - ends).spans()
   (near, far) = (here.total(middle.here), there.total(middle.there))
   if (far - near).abs() - (far - near * run.speed).abs() <= F64(Fit.close.within) { return none }
 
@@ -87,7 +88,7 @@ fn as_repeat(here: Rhythm, there: Rhythm, run: Run) -> Run? {
 pub fn repeated_clips(take shots: Rhythm) -> List<Clip> {
   needed = rhythm.evidence_needed(shots.lengths.size * shots.lengths.size / 2)
   index = Index(shots, shots.all())
-  everywhere = Area { here: shots.all(), there: shots.all() }
+  everywhere = SpanPair { here: shots.all(), there: shots.all() }
   var found = List<Clip>(), i = 0
   while i + seed_size <= shots.lengths.size {
     // A chance run at another speed mustn't hide a short one at the same speed, so both are kept.
@@ -101,9 +102,9 @@ pub fn repeated_clips(take shots: Rhythm) -> List<Clip> {
     best = [same, other]
       .filter_map(run => run)
       .map(run => clips.around(shots, shots, everywhere, run, least_gain))
-      .filter(clip => clip.speed == 1.0 or clip.area.size() >= fewest_anywhere)
+      .filter(clip => clip.speed == 1.0 or clip.spans.size() >= fewest_anywhere)
     if best.max_by(it => it.evidence) is some(clip) and clip.evidence >= needed {
-      shots.leave_out(clip.area.here)
+      shots.leave_out(clip.spans.here)
       found.push(clip)
     }
 
@@ -128,14 +129,14 @@ fn is_about_as_long(shots: Rhythm, i: Int, j: Int) -> Bool {
 // The two showings can't overlap, so the first has to end before the second begins.
 fn repeat_of(shots: Rhythm, i: Int, j: Int) -> Run? {
   if not seeds_fit(shots, shots, i, j, 1.0) { return none }
-  area = Area { here: shots.all(), there: Span { from: 0, to: i } }
+  area = SpanPair { here: shots.all(), there: Span { from: 0, to: i } }
   run = rhythm.follow(shots, shots, area, (i, j), 1.0)
   Run { ..run, count: min(run.count, i - j) }
 }
 
 fn repeat_at_any_speed(shots: Rhythm, i: Int, j: Int) -> Run? {
   if not could_repeat(shots, i, j) { return none }
-  area = Area { here: shots.all(), there: Span { from: 0, to: i } }
+  area = SpanPair { here: shots.all(), there: Span { from: 0, to: i } }
   run = try at_any_speed(shots, shots, area, i, j)
   as_repeat(shots, shots, Run { ..run, count: min(run.count, i - j) })
 }
@@ -151,7 +152,7 @@ fn could_repeat(shots: Rhythm, i: Int, j: Int) -> Bool {
 pub fn is_slight(speed: F64) -> Bool { max(speed, 1.0 / speed) <= top_speed }
 
 // Guesses the speed from the seed, and then measures it again over the run, until it settles.
-fn at_any_speed(here: Rhythm, there: Rhythm, area: Area, i: Int, j: Int) -> Run? {
+fn at_any_speed(here: Rhythm, there: Rhythm, area: SpanPair, i: Int, j: Int) -> Run? {
   var speed = there.total(Span { from: j, to: j + seed_size })
     / here.total(Span { from: i, to: i + seed_size })
   if not seeds_fit(here, there, i, j, speed) { return none }
