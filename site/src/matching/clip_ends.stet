@@ -4,9 +4,9 @@ import ../comparison { Classed, Comparison, Side }
 import ../edition { Span }
 import ../passages { Passage }
 import ../span_pair { Direction }
+import ./free_shots { FreeShots }
 import ./partial { Overlap }
 import ./repeats
-import ./rhythm { Rhythm }
 
 // More unmatched shots in a row are taken for new footage.
 const most_loose_shots = 2
@@ -28,7 +28,7 @@ type Finder {
 }
 
 // The shots that it finds are no longer `free`.
-pub fn found_in(comparison: Comparison, side: Side, edit free: Rhythm) -> List<Overlap> {
+pub fn found_in(comparison: Comparison, side: Side, edit free: FreeShots) -> List<Overlap> {
   (classed, all) = (comparison.classed(side), passages.of(comparison, side))
   stock = stock_in(classed, all)
   var finder = Finder { classed, story: story_in(all, stock), stock }
@@ -97,7 +97,7 @@ fn episode_around(classed: Classed, shot: Int) -> Span {
 }
 
 // How many free shots stand together beyond a clip's end, counting to just over the limit.
-fn count_loose(classed: Classed, free: Rhythm, end: End) -> Int {
+fn count_loose(classed: Classed, free: FreeShots, end: End) -> Int {
   episode = episode_around(classed, end.shot)
   var count = 0, shot = end.shot
   while count <= most_loose_shots and episode.has(shot) and free.has(shot) {
@@ -135,7 +135,7 @@ fn Finder.is_closing(self, episode: Span, shot: Int) -> Bool {
 
 // Takes the shot for the part of its source that's nearest the clip, if it's the shorter. As in any
 // repeat, it can't be an original itself, and its original can't be a repeat.
-fn Finder.add(edit self, edit free: Rhythm, end: End) {
+fn Finder.add(edit self, edit free: FreeShots, end: End) {
   if @classed.is_source[end.shot] or @sources.has(end.shot) or end.shot == end.source { return }
   if @classed.classes[end.source] is :repeated(_)
       or @found.has(end.source)

@@ -3,6 +3,7 @@
 import ../comparison { slack }
 import ../edition { Span }
 import ../span_pair { Direction, SpanPair }
+import ./free_shots { FreeShots }
 import ./rhythm { Fit, Rhythm, Run, most_in_pocket, most_pieces }
 
 // Runs that follow one another in both showings. Between each two is a *seam*: a few shots that
@@ -54,21 +55,22 @@ fn next_run(
   nearest = clip.beside(direction, 1, 1)
   var best: Continuation? = none, i = nearest.here.from, here_skipped = 0.0
   for _ in 0..min(most_in_pocket, room.here.size() - 1) {
-    here_skipped += here.lengths[i]
+    here_skipped += here.free.lengths[i]
     i += direction.step
     var j = nearest.there.from, there_skipped = 0.0
     for _ in 0..min(most_in_pocket, room.there.size() - 1) {
-      there_skipped += there.lengths[j]
+      there_skipped += there.free.lengths[j]
       j += direction.step
 
       // This is only a quick first look, so it leaves room for a shot that was paired by chance.
       is_likely = (here_skipped * speed - there_skipped).abs() <= F64(2 * slack)
-        and rhythm.fits(here.lengths[i], there.lengths[j], speed)
+        and rhythm.fits(here.free.lengths[i], there.free.lengths[j], speed)
       if not is_likely { continue }
       run = rhythm.follow(here, there, room, (i, j), speed)
       if run.evidence < least_gain and not run.is_even_scene(here, there, room) { continue }
-      seam = rhythm.same_footage(here, there, clip.between(run.spans()), speed) else continue
-      is_plain = fringes(here, there, clip, speed, direction).has(seam)
+      seam =
+        rhythm.same_footage(here.free, there.free, clip.between(run.spans()), speed) else continue
+      is_plain = fringes(here.free, there.free, clip, speed, direction).has(seam)
       gain = if is_plain { run.evidence } else { run.evidence - odd_seam_cost }
       is_enough = gain > least_gain or (is_plain and run.is_even_scene(here, there, room))
       if is_enough and not (best is some(leader) and leader.gain >= gain) {
@@ -99,8 +101,8 @@ fn room_beside(bounds: SpanPair, clip: SpanPair, direction: Direction) -> SpanPa
 // divided in two or three. The first such *fringe* is empty. Chance makes these often, so none is
 // evidence by itself.
 pub fn fringes(
-  here: Rhythm,
-  there: Rhythm,
+  here: FreeShots,
+  there: FreeShots,
   clip: SpanPair,
   speed: F64,
   direction: Direction,

@@ -1,5 +1,5 @@
 // Compares two editions by the rhythm of their shots.
-import ../comparison { Comparison, Side }
+import ../comparison { Comparison }
 import ../edition { Edition }
 import ./originals
 import ./pairs
@@ -17,7 +17,8 @@ pub fn compare_whole_shots(take theirs: Edition, take mine: Edition) -> Comparis
   claim result.theirs.listed == theirs and result.mine.listed == mine
 
   blank = Comparison(theirs, mine)
-  (their_survey, my_survey) = (previews.survey(blank.theirs), previews.survey(blank.mine))
+  (their_survey, my_survey) =
+    (previews.survey(blank.theirs.edition), previews.survey(blank.mine.edition))
   trial = compare_with(blank, their_survey, my_survey)
 
   // If an early clip wasn't a preview's after all, the editions are compared again without it.
@@ -46,6 +47,7 @@ fn compare_with(take comparison: Comparison, theirs: Survey, mine: Survey) -> Co
 
 fn mark_the_rest(edit comparison: Comparison, theirs: Survey, mine: Survey) {
   runs = pairs.mark(edit comparison, theirs.shots, mine.shots)
-  for side in Side.all { repeats.mark_short(edit comparison, side) }
+  repeats.mark_short(edit comparison, :theirs, theirs.shots)
+  repeats.mark_short(edit comparison, :mine, mine.shots)
   pairs.mark_leftovers(edit comparison, runs)
 }

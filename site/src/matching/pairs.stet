@@ -3,6 +3,7 @@
 import ../comparison { Class, Comparison }
 import ../edition { Span }
 import ../span_pair { Direction, SpanPair }
+import ./free_shots { FreeShots }
 import ./repeats
 import ./rhythm { Fit, Rhythm, Run }
 import ./scan
@@ -19,12 +20,12 @@ const even_reach = 500
 
 // Returns the runs that it paired.
 pub fn mark(edit comparison: Comparison, theirs: Rhythm, mine: Rhythm) -> List<Run> {
-  here = repeats.unmatched(comparison.mine, mine)
-  there = repeats.unmatched(comparison.theirs, theirs)
+  here = mine.only(FreeShots.unmatched(comparison.mine))
+  there = theirs.only(FreeShots.unmatched(comparison.theirs))
   candidates = scan.shared_runs(here, there).map(run => run.without_even_ends(here, there))
 
   // Where two runs want the same shot, the more convincing one gets it.
-  var free_here = copy here, free_there = copy there
+  var free_here = copy here.free, free_there = copy there.free
   for run in candidates.sorted_by(run => -run.evidence) {
     if is_outdone(run, free_here, free_there) { continue }
     pair_run(edit comparison, core_of(here, there, run))
@@ -60,7 +61,7 @@ pub fn mark(edit comparison: Comparison, theirs: Rhythm, mine: Rhythm) -> List<R
 // Pairs the divided shots beside each run that only show as the same footage once all else is
 // classed.
 pub fn mark_leftovers(edit comparison: Comparison, runs: [Run]) {
-  (here, there) = (Rhythm.unweighed(comparison.mine), Rhythm.unweighed(comparison.theirs))
+  (here, there) = (FreeShots.unmatched(comparison.mine), FreeShots.unmatched(comparison.theirs))
   for run in runs {
     for direction in Direction.all {
       pocket = pocket_beside(comparison, run, direction, pocket_reach)
@@ -69,8 +70,8 @@ pub fn mark_leftovers(edit comparison: Comparison, runs: [Run]) {
       // The divided shots may end at a repeat, with more of the pocket beyond it.
       nearest = run.spans().beside(
         direction,
-        here.count_beside(run.spans().here, direction),
-        there.count_beside(run.spans().there, direction),
+        here.count_beside(run.spans().here, direction, rhythm.most_in_pocket + 1),
+        there.count_beside(run.spans().there, direction, rhythm.most_in_pocket + 1),
       )
       pair_as_a_whole(edit comparison, here, there, nearest, run.speed)
     }
@@ -89,7 +90,7 @@ fn core_of(here: Rhythm, there: Rhythm, run: Run) -> Run {
 
 // Whether better runs cover most of this one, and leave only a few shots free. It's then likely to
 // be a short recap, and those shots to be divided in the scene itself.
-fn is_outdone(run: Run, here: Rhythm, there: Rhythm) -> Bool {
+fn is_outdone(run: Run, here: FreeShots, there: FreeShots) -> Bool {
   free = min(here.count_in(run.spans().here), there.count_in(run.spans().there))
   free <= head_size and 2 * free < run.count
 }
@@ -219,7 +220,7 @@ fn fill(
   direction: Direction,
 ) -> Run? {
   pocket = pocket_beside(comparison, known, direction, pocket_reach)
-  if pair_as_a_whole(edit comparison, here, there, pocket, known.speed) { return none }
+  if pair_as_a_whole(edit comparison, here.free, there.free, pocket, known.speed) { return none }
 
   found = rhythm.search(here, there, pocket, known.speed)
   needed = rhythm.evidence_needed(found.tries, margin: pocket_margin)
@@ -241,7 +242,7 @@ fn even_scene(here: Rhythm, there: Rhythm, pocket: SpanPair, speed: F64) -> Run?
     .filter(run => run.is_even_scene(here, there, pocket) and is_in_place(here, there, pocket, run))
     .max_by(run => {
       is_level = pocket.around(run.spans())
-        .any(side => rhythm.fits_as_a_whole(here, there, side, run.speed, :rough))
+        .any(side => rhythm.fits_as_a_whole(here.free, there.free, side, run.speed, :rough))
       (run.count, is_level)
     })
 }
@@ -257,8 +258,8 @@ fn is_in_place(here: Rhythm, there: Rhythm, pocket: SpanPair, run: Run) -> Bool 
 // Pairs a pocket's shots as a whole, if they're the same footage with other cuts.
 fn pair_as_a_whole(
   edit comparison: Comparison,
-  here: Rhythm,
-  there: Rhythm,
+  here: FreeShots,
+  there: FreeShots,
   pocket: SpanPair,
   speed: F64,
 ) -> ignorable Bool {

@@ -4,8 +4,8 @@ import ../comparison { Classed, Comparison, Side, slack }
 import ../edition { Period, Span }
 import ../span_pair { Direction, SpanPair }
 import ./clip_ends
+import ./free_shots { FreeShots }
 import ./pockets
-import ./rhythm { Rhythm }
 
 // The same footage in two places, which may begin or end inside a shot.
 pub data Overlap { here: Period, there: Period }
@@ -39,7 +39,7 @@ fn trimmed_to(period: Period, length: F64, end: Direction) -> Period {
 }
 
 // The comparison of whole shots, and the shots of each edition that no rule has taken yet.
-pub data Draft { whole: read Comparison, theirs: Rhythm, mine: Rhythm }
+pub data Draft { whole: read Comparison, theirs: FreeShots, mine: FreeShots }
 
 // Here and in a match, `here` is in your edition.
 pub fn Draft.is_free(self, spans: SpanPair) -> Bool {
@@ -51,8 +51,8 @@ pub fn added_to(take whole: Comparison) -> Comparison {
 
   var draft = Draft {
     whole,
-    theirs: Rhythm.unweighed(whole.theirs),
-    mine: Rhythm.unweighed(whole.mine),
+    theirs: FreeShots.unmatched(whole.theirs),
+    mine: FreeShots.unmatched(whole.mine),
   }
 
   var matches = List<Overlap>()

@@ -8,6 +8,7 @@ import ../comparison { Classed, Comparison, Side }
 import ../edition { Edition, Span }
 import ../span_pair { SpanPair }
 import ./clips { Clip }
+import ./free_shots { FreeShots }
 import ./repeats { bookend_length }
 import ./rhythm { Rhythm }
 import ./scan
@@ -34,17 +35,15 @@ data Candidate { clip: Clip, scene: Span, lead: Lead }
 // previews.
 pub data Survey { shots: Rhythm, found: List<Clip>, guesses: List<Guess> }
 
-pub fn survey(classed: Classed) -> Survey {
-  shots = Rhythm(classed, _ => true)
+pub fn survey(edition: Edition) -> Survey {
+  shots = Rhythm(edition)
   found = scan.repeated_clips(shots)
-  likely = candidates(classed.edition, shots, found)
+  likely = candidates(edition, shots, found)
   var guesses = List<Guess>()
   for one in likely {
     for other in likely {
-      if not do_touch(shots, one.clip, other.clip) { continue }
-      for needs in needs_of(classed.edition, one, other) {
-        guesses.push(Guess { clip: one.clip, needs })
-      }
+      if not do_touch(shots.free, one.clip, other.clip) { continue }
+      for needs in needs_of(edition, one, other) { guesses.push(Guess { clip: one.clip, needs }) }
     }
   }
 
@@ -63,10 +62,10 @@ pub fn Survey.scenes_on_trial(self) -> List<Span> {
 
 fn candidates(edition: Edition, shots: Rhythm, found: [Clip]) -> List<Candidate> {
   var fresh = copy shots
-  for clip in found { fresh.leave_out(clip.spans.here) }
+  for clip in found { fresh.free.leave_out(clip.spans.here) }
 
   // The titles are fresh the first time, which needn't be in the first episode.
-  var story = copy fresh
+  var story = copy fresh.free
   for clip in found {
     (here, there) = (clip.spans.here, clip.spans.there)
     if is_in_opening(edition, here) and is_in_opening(edition, there) { story.leave_out(there) }
@@ -78,7 +77,7 @@ fn candidates(edition: Edition, shots: Rhythm, found: [Clip]) -> List<Candidate>
       clip => could_be_preview(edition, clip.spans) and not credits.has(clip.spans.there.middle())
     )
     .map(clip => {
-      whole = with_ragged_start(edition, shots, clip)
+      whole = with_ragged_start(edition, shots.free, clip)
       Candidate {
         clip,
         scene: whole.here,
@@ -89,7 +88,7 @@ fn candidates(edition: Edition, shots: Rhythm, found: [Clip]) -> List<Candidate>
 
 // A clip may have lost its first shots, to a rough fit or to the clip before it. They mustn't be
 // taken for a lead-up to it.
-fn with_ragged_start(edition: Edition, shots: Rhythm, clip: Clip) -> SpanPair {
+fn with_ragged_start(edition: Edition, shots: FreeShots, clip: Clip) -> SpanPair {
   var spans = clip.spans
   while not edition.starts_episode(spans.here.from)
       and rhythm.fits_as_a_whole(shots, shots, spans.beside(:earlier, 1, 1), clip.speed, :rough) {
@@ -100,10 +99,10 @@ fn with_ragged_start(edition: Edition, shots: Rhythm, clip: Clip) -> SpanPair {
 }
 
 // `fresh` has the shots that are shown for the first time, and `story` those that aren't titles.
-fn lead_of(edition: Edition, shots: Rhythm, fresh: Rhythm, story: Rhythm, clip: Clip) -> Lead {
-  lead = fresh.trimmed(shots_before(edition, clip.spans.here))
+fn lead_of(edition: Edition, shots: Rhythm, fresh: Rhythm, story: FreeShots, clip: Clip) -> Lead {
+  lead = fresh.free.trimmed(shots_before(edition, clip.spans.here))
   if lead.size() == 0 { return :nothing }
-  if fresh.total(lead) >= F64(lead_in) { return :whole_lead_in }
+  if fresh.free.total(lead) >= F64(lead_in) { return :whole_lead_in }
 
   previous = edition.shots_in(edition.episode_of(clip.spans.there.middle()))
   is_doubtful = lead.to < clip.spans.here.from
@@ -123,7 +122,7 @@ fn ends_with_recaps(fresh: Rhythm, shots: Rhythm, area: SpanPair, speed: F64) ->
         .filter(it => it.count >= 2 and it.spans().here.to == rest.to)
         .max_by(it => it.evidence)
       else return false
-    rest = fresh.trimmed(Span { ..rest, to: run.here })
+    rest = fresh.free.trimmed(Span { ..rest, to: run.here })
     evidence += run.evidence - rhythm.evidence_needed(area.there.size(), margin: 0.0)
     if evidence >= repeats.recap_margin(rest.size() == 0) { return true }
   }
@@ -177,7 +176,7 @@ fn are_from_different_places(a: SpanPair, b: SpanPair) -> Bool {
 
 // A clip may take in one shot too many by chance, or stop short at a divided shot, so the two
 // needn't touch exactly.
-fn do_touch(shots: Rhythm, first: Clip, second: Clip) -> Bool {
+fn do_touch(shots: FreeShots, first: Clip, second: Clip) -> Bool {
   if second.spans.there.from < first.spans.there.from { return do_touch(shots, second, first) }
   between = second.spans.there.from - first.spans.there.to
   if between <= 1 or between > rhythm.most_in_pocket { return -2 <= between <= 1 }

@@ -4,6 +4,7 @@ import ../comparison { Classed, Comparison, Side }
 import ../edition { Edition, Episode, Span }
 import ../span_pair { Direction, SpanPair }
 import ./clips { Clip }
+import ./free_shots { FreeShots }
 import ./previews { Survey }
 import ./rhythm { Fit, Rhythm }
 import ./scan
@@ -40,37 +41,25 @@ pub fn mark_long(edit comparison: Comparison, side: Side, survey: Survey) {
 
   // The search is most of the matcher's work, so it's only done again if something was set aside.
   if survey.guesses.is_empty() {
-    mark_all(edit comparison, side, all, survey.found)
+    mark_all(edit comparison, side, survey.found)
   } else {
-    mark_all(
-      edit comparison,
-      side,
-      all,
-      scan.repeated_clips(unmatched(comparison.classed(side), all)),
-    )
+    rest = all.only(FreeShots.unmatched(comparison.classed(side)))
+    mark_all(edit comparison, side, scan.repeated_clips(rest))
   }
 
   mark_cliffhangers(edit comparison, side, all)
 }
 
-pub fn unmatched(classed: Classed, all: Rhythm) -> Rhythm {
-  all.only(classed, class => class == :unmatched)
-}
-
-fn not_repeated(classed: Classed, all: Rhythm) -> Rhythm {
-  all.only(classed, class => class is not :repeated(_))
-}
-
 // Marks the clips, and the shots that a divided shot has cut off from them.
-fn mark_all(edit comparison: Comparison, side: Side, all: Rhythm, found: [Clip]) {
+fn mark_all(edit comparison: Comparison, side: Side, found: [Clip]) {
   pieces = found.flat_map(clip => clip.pieces())
-  rest = leftovers_of(comparison.classed(side).with_repeats(pieces), all)
+  rest = leftovers_of(comparison.classed(side).with_repeats(pieces))
 
   // A later showing may have taken a leftover for its original. So those go first, and the later
   // showing is then a leftover itself.
   mark(edit comparison, side, rest + pieces)
   if not rest.is_empty() {
-    mark(edit comparison, side, leftovers_of(comparison.classed(side), all))
+    mark(edit comparison, side, leftovers_of(comparison.classed(side)))
   }
 }
 
@@ -82,10 +71,10 @@ fn mark(edit comparison: Comparison, side: Side, pieces: [SpanPair]) {
 // were left until later, they could be paired in place of the ending that they recall.
 fn mark_cliffhangers(edit comparison: Comparison, side: Side, all: Rhythm) {
   classed = comparison.classed(side)
-  shots = unmatched(classed, all)
+  shots = all.only(FreeShots.unmatched(classed))
   var found = List<Clip>()
   for i in 1..classed.edition.episodes.size {
-    story = shots.trimmed(classed.edition.shots_in(classed.edition.episodes[i - 1]))
+    story = shots.free.trimmed(classed.edition.shots_in(classed.edition.episodes[i - 1]))
     ending = Span { ..story, from: max(story.from, story.to - most_ending_shots) }
     area = SpanPair {
       here: opening_of(classed.edition, classed.edition.episodes[i]),
@@ -95,19 +84,19 @@ fn mark_cliffhangers(edit comparison: Comparison, side: Side, all: Rhythm) {
     clip = best_clip(shots, shots, area) else continue
 
     // The story itself is at stake here, so a likeness that's well into it is taken for chance.
-    earlier = shots.count_in(Span { ..area.here, to: clip.spans.here.from })
+    earlier = shots.free.count_in(Span { ..area.here, to: clip.spans.here.from })
     if earlier <= rhythm.most_in_pocket { found.push(clip) }
   }
 
-  if not found.is_empty() { mark_all(edit comparison, side, all, found) }
+  if not found.is_empty() { mark_all(edit comparison, side, found) }
 }
 
 // Marks recaps of only a few shots. It tries just the unmatched shots in each episode's opening,
 // against the episode before, and so needs much less evidence.
-pub fn mark_short(edit comparison: Comparison, side: Side) {
+pub fn mark_short(edit comparison: Comparison, side: Side, all: Rhythm) {
   classed = comparison.classed(side)
-  all = Rhythm(classed, _ => true)
-  (leftovers, originals) = (unmatched(classed, all), not_repeated(classed, all))
+  leftovers = all.only(FreeShots.unmatched(classed))
+  originals = all.only(FreeShots.not_repeated(classed))
   var found = List<Clip>()
   for i in 1..classed.edition.episodes.size {
     (previous, episode) = (classed.edition.episodes[i - 1], classed.edition.episodes[i])
@@ -119,7 +108,7 @@ pub fn mark_short(edit comparison: Comparison, side: Side) {
     find_clips(leftovers, originals, area, edit found)
   }
 
-  mark_all(edit comparison, side, all, found)
+  mark_all(edit comparison, side, found)
 }
 
 fn find_clips(leftovers: Rhythm, originals: Rhythm, area: SpanPair, edit found: List<Clip>) {
@@ -139,7 +128,9 @@ fn best_clip(leftovers: Rhythm, originals: Rhythm, area: SpanPair) -> Clip? {
     .map(run => clips.around(leftovers, originals, area, run, least_gain))
     .max_by(it => it.evidence)
   shots = clip.spans.here
-  is_whole = shots.size() >= 3 and not leftovers.has(shots.from - 1) and not leftovers.has(shots.to)
+  is_whole = shots.size() >= 3
+    and not leftovers.free.has(shots.from - 1)
+    and not leftovers.free.has(shots.to)
   needed = rhythm.evidence_needed(search.tries, margin: recap_margin(is_whole))
   if clip.evidence >= needed { clip } else { none }
 }
@@ -155,8 +146,8 @@ fn opening_of(edition: Edition, episode: Episode) -> Span {
 }
 
 // The unmatched shots that a divided shot has cut off from the repeat beside them.
-fn leftovers_of(classed: Classed, all: Rhythm) -> List<SpanPair> {
-  (leftovers, originals) = (unmatched(classed, all), not_repeated(classed, all))
+fn leftovers_of(classed: Classed) -> List<SpanPair> {
+  (leftovers, originals) = (FreeShots.unmatched(classed), FreeShots.not_repeated(classed))
   var found = List<SpanPair>()
   for shot, class in classed.classes {
     :repeated(twin) = class else continue
@@ -201,8 +192,8 @@ pub fn speeds_at_end(classed: Classed, shot: Int, direction: Direction) -> List<
 // end of an episode, or a shot that can't be part of it.
 fn ends_clip(
   classed: Classed,
-  leftovers: Rhythm,
-  originals: Rhythm,
+  leftovers: FreeShots,
+  originals: FreeShots,
   fringe: SpanPair,
   direction: Direction,
 ) -> Bool {

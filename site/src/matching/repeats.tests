@@ -5,10 +5,10 @@ import ./previews
 
 fn marked(episodes: [List<Int>]) -> Comparison {
   var comparison = Comparison(shot_list.read("1"), edition_of(episodes))
-  var survey = previews.survey(comparison.mine)
+  var survey = previews.survey(comparison.mine.edition)
   survey.guesses.retain(guess => guess.needs == :nothing)
   mark_long(edit comparison, :mine, survey)
-  mark_short(edit comparison, :mine)
+  mark_short(edit comparison, :mine, survey.shots)
   comparison
 }
 

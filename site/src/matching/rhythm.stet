@@ -2,10 +2,11 @@
 //
 // Evidence is counted in bits: n bits means that chance would do as well once in 2^n tries. So a
 // run has to have more bits the more places were searched for it.
-import ../comparison { Class, Classed, slack }
-import ../edition { Span }
+import ../comparison { slack }
+import ../edition { Edition, Span }
 import ../span_pair { Direction, SpanPair }
 import ./evenness
+import ./free_shots { FreeShots }
 
 // How well two lengths agree, in milliseconds, and the bits that such a fit loses. Most true
 // matches agree to about a frame, and only a few, in lists that are timed to a tenth, need all the
@@ -30,21 +31,21 @@ pub const most_in_pocket = 8
 const most_bits = 9.0
 
 pub type Rhythm {
-  // A shot that's left out of the search has a length of 0, which fits nothing.
-  pub readonly lengths: List<F64>,
+  // The shots that are in the search.
+  pub free: FreeShots,
 
   // What a close fit to each shot is worth. A common length is worth little.
   bits: List<F64>,
   is_even: List<Bool>,
 }
 
-pub fn Rhythm.new(classed: Classed, includes: fn(Class) -> Bool) -> Rhythm {
-  lengths = List.filled_by(classed.classes.size, shot => classed.edition.shot_length(shot))
+pub fn Rhythm.new(edition: Edition) -> Rhythm {
+  lengths = List.filled_by(edition.shot_count(), shot => edition.shot_length(shot))
   sorted = lengths.sorted()
   pace = evenness.pace_of(sorted)
   spreads = evenness.spreads(lengths, pace)
   Rhythm {
-    lengths: lengths_in(classed, includes),
+    free: FreeShots.all_of(lengths),
     bits: List.filled_by(
       lengths.size,
       shot => min(rarity(lengths[shot], sorted), rarity_within(spreads[shot])),
@@ -53,27 +54,12 @@ pub fn Rhythm.new(classed: Classed, includes: fn(Class) -> Bool) -> Rhythm {
   }
 }
 
-// The unmatched shots, for rules that weigh no evidence. This is much quicker than weighing them.
-pub fn Rhythm.unweighed(classed: Classed) -> Rhythm {
-  Rhythm {
-    lengths: lengths_in(classed, class => class == :unmatched),
-    bits: List.filled(classed.classes.size, 0.0),
-    is_even: List.filled(classed.classes.size, false),
-  }
-}
-
 // The same edition with other shots in the search. This is much quicker than weighing it again.
-pub fn Rhythm.only(self, classed: Classed, includes: fn(Class) -> Bool) -> Rhythm {
-  Rhythm { lengths: lengths_in(classed, includes), bits: @bits, is_even: @is_even }
+pub fn Rhythm.only(self, take free: FreeShots) -> Rhythm {
+  Rhythm { free, bits: @bits, is_even: @is_even }
 }
 
-fn lengths_in(classed: Classed, includes: fn(Class) -> Bool) -> List<F64> {
-  List.filled_by(classed.classes.size, shot => if includes(classed.classes[shot]) {
-    F64(classed.edition.shot_length(shot))
-  } else {
-    0.0
-  })
-}
+pub fn Rhythm.all(self) -> Span { Span { from: 0, to: @bits.size } }
 
 // A short list says little about which lengths are common, so it's padded with imaginary shots.
 fn rarity(length: Int, sorted: [Int]) -> F64 {
@@ -87,32 +73,13 @@ fn rarity_within(spread: Int?) -> F64 {
   (0.8 * (1.0 + F64(spread else return most_bits) / F64(2 * Fit.close.within))).log2()
 }
 
-pub fn Rhythm.all(self) -> Span { Span { from: 0, to: @lengths.size } }
-
-pub fn Rhythm.has(self, shot: Int) -> Bool { @lengths.get(shot) is some(length) and length > 0.0 }
-
-pub fn Rhythm.has_all(self, shots: Span) -> Bool {
-  @lengths.slice(shots.from, shots.to) is some(lengths) and not lengths.has(0.0)
-}
-
-// Drops the shots at either end that are left out.
-pub fn Rhythm.trimmed(self, take shots: Span) -> Span {
-  while shots.size() > 0 and not @has(shots.from) { shots.from += 1 }
-  while shots.size() > 0 and not @has(shots.to - 1) { shots.to -= 1 }
-  shots
-}
-
-pub fn Rhythm.count_in(self, shots: Span) -> Int {
-  @lengths[shots.from..shots.to].count(length => length > 0.0)
-}
-
-pub fn Rhythm.has_even(self, shots: Span) -> Bool { @count_varied(shots) < @count_in(shots) }
+pub fn Rhythm.has_even(self, shots: Span) -> Bool { @count_varied(shots) < @free.count_in(shots) }
 
 // How many of these shots are in the search, and aren't even.
 pub fn Rhythm.count_varied(self, shots: Span) -> Int {
   var count = 0
   for shot in shots.from..shots.to {
-    if @has(shot) and not @is_even[shot] { count += 1 }
+    if @free.has(shot) and not @is_even[shot] { count += 1 }
   }
 
   count
@@ -121,25 +88,10 @@ pub fn Rhythm.count_varied(self, shots: Span) -> Int {
 // Whether these are even shots, and at least three quarters of those that run on inside `bounds`.
 fn Rhythm.is_most_of_a_scene(self, shots: Span, bounds: Span) -> Bool {
   var (from, to) = (shots.from, shots.to)
-  while from > bounds.from and @has(from - 1) and @is_even[from - 1] { from -= 1 }
-  while to < bounds.to and @has(to) and @is_even[to] { to += 1 }
+  while from > bounds.from and @free.has(from - 1) and @is_even[from - 1] { from -= 1 }
+  while to < bounds.to and @free.has(to) and @is_even[to] { to += 1 }
   @has_even(shots) and 4 * shots.size() >= 3 * (to - from)
 }
-
-// How many shots in a row beside these are in the search, counting no further than a pocket could
-// go.
-pub fn Rhythm.count_beside(self, shots: Span, direction: Direction) -> Int {
-  var count = 0
-  while count <= most_in_pocket and @has_all(span_pair.shots_beside(shots, direction, count + 1)) {
-    count += 1
-  }
-
-  count
-}
-
-pub fn Rhythm.leave_out(edit self, shots: Span) { @lengths[shots.from..shots.to].fill(0.0) }
-
-pub fn Rhythm.total(self, shots: Span) -> F64 { @lengths[shots.from..shots.to].sum() }
 
 // `count` shots that have the same rhythm, starting at `here` in one list and `there` in another.
 // They play `speed` times as fast here, so each lasts that many times as long there.
@@ -176,12 +128,12 @@ pub fn follow(here: Rhythm, there: Rhythm, area: SpanPair, shots: (Int, Int), sp
   (i, j) = shots
   var count = 0, back = 0
   while i + count < area.here.to and j + count < area.there.to {
-    if not fits(here.lengths[i + count], there.lengths[j + count], speed) { break }
+    if not fits(here.free.lengths[i + count], there.free.lengths[j + count], speed) { break }
     count += 1
   }
 
   while count > 0 and i - back > area.here.from and j - back > area.there.from {
-    if not fits(here.lengths[i - back - 1], there.lengths[j - back - 1], speed) { break }
+    if not fits(here.free.lengths[i - back - 1], there.free.lengths[j - back - 1], speed) { break }
     back += 1
   }
 
@@ -206,7 +158,7 @@ pub fn Run.fit(self, here: Rhythm, there: Rhythm, step: Int) -> Fit {
 
 // How much longer one of the run's shots is there than it should be.
 fn Run.error(self, here: Rhythm, there: Rhythm, step: Int) -> F64 {
-  there.lengths[@there + step] - here.lengths[@here + step] * @speed
+  there.free.lengths[@there + step] - here.free.lengths[@here + step] * @speed
 }
 
 // Whether the lists are timed so coarsely that a poor fit is nothing unusual.
@@ -221,8 +173,8 @@ pub fn Run.measured_speed(self, here: Rhythm, there: Rhythm) -> F64 {
   var near = 0.0, far = 0.0
   for step in 0..@count {
     if not is_coarse and @fit(here, there, step) == :rough { continue }
-    near += here.lengths[@here + step]
-    far += there.lengths[@there + step]
+    near += here.free.lengths[@here + step]
+    far += there.free.lengths[@there + step]
   }
 
   far / near
@@ -291,14 +243,14 @@ pub data Search { runs: List<Run> = [], tries: Int = 0 }
 pub fn search(here: Rhythm, there: Rhythm, area: SpanPair, speed: F64) -> Search {
   var found = Search {}
   for i in area.here.from..area.here.to {
-    if here.lengths[i] == 0.0 { continue }
+    if here.free.lengths[i] == 0.0 { continue }
     for j in area.there.from..area.there.to {
-      if there.lengths[j] > 0.0 { found.tries += 1 }
-      if not fits(here.lengths[i], there.lengths[j], speed) { continue }
+      if there.free.lengths[j] > 0.0 { found.tries += 1 }
+      if not fits(here.free.lengths[i], there.free.lengths[j], speed) { continue }
 
       // A run is followed only from its first shots, so that each is followed once.
       is_inside = i > area.here.from and j > area.there.from
-      if is_inside and fits(here.lengths[i - 1], there.lengths[j - 1], speed) { continue }
+      if is_inside and fits(here.free.lengths[i - 1], there.free.lengths[j - 1], speed) { continue }
       found.runs.push(follow(here, there, area, (i, j), speed))
     }
   }
@@ -313,8 +265,8 @@ pub fn search(here: Rhythm, there: Rhythm, area: SpanPair, speed: F64) -> Search
 // beside it. That leaves the rest a little out, so it's also tried with such pairs put
 // back.
 pub fn same_footage(
-  here: Rhythm,
-  there: Rhythm,
+  here: FreeShots,
+  there: FreeShots,
   shots: SpanPair,
   speed: F64,
   most_shots: Int = most_in_pocket,
@@ -339,7 +291,13 @@ pub fn same_footage(
 }
 
 // Whether the shots are all in the search, and last as long in both lists.
-pub fn fits_as_a_whole(here: Rhythm, there: Rhythm, shots: SpanPair, speed: F64, fit: Fit) -> Bool {
+pub fn fits_as_a_whole(
+  here: FreeShots,
+  there: FreeShots,
+  shots: SpanPair,
+  speed: F64,
+  fit: Fit,
+) -> Bool {
   here.has_all(shots.here)
     and there.has_all(shots.there)
     and fits(here.total(shots.here), there.total(shots.there), speed, fit: fit)

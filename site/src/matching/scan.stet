@@ -6,6 +6,7 @@ import ../comparison { most_speedup, slack }
 import ../edition { Span }
 import ../span_pair { SpanPair }
 import ./clips { Clip }
+import ./free_shots { FreeShots }
 import ./rhythm { Fit, Rhythm, Run }
 
 const seed_size = 3
@@ -42,24 +43,24 @@ const most_chance_shots = 24
 
 // Returns runs in the order of `here`, at any slight change of speed.
 pub fn shared_runs(here: Rhythm, there: Rhythm) -> List<Run> {
-  needed = rhythm.evidence_needed(here.lengths.size * there.lengths.size) + cost_of_any_speed
+  needed = rhythm.evidence_needed(here.all().size() * there.all().size()) + cost_of_any_speed
   runs_in(here, there, SpanPair { here: here.all(), there: there.all() })
     .filter(run => run.evidence >= needed)
 }
 
 // The runs in a small area that could be repeats at another speed.
 pub fn repeats_at_any_speed(here: Rhythm, there: Rhythm, area: SpanPair) -> List<Run> {
-  if here.count_in(area.here) < fewest_in_run { return [] }
+  if here.free.count_in(area.here) < fewest_in_run { return [] }
   runs_in(here, there, area).filter_map(run => as_repeat(here, there, run))
 }
 
 // The longest run that each seed leads to, however little evidence it has.
 fn runs_in(here: Rhythm, there: Rhythm, area: SpanPair) -> List<Run> {
-  index = Index(there, area.there)
+  index = Index(there.free, area.there)
   var runs = List<Run>(), i = area.here.from
   while i + seed_size <= area.here.to {
     var best: Run? = none
-    index.for_each_like(here, i, j => {
+    index.for_each_like(here.free, i, j => {
       if at_any_speed(here, there, area, i, j) is some(run) { keep_longer(edit best, run) }
     })
 
@@ -76,7 +77,7 @@ fn as_repeat(here: Rhythm, there: Rhythm, run: Run) -> Run? {
   if run.count < fewest_in_run { return none }
   ends = min(2, run.count / 4)
   middle = run.slice(ends, run.count - ends).spans()
-  (near, far) = (here.total(middle.here), there.total(middle.there))
+  (near, far) = (here.free.total(middle.here), there.free.total(middle.there))
   if (far - near).abs() - (far - near * run.speed).abs() <= F64(Fit.close.within) { return none }
 
   // Half the change of speed leaves chance half the room.
@@ -86,15 +87,16 @@ fn as_repeat(here: Rhythm, there: Rhythm, run: Run) -> Run? {
 
 // Returns the clips that show earlier shots again, in order. Each points to a first showing.
 pub fn repeated_clips(take shots: Rhythm) -> List<Clip> {
-  needed = rhythm.evidence_needed(shots.lengths.size * shots.lengths.size / 2)
-  index = Index(shots, shots.all())
+  count = shots.all().size()
+  needed = rhythm.evidence_needed(count * count / 2)
+  index = Index(shots.free, shots.all())
   everywhere = SpanPair { here: shots.all(), there: shots.all() }
   var found = List<Clip>(), i = 0
-  while i + seed_size <= shots.lengths.size {
+  while i + seed_size <= count {
     // A chance run at another speed mustn't hide a short one at the same speed, so both are kept.
     var same: Run? = none, other: Run? = none
-    index.for_each_like(shots, i, j => {
-      if j + seed_size > i or not is_about_as_long(shots, i, j) { return }
+    index.for_each_like(shots.free, i, j => {
+      if j + seed_size > i or not is_about_as_long(shots.free, i, j) { return }
       if repeat_of(shots, i, j) is some(run) { keep_longer(edit same, run) }
       if repeat_at_any_speed(shots, i, j) is some(run) { keep_longer(edit other, run) }
     })
@@ -104,7 +106,7 @@ pub fn repeated_clips(take shots: Rhythm) -> List<Clip> {
       .map(run => clips.around(shots, shots, everywhere, run, least_gain))
       .filter(clip => clip.speed == 1.0 or clip.spans.size() >= fewest_anywhere)
     if best.max_by(it => it.evidence) is some(clip) and clip.evidence >= needed {
-      shots.leave_out(clip.spans.here)
+      shots.free.leave_out(clip.spans.here)
       found.push(clip)
     }
 
@@ -121,28 +123,28 @@ fn next_seed(i: Int, best: Run?) -> Int {
 }
 
 // Most seeds with the right ratios are far too long or too short.
-fn is_about_as_long(shots: Rhythm, i: Int, j: Int) -> Bool {
+fn is_about_as_long(shots: FreeShots, i: Int, j: Int) -> Bool {
   (a, b) = (shots.lengths[i], shots.lengths[j])
   max(a, b) - F64(slack) <= top_speed * min(a, b)
 }
 
 // The two showings can't overlap, so the first has to end before the second begins.
 fn repeat_of(shots: Rhythm, i: Int, j: Int) -> Run? {
-  if not seeds_fit(shots, shots, i, j, 1.0) { return none }
+  if not seeds_fit(shots.free, shots.free, i, j, 1.0) { return none }
   area = SpanPair { here: shots.all(), there: Span { from: 0, to: i } }
   run = rhythm.follow(shots, shots, area, (i, j), 1.0)
   Run { ..run, count: min(run.count, i - j) }
 }
 
 fn repeat_at_any_speed(shots: Rhythm, i: Int, j: Int) -> Run? {
-  if not could_repeat(shots, i, j) { return none }
+  if not could_repeat(shots.free, i, j) { return none }
   area = SpanPair { here: shots.all(), there: Span { from: 0, to: i } }
   run = try at_any_speed(shots, shots, area, i, j)
   as_repeat(shots, shots, Run { ..run, count: min(run.count, i - j) })
 }
 
 // Many seeds fit at some speed, but few go on to a fourth shot, and this rules them out quickly.
-fn could_repeat(shots: Rhythm, i: Int, j: Int) -> Bool {
+fn could_repeat(shots: FreeShots, i: Int, j: Int) -> Bool {
   here = shots.lengths.get(i + seed_size) else return false
   speed = (shots.lengths[j] + shots.lengths[j + 1] + shots.lengths[j + 2])
     / (shots.lengths[i] + shots.lengths[i + 1] + shots.lengths[i + 2])
@@ -153,9 +155,9 @@ pub fn is_slight(speed: F64) -> Bool { max(speed, 1.0 / speed) <= top_speed }
 
 // Guesses the speed from the seed, and then measures it again over the run, until it settles.
 fn at_any_speed(here: Rhythm, there: Rhythm, area: SpanPair, i: Int, j: Int) -> Run? {
-  var speed = there.total(Span { from: j, to: j + seed_size })
-    / here.total(Span { from: i, to: i + seed_size })
-  if not seeds_fit(here, there, i, j, speed) { return none }
+  var speed = there.free.total(Span { from: j, to: j + seed_size })
+    / here.free.total(Span { from: i, to: i + seed_size })
+  if not seeds_fit(here.free, there.free, i, j, speed) { return none }
 
   var run: Run? = none
   for _ in 0..most_measurements {
@@ -169,7 +171,7 @@ fn at_any_speed(here: Rhythm, there: Rhythm, area: SpanPair, i: Int, j: Int) -> 
   run
 }
 
-fn seeds_fit(here: Rhythm, there: Rhythm, i: Int, j: Int, speed: F64) -> Bool {
+fn seeds_fit(here: FreeShots, there: FreeShots, i: Int, j: Int, speed: F64) -> Bool {
   for step in 0..seed_size {
     if not rhythm.fits(here.lengths[i + step], there.lengths[j + step], speed, fit: :loose) {
       return false
@@ -182,7 +184,7 @@ fn seeds_fit(here: Rhythm, there: Rhythm, i: Int, j: Int, speed: F64) -> Bool {
 // For each pair of bins, where the seeds with those ratios start.
 type Index { places: Map<Int, List<Int>> }
 
-fn Index.new(shots: Rhythm, span: Span) -> Index {
+fn Index.new(shots: FreeShots, span: Span) -> Index {
   var places = Map<Int, List<Int>>()
   for i in span.from..=span.to - seed_size {
     (first, second) = ratios(shots, i) else continue
@@ -194,7 +196,7 @@ fn Index.new(shots: Rhythm, span: Span) -> Index {
 }
 
 // Calls `visit` with each place that has a seed like the one at `i`.
-fn Index.for_each_like(self, shots: Rhythm, i: Int, visit: fn(Int)) {
+fn Index.for_each_like(self, shots: FreeShots, i: Int, visit: fn(Int)) {
   (first, second) = ratios(shots, i) else return
 
   // Rounding can push a ratio out of its bin, so this looks in the two nearest, and further for
@@ -219,7 +221,7 @@ fn keep_longer(edit best: Run?, run: Run) {
 }
 
 // A seed's two ratios, measured in bins. This is none if one of its shots is left out.
-fn ratios(shots: Rhythm, i: Int) -> (F64, F64)? {
+fn ratios(shots: FreeShots, i: Int) -> (F64, F64)? {
   (a, b, c) = (shots.lengths[i], shots.lengths[i + 1], shots.lengths[i + 2])
   if a == 0.0 or b == 0.0 or c == 0.0 { return none }
   ((b / a).ln() / bin_width, (c / b).ln() / bin_width)
@@ -227,7 +229,7 @@ fn ratios(shots: Rhythm, i: Int) -> (F64, F64)? {
 
 // By how many bins rounding may have moved the ratio between this shot and the next. It moves the
 // ratios of short shots the most.
-fn blur(shots: Rhythm, i: Int) -> F64 {
+fn blur(shots: FreeShots, i: Int) -> F64 {
   (tenth / min(shots.lengths[i], shots.lengths[i + 1]) / bin_width).clamp(0.5, 3.0)
 }
 

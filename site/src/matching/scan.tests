@@ -1,11 +1,7 @@
-import ../comparison { Comparison }
 import ../tests/helpers/editions { edition_of }
 import ../tests/helpers/lists { scaled, scene }
 
-fn rhythm_of(lengths: List<Int>) -> Rhythm {
-  edition = edition_of([lengths])
-  Rhythm(Comparison(edition, edition).mine, _ => true)
-}
+fn rhythm_of(lengths: List<Int>) -> Rhythm { Rhythm(edition_of([lengths])) }
 
 fn places(runs: [Run]) -> List<(Int, Int, Int)> {
   runs.map(run => (run.here, run.there, run.count))
