@@ -3,6 +3,7 @@
 import ../comparison { slack }
 import ../edition { Span }
 import ../span_pair { Direction, SpanPair }
+import ./evenness
 import ./free_shots { FreeShots }
 import ./rhythm { Fit, Rhythm, Run, most_in_pocket, most_pieces }
 
@@ -25,8 +26,7 @@ pub fn around(here: Rhythm, there: Rhythm, bounds: SpanPair, run: Run, least_gai
     evidence: run.evidence,
   }
 
-  // An even run has nothing to vouch for it, so it can only be added to another.
-  if run.evidence < least_gain and run.is_mostly_even(here, there) { return clip }
+  if not evenness.can_start_clip(here, there, run, least_gain) { return clip }
   for direction in Direction.all {
     while next_run(here, there, bounds, clip.spans, clip.speed, direction, least_gain)
         is some(next) {
@@ -67,12 +67,15 @@ fn next_run(
         and rhythm.fits(here.free.lengths[i], there.free.lengths[j], speed)
       if not is_likely { continue }
       run = rhythm.follow(here, there, room, (i, j), speed)
-      if run.evidence < least_gain and not run.is_even_scene(here, there, room) { continue }
+      if run.evidence < least_gain and not evenness.is_one_scene(here, there, run, room) {
+        continue
+      }
+
       seam =
         rhythm.same_footage(here.free, there.free, clip.between(run.spans()), speed) else continue
       is_plain = fringes(here.free, there.free, clip, speed, direction).has(seam)
       gain = if is_plain { run.evidence } else { run.evidence - odd_seam_cost }
-      is_enough = gain > least_gain or (is_plain and run.is_even_scene(here, there, room))
+      is_enough = gain > least_gain or (is_plain and evenness.is_one_scene(here, there, run, room))
       if is_enough and not (best is some(leader) and leader.gain >= gain) {
         best = Continuation { seam, run, gain }
       }

@@ -3,6 +3,7 @@
 import ../comparison { Class, Comparison }
 import ../edition { Span }
 import ../span_pair { Direction, SpanPair }
+import ./evenness
 import ./free_shots { FreeShots }
 import ./repeats
 import ./rhythm { Fit, Rhythm, Run }
@@ -15,14 +16,12 @@ const head_size = 8
 const pocket_reach = 120
 const pocket_margin = 4.0
 
-// Few pockets have even shots, so those can be searched for as long as an episode.
-const even_reach = 500
-
 // Returns the runs that it paired.
 pub fn mark(edit comparison: Comparison, theirs: Rhythm, mine: Rhythm) -> List<Run> {
   here = mine.only(FreeShots.unmatched(comparison.mine))
   there = theirs.only(FreeShots.unmatched(comparison.theirs))
-  candidates = scan.shared_runs(here, there).map(run => run.without_even_ends(here, there))
+  candidates =
+    scan.shared_runs(here, there).map(run => evenness.without_even_ends(here, there, run))
 
   // Where two runs want the same shot, the more convincing one gets it.
   var free_here = copy here.free, free_there = copy there.free
@@ -225,34 +224,17 @@ fn fill(
   found = rhythm.search(here, there, pocket, known.speed)
   needed = rhythm.evidence_needed(found.tries, margin: pocket_margin)
   convincing = found.runs.filter(it => it.evidence >= needed).max_by(it => it.evidence)
-  even =
-    even_scene(here, there, pocket_beside(comparison, known, direction, even_reach), known.speed)
+  even = evenness.scene_in(
+    here,
+    there,
+    pocket_beside(comparison, known, direction, evenness.reach),
+    known.speed,
+  )
   run = try [convincing, even].filter_map(it => it).max_by(it => it.count)
   pair_run(edit comparison, run)
 
   // One that's too fast to be paired would be found again and again.
   if is_paired(comparison, run, run.count / 2) { run } else { none }
-}
-
-// An even scene has nothing to be known by but its place. If it would fit at several points, the
-// best is as far into the pocket in both editions.
-fn even_scene(here: Rhythm, there: Rhythm, pocket: SpanPair, speed: F64) -> Run? {
-  if not here.has_even(pocket.here) and not there.has_even(pocket.there) { return none }
-  rhythm.search(here, there, pocket, speed).runs
-    .filter(run => run.is_even_scene(here, there, pocket) and is_in_place(here, there, pocket, run))
-    .max_by(run => {
-      is_level = pocket.around(run.spans())
-        .any(side => rhythm.fits_as_a_whole(here.free, there.free, side, run.speed, :rough))
-      (run.count, is_level)
-    })
-}
-
-// The pocket has a margin before the run and one after it, in each edition. A dropped scene on each
-// side fills two of the four. If more have footage, each edition has a scene of its own here.
-fn is_in_place(here: Rhythm, there: Rhythm, pocket: SpanPair, run: Run) -> Bool {
-  margins = pocket.around(run.spans())
-    .flat_map(side => [here.count_varied(side.here), there.count_varied(side.there)])
-  margins.count(shots => shots > rhythm.most_pieces) <= 2
 }
 
 // Pairs a pocket's shots as a whole, if they're the same footage with other cuts.

@@ -36,22 +36,16 @@ pub type Rhythm {
 
   // What a close fit to each shot is worth. A common length is worth little.
   bits: List<F64>,
-  is_even: List<Bool>,
+  pub readonly is_even: List<Bool>,
 }
 
 pub fn Rhythm.new(edition: Edition) -> Rhythm {
   lengths = List.filled_by(edition.shot_count(), shot => edition.shot_length(shot))
   sorted = lengths.sorted()
   pace = evenness.pace_of(sorted)
-  spreads = evenness.spreads(lengths, pace)
-  Rhythm {
-    free: FreeShots.all_of(lengths),
-    bits: List.filled_by(
-      lengths.size,
-      shot => min(rarity(lengths[shot], sorted), rarity_within(spreads[shot])),
-    ),
-    is_even: evenness.even_shots(lengths, pace),
-  }
+  var bits = lengths.map(length => rarity(length, sorted))
+  evenness.discount_nearly_even(edit bits, lengths, pace)
+  Rhythm { free: FreeShots.all_of(lengths), bits, is_even: evenness.even_shots(lengths, pace) }
 }
 
 // The same edition with other shots in the search. This is much quicker than weighing it again.
@@ -66,31 +60,6 @@ fn rarity(length: Int, sorted: [Int]) -> F64 {
   alike = sorted.partition_point(it => it <= length + Fit.close.within)
     - sorted.partition_point(it => it < length - Fit.close.within)
   min(most_bits, (0.8 * F64(sorted.size + 60) / F64(alike)).log2())
-}
-
-// A length that's rare in the list is still common in a scene whose lengths are all near it.
-fn rarity_within(spread: Int?) -> F64 {
-  (0.8 * (1.0 + F64(spread else return most_bits) / F64(2 * Fit.close.within))).log2()
-}
-
-pub fn Rhythm.has_even(self, shots: Span) -> Bool { @count_varied(shots) < @free.count_in(shots) }
-
-// How many of these shots are in the search, and aren't even.
-pub fn Rhythm.count_varied(self, shots: Span) -> Int {
-  var count = 0
-  for shot in shots.from..shots.to {
-    if @free.has(shot) and not @is_even[shot] { count += 1 }
-  }
-
-  count
-}
-
-// Whether these are even shots, and at least three quarters of those that run on inside `bounds`.
-fn Rhythm.is_most_of_a_scene(self, shots: Span, bounds: Span) -> Bool {
-  var (from, to) = (shots.from, shots.to)
-  while from > bounds.from and @free.has(from - 1) and @is_even[from - 1] { from -= 1 }
-  while to < bounds.to and @free.has(to) and @is_even[to] { to += 1 }
-  @has_even(shots) and 4 * shots.size() >= 3 * (to - from)
 }
 
 // `count` shots that have the same rhythm, starting at `here` in one list and `there` in another.
@@ -148,7 +117,7 @@ pub fn follow(here: Rhythm, there: Rhythm, area: SpanPair, shots: (Int, Int), sp
   Run { ..run, evidence: run.weigh(here, there) }
 }
 
-fn Run.is_rough(self, here: Rhythm, there: Rhythm, step: Int) -> Bool {
+pub fn Run.is_rough(self, here: Rhythm, there: Rhythm, step: Int) -> Bool {
   0 <= step < @count and @fit(here, there, step) == :rough
 }
 
@@ -182,9 +151,6 @@ pub fn Run.measured_speed(self, here: Rhythm, there: Rhythm) -> F64 {
 
 // A cut that's rounded the other way makes one shot too long, and a later one as much too short.
 // That is one disagreement, so the second shot loses little for it.
-//
-// A few shots of any scene may be even by chance. But where most of a run's are, it has to be
-// recognized by the others.
 fn Run.weigh(self, here: Rhythm, there: Rhythm) -> F64 {
   var evidence = 0.0, varied = 0.0, drift = 0.0
   for step in 0..@count {
@@ -197,44 +163,19 @@ fn Run.weigh(self, here: Rhythm, there: Rhythm) -> F64 {
     }
 
     evidence += bits
-    if not @is_even(here, there, step) { varied += bits }
+    if not evenness.is_even_at(here, there, self, step) { varied += bits }
   }
 
-  if @is_mostly_even(here, there) { varied } else { max(evidence, varied) }
+  evenness.bits_that_count(here, there, self, evidence, varied)
 }
 
-fn Run.is_even(self, here: Rhythm, there: Rhythm, step: Int) -> Bool {
-  here.is_even[@here + step] or there.is_even[@there + step]
-}
-
-fn Run.count_steps(self, includes: fn(Int) -> Bool) -> Int {
+pub fn Run.count_steps(self, includes: fn(Int) -> Bool) -> Int {
   var count = 0
   for step in 0..@count {
     if includes(step) { count += 1 }
   }
 
   count
-}
-
-pub fn Run.is_mostly_even(self, here: Rhythm, there: Rhythm) -> Bool {
-  2 * @count_steps(step => @is_even(here, there, step)) > @count
-}
-
-// Whether this could be one even scene in both lists. Any two fit here and there, so it has to fit
-// well, and to be most of what one of the lists has of it inside `bounds`.
-pub fn Run.is_even_scene(self, here: Rhythm, there: Rhythm, bounds: SpanPair) -> Bool {
-  if @count < 3 or not @is_mostly_even(here, there) { return false }
-  if 10 * @count_steps(step => @is_rough(here, there, step)) > @count { return false }
-  here.is_most_of_a_scene(@spans().here, bounds.here)
-    or there.is_most_of_a_scene(@spans().there, bounds.there)
-}
-
-// Drops the even shots at either end, which would fit just as well a shot or two along.
-pub fn Run.without_even_ends(self, here: Rhythm, there: Rhythm) -> Run {
-  var from = 0, to = @count
-  while from < to and @is_even(here, there, from) { from += 1 }
-  while from < to and @is_even(here, there, to - 1) { to -= 1 }
-  @slice(from, to)
 }
 
 // Every run in a small area, and how many pairs of shots were tried to find them.
