@@ -3,9 +3,13 @@
 import ../comparison { slack }
 import ../edition { Span }
 import ../span_pair { Direction, SpanPair }
+import ./divided_shots { most_in_pocket, most_pieces, same_footage }
 import ./evenness
+import ./fit { Fit, fits, fits_as_a_whole }
 import ./free_shots { FreeShots }
-import ./rhythm { Fit, Rhythm, Run, most_in_pocket, most_pieces }
+import ./rhythm { Rhythm }
+import ./run { Run }
+import ./search
 
 // Runs that follow one another in both showings. Between each two is a *seam*: a few shots that
 // last as long in both, but have other cuts.
@@ -64,15 +68,14 @@ fn next_run(
 
       // This is only a quick first look, so it leaves room for a shot that was paired by chance.
       is_likely = (here_skipped * speed - there_skipped).abs() <= F64(2 * slack)
-        and rhythm.fits(here.free.lengths[i], there.free.lengths[j], speed)
+        and fits(here.free.lengths[i], there.free.lengths[j], speed)
       if not is_likely { continue }
-      run = rhythm.follow(here, there, room, (i, j), speed)
+      run = search.follow(here, there, room, (i, j), speed)
       if run.evidence < least_gain and not evenness.is_one_scene(here, there, run, room) {
         continue
       }
 
-      seam =
-        rhythm.same_footage(here.free, there.free, clip.between(run.spans()), speed) else continue
+      seam = same_footage(here.free, there.free, clip.between(run.spans()), speed) else continue
       is_plain = fringes(here.free, there.free, clip, speed, direction).has(seam)
       gain = if is_plain { run.evidence } else { run.evidence - odd_seam_cost }
       is_enough = gain > least_gain or (is_plain and evenness.is_one_scene(here, there, run, room))
@@ -117,7 +120,7 @@ pub fn fringes(
       i => [fringe.beside(direction, 1, i + 1), fringe.beside(direction, i + 1, 1)].list(),
     )
     longer = steps.flatten()
-      .filter(step => rhythm.fits_as_a_whole(here, there, step, speed, fit_for(step, speed)))
+      .filter(step => fits_as_a_whole(here, there, step, speed, fit_for(step, speed)))
       .map(step => fringe.joined(step))
     for spans in longer {
       if spans.size() <= most_in_pocket and not found.has(spans) { found.push(spans) }

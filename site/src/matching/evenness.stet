@@ -7,7 +7,11 @@
 // place.
 import ../edition { Span }
 import ../span_pair { SpanPair }
-import ./rhythm { Fit, Rhythm, Run }
+import ./divided_shots { most_pieces }
+import ./fit { Fit, fits_as_a_whole }
+import ./rhythm { Rhythm }
+import ./run { Run }
+import ./search
 
 // So many `shots` in a row are even if they have no more `lengths` than this between them. Those
 // that are `within` so many milliseconds of one another count as one.
@@ -151,11 +155,11 @@ fn is_most_of_a_scene(list: Rhythm, shots: Span, bounds: Span) -> Bool {
 // place. If it would fit at several points, the best is as far into the pocket in both editions.
 pub fn scene_in(here: Rhythm, there: Rhythm, pocket: SpanPair, speed: F64) -> Run? {
   if not has_even(here, pocket.here) and not has_even(there, pocket.there) { return none }
-  rhythm.search(here, there, pocket, speed).runs
+  search.every_run(here, there, pocket, speed).runs
     .filter(run => is_one_scene(here, there, run, pocket) and is_in_place(here, there, run, pocket))
     .max_by(run => {
       is_level = pocket.around(run.spans())
-        .any(side => rhythm.fits_as_a_whole(here.free, there.free, side, run.speed, :rough))
+        .any(side => fits_as_a_whole(here.free, there.free, side, run.speed, :rough))
       (run.count, is_level)
     })
 }
@@ -165,7 +169,7 @@ pub fn scene_in(here: Rhythm, there: Rhythm, pocket: SpanPair, speed: F64) -> Ru
 fn is_in_place(here: Rhythm, there: Rhythm, run: Run, pocket: SpanPair) -> Bool {
   margins = pocket.around(run.spans())
     .flat_map(side => [count_varied(here, side.here), count_varied(there, side.there)])
-  margins.count(shots => shots > rhythm.most_pieces) <= 2
+  margins.count(shots => shots > most_pieces) <= 2
 }
 
 fn has_even(list: Rhythm, shots: Span) -> Bool {

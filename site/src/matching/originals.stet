@@ -7,7 +7,6 @@ import ../comparison { Classed, Comparison, Side }
 import ../edition { Span }
 import ../passages { Passage }
 import ./repeats
-import ./rhythm
 
 // A clip's edge may be off by this many shots, by chance or because they were shortened.
 const ragged_edge = 2
@@ -122,7 +121,7 @@ fn is_in_a_bookend(classed: Classed, shots: Span) -> Bool {
 fn opens_episode(classed: Classed, shots: Span) -> Bool {
   first = classed.edition.shot_at(classed.edition.episode_of(shots.from).start)
   classed.classes[first..shots.from].count(class => class is not :repeated(_))
-    <= rhythm.most_in_pocket
+    <= repeats.most_before_recap
 }
 
 // Glimpses that outweigh the shots that they jump seem to be in place, and those shots to have

@@ -3,11 +3,16 @@
 import ../comparison { Class, Comparison }
 import ../edition { Span }
 import ../span_pair { Direction, SpanPair }
+import ./divided_shots { most_in_pocket, most_pieces, same_footage }
 import ./evenness
+import ./evidence { evidence_needed }
+import ./fit { Fit, fits }
 import ./free_shots { FreeShots }
 import ./repeats
-import ./rhythm { Fit, Rhythm, Run }
+import ./rhythm { Rhythm }
+import ./run { Run }
 import ./scan
+import ./search
 
 // Any recap that's longer than this has already been set aside.
 const head_size = 8
@@ -69,8 +74,8 @@ pub fn mark_leftovers(edit comparison: Comparison, runs: [Run]) {
       // The divided shots may end at a repeat, with more of the pocket beyond it.
       nearest = run.spans().beside(
         direction,
-        here.count_beside(run.spans().here, direction, rhythm.most_in_pocket + 1),
-        there.count_beside(run.spans().there, direction, rhythm.most_in_pocket + 1),
+        here.count_beside(run.spans().here, direction, most_in_pocket + 1),
+        there.count_beside(run.spans().there, direction, most_in_pocket + 1),
       )
       pair_as_a_whole(edit comparison, here, there, nearest, run.speed)
     }
@@ -168,7 +173,7 @@ fn can_pair(comparison: Comparison, run: Run, step: Int, fit: Fit, takes_repeats
   if not is_free { return false }
   my_length = F64(comparison.mine.edition.shot_length(here))
   their_length = F64(comparison.theirs.edition.shot_length(there))
-  rhythm.fits(my_length, their_length, run.speed, fit: fit)
+  fits(my_length, their_length, run.speed, fit: fit)
 }
 
 fn pocket_beside(comparison: Comparison, run: Run, direction: Direction, reach: Int) -> SpanPair {
@@ -221,8 +226,8 @@ fn fill(
   pocket = pocket_beside(comparison, known, direction, pocket_reach)
   if pair_as_a_whole(edit comparison, here.free, there.free, pocket, known.speed) { return none }
 
-  found = rhythm.search(here, there, pocket, known.speed)
-  needed = rhythm.evidence_needed(found.tries, margin: pocket_margin)
+  found = search.every_run(here, there, pocket, known.speed)
+  needed = evidence_needed(found.tries, margin: pocket_margin)
   convincing = found.runs.filter(it => it.evidence >= needed).max_by(it => it.evidence)
   even = evenness.scene_in(
     here,
@@ -247,13 +252,9 @@ fn pair_as_a_whole(
 ) -> ignorable Bool {
   // A recap or the titles may come beside the footage, in either edition.
   footage = SpanPair { here: here.trimmed(pocket.here), there: there.trimmed(pocket.there) }
-  most_shots = if is_enclosed(comparison, pocket) {
-    rhythm.most_in_pocket
-  } else {
-    rhythm.most_pieces
-  }
+  most_shots = if is_enclosed(comparison, pocket) { most_in_pocket } else { most_pieces }
 
-  rhythm.same_footage(here, there, footage, speed, most_shots: most_shots) is not none
+  same_footage(here, there, footage, speed, most_shots: most_shots) is not none
     and comparison.pair(footage.there, footage.here)
 }
 

@@ -4,8 +4,9 @@
 import ../comparison { Comparison, Side }
 import ../edition { Period, Span }
 import ../span_pair { Direction, SpanPair }
+import ./divided_shots { most_in_pocket, most_pieces }
+import ./fit { fits, fits_as_a_whole }
 import ./partial { Draft, Overlap }
-import ./rhythm { most_in_pocket, most_pieces }
 
 // So many matches are enough to give the speed of the footage beside a pocket.
 const most_measured = 24
@@ -132,7 +133,7 @@ pub fn Pocket.split(self, edit draft: Draft) -> List<Overlap> {
 fn shared_out(first: Overlap, first_speed: F64, last: Overlap, last_speed: F64) -> List<Overlap> {
   shot = first.there
   (head, tail) = (F64(first.here.length()) * first_speed, F64(last.here.length()) * last_speed)
-  if shot.length() < 2 or not rhythm.fits(head + tail, F64(shot.length()), 1.0) { return [] }
+  if shot.length() < 2 or not fits(head + tail, F64(shot.length()), 1.0) { return [] }
   cut = shot.start
     + (F64(shot.length()) * head / (head + tail)).round().to_int_clamped(1, shot.length() - 1)
   [
@@ -199,7 +200,7 @@ fn Pocket.agreeing(self, draft: Draft, rest: SpanPair, direction: Direction) -> 
     for (here_count, there_count) in [(pieces, 1), (1, pieces)] {
       if here_count > rest.here.size() or there_count > rest.there.size() { continue }
       shots = rest.end(direction, here_count, there_count)
-      if rhythm.fits_as_a_whole(
+      if fits_as_a_whole(
         draft.mine,
         draft.theirs,
         shots,

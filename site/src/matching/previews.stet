@@ -8,14 +8,21 @@ import ../comparison { Classed, Comparison, Side }
 import ../edition { Edition, Span }
 import ../span_pair { SpanPair }
 import ./clips { Clip }
+import ./divided_shots { most_in_pocket }
+import ./evidence { evidence_needed }
+import ./fit { fits_as_a_whole }
 import ./free_shots { FreeShots }
 import ./repeats { bookend_length }
 import ./rhythm { Rhythm }
 import ./scan
+import ./search
 
 // A recap comes before there's been this much new footage, which may be clips that were too short
 // to recognize.
 const lead_in = 2 * clock.minute
+
+// Two clips with no more than this many shots between their scenes are from one place.
+const most_trimmed = 8
 
 // The clip's `there` is a preview of its `here`, if the other edition has what's needed.
 pub data Guess { clip: Clip, needs: Need }
@@ -91,7 +98,7 @@ fn candidates(edition: Edition, shots: Rhythm, found: [Clip]) -> List<Candidate>
 fn with_ragged_start(edition: Edition, shots: FreeShots, clip: Clip) -> SpanPair {
   var spans = clip.spans
   while not edition.starts_episode(spans.here.from)
-      and rhythm.fits_as_a_whole(shots, shots, spans.beside(:earlier, 1, 1), clip.speed, :rough) {
+      and fits_as_a_whole(shots, shots, spans.beside(:earlier, 1, 1), clip.speed, :rough) {
     spans = spans.joined(spans.beside(:earlier, 1, 1))
   }
 
@@ -115,15 +122,15 @@ fn lead_of(edition: Edition, shots: Rhythm, fresh: Rhythm, story: FreeShots, cli
 // as a recap, but several in a row are unlikely to be chance.
 fn ends_with_recaps(fresh: Rhythm, shots: Rhythm, area: SpanPair, speed: F64) -> Bool {
   var rest = area.here, evidence = 0.0
-  last_few = Span { ..rest, from: max(rest.from, rest.to - rhythm.most_in_pocket) }
-  runs = rhythm.search(fresh, shots, SpanPair { ..area, here: last_few }, speed).runs
+  last_few = Span { ..rest, from: max(rest.from, rest.to - repeats.most_before_recap) }
+  runs = search.every_run(fresh, shots, SpanPair { ..area, here: last_few }, speed).runs
   loop {
     run = runs
         .filter(it => it.count >= 2 and it.spans().here.to == rest.to)
         .max_by(it => it.evidence)
       else return false
     rest = fresh.free.trimmed(Span { ..rest, to: run.here })
-    evidence += run.evidence - rhythm.evidence_needed(area.there.size(), margin: 0.0)
+    evidence += run.evidence - evidence_needed(area.there.size(), margin: 0.0)
     if evidence >= repeats.recap_margin(rest.size() == 0) { return true }
   }
 }
@@ -171,7 +178,7 @@ fn needs_of(edition: Edition, one: Candidate, other: Candidate) -> List<Need> {
 // Two clips that are side by side in both showings are one scene, which one of them has trimmed.
 fn are_from_different_places(a: SpanPair, b: SpanPair) -> Bool {
   (first, second) = if a.there.from < b.there.from { (a, b) } else { (b, a) }
-  (second.here.from - first.here.to).abs() > rhythm.most_in_pocket
+  (second.here.from - first.here.to).abs() > most_trimmed
 }
 
 // A clip may take in one shot too many by chance, or stop short at a divided shot, so the two
@@ -179,7 +186,7 @@ fn are_from_different_places(a: SpanPair, b: SpanPair) -> Bool {
 fn do_touch(shots: FreeShots, first: Clip, second: Clip) -> Bool {
   if second.spans.there.from < first.spans.there.from { return do_touch(shots, second, first) }
   between = second.spans.there.from - first.spans.there.to
-  if between <= 1 or between > rhythm.most_in_pocket { return -2 <= between <= 1 }
+  if between <= 1 or between > most_in_pocket { return -2 <= between <= 1 }
   before_second = clips.fringes(shots, shots, second.spans, second.speed, :earlier)
   clips.fringes(shots, shots, first.spans, first.speed, :later)
     .any(after => before_second.any(before => after.there.to == before.there.from))

@@ -4,10 +4,13 @@ import ../comparison { Classed, Comparison, Side }
 import ../edition { Edition, Episode, Span }
 import ../span_pair { Direction, SpanPair }
 import ./clips { Clip }
+import ./evidence { evidence_needed }
+import ./fit { Fit, fits_as_a_whole }
 import ./free_shots { FreeShots }
 import ./previews { Survey }
-import ./rhythm { Fit, Rhythm }
+import ./rhythm { Rhythm }
 import ./scan
+import ./search
 
 // An episode's *bookends* are its first and last minutes, which is where recaps and previews are.
 pub const bookend_length = 4 * clock.minute
@@ -17,6 +20,9 @@ const most_opening_shots = 150
 
 // A short cliffhanger is among so many of an episode's last shots, even if the credits follow it.
 const most_ending_shots = 16
+
+// A recap that opens an episode has at most this many new shots before it.
+pub const most_before_recap = 8
 
 // A short recap is looked for in every episode, so each search has to be well clear of chance.
 const short_recap_margin = 7.0
@@ -85,7 +91,7 @@ fn mark_cliffhangers(edit comparison: Comparison, side: Side, all: Rhythm) {
 
     // The story itself is at stake here, so a likeness that's well into it is taken for chance.
     earlier = shots.free.count_in(Span { ..area.here, to: clip.spans.here.from })
-    if earlier <= rhythm.most_in_pocket { found.push(clip) }
+    if earlier <= most_before_recap { found.push(clip) }
   }
 
   if not found.is_empty() { mark_all(edit comparison, side, found) }
@@ -121,9 +127,9 @@ fn find_clips(leftovers: Rhythm, originals: Rhythm, area: SpanPair, edit found: 
 }
 
 fn best_clip(leftovers: Rhythm, originals: Rhythm, area: SpanPair) -> Clip? {
-  search = rhythm.search(leftovers, originals, area, 1.0)
-  runs = search.runs.filter(run => run.count >= 2)
-    + scan.repeats_at_any_speed(leftovers, originals, area)
+  found = search.every_run(leftovers, originals, area, 1.0)
+  runs =
+    found.runs.filter(run => run.count >= 2) + scan.repeats_at_any_speed(leftovers, originals, area)
   clip = try runs
     .map(run => clips.around(leftovers, originals, area, run, least_gain))
     .max_by(it => it.evidence)
@@ -131,7 +137,7 @@ fn best_clip(leftovers: Rhythm, originals: Rhythm, area: SpanPair) -> Clip? {
   is_whole = shots.size() >= 3
     and not leftovers.free.has(shots.from - 1)
     and not leftovers.free.has(shots.to)
-  needed = rhythm.evidence_needed(search.tries, margin: recap_margin(is_whole))
+  needed = evidence_needed(found.tries, margin: recap_margin(is_whole))
   if clip.evidence >= needed { clip } else { none }
 }
 
@@ -157,7 +163,7 @@ fn leftovers_of(classed: Classed) -> List<SpanPair> {
         rest = clips.fringes(leftovers, originals, twin, speed, direction)
             .first_where(it => ends_clip(classed, leftovers, originals, it, direction))
           else continue
-        if not rhythm.fits_as_a_whole(leftovers, originals, rest, speed, :rough) { continue }
+        if not fits_as_a_whole(leftovers, originals, rest, speed, :rough) { continue }
         found.push(rest)
         break
       }

@@ -6,8 +6,12 @@ import ../comparison { most_speedup, slack }
 import ../edition { Span }
 import ../span_pair { SpanPair }
 import ./clips { Clip }
+import ./evidence { evidence_needed }
+import ./fit { Fit, fits }
 import ./free_shots { FreeShots }
-import ./rhythm { Fit, Rhythm, Run }
+import ./rhythm { Rhythm }
+import ./run { Run }
+import ./search
 
 const seed_size = 3
 
@@ -43,7 +47,7 @@ const most_chance_shots = 24
 
 // Returns runs in the order of `here`, at any slight change of speed.
 pub fn shared_runs(here: Rhythm, there: Rhythm) -> List<Run> {
-  needed = rhythm.evidence_needed(here.all().size() * there.all().size()) + cost_of_any_speed
+  needed = evidence_needed(here.all().size() * there.all().size()) + cost_of_any_speed
   runs_in(here, there, SpanPair { here: here.all(), there: there.all() })
     .filter(run => run.evidence >= needed)
 }
@@ -88,7 +92,7 @@ fn as_repeat(here: Rhythm, there: Rhythm, run: Run) -> Run? {
 // Returns the clips that show earlier shots again, in order. Each points to a first showing.
 pub fn repeated_clips(take shots: Rhythm) -> List<Clip> {
   count = shots.all().size()
-  needed = rhythm.evidence_needed(count * count / 2)
+  needed = evidence_needed(count * count / 2)
   index = Index(shots.free, shots.all())
   everywhere = SpanPair { here: shots.all(), there: shots.all() }
   var found = List<Clip>(), i = 0
@@ -132,7 +136,7 @@ fn is_about_as_long(shots: FreeShots, i: Int, j: Int) -> Bool {
 fn repeat_of(shots: Rhythm, i: Int, j: Int) -> Run? {
   if not seeds_fit(shots.free, shots.free, i, j, 1.0) { return none }
   area = SpanPair { here: shots.all(), there: Span { from: 0, to: i } }
-  run = rhythm.follow(shots, shots, area, (i, j), 1.0)
+  run = search.follow(shots, shots, area, (i, j), 1.0)
   Run { ..run, count: min(run.count, i - j) }
 }
 
@@ -148,7 +152,7 @@ fn could_repeat(shots: FreeShots, i: Int, j: Int) -> Bool {
   here = shots.lengths.get(i + seed_size) else return false
   speed = (shots.lengths[j] + shots.lengths[j + 1] + shots.lengths[j + 2])
     / (shots.lengths[i] + shots.lengths[i + 1] + shots.lengths[i + 2])
-  rhythm.fits(here, shots.lengths[j + seed_size], speed)
+  fits(here, shots.lengths[j + seed_size], speed)
 }
 
 pub fn is_slight(speed: F64) -> Bool { max(speed, 1.0 / speed) <= top_speed }
@@ -162,7 +166,7 @@ fn at_any_speed(here: Rhythm, there: Rhythm, area: SpanPair, i: Int, j: Int) -> 
   var run: Run? = none
   for _ in 0..most_measurements {
     if not is_slight(speed) { return none }
-    next = rhythm.follow(here, there, area, (i, j), speed)
+    next = search.follow(here, there, area, (i, j), speed)
     if next.count < seed_size { return none }
     (run, speed) = (next, next.measured_speed(here, there))
     if speed == next.speed { break }
@@ -173,7 +177,7 @@ fn at_any_speed(here: Rhythm, there: Rhythm, area: SpanPair, i: Int, j: Int) -> 
 
 fn seeds_fit(here: FreeShots, there: FreeShots, i: Int, j: Int, speed: F64) -> Bool {
   for step in 0..seed_size {
-    if not rhythm.fits(here.lengths[i + step], there.lengths[j + step], speed, fit: :loose) {
+    if not fits(here.lengths[i + step], there.lengths[j + step], speed, fit: :loose) {
       return false
     }
   }

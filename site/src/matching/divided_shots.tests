@@ -4,13 +4,13 @@
 // footage, and then no matcher could know the answer.
 import random { Rng }
 
-import ../../comparison { Side }
-import ../../lookup
-import ../../sample/studio { Shot }
-import ../helpers/editions { compared }
-import ../helpers/footage { Listing, again, is_look_alike, pieces_of, shoot }
-import ../helpers/lists { scaled }
-import ../helpers/marking { wrong_answers }
+import ../comparison { Side }
+import ../lookup
+import ../sample/studio { Shot }
+import ../tests/helpers/editions { compared }
+import ../tests/helpers/footage { Listing, again, is_look_alike, pieces_of, shoot }
+import ../tests/helpers/lists { scaled }
+import ../tests/helpers/marking { wrong_answers }
 
 fn lengths_of(shots: [Shot]) -> List<Int> { shots.map(shot => shot.frames * 40) }
 
