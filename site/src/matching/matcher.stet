@@ -1,6 +1,7 @@
 // Compares two editions by the rhythm of their shots.
 import ../comparison { Comparison }
 import ../edition { Edition }
+import ./filling
 import ./originals
 import ./pairs
 import ./partial
@@ -49,5 +50,5 @@ fn mark_the_rest(edit comparison: Comparison, theirs: Survey, mine: Survey) {
   runs = pairs.mark(edit comparison, theirs.shots, mine.shots)
   repeats.mark_short(edit comparison, :theirs, theirs.shots)
   repeats.mark_short(edit comparison, :mine, mine.shots)
-  pairs.mark_leftovers(edit comparison, runs)
+  filling.fill_leftovers(edit comparison, runs)
 }

@@ -1,6 +1,6 @@
-// Shares out the shots of a *pocket*, which lie between the same two matches in both editions. In
-// every SpanPair and Overlap in this file, `here` is in your edition and `there` is in your
-// friends'.
+// Finds the shots that are only partly there in an enclosed pocket, which is one that lies between
+// the same two matches in both editions. In every SpanPair and Overlap in this file, `here` is in
+// your edition and `there` is in your friends'.
 import ../comparison { Comparison, Side }
 import ../edition { Period, Span }
 import ../span_pair { Direction, SpanPair }
