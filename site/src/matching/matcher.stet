@@ -20,17 +20,17 @@ pub fn compare_whole_shots(take theirs: Edition, take mine: Edition) -> Comparis
   blank = Comparison(theirs, mine)
   (their_survey, my_survey) =
     (previews.survey(blank.theirs.edition), previews.survey(blank.mine.edition))
-  trial = compare_with(blank, their_survey, my_survey)
+  guessed = compare_with(blank, their_survey, my_survey)
 
-  // If an early clip wasn't a preview's after all, the editions are compared again without it.
+  // If a guess at a preview isn't borne out, the editions are compared again without it.
   (their_rest, my_rest) =
-    (their_survey.borne_out(trial, :theirs), my_survey.borne_out(trial, :mine))
+    (their_survey.borne_out(guessed, :theirs), my_survey.borne_out(guessed, :mine))
   if their_rest.previews() == their_survey.previews()
       and my_rest.previews() == my_survey.previews() {
-    return trial
+    return guessed
   }
 
-  compare_with(Comparison(trial.theirs.listed, trial.mine.listed), their_rest, my_rest)
+  compare_with(Comparison(guessed.theirs.listed, guessed.mine.listed), their_rest, my_rest)
 }
 
 // Repeats are set aside first, so that a scene is paired with the scene and not with a recap of it.
@@ -40,7 +40,7 @@ fn compare_with(take comparison: Comparison, theirs: Survey, mine: Survey) -> Co
   mark_the_rest(edit comparison, theirs, mine)
 
   // Only now can it be seen whether the right showings were set aside.
-  var again = originals.corrected(comparison, theirs.scenes_on_trial(), mine.scenes_on_trial())
+  var again = originals.corrected(comparison, theirs.previewed_scenes(), mine.previewed_scenes())
     else return comparison
   mark_the_rest(edit again, theirs, mine)
   again

@@ -136,9 +136,9 @@ test "a shot that fits the end of a recap by chance is still matched" {
 
 test "a scene isn't a recap of its preview, because the preview has only one clip" {
   (first, second) = (scene(1, 100), scene(2, 200))
-  teased = [first + second[100..110], second]
-  expect class_outline(compared_sped_up([first + second], teased).mine) == "100m 10r 200m"
-  expect class_outline(compared_sped_up(teased, [first + second]).theirs) == "100m 10r 200m"
+  previewing = [first + second[100..110], second]
+  expect class_outline(compared_sped_up([first + second], previewing).mine) == "100m 10r 200m"
+  expect class_outline(compared_sped_up(previewing, [first + second]).theirs) == "100m 10r 200m"
 }
 
 test "nor because the recut keeps the preview, and puts its scenes in later episodes" {

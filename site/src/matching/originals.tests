@@ -29,31 +29,31 @@ fn cards(edit rng: Rng) -> List<Shot> {
 
 // One or two clips are shown early, at the start or the end of the first of three episodes, among
 // cards that the other edition lacks. Each comes after at least one scene of its own episode.
-fn wrong_with_glimpses(seed: Int) -> List<Mistake> {
+fn wrong_with_previews(seed: Int) -> List<Mistake> {
   var rng = random.new(seed)
   scenes = shoot(edit rng, 36, shortest_edge: 320, size: 10)
   story = scenes.chunks(12).list().map(episode => episode.flatten())
   (clip_count, is_opening) = (rng.between(1, 2), rng.chance(0.5))
-  var glimpses: List<Shot> = cards(edit rng)
+  var previews: List<Shot> = cards(edit rng)
   for place in rng.sample([13, 16, 20, 25, 28, 32], clip_count) {
     clip = scenes[place..place + rng.between(1, 3 - clip_count)].flatten()
-    glimpses += again(clip) + cards(edit rng)
+    previews += again(clip) + cards(edit rng)
   }
 
-  first = if is_opening { glimpses + story[0] } else { story[0] + glimpses }
-  teased = Listing { episodes: [first] + story[1..], frame_rate: 50.0 }
+  first = if is_opening { previews + story[0] } else { story[0] + previews }
+  previewing = Listing { episodes: [first] + story[1..], frame_rate: 50.0 }
   plain = Listing {
     episodes: if rng.chance(0.5) { story } else { [story.flatten()] },
     frame_rate: 48.0,
   }
 
-  if seed % 2 == 0 { wrong_answers(teased, plain) } else { wrong_answers(plain, teased) }
+  if seed % 2 == 0 { wrong_answers(previewing, plain) } else { wrong_answers(plain, previewing) }
 }
 
 // The seeds are fixed, so if this fails, the matcher has got worse.
 test "footage that's shown early points to its scene, whatever is unmatched beside it" {
   set_time_limit(120s)
-  expect wrong_with_glimpses(each(0..400)) == []
+  expect wrong_with_previews(each(0..400)) == []
 }
 
 test "in the middle of an episode, the same shots are a scene that was cut and is recalled later" {

@@ -1,8 +1,12 @@
-// Tells a preview from a scene that's recalled later. A preview strings together clips from the
-// next episode, so it shows as clips whose first showings touch.
+// Tells a preview from a scene that's recalled later. Here and in originals.stet:
+// - a *clip* is some shots that an edition shows twice, whichever showing is the original;
+// - the *scene* is the showing that belongs to the story, and so should be the original;
+// - a *preview* is any showing that comes before the scene, be it a "next time" or a cold open;
+// - a *guess* is a clip that's taken for a preview until the other edition has had its say.
 //
-// A clip that comes back early in that episode may be a cliffhanger instead, and one list can't
-// tell. So it's tried as a preview, and stays one if the other edition bears that out.
+// A "next time" strings together clips from the next episode, so it shows as clips whose first
+// showings touch. But one that comes back early in that episode may be a cliffhanger instead, and
+// one list can't tell. So it stays a preview only if the other edition bears out the guess.
 import ../clock
 import ../comparison { Classed, Comparison, Side }
 import ../edition { Edition, Span }
@@ -62,8 +66,9 @@ pub fn Survey.previews(self) -> List<Clip> {
   @guesses.chunks_by(guess => guess.clip.spans).map(same => same[0].clip)
 }
 
-// The scenes of the previews that the other edition may have too.
-pub fn Survey.scenes_on_trial(self) -> List<Span> {
+// The scenes early in an episode that are guessed to have a preview, which the other edition may
+// have too.
+pub fn Survey.previewed_scenes(self) -> List<Span> {
   @guesses.filter(guess => guess.needs is :lead_up(_)).map(guess => guess.clip.spans.here)
 }
 
@@ -202,8 +207,8 @@ fn shots_before(edition: Edition, shots: Span) -> Span {
 }
 
 // Keeps the guesses that hold, in a comparison that was made as if they all did.
-pub fn Survey.borne_out(self, trial: Comparison, side: Side) -> Survey {
-  (classed, other) = (trial.classed(side), trial.classed(side.other()))
+pub fn Survey.borne_out(self, guessed: Comparison, side: Side) -> Survey {
+  (classed, other) = (guessed.classed(side), guessed.classed(side.other()))
   guesses = @guesses.filter(guess => match guess.needs {
     :nothing => true
     :lead_up(scene) => has_lead_up(classed, other, scene)

@@ -33,17 +33,16 @@ type Recall = nothing | cliffhanger | long | flashback
 
 type Closing = preview | credits | tag
 
-// Footage that's shown before its scene, and that one list alone can't tell from the scene itself:
-// a preview of one clip, one of the episode after next, a glimpse of the episode's own climax at
-// its start, or titles that borrow from the story.
-type Teaser = one_clip | far_preview | cold_open | montage
+// A preview that one list alone can't tell from the scene itself: one of a single clip, one of the
+// episode after next, the episode's own climax at its start, or titles that borrow from the story.
+type LonePreview = one_clip | far_preview | cold_open | montage
 
 data Format {
   has_titles: Bool,
   has_recap: Bool,
   recall: Recall,
   closing: List<Closing>,
-  teaser: Teaser? = none,
+  lone_preview: LonePreview? = none,
 
   // Which of the next episode's scenes a preview shows.
   previewed: List<Int> = [4, 8],
@@ -68,8 +67,8 @@ fn abridged(scenes: [List<Shot>]) -> List<Shot> {
 
 fn Footage.opening(self, format: Format, episode: Int) -> List<Shot> {
   var shots = if format.has_titles { copy @titles } else { [] }
-  if format.teaser == :montage { shots.extend(again(@story[1][2] + @story[0][5])) }
-  if format.teaser == :cold_open { shots = again(@story[episode][9]) + shots }
+  if format.lone_preview == :montage { shots.extend(again(@story[1][2] + @story[0][5])) }
+  if format.lone_preview == :cold_open { shots = again(@story[episode][9]) + shots }
   previous = @story.get(episode - 1) else return shots
   if format.has_recap { shots.extend(previous[6]) }
   if format.recall == :cliffhanger { shots.extend(previous[scene_count - 1]) }
@@ -87,9 +86,14 @@ fn Footage.body(self, format: Format, episode: Int) -> List<Shot> {
 }
 
 fn Footage.preview(self, format: Format, episode: Int) -> List<Shot> {
-  next = @story.get(episode + if format.teaser == :far_preview { 2 } else { 1 }) else return []
+  next =
+    @story.get(episode + if format.lone_preview == :far_preview { 2 } else { 1 }) else return []
   again(
-    if format.teaser == :one_clip { next[4] } else { format.previewed.flat_map(it => next[it]) }
+    if format.lone_preview == :one_clip {
+      next[4]
+    } else {
+      format.previewed.flat_map(it => next[it])
+    }
   )
 }
 
@@ -130,16 +134,16 @@ test "every repeat points to its scene, however the episodes open and close" {
   expect wrong_in_broadcast(each(0..600)) == []
 }
 
-fn wrong_with_teaser(teaser: Teaser, seed: Int) -> List<Mistake> {
+fn wrong_with_lone_preview(lone_preview: LonePreview, seed: Int) -> List<Mistake> {
   var rng = random.new(seed)
   footage = film(edit rng)
-  listing = footage.broadcast(Format { ..draw_format(edit rng), teaser })
+  listing = footage.broadcast(Format { ..draw_format(edit rng), lone_preview })
   wrong_on(Side.all[seed % 2], listing, footage.plain(scene_count))
 }
 
 test "footage that's shown early points to its scene, if the other edition has that in place" {
   set_time_limit(120s)
-  expect wrong_with_teaser(each(Teaser.all), each(0..150)) == []
+  expect wrong_with_lone_preview(each(LonePreview.all), each(0..150)) == []
 }
 
 // The preview has two or three clips in any order. One is among the first scenes, after as few as

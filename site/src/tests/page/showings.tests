@@ -81,10 +81,10 @@ test "a flashback that comes round in only a few episodes isn't the titles" {
 }
 
 const plain = "1-100 | 101-200"
-const teased = "1-100 111-112 121-122 141-150 171-172 181-182 | 101-200"
+const previewing = "1-100 111-112 121-122 141-150 171-172 181-182 | 101-200"
 
 test "a preview's clip isn't taken for the scene, though shorter clips stand on both sides of it" {
-  tab = open_numbered(plain, teased)
+  tab = open_numbered(plain, previewing)
   expect answer(tab, 2, "3:30") == ["Episode 2 at 3:30"]
   tab.click("Moved")
   expect tab.is_visible("No scene was moved.")
@@ -93,7 +93,7 @@ test "a preview's clip isn't taken for the scene, though shorter clips stand on 
 }
 
 test "so the guide doesn't wait for it" {
-  expect catching_up(open_numbered(teased, plain)) == ["Episode 1", "Episode 2"]
+  expect catching_up(open_numbered(previewing, plain)) == ["Episode 1", "Episode 2"]
 }
 
 test "nor is it taken for the scene between cards of its own" {
@@ -101,7 +101,7 @@ test "nor is it taken for the scene between cards of its own" {
   expect answer(tab, 2, "3:00-4:30") == ["Episode 2 at 3:00–4:30", "It takes 1 min 30 s."]
 }
 
-test "nor is a glimpse of the finale, in an opening that only one edition has" {
+test "nor is a preview of the finale, in an opening that only one edition has" {
   story = "1-100 | 101-200 | 201-300"
   tab = open_numbered("801-810 241-260 811-820 {story}", story)
   expect lack(tab) == "Your edition lacks 1 min 48 s, in 2 places."
