@@ -1,7 +1,6 @@
 // Two editions after matching, with the questions that the page asks of them.
-import ./clock
 import ./comparison { Classed, Comparison, Side }
-import ./edition { Edition, Period, Span, Stamp }
+import ./edition { Edition, Span, Stamp }
 import ./lookup { Answer }
 import ./matching/matcher
 import ./passages { Passage }
@@ -69,25 +68,6 @@ pub fn Analysis.beside_trim(self, spot: Spot) -> Spot {
   period = @edition(spot.side).period_of(passage.shots)
   opens_shot = @classed(spot.side).listed.has_cut(period.start)
   Spot { ..spot, time: if opens_shot { period.end } else { period.start - 1 } }
-}
-
-// Writes when some shots play, such as "Ep 7 · 21:03–23:40".
-pub fn Analysis.when(self, side: Side, shots: Span) -> Text {
-  @period_text(side, @edition(side).period_of(shots))
-}
-
-pub fn Analysis.period_text(self, side: Side, period: Period) -> Text {
-  edition = @edition(side)
-  (start, last) = (edition.stamp_at(period.start), edition.stamp_at(period.end - 1))
-  end = Stamp { ..last, offset: last.offset + 1 }
-  if end.episode != start.episode { return "{start.text()} to {end.text()}" }
-  "{start.text()}–{clock.text(end.offset)}"
-}
-
-// Writes a period that's in one episode, such as "7 at 21:03–23:40", to follow the word "episode".
-pub fn Analysis.episode_and_times(self, side: Side, period: Period) -> Text {
-  start = @stamp(Spot { side, time: period.start })
-  "{start.episode} at {clock.text(start.offset)}–{clock.text(start.offset + period.length())}"
 }
 
 // A scene takes its name from either list, and a repeat takes its original's.

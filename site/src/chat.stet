@@ -18,8 +18,8 @@ fn owner(side: Side) -> Str {
 }
 
 fn phrase(spot: Spot) -> Text {
-  stamp = library.analysis.stamp(spot)
-  "{owner(spot.side)} episode {stamp.episode} at {clock.text(stamp.offset)}"
+  moment = wording.long_moment(library.analysis.edition(spot.side), spot.time)
+  "{owner(spot.side)} {moment.lower_ascii()}"
 }
 
 fn sentence() -> Text {
@@ -34,7 +34,7 @@ fn sentence() -> Text {
 }
 
 fn period_phrase(side: Side, period: Period) -> Text {
-  "{owner(side)} episode {library.analysis.episode_and_times(side, period)}"
+  "{owner(side)} {wording.long_period(library.analysis.edition(side), period).lower_ascii()}"
 }
 
 fn stretch_sentences(plan: Itinerary) -> Text {
@@ -52,7 +52,8 @@ fn stretch_sentences(plan: Itinerary) -> Text {
 
   var text = "{library.title}: {period_phrase(side, plan.stretch)} {ending}"
   for kind in Kind.all {
-    originals = plan.originals(kind).map(it => library.analysis.period_text(side, it))
+    originals =
+      plan.originals(kind).map(it => wording.short_period(library.analysis.edition(side), it))
     if originals.is_empty() { continue }
     text.add(" It includes {wording.repeat_of(kind)} {owner(side)} {originals.join(", ")}.")
   }

@@ -34,8 +34,6 @@ pub fn Period.within(self, bounds: Period) -> Period {
 
 pub data Stamp { episode: Int, offset: Int }
 
-pub fn Stamp.text(self) -> Text { "Ep {@episode} · {clock.text(@offset)}" }
-
 pub data Scene { name: Text, shots: Span }
 
 // An episode as it's listed. Its scenes count their shots from its own start.

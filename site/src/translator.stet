@@ -96,10 +96,9 @@ view Answer() {
   <div class="verdict tone-{wording.tone(@side, @passage.kind).name}">
     <p class="eyebrow">"In {wording.name(@side.other())}"</p>
     match marker.answer.outcome {
-      :found(time) => {
-        stamp = library.analysis.stamp(Spot { side: @side.other(), time })
-        <p class="headline">"Episode {stamp.episode} at {clock.text(stamp.offset)}"</p>
-      }
+      :found(time) => <p class="headline">
+        {wording.long_moment(library.analysis.edition(@side.other()), time)}
+      </p>
       :missing(_) => <p class="headline">"This moment is missing"</p>
     }
     if @scene is some(name) { <p class="scene">{name}</p> }
@@ -126,7 +125,7 @@ view RepeatNote(original: Spot) {
   <p class="note repeat">
     "You asked about {wording.repeat_of(library.analysis.passage_at(marker.spot).kind)} "
     <button class="link" on.click={marker.go_to(original)}>
-      {library.analysis.stamp(original).text()}
+      {wording.short_moment(library.analysis.edition(original.side), original.time)}
     </button>
     "."
   </p>
@@ -144,7 +143,7 @@ view StretchAnswer(plan: Itinerary) {
         for i, part in plan.parts key i {
           <li class="tone-{wording.tone(@side, part.kind).name}">
             <p class="headline">
-              "Episode {library.analysis.episode_and_times(@side.other(), part.there)}"
+              {wording.long_period(library.analysis.edition(@side.other()), part.there)}
             </p>
             if wording.remark(part.kind) is some(remark) { <small>{remark}</small> }
           </li>
@@ -179,7 +178,7 @@ view Originals(side: Side, kind: Kind, originals: List<Period>) {
       for i, original in originals key i {
         if i > 0 { ", " }
         <button class="link" on.click={marker.go_to(Spot { side, time: original.start })}>
-          {library.analysis.period_text(side, original)}
+          {wording.short_period(library.analysis.edition(side), original)}
         </button>
       }
       "."
@@ -188,9 +187,9 @@ view Originals(side: Side, kind: Kind, originals: List<Period>) {
 }
 
 view OnlyHere(side: Side, period: Period) {
-  <p class="note">
-    "Only {wording.name(side)} has {library.analysis.period_text(side, period)} ({clock.duration(period.length())})."
-  </p>
+  when = wording.short_period(library.analysis.edition(side), period)
+
+  <p class="note">"Only {wording.name(side)} has {when} ({clock.duration(period.length())})."</p>
 }
 
 view Survivors(around: Neighbors) {
@@ -208,14 +207,12 @@ view Survivor(title: Str, link: Link?, otherwise: Str) {
   live side = marker.spot.side
 
   if link is some(moment) {
-    here = Spot { side: @side, time: moment.here }
-    there = Spot { side: @side.other(), time: moment.there }
-    <button class="plain survivor" on.click={marker.go_to(here)}>
+    here = wording.short_moment(library.analysis.edition(@side), moment.here)
+    there = wording.short_moment(library.analysis.edition(@side.other()), moment.there)
+    <button class="plain survivor" on.click={marker.go_to(Spot { side: @side, time: moment.here })}>
       <small>{title}</small>
-      <strong>{library.analysis.stamp(there).text()}</strong>
-      <small>
-        "{library.analysis.stamp(here).text()} in {if @side == :theirs { "theirs" } else { "yours" }}"
-      </small>
+      <strong>{there}</strong>
+      <small>"{here} in {if @side == :theirs { "theirs" } else { "yours" }}"</small>
     </button>
   } else {
     <p class="survivor"><small>{otherwise}</small></p>

@@ -1,6 +1,7 @@
-// The page's names and colors for things.
+// The page's names and colors for things, and its words for times.
 import ./clock
 import ./comparison { Side }
+import ./edition { Edition, Period, Stamp }
 import ./itinerary { Itinerary }
 import ./passages { Kind }
 
@@ -47,6 +48,30 @@ pub table repeat_of(kind: Kind) -> Str {
   :preview => "a preview of"
   :titles  => "titles or credits, also shown at"
   else     => "a recap of"
+}
+
+// Such as "Ep 7 · 21:03".
+pub fn short_moment(edition: Edition, time: Int) -> Text { short(edition.stamp_at(time)) }
+
+// Such as "Episode 7 at 21:03".
+pub fn long_moment(edition: Edition, time: Int) -> Text { long(edition.stamp_at(time)) }
+
+// Such as "Ep 7 · 21:03–23:40", or "Ep 7 · 21:03 to Ep 8 · 1:15".
+pub fn short_period(edition: Edition, period: Period) -> Text { from_to(edition, period, short) }
+
+// Such as "Episode 7 at 21:03–23:40".
+pub fn long_period(edition: Edition, period: Period) -> Text { from_to(edition, period, long) }
+
+fn short(stamp: Stamp) -> Text { "Ep {stamp.episode} · {clock.text(stamp.offset)}" }
+
+fn long(stamp: Stamp) -> Text { "Episode {stamp.episode} at {clock.text(stamp.offset)}" }
+
+// A period that runs to the end of an episode ends there, and not at the start of the next.
+fn from_to(edition: Edition, period: Period, write: fn(Stamp) -> Text) -> Text {
+  (start, last) = (edition.stamp_at(period.start), edition.stamp_at(period.end - 1))
+  end = Stamp { ..last, offset: last.offset + 1 }
+  if end.episode != start.episode { return "{write(start)} to {write(end)}" }
+  "{write(start)}–{clock.text(end.offset)}"
 }
 
 pub fn takes(plan: Itinerary) -> Text {

@@ -7,6 +7,7 @@ import ../edition { Edition, Episode, Span }
 import ../lookup
 import ../passages { Passage }
 import ../tally
+import ../wording
 
 pub data Entry {
   number: Int,
@@ -245,7 +246,8 @@ fn span_in_mine(analysis: Analysis, episode: [Passage]) -> Text {
     ])
     .map(time => my_time(analysis, time))
   (some(first), some(last)) = (times.min(), times.max()) else return "—"
-  analysis.when(:mine, Span { from: mine.shot_at(first), to: mine.shot_at(last) + 1 })
+  shots = Span { from: mine.shot_at(first), to: mine.shot_at(last) + 1 }
+  wording.short_period(mine, mine.period_of(shots))
 }
 
 // An episode can end inside shots that are matched as a whole, so the guide goes by moments just

@@ -5,8 +5,10 @@ import fields
 import ../analysis { Analysis, Spot }
 import ../clock
 import ../comparison { Classed, Side }
+import ../edition { Edition, Span }
 import ../passages { Kind, Passage }
 import ../tally
+import ../wording
 
 // A table sorts by `order` and `length`, and shows `when` and a duration in their place.
 pub data Change {
@@ -68,16 +70,16 @@ fn gap_in_other(analysis: Analysis, side: Side, unmoved: [Passage], passage: Pas
   if around.before is some(before)
       and around.after is some(after)
       and are_together(other, before.there, after.there) {
-    return "After {other.edition.stamp_at(before.there).text()}"
+    return "After {wording.short_moment(other.edition, before.there)}"
   }
 
   earlier = unmoved.partition_point(it => it.shots.from < passage.shots.from)
   if unmoved[..earlier].last()?.counterpart(classed) is some(there) {
-    return "After {other.edition.stamp_at(other.edition.cuts[there.to] - 1).text()}"
+    return "After {wording.short_moment(other.edition, other.edition.cuts[there.to] - 1)}"
   }
 
   if unmoved[earlier..].first()?.counterpart(classed) is some(there) {
-    return "Before {other.edition.stamp_at(other.edition.cuts[there.from]).text()}"
+    return "Before {wording.short_moment(other.edition, other.edition.cuts[there.from])}"
   }
 
   "Nothing is shared"
@@ -107,16 +109,18 @@ pub fn recaps(analysis: Analysis, side: Side) -> List<Change> {
   )
 }
 
+fn when_shown(edition: Edition, shots: Span) -> Text {
+  wording.short_period(edition, edition.period_of(shots))
+}
+
 fn when_shown_elsewhere(
   analysis: Analysis,
   side: Side,
   other_side: Side,
   passage: Passage,
 ) -> Text {
-  analysis.when(
-    other_side,
-    passage.counterpart(analysis.classed(side)) else panic("it isn't unmatched"),
-  )
+  there = passage.counterpart(analysis.classed(side)) else panic("it isn't unmatched")
+  when_shown(analysis.edition(other_side), there)
 }
 
 fn changes(
@@ -131,7 +135,7 @@ fn changes(
     middle: middle_of(analysis, side, passage).time,
     scene: analysis.scene_name(side, passage.shots.middle())
       else size_of(analysis.classed(side), passage),
-    when: analysis.when(side, passage.shots),
+    when: when_shown(analysis.edition(side), passage.shots),
     length: analysis.edition(side).length_of(passage.shots),
     elsewhere: elsewhere(passage),
   })

@@ -2,6 +2,7 @@ import random
 
 import ../shot_list
 import ../tests/helpers/footage { Listing, shoot }
+import ../wording
 
 // What comes between two scenes that stay in place.
 type Edit = cut | moved | moved_with_a_cut
@@ -62,8 +63,8 @@ test "a gap is placed where the story skips, or in the moved scene that it was c
   analysis = if side == :theirs { Analysis(near, far) } else { Analysis(far, near) }
   expected = recut.places.map(place => {
     episode = far.episodes[order.find(place else recut.stays[0]) else panic("it wasn't cut")]
-    if place is none { return "Before {far.stamp_at(episode.start).text()}" }
-    "After {far.stamp_at(episode.end - 1).text()}"
+    if place is none { return "Before {wording.short_moment(far, episode.start)}" }
+    "After {wording.short_moment(far, episode.end - 1)}"
   })
 
   expect only_in(analysis, side).places.map(row => row.elsewhere) == expected

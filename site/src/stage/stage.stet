@@ -143,7 +143,7 @@ view Readout() {
   <p class="readout">
     if @hovered is some((side, position)) {
       spot = spot_at(side, position)
-      <strong>{library.analysis.stamp(spot).text()}</strong>
+      <strong>{wording.short_moment(library.analysis.edition(side), spot.time)}</strong>
       " {library.analysis.scene_name(side, library.analysis.edition(side).shot_at(spot.time)) else ""}"
     } else {
       "Drag to scroll, pinch or Ctrl + wheel to zoom, click to translate."
