@@ -2,7 +2,7 @@ import test_tabs { css, open_blank_tab, open_tab }
 
 import ./sample/plot
 import ./sample/studio { Shot }
-import ./tests/helpers/page { open_example, open_with }
+import ./tests/helpers/page { lack, open_example, open_with }
 
 with test_tabs
 
@@ -46,6 +46,40 @@ test "a friend's time in the invented series leads to the same frame of the recu
     expect tab.texts(css(".headline")) == ["Episode {my_episode} at {clock_text(expected)}"]
     expect tab.texts(css(".verdict .scene")) == [name]
   }
+}
+
+test "the example in README.md works as it's shown" {
+  set_time_limit(120s)
+  tab = open_tab("/")
+  tab.set_frame_rate(5)
+  tab.click("Use your own lists")
+  tab.paste(
+    "Your friends' edition",
+    """
+      Episode 1
+      # The ferry
+      6.0 6.9 7.4 8.5 3.9 8.4 1.2 4.7 2.5 6.2
+      # Rain, at last
+      7.1 2.3 7.7 2.1 5.9 2.0 1.0 8.0 3.6 4.4
+      # The letter
+      8.2 1.9 4.8 3.0 5.4 5.6 1.1 2.7 3.2 8.3
+      """,
+  )
+  tab.paste(
+    "Your edition",
+    """
+      Episode 1
+      6.0 6.9 7.4 8.5 3.9 8.4 1.2 4.7 2.5 6.2
+      Episode 2
+      8.2 1.9 4.8 3.0 5.4 5.6 1.1 2.7 3.2 8.3
+      """,
+  )
+  tab.click("Match them")
+  tab.type("Time", "2:00")
+  expect tab.texts(css(".headline, .verdict .scene")) == ["Episode 2 at 0:20", "The letter"]
+  tab.type("Time", "1:10")
+  expect tab.texts(css(".headline")) == ["This moment is missing"]
+  expect lack(tab) == "Your edition lacks 44 s, in 1 place."
 }
 
 test "the page fits a phone, with every zoom control in reach" {

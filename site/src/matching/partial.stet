@@ -1,5 +1,5 @@
 // Matches the shots that are only partly there, among those that the rest of the matcher has left.
-// Its rules are numbered in README.md.
+// Its rules are numbered in README.md, under "Shots that are only partly there".
 import ../comparison { Classed, Comparison, Side, slack }
 import ../edition { Period, Span }
 import ../span_pair { Direction, SpanPair }

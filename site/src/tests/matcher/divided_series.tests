@@ -62,8 +62,8 @@ fn Series.episodes(self, side: Side) -> edit List<List<Shot>> {
   if side == :theirs { @original } else { @recut }
 }
 
-// README.md promises nothing for a divided shot at the edge of a cut or a move, or beside the first
-// showing of credits that the other edition lacks. This is the footage near those.
+// README.md's rules for a divided shot fall short at the edge of a dropped or moved scene, and
+// beside the first showing of credits that the other edition lacks. This is the footage near those.
 fn beside_edits(series: Series, stock: Set<Int>) -> Set<Int> {
   var found = Set<Int>()
   for shots in [series.original.flatten(), series.recut.flatten()] {
@@ -82,7 +82,7 @@ fn beside_edits(series: Series, stock: Set<Int>) -> Set<Int> {
   found
 }
 
-// Nor does it for a repeat that's only just long enough, since a divided shot doesn't count toward
+// So they do in a repeat that's only just long enough, since a divided shot doesn't count toward
 // that. A recap at the start of an episode needs fewer shots than the others.
 fn in_short_repeats(episodes: [List<Shot>]) -> Set<Int> {
   var found = Set<Int>()
