@@ -86,12 +86,13 @@ test "a recap is answered by its original, whether that's shared or missing" {
 // Shots 21 to 30 are from 93.88 to 151.52 s, and their first flashback is from 289.6 s.
 test "footage that a stretch shows twice is given once, whether it's shared or missing" {
   theirs = "1-60 21-30 61-80 21-30 81-100"
-  (whole, cut) = (analyzed_numbered(theirs, "1-100"), analyzed_numbered(theirs, "1-20 31-100"))
+  (whole, dropped) = (analyzed_numbered(theirs, "1-100"), analyzed_numbered(theirs, "1-20 31-100"))
   expect planned(whole, :theirs, 60_000, 357_240) == ["shared 60000-299600"]
   expect planned(whole, :theirs, 120_000, 357_240)
     == ["shared 120000-289600", "recap 93880-120000", "shared 289600-299600"]
   expect planned(whole, :theirs, 289_600, 512_720) == ["recap 93880-151520", "shared 289600-397440"]
-  expect planned(cut, :theirs, 60_000, 357_240) == ["shared 60000-241960", "missing 93880-151520"]
+  expect planned(dropped, :theirs, 60_000, 357_240)
+    == ["shared 60000-241960", "missing 93880-151520"]
 }
 
 // Checks a stretch against the single answers for moments a tenth of a second apart.

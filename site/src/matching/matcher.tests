@@ -166,25 +166,29 @@ test "nor if both editions have the flashback" {
 }
 
 test "a recap, a flashback or a preview stays one, though the other edition has only that" {
-  (first, cut, second, third) = (scene(1, 50), scene(4, 40), scene(2, 50), scene(3, 100))
-  (recap, flashback) = (cut[..10] + third, third[..50] + cut[10..20] + third[50..])
-  preview = first + cut[10..20] + third[60..70]
+  (first, dropped, second, third) = (scene(1, 50), scene(4, 40), scene(2, 50), scene(3, 100))
+  (recap, flashback) = (dropped[..10] + third, third[..50] + dropped[10..20] + third[50..])
+  preview = first + dropped[10..20] + third[60..70]
   (theirs, mine, expected) = each(
-    ([first + cut + second, recap], [first + second, recap], "60m 30u 50m 10r 100m"),
+    ([first + dropped + second, recap], [first + second, recap], "60m 30u 50m 10r 100m"),
     (
-      [first + cut + second, flashback],
+      [first + dropped + second, flashback],
       [first + second, flashback],
       "50m 10u 10m 20u 100m 10r 50m",
     ),
-    ([preview, second + cut + third], [preview, second + third], "50m 20r 50m 10u 10m 20u 100m"),
+    (
+      [preview, second + dropped + third],
+      [preview, second + third],
+      "50m 20r 50m 10u 10m 20u 100m",
+    ),
   )
   expect class_outline(compared_sped_up(theirs, mine).theirs) == expected
 }
 
 test "so does a flashback to how a cut scene began" {
-  (first, cut, second, third) = (scene(1, 80), scene(4, 40), scene(2, 80), scene(3, 100))
-  flashback = third[..50] + cut[..12] + third[50..]
-  comparison = compared_sped_up([first + cut + second, flashback], [first + second, flashback])
+  (first, dropped, second, third) = (scene(1, 80), scene(4, 40), scene(2, 80), scene(3, 100))
+  flashback = third[..50] + dropped[..12] + third[50..]
+  comparison = compared_sped_up([first + dropped + second, flashback], [first + second, flashback])
   expect class_outline(comparison.theirs) == "92m 28u 130m 12r 50m"
 }
 
@@ -288,9 +292,9 @@ test "lists that are short enough to type by hand are matched" {
 
 test "a recap keeps both pieces of its last shot, though one fits the end of a cut scene" {
   first = scene(1, 30) + [9000] + scene(2, 30)
-  (cut, second) = (scene(4, 10) + [5000], scene(3, 50))
+  (dropped, second) = (scene(4, 10) + [5000], scene(3, 50))
   comparison =
-    compared_sped_up([first + cut + second], [first, first[20..30] + [4000, 5000], second])
+    compared_sped_up([first + dropped + second], [first, first[20..30] + [4000, 5000], second])
   expect class_outline(comparison.theirs) == "61m 11u 50m"
     and class_outline(comparison.mine) == "61m 12r 50m"
 }
