@@ -1,7 +1,8 @@
 // Some shots in each of two places, and the shots that lie around them.
 import ./edition { Span }
 
-// Which way to look along a list. Adding `step` to a shot's number goes one shot that way. A rule that goes through `Direction.all` gives the earlier end first choice.
+// Which way to look along a list. Adding `step` to a shot's number goes one shot that way. A rule
+// that goes through `Direction.all` gives the earlier end first choice.
 pub table Direction | step: Int {
   earlier           | -1
   later             | 1

@@ -103,7 +103,9 @@ fn room_beside(bounds: SpanPair, clip: SpanPair, direction: Direction) -> SpanPa
   }
 }
 
-// The shots beside a clip that could be more of it, because they pair off or one is divided in two or three. The first such *fringe* is empty. Chance makes these often, so none is evidence by itself.
+// The shots beside a clip that could be more of it, because they pair off or one is divided in two
+// or three. The first such *fringe* is empty. Chance makes these often, so none is evidence by
+// itself.
 pub fn fringes(
   here: FreeShots,
   there: FreeShots,

@@ -4,7 +4,8 @@ import ../span_pair { SpanPair }
 import ./fit { Fit, fit_of }
 import ./rhythm { Rhythm }
 
-// `count` shots, starting at `here` in one list and `there` in another. They play `speed` times as fast here, so each lasts that many times as long there.
+// `count` shots, starting at `here` in one list and `there` in another. They play `speed` times as
+// fast here, so each lasts that many times as long there.
 pub data Run { here: Int, there: Int, count: Int, speed: F64, evidence: F64 }
 
 pub fn Run.spans(self) -> SpanPair {
